@@ -13,3 +13,29 @@ pub type Percent = Hundredths where 0 <= it < 100
 pub data Terms { commission_percent: Percent, fixed_fee: Amount, min_margin: Amount }
 
 pub Terms is Json
+
+// Whether a sale at this price leaves the minimum margin, once the phone and the fees are paid for.
+// The commission is rounded up to a whole grosz, which is the worst case for the seller.
+pub spec fn earns_margin(price: Zloty, cost: Amount, terms: Terms) -> Bool {
+  commission = (price.units * terms.commission_percent.units).ceil_div(10_000)
+  price.units - commission - terms.fixed_fee.units - cost.units >= terms.min_margin.units
+}
+
+// Returns the lowest price that earns the minimum margin, or none if no Amount is high enough.
+pub fn Terms.floor(self, cost: Amount) -> Amount? {
+  claim every price: Amount {
+    earns_margin(price, cost, self) == (result is some(lowest) and price >= lowest)
+  }
+
+  needed = cost + @fixed_fee + @min_margin
+  kept_per_10_000 = 10_000 - @commission_percent.units
+  Amount.of(Zloty.units((needed.units * 10_000).ceil_div(kept_per_10_000)))
+}
+
+test "the floor covers the cost, both fees and the margin" {
+  terms = Terms { commission_percent: 8, fixed_fee: 10, min_margin: 50 }
+  expect terms.floor(860) == 1000
+  expect terms.floor(860.01) == 1000.02  // At 1000.01, the commission rounds up to 80.01.
+  expect terms.floor(999_999) is none
+  expect Terms { commission_percent: 0, fixed_fee: 0, min_margin: 0 }.floor(700) == 700
+}
