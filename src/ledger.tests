@@ -1,0 +1,71 @@
+fn bought(serial: Str, listing: Str, cost: Int) -> Text {
+  "\{\"type\":\"purchase\",\"serial\":\"{serial}\",\"listing\":\"{listing}\",\"cost\":{cost}}\n"
+}
+
+fn sold(serial: Str, at: Moment = Moment.epoch()) -> Text {
+  "\{\"type\":\"sale\",\"serial\":\"{serial}\",\"at\":\"{at}\"}\n"
+}
+
+test "the dearest phone in stock sets the cost" {
+  two = bought("1", "a", 900) + bought("2", "a", 700)
+  expect read(two)["a"] == Stock { cost: 900, phones: 2 }
+  expect read(two + sold("2"))["a"].cost == 900
+  expect read(two + sold("1"))["a"].cost == 700
+  expect read(two + sold("2") + sold("1"))["a"].cost == 900
+}
+
+test "a line that's repeated counts once" {
+  stock = read(bought("1", "a", 9).repeat(2) + bought("2", "a", 9) + sold("2").repeat(2))["a"]
+  expect stock.phones == 1 and stock.sold_at.size == 1
+}
+
+test "a repair can raise a phone's cost and move it to a better listing" {
+  expect read(bought("1", "a", 700) + bought("1", "b", 850))
+    == Map.of_pairs([("b", Stock { cost: 850, phones: 1 })])
+}
+
+test "a line that can't be read spoils the whole ledger, since it may hold a cost" {
+  line = each(bought("2", "a", -5), `{"type":"purchase","serial":"2","listing":"a","co`, "[]")
+  expect read(bought("1", "a", 700) + "\r\n" + line) fails BadLine { number: 3, .. }
+}
+
+test "the last week's sales say how many phones are at stake" {
+  now = Moment.epoch() + 1000h
+  var source = ""
+  for serial in 0..7 { source += bought("{serial}", "a", 700) }
+  expect read(source)["a"].phones_at_stake(now) == 1
+
+  source += sold("0", now - 1h) + sold("1", now - week) + sold("2", now - 167h)
+  expect read(source)["a"].phones_at_stake(now) == 3
+
+  source += sold("3", now) + sold("4", now)
+  expect read(source)["a"].phones_at_stake(now) == 2
+}
+
+type Serial = Int where 0 <= it < 4
+type Step = buy(Serial, Bool, u8) | sell(Serial)
+
+test "a listing's cost covers every phone that it could sell" (steps: List<Step>) {
+  var source = "", shelf = List<(Int, Text, Int)>()
+  for step in steps {
+    match step {
+      :buy(serial, is_a, cost) => {
+        listing = if is_a { "a" } else { "b" }
+        source += bought("{serial}", listing, cost)
+        shelf.retain(phone => phone.0 != serial)
+        shelf.push((serial, listing, cost))
+      }
+      :sell(serial) => {
+        source += sold("{serial}")
+        shelf.retain(phone => phone.0 != serial)
+      }
+    }
+  }
+
+  stocks = read(source)
+  for listing in ["a", "b"] {
+    costs = shelf.filter(phone => phone.1 == listing).map(phone => phone.2)
+    expect (stocks.get(listing)?.phones else 0) == costs.size
+    if costs.max() is some(dearest) { expect stocks[listing].cost.units == dearest * 100 }
+  }
+}
