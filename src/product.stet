@@ -19,6 +19,14 @@ pub fn Product.new(model: Str, storage_gb: Gigabytes, grade: Grade) -> Product {
 // Whether this is another version of the same model, and better in neither grade nor storage. A
 // better grade with less storage is neither below nor above.
 pub fn Product.is_below(self, other: Product) -> Bool {
+  claim if @model == other.model and @storage_gb == other.storage_gb {
+    result == (Int(@grade) < Int(other.grade))
+  }
+
+  claim if @model == other.model and @grade == other.grade {
+    result == (@storage_gb < other.storage_gb)
+  }
+
   @storage_gb <= other.storage_gb
     and Int(@grade) <= Int(other.grade)
     and @model == other.model

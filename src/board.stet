@@ -1,0 +1,139 @@
+// What the marketplace may be showing for each listing, and the only place where an Edit is made.
+// The planner proposes prices, and this module decides whether they're safe to send.
+import ./money { Amount, Terms, earns_margin }
+import ./product { Product }
+
+// Permission to send one price.
+pub type Edit {
+  pub readonly listing: Text,
+  pub readonly price: Amount,
+  pub readonly cost: Amount,
+  pub readonly terms: Terms,
+}
+  claim earns_margin(@price, @cost, @terms)
+
+pub type Status =
+  | settled(since: Moment)
+  | sending(Amount)
+  | in_doubt(Amount, until: Moment)  // No answer came, and the edit may still take effect.
+
+// `price` is the last one that the marketplace confirmed.
+pub data Slot { product: Product, price: Amount, status: Status }
+
+// The price once any open edit has taken effect.
+pub fn Slot.expected(self) -> Amount {
+  match @status {
+    :settled(_) => @price
+    :sending(price) | :in_doubt(price, _) => price
+  }
+}
+
+// Only listings that are on the marketplace have a slot.
+pub type Board { pub readonly slots: Map<Text, Slot> }
+
+pub fn Board.new() -> Board { Board { slots: Map() } }
+
+// Whether a buyer could be seeing this price.
+pub spec fn may_show(slot: Slot, price: Amount) -> Bool {
+  price == slot.price
+    or (slot.status is :sending(sent) and price == sent)
+    or (slot.status is :in_doubt(lost, _) and price == lost)
+}
+
+// Whether a buyer would find this price in order with every related listing, whichever of the open
+// edits have taken effect.
+pub spec fn is_in_place(slots: Map<Text, Slot>, product: Product, price: Amount) -> Bool {
+  every _, other in slots {
+    every shown: Amount {
+      if may_show(other, shown) {
+        (not other.product.is_below(product) or shown <= price)
+          and (not product.is_below(other.product) or price <= shown)
+      }
+    }
+  }
+}
+
+// Whether no buyer could find a worse phone priced above a better one.
+pub spec fn is_in_order(slots: Map<Text, Slot>) -> Bool {
+  every _, slot in slots {
+    every shown: Amount {
+      if may_show(slot, shown) { is_in_place(slots, slot.product, shown) }
+    }
+  }
+}
+
+fn Slot.leaves_room(self, product: Product, price: Amount) -> Bool {
+  if @product.is_below(product) { return max(@price, @expected()) <= price }
+  if product.is_below(@product) { return price <= min(@price, @expected()) }
+  true
+}
+
+// Returns none unless the price is safe to send now.
+pub fn Board.begin_edit(
+  edit self,
+  listing: Str,
+  price: Amount,
+  cost: Amount,
+  terms: Terms,
+) -> Edit? {
+  claim (result is not none)
+    == ((old @slots).get(listing) is some(slot)
+      and slot.status is :settled(_)
+      and earns_margin(price, cost, terms)
+      and is_in_place(old @slots, slot.product, price))
+  claim if result is some(granted) {
+    granted.listing == listing
+      and granted.price == price
+      and granted.cost == cost
+      and granted.terms == terms
+      and @slots.get(listing) == Slot { ..(old @slots)[listing], status: :sending(price) }
+  }
+
+  claim if result is none { identical(self, old self) }
+  claim if is_in_order(old @slots) { is_in_order(@slots) }
+
+  slot = try @slots.get(listing)
+  if slot.status is not :settled(_) or price < try terms.floor(cost) { return none }
+  if not @slots.all((_, other) => other.leaves_room(slot.product, price)) { return none }
+
+  @slots[listing].status = :sending(price)
+  Edit { listing, price, cost, terms }
+}
+
+pub type Outcome = applied | not_applied | unknown(until: Moment)
+
+pub fn Board.end_edit(edit self, listing: Str, outcome: Outcome, now: Moment) {
+  require @slots.get(listing) is some(open) and open.status is :sending(_)
+  claim if is_in_order(old @slots) { is_in_order(@slots) }
+  claim every price: Amount {
+    if outcome is :unknown(_) {
+      may_show(@slots[listing], price) == may_show((old @slots)[listing], price)
+    }
+  }
+
+  edit slot = @slots[listing]
+  if outcome is :applied { slot.price = slot.expected() }
+  slot.status = match outcome {
+    :applied | :not_applied => :settled(since: now)
+    :unknown(until) => :in_doubt(slot.expected(), until: until)
+  }
+}
+
+// Takes in what the marketplace said about a listing, where none means that it isn't listed. An
+// answer is ignored if an edit could have taken effect after the question was asked.
+pub fn Board.observe(edit self, listing: Str, product: Product, shown: Amount?, asked_at: Moment) {
+  if @slots.get(listing) is some(slot) {
+    is_fresh = match slot.status {
+      :settled(last_change) | :in_doubt(_, last_change) => last_change < asked_at
+      :sending(_) => false
+    }
+
+    if not is_fresh { return }
+  }
+
+  if shown is some(price) {
+    @slots[listing] = Slot { product, price, status: :settled(since: asked_at) }
+  } else {
+    @slots.swap_remove(listing)
+  }
+}

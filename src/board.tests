@@ -1,0 +1,69 @@
+const terms = Terms { commission_percent: 8, fixed_fee: 10, min_margin: 50 }
+const start = Moment.epoch()
+const good = Product("Pixel 8", 128, :good)
+
+fn board_of(fair_price: Amount, good_price: Amount) -> Board {
+  var board = Board()
+  board.observe("fair", Product("Pixel 8", 128, :fair), fair_price, start)
+  board.observe("good", good, good_price, start)
+  board.observe("other", Product("Pixel 9", 128, :fair), 5000, start)
+  board
+}
+
+fn Board.allows(edit self, listing: Str, price: Amount) -> Bool {
+  @begin_edit(listing, price, 400, terms) is not none
+}
+
+test "a price one grosz under the floor is refused" {
+  var board = board_of(900, 1000)
+  expect not board.allows("fair", 499.99)
+  expect board.allows("fair", 500)
+}
+
+test "a cut waits until the worse grade's cut is confirmed" {
+  var board = board_of(900, 1000)
+  expect not board.allows("good", 850)
+  expect board.allows("fair", 800)
+  expect not board.allows("good", 850) and not board.allows("fair", 700)
+  board.end_edit("fair", :applied, start)
+  expect board.allows("good", 850)
+}
+
+test "two edits that are each safe can't cross" {
+  var board = board_of(900, 1000)
+  expect board.allows("fair", 980)
+  expect not board.allows("good", 950)
+  board.end_edit("fair", :not_applied, start)
+  expect board.allows("good", 950)
+}
+
+test "an edit can't leave its listing out of order, even if it was before" {
+  var board = board_of(1200, 1000)
+  expect not board.allows("fair", 1100) and not board.allows("good", 1100)
+  expect board.allows("fair", 1000)
+}
+
+test "both prices count until a lost edit can no longer take effect" {
+  var board = board_of(900, 1000)
+  expect board.allows("good", 920)
+  board.end_edit("good", :unknown(until: start + 30s), start)
+  board.observe("good", good, 1000, start + 30s)
+  expect not board.allows("fair", 950)
+  board.observe("good", good, 1000, start + 31s)
+  expect board.allows("fair", 950)
+}
+
+test "a reading that an edit overtook is ignored" {
+  var board = board_of(900, 1000)
+  expect board.allows("good", 920)
+  board.observe("good", good, none, start + 1s)
+  board.end_edit("good", :applied, start + 2s)
+  board.observe("good", good, 1000, start + 2s)
+  expect board.slots["good"].price == 920
+}
+
+test "a listing that has left the marketplace is neither edited nor in the way" {
+  var board = board_of(900, 1000)
+  board.observe("good", good, none, start + 1s)
+  expect not board.allows("good", 1000) and board.allows("fair", 1100)
+}
