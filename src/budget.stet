@@ -1,0 +1,49 @@
+// Keeps edits within the marketplace's limit.
+import json { Json }
+import time
+
+pub type Count = Int where it >= 1
+pub type Period = time.Seconds where it > 0s
+
+pub data Limit { edits: Count, per_seconds: Period }
+pub Limit is Json
+
+// The marketplace counts an edit when it arrives, and we can't see when that is. So an edit takes
+// up room from when it's sent until a whole period after the latest time that it could have
+// arrived.
+pub type Budget {
+  pub readonly open: Size = 0,  // edits that are waiting for an answer
+  arrived_by: List<Moment> = [],
+  held_until: Moment = Moment.epoch(),
+}
+
+pub Budget is Json
+
+pub fn Budget.new() -> Budget { Budget {} }
+
+// How many edits may be sent now.
+pub fn Budget.room(self, limit: Limit, now: Moment) -> Int {
+  if now < @held_until { return 0 }
+  used = @open + @arrived_by.count(at => now - at <= limit.per_seconds)
+  max(limit.edits - used, 0)  // The limit may have been lowered since an earlier run.
+}
+
+pub fn Budget.spend(edit self, limit: Limit, now: Moment) {
+  require @room(limit, now) > 0
+
+  @arrived_by.retain(at => now - at <= limit.per_seconds)
+  @open += 1
+}
+
+pub fn Budget.close(edit self, arrived_by: Moment) {
+  require @open > 0
+
+  @open -= 1
+  @arrived_by.push(arrived_by)
+}
+
+// For when the marketplace asks us to slow down.
+pub fn Budget.hold_until(edit self, until: Moment) { @held_until = max(@held_until, until) }
+
+// After this time, none of the closed edits can still arrive.
+pub fn Budget.last_arrival(self) -> Moment? { @arrived_by.max() }
