@@ -10,6 +10,7 @@ pub type Gigabytes = Int where it > 0
 pub type Name = Text where not it.is_blank(), "can't be blank"
 
 pub data Product { model: Text, storage_gb: Gigabytes, grade: Grade }
+pub Product is Json
 
 // "iPhone 13" and "iphone 13 " are the same model.
 pub fn Product.new(model: Str, storage_gb: Gigabytes, grade: Grade) -> Product {

@@ -1,0 +1,88 @@
+// Competitors' standing offers, and which of them are automatic sellers that we've stopped chasing.
+import json { Json }
+import ./budget { Count, Period }
+import ./money { Amount }
+import ./offers { Offer }
+import ./product { Product }
+
+pub data Rules {
+  offer_life_seconds: Period = 24h,  // An offer that isn't repeated in this time is forgotten.
+  // A seller that undercuts `rounds` of our new prices for a product, each within
+  // `reaction_seconds`, and all within `pause_seconds`, isn't followed for `pause_seconds`.
+  rounds: Count = 3,
+  reaction_seconds: Period = 5m,
+  pause_seconds: Period = 1h,
+}
+
+pub Rules is Json
+
+data Rival {
+  price: Amount?,
+  seen_at: Moment,
+  has_answered: Bool = false,  // whether it has undercut our latest price already
+  undercut_at: List<Moment> = [],
+  paused_until: Moment? = none,
+}
+
+fn Rival.is_paused(self, now: Moment) -> Bool { @paused_until is some(end) and now < end }
+
+data OurPrice { price: Amount, sent_at: Moment }
+
+// Everyone who sells one product.
+data Contest { ours: OurPrice? = none, rivals: Map<Text, Rival> = Map() }
+
+pub type Rivals { contests: Map<Product, Contest> }
+pub Rivals is Json
+
+pub fn Rivals.new() -> Rivals { Rivals { contests: Map() } }
+
+// This is called when a price is sent, because a fast rival's answer can beat our confirmation.
+pub fn Rivals.note_our_price(edit self, product: Product, price: Amount, now: Moment) {
+  edit contest = @contests.get_or_insert(product, Contest {})
+  contest.ours = OurPrice { price, sent_at: now }
+  for _, edit rival in contest.rivals { rival.has_answered = false }
+}
+
+// Whether a move from `before` to `after` took the lead from a price that we had only just set.
+// Matching it counts, since we would answer that with another cut.
+fn OurPrice.is_undercut(self, before: Amount?, after: Amount?, rules: Rules, now: Moment) -> Bool {
+  was_ahead = before is some(old_price) and old_price <= @price
+  is_ahead = after is some(new_price) and new_price <= @price
+  is_ahead and not was_ahead and now - @sent_at <= rules.reaction_seconds
+}
+
+// If this offer starts a pause, returns when that ends.
+pub fn Rivals.add(edit self, offer: Offer, rules: Rules, now: Moment) -> Moment? {
+  edit contest = @contests.get_or_insert(offer.product, Contest {})
+  edit rival = contest.rivals.get_or_insert(offer.seller, Rival { price: none, seen_at: now })
+  before = replace(edit rival.price, offer.price)
+  rival.seen_at = now
+
+  ours = try contest.ours
+  if rival.has_answered or not ours.is_undercut(before, offer.price, rules, now) { return none }
+  rival.has_answered = true
+  rival.undercut_at.retain(at => now - at <= rules.pause_seconds)
+  rival.undercut_at.push(now)
+  if rival.undercut_at.size < rules.rounds { return none }
+
+  rival.undercut_at.clear()
+  rival.paused_until = now + rules.pause_seconds
+  rival.paused_until
+}
+
+pub fn Rivals.forget_old(edit self, rules: Rules, now: Moment) {
+  for _, edit contest in @contests {
+    contest.rivals.retain((_, rival) => {
+      rival.is_paused(now) or now - rival.seen_at < rules.offer_life_seconds
+    })
+  }
+}
+
+pub data Standing { seller: Text, price: Amount, is_paused: Bool = false }
+
+pub fn Rivals.offers_for(self, product: Product, now: Moment) -> List<Standing> {
+  contest = @contests.get(product) else return []
+  contest.rivals.filter_map((seller, rival) => {
+    Standing { seller, price: try rival.price, is_paused: rival.is_paused(now) }
+  })
+}
