@@ -1,0 +1,45 @@
+// Listings for the tests of several modules.
+import ./money { Amount }
+import ./product { Gigabytes, Grade, Product }
+import ./rivals { Standing }
+import ./targets { Family, Member }
+
+// A listing with one phone, and perhaps an offer from a competitor called ann.
+pub fn member(
+  grade: Grade,
+  price: Amount,
+  ann: Amount? = none,
+  storage_gb: Gigabytes = 128,
+) -> Member {
+  Member {
+    id: "{storage_gb}-{grade.name}",
+    product: Product("Pixel 8", storage_gb, grade),
+    price,
+    floor: 500,
+    list_price: 2000,
+    phones_at_stake: 1,
+    offers: if ann is some(offer) { [Standing { seller: "ann", price: offer }] } else { [] },
+  }
+}
+
+// Few values are used, so that ties and clashes are common.
+pub type Step = Int where 0 <= it <= 12
+pub type Slot = Int where 0 <= it < 12
+pub data Sketch { slot: Slot, price: Step, floor: Step?, offer: Step?, is_sold_out: Bool }
+
+fn price_of(step: Step) -> Amount { Amount(500 + 25 * step) }
+
+// Up to three sizes in four grades, at any prices.
+pub fn family_of(sketches: [Sketch]) -> Family {
+  by_slot = Map.of(sketches, sketch => (sketch.slot, sketch))
+  Family(by_slot.map((slot, sketch) => Member {
+    ..member(
+      Grade.all[slot % 4],
+      price_of(sketch.price),
+      sketch.offer.map(step => price_of(step)),
+      64 << (slot / 4),
+    ),
+    floor: sketch.floor.map(step => price_of(step)),
+    phones_at_stake: if sketch.is_sold_out { 0 } else { 1 },
+  }))
+}

@@ -1,0 +1,168 @@
+// Works out what each listing of one model should cost, and why.
+import json { Json }
+import ./money { Amount, Zloty, max_amount }
+import ./product { Product }
+import ./rivals { Standing }
+
+pub data Rules {
+  undercut: Amount = 1,      // how far to go below a competitor
+  grade_gap: Amount = 20,    // the least to add for each step up in grade
+  storage_gap: Amount = 50,  // the least to add for more storage
+  min_stake: Amount = 5,     // the least money that's worth an edit
+}
+
+pub Rules is Json
+
+// What's known of one listing.
+pub data Member {
+  id: Text,
+  product: Product,
+  price: Amount,
+  floor: Amount?,  // none if it can't be edited, so that the others have to fit around it
+  list_price: Amount,
+  phones_at_stake: Int,  // 0 if it's sold out
+  offers: List<Standing> = [],
+}
+
+// The listings of one model. Each comes after all those that are below it.
+pub type Family { pub readonly members: List<Member> }
+
+pub fn Family.new(take members: List<Member>) -> Family {
+  members.sort_by(member => (member.product.storage_gb, Int(member.product.grade)))
+  Family { members }
+}
+
+// The positions of the members that have to cost no more than this one.
+pub fn Family.below(self, at: Int) -> List<Int> {
+  List.filled_by(at, i => i).filter(i => @members[i].product.is_below(@members[at].product))
+}
+
+// The positions of the members that have to cost no less than this one.
+pub fn Family.above(self, at: Int) -> List<Int> {
+  List
+    .filled_by(@members.size, i => i)
+    .filter(i => @members[at].product.is_below(@members[i].product))
+}
+
+pub type Reason =
+  | undercut(seller: Text, price: Amount)
+  | contest_paused(seller: Text)
+  | list_price
+  | floor
+  | stay_above(listing: Text)
+  | stay_below(listing: Text)
+  | unchanged
+
+pub fn Reason.explain(self) -> Text {
+  match self {
+    :undercut(seller, price) => "to beat {seller} at {price}"
+    :contest_paused(seller) => "held while the contest with {seller} is paused"
+    :list_price => "the list price, since no offer that we could beat is lower"
+    :floor => "the lowest price that covers the cost, the fees and the minimum margin"
+    :stay_above(listing) => "to stay above {listing}"
+    :stay_below(listing) => "to stay below {listing}"
+    :unchanged => "no reason to change"
+  }
+}
+
+pub data Target { price: Zloty, reason: Reason }
+
+fn Target.at_least(edit self, price: Zloty, reason: Reason) {
+  if price > @price { self = Target { price, reason } }
+}
+
+fn Target.at_most(edit self, price: Zloty, reason: Reason) {
+  if price < @price { self = Target { price, reason } }
+}
+
+fn Rules.gap(self, worse: Member, better: Member) -> Zloty {
+  for_grade: Zloty = @grade_gap * (Int(better.product.grade) - Int(worse.product.grade))
+  has_more_storage = better.product.storage_gb > worse.product.storage_gb
+  if has_more_storage { for_grade + @storage_gap } else { for_grade }
+}
+
+// The least that each member can cost, given its own floor and the floors of those below it.
+fn Family.lowest_prices(self, rules: Rules) -> List<Target> {
+  var lowest = List<Target>()
+  for at, member in @members {
+    var least = Target { price: member.price, reason: :unchanged }
+    if member.floor is some(floor) {
+      least = Target { price: floor, reason: :floor }
+      for i in @below(at) {
+        worse = @members[i]
+        least.at_least(lowest[i].price + rules.gap(worse, member), :stay_above(worse.id))
+      }
+    }
+
+    lowest.push(least)
+  }
+
+  lowest
+}
+
+// An offer under `lowest` is ignored, since going part of the way would only give up margin.
+fn Member.competitive_price(self, lowest: Zloty, rules: Rules) -> Target {
+  var target = Target { price: @list_price, reason: :list_price }
+  for offer in @offers {
+    if offer.is_paused {
+      target.at_most(@price, :contest_paused(offer.seller))
+    } else if offer.price >= lowest {
+      target.at_most(
+        offer.price - rules.undercut,
+        :undercut(seller: offer.seller, price: offer.price),
+      )
+    }
+  }
+
+  target
+}
+
+// What each member would cost if there were nothing above it. One that's sold out has no reason to
+// compete, so it only makes room for those below it.
+fn Family.wishes(self, lowest: [Target], rules: Rules) -> List<Target> {
+  var wishes = List<Target>()
+  for at, member in @members {
+    var wish = Target { price: member.price, reason: :unchanged }
+    if member.floor is not none and member.phones_at_stake > 0 {
+      wish = member.competitive_price(lowest[at].price, rules)
+    } else if member.floor is not none {
+      for i in @below(at) {
+        worse = @members[i]
+        wish.at_least(wishes[i].price + rules.gap(worse, member), :stay_above(worse.id))
+      }
+    }
+
+    wish.at_least(lowest[at].price, lowest[at].reason)
+    wishes.push(wish)
+  }
+
+  wishes
+}
+
+// Returns a target for each member. A better phone's competition pulls the worse ones down with it,
+// and a worse phone's floor pushes the better ones up. A target is under its floor only where a
+// better listing that can't be edited leaves no room, and is then never sent.
+pub fn Family.targets(self, rules: Rules) -> List<Target> {
+  lowest = @lowest_prices(rules)
+  var targets = @wishes(lowest, rules)
+  for at, member in reverse @members {
+    if member.floor is none { continue }
+    var target = targets[at]
+    above = @above(at)
+    for i in above {
+      better = @members[i]
+      target.at_most(targets[i].price - rules.gap(member, better), :stay_below(better.id))
+    }
+
+    // Where there's too little room, the gaps give way before the floor and the order do.
+    target.at_least(lowest[at].price, lowest[at].reason)
+    for i in above {
+      target.at_most(targets[i].price, :stay_below(@members[i].id))
+    }
+
+    target.price = min(target.price, max_amount)
+    targets[at] = target
+  }
+
+  targets
+}

@@ -1,0 +1,87 @@
+import ./samples { Sketch, family_of, member }
+
+fn explained(take members: List<Member>) -> List<Text> {
+  Family(members).targets(Rules {}).map(target => "{target.price} {target.reason.explain()}")
+}
+
+fn prices(take members: List<Member>) -> List<Zloty> {
+  Family(members).targets(Rules {}).map(target => target.price)
+}
+
+test "a listing follows the cheapest offer that it can beat, up or down" {
+  offers: List<Standing> = [
+    Standing { seller: "ann", price: 1200 },
+    Standing { seller: "typo", price: 1 },
+    Standing { seller: "bob", price: 1100 },
+  ]
+  expect explained([Member { ..member(:good, each(900, 1500)), offers }])
+    == ["1099.00 to beat bob at 1100.00"]
+}
+
+test "a target is between the floor and the list price, and the floor comes first" {
+  expect prices([member(:good, 900)]) == [2000]
+  expect prices([member(:good, 900, ann: 3000)]) == [2000]
+  expect prices([member(:good, 900, ann: 499.99)]) == [2000]
+  expect Family([member(:good, 900, ann: 500.5)]).targets(Rules {})
+    == [Target { price: 500, reason: :floor }]
+  expect prices([Member { ..member(:good, 900), floor: 2100 }]) == [2100]
+}
+
+test "a paused rival isn't followed, but others still are" {
+  bot = Standing { seller: "bot", price: each(400, 800), is_paused: true }
+  expect explained([Member { ..member(:good, 900), offers: [bot] }])
+    == ["900.00 held while the contest with bot is paused"]
+  expect prices([
+    Member { ..member(:good, 900), offers: [bot, Standing { seller: "ann", price: 850 }] },
+  ]) == [849]
+}
+
+test "a better phone's competition pulls the worse ones down" {
+  expect explained([
+    member(:very_good, 1500, ann: 1001, storage_gb: 256),
+    member(:very_good, 1400),
+    member(:fair, 1300),
+    member(:like_new, 1450, ann: 1401),
+  ])
+    == [
+      "910.00 to stay below 128-very_good",
+      "950.00 to stay below 256-very_good",
+      "1400.00 to beat ann at 1401.00",
+      "1000.00 to beat ann at 1001.00",
+    ]
+}
+
+test "a worse phone's floor pushes the better ones up" {
+  dear = Member { ..member(:fair, 900), floor: 1000 }
+  expect explained([dear, member(:good, 950, ann: 1020.5)])[1] == "1020.00 to stay above 128-fair"
+}
+
+test "a listing that's sold out makes room, and pulls nothing down" {
+  sold_out = Member { ..member(:good, 900, ann: 600), phones_at_stake: 0 }
+  expect prices([member(:fair, 800, ann: 801), sold_out]) == [800, 900]
+  expect prices([member(:fair, 800, ann: 1001), sold_out]) == [1000, 1020]
+}
+
+test "the others fit around a listing that can't be edited, if need be with no gap" {
+  fixed = Member { ..member(:good, 900), floor: none }
+  expect prices([member(:fair, 800), fixed, member(:very_good, 950, ann: 920)]) == [880, 900, 920]
+  expect prices([Member { ..member(:fair, 800), floor: 900 }, fixed]) == [900, 900]
+}
+
+test "targets cover their floors and keep the gaps, and are stable once reached" (
+  sketches: List<Sketch>,
+) {
+  family = family_of(sketches.filter(sketch => sketch.floor is not none))
+  targets = family.targets(Rules {})
+  var reached = List<Member>()
+  for i, one in family.members {
+    expect one.floor is some(floor) and targets[i].price >= floor
+    for j, other in family.members {
+      if one.product.is_below(other.product) { expect targets[i].price + 20 <= targets[j].price }
+    }
+
+    reached.push(Member { ..one, price: targets[i].price })
+  }
+
+  expect prices(reached) == targets.map(target => target.price)
+}
