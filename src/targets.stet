@@ -67,7 +67,7 @@ pub fn Reason.explain(self) -> Text {
 
 pub data Target { price: Zloty, reason: Reason }
 
-fn Target.at_least(edit self, price: Zloty, reason: Reason) {
+pub fn Target.at_least(edit self, price: Zloty, reason: Reason) {
   if price > @price { self = Target { price, reason } }
 }
 

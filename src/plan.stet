@@ -1,0 +1,85 @@
+// Chooses which targets are worth reaching, and finds a safe order of edits for each.
+import ./money { Amount, Zloty }
+import ./targets { Family, Reason, Rules, Target }
+
+// Why a listing needs an edit, with the most pressing first.
+pub type Need = under_floor | out_of_order | off_target
+
+pub data Move { listing: Text, price: Amount, reason: Reason }
+
+// The edits that take one listing to its target. Its own is the last, and the others clear its way.
+pub data Group { goal: Text, need: Need, stake: Zloty, moves: List<Move> }
+
+pub data Plan {
+  groups: List<Group>,        // the most valuable first
+  stuck: List<(Text, Need)>,  // listings that have to be mended, and can't be
+}
+
+pub fn make(families: [Family], rules: Rules) -> Plan {
+  var plan = Plan { groups: [], stuck: [] }
+  for family in families {
+    targets = family.targets(rules)
+    for at, member in family.members {
+      stake = (targets[at].price - member.price).abs() * member.phones_at_stake
+      need = need_of(family, at, stake, rules) else continue
+      if route(family, targets, at) is some(moves) {
+        if not moves.is_empty() {
+          plan.groups.push(Group { goal: member.id, need, stake, moves })
+        }
+      } else if need is not :off_target {
+        plan.stuck.push((member.id, need))
+      }
+    }
+  }
+
+  plan.groups.sort_by(group => (Int(group.need), -group.stake.div(group.moves.size, :down).units))
+  plan
+}
+
+fn need_of(family: Family, at: Int, stake: Zloty, rules: Rules) -> Need? {
+  members = family.members
+  price = members[at].price
+  floor = try members[at].floor
+  if price < floor and members[at].phones_at_stake > 0 { return :under_floor }
+  if family.below(at).any(i => members[i].price > price) { return :out_of_order }
+  if family.above(at).any(i => members[i].price < price) { return :out_of_order }
+  if stake > 0 and stake >= rules.min_stake { :off_target } else { none }
+}
+
+// Returns none if a listing that can't be edited is in the way.
+fn route(family: Family, targets: [Target], goal: Int) -> List<Move>? {
+  if targets[goal].price < try family.members[goal].floor { return none }
+
+  var prices = family.members.map(member => Zloty(member.price)), moves = List<Move>()
+  while prices[goal] != targets[goal].price {
+    (at, step) = try next_step(family, targets, prices, goal)
+    prices[at] = step.price
+    moves.push(Move { listing: family.members[at].id, price: step.price, reason: step.reason })
+  }
+
+  moves
+}
+
+// Follows whatever is in the goal's way, to a listing that can move now. So rises start with the
+// best phone, and cuts with the worst.
+fn next_step(family: Family, targets: [Target], prices: [Zloty], goal: Int) -> (Int, Target)? {
+  var at = goal, is_making_headroom = false
+  loop {
+    var step = targets[at]
+
+    // If the prices began out of order, a listing may have to go past its target for a while, since
+    // no edit may leave it under a worse one.
+    if is_making_headroom {
+      for i in family.below(at) { step.at_least(prices[i], :stay_above(family.members[i].id)) }
+    }
+
+    if step.price < try family.members[at].floor { return none }
+    if family.above(at).last_where(i => prices[i] < step.price) is some(better) {
+      (at, is_making_headroom) = (better, true)
+    } else if family.below(at).first_where(i => prices[i] > step.price) is some(worse) {
+      at = worse
+    } else {
+      return (at, step)
+    }
+  }
+}

@@ -1,0 +1,96 @@
+import ./board { Board }
+import ./money { Terms }
+import ./samples { Sketch, family_of, member }
+import ./targets { Member }
+
+fn plan_for(take members: List<Member>) -> Plan { make([Family(members)], Rules {}) }
+
+fn moves_for(plan: Plan, goal: Str) -> List<Text> {
+  group = plan.groups.first_where(group => group.goal == goal) else return []
+  group.moves.map(move => "{move.listing} {move.price}")
+}
+
+test "a cut starts with the worst grade" {
+  plan = plan_for([member(:fair, 900), member(:good, 950), member(:very_good, 1000, ann: 801)])
+  expect moves_for(plan, "128-very_good")
+    == ["128-fair 760.00", "128-good 780.00", "128-very_good 800.00"]
+}
+
+test "a rise starts with the best grade" {
+  plan = plan_for([member(:fair, 900), member(:good, 950), member(:very_good, 1000)])
+  expect moves_for(plan, "128-fair")
+    == ["128-very_good 2000.00", "128-good 1980.00", "128-fair 1960.00"]
+}
+
+test "a relative that isn't in the way isn't part of the group" {
+  plan = plan_for([member(:fair, 790), member(:good, 1000, ann: 801)])
+  expect moves_for(plan, "128-good") == ["128-good 800.00"]
+}
+
+test "prices that begin back to front are mended without another wrong one" {
+  plan = plan_for([member(:fair, 1200), member(:good, 800, ann: 1001)])
+  expect moves_for(plan, "128-good") == ["128-good 1200.00", "128-fair 980.00", "128-good 1000.00"]
+}
+
+test "a change is worth an edit once enough money is at stake" {
+  near = member(:good, 1000, ann: 999)
+  expect plan_for([Member { ..near, phones_at_stake: 2 }]).groups.is_empty()
+  expect plan_for([Member { ..near, phones_at_stake: 3 }]).groups[0].stake == 6
+}
+
+test "mending comes first, and then the most money for each edit" {
+  families = [
+    Family([Member { ..member(:good, 1000, ann: 901), id: "100 in one edit" }]),
+    Family([Member { ..member(:good, 1000, ann: 961), id: "120 in one edit", phones_at_stake: 3 }]),
+    Family([
+      Member { ..member(:fair, 1000), phones_at_stake: 0 },
+      Member { ..member(:good, 1000, ann: 851), id: "150 in two edits" },
+    ]),
+    Family([
+      Member { ..member(:fair, 1001, ann: 981), phones_at_stake: 0 },
+      Member { ..member(:good, 1000, ann: 1001), id: "on target" },
+    ]),
+    Family([Member { ..member(:good, 499.99, ann: 501), id: "under its floor" }]),
+  ]
+  expect make(families, Rules {}).groups.map(group => group.goal)
+    == ["under its floor", "128-fair", "120 in one edit", "100 in one edit", "150 in two edits"]
+}
+
+test "a listing is stuck if its floor is above a better one that can't be edited" {
+  plan = plan_for([
+    Member { ..member(:fair, each(800, 900)), floor: 950 },
+    Member { ..member(:good, 900), floor: none },
+  ])
+  expect plan == Plan { groups: [], stuck: [("128-fair", :under_floor)] }
+}
+
+const no_fees = Terms { commission_percent: 0, fixed_fee: 0, min_margin: 0 }
+
+test "from any prices, the board allows each move, and the plans come to an end" (
+  sketches: List<Sketch>,
+  has_fixed_listings: Bool,
+) {
+  var members = family_of(sketches.filter(s => has_fixed_listings or s.floor is not none)).members
+  var board = Board(), edits = 0
+  for one in members {
+    board.observe(one.id, one.product, one.price, Moment.epoch())
+  }
+
+  // As in the program, the plan is made afresh after each confirmation.
+  while plan_for(members).groups.first() is some(group) {
+    move = group.moves[0]
+    edit moved = members.first_where(one => one.id == move.listing) else panic("it's a member")
+    floor = moved.floor else panic("a listing that can't be edited was moved")
+    expect board.begin_edit(move.listing, move.price, floor, no_fees) is not none
+    board.end_edit(move.listing, :applied, Moment.epoch())
+    moved.price = move.price
+    edits += 1
+    expect edits <= 2 * members.size
+  }
+
+  if has_fixed_listings { return }
+  for one in members {
+    expect one.phones_at_stake == 0 or (one.floor is some(floor) and one.price >= floor)
+    expect members.all(other => not one.product.is_below(other.product) or one.price <= other.price)
+  }
+}
