@@ -1,7 +1,10 @@
 // The shop file, which has the seller's listings and terms.
 import json { Json }
+import ./budget { Limit, Period }
 import ./money { Amount, Terms }
 import ./product { Gigabytes, Grade, Name, Product }
+import ./rivals
+import ./targets
 
 // The marketplace's name for a listing. It has to be fit for a URL's path.
 pub type ListingId = Text where is_listing_id(it), "must be made of letters, digits, - and _"
@@ -23,6 +26,11 @@ pub fn Listing.product(self) -> Product { Product(@model, @storage_gb, @grade) }
 pub data Shop {
   seller: Name,  // our own name among the offers
   terms: Terms,
+  edit_limit: Limit,
+  // The marketplace never acts on a call later than this after we've given up on it.
+  settle_seconds: Period = 30s,
+  pricing: targets.Rules = targets.Rules {},
+  contests: rivals.Rules = rivals.Rules {},
   listings: List<Listing>,
 }
 

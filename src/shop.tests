@@ -1,5 +1,6 @@
 const valid = """
   \{"seller": "Us", "terms": \{"commission_percent": 8.5, "fixed_fee": 10, "min_margin": 50},
+   "edit_limit": \{"edits": 20, "per_seconds": 60}, "pricing": \{"undercut": 0.01},
    "listings": [
     \{"id": "a", "model": "Pixel 8", "storage_gb": 128, "grade": "good", "list_price": 1500},
     \{"id": "b", "model": "pixel 8", "storage_gb": 128, "grade": "fair", "list_price": 1399.99}]}
@@ -8,6 +9,8 @@ const valid = """
 test "a shop file is read" {
   shop = parse(valid)
   expect shop.terms == Terms { commission_percent: 8.5, fixed_fee: 10, min_margin: 50 }
+  expect shop.edit_limit == Limit { edits: 20, per_seconds: 1m }
+  expect shop.pricing == targets.Rules { undercut: 0.01 }
   expect shop.listings[1].list_price == 1399.99
   expect shop.listings[1].product().is_below(shop.listings[0].product())
 }
@@ -22,6 +25,7 @@ test "a mistake in the shop file is refused" {
     ("8.5", "100"),
     ("1399.99", "1399.999"),
     ("1500", "-1"),
+    ("60", "0"),
     (`"b"`, `".."`),
     ("fair", "shiny"),
     ("min_margin", "minimum_margin"),

@@ -1,0 +1,171 @@
+// All of the repricer's state, and what each event does to it. It uses no ports, and is told the
+// time.
+import json { Json }
+import unicode
+import ./board { Board, Edit }
+import ./budget { Budget }
+import ./ledger { Stock }
+import ./money { Amount, Zloty }
+import ./offers { Offer }
+import ./plan { Group, Move, Need, Plan }
+import ./product { Product }
+import ./rivals { Rivals }
+import ./shop { Listing, Shop }
+import ./targets { Family, Member, Reason }
+
+// How many edits may be waiting for an answer at once.
+pub const max_open_edits = 4
+
+// How long a listing is left alone after the marketplace has refused its price.
+const rest_after_refusal = 10m
+
+// What has to outlast a restart. Prices and costs are read afresh.
+pub data Memory { rivals: Rivals = Rivals(), budget: Budget = Budget() }
+pub Memory is Json
+
+// An edit to send, and why. `goal` is the listing whose `need` and `stake` it serves.
+pub data Decision {
+  permit: Edit,
+  from: Amount,
+  reason: Reason,
+  goal: Text,
+  need: Need,
+  stake: Zloty,
+}
+
+// How an edit ended.
+pub type Answer =
+  | confirmed
+  | refused
+  | try_later(Duration)  // It had no effect, and no other edit would have either.
+  | lost                 // It may have taken effect, or may yet.
+
+pub type Engine {
+  shop: Shop,
+  our_name: Text,
+  products: Set<Product>,
+  pub readonly memory: Memory,
+  pub readonly board: Board = Board(),
+  pub stocks: Map<Text, Stock> = Map(),
+  refused_at: Map<Text, Moment> = Map(),
+  // Until this time, an edit from an earlier run may still take effect.
+  pub readonly quiet_at: Moment?,
+}
+
+pub fn Engine.new(take shop: Shop, take memory: Memory, now: Moment) -> Engine {
+  while memory.budget.open > 0 { memory.budget.close(now + shop.settle_seconds) }
+  Engine {
+    our_name: unicode.name_key(shop.seller),
+    products: Set.of(shop.listings.map(listing => listing.product())),
+    quiet_at: memory.budget.last_arrival(),
+    shop,
+    memory,
+  }
+}
+
+// If this offer starts a pause, returns when that ends.
+pub fn Engine.hear(edit self, offer: Offer, now: Moment) -> Moment? {
+  if offer.seller == @our_name or not @products.has(offer.product) { return none }
+  @memory.rivals.add(offer, @shop.contests, now)
+}
+
+// Takes in the marketplace's list of our prices.
+pub fn Engine.observe(edit self, prices: Map<Text, Amount>, asked_at: Moment) {
+  if @quiet_at is some(quiet_at) and asked_at <= quiet_at { return }
+  for listing in @shop.listings {
+    @board.observe(listing.id, listing.product(), prices.get(listing.id), asked_at)
+  }
+}
+
+fn Engine.is_resting(self, listing: Str, now: Moment) -> Bool {
+  @refused_at.get(listing) is some(at) and now - at < rest_after_refusal
+}
+
+// Returns none if the listing isn't on the marketplace.
+fn Engine.member(self, listing: Listing, now: Moment) -> Member? {
+  slot = try @board.slots.get(listing.id)
+  var member = Member {
+    id: listing.id,
+    product: slot.product,
+    price: slot.expected(),
+    floor: none,
+    list_price: listing.list_price,
+    phones_at_stake: 0,
+  }
+
+  if @stocks.get(listing.id) is some(stock) and not @is_resting(listing.id, now) {
+    member.floor = @shop.terms.floor(stock.cost)
+    member.phones_at_stake = stock.phones_at_stake(now)
+    member.offers = @memory.rivals.offers_for(slot.product, now)
+  }
+
+  member
+}
+
+// The plan supposes that open edits will take effect. The board holds back whatever depends on
+// that.
+pub fn Engine.make_plan(edit self, now: Moment) -> Plan {
+  @memory.rivals.forget_old(@shop.contests, now)
+  members = @shop.listings.filter_map(listing => @member(listing, now))
+  by_model = members.group_by(member => member.product.model)
+  plan.make(by_model.map((_, relatives) => Family(relatives)), @shop.pricing)
+}
+
+// Begins the edits that can be sent now. A group that's waiting for a confirmation keeps room in
+// the budget for the rest of its edits, so that less valuable ones can't take it meanwhile.
+pub fn Engine.begin_edits(edit self, groups: [Group], now: Moment) -> List<Decision> {
+  room = @memory.budget.room(@shop.edit_limit, now)
+  var decisions = List<Decision>(), provided_for = Set<Text>()
+  for group in groups {
+    for move in group.moves {
+      if provided_for.size >= room or @memory.budget.open >= max_open_edits { return decisions }
+      if provided_for.add(move.listing) and @begin(group, move, now) is some(decision) {
+        decisions.push(decision)
+      }
+    }
+  }
+
+  decisions
+}
+
+fn Engine.begin(edit self, group: Group, move: Move, now: Moment) -> Decision? {
+  // Each price is checked against its own listing's latest cost, and the shop's terms.
+  claim if result is some(decision) {
+    @stocks.get(decision.permit.listing) is some(stock)
+      and decision.permit.cost == stock.cost
+      and decision.permit.terms == @shop.terms
+  }
+
+  cost = (try @stocks.get(move.listing)).cost
+  permit = try @board.begin_edit(move.listing, move.price, cost, @shop.terms)
+  slot = @board.slots[move.listing]
+
+  // allow(slow-guard): The budget is short, and edits are rare.
+  @memory.budget.spend(@shop.edit_limit, now)
+  @memory.rivals.note_our_price(slot.product, move.price, now)
+  Decision {
+    permit,
+    from: slot.price,
+    reason: move.reason,
+    goal: group.goal,
+    need: group.need,
+    stake: group.stake,
+  }
+}
+
+pub fn Engine.end_edit(edit self, listing: Str, answer: Answer, now: Moment) {
+  settled_at = if answer is :lost { now + @shop.settle_seconds } else { now }
+  @memory.budget.close(settled_at)
+  match answer {
+    :confirmed => @board.end_edit(listing, :applied, now)
+    :lost => @board.end_edit(listing, :unknown(until: settled_at), now)
+    :refused => {
+      @board.end_edit(listing, :not_applied, now)
+      @refused_at[listing] = now
+    }
+    :try_later(delay) => {
+      @board.end_edit(listing, :not_applied, now)
+      @memory.budget.hold_until(now + delay)
+    }
+  }
+}

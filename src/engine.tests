@@ -1,0 +1,151 @@
+import ./budget { Limit }
+import ./money { Terms }
+import ./product { Grade }
+
+const start = Moment.epoch()
+
+// Pixel 8s in three grades and a Pixel 9, each with a floor of 500 and a competitor just above it.
+const listings: List<(Text, Text, Grade, Amount)> = [
+  ("fair", "Pixel 8", :fair, 900),
+  ("good", "Pixel 8", :good, 950),
+  ("best", "Pixel 8", :like_new, 1000),
+  ("nine", "Pixel 9", :good, 1500),
+]
+
+fn shop_with(edits: Int) -> Shop {
+  Shop {
+    seller: "Us",
+    terms: Terms { commission_percent: 8, fixed_fee: 10, min_margin: 50 },
+    edit_limit: Limit { edits, per_seconds: 1m },
+    listings: listings.map(((id, model, grade, _)) => {
+      Listing { id, model, storage_gb: 128, grade, list_price: 2000 }
+    }),
+  }
+}
+
+fn opening_prices() -> Map<Text, Amount> { Map.of(listings, one => (one.0, one.3)) }
+
+fn opened(edits: Int = 100) -> Engine {
+  var engine = Engine(shop_with(edits), Memory {}, start)
+  engine.observe(opening_prices(), start)
+  for (id, _, _, price) in listings {
+    engine.stocks[id] = Stock { cost: 400, phones: 5 }
+    engine.offer("ann", id, price + 1)
+  }
+
+  engine
+}
+
+fn Engine.offer(edit self, seller: Str, id: Str, price: Amount, at: Duration = 0s) {
+  listing = @shop.listings.first_where(listing => listing.id == id) else panic("it's listed")
+  _ = @hear(Offer(seller, listing.product(), price), start + at)
+}
+
+fn Engine.sends(edit self, at: Duration = 0s) -> List<Text> {
+  groups = @make_plan(start + at).groups
+  @begin_edits(groups, start + at).map(sent => "{sent.permit.listing} {sent.permit.price}")
+}
+
+test "a flood of offers becomes one edit" {
+  var engine = opened()
+  for step in 0..1000 {
+    engine.offer("seller {step % 7}", "nine", Amount(2199 - step))
+  }
+
+  expect engine.sends() == ["nine 1199.00"]
+  expect engine.sends().is_empty()
+}
+
+test "our own offers aren't competition" {
+  var engine = opened()
+  engine.offer("US ", "nine", 1200)
+  expect engine.sends().is_empty()
+}
+
+test "each edit of a group waits for the one before, while other models go ahead" {
+  var engine = opened()
+  engine.offer("bob", "best", 801)
+  engine.offer("bob", "nine", 1491)
+  expect engine.sends() == ["fair 740.00", "nine 1490.00"]
+  expect engine.sends().is_empty()
+  engine.end_edit("fair", :confirmed, start)
+  expect engine.sends() == ["good 760.00"]
+  engine.end_edit("good", :confirmed, start)
+  expect engine.sends() == ["best 800.00"]
+}
+
+test "a smaller stake can't take the edits that a group is going to need" {
+  var engine = opened(edits: 3)
+  engine.offer("bob", "best", 801)
+  engine.offer("bob", "nine", 1491)
+  for (id, price) in [("fair", 740), ("good", 760), ("best", 800)] {
+    expect engine.sends() == ["{id} {price}.00"]
+    engine.end_edit(id, :confirmed, start)
+  }
+
+  expect engine.sends(at: 60s).is_empty()
+  expect engine.sends(at: 61s) == ["nine 1490.00"]
+}
+
+test "a cost that rises halfway through a group applies to the rest of it" {
+  var engine = opened()
+  engine.offer("bob", "good", 801)
+  expect engine.sends() == ["fair 780.00"]
+  engine.stocks["good"].cost = 768  // The floor is now 900.
+  engine.end_edit("fair", :confirmed, start)
+  expect engine.sends() == ["fair 900.00"]
+}
+
+test "a lost edit holds up its group until the prices have been read again" {
+  var engine = opened()
+  engine.offer("bob", "good", 801)
+  expect engine.sends() == ["fair 780.00"]
+  engine.end_edit("fair", :lost, start)
+  engine.observe(opening_prices(), start + 30s)
+  expect engine.sends(at: 30s).is_empty()
+  engine.observe(opening_prices(), start + 31s)
+  expect engine.sends(at: 31s) == ["fair 780.00"]
+}
+
+test "a refused listing is left alone for a while, and the others fit around it" {
+  var engine = opened()
+  engine.offer("bob", "good", 801)
+  expect engine.sends() == ["fair 780.00"]
+  engine.end_edit("fair", :refused, start)
+  expect engine.sends(at: 9m).is_empty()
+  expect engine.sends(at: 10m) == ["fair 780.00"]
+}
+
+test "a listing with no known cost is never edited" {
+  var engine = opened()
+  engine.stocks.swap_remove("nine")
+  engine.offer("bob", "nine", 1201)
+  expect engine.sends().is_empty()
+}
+
+test "an automatic seller is followed three times, and then not until the pause is over" {
+  var engine = opened()
+  engine.offer("bot", "nine", 1490)
+  for price in [1489, 1479, 1469] {
+    expect engine.sends() == ["nine {price}.00"]
+    engine.offer("bot", "nine", Amount(price - 9))  // It answers before the marketplace does.
+    engine.end_edit("nine", :confirmed, start)
+  }
+
+  expect engine.sends(at: 59m).is_empty()
+  expect engine.sends(at: 60m) == ["nine 1459.00"]
+}
+
+test "after a crash, prices aren't trusted while an old edit could still take effect" {
+  var crashed = opened(edits: 1)
+  crashed.offer("bob", "nine", 1201)
+  expect crashed.sends() == ["nine 1200.00"]
+
+  var engine = Engine(shop_with(1), json.decode<Memory>(json.encode(crashed.memory)), start + 1s)
+  engine.stocks = crashed.stocks
+  engine.observe(opening_prices(), start + 31s)
+  expect engine.board.slots.is_empty()
+  engine.observe(opening_prices(), start + 32s)
+  expect engine.sends(at: 91s).is_empty()
+  expect engine.sends(at: 92s) == ["nine 1200.00"]
+}
