@@ -1,0 +1,54 @@
+// The marketplace's API. No other module uses the network.
+import json { Json }
+import web
+import ./board { Edit }
+import ./engine { Answer }
+import ./money { Amount }
+
+pub type Marketplace { api: web.Client }
+
+// The client doesn't retry, since only the engine knows whether a price is still safe to send.
+pub fn from_env() -> Marketplace {
+  Marketplace { api: web.from_env(url: "MARKETPLACE_URL", bearer: "MARKETPLACE_TOKEN") }
+}
+
+data Listed { id: Text, price: Amount }
+data Listings is Json { listings: List<Listed> }
+
+pub fn Marketplace.prices(self) -> Map<Text, Amount> {
+  Map.of(@api.get_json<Listings>("/listings").listings, listed => (listed.id, listed.price))
+}
+
+data NewPrice is Json { price: Amount }
+
+// How long to hold off when the marketplace is down or busy, and doesn't say.
+const default_delay = 10s
+
+// This is a POST, because a PUT may be sent again, and the first copy could then arrive after a
+// later edit. Returns how it ended, and the details for the log.
+pub fn Marketplace.set_price(self, permit: Edit) -> (Answer, Text) {
+  claim before web.Client.send(_, _, call) {
+    call.body is :json(body) and json.try_decode<NewPrice>(body) == NewPrice { price: permit.price }
+  }
+
+  body = json.encode(NewPrice { price: permit.price })
+  call = web.Request { method: "POST", body: :json(body) }
+  sent = @api.send("/listings/{permit.listing}/price", call)
+  (answer_of(sent, Clock.now()), sent.describe())
+}
+
+// Anything that doesn't plainly say yes or no is lost. That includes a 202, which only promises.
+fn answer_of(sent: web.SendResult, now: Moment) -> Answer {
+  match sent {
+    :response(response) => match response.status {
+      200 | 204 => :confirmed
+      429 => :try_later(response.retry_after(now) else default_delay)
+      408 => :lost
+      400..=499 => :refused
+      else => :lost
+    }
+    :not_sent(_) => :try_later(default_delay)
+    :invalid(_) => :refused
+    :too_large(_, _) | :truncated(_, _) | :lost(_) | :timed_out | :canceled(_) => :lost
+  }
+}

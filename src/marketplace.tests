@@ -1,0 +1,43 @@
+import ./board { Board }
+import ./money { Terms }
+import ./product { Product }
+
+fn test_market() -> Marketplace {
+  Marketplace { api: web.Client { site: web.site("https://market.example") } }
+}
+
+fn permit_for(price: Amount) -> Edit {
+  var board = Board()
+  board.observe("p8", Product("Pixel 8", 128, :good), 900, Moment.epoch())
+  terms = Terms { commission_percent: 0, fixed_fee: 0, min_margin: 0 }
+  board.begin_edit("p8", price, 1, terms) else panic("nothing is in its way")
+}
+
+test "our prices are read" {
+  body = `{"listings":[{"id":"p8","price":999.90,"title":"Pixel 8"}]}`
+  var http = web.FakeHttp { replies: [web.reply(200, body)] }
+  with Http = edit http { expect test_market().prices()["p8"] == 999.9 }
+}
+
+test "an edit is sent once, and only a plain yes confirms it" {
+  cases: List<(u16, Answer)> = [
+    (200, :confirmed),
+    (204, :confirmed),
+    (202, :lost),
+    (302, :lost),
+    (404, :refused),
+    (422, :refused),
+    (408, :lost),
+    (429, :try_later(10s)),
+    (500, :lost),
+    (503, :lost),
+  ]
+  for (status, expected) in cases {
+    var http = web.FakeHttp { replies: [web.reply(status)] }
+    with Http = edit http {
+      expect test_market().set_price(permit_for(849.5)).0 == expected
+    }
+
+    expect http.sent.size == 1
+  }
+}
