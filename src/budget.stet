@@ -17,7 +17,7 @@ pub type Budget {
   held_until: Moment = Moment.epoch(),
 }
 
-pub Budget is Json
+pub Budget is Json { is_saved = true }
 
 pub fn Budget.new() -> Budget { Budget {} }
 

@@ -1,6 +1,5 @@
 // All of the repricer's state, and what each event does to it. It uses no ports, and is told the
 // time.
-import json { Json }
 import unicode
 import ./board { Board, Edit }
 import ./budget { Budget }
@@ -21,7 +20,6 @@ const rest_after_refusal = 10m
 
 // What has to outlast a restart. Prices and costs are read afresh.
 pub data Memory { rivals: Rivals = Rivals(), budget: Budget = Budget() }
-pub Memory is Json
 
 // An edit to send, and why. `goal` is the listing whose `need` and `stake` it serves.
 pub data Decision {

@@ -141,7 +141,7 @@ test "after a crash, prices aren't trusted while an old edit could still take ef
   crashed.offer("bob", "nine", 1201)
   expect crashed.sends() == ["nine 1200.00"]
 
-  var engine = Engine(shop_with(1), json.decode<Memory>(json.encode(crashed.memory)), start + 1s)
+  var engine = Engine(shop_with(1), crashed.memory, start + 1s)
   engine.stocks = crashed.stocks
   engine.observe(opening_prices(), start + 31s)
   expect engine.board.slots.is_empty()

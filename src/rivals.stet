@@ -32,7 +32,7 @@ data OurPrice { price: Amount, sent_at: Moment }
 data Contest { ours: OurPrice? = none, rivals: Map<Text, Rival> = Map() }
 
 pub type Rivals { contests: Map<Product, Contest> }
-pub Rivals is Json
+pub Rivals is Json { is_saved = true }
 
 pub fn Rivals.new() -> Rivals { Rivals { contests: Map() } }
 

@@ -1,0 +1,104 @@
+// The data folder, which has the log of prices and what the next run needs to know.
+import io
+import json { Json }
+import ./budget { Budget }
+import ./engine { Answer, Decision, Memory }
+import ./money { Amount, Zloty }
+import ./offers { Offer }
+import ./product { Product }
+import ./rivals { Rivals }
+
+pub type Journal { folder: Path }
+
+pub fn Journal.create(folder: Path) -> Journal {
+  io.make_folders(folder)
+  Journal { folder }
+}
+
+// Two workers would each take their own view of the prices for the truth, so only one may run.
+pub fn Journal.lock(self) -> io.Lock { io.lock("{@folder}/", 0s) }
+
+pub data Damaged { name: Text, problem: json.Error }
+
+pub Damaged is Shown {
+  fn text(self) -> LogLine { "{@name} is damaged: {@problem}" }
+}
+
+fn Journal.read_saved<T: Json + Owned>(self, name: Str) -> T? {
+  saved = io.read("{@folder}/{name}") catch io.Error { reason: :missing, .. } { return none }
+  json.decode_saved<T>(saved) catch problem { fail Damaged { name, problem } }
+}
+
+pub fn Journal.load(self) -> Memory {
+  Memory {
+    rivals: @read_saved<Rivals>("rivals.json") else Rivals(),
+    budget: @read_saved<Budget>("budget.json") else Budget(),
+  }
+}
+
+// The budget has its own file because it's small, and has to be saved before every edit.
+pub fn Journal.save_budget(self, budget: Budget) {
+  io.save("{@folder}/budget.json", json.encode(budget))
+}
+
+pub fn Journal.save_rivals(self, rivals: Rivals) {
+  io.save("{@folder}/rivals.json", json.encode(rivals))
+}
+
+data Sending {
+  at: Moment,
+  listing: Text,
+  from: Amount,
+  to: Amount,
+  cost: Amount,
+  reason: Text,
+  goal: Text,
+  need: Text,
+  stake: Zloty,
+}
+
+data Answered { at: Moment, listing: Text, to: Amount, outcome: Text, details: Text }
+data Paused { at: Moment, seller: Text, product: Product, until: Moment }
+type Entry = sending(Sending) | answered(Answered) | paused(Paused)
+
+Entry is Json { tag = :member("event") }
+
+fn Journal.log(self, entry: Entry) {
+  io.append_lines("{@folder}/log.jsonl", "{json.encode(entry)}\n")
+}
+
+pub fn Journal.log_decision(self, decision: Decision, at: Moment) {
+  @log(:sending(Sending {
+    at,
+    listing: decision.permit.listing,
+    from: decision.from,
+    to: decision.permit.price,
+    cost: decision.permit.cost,
+    reason: decision.reason.explain(),
+    goal: decision.goal,
+    need: decision.need.name,
+    stake: decision.stake,
+  }))
+}
+
+pub table outcome_of(answer: Answer) -> Str {
+  :confirmed    => "confirmed"
+  :refused      => "refused"
+  :try_later(_) => "postponed"
+  :lost         => "unconfirmed"
+}
+
+pub fn Journal.log_answer(self, decision: Decision, answer: Answer, details: Str, at: Moment) {
+  permit = decision.permit
+  @log(:answered(Answered {
+    at,
+    listing: permit.listing,
+    to: permit.price,
+    outcome: outcome_of(answer),
+    details,
+  }))
+}
+
+pub fn Journal.log_pause(self, offer: Offer, until: Moment, at: Moment) {
+  @log(:paused(Paused { at, seller: offer.seller, product: offer.product, until }))
+}

@@ -1,0 +1,37 @@
+import system { FakeDisk }
+import ./budget { Limit }
+import ./rivals { Rules }
+
+with Fs, Disk, FileInfo, FileControl = FakeDisk.new()
+
+const start = Moment.epoch()
+
+fn offer() -> Offer { Offer("bot", Product("Pixel 8", 128, :good), 900) }
+
+test "offers, pauses and spent edits are read back" {
+  journal = Journal.create("data")
+  var memory = journal.load()
+  expect memory == Memory {}
+
+  memory.budget.spend(Limit { edits: 1, per_seconds: 1m }, start)
+  memory.rivals.note_our_price(offer().product, 901, start)
+  expect memory.rivals.add(offer(), Rules { rounds: 1 }, start) is not none
+  journal.save_budget(memory.budget)
+  journal.save_rivals(memory.rivals)
+  expect journal.load() == memory
+}
+
+test "a damaged file isn't taken for a fresh start" {
+  journal = Journal.create("data")
+  io.save("data/budget.json", `{"open":`)
+  expect journal.load() fails Damaged { name: "budget.json", .. }
+}
+
+test "the log has a line for each event" {
+  journal = Journal.create("data")
+  for _ in 0..2 { journal.log_pause(offer(), start + 1h, start) }
+  line = `{"event":"paused","at":"1970-01-01T00:00:00.000Z","seller":"bot",`
+    + `"product":{"model":"pixel 8","storage_gb":128,"grade":"good"},`
+    + `"until":"1970-01-01T01:00:00.000Z"}`
+  expect io.read_text("data/log.jsonl") == "{line}\n{line}\n"
+}
