@@ -47,7 +47,8 @@ pub type Engine {
   pub stocks: Map<Text, Stock> = Map(),
   refused_at: Map<Text, Moment> = Map(),
   // Until this time, an edit from an earlier run may still take effect.
-  pub readonly quiet_at: Moment?,
+  quiet_at: Moment?,
+  has_prices: Bool = false,
 }
 
 pub fn Engine.new(take shop: Shop, take memory: Memory, now: Moment) -> Engine {
@@ -70,6 +71,7 @@ pub fn Engine.hear(edit self, offer: Offer, now: Moment) -> Moment? {
 // Takes in the marketplace's list of our prices.
 pub fn Engine.observe(edit self, prices: Map<Text, Amount>, asked_at: Moment) {
   if @quiet_at is some(quiet_at) and asked_at <= quiet_at { return }
+  @has_prices = true
   for listing in @shop.listings {
     @board.observe(listing.id, listing.product(), prices.get(listing.id), asked_at)
   }
@@ -166,4 +168,9 @@ pub fn Engine.end_edit(edit self, listing: Str, answer: Answer, now: Moment) {
       @memory.budget.hold_until(now + delay)
     }
   }
+}
+
+// Whether every edit so far has a known outcome.
+pub fn Engine.is_settled(self) -> Bool {
+  @has_prices and @board.slots.all((_, slot) => slot.status is :settled(_))
 }

@@ -10,13 +10,14 @@ import ./rivals { Rivals }
 
 pub type Journal { folder: Path }
 
-pub fn Journal.create(folder: Path) -> Journal {
-  io.make_folders(folder)
-  Journal { folder }
-}
+pub fn Journal.new(folder: Path) -> Journal { Journal { folder } }
 
-// Two workers would each take their own view of the prices for the truth, so only one may run.
-pub fn Journal.lock(self) -> io.Lock { io.lock("{@folder}/", 0s) }
+// Creates the folder if need be. Two workers would each take their own view of the prices for the
+// truth, so this fails if another has the lock.
+pub fn Journal.lock(self) -> io.Lock {
+  io.make_folders(@folder)
+  io.lock("{@folder}/", 0s)
+}
 
 pub data Damaged { name: Text, problem: json.Error }
 

@@ -6,10 +6,15 @@ with Fs, Disk, FileInfo, FileControl = FakeDisk.new()
 
 const start = Moment.epoch()
 
+fn empty_journal() -> Journal {
+  io.make_folders("data")
+  Journal("data")
+}
+
 fn offer() -> Offer { Offer("bot", Product("Pixel 8", 128, :good), 900) }
 
 test "offers, pauses and spent edits are read back" {
-  journal = Journal.create("data")
+  journal = empty_journal()
   var memory = journal.load()
   expect memory == Memory {}
 
@@ -22,13 +27,13 @@ test "offers, pauses and spent edits are read back" {
 }
 
 test "a damaged file isn't taken for a fresh start" {
-  journal = Journal.create("data")
+  journal = empty_journal()
   io.save("data/budget.json", `{"open":`)
   expect journal.load() fails Damaged { name: "budget.json", .. }
 }
 
 test "the log has a line for each event" {
-  journal = Journal.create("data")
+  journal = empty_journal()
   for _ in 0..2 { journal.log_pause(offer(), start + 1h, start) }
   line = `{"event":"paused","at":"1970-01-01T00:00:00.000Z","seller":"bot",`
     + `"product":{"model":"pixel 8","storage_gb":128,"grade":"good"},`

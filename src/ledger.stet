@@ -1,4 +1,5 @@
 // The seller's purchases and sales, one JSON line each, and the stock that they add up to.
+import io
 import json { Json }
 import ./money { Amount }
 import ./product { Name }
@@ -61,4 +62,18 @@ fn add_phones(edit stocks: Map<Text, Stock>, unsold: [Purchase]) {
     stock.cost = if stock.phones == 0 { phone.cost } else { max(stock.cost, phone.cost) }
     stock.phones += 1
   }
+}
+
+pub type Watcher { path: Path, last_read: io.Stat? }
+
+pub fn Watcher.new(path: Path) -> Watcher { Watcher { path, last_read: none } }
+
+// Returns none if the file hasn't changed since it was last read without a failure. It's read
+// whole, so that a correction to an old line counts too.
+pub fn Watcher.read_if_changed(edit self) -> Map<Text, Stock>? {
+  stat = io.stat(@path)
+  if stat is not none and stat == @last_read { return none }
+  stocks = read(io.read(@path))
+  @last_read = stat
+  stocks
 }

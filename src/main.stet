@@ -1,21 +1,62 @@
-// repricer --shop FILE
+// repricer --shop FILE --ledger FILE --data FOLDER
+//
+// Reads competitors' offers from standard input. MARKETPLACE_URL and MARKETPLACE_TOKEN say where
+// to send the prices.
 import cli
 import io
+import ./engine { Engine }
+import ./journal { Journal }
+import ./ledger
+import ./marketplace
 import ./shop
+import ./worker { Setup, SteadyClock }
 
-// Keeps a used-phone seller's prices competitive, profitable and in order.
+// Keeps a used-phone seller's prices competitive, profitable and in order. Reads competitors'
+// offers from standard input, and needs MARKETPLACE_URL and MARKETPLACE_TOKEN.
 data Options {
-  shop: cli.File,  // the listings, fees and pricing rules
+  shop: cli.File,    // the listings, fees and pricing rules
+  ledger: cli.File,  // purchases and sales, which may be added to at any time
+  folder: cli.File,  // where to keep the log and the saved state
 }
 
-Options is cli.Cli { shop as "--shop FILE" }
+Options is cli.Cli {
+  shop as "--shop FILE", ledger as "--ledger FILE", folder as "--data FOLDER"
+}
+
+type Failure = cannot_start(LogLine) | stopped(LogLine)
+
+// Returns whether all went well.
+fn run(options: Options) -> Bool {
+  seller = shop.parse(io.read(options.shop.path())) catch e {
+    fail Failure.cannot_start("can't use the shop file: {e}")
+  }
+
+  market = marketplace.from_env() catch e { fail Failure.cannot_start("{e}") }
+
+  var watcher = ledger.Watcher(options.ledger.path())
+  stocks = watcher.read_if_changed() catch e {
+    fail Failure.cannot_start("can't use the ledger: {e}")
+  }
+
+  journal = Journal(options.folder.path())
+  (_lock, memory) = (journal.lock(), journal.load()) catch e {
+    fail Failure.cannot_start("can't use the data folder: {e}")
+  }
+
+  setup = Setup { market, journal, clock: SteadyClock(), warm_up: seller.warm_up_seconds }
+  var engine = Engine(seller, memory, setup.clock.now())
+  engine.stocks = stocks else panic("a new watcher hasn't read the file before")
+  worker.run(setup, engine, watcher) catch e { fail Failure.stopped("had to stop: {e}") }
+}
 
 fn main() -> u8 {
   options = cli.read<Options>("repricer") catch e { return cli.report(e) }
-  settings = shop.parse(io.read(options.shop.path())) catch e {
-    return io.report(2, "repricer: can't use the shop file: {e}")
+  went_well = run(options) catch failure {
+    return match failure {
+      :cannot_start(message) => io.report(2, "repricer: {message}")
+      :stopped(message) => io.report(3, "repricer: {message}")
+    }
   }
 
-  Console.print("{settings.listings.size} listings")
-  0
+  if went_well { 0 } else { 1 }
 }

@@ -1,15 +1,238 @@
-// These tests run the real main on a simulated machine.
-import server/scenarios { CommandResult, run_command }
+// These tests run the real main against a fake marketplace, on a simulated disk, network and clock.
+import json { Json }
+import server/scenarios {
+  CommandResult, FakeResponse, HostProcess, PeerRequest, Peers, peer_address, read_file,
+  run_command, set_peer, start_command, wait, write_file,
+}
+import ./money { Zloty }
 
 with scenarios
 
-test "a shop file that can't be used is reported" {
-  scenarios.run(main, autostart: false, files: [("empty.json", "\{}")], () => {
-    expect run_command("--shop missing.json") == CommandResult {
+// ## The fake marketplace, which checks the seller's rules at every edit
+
+data Priced is Json { id: Text = "", price: Zloty }
+
+// Pairs of a worse listing and a better one.
+const order: List<(Text, Text)> = [
+  ("fair", "good"),
+  ("good", "best"),
+  ("fair", "best"),
+  ("fair", "big"),
+  ("good", "big"),
+]
+
+shared type Market {
+  prices: Map<Text, Zloty> =
+    Map.of_pairs([("fair", 900), ("good", 950), ("best", 1000), ("big", 1100)]),
+  accepted: List<Text> = [],
+  arrivals: List<Moment> = [],
+}
+
+Market is Peers {
+  fn respond(edit self, request: PeerRequest) -> FakeResponse {
+    if request.header("authorization") != "Bearer placeholder" {
+      return FakeResponse { status: 401 }
+    }
+
+    match request.route {
+      ["GET", "listings"] => {
+        listings = @prices.map((id, price) => Priced { id, price })
+        FakeResponse { body: "\{\"listings\":{json.encode(listings)}}" }
+      }
+      ["POST", "listings", id, "price"] => {
+        price = json.try_decode<Priced>(request.body)?.price else panic("an edit has a price")
+        @prices[id] = price
+        @accepted.push("{id} {price}")
+        @arrivals.push(request.at)
+
+        expect price.units * 92 >= (400 + 10 + 50) * 100 * 100
+        for (worse, better) in order {
+          if id == worse or id == better { expect @prices[worse] <= @prices[better] }
+        }
+
+        expect @arrivals.count(at => request.at - at <= 1m) <= 5
+        FakeResponse { delay_ms: 200 }
+      }
+      else => FakeResponse { status: 404 }
+    }
+  }
+}
+
+with Peers = Market {}
+
+// ## The seller's files
+
+const shop_file = """
+  \{"seller": "Us", "terms": \{"commission_percent": 8, "fixed_fee": 10, "min_margin": 50},
+   "edit_limit": \{"edits": 5, "per_seconds": 60},
+   "listings": [
+    \{"id": "fair", "model": "P8", "storage_gb": 128, "grade": "fair", "list_price": 900},
+    \{"id": "good", "model": "P8", "storage_gb": 128, "grade": "good", "list_price": 950},
+    \{"id": "best", "model": "P8", "storage_gb": 128, "grade": "like_new", "list_price": 1000},
+    \{"id": "big", "model": "P8", "storage_gb": 256, "grade": "good", "list_price": 1100}]}
+  """
+
+fn purchase(serial: Str, listing: Str, cost: Int) -> Text {
+  "\{\"type\":\"purchase\",\"serial\":\"{serial}\",\"listing\":\"{listing}\",\"cost\":{cost}}\n"
+}
+
+fn opening_ledger() -> Text {
+  purchase("1", "fair", 400)
+    + purchase("2", "good", 400)
+    + purchase("3", "best", 400)
+    + purchase("4", "big", 400)
+}
+
+fn offer(seller: Str, grade: Str, price: Int, storage_gb: Int = 128) -> Text {
+  product = "\"model\":\"P8\",\"storage_gb\":{storage_gb},\"grade\":\"{grade}\""
+  "\{\"type\":\"offer\",\"seller\":\"{seller}\",{product},\"price\":{price}}\n"
+}
+
+const arguments = "--shop shop.json --ledger ledger.jsonl --data data"
+
+fn with_shop(story: fn()) {
+  settings: [Str] = ["MARKETPLACE_URL={peer_address("market")}", "MARKETPLACE_TOKEN=placeholder"]
+  ledger_file = opening_ledger()
+  files: [(Str, [u8])] = [("shop.json", shop_file), ("ledger.jsonl", ledger_file)]
+  scenarios.run(main, autostart: false, settings: settings, files: files, story)
+}
+
+fn warmed_up() -> HostProcess {
+  process = start_command(arguments)
+  wait(31s)
+  process
+}
+
+fn finish(process: HostProcess) -> Int? {
+  process.close_input()
+  process.wait_for_exit(10m)
+}
+
+fn log_file() -> Text { read_file("data/log.jsonl") else "" }
+
+// ## Tests
+
+test "a cut goes down the grades in order, with a reason for each price" {
+  with_shop(() => {
+    run = run_command(
+      arguments,
+      input: offer("Ann", "like_new", 990) + offer("Ann", "like_new", 801),
+    )
+    expect run == CommandResult {
+      stdout: "fair: 900.00 -> 740.00 confirmed: to stay below good\n"
+        + "good: 950.00 -> 760.00 confirmed: to stay below best\n"
+        + "best: 1000.00 -> 800.00 confirmed: to beat ann at 801.00\n",
+    }
+
+    expect log_file().lines().size == 6
+    expect log_file().contains(
+      `"listing":"best","from":1000.00,"to":800.00,"cost":400.00,"reason":"to beat ann at 801.00"`
+    )
+  })
+}
+
+test "edits that don't depend on each other are sent at the same time" {
+  with_shop(() => {
+    input = offer("Ann", "like_new", 981) + offer("Ann", "good", 1051, storage_gb: 256)
+    expect run_command(arguments, input: input).exit_code == 0
+    expect Peers.accepted.sorted() == ["best 980.00", "big 1050.00", "good 940.00"]
+    expect Peers.arrivals[2] - Peers.arrivals[0] < 200ms
+  })
+}
+
+test "offers are gathered before the first edit" {
+  with_shop(() => {
+    process = start_command(arguments)
+    for price in reverse 800..820 {
+      process.type_text(offer("Ann", "fair", price))
+      wait(1s)
+    }
+
+    wait(15s)
+    expect Peers.accepted == ["fair 799.00"]
+    expect finish(process) == 0
+  })
+}
+
+test "a dear purchase lifts its listing, and the better ones first" {
+  with_shop(() => {
+    process = warmed_up()
+    write_file("ledger.jsonl", opening_ledger() + purchase("5", "good", 906))
+    wait(3s)
+    expect Peers.accepted == ["best 1090.00", "good 1050.00"]
+    expect finish(process) == 0
+  })
+}
+
+test "a contest with an automatic seller is paused, and stays so after a restart" {
+  with_shop(() => {
+    process = warmed_up()
+    for price in [890, 880, 870, 860] {
+      process.type_text(offer("Bot", "fair", price))
+      wait(5s)
+    }
+
+    process.signal(:kill)
+    expect process.stdout().contains("p8 128 GB fair: not following bot")
+    expect log_file().contains(`"event":"paused"`)
+    expect run_command(arguments, input: offer("Bot", "fair", 850)).exit_code == 0
+    expect Peers.accepted == ["fair 889.00", "fair 879.00", "fair 869.00"]
+  })
+}
+
+test "the limit on edits holds from one run to the next" {
+  with_shop(() => {
+    for price in [801, 701] {
+      expect run_command(arguments, input: offer("Ann", "like_new", price)).exit_code == 0
+    }
+
+    expect Peers.accepted.size == 6 and Peers.prices["best"] == 700
+  })
+}
+
+test "a price that was changed by hand is noticed and mended" {
+  with_shop(() => {
+    process = warmed_up()
+    Peers.prices["fair"] = 2000
+    wait(15s)
+    expect Peers.accepted == ["fair 900.00"]
+    expect finish(process) == 0
+  })
+}
+
+test "a bad offer is reported and skipped" {
+  with_shop(() => {
+    run = run_command(arguments, input: "\n\{oops\n" + offer("Ann", "fair", 801))
+    expect run.exit_code == 1 and run.stderr.contains("skipped offer line 2")
+    expect Peers.accepted == ["fair 800.00"]
+  })
+}
+
+test "it doesn't start without its files, or beside another copy" {
+  with_shop(() => {
+    expect run_command(arguments.replace("shop.json", "missing.json")) == CommandResult {
       exit_code: 2,
       stderr: "repricer: can't use the shop file: \"missing.json\": no such file or folder\n",
     }
 
-    expect run_command("--shop empty.json").exit_code == 2
+    expect run_command(arguments.replace("shop.json", "ledger.jsonl")).exit_code == 2
+    expect run_command(arguments.replace("ledger.jsonl", "shop.json")).exit_code == 2
+
+    process = warmed_up()
+    expect run_command(arguments).exit_code == 2
+    expect finish(process) == 0
+  })
+}
+
+test "it stops if its token is refused, but waits out other trouble" {
+  with_shop(() => {
+    set_peer("market", :status(401))
+    expect run_command(arguments).exit_code == 3
+
+    set_peer("market", :down)
+    process = warmed_up()
+    process.type_text(offer("Ann", "fair", 801))
+    set_peer("market", :ok)
+    expect finish(process) == 0 and Peers.accepted == ["fair 800.00"]
   })
 }

@@ -29,6 +29,8 @@ pub data Shop {
   edit_limit: Limit,
   // The marketplace never acts on a call later than this after we've given up on it.
   settle_seconds: Period = 30s,
+  // How long to gather offers before the first edit, unless the feed ends sooner.
+  warm_up_seconds: Period = 30s,
   pricing: targets.Rules = targets.Rules {},
   contests: rivals.Rules = rivals.Rules {},
   listings: List<Listing>,

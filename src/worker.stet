@@ -1,0 +1,208 @@
+// The tasks. One reads offers, one reads our prices, and a few send edits. They all report to one
+// loop, which owns the engine.
+
+import io
+import printf
+import queue { Queue, Request, Response }
+import tasks
+import ./budget { Budget }
+import ./engine { Answer, Decision, Engine, max_open_edits }
+import ./journal { Journal, outcome_of }
+import ./ledger
+import ./marketplace { Marketplace }
+import ./money { Amount }
+import ./offers { Offer }
+
+const round_interval = 1s  // An answer from the marketplace also starts a round.
+const reading_interval = 10s
+const saving_interval = 1m
+
+type Feed = offer(Offer) | bad_line(LogLine) | ended
+
+type Reply = prices(Map<Text, Amount>, asked_at: Moment) | answer(Decision, Answer, details: Text)
+
+// Replies have a queue of their own, so that they never wait behind a flood of offers.
+shared port FeedQueue = Queue<Feed> { handle }
+shared port ReplyQueue = Queue<Reply> { handle }
+shared port EditQueue = Queue<Decision> { handle }
+
+fn feed(take request: Request<Feed>) -> Response<Feed> { FeedQueue.handle(request) }
+fn replies(take request: Request<Reply>) -> Response<Reply> { ReplyQueue.handle(request) }
+fn edits(take request: Request<Decision>) -> Response<Decision> { EditQueue.handle(request) }
+
+// Tells the time without jumping when the system's clock is set, which could end a wait early.
+pub type SteadyClock { started_at: Moment, started: MonotonicTime }
+
+pub fn SteadyClock.new() -> SteadyClock {
+  SteadyClock { started_at: Clock.now(), started: Clock.monotonic() }
+}
+
+pub fn SteadyClock.now(self) -> Moment { @started_at + (Clock.monotonic() - @started) }
+
+pub data Setup { market: Marketplace, journal: Journal, clock: SteadyClock, warm_up: Duration }
+
+fn read_offers() {
+  var input = io.stdin(), number = 0
+  while input.read_line() is some(line) {
+    number += 1
+    if line.trim().is_empty() { continue }
+    item = Feed.offer(offers.parse(line)) catch e { :bad_line("skipped offer line {number}: {e}") }
+    if not queue.put(feed, item) { return }
+  }
+
+  _ = queue.put(feed, :ended)
+}
+
+fn read_prices(setup: Setup) {
+  loop {
+    asked_at = setup.clock.now()
+    queue_prices(setup.market, asked_at) catch e {
+      if e.code == "401" or e.code == "403" { fail e }
+      if not tasks.is_canceled() { Log.line("repricer: can't read our prices: {e}") }
+    }
+
+    if tasks.sleep(reading_interval) is not :woke { return }
+  }
+}
+
+fn queue_prices(market: Marketplace, asked_at: Moment) {
+  _ = queue.put(replies, :prices(market.prices(), asked_at: asked_at))
+}
+
+fn send_edits(setup: Setup) {
+  while queue.pop(edits) is :ok(decision) {
+    setup.journal.log_decision(decision, setup.clock.now())
+    (answer, details) = setup.market.set_price(decision.permit)
+    _ = queue.put(replies, :answer(decision, answer, details: details))
+  }
+}
+
+type Worker {
+  setup: read Setup,
+  engine: Engine,
+  ledger: ledger.Watcher,
+  saved_budget: Budget,
+  next_round: Moment,
+  next_save: Moment,
+  edits_begin: Moment,
+  has_feed_ended: Bool = false,
+  has_skipped_lines: Bool = false,
+  is_finished: Bool = false,
+}
+
+// Works until the feed has ended and no worthwhile edit is left. Returns whether all went well.
+pub fn run(setup: Setup, take engine: Engine, take watcher: ledger.Watcher) -> Bool {
+  now = setup.clock.now()
+  var worker = Worker {
+    setup,
+    saved_budget: Budget(),
+    engine,
+    ledger: watcher,
+    next_round: now,
+    next_save: now + saving_interval,
+    edits_begin: now + setup.warm_up,
+  }
+
+  with FeedQueue = Queue<Feed>.new(1024),
+      ReplyQueue = Queue<Reply>.new(max_open_edits + 1),
+      EditQueue = Queue<Decision>.new(max_open_edits) {
+    _ = tasks.all(
+      () => {
+        worker.work()
+        tasks.cancel_siblings()
+      },
+      () => read_offers() catch e {
+        if not tasks.is_canceled() { fail e }
+      },
+      () => read_prices(setup),
+      () => tasks.each_index(max_open_edits, _ => send_edits(setup)),
+    )
+  }
+
+  not worker.has_skipped_lines
+}
+
+fn Worker.work(edit self) {
+  while not @is_finished {
+    until_round = @next_round - @setup.clock.now()
+    _ = tasks.race(
+      () => queue.wait_for_item(feed),
+      () => queue.wait_for_item(replies),
+      () => tasks.sleep(until_round),
+    )
+    if tasks.is_canceled() { return }  // Another task has failed.
+
+    now = @setup.clock.now()
+    for item in queue.drain(feed) { @handle_feed(item, now) }
+    for reply in queue.drain(replies) { @handle_reply(reply, now) }
+    if now >= @next_round { @run_round() }
+  }
+
+  @save_budget()
+  @setup.journal.save_rivals(@engine.memory.rivals)
+}
+
+fn Worker.handle_feed(edit self, item: Feed, now: Moment) {
+  match item {
+    :offer(offer) => if @engine.hear(offer, now) is some(until) {
+      @setup.journal.log_pause(offer, until, now)
+      @next_save = now
+      product = offer.product
+      say(
+        "{product.model} {product.storage_gb} GB {product.grade.name}: not following {offer.seller}, which keeps undercutting us, until {until}"
+      )
+    }
+    :bad_line(message) => {
+      Log.line("repricer: {message}")
+      @has_skipped_lines = true
+    }
+    :ended => (@has_feed_ended, @edits_begin, @next_round) = (true, now, now)
+  }
+}
+
+fn Worker.handle_reply(edit self, reply: Reply, now: Moment) {
+  @next_round = now
+  match reply {
+    :prices(prices, asked_at) => @engine.observe(prices, asked_at)
+    :answer(decision, answer, details) => {
+      permit = decision.permit
+      @engine.end_edit(permit.listing, answer, now)
+      @setup.journal.log_answer(decision, answer, details, now)
+      say(
+        "{permit.listing}: {decision.from} -> {permit.price} {outcome_of(answer)}: {decision.reason.explain()}"
+      )
+    }
+  }
+}
+
+// Competitors choose their own names, so those can't be trusted with the terminal.
+fn say(line: Str) { io.write_stdout("{printf.replace_control_chars(line)}\n") }
+
+fn Worker.run_round(edit self) {
+  // This comes just before the plan, so that no price is based on a cost that has been replaced.
+  if @ledger.read_if_changed() is some(stocks) { @engine.stocks = stocks }
+
+  now = @setup.clock.now()
+  @next_round = now + round_interval
+  plan = @engine.make_plan(now)
+  decisions = if now >= @edits_begin { @engine.begin_edits(plan.groups, now) } else { [] }
+
+  // If we crash, the next run has to know that these edits may be on their way.
+  @save_budget()
+  for decision in decisions {
+    if not queue.try_put(edits, decision) { panic("the queue has room for every open edit") }
+  }
+
+  if now >= @next_save {
+    @setup.journal.save_rivals(@engine.memory.rivals)
+    @next_save = now + saving_interval
+  }
+
+  @is_finished = @has_feed_ended and plan.groups.is_empty() and @engine.is_settled()
+}
+
+fn Worker.save_budget(edit self) {
+  if @engine.memory.budget == @saved_budget { return }
+  @setup.journal.save_budget(@engine.memory.budget)
+  @saved_budget = @engine.memory.budget
+}
