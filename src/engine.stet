@@ -174,3 +174,35 @@ pub fn Engine.end_edit(edit self, listing: Str, answer: Answer, now: Moment) {
 pub fn Engine.is_settled(self) -> Bool {
   @has_prices and @board.slots.all((_, slot) => slot.status is :settled(_))
 }
+
+// What the seller should look into, because no edit can put it right.
+pub fn Engine.warnings(self, stuck: [(Text, Need)], now: Moment) -> List<Text> {
+  var warnings = @shop.listings.filter_map(listing => {
+    "{listing.id} can't be repriced: {try @obstacle(listing.id, now)}"
+  })
+
+  for (id, need) in stuck {
+    trouble = if need is :under_floor { "under its floor" } else { "out of order" }
+    warnings.push("{id} is {trouble}, and a listing that can't be repriced is in the way")
+  }
+
+  ids = Set.of(@shop.listings.map(listing => Text(listing.id)))
+  for id, stock in @stocks {
+    if stock.phones > 0 and not ids.has(id) {
+      warnings.push("the ledger has phones in stock for {id}, which isn't in the shop file")
+    }
+  }
+
+  warnings
+}
+
+fn Engine.obstacle(self, listing: Str, now: Moment) -> Text? {
+  if not @board.slots.has(listing) {
+    is_in_stock = @stocks.get(listing) is some(stock) and stock.phones > 0
+    return if is_in_stock and @has_prices { "it isn't on the marketplace" } else { none }
+  }
+
+  stock = @stocks.get(listing) else return "the ledger has no cost for it"
+  if @shop.terms.floor(stock.cost) is none { return "no price is high enough for its cost" }
+  if @is_resting(listing, now) { "the marketplace refused its last price" } else { none }
+}

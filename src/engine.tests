@@ -149,3 +149,24 @@ test "after a crash, prices aren't trusted while an old edit could still take ef
   expect engine.sends(at: 91s).is_empty()
   expect engine.sends(at: 92s) == ["nine 1200.00"]
 }
+
+test "the seller is told of whatever an edit can't put right" {
+  var engine = opened()
+  expect engine.warnings([], start).is_empty()
+
+  engine.stocks["fair"].cost = 900
+  engine.stocks.swap_remove("good")
+  engine.stocks["best"].cost = 999_999
+  engine.stocks["godo"] = Stock { cost: 400, phones: 1 }
+  var prices = opening_prices()
+  prices.swap_remove("nine")
+  engine.observe(prices, start + 1s)
+  stuck = engine.make_plan(start).stuck
+  expect engine.warnings(stuck, start) == [
+    "good can't be repriced: the ledger has no cost for it",
+    "best can't be repriced: no price is high enough for its cost",
+    "nine can't be repriced: it isn't on the marketplace",
+    "fair is under its floor, and a listing that can't be repriced is in the way",
+    "the ledger has phones in stock for godo, which isn't in the shop file",
+  ]
+}

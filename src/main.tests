@@ -1,8 +1,8 @@
 // These tests run the real main against a fake marketplace, on a simulated disk, network and clock.
 import json { Json }
 import server/scenarios {
-  CommandResult, FakeResponse, HostProcess, PeerRequest, Peers, peer_address, read_file,
-  run_command, set_peer, start_command, wait, write_file,
+  Behavior, set_peer_behavior, CommandResult, FakeResponse, HostProcess, PeerRequest, Peers,
+  peer_address, read_file, run_command, set_peer, start_command, wait, write_file,
 }
 import ./money { Zloty }
 
@@ -234,5 +234,32 @@ test "it stops if its token is refused, but waits out other trouble" {
     process.type_text(offer("Ann", "fair", 801))
     set_peer("market", :ok)
     expect finish(process) == 0 and Peers.accepted == ["fair 800.00"]
+  })
+}
+
+test "nothing is sent while a purchase is only half written" {
+  with_shop(() => {
+    process = warmed_up()
+    dear = purchase("5", "fair", 768)
+    write_file("ledger.jsonl", opening_ledger() + dear[..dear.size - 3])
+    process.type_text(offer("Ann", "fair", 801))
+    wait(1m)
+    expect process.stderr().count("no edits until the ledger can be read: line 5") == 1
+
+    write_file("ledger.jsonl", opening_ledger() + dear)
+    expect finish(process) == 0 and Peers.accepted.is_empty()
+  })
+}
+
+test "a refused edit ends its group, and is reported" {
+  with_shop(() => {
+    set_peer_behavior("market", Behavior { path: "/listings/fair/price", response: :status(422) })
+    expect run_command(arguments, input: offer("Ann", "good", 801)) == CommandResult {
+      exit_code: 1,
+      stdout: "fair: 900.00 -> 780.00 refused: to stay below good\n",
+      stderr: "repricer: fair can't be repriced: the marketplace refused its last price\n",
+    }
+
+    expect Peers.accepted.is_empty()
   })
 }

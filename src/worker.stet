@@ -4,6 +4,7 @@
 import io
 import printf
 import queue { Queue, Request, Response }
+import system
 import tasks
 import ./budget { Budget }
 import ./engine { Answer, Decision, Engine, max_open_edits }
@@ -85,6 +86,7 @@ type Worker {
   next_round: Moment,
   next_save: Moment,
   edits_begin: Moment,
+  warnings: Set<Text> = Set(),
   has_feed_ended: Bool = false,
   has_skipped_lines: Bool = false,
   is_finished: Bool = false,
@@ -119,7 +121,7 @@ pub fn run(setup: Setup, take engine: Engine, take watcher: ledger.Watcher) -> B
     )
   }
 
-  not worker.has_skipped_lines
+  worker.warnings.is_empty() and not worker.has_skipped_lines
 }
 
 fn Worker.work(edit self) {
@@ -136,6 +138,10 @@ fn Worker.work(edit self) {
     for item in queue.drain(feed) { @handle_feed(item, now) }
     for reply in queue.drain(replies) { @handle_reply(reply, now) }
     if now >= @next_round { @run_round() }
+    if now >= @next_save {
+      @setup.journal.save_rivals(@engine.memory.rivals)
+      @next_save = now + saving_interval
+    }
   }
 
   @save_budget()
@@ -180,10 +186,11 @@ fn say(line: Str) { io.write_stdout("{printf.replace_control_chars(line)}\n") }
 
 fn Worker.run_round(edit self) {
   // This comes just before the plan, so that no price is based on a cost that has been replaced.
-  if @ledger.read_if_changed() is some(stocks) { @engine.stocks = stocks }
-
+  ledger_problem = @read_ledger()
   now = @setup.clock.now()
   @next_round = now + round_interval
+  if ledger_problem is some(problem) { return @warn([problem]) }
+
   plan = @engine.make_plan(now)
   decisions = if now >= @edits_begin { @engine.begin_edits(plan.groups, now) } else { [] }
 
@@ -193,12 +200,27 @@ fn Worker.run_round(edit self) {
     if not queue.try_put(edits, decision) { panic("the queue has room for every open edit") }
   }
 
-  if now >= @next_save {
-    @setup.journal.save_rivals(@engine.memory.rivals)
-    @next_save = now + saving_interval
+  @warn(@engine.warnings(plan.stuck, now))
+  @is_finished = @has_feed_ended and plan.groups.is_empty() and @engine.is_settled()
+}
+
+// Returns the problem if there is one, which may only be a line that's still being written.
+fn Worker.read_ledger(edit self) -> Text? {
+  changed = @ledger.read_if_changed() catch e {
+    return "no edits until the ledger can be read: {e}"
   }
 
-  @is_finished = @has_feed_ended and plan.groups.is_empty() and @engine.is_settled()
+  if changed is some(stocks) { @engine.stocks = stocks }
+  none
+}
+
+// Prints the warnings that are new since the last round.
+fn Worker.warn(edit self, warnings: [Text]) {
+  for warning in warnings {
+    if not @warnings.has(warning) { Log.line("repricer: {system.unquoted_line(warning)}") }
+  }
+
+  @warnings = Set.of(warnings)
 }
 
 fn Worker.save_budget(edit self) {
