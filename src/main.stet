@@ -4,6 +4,7 @@
 // to send the prices.
 import cli
 import io
+import sockets
 import ./engine { Engine }
 import ./journal { Journal }
 import ./ledger
@@ -46,7 +47,9 @@ fn run(options: Options) -> Bool {
   setup = Setup { market, journal, clock: SteadyClock(), warm_up: seller.warm_up_seconds }
   var engine = Engine(seller, memory, setup.clock.now())
   engine.stocks = stocks else panic("a new watcher hasn't read the file before")
-  worker.run(setup, engine, watcher) catch e { fail Failure.stopped("had to stop: {e}") }
+  sockets.receive_signals([:int, :term], signals => {
+    worker.run(setup, engine, watcher, signals) catch e { fail Failure.stopped("had to stop: {e}") }
+  })
 }
 
 fn main() -> u8 {

@@ -263,3 +263,18 @@ test "a refused edit ends its group, and is reported" {
     expect Peers.accepted.is_empty()
   })
 }
+
+test "a signal stops it once the open edits are answered, and the next run finishes the group" {
+  with_shop(() => {
+    process = warmed_up()
+    set_peer("market", :slow(5s))
+    process.type_text(offer("Ann", "like_new", 801))
+    wait(2s)
+    process.signal(each(:term, :int))
+    expect process.wait_for_exit(5s) == 0
+    expect process.stdout() == "fair: 900.00 -> 740.00 confirmed: to stay below good\n"
+
+    expect run_command(arguments).exit_code == 0
+    expect Peers.accepted == ["fair 740.00", "good 760.00", "best 800.00"]
+  })
+}

@@ -4,6 +4,7 @@
 import io
 import printf
 import queue { Queue, Request, Response }
+import sockets { SignalQueue }
 import system
 import tasks
 import ./budget { Budget }
@@ -89,11 +90,18 @@ type Worker {
   warnings: Set<Text> = Set(),
   has_feed_ended: Bool = false,
   has_skipped_lines: Bool = false,
+  is_stopping: Bool = false,
   is_finished: Bool = false,
 }
 
-// Works until the feed has ended and no worthwhile edit is left. Returns whether all went well.
-pub fn run(setup: Setup, take engine: Engine, take watcher: ledger.Watcher) -> Bool {
+// Works until a signal comes, or until the feed has ended and no worthwhile edit is left. Returns
+// whether all went well.
+pub fn run(
+  setup: Setup,
+  take engine: Engine,
+  take watcher: ledger.Watcher,
+  signals: SignalQueue,
+) -> Bool {
   now = setup.clock.now()
   var worker = Worker {
     setup,
@@ -110,7 +118,7 @@ pub fn run(setup: Setup, take engine: Engine, take watcher: ledger.Watcher) -> B
       EditQueue = Queue<Decision>.new(max_open_edits) {
     _ = tasks.all(
       () => {
-        worker.work()
+        worker.work(signals)
         tasks.cancel_siblings()
       },
       () => read_offers() catch e {
@@ -121,23 +129,32 @@ pub fn run(setup: Setup, take engine: Engine, take watcher: ledger.Watcher) -> B
     )
   }
 
-  worker.warnings.is_empty() and not worker.has_skipped_lines
+  worker.is_stopping or (worker.warnings.is_empty() and not worker.has_skipped_lines)
 }
 
-fn Worker.work(edit self) {
+fn Worker.work(edit self, signals: SignalQueue) {
   while not @is_finished {
     until_round = @next_round - @setup.clock.now()
-    _ = tasks.race(
+    (_, _, signal) = tasks.race(
       () => queue.wait_for_item(feed),
       () => queue.wait_for_item(replies),
-      () => tasks.sleep(until_round),
+      () => signals.next(wait: until_round),
     )
     if tasks.is_canceled() { return }  // Another task has failed.
 
     now = @setup.clock.now()
     for item in queue.drain(feed) { @handle_feed(item, now) }
     for reply in queue.drain(replies) { @handle_reply(reply, now) }
-    if now >= @next_round { @run_round() }
+    if signal is not none { @is_stopping = true }
+
+    // The prices are in order after every edit, so it's safe to stop in the middle of a group.
+    if @is_stopping {
+      @next_round = now + round_interval
+      @is_finished = @engine.memory.budget.open == 0
+    } else if now >= @next_round {
+      @run_round()
+    }
+
     if now >= @next_save {
       @setup.journal.save_rivals(@engine.memory.rivals)
       @next_save = now + saving_interval
