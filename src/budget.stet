@@ -14,16 +14,16 @@ pub Limit is Json
 pub type Budget {
   pub readonly open: Size = 0,  // edits that are waiting for an answer
   arrived_by: List<Moment> = [],
-  held_until: Moment = Moment.epoch(),
+  held_until: Moment? = none,
 }
 
-pub Budget is Json { is_saved = true }
+pub Budget is Json
 
 pub fn Budget.new() -> Budget { Budget {} }
 
 // How many edits may be sent now.
 pub fn Budget.room(self, limit: Limit, now: Moment) -> Int {
-  if now < @held_until { return 0 }
+  if @held_until is some(until) and now < until { return 0 }
   used = @open + @arrived_by.count(at => now - at <= limit.per_seconds)
   max(limit.edits - used, 0)  // The limit may have been lowered since an earlier run.
 }
@@ -43,7 +43,15 @@ pub fn Budget.close(edit self, arrived_by: Moment) {
 }
 
 // For when the marketplace asks us to slow down.
-pub fn Budget.hold_until(edit self, until: Moment) { @held_until = max(@held_until, until) }
+pub fn Budget.hold_until(edit self, until: Moment) {
+  @held_until = max(@held_until else until, until)
+}
 
 // After this time, none of the closed edits can still arrive.
 pub fn Budget.last_arrival(self) -> Moment? { @arrived_by.max() }
+
+// Keeps the waits as long as they were, after the date has jumped by this much.
+pub fn Budget.shift(edit self, jump: Duration) {
+  for edit at in @arrived_by { at += jump }
+  if edit @held_until is some(until) { until += jump }
+}

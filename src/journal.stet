@@ -7,6 +7,7 @@ import ./money { Amount, Zloty }
 import ./offers { Offer }
 import ./product { Product }
 import ./rivals { Rivals }
+import ./steady_clock { Stamp }
 
 pub type Journal { folder: Path }
 
@@ -30,16 +31,22 @@ fn Journal.read_saved<T: Json + Owned>(self, name: Str) -> T? {
   json.decode_saved<T>(saved) catch problem { fail Damaged { name, problem } }
 }
 
-pub fn Journal.load(self) -> Memory {
-  Memory {
-    rivals: @read_saved<Rivals>("rivals.json") else Rivals(),
-    budget: @read_saved<Budget>("budget.json") else Budget(),
+data SavedBudget { budget: Budget, saved: Stamp }
+SavedBudget is Json { is_saved = true }
+
+pub fn Journal.load(self, now: Stamp) -> Memory {
+  var memory = Memory { rivals: @read_saved<Rivals>("rivals.json") else Rivals() }
+  if @read_saved<SavedBudget>("budget.json") is some(earlier) {
+    memory.budget = earlier.budget
+    memory.budget.shift(now.jump_since(earlier.saved))
   }
+
+  memory
 }
 
 // The budget has its own file because it's small, and has to be saved before every edit.
-pub fn Journal.save_budget(self, budget: Budget) {
-  io.save("{@folder}/budget.json", json.encode(budget))
+pub fn Journal.save_budget(self, budget: Budget, now: Stamp) {
+  io.save("{@folder}/budget.json", json.encode(SavedBudget { budget, saved: now }))
 }
 
 pub fn Journal.save_rivals(self, rivals: Rivals) {

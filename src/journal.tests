@@ -5,6 +5,7 @@ import ./rivals { Rules }
 with Fs, Disk, FileInfo, FileControl = FakeDisk.new()
 
 const start = Moment.epoch()
+const stamp = Stamp { at: start, uptime: 1h }
 
 fn empty_journal() -> Journal {
   io.make_folders("data")
@@ -15,21 +16,34 @@ fn offer() -> Offer { Offer("bot", Product("Pixel 8", 128, :good), 900) }
 
 test "offers, pauses and spent edits are read back" {
   journal = empty_journal()
-  var memory = journal.load()
+  var memory = journal.load(stamp)
   expect memory == Memory {}
 
   memory.budget.spend(Limit { edits: 1, per_seconds: 1m }, start)
   memory.rivals.note_our_price(offer().product, 901, start)
   expect memory.rivals.add(offer(), Rules { rounds: 1 }, start) is not none
-  journal.save_budget(memory.budget)
+  journal.save_budget(memory.budget, stamp)
   journal.save_rivals(memory.rivals)
-  expect journal.load() == memory
+  expect journal.load(stamp) == memory
+}
+
+test "setting the date forward between runs doesn't bring spent edits back" {
+  journal = empty_journal()
+  limit = Limit { edits: 1, per_seconds: 1m }
+  var budget = Budget()
+  budget.spend(limit, start)
+  budget.close(start)
+  journal.save_budget(budget, stamp)
+
+  later = Stamp { at: start + 2h, uptime: stamp.uptime + 10s }
+  budget = journal.load(later).budget
+  expect budget.room(limit, later.at + 50s) == 0 and budget.room(limit, later.at + 51s) == 1
 }
 
 test "a damaged file isn't taken for a fresh start" {
   journal = empty_journal()
   io.save("data/budget.json", `{"open":`)
-  expect journal.load() fails Damaged { name: "budget.json", .. }
+  expect journal.load(stamp) fails Damaged { name: "budget.json", .. }
 }
 
 test "the log has a line for each event" {

@@ -10,7 +10,15 @@ import ./journal { Journal }
 import ./ledger
 import ./marketplace
 import ./shop
-import ./worker { Setup, SteadyClock }
+import ./steady_clock { SteadyClock }
+import ./worker { Setup }
+
+// No price is sent until the decision behind it is in the log.
+claim before marketplace.Marketplace.set_price(_, permit) {
+  any Journal.log_decision(_, decision, _) returned _ { decision.permit == permit }
+}
+
+claim never uses network except [marketplace.Marketplace.set_price, marketplace.Marketplace.prices]
 
 // Keeps a used-phone seller's prices competitive, profitable and in order. Reads competitors'
 // offers from standard input, and needs MARKETPLACE_URL and MARKETPLACE_TOKEN.
@@ -39,13 +47,14 @@ fn run(options: Options) -> Bool {
     fail Failure.cannot_start("can't use the ledger: {e}")
   }
 
+  clock = SteadyClock()
   journal = Journal(options.folder.path())
-  (_lock, memory) = (journal.lock(), journal.load()) catch e {
+  (_lock, memory) = (journal.lock(), journal.load(clock.stamp())) catch e {
     fail Failure.cannot_start("can't use the data folder: {e}")
   }
 
-  setup = Setup { market, journal, clock: SteadyClock(), warm_up: seller.warm_up_seconds }
-  var engine = Engine(seller, memory, setup.clock.now())
+  setup = Setup { market, journal, clock, warm_up: seller.warm_up_seconds }
+  var engine = Engine(seller, memory, clock.now())
   engine.stocks = stocks else panic("a new watcher hasn't read the file before")
   sockets.receive_signals([:int, :term], signals => {
     worker.run(setup, engine, watcher, signals) catch e { fail Failure.stopped("had to stop: {e}") }

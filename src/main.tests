@@ -278,3 +278,78 @@ test "a signal stops it once the open edits are answered, and the next run finis
     expect Peers.accepted == ["fair 740.00", "good 760.00", "best 800.00"]
   })
 }
+
+test "an edit that takes effect after an error isn't overtaken, even by the next run" {
+  with_shop(() => {
+    process = warmed_up()
+    set_peer_behavior("market", Behavior { path: "/listings/fair/price", response: :late(25s) })
+    process.type_text(offer("Ann", "fair", 801))
+    wait(2s)
+    expect process.stdout().contains("unconfirmed")
+
+    // The first edit has to land before the one that takes it back.
+    set_peer_behavior("market", Behavior { path: "/listings/fair/price" })
+    higher = offer("Ann", "fair", 881)
+    if each(true, false) {
+      process.signal(:kill)
+      expect run_command(arguments, input: higher).exit_code == 0
+    } else {
+      process.type_text(higher)
+      expect finish(process) == 0
+    }
+
+    expect Peers.accepted == ["fair 800.00", "fair 880.00"]
+  })
+}
+
+fn expect_every_edit_was_logged() {
+  logged = log_file().lines().filter_map(line => json.try_decode<Logged>(line))
+  for sent in Peers.accepted {
+    expect logged.any(entry => "{entry.listing} {entry.to}" == sent and not entry.reason.is_empty())
+  }
+}
+
+data Logged is Json { listing: Text, to: Zloty, reason: Text }
+
+test "whatever fails during a cut, the rules hold, and the next run can take it back" {
+  with_shop(() => {
+    _ = simulate(() => run_command(arguments, input: offer("Ann", "like_new", 801)))
+    expect run_command(arguments, input: offer("Ann", "like_new", 991)).exit_code == 0
+    expect Peers.prices
+      == Map.of_pairs([("fair", 900), ("good", 950), ("best", 990), ("big", 1100)])
+    expect_every_edit_was_logged()
+  })
+}
+
+type Rung = Int where 0 <= it < 4
+type Level = Int where 0 <= it <= 8
+type Happening = priced(Rung, Level) | pause(Level) | crash
+
+test "the rules hold on a flaky marketplace, among any offers and crashes" (
+  story: [Happening; 10],
+) {
+  with_shop(() => {
+    set_peer("market", :flaky(30))
+    var process = warmed_up()
+    for happening in story {
+      match happening {
+        :priced(rung, level) => {
+          grade = ["fair", "good", "like_new", "good"][rung]
+          process.type_text(
+            offer("Ann", grade, 400 + 100 * level, if rung == 3 { 256 } else { 128 })
+          )
+          wait(1500ms)
+        }
+        :pause(level) => wait(5s * level)
+        :crash => {
+          process.signal(:kill)
+          process = warmed_up()
+        }
+      }
+    }
+
+    set_peer("market", :ok)
+    expect finish(process) == 0
+    expect_every_edit_was_logged()
+  })
+}

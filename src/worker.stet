@@ -14,6 +14,7 @@ import ./ledger
 import ./marketplace { Marketplace }
 import ./money { Amount }
 import ./offers { Offer }
+import ./steady_clock { SteadyClock }
 
 const round_interval = 1s  // An answer from the marketplace also starts a round.
 const reading_interval = 10s
@@ -31,15 +32,6 @@ shared port EditQueue = Queue<Decision> { handle }
 fn feed(take request: Request<Feed>) -> Response<Feed> { FeedQueue.handle(request) }
 fn replies(take request: Request<Reply>) -> Response<Reply> { ReplyQueue.handle(request) }
 fn edits(take request: Request<Decision>) -> Response<Decision> { EditQueue.handle(request) }
-
-// Tells the time without jumping when the system's clock is set, which could end a wait early.
-pub type SteadyClock { started_at: Moment, started: MonotonicTime }
-
-pub fn SteadyClock.new() -> SteadyClock {
-  SteadyClock { started_at: Clock.now(), started: Clock.monotonic() }
-}
-
-pub fn SteadyClock.now(self) -> Moment { @started_at + (Clock.monotonic() - @started) }
 
 pub data Setup { market: Marketplace, journal: Journal, clock: SteadyClock, warm_up: Duration }
 
@@ -242,6 +234,6 @@ fn Worker.warn(edit self, warnings: [Text]) {
 
 fn Worker.save_budget(edit self) {
   if @engine.memory.budget == @saved_budget { return }
-  @setup.journal.save_budget(@engine.memory.budget)
+  @setup.journal.save_budget(@engine.memory.budget, @setup.clock.stamp())
   @saved_budget = @engine.memory.budget
 }
