@@ -106,8 +106,10 @@ pub fn Board.end_edit(edit self, listing: Str, outcome: Outcome, now: Moment) {
   require @slots.get(listing) is some(open) and open.status is :sending(_)
   claim if is_in_order(old @slots) { is_in_order(@slots) }
   claim every price: Amount {
-    if outcome is :unknown(_) {
-      may_show(@slots[listing], price) == may_show((old @slots)[listing], price)
+    may_show(@slots[listing], price) == match outcome {
+      :applied => (old @slots)[listing].status == :sending(price)
+      :not_applied => (old @slots)[listing].price == price
+      :unknown(_) => may_show((old @slots)[listing], price)
     }
   }
 
@@ -122,6 +124,13 @@ pub fn Board.end_edit(edit self, listing: Str, outcome: Outcome, now: Moment) {
 // Takes in what the marketplace said about a listing, where none means that it isn't listed. An
 // answer is ignored if an edit could have taken effect after the question was asked.
 pub fn Board.observe(edit self, listing: Str, product: Product, shown: Amount?, asked_at: Moment) {
+  // An edit that could still take effect is never forgotten.
+  claim if (old @slots).get(listing) is some(before)
+      and (before.status is :sending(_)
+        or (before.status is :in_doubt(_, until) and asked_at <= until)) {
+    identical(self, old self)
+  }
+
   if @slots.get(listing) is some(slot) {
     is_fresh = match slot.status {
       :settled(last_change) | :in_doubt(_, last_change) => last_change < asked_at

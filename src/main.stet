@@ -5,6 +5,7 @@
 import cli
 import io
 import sockets
+import ./board { Board }
 import ./engine { Engine }
 import ./journal { Journal }
 import ./ledger
@@ -17,6 +18,9 @@ import ./worker { Setup }
 claim before marketplace.Marketplace.set_price(_, permit) {
   any Journal.log_decision(_, decision, _) returned _ { decision.permit == permit }
 }
+
+// Engine.begin is proved to check each price against its own listing's cost.
+claim never uses Board.begin_edit except [Engine.begin]
 
 claim never uses network except [marketplace.Marketplace.set_price, marketplace.Marketplace.prices]
 

@@ -1,6 +1,5 @@
 // The tasks. One reads offers, one reads our prices, and a few send edits. They all report to one
 // loop, which owns the engine.
-
 import io
 import printf
 import queue { Queue, Request, Response }
