@@ -54,3 +54,13 @@ test "the log has a line for each event" {
     + `"until":"1970-01-01T01:00:00.000Z"}`
   expect io.read_text("data/log.jsonl") == "{line}\n{line}\n"
 }
+
+test "a pause of any length can be saved" {
+  journal = empty_journal()
+  var rivals = Rivals()
+  rivals.note_our_price(offer().product, 901, start)
+  rules = json.decode<Rules>(`{"rounds":1,"pause_seconds":999999999999}`)
+  expect rivals.add(offer(), rules, start) is not none
+  journal.save_rivals(rivals)
+  expect journal.load(stamp).rivals.offers_for(offer().product, start + 9000h)[0].is_paused
+}
