@@ -1,7 +1,7 @@
 # Notes
 
 ## Open questions
-- **Which marketplace?** The spec names none, so the program speaks a small HTTP API of its own, and a real marketplace needs an adapter. It assumes that the marketplace never acts on a call more than a known time after it was sent, and that nobody else changes the seller's prices while it runs.
+- **Which marketplace?** The spec names none, so the program speaks a small HTTP API of its own, and a real marketplace needs an adapter. It assumes that the marketplace never acts on a call more than a known time after it was sent, and that nobody else changes or relists the seller's listings while it runs. Such a change is only seen at the next reading.
 - **What does a listing cost, when its phones were bought at different prices?** Any of them may be the next to sell, so the dearest one in stock counts.
 - **Is VAT a fee?** Fees are taken to be a commission and a fixed amount for each sale. Tax, including Poland's margin scheme for used goods, has to be allowed for in those or in the minimum margin.
 - **What if prices are already out of order at the start?** One edit can't always mend that. Each edit puts its own listing in order with all of its relatives, and mending comes before chasing competitors.
@@ -14,3 +14,19 @@
 4. When edits are scarce, they go where the most money is at stake.
 5. Once another automatic seller has undercut me again and again, I stop following it down until the pause is over.
 6. Every price that is sent has its reason in the log first.
+
+## Other rules
+- A listing's target is just under the cheapest offer for the same model, storage and grade that it can afford to match. Cheaper offers are ignored, since going part of the way would only give up margin. With no such offer it's the list price, and the floor beats both.
+- A better phone's competition pulls the worse ones down, and a worse phone's floor pushes the better ones up. A better grade with less storage isn't compared.
+- The gaps between grades and sizes are aimed for, but only the order is guaranteed, so two prices may be equal.
+- The stake is the change in price times the phones that it's likely to apply to: one more than sold in the last week, as far as the stock goes.
+- Listings under their floor come first, then those out of order, and then the highest stake for each edit that it takes. A group that's waiting for a confirmation keeps the edits that it still needs.
+- To mend prices that began out of order, a listing may go above its target, and even its list price, until the worse ones have come down.
+- A pause is for one seller and one product. Matching our price counts as undercutting. Meanwhile the listing doesn't rise while that seller has an offer, unless a floor or the order requires it, and it still follows other sellers down.
+- A sold-out listing moves only to make room or to mend the order, and its cost is that of the last phone sold.
+- A listing with no cost in the ledger is never edited, and one whose edit was refused isn't for ten minutes. The others fit around them. One that isn't on the marketplace is left out.
+- Prices are read from the marketplace every ten seconds. One that was changed by hand is repriced like any other.
+- No edit is sent while the ledger can't be read. A sale of a phone that isn't in stock is ignored.
+- Model and seller names ignore case and surrounding spaces. A seller has one offer for each product, and our own are ignored. The shop can't list one product twice, and its file is read only at the start.
+- Every edit counts against the limit, even a failed one, until a whole period after its answer. After a reboot, the time that the machine was off doesn't count toward that period.
+- After a crash with an edit unanswered, the next run waits for `settle_seconds` before it trusts any price. A crash may lose the last minute's offers.

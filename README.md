@@ -1,3 +1,62 @@
 # Used Phone Repricer
 
 Turns a flood of competitors' price changes into a few worthwhile updates, keeping a seller's grades and storage sizes in a sensible order.
+
+It reads offers from standard input, follows the seller's ledger of purchases and sales, and sends up to four edits at a time to the marketplace. Scarce edits go where the most money is at stake. Related listings move together, each edit waiting for the confirmations that make it safe. A seller that keeps undercutting us automatically isn't followed for an hour.
+
+## Try it
+This runs the example against a stand-in marketplace, which needs Python 3.
+
+    stet build
+    python3 example/marketplace.py example/shop.json \
+      tmp/main --shop example/shop.json --ledger example/ledger.jsonl --data data < example/offers.jsonl
+
+It prints these lines, though the first may come later:
+
+    s22-128-b: 999.00 -> 1035.86 confirmed: the lowest price that covers the cost, the fees and the minimum margin
+    ip13-128-c: 1299.00 -> 1229.00 confirmed: to stay below ip13-128-b
+    ip13-128-b: 1399.00 -> 1249.00 confirmed: to stay below ip13-128-a
+    ip13-128-a: 1549.00 -> 1289.00 confirmed: to beat fonmax at 1290.00
+
+For real use, set `MARKETPLACE_URL` and `MARKETPLACE_TOKEN`, and pipe the feed of offers in. It runs until SIGTERM or Ctrl-C, or until the feed has ended and no worthwhile edit is left. Every price and its reason, each answer and each pause go in `log.jsonl` in the data folder, beside what the next run needs.
+
+| Exit code | Meaning |
+|-|-|
+| 0 | It finished, or was asked to stop. |
+| 1 | It finished, but skipped a bad offer, or a warning on standard error still stands. |
+| 2 | It couldn't start. |
+| 3 | It had to stop, because its token was refused, or it couldn't read the feed or write. |
+
+## What it reads
+[example/](example) has one of each file. Money is in złoty, up to 1,000,000, and the grades are `fair`, `good`, `very_good` and `like_new`.
+
+**The ledger** has a `purchase` or a `sale` on each line. Append to it at any time, or replace it by renaming a new file over it. To enter a repair's cost, a new grade or a return, repeat the phone's purchase with its whole cost.
+
+**The feed** has an `offer` or a `withdrawal` on each line. It should start with the offers that already stand, and repeat each at least daily.
+
+**The shop file** has our `seller` name, `terms`, the marketplace's `edit_limit` and the `listings`. A listing asks its `list_price` when no competitor is cheaper. These settings are optional:
+
+| Setting | Default | Meaning |
+|-|-|-|
+| `pricing.undercut` | 1 | How far to go below a competitor. |
+| `pricing.grade_gap` | 20 | The least that a target adds for each step up in grade. |
+| `pricing.storage_gap` | 50 | The least that a target adds for more storage. |
+| `pricing.min_stake` | 5 | The least money that's worth an edit. |
+| `contests.rounds` | 3 | How many quick undercuts, within the length of a pause, start one. |
+| `contests.reaction_seconds` | 300 | How soon after our edit an undercut counts as quick. |
+| `contests.pause_seconds` | 3600 | How long a pause lasts. |
+| `contests.offer_life_seconds` | 86400 | How long an offer stands if it isn't repeated. |
+| `warm_up_seconds` | 30 | How long to gather offers before the first edit. |
+| `settle_seconds` | 30 | How long after we've given up on a call the marketplace may still act on it. |
+
+**The marketplace** gets the token as a bearer token, in two calls:
+- `GET /listings` returns `{"listings":[{"id":"…","price":1299.00}]}`, with every confirmed edit in it.
+- `POST /listings/ID/price` sends `{"price":1229.00}`. A 200 or 204 confirms it, a 429 postpones it, and another 4xx apart from 408 refuses it. After anything else, both prices are allowed for until `settle_seconds` have passed and the prices have been read again.
+
+## What's proved
+- Every price that's sent covers the cost that the program holds for its listing, the fees and the minimum margin, and the floor is the lowest price that does. Working out that cost from the ledger, and addressing the call to the right listing, are only tested.
+- An edit begins only if its price is in order with every other grade and size of its model, whichever of the unconfirmed edits take effect. So prices that are in order stay so, when an edit begins and however it ends. No edit is held back for its price unless it breaks this rule or the one above. This is about the program's record of the marketplace. That the record stays true through lost answers and restarts is only tested, and rests on the assumptions in [NOTES.md](NOTES.md).
+- No price is sent until its decision has been written to the log. What the line says is only tested.
+
+## What's only tested
+Targets, the ranking by stake, that a group of edits gets finished, recognizing automatic sellers, and the limit on edits, which is also checked at each edit. The whole program runs against a fake marketplace that checks the floor, the order and the limit at every edit, through lost and late calls, crashes and disk failures. A script floods the built program with a million offers for 960 listings.
