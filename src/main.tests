@@ -26,6 +26,7 @@ shared type Market {
     Map.of_pairs([("fair", 900), ("good", 950), ("best", 1000), ("big", 1100)]),
   accepted: List<Text> = [],
   arrivals: List<Moment> = [],
+  reading_delay_ms: Int = 0,  // how old a reading is when it arrives
 }
 
 Market is Peers {
@@ -37,7 +38,10 @@ Market is Peers {
     match request.route {
       ["GET", "listings"] => {
         listings = @prices.map((id, price) => Priced { id, price })
-        FakeResponse { body: "\{\"listings\":{json.encode(listings)}}" }
+        FakeResponse {
+          body: "\{\"listings\":{json.encode(listings)}}",
+          delay_ms: @reading_delay_ms,
+        }
       }
       ["POST", "listings", id, "price"] => {
         price = json.try_decode<Priced>(request.body)?.price else panic("an edit has a price")
@@ -299,6 +303,23 @@ test "an edit that takes effect after an error isn't overtaken, even by the next
     }
 
     expect Peers.accepted == ["fair 800.00", "fair 880.00"]
+  })
+}
+
+test "a slow reading doesn't replace a price that was confirmed meanwhile" {
+  with_shop(() => {
+    process = warmed_up()
+    process.type_text(offer("Ann", "fair", 801))
+    wait(5s)
+
+    // The next reading is asked for at 40 s, and arrives at 48 s with the fair phone still at 800.
+    Peers.reading_delay_ms = 8000
+    wait(5s)
+    process.type_text(offer("Ann", "fair", 891))
+    wait(8s)
+    process.type_text(offer("Ann", "fair", 801) + offer("Ann", "good", 851))
+    expect finish(process) == 0
+    expect Peers.accepted == ["fair 800.00", "fair 890.00", "fair 800.00", "good 850.00"]
   })
 }
 

@@ -48,8 +48,7 @@ fn read_offers() {
 
 fn read_prices(setup: Setup) {
   loop {
-    asked_at = setup.clock.now()
-    queue_prices(setup.market, asked_at) catch e {
+    queue_prices(setup) catch e {
       if e.code == "401" or e.code == "403" { fail e }
       if not tasks.is_canceled() { Log.line("repricer: can't read our prices: {e}") }
     }
@@ -58,8 +57,19 @@ fn read_prices(setup: Setup) {
   }
 }
 
-fn queue_prices(market: Marketplace, asked_at: Moment) {
-  _ = queue.put(replies, :prices(market.prices(), asked_at: asked_at))
+fn queue_prices(setup: Setup) {
+  // A reading is stamped with a time from before it was asked for. With a later one, it could
+  // replace a price that was confirmed meanwhile.
+  claim before SteadyClock.now(_) { Marketplace.prices never called }
+  claim before queue.put<Reply>(_, reply) {
+    reply is :prices(prices, asked_at)
+      and SteadyClock.now returned asked_at
+      and last Marketplace.prices returned shown
+      and identical(prices, shown)
+  }
+
+  asked_at = setup.clock.now()
+  _ = queue.put(replies, :prices(setup.market.prices(), asked_at: asked_at))
 }
 
 fn send_edits(setup: Setup) {
