@@ -2,7 +2,7 @@
 import json { Json }
 import server/scenarios {
   Behavior, set_peer_behavior, CommandResult, FakeResponse, HostProcess, PeerRequest, Peers,
-  peer_address, read_file, run_command, set_peer, start_command, wait, write_file,
+  peer_address, read_file, run_command, set_disk_fault, set_peer, start_command, wait, write_file,
 }
 import ./money { Zloty }
 
@@ -320,6 +320,35 @@ test "a slow reading doesn't replace a price that was confirmed meanwhile" {
     process.type_text(offer("Ann", "fair", 801) + offer("Ann", "good", 851))
     expect finish(process) == 0
     expect Peers.accepted == ["fair 800.00", "fair 890.00", "fair 800.00", "good 850.00"]
+  })
+}
+
+test "an answer that comes while the disk is slow isn't taken for an earlier one" {
+  with_shop(() => {
+    process = warmed_up()
+    process.type_text(offer("Ann", "fair", 801))
+    for price in [1090, 1080, 1070] {
+      process.type_text(offer("Bot", "good", price, storage_gb: 256))
+      wait(2s)
+    }
+
+    // This edit is sent at 98 s and lands after 100 s. The reading from 100 s arrives after that.
+    wait(61s)
+    slow = Behavior { path: "/listings/fair/price", response: :slow(2500ms) }
+    set_peer_behavior("market", slow)
+    Peers.reading_delay_ms = 3000
+    process.type_text(offer("Ann", "fair", 891))
+    wait(1500ms)
+
+    // Both replies come while the pause is being written to the log.
+    set_disk_fault(:slow(5s))
+    cuts = offer("Ann", "fair", 801) + offer("Ann", "good", 851)
+    process.type_text(cuts + offer("Bot", "good", 1060, storage_gb: 256))
+    wait(1s)
+    set_disk_fault(:ok)
+    set_peer_behavior("market", Behavior { path: "/listings/fair/price" })
+    expect finish(process) == 0 and process.stdout().contains("not following bot")
+    expect Peers.accepted[4..] == ["fair 890.00", "fair 800.00", "good 850.00"]
   })
 }
 

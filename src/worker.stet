@@ -21,7 +21,10 @@ const saving_interval = 1m
 
 type Feed = offer(Offer) | bad_line(LogLine) | ended
 
-type Reply = prices(Map<Text, Amount>, asked_at: Moment) | answer(Decision, Answer, details: Text)
+// A reply carries its own time, since the loop may be waiting for the disk when it comes.
+type Reply =
+  | prices(Map<Text, Amount>, asked_at: Moment)
+  | answer(Decision, Answer, details: Text, answered_at: Moment)
 
 // Replies have a queue of their own, so that they never wait behind a flood of offers.
 shared port FeedQueue = Queue<Feed> { handle }
@@ -73,11 +76,26 @@ fn queue_prices(setup: Setup) {
 }
 
 fn send_edits(setup: Setup) {
-  while queue.pop(edits) is :ok(decision) {
-    setup.journal.log_decision(decision, setup.clock.now())
-    (answer, details) = setup.market.set_price(decision.permit)
-    _ = queue.put(replies, :answer(decision, answer, details: details))
+  while queue.pop(edits) is :ok(decision) { send_edit(setup, decision) }
+}
+
+fn send_edit(setup: Setup, decision: Decision) {
+  // The answer is the marketplace's to this very edit, stamped with a time from after it came. With
+  // an earlier one, an older reading could replace the price, and the edit's room would come back
+  // too soon.
+  claim before queue.put<Reply>(_, reply) {
+    reply is :answer(about, answer, details, answered_at)
+      and about == decision
+      and last Marketplace.set_price(_, decision.permit) returned (answer, details)
+      and after Marketplace.set_price(_, _) returned _ { SteadyClock.now returned answered_at }
   }
+
+  setup.journal.log_decision(decision, setup.clock.now())
+  (answer, details) = setup.market.set_price(decision.permit)
+  _ = queue.put(
+    replies,
+    :answer(decision, answer, details: details, answered_at: setup.clock.now()),
+  )
 }
 
 type Worker {
@@ -185,13 +203,27 @@ fn Worker.handle_feed(edit self, item: Feed, now: Moment) {
 }
 
 fn Worker.handle_reply(edit self, reply: Reply, now: Moment) {
+  // The engine gets each reply as it came, with the reply's own time.
+  claim before Engine.observe(_, shown, at) {
+    reply is :prices(prices, asked_at) and identical(shown, prices) and at == asked_at
+  }
+
+  claim before Engine.end_edit(_, listing, outcome, at) {
+    reply is :answer(decision, answer, _, answered_at)
+      and listing == decision.permit.listing
+      and outcome == answer
+      and at == answered_at
+  }
+
+  claim Engine.observe.calls.size + Engine.end_edit.calls.size == 1
+
   @next_round = now
   match reply {
     :prices(prices, asked_at) => @engine.observe(prices, asked_at)
-    :answer(decision, answer, details) => {
+    :answer(decision, answer, details, answered_at) => {
       permit = decision.permit
-      @engine.end_edit(permit.listing, answer, now)
-      @setup.journal.log_answer(decision, answer, details, now)
+      @engine.end_edit(permit.listing, answer, answered_at)
+      @setup.journal.log_answer(decision, answer, details, answered_at)
       say(
         "{permit.listing}: {decision.from} -> {permit.price} {outcome_of(answer)}: {decision.reason.explain()}"
       )
