@@ -71,11 +71,30 @@ type Entry = sending(Sending) | answered(Answered) | paused(Paused)
 
 Entry is Json { tag = :member("event") }
 
+fn Journal.log_file(self) -> Path { "{@folder}/log.jsonl" }
+
 fn Journal.log(self, entry: Entry) {
-  io.append_lines("{@folder}/log.jsonl", "{json.encode(entry)}\n")
+  claim if succeeds {
+    any io.append_lines(path, line, _, _) returned _ {
+      path == @log_file() and line.last() == '\n' and json.spells(line[..line.size - 1], entry)
+    }
+  }
+
+  io.append_lines(@log_file(), "{json.encode(entry)}\n")
 }
 
 pub fn Journal.log_decision(self, decision: Decision, at: Moment) {
+  claim if succeeds {
+    any Journal.log(journal, entry) returned _ {
+      journal == self
+        and entry is :sending(line)
+        and line.listing == decision.permit.listing
+        and line.to == decision.permit.price
+        and line.cost == decision.permit.cost
+        and line.reason == decision.reason.explain()
+    }
+  }
+
   @log(:sending(Sending {
     at,
     listing: decision.permit.listing,

@@ -14,9 +14,11 @@ import ./shop
 import ./steady_clock { SteadyClock }
 import ./worker { Setup }
 
-// No price is sent until the decision behind it is in the log.
-claim before marketplace.Marketplace.set_price(_, permit) {
-  any Journal.log_decision(_, decision, _) returned _ { decision.permit == permit }
+// No price is sent until its own decision is in the log. A line for an earlier edit won't do, even
+// one to the same price.
+claim before marketplace.Marketplace.set_price(_, permit) inside worker.send_edit {
+  marketplace.Marketplace.set_price never called
+    and any Journal.log_decision(_, decision, _) returned _ { decision.permit == permit }
 }
 
 // Engine.begin is proved to check each price against its own listing's cost.

@@ -54,6 +54,8 @@ pub type Reason =
   | unchanged
 
 pub fn Reason.explain(self) -> Text {
+  claim not result.is_empty()
+
   match self {
     :undercut(seller, price) => "to beat {seller} at {price}"
     :contest_paused(seller) => "held while the contest with {seller} is paused"

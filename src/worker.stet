@@ -80,6 +80,10 @@ fn send_edits(setup: Setup) {
 }
 
 fn send_edit(setup: Setup, decision: Decision) {
+  claim before Marketplace.set_price(_, permit) {
+    permit == decision.permit and Journal.log_decision(_, decision, _) returned _
+  }
+
   // The answer is the marketplace's to this very edit, stamped with a time from after it came. With
   // an earlier one, an older reading could replace the price, and the edit's room would come back
   // too soon.
