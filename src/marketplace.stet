@@ -16,24 +16,53 @@ data Listed { id: Text, price: Amount }
 data Listings is Json { listings: List<Listed> }
 
 pub fn Marketplace.prices(self) -> Map<Text, Amount> {
+  // A listing is left out only if the marketplace left it out, and no price is made up.
+  claim if succeeds {
+    any web.Client.get_json<Listings>(_, _) returned page {
+      page.listings.all(listed => result.has(listed.id))
+        and every id, price in result { page.listings.has(Listed { id, price }) }
+    }
+  }
+
   Map.of(@api.get_json<Listings>("/listings").listings, listed => (listed.id, listed.price))
 }
 
 data NewPrice is Json { price: Amount }
 
+fn price_address(listing: Str) -> Url { "/listings/{listing}/price" }
+
 // How long to hold off when the marketplace is down or busy, and doesn't say.
 const default_delay = 10s
+
+spec fn says_yes(sent: web.SendResult) -> Bool {
+  sent is :response(response) and response.status is 200 | 204
+}
+
+// Whether it's certain that the edit had no effect, and never will.
+spec fn says_no(sent: web.SendResult) -> Bool {
+  sent is :not_sent(_) | :invalid(_)
+    or (sent is :response(response) and 400 <= response.status < 500 and response.status != 408)
+}
 
 // This is a POST, because a PUT may be sent again, and the first copy could then arrive after a
 // later edit. Returns how it ended, and the details for the log.
 pub fn Marketplace.set_price(self, permit: Edit) -> (Answer, Text) {
-  claim before web.Client.send(_, _, call) {
-    call.body is :json(body) and json.try_decode<NewPrice>(body) == NewPrice { price: permit.price }
+  claim before web.Client.send(_, path, call) {
+    path == price_address(permit.listing)
+      and call.method == "POST"
+      and call.body is :json(body)
+      and json.try_decode<NewPrice>(body) == NewPrice { price: permit.price }
+  }
+
+  claim web.Client.send.calls.size == 1
+  claim any web.Client.send(_, _, _) returned sent {
+    (result.0 is :confirmed) == says_yes(sent)
+      and (result.0 is :refused | :try_later(_)) == says_no(sent)
   }
 
   body = json.encode(NewPrice { price: permit.price })
   call = web.Request { method: "POST", body: :json(body) }
-  sent = @api.send("/listings/{permit.listing}/price", call)
+  sent = @api.send(price_address(permit.listing), call)
   (answer_of(sent, Clock.now()), sent.describe())
 }
 

@@ -6,11 +6,11 @@ fn test_market() -> Marketplace {
   Marketplace { api: web.Client { site: web.site("https://market.example") } }
 }
 
-fn permit_for(price: Amount) -> Edit {
+fn permit_for(price: Amount, listing: Str = "p8") -> Edit {
   var board = Board()
-  board.observe("p8", Product("Pixel 8", 128, :good), 900, Moment.epoch())
+  board.observe(listing, Product("Pixel 8", 128, :good), 900, Moment.epoch())
   terms = Terms { commission_percent: 0, fixed_fee: 0, min_margin: 0 }
-  board.begin_edit("p8", price, 1, terms) else panic("nothing is in its way")
+  board.begin_edit(listing, price, 1, terms) else panic("nothing is in its way")
 }
 
 test "our prices are read" {
@@ -39,5 +39,14 @@ test "an edit is sent once, and only a plain yes confirms it" {
     }
 
     expect http.sent.size == 1
+  }
+}
+
+test "an edit is addressed to its listing's id, exactly as that's spelled" {
+  id = each("p8", "P8-128_b", "7")
+  var http = web.FakeHttp {}
+  http.by_url["https://market.example/listings/{id}/price"] = web.reply(200)
+  with Http = edit http {
+    expect test_market().set_price(permit_for(849.5, id)).0 == :confirmed
   }
 }
