@@ -62,6 +62,17 @@ pub spec fn is_in_order(slots: Map<Text, Slot>) -> Bool {
   }
 }
 
+// Whether an edit could have taken effect after this time, or still could.
+pub spec fn may_change_after(slot: Slot, time: Moment) -> Bool {
+  slot.status is :sending(_)
+    or (slot.status is :in_doubt(_, until) and time <= until)
+    or (slot.status is :settled(since) and time <= since)
+}
+
+pub spec fn same_apart_from(listing: Str, before: Map<Text, Slot>, now: Map<Text, Slot>) -> Bool {
+  every other: Text { other == listing or now.get(other) == before.get(other) }
+}
+
 fn Slot.leaves_room(self, product: Product, price: Amount) -> Bool {
   if @product.is_below(product) { return max(@price, @expected()) <= price }
   if product.is_below(@product) { return price <= min(@price, @expected()) }
@@ -90,6 +101,7 @@ pub fn Board.begin_edit(
   }
 
   claim if result is none { identical(self, old self) }
+  claim same_apart_from(listing, old @slots, @slots)
   claim if is_in_order(old @slots) { is_in_order(@slots) }
 
   slot = try @slots.get(listing)
@@ -113,6 +125,9 @@ pub fn Board.end_edit(edit self, listing: Str, outcome: Outcome, now: Moment) {
     }
   }
 
+  claim @slots[listing].product == (old @slots)[listing].product
+  claim same_apart_from(listing, old @slots, @slots)
+
   edit slot = @slots[listing]
   if outcome is :applied { slot.price = slot.expected() }
   slot.status = match outcome {
@@ -124,12 +139,15 @@ pub fn Board.end_edit(edit self, listing: Str, outcome: Outcome, now: Moment) {
 // Takes in what the marketplace said about a listing, where none means that it isn't listed. An
 // answer is ignored if an edit could have taken effect after the question was asked.
 pub fn Board.observe(edit self, listing: Str, product: Product, shown: Amount?, asked_at: Moment) {
-  // An edit that could still take effect is never forgotten.
-  claim if (old @slots).get(listing) is some(before)
-      and (before.status is :sending(_)
-        or (before.status is :in_doubt(_, until) and asked_at <= until)) {
+  // An edit that could still take effect is never forgotten, and a confirmed one is never undone.
+  claim if (old @slots).get(listing) is some(before) and may_change_after(before, asked_at) {
     identical(self, old self)
+  } else {
+    @slots.get(listing)
+      == shown.map(price => Slot { product, price, status: :settled(since: asked_at) })
   }
+
+  claim same_apart_from(listing, old @slots, @slots)
 
   if @slots.get(listing) is some(slot) {
     is_fresh = match slot.status {

@@ -1,7 +1,7 @@
 // All of the repricer's state, and what each event does to it. It uses no ports, and is told the
 // time.
 import unicode
-import ./board { Board, Edit }
+import ./board { Board, Edit, Slot, is_in_order, may_change_after, same_apart_from }
 import ./budget { Budget }
 import ./ledger { Stock }
 import ./money { Amount, Zloty }
@@ -52,6 +52,12 @@ pub type Engine {
 }
 
 pub fn Engine.new(take shop: Shop, take memory: Memory, now: Moment) -> Engine {
+  // After a crash, no price is trusted while an edit that was open could still take effect.
+  claim result.board.slots.is_empty()
+  claim if memory.budget.open > 0 {
+    result.quiet_at is some(quiet_at) and quiet_at >= now + shop.settle_seconds
+  }
+
   while memory.budget.open > 0 { memory.budget.close(now + shop.settle_seconds) }
   Engine {
     our_name: unicode.name_key(shop.seller),
@@ -70,6 +76,23 @@ pub fn Engine.hear(edit self, offer: Offer, now: Moment) -> Moment? {
 
 // Takes in the marketplace's list of our prices.
 pub fn Engine.observe(edit self, prices: Map<Text, Amount>, asked_at: Moment) {
+  claim if @quiet_at is some(quiet_at) and asked_at <= quiet_at { identical(self, old self) }
+
+  // Otherwise the board is told of every listing, with that listing's own product and price.
+  claim before Board.observe(_, id, product, shown, at) {
+    at == asked_at and shown == prices.get(id) and any listing in (old self).shop.listings {
+      listing.id == id and listing.product() == product
+    }
+  }
+
+  claim if not (@quiet_at is some(quiet_at) and asked_at <= quiet_at) {
+    every listing in @shop.listings { Board.observe(_, listing.id) called }
+  }
+
+  claim every id, slot in old @board.slots {
+    if may_change_after(slot, asked_at) { @board.slots.get(id) == slot }
+  }
+
   if @quiet_at is some(quiet_at) and asked_at <= quiet_at { return }
   @has_prices = true
   for listing in @shop.listings {
@@ -114,6 +137,19 @@ pub fn Engine.make_plan(edit self, now: Moment) -> Plan {
 // Begins the edits that can be sent now. A group that's waiting for a confirmation keeps room in
 // the budget for the rest of its edits, so that less valuable ones can't take it meanwhile.
 pub fn Engine.begin_edits(edit self, groups: [Group], now: Moment) -> List<Decision> {
+  // The board knows of every edit that's returned, and of no other.
+  claim every decision in result {
+    @board.slots.get(decision.permit.listing) is some(slot)
+      and slot.status == :sending(decision.permit.price)
+  }
+
+  claim every id: Text {
+    @board.slots.get(id) == (old @board.slots).get(id)
+      or any decision in result { decision.permit.listing == id }
+  }
+
+  claim if is_in_order(old @board.slots) { is_in_order(@board.slots) }
+
   room = @memory.budget.room(@shop.edit_limit, now)
   var decisions = List<Decision>(), provided_for = Set<Text>()
   for group in groups {
@@ -154,6 +190,18 @@ fn Engine.begin(edit self, group: Group, move: Move, now: Moment) -> Decision? {
 }
 
 pub fn Engine.end_edit(edit self, listing: Str, answer: Answer, now: Moment) {
+  // Only a confirmation replaces the price, and after a lost answer both prices are kept.
+  claim (old @board.slots).get(listing) is some(before)
+    and before.status is :sending(sent)
+    and @board.slots.get(listing) == match answer {
+      :confirmed => Slot { ..before, price: sent, status: :settled(since: now) }
+      :refused | :try_later(_) => Slot { ..before, status: :settled(since: now) }
+      :lost => Slot { ..before, status: :in_doubt(sent, until: now + @shop.settle_seconds) }
+    }
+
+  claim same_apart_from(listing, old @board.slots, @board.slots)
+  claim if is_in_order(old @board.slots) { is_in_order(@board.slots) }
+
   settled_at = if answer is :lost { now + @shop.settle_seconds } else { now }
   @memory.budget.close(settled_at)
   match answer {

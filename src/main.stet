@@ -24,6 +24,12 @@ claim before marketplace.Marketplace.set_price(_, permit) inside worker.send_edi
 // Engine.begin is proved to check each price against its own listing's cost.
 claim never uses Board.begin_edit except [Engine.begin]
 
+// The record of our prices changes only by an edit, its answer or a reading.
+claim never uses Board.end_edit except [Engine.end_edit]
+claim never uses Board.observe except [Engine.observe]
+claim never uses Engine.end_edit except [worker.Worker.handle_reply]
+claim never uses Engine.observe except [worker.Worker.handle_reply]
+
 claim never uses network except [marketplace.Marketplace.set_price, marketplace.Marketplace.prices]
 
 // Keeps a used-phone seller's prices competitive, profitable and in order. Reads competitors'

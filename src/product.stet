@@ -28,6 +28,10 @@ pub fn Product.is_below(self, other: Product) -> Bool {
     result == (@storage_gb < other.storage_gb)
   }
 
+  claim if @model == other.model and @storage_gb < other.storage_gb {
+    result == (Int(@grade) <= Int(other.grade))
+  }
+
   @storage_gb <= other.storage_gb
     and Int(@grade) <= Int(other.grade)
     and @model == other.model
