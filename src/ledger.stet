@@ -21,7 +21,7 @@ pub BadLine is Shown {
 // What's behind one listing.
 pub data Stock {
   cost: Amount,  // of the dearest phone in stock, or if there's none, of the last one sold
-  phones: Int = 0,
+  phones: Size = 0,
   sold_at: List<Moment> = [],  // in order of time
 }
 
@@ -34,13 +34,45 @@ pub fn Stock.phones_at_stake(self, now: Moment) -> Int {
   min(@phones, 1 + @sold_at.size - older)
 }
 
+spec fn entry_on(line: [u8]) -> Entry? {
+  if not line.trim().is_empty() and json.decode<Entry>(line) returns entry { entry } else { none }
+}
+
+// The phone with this serial number, if the last line that mentions it is a purchase.
+spec fn unsold_phone(lines: [[u8]], serial: Text) -> Purchase? {
+  line = lines.last() else return none
+  earlier = unsold_phone(lines[..lines.size - 1], serial)
+  match entry_on(line) {
+    some(:purchase(phone)) if phone.serial == serial => phone
+    some(:sale(sale)) if sale.serial == serial => none
+    else => earlier
+  }
+}
+
+// Whether each listing's cost is at least that of every phone that it could sell.
+spec fn covers_every_phone(stocks: Map<Text, Stock>, source: [u8]) -> Bool {
+  every serial: Text {
+    if unsold_phone(source.parts('\n'), serial) is some(phone) {
+      stocks.get(phone.listing) is some(stock) and stock.cost >= phone.cost
+    }
+  }
+}
+
 // Returns the stock of each listing that has a phone, or has sold one.
 pub fn read(source: [u8]) -> Map<Text, Stock> {
+  claim if succeeds { covers_every_phone(result, source) }
+
+  spec lines = source.parts('\n')
   var unsold = Map<Text, Purchase>(), stocks = Map<Text, Stock>(), number = 0
   for line in source.split('\n') {
+    invariant 0 <= number <= lines.size and _rest.remaining() == lines[number..]
+    invariant every serial: Text { unsold.get(serial) == unsold_phone(lines[..number], serial) }
+
+    prove line == lines[number] and lines[..number + 1][..number] == lines[..number]
     number += 1
     if line.trim().is_empty() { continue }
     entry = json.decode<Entry>(line) catch problem { fail BadLine { number, problem } }
+    prove entry_on(line) == entry
     match entry {
       :purchase(purchase) => unsold[purchase.serial] = purchase
       :sale(sale) => if unsold.swap_remove(sale.serial) is some(phone) {
@@ -57,6 +89,10 @@ pub fn read(source: [u8]) -> Map<Text, Stock> {
 }
 
 fn add_phones(edit stocks: Map<Text, Stock>, unsold: [Purchase]) {
+  claim every phone in unsold {
+    stocks.get(phone.listing) is some(stock) and stock.phones > 0 and stock.cost >= phone.cost
+  }
+
   for phone in unsold {
     edit stock = stocks.get_or_insert(phone.listing, Stock { cost: phone.cost })
     stock.cost = if stock.phones == 0 { phone.cost } else { max(stock.cost, phone.cost) }
