@@ -4,7 +4,7 @@ import unicode
 import ./board { Board, Edit, Slot, is_in_order, may_change_after, same_apart_from }
 import ./budget { Budget }
 import ./ledger { Stock }
-import ./money { Amount, Zloty }
+import ./money { Amount, Zloty, earns_margin }
 import ./offers { Offer }
 import ./plan { Group, Move, Need, Plan }
 import ./product { Product }
@@ -137,6 +137,11 @@ pub fn Engine.make_plan(edit self, now: Moment) -> Plan {
 // Begins the edits that can be sent now. A group that's waiting for a confirmation keeps room in
 // the budget for the rest of its edits, so that less valuable ones can't take it meanwhile.
 pub fn Engine.begin_edits(edit self, groups: [Group], now: Moment) -> List<Decision> {
+  claim every decision in result {
+    (old @stocks).get(decision.permit.listing) is some(stock)
+      and earns_margin(decision.permit.price, stock.cost, old @shop.terms)
+  }
+
   // The board knows of every edit that's returned, and of no other.
   claim every decision in result {
     @board.slots.get(decision.permit.listing) is some(slot)

@@ -107,6 +107,17 @@ pub fn Watcher.new(path: Path) -> Watcher { Watcher { path, last_read: none } }
 // Returns none if the file hasn't changed since it was last read without a failure. It's read
 // whole, so that a correction to an old line counts too.
 pub fn Watcher.read_if_changed(edit self) -> Map<Text, Stock>? {
+  claim if succeeds and result is some(stocks) {
+    any io.read(path, _) returned source { path == @path and covers_every_phone(stocks, source) }
+  }
+
+  // The file is skipped only if its size, time and identity are all as they were just before it was
+  // last read.
+  claim before io.stat(path) { path == (old self).path and io.read never called }
+  claim if succeeds { last io.stat(_) returned stat and @last_read == stat }
+  claim if succeeds and result is none { @last_read is not none and self == old self }
+  claim if fails { self == old self }
+
   stat = io.stat(@path)
   if stat is not none and stat == @last_read { return none }
   stocks = read(io.read(@path))

@@ -1,3 +1,7 @@
+import system { FakeDisk }
+
+with Fs, Disk, FileInfo, FileControl = FakeDisk.new()
+
 fn bought(serial: Str, listing: Str, cost: Int) -> Text {
   "\{\"type\":\"purchase\",\"serial\":\"{serial}\",\"listing\":\"{listing}\",\"cost\":{cost}}\n"
 }
@@ -68,4 +72,43 @@ test "a listing's cost covers every phone that it could sell" (steps: List<Step>
     expect (stocks.get(listing)?.phones else 0) == costs.size
     if costs.max() is some(dearest) { expect stocks[listing].cost.units == dearest * 100 }
   }
+}
+
+fn Watcher.new_cost(edit self) -> Amount? { (try @read_if_changed())["a"].cost }
+
+test "a cost that's corrected by a rename is seen, even with the same size and time" {
+  io.save("ledger", bought("1", "a", 400))
+  io.save("corrected", bought("1", "a", 900))
+  expect io.stat("ledger")?.modified == io.stat("corrected")?.modified
+
+  var watcher = Watcher("ledger")
+  expect watcher.new_cost() == 400 and watcher.new_cost() is none
+  io.rename("corrected", "ledger")
+  expect watcher.new_cost() == 900 and watcher.new_cost() is none
+}
+
+test "a cost that's corrected in place is seen by its time" {
+  io.save("ledger", bought("1", "a", 400))
+  var watcher = Watcher("ledger")
+  expect watcher.new_cost() == 400
+
+  Fs.time += 1_000_000_000
+  io.open_to_write("ledger").write_at(0, bought("1", "a", 900))
+  expect watcher.new_cost() == 900
+}
+
+test "a ledger that's damaged or missing fails every time, until it's mended" {
+  io.save("ledger", bought("1", "a", 400))
+  var watcher = Watcher("ledger")
+  expect watcher.new_cost() == 400
+
+  io.save("ledger", "oops")
+  for _ in 0..2 { expect watcher.new_cost() fails BadLine { .. } }
+  io.remove("ledger")
+  for _ in 0..2 {
+    expect watcher.new_cost() fails io.Error { reason: :missing, .. }
+  }
+
+  io.save("ledger", bought("1", "a", 900))
+  expect watcher.new_cost() == 900
 }

@@ -21,8 +21,12 @@ claim before marketplace.Marketplace.set_price(_, permit) inside worker.send_edi
     and any Journal.log_decision(_, decision, _) returned _ { decision.permit == permit }
 }
 
-// Engine.begin is proved to check each price against its own listing's cost.
+// Engine.begin is proved to check each price against its own listing's cost, and run_round to have
+// just brought that cost up to date.
 claim never uses Board.begin_edit except [Engine.begin]
+claim never uses Engine.begin except [Engine.begin_edits]
+claim never uses Engine.begin_edits except [worker.Worker.run_round]
+claim never uses worker.queue_edit except [worker.Worker.run_round]
 
 // The record of our prices changes only by an edit, its answer or a reading.
 claim never uses Board.end_edit except [Engine.end_edit]

@@ -2,7 +2,8 @@
 import json { Json }
 import server/scenarios {
   Behavior, set_peer_behavior, CommandResult, FakeResponse, HostProcess, PeerRequest, Peers,
-  peer_address, read_file, run_command, set_disk_fault, set_peer, start_command, wait, write_file,
+  main_host, peer_address, read_file, run_command, set_disk_fault, set_peer, start_command, wait,
+  write_file,
 }
 import ./money { Zloty }
 
@@ -165,6 +166,24 @@ test "a dear purchase lifts its listing, and the better ones first" {
     wait(3s)
     expect Peers.accepted == ["best 1090.00", "good 1050.00"]
     expect finish(process) == 0
+  })
+}
+
+test "a cut isn't sent under the floor of a phone that was entered since the last round" {
+  with_shop(() => {
+    process = warmed_up()
+    wait(500ms)
+    process.type_text(offer("Ann", "fair", 801))
+    if each(true, false) {
+      write_file("ledger.jsonl", opening_ledger() + purchase("5", "fair", 768))
+    } else {
+      corrected = opening_ledger().replace(purchase("1", "fair", 400), purchase("1", "fair", 768))
+      main_host()
+        .run_function(() => io.save("ledger.jsonl", corrected) catch _ { panic("the disk works") })
+    }
+
+    wait(15s)
+    expect finish(process) == 0 and Peers.accepted.is_empty()
   })
 }
 

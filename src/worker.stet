@@ -75,6 +75,10 @@ fn queue_prices(setup: Setup) {
   _ = queue.put(replies, :prices(setup.market.prices(), asked_at: asked_at))
 }
 
+fn queue_edit(decision: Decision) {
+  if not queue.try_put(edits, decision) { panic("the queue has room for every open edit") }
+}
+
 fn send_edits(setup: Setup) {
   while queue.pop(edits) is :ok(decision) { send_edit(setup, decision) }
 }
@@ -239,6 +243,22 @@ fn Worker.handle_reply(edit self, reply: Reply, now: Moment) {
 fn say(line: Str) { io.write_stdout("{printf.replace_control_chars(line)}\n") }
 
 fn Worker.run_round(edit self) {
+  // Edits begin only once this round has read the ledger, and with the costs that it has now.
+  claim before Engine.begin_edits(engine, _, _) {
+    last ledger.Watcher.read_if_changed(_) returned changed
+      and identical(engine.stocks, changed else (old self).engine.stocks)
+  }
+
+  // A change is reported only once, so its costs have to be kept for later rounds.
+  claim ledger.Watcher.read_if_changed.calls.size == 1
+  claim every ledger.Watcher.read_if_changed(_) returned changed {
+    identical(@engine.stocks, changed else old @engine.stocks)
+  }
+
+  claim before queue_edit(decision) {
+    any Engine.begin_edits(_, _, _) returned decisions { decisions.has(decision) }
+  }
+
   // This comes just before the plan, so that no price is based on a cost that has been replaced.
   ledger_problem = @read_ledger()
   now = @setup.clock.now()
@@ -250,9 +270,7 @@ fn Worker.run_round(edit self) {
 
   // If we crash, the next run has to know that these edits may be on their way.
   @save_budget()
-  for decision in decisions {
-    if not queue.try_put(edits, decision) { panic("the queue has room for every open edit") }
-  }
+  for decision in decisions { queue_edit(decision) }
 
   @warn(@engine.warnings(plan.stuck, now))
   @is_finished = @has_feed_ended and plan.groups.is_empty() and @engine.is_settled()
