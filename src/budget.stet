@@ -1,4 +1,6 @@
 // Keeps edits within the marketplace's limit.
+part proofs/budget
+
 import json { Json }
 import time
 
@@ -21,6 +23,11 @@ pub Budget is Json
 
 pub fn Budget.new() -> Budget { Budget {} }
 
+// How many of our edits could reach the marketplace at this time or later.
+pub spec fn Budget.may_arrive_from(self, time: Moment) -> Int {
+  @open + @arrived_by.count(at => at >= time)
+}
+
 // How many edits may be sent now.
 pub fn Budget.room(self, limit: Limit, now: Moment) -> Int {
   if @held_until is some(until) and now < until { return 0 }
@@ -30,6 +37,17 @@ pub fn Budget.room(self, limit: Limit, now: Moment) -> Int {
 
 pub fn Budget.spend(edit self, limit: Limit, now: Moment) {
   require @room(limit, now) > 0
+  proved require @room(limit, now) > 0
+  claim @open == old @open + 1
+  claim @room(limit, now) == (old self).room(limit, now) - 1
+
+  // Any period that this edit could fall in has room for it, and none of the others is forgotten.
+  claim every from: Moment {
+    if now - from <= limit.per_seconds {
+      @may_arrive_from(from) == (old self).may_arrive_from(from) + 1
+        and @may_arrive_from(from) <= limit.edits
+    }
+  }
 
   @arrived_by.retain(at => now - at <= limit.per_seconds)
   @open += 1
@@ -37,6 +55,10 @@ pub fn Budget.spend(edit self, limit: Limit, now: Moment) {
 
 pub fn Budget.close(edit self, arrived_by: Moment) {
   require @open > 0
+  claim @open == old @open - 1
+  claim every from: Moment {
+    @may_arrive_from(from) == (old self).may_arrive_from(from) - Int(arrived_by < from)
+  }
 
   @open -= 1
   @arrived_by.push(arrived_by)

@@ -58,6 +58,12 @@ pub fn Engine.new(take shop: Shop, take memory: Memory, now: Moment) -> Engine {
     result.quiet_at is some(quiet_at) and quiet_at >= now + shop.settle_seconds
   }
 
+  claim every from: Moment {
+    if from <= now + shop.settle_seconds {
+      result.memory.budget.may_arrive_from(from) == memory.budget.may_arrive_from(from)
+    }
+  }
+
   while memory.budget.open > 0 { memory.budget.close(now + shop.settle_seconds) }
   Engine {
     our_name: unicode.name_key(shop.seller),
@@ -155,10 +161,18 @@ pub fn Engine.begin_edits(edit self, groups: [Group], now: Moment) -> List<Decis
 
   claim if is_in_order(old @board.slots) { is_in_order(@board.slots) }
 
+  // Every edit is counted, against the shop's limit.
+  claim @memory.budget.open == old @memory.budget.open + result.size
+  claim before Budget.spend(_, limit, at) { limit == (old self).shop.edit_limit and at == now }
+
   room = @memory.budget.room(@shop.edit_limit, now)
   var decisions = List<Decision>(), provided_for = Set<Text>()
   for group in groups {
+    invariant @memory.budget.room(@shop.edit_limit, now) >= room - provided_for.size
+
     for move in group.moves {
+      invariant @memory.budget.room(@shop.edit_limit, now) >= room - provided_for.size
+
       if provided_for.size >= room or @memory.budget.open >= max_open_edits { return decisions }
       if provided_for.add(move.listing) and @begin(group, move, now) is some(decision) {
         decisions.push(decision)
@@ -170,12 +184,22 @@ pub fn Engine.begin_edits(edit self, groups: [Group], now: Moment) -> List<Decis
 }
 
 fn Engine.begin(edit self, group: Group, move: Move, now: Moment) -> Decision? {
+  proved require @memory.budget.room(@shop.edit_limit, now) > 0
+
   // Each price is checked against its own listing's latest cost, and the shop's terms.
   claim if result is some(decision) {
     @stocks.get(decision.permit.listing) is some(stock)
       and decision.permit.cost == stock.cost
       and decision.permit.terms == @shop.terms
   }
+
+  claim if result is some(decision) {
+    decision.permit.listing == move.listing and decision.permit.price == move.price
+  } else {
+    identical(self, old self)
+  }
+
+  claim same_apart_from(move.listing, old @board.slots, @board.slots)
 
   cost = (try @stocks.get(move.listing)).cost
   permit = try @board.begin_edit(move.listing, move.price, cost, @shop.terms)
@@ -206,6 +230,13 @@ pub fn Engine.end_edit(edit self, listing: Str, answer: Answer, now: Moment) {
 
   claim same_apart_from(listing, old @board.slots, @board.slots)
   claim if is_in_order(old @board.slots) { is_in_order(@board.slots) }
+
+  // However it ended, the edit counts for as long as it could have arrived.
+  claim every from: Moment {
+    if from <= now or (answer is :lost and from <= now + @shop.settle_seconds) {
+      @memory.budget.may_arrive_from(from) == (old @memory.budget).may_arrive_from(from)
+    }
+  }
 
   settled_at = if answer is :lost { now + @shop.settle_seconds } else { now }
   @memory.budget.close(settled_at)

@@ -6,6 +6,7 @@ import cli
 import io
 import sockets
 import ./board { Board }
+import ./budget { Budget }
 import ./engine { Engine }
 import ./journal { Journal }
 import ./ledger
@@ -33,6 +34,10 @@ claim never uses Board.end_edit except [Engine.end_edit]
 claim never uses Board.observe except [Engine.observe]
 claim never uses Engine.end_edit except [worker.Worker.handle_reply]
 claim never uses Engine.observe except [worker.Worker.handle_reply]
+
+// Nothing else gives an edit's room back, or moves the time when it will come back.
+claim never uses Budget.close except [Engine.new, Engine.end_edit]
+claim never uses Budget.shift except [Journal.load]
 
 claim never uses network except [marketplace.Marketplace.set_price, marketplace.Marketplace.prices]
 

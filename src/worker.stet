@@ -259,6 +259,11 @@ fn Worker.run_round(edit self) {
     any Engine.begin_edits(_, _, _) returned decisions { decisions.has(decision) }
   }
 
+  // No edit is sent until the budget that counts it has been saved.
+  claim before queue_edit(_) {
+    after Engine.begin_edits(_, _, _) returned _ { Worker.save_budget returned _ }
+  }
+
   // This comes just before the plan, so that no price is based on a cost that has been replaced.
   ledger_problem = @read_ledger()
   now = @setup.clock.now()
@@ -296,6 +301,12 @@ fn Worker.warn(edit self, warnings: [Text]) {
 }
 
 fn Worker.save_budget(edit self) {
+  claim if succeeds {
+    @saved_budget == @engine.memory.budget
+      and (@saved_budget == old @saved_budget
+        or Journal.save_budget(_, @engine.memory.budget, _) returned _)
+  }
+
   if @engine.memory.budget == @saved_budget { return }
   @setup.journal.save_budget(@engine.memory.budget, @setup.clock.stamp())
   @saved_budget = @engine.memory.budget
