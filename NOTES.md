@@ -20,7 +20,7 @@
 - A better phone's competition pulls the worse ones down, and a worse phone's floor pushes the better ones up. A better grade with less storage isn't compared.
 - The gaps between grades and sizes are aimed for, but only the order is guaranteed, so two prices may be equal.
 - The stake is the change in price times the phones that it's likely to apply to: one more than sold in the last week, as far as the stock goes.
-- Listings under their floor come first, then those out of order, and then the highest stake for each edit that it takes. A group that's waiting for a confirmation keeps the edits that it still needs.
+- Listings under their floor come first, then those out of order, and then the highest stake for each edit that it takes. A group that's waiting for a confirmation keeps the edits that it still needs. Mending prices that began out of order can call for edits that weren't in the plan, and none are kept for those.
 - To mend prices that began out of order, a listing may go above its target, and even its list price, until the worse ones have come down.
 - A pause is for one seller and one product. Matching our price counts as undercutting. Meanwhile the listing doesn't rise while that seller has an offer, unless a floor or the order requires it, and it still follows other sellers down.
 - A sold-out listing moves only to make room or to mend the order, and its cost is that of the last phone sold.

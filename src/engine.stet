@@ -166,7 +166,7 @@ pub fn Engine.begin_edits(edit self, groups: [Group], now: Moment) -> List<Decis
   claim before Budget.spend(_, limit, at) { limit == (old self).shop.edit_limit and at == now }
 
   room = @memory.budget.room(@shop.edit_limit, now)
-  var decisions = List<Decision>(), provided_for = Set<Text>()
+  var decisions = List<Decision>(), provided_for = Set<(Text, Amount)>(), tried = Set<Text>()
   for group in groups {
     invariant @memory.budget.room(@shop.edit_limit, now) >= room - provided_for.size
 
@@ -174,9 +174,13 @@ pub fn Engine.begin_edits(edit self, groups: [Group], now: Moment) -> List<Decis
       invariant @memory.budget.room(@shop.edit_limit, now) >= room - provided_for.size
 
       if provided_for.size >= room or @memory.budget.open >= max_open_edits { return decisions }
-      if provided_for.add(move.listing) and @begin(group, move, now) is some(decision) {
-        decisions.push(decision)
+
+      // A listing that has to go past its target and back needs room for both edits.
+      if not provided_for.add((move.listing, move.price)) or not tried.add(move.listing) {
+        continue
       }
+
+      if @begin(group, move, now) is some(decision) { decisions.push(decision) }
     }
   }
 

@@ -1,6 +1,7 @@
 import ./budget { Limit }
 import ./money { Terms }
 import ./product { Grade }
+import ./samples { Sketch, family_of, member }
 
 const start = Moment.epoch()
 
@@ -169,4 +170,119 @@ test "the seller is told of whatever an edit can't put right" {
     "fair is under its floor, and a listing that can't be repriced is in the way",
     "the ledger has phones in stock for godo, which isn't in the shop file",
   ]
+}
+
+// ## Where scarce edits go
+
+// Without fees, a listing's floor is its cost. Every change is worth an edit.
+fn selling(members: [Member], edits: Int) -> Engine {
+  shop = Shop {
+    seller: "Us",
+    terms: Terms { commission_percent: 0, fixed_fee: 0, min_margin: 0 },
+    edit_limit: Limit { edits, per_seconds: 1m },
+    pricing: targets.Rules { min_stake: 0.01 },
+    listings: members.map(one => Listing {
+      id: shop.ListingId(one.id),
+      model: product.Name(one.product.model),
+      storage_gb: one.product.storage_gb,
+      grade: one.product.grade,
+      list_price: one.list_price,
+    }),
+  }
+
+  var engine = Engine(shop, Memory {}, start)
+  engine.observe(Map.of(members, one => (one.id, one.price)), start)
+  for one in members {
+    for offer in one.offers { engine.offer(offer.seller, one.id, offer.price) }
+    if one.floor is some(cost) {
+      phones = Size(one.phones_at_stake)
+      engine.stocks[one.id] = Stock { cost, phones, sold_at: List.filled(phones, start) }
+    }
+  }
+
+  engine
+}
+
+// Confirms every edit at once, until no more can be sent in this period.
+fn Engine.spend_budget(edit self) -> List<Text> {
+  var edited = List<Text>()
+  loop {
+    decisions = @begin_edits(@make_plan(start).groups, start)
+    if decisions.is_empty() { return edited }
+    expect decisions.size <= 4
+    for decision in decisions {
+      @end_edit(decision.permit.listing, :confirmed, start)
+      edited.push(decision.permit.listing)
+    }
+  }
+}
+
+// The only listing of its model.
+fn loner(id: Str, price: Amount, list_price: Amount, phones_at_stake: Int = 1) -> Member {
+  Member { id, product: Product(id, 128, :good), price, floor: 500, list_price, phones_at_stake }
+}
+
+type Edits = Int where 1 <= it <= 12
+type Phones = Int where 0 <= it <= 3
+type Price = Int where 495 <= it <= 520
+data Lone { price: Price, list_price: Price, phones: Phones }
+
+test "of unrelated listings, those under their floors are edited first, and then by stake" (
+  lones: [Lone; 8],
+  edits: Edits,
+) {
+  var members = List<Member>(), wanted = List<(Bool, Int, Text)>()
+  for at, lone in lones {
+    members.push(loner("m{at}", Amount(lone.price), Amount(lone.list_price), lone.phones))
+    stake = (max(lone.list_price, 500) - lone.price).abs() * lone.phones
+    if stake > 0 { wanted.push((lone.price >= 500, -stake, "m{at}")) }
+  }
+
+  var engine = selling(members, edits)
+  expect engine.spend_budget() == wanted.sorted().first_items(edits).map(one => one.2)
+}
+
+// One grosz is at stake here, which is less than in any other listing.
+fn trifle() -> Member { loner("trifle", 600, 600.01) }
+
+test "a trifle gets an edit only if a family that began in order leaves one over" (
+  sketches: List<Sketch>,
+  edits: Edits,
+) {
+  var family = family_of(sketches).members
+  prices = family.map(one => one.price).sorted()
+  for at, edit one in family { one.price = prices[at] }
+
+  var alone = selling(family, edits), beside = selling([trifle()] + family, edits)
+  needed = alone.spend_budget()
+  edited = beside.spend_budget()
+  expect edited.filter(id => id != "trifle") == needed
+  expect edited.has("trifle") == (needed.size < edits)
+}
+
+// Mending the order can call for edits that weren't in the plan, and no room is kept for those.
+test "from any prices, a trifle leaves room for each planned edit, and no room goes unused" (
+  sketches: List<Sketch>,
+  edits: Edits,
+) {
+  var engine = selling([trifle()] + family_of(sketches).members, edits), spent = 0
+  while spent < edits {
+    groups = engine.make_plan(start).groups
+    if groups.is_empty() { break }
+    decisions = engine.begin_edits(groups, start)
+    expect not decisions.is_empty()
+    if decisions.any(decision => decision.goal == "trifle") {
+      planned = groups.flat_map(group => group.moves.map(move => (move.listing, move.price)))
+      expect Set.of(planned).size <= edits - spent
+    }
+
+    for decision in decisions { engine.end_edit(decision.permit.listing, :confirmed, start) }
+    spent += decisions.size
+  }
+}
+
+test "a listing that has to go past its target keeps room for the way back" {
+  members = [trifle(), member(:fair, 1200), member(:good, 800, ann: 1001)]
+  var engine = selling(members, edits: 3)
+  expect engine.spend_budget() == ["128-good", "128-fair", "128-good"]
 }

@@ -15,7 +15,22 @@ pub data Plan {
   stuck: List<(Text, Need)>,  // listings that have to be mended, and can't be
 }
 
+// Whether the second group should get scarce edits before the first. Less than a grosz for each
+// edit makes no difference.
+spec fn is_outranked(first: Group, second: Group) -> Bool {
+  Int(second.need) < Int(first.need)
+    or (second.need == first.need
+      and second.stake.units / max(second.moves.size, 1)
+        > first.stake.units / max(first.moves.size, 1))
+}
+
 pub fn make(families: [Family], rules: Rules) -> Plan {
+  claim every later in 0..result.groups.size {
+    every earlier in 0..later {
+      not is_outranked(result.groups[earlier], result.groups[later])
+    }
+  }
+
   var plan = Plan { groups: [], stuck: [] }
   for family in families {
     targets = family.targets(rules)
