@@ -1,6 +1,7 @@
 import ./board { Board }
 import ./money { Terms }
-import ./samples { Sketch, family_of, member }
+import ./rivals { Standing }
+import ./samples { Sketch, Step, family_of, member }
 import ./targets { Member }
 
 fn plan_for(take members: List<Member>) -> Plan { make([Family(members)], Rules {}) }
@@ -93,4 +94,18 @@ test "from any prices, the board allows each move, and the plans come to an end"
     expect one.phones_at_stake == 0 or (one.floor is some(floor) and one.price >= floor)
     expect members.all(other => not one.product.is_below(other.product) or one.price <= other.price)
   }
+}
+
+test "what a paused seller asks has no bearing on the plan" (sketches: List<Sketch>, cut_to: Step) {
+  var before = family_of(sketches).members, after = copy before
+  for at in 0..before.size by 2 {
+    before[at].offers.push(Standing { seller: "bot", price: 5000, is_paused: true })
+    after[at].offers.push(Standing {
+      seller: "bot",
+      price: Amount(490 + 25 * cut_to),
+      is_paused: true,
+    })
+  }
+
+  expect plan_for(before) == plan_for(after)
 }

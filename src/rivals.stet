@@ -36,8 +36,23 @@ pub Rivals is Json { is_saved = true }
 
 pub fn Rivals.new() -> Rivals { Rivals { contests: Map() } }
 
+// When this seller's latest pause for this product ends.
+pub spec fn Rivals.pause_end(self, product: Product, seller: Text) -> Moment? {
+  if @contests.get(product) is some(contest) and contest.rivals.get(seller) is some(rival) {
+    rival.paused_until
+  } else {
+    none
+  }
+}
+
 // This is called when a price is sent, because a fast rival's answer can beat our confirmation.
 pub fn Rivals.note_our_price(edit self, product: Product, price: Amount, now: Moment) {
+  claim every phone: Product {
+    every seller: Text {
+      @pause_end(phone, seller) == (old self).pause_end(phone, seller)
+    }
+  }
+
   edit contest = @contests.get_or_insert(product, Contest {})
   contest.ours = OurPrice { price, sent_at: now }
   for _, edit rival in contest.rivals { rival.has_answered = false }
@@ -53,6 +68,16 @@ fn OurPrice.is_undercut(self, before: Amount?, after: Amount?, rules: Rules, now
 
 // If this offer starts a pause, returns when that ends.
 pub fn Rivals.add(edit self, offer: Offer, rules: Rules, now: Moment) -> Moment? {
+  // A pause that starts has its full length. No offer or withdrawal does anything else to one.
+  claim if result is some(end) { end == now + rules.pause_seconds }
+  claim every phone: Product {
+    every seller: Text {
+      is_paused_now = result is not none and phone == offer.product and seller == offer.seller
+      @pause_end(phone, seller)
+        == if is_paused_now { result } else { (old self).pause_end(phone, seller) }
+    }
+  }
+
   edit contest = @contests.get_or_insert(offer.product, Contest {})
   edit rival = contest.rivals.get_or_insert(offer.seller, Rival { price: none, seen_at: now })
   before = replace(edit rival.price, offer.price)
@@ -71,6 +96,14 @@ pub fn Rivals.add(edit self, offer: Offer, rules: Rules, now: Moment) -> Moment?
 }
 
 pub fn Rivals.forget_old(edit self, rules: Rules, now: Moment) {
+  claim every phone: Product {
+    every seller: Text {
+      if (old self).pause_end(phone, seller) is some(end) and now < end {
+        @pause_end(phone, seller) == end
+      }
+    }
+  }
+
   for _, edit contest in @contests {
     contest.rivals.retain((_, rival) => {
       rival.is_paused(now) or now - rival.seen_at < rules.offer_life_seconds
@@ -81,6 +114,10 @@ pub fn Rivals.forget_old(edit self, rules: Rules, now: Moment) {
 pub data Standing { seller: Text, price: Amount, is_paused: Bool = false }
 
 pub fn Rivals.offers_for(self, product: Product, now: Moment) -> List<Standing> {
+  claim every offer in result {
+    offer.is_paused == (@pause_end(product, offer.seller) is some(end) and now < end)
+  }
+
   contest = @contests.get(product) else return []
   contest.rivals.filter_map((seller, rival) => {
     Standing { seller, price: try rival.price, is_paused: rival.is_paused(now) }

@@ -70,3 +70,105 @@ test "a pause is for one seller, and relisting doesn't end it" {
     Standing { seller: "ann", price: 950 },
   ]
 }
+
+// ## Against a plain history
+
+type Seconds = Int where 0 <= it <= 12
+type Price = Int where 1 <= it <= 3
+type Rounds = Int where 1 <= it <= 3
+
+// `duel` is a new price of ours, which a seller then takes the lead from.
+type Step = ours(Price) | theirs(is_bot: Bool, Price?) | duel(is_bot: Bool, Seconds) | pass(Seconds)
+
+data Event { at: Int, seller: Text, price: Amount? }
+
+const short_rules = Rules { reaction_seconds: 4s, pause_seconds: 12s, offer_life_seconds: 1h }
+
+// When the seller undercut each of our prices, if it did so quickly.
+fn undercut_times(history: [Event], seller: Str) -> List<Int> {
+  var times = List<Int>()
+  for i, ours in history {
+    if ours.seller != "us" { continue }
+    our_price = ours.price else panic("we never withdraw")
+    for j in i + 1..history.size {
+      event = history[j]
+      if event.seller == "us" or event.at - ours.at > 4 { break }
+      before = history[..j].last_where(earlier => earlier.seller == seller)?.price
+      was_ahead = before is some(price) and price <= our_price
+      if event.seller == seller
+          and not was_ahead
+          and event.price is some(new)
+          and new <= our_price {
+        times.push(event.at)
+        break
+      }
+    }
+  }
+
+  times
+}
+
+fn is_paused_by(history: [Event], seller: Str, rounds: Int, now: Int) -> Bool {
+  var since_pause = List<Int>(), end = 0
+  for time in undercut_times(history, seller) {
+    since_pause.push(time)
+    if since_pause.count(at => time - at <= 12) >= rounds { (since_pause, end) = ([], time + 12) }
+  }
+
+  now < end
+}
+
+test "sellers are paused just when a plain reading of the history says so" (
+  steps: List<Step>,
+  rounds: Rounds,
+) {
+  rules = Rules { ..short_rules, rounds }
+  var rivals = Rivals(), history = List<Event>(), now = 0
+  for step in steps {
+    seen = history.size
+    match step {
+      :pass(seconds) => now += seconds
+      :ours(price) => history.push(Event { at: now, seller: "us", price: Amount(price) })
+      :theirs(is_bot, price) => {
+        seller = if is_bot { "bot" } else { "ann" }
+        history.push(Event { at: now, seller, price: price.map(zloty => Amount(zloty)) })
+      }
+      :duel(is_bot, delay) => {
+        seller = if is_bot { "bot" } else { "ann" }
+        history.push(Event { at: now, seller, price: 3 })
+        history.push(Event { at: now, seller: "us", price: 2 })
+        now += delay / 2
+        history.push(Event { at: now, seller, price: 1 })
+      }
+    }
+
+    for event in history[seen..] {
+      if event.seller == "us" and event.price is some(price) {
+        rivals.note_our_price(phone, price, start + 1s * event.at)
+      } else {
+        offer = Offer { seller: event.seller, product: phone, price: event.price }
+        _ = rivals.add(offer, rules, start + 1s * event.at)
+      }
+    }
+
+    rivals.forget_old(rules, start + 1s * now)
+    expected = ["ann", "bot"].filter_map(seller => Standing {
+      seller,
+      price: try history.last_where(event => event.seller == seller)?.price,
+      is_paused: is_paused_by(history, seller, rounds, now),
+    })
+
+    expect rivals.offers_for(phone, start + 1s * now).sorted_by(one => one.seller[..]) == expected
+  }
+}
+
+test "a pause outlasts the offer that started it" {
+  rules = Rules { rounds: 1, offer_life_seconds: 1m }
+  var rivals = Rivals()
+  rivals.note_our_price(phone, 1000, start)
+  expect rivals.add(Offer("bot", phone, 999), rules, start) == start + 1h
+  rivals.forget_old(rules, start + 59m)
+  _ = rivals.add(Offer("bot", phone, 900), rules, start + 59m)
+  expect rivals.offers_for(phone, start + 59m)
+    == [Standing { seller: "bot", price: 900, is_paused: true }]
+}

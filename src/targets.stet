@@ -104,6 +104,11 @@ fn Family.lowest_prices(self, rules: Rules) -> List<Target> {
 
 // An offer under `lowest` is ignored, since going part of the way would only give up margin.
 fn Member.competitive_price(self, lowest: Zloty, rules: Rules) -> Target {
+  // A paused seller is never followed: a cut is to the list price, or to beat someone else.
+  claim result.price >= min(@price, @list_price) or any offer in @offers {
+    not offer.is_paused and result.price == offer.price - rules.undercut
+  }
+
   var target = Target { price: @list_price, reason: :list_price }
   for offer in @offers {
     if offer.is_paused {
