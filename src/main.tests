@@ -203,6 +203,27 @@ test "a contest with an automatic seller is paused, and stays so after a restart
   })
 }
 
+test "once a pause is in the log, no crash undoes it" {
+  with_shop(() => {
+    process = warmed_up()
+    for price in [890, 880, 870] {
+      process.type_text(offer("Bot", "fair", price))
+      wait(2s)
+    }
+
+    simulate(only: [:crash, :power_loss], () => {
+      process.type_text(offer("Bot", "fair", 860))
+      wait(2s)
+    })
+
+    process.signal(:kill)
+    if log_file().contains(`"event":"paused"`) {
+      expect run_command(arguments, input: offer("Bot", "fair", 850)).exit_code == 0
+      expect Peers.prices["fair"] == 869
+    }
+  })
+}
+
 test "the limit on edits holds from one run to the next" {
   with_shop(() => {
     for price in [801, 701] {

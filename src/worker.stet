@@ -170,7 +170,7 @@ fn Worker.work(edit self, signals: SignalQueue) {
     if tasks.is_canceled() { return }  // Another task has failed.
 
     now = @setup.clock.now()
-    for item in queue.drain(feed) { @handle_feed(item, now) }
+    @handle_feed(queue.drain(feed), now)
     for reply in queue.drain(replies) { @handle_reply(reply, now) }
     if signal is not none { @is_stopping = true }
 
@@ -182,31 +182,38 @@ fn Worker.work(edit self, signals: SignalQueue) {
       @run_round()
     }
 
-    if now >= @next_save {
-      @setup.journal.save_rivals(@engine.memory.rivals)
-      @next_save = now + saving_interval
-    }
+    if now >= @next_save { @save_rivals(now) }
   }
 
   @save_budget()
   @setup.journal.save_rivals(@engine.memory.rivals)
 }
 
-fn Worker.handle_feed(edit self, item: Feed, now: Moment) {
-  match item {
-    :offer(offer) => if @engine.hear(offer, now) is some(until) {
-      @setup.journal.log_pause(offer, until, now)
-      @next_save = now
-      product = offer.product
-      say(
-        "{product.model} {product.storage_gb} GB {product.grade.name}: not following {offer.seller}, which keeps undercutting us, until {until}"
-      )
+fn Worker.handle_feed(edit self, items: [Feed], now: Moment) {
+  // A pause is saved before anyone is told of it, so that a crash can't undo it.
+  claim before Journal.log_pause(_, _, _, _) { Journal.save_rivals returned _ }
+  claim before Engine.hear(_, _, _) { Journal.save_rivals never called }
+
+  var pauses = List<(Offer, Moment)>()
+  for item in items {
+    match item {
+      :offer(offer) => if @engine.hear(offer, now) is some(until) { pauses.push((offer, until)) }
+      :bad_line(message) => {
+        Log.line("repricer: {message}")
+        @has_skipped_lines = true
+      }
+      :ended => (@has_feed_ended, @edits_begin, @next_round) = (true, now, now)
     }
-    :bad_line(message) => {
-      Log.line("repricer: {message}")
-      @has_skipped_lines = true
-    }
-    :ended => (@has_feed_ended, @edits_begin, @next_round) = (true, now, now)
+  }
+
+  if pauses.is_empty() { return }
+  @save_rivals(now)
+  for (offer, until) in pauses {
+    @setup.journal.log_pause(offer, until, now)
+    product = offer.product
+    say(
+      "{product.model} {product.storage_gb} GB {product.grade.name}: not following {offer.seller}, which keeps undercutting us, until {until}"
+    )
   }
 }
 
@@ -310,4 +317,9 @@ fn Worker.save_budget(edit self) {
   if @engine.memory.budget == @saved_budget { return }
   @setup.journal.save_budget(@engine.memory.budget, @setup.clock.stamp())
   @saved_budget = @engine.memory.budget
+}
+
+fn Worker.save_rivals(edit self, now: Moment) {
+  @setup.journal.save_rivals(@engine.memory.rivals)
+  @next_save = now + saving_interval
 }
