@@ -1,9 +1,9 @@
 // These tests run the real main against a fake marketplace, on a simulated disk, network and clock.
 import json { Json }
 import server/scenarios {
-  Behavior, set_peer_behavior, CommandResult, FakeResponse, HostProcess, PeerRequest, Peers,
-  main_host, peer_address, read_file, run_command, set_disk_fault, set_peer, start_command, wait,
-  write_file,
+  Behavior, Checkpoint, set_peer_behavior, CommandResult, FakeResponse, HostProcess, PeerRequest,
+  Peers, main_host, peer_address, read_file, run_command, set_disk_fault, set_peer, start_command,
+  wait, write_file,
 }
 import ./money { Zloty }
 
@@ -20,14 +20,34 @@ const order: List<(Text, Text)> = [
   ("fair", "best"),
   ("fair", "big"),
   ("good", "big"),
+  ("nine", "nine-best"),
 ]
 
+data Phone { serial: Int, listing: Text, cost: Int }
+
+const opening_phones: List<Phone> = [
+  Phone { serial: 0, listing: "fair", cost: 400 },
+  Phone { serial: 1, listing: "good", cost: 450 },
+  Phone { serial: 2, listing: "best", cost: 420 },
+  Phone { serial: 3, listing: "big", cost: 500 },
+  Phone { serial: 4, listing: "nine", cost: 650 },
+  Phone { serial: 5, listing: "nine-best", cost: 600 },
+]
+
+fn prices_of(in_order: [Zloty; 6]) -> Map<Text, Zloty> {
+  Map.of(opening_phones, phone => (phone.listing, in_order[phone.serial]))
+}
+
 shared type Market {
-  prices: Map<Text, Zloty> =
-    Map.of_pairs([("fair", 900), ("good", 950), ("best", 1000), ("big", 1100)]),
+  prices: Map<Text, Zloty> = prices_of([900, 950, 1000, 1100, 1150, 1200]),
   accepted: List<Text> = [],
   arrivals: List<Moment> = [],
   reading_delay_ms: Int = 0,  // how old a reading is when it arrives
+  // The seller's own books, which the prices are checked against.
+  shelf: List<Phone> = opening_phones,
+  last_sold: Map<Text, Int> = Map(),
+  next_serial: Int = opening_phones.size,
+  checked_calls: Int = 0,
 }
 
 Market is Peers {
@@ -50,7 +70,6 @@ Market is Peers {
         @accepted.push("{id} {price}")
         @arrivals.push(request.at)
 
-        expect price.units * 92 >= (400 + 10 + 50) * 100 * 100
         for (worse, better) in order {
           if id == worse or id == better { expect @prices[worse] <= @prices[better] }
         }
@@ -74,32 +93,118 @@ const shop_file = """
     \{"id": "fair", "model": "P8", "storage_gb": 128, "grade": "fair", "list_price": 900},
     \{"id": "good", "model": "P8", "storage_gb": 128, "grade": "good", "list_price": 950},
     \{"id": "best", "model": "P8", "storage_gb": 128, "grade": "like_new", "list_price": 1000},
-    \{"id": "big", "model": "P8", "storage_gb": 256, "grade": "good", "list_price": 1100}]}
+    \{"id": "big", "model": "P8", "storage_gb": 256, "grade": "good", "list_price": 1100},
+    \{"id": "nine", "model": "P9", "storage_gb": 128, "grade": "good", "list_price": 1150},
+    \{"id": "nine-best", "model": "P9", "storage_gb": 128, "grade": "like_new", "list_price": 1200}]}
   """
 
-fn purchase(serial: Str, listing: Str, cost: Int) -> Text {
+fn purchase(phone: Phone) -> Text {
+  Phone { serial, listing, cost } = phone
   "\{\"type\":\"purchase\",\"serial\":\"{serial}\",\"listing\":\"{listing}\",\"cost\":{cost}}\n"
 }
 
-fn opening_ledger() -> Text {
-  purchase("1", "fair", 400)
-    + purchase("2", "good", 400)
-    + purchase("3", "best", 400)
-    + purchase("4", "big", 400)
+fn opening_ledger() -> Text { opening_phones.map(phone => purchase(phone)).join("") }
+fn ledger_file() -> Text { read_file("ledger.jsonl") else panic("the ledger is there") }
+
+fn buy(listing: Str, cost: Int) {
+  phone = Phone { serial: Peers.next_serial, listing, cost }
+  Peers.next_serial += 1
+  change_books(() => {
+    Peers.shelf.push(phone)
+    write_file("ledger.jsonl", ledger_file() + purchase(phone))
+  })
 }
 
-fn offer(seller: Str, grade: Str, price: Int, storage_gb: Int = 128) -> Text {
-  product = "\"model\":\"P8\",\"storage_gb\":{storage_gb},\"grade\":\"{grade}\""
+// Sells the listing's newest phone, if it has one.
+fn sell(listing: Str) {
+  phone = Peers.shelf.last_where(one => one.listing == listing) else return
+  change_books(() => {
+    Peers.shelf.retain(one => one != phone)
+    Peers.last_sold[listing] = phone.cost
+    sale = "\{\"type\":\"sale\",\"serial\":\"{phone.serial}\",\"at\":\"2027-03-01T09:00:00Z\"}\n"
+    write_file("ledger.jsonl", ledger_file() + sale)
+  })
+}
+
+// Changes the cost of the listing's newest phone, by renaming a new ledger over the old.
+fn correct(listing: Str, cost: Int) {
+  at = Peers.shelf.find_last_where(one => one.listing == listing) else return
+  wrong = purchase(Peers.shelf[at])
+  change_books(() => {
+    Peers.shelf[at].cost = cost
+    corrected = ledger_file().replace(wrong, purchase(Peers.shelf[at]))
+    main_host().run_function(() => io.save("ledger.jsonl", corrected) catch e { panic("{e}") })
+  })
+}
+
+fn offer(seller: Str, grade: Str, price: Int, storage_gb: Int = 128, model: Str = "P8") -> Text {
+  product = "\"model\":\"{model}\",\"storage_gb\":{storage_gb},\"grade\":\"{grade}\""
   "\{\"type\":\"offer\",\"seller\":\"{seller}\",{product},\"price\":{price}}\n"
 }
+
+fn log_file() -> Text { read_file("data/log.jsonl") else "" }
+
+// ## Checks of every price that was sent, even one that the marketplace never acted on
+
+fn sent_prices() -> List<Priced> {
+  Checkpoint {}.outgoing_calls("POST").map(call => Priced {
+    id: call.text.split('/').get(2) else panic("an edit names its listing"),
+    price: json.try_decode<Priced>(call.body)?.price else panic("an edit has a price"),
+  })
+}
+
+fn costs() -> Map<Text, Int> {
+  Map.of(opening_phones, first => {
+    dearest = Peers.shelf.filter(one => one.listing == first.listing).map(one => one.cost).max()
+    (first.listing, dearest else Peers.last_sold[first.listing])
+  })
+}
+
+fn is_profitable(price: Zloty, cost: Int) -> Bool {
+  price.units * 92 >= (cost + 10 + 50) * 100 * 100
+}
+
+// Checks the prices that were sent since the last check.
+fn expect_floors_held(cost_of: Map<Text, Int>) {
+  sent = sent_prices()
+  for one in sent[Peers.checked_calls..] { expect is_profitable(one.price, cost_of[one.id]) }
+  Peers.checked_calls = sent.size
+}
+
+// An edit that's already on its way gets a tenth of a second to leave, and may go by either cost.
+fn change_books(change: fn()) {
+  before = costs()
+  expect_floors_held(before)
+  change()
+  wait(100ms)
+  expect_floors_held(Map.of_pairs(costs().map((id, cost) => (Text(id), min(cost, before[id])))))
+}
+
+data Logged is Json { listing: Text, to: Zloty, reason: Text }
+
+// Each call needs a line of its own.
+fn expect_every_edit_was_logged() {
+  var logged = log_file().lines().filter_map(line => json.try_decode<Logged>(line))
+  for sent in sent_prices() {
+    found = logged.find_where(line => line.listing == sent.id and line.to == sent.price)
+    expect found is some(at) and not logged[at].reason.is_empty()
+    if found is some(at) { _ = logged.remove(at) }
+  }
+}
+
+// ## Running it
 
 const arguments = "--shop shop.json --ledger ledger.jsonl --data data"
 
 fn with_shop(story: fn()) {
   settings: [Str] = ["MARKETPLACE_URL={peer_address("market")}", "MARKETPLACE_TOKEN=placeholder"]
-  ledger_file = opening_ledger()
-  files: [(Str, [u8])] = [("shop.json", shop_file), ("ledger.jsonl", ledger_file)]
-  scenarios.run(main, autostart: false, settings: settings, files: files, story)
+  purchases = opening_ledger()
+  files: [(Str, [u8])] = [("shop.json", shop_file), ("ledger.jsonl", purchases)]
+  scenarios.run(main, autostart: false, settings: settings, files: files, () => {
+    story()
+    expect_floors_held(costs())
+    expect_every_edit_was_logged()
+  })
 }
 
 fn warmed_up() -> HostProcess {
@@ -112,8 +217,6 @@ fn finish(process: HostProcess) -> Int? {
   process.close_input()
   process.wait_for_exit(10m)
 }
-
-fn log_file() -> Text { read_file("data/log.jsonl") else "" }
 
 // ## Tests
 
@@ -129,9 +232,10 @@ test "a cut goes down the grades in order, with a reason for each price" {
         + "best: 1000.00 -> 800.00 confirmed: to beat ann at 801.00\n",
     }
 
+    expect sent_prices().map(sent => "{sent.id} {sent.price}") == Peers.accepted
     expect log_file().lines().size == 6
     expect log_file().contains(
-      `"listing":"best","from":1000.00,"to":800.00,"cost":400.00,"reason":"to beat ann at 801.00"`
+      `"listing":"best","from":1000.00,"to":800.00,"cost":420.00,"reason":"to beat ann at 801.00"`
     )
   })
 }
@@ -162,7 +266,7 @@ test "offers are gathered before the first edit" {
 test "a dear purchase lifts its listing, and the better ones first" {
   with_shop(() => {
     process = warmed_up()
-    write_file("ledger.jsonl", opening_ledger() + purchase("5", "good", 906))
+    buy("good", 906)
     wait(3s)
     expect Peers.accepted == ["best 1090.00", "good 1050.00"]
     expect finish(process) == 0
@@ -174,14 +278,7 @@ test "a cut isn't sent under the floor of a phone that was entered since the las
     process = warmed_up()
     wait(500ms)
     process.type_text(offer("Ann", "fair", 801))
-    if each(true, false) {
-      write_file("ledger.jsonl", opening_ledger() + purchase("5", "fair", 768))
-    } else {
-      corrected = opening_ledger().replace(purchase("1", "fair", 400), purchase("1", "fair", 768))
-      main_host()
-        .run_function(() => io.save("ledger.jsonl", corrected) catch _ { panic("the disk works") })
-    }
-
+    if each(true, false) { buy("fair", 768) } else { correct("fair", 768) }
     wait(15s)
     expect finish(process) == 0 and Peers.accepted.is_empty()
   })
@@ -284,11 +381,11 @@ test "it stops if its token is refused, but waits out other trouble" {
 test "nothing is sent while a purchase is only half written" {
   with_shop(() => {
     process = warmed_up()
-    dear = purchase("5", "fair", 768)
+    dear = purchase(Phone { serial: 6, listing: "fair", cost: 768 })
     write_file("ledger.jsonl", opening_ledger() + dear[..dear.size - 3])
     process.type_text(offer("Ann", "fair", 801))
     wait(1m)
-    expect process.stderr().count("no edits until the ledger can be read: line 5") == 1
+    expect process.stderr().count("no edits until the ledger can be read: line 7") == 1
 
     write_file("ledger.jsonl", opening_ledger() + dear)
     expect finish(process) == 0 and Peers.accepted.is_empty()
@@ -392,22 +489,11 @@ test "an answer that comes while the disk is slow isn't taken for an earlier one
   })
 }
 
-fn expect_every_edit_was_logged() {
-  logged = log_file().lines().filter_map(line => json.try_decode<Logged>(line))
-  for sent in Peers.accepted {
-    expect logged.any(entry => "{entry.listing} {entry.to}" == sent and not entry.reason.is_empty())
-  }
-}
-
-data Logged is Json { listing: Text, to: Zloty, reason: Text }
-
 test "whatever fails during a cut, the rules hold, and the next run can take it back" {
   with_shop(() => {
     _ = simulate(() => run_command(arguments, input: offer("Ann", "like_new", 801)))
     expect run_command(arguments, input: offer("Ann", "like_new", 991)).exit_code == 0
-    expect Peers.prices
-      == Map.of_pairs([("fair", 900), ("good", 950), ("best", 990), ("big", 1100)])
-    expect_every_edit_was_logged()
+    expect Peers.prices == prices_of([900, 950, 990, 1100, 1150, 1200])
   })
 }
 
@@ -440,6 +526,5 @@ test "the rules hold on a flaky marketplace, among any offers and crashes" (
 
     set_peer("market", :ok)
     expect finish(process) == 0
-    expect_every_edit_was_logged()
   })
 }
