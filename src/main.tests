@@ -2,8 +2,8 @@
 import json { Json }
 import server/scenarios {
   Behavior, Checkpoint, set_peer_behavior, CommandResult, FakeResponse, HostProcess, PeerRequest,
-  Peers, main_host, peer_address, read_file, run_command, set_disk_fault, set_peer, start_command,
-  wait, write_file,
+  Peers, main_host, peer_address, power_loss, read_file, run_command, set_disk_fault, set_peer,
+  start_command, wait, write_file,
 }
 import ./money { Zloty }
 
@@ -43,6 +43,7 @@ shared type Market {
   accepted: List<Text> = [],
   arrivals: List<Moment> = [],
   reading_delay_ms: Int = 0,  // how old a reading is when it arrives
+  refusing: Set<Text> = Set(),
   // The seller's own books, which the prices are checked against.
   shelf: List<Phone> = opening_phones,
   last_sold: Map<Text, Int> = Map(),
@@ -66,15 +67,16 @@ Market is Peers {
       }
       ["POST", "listings", id, "price"] => {
         price = json.try_decode<Priced>(request.body)?.price else panic("an edit has a price")
+        @arrivals.push(request.at)
+        expect @arrivals.count(at => request.at - at <= 1m) <= 5
+        if @refusing.has(id) { return FakeResponse { status: 422, delay_ms: 200 } }
+
         @prices[id] = price
         @accepted.push("{id} {price}")
-        @arrivals.push(request.at)
-
         for (worse, better) in order {
           if id == worse or id == better { expect @prices[worse] <= @prices[better] }
         }
 
-        expect @arrivals.count(at => request.at - at <= 1m) <= 5
         FakeResponse { delay_ms: 200 }
       }
       else => FakeResponse { status: 404 }
@@ -497,6 +499,26 @@ test "whatever fails during a cut, the rules hold, and the next run can take it 
   })
 }
 
+test "whatever fails among a purchase, a refusal and a sale in two models, the rules hold" {
+  with_shop(() => {
+    process = warmed_up()
+    Peers.refusing.add("nine")
+    offers = offer("Ann", "good", 801) + offer("Bob", "like_new", 1001, model: "P9")
+    simulate(() => {
+      buy("good", 906)
+      process.type_text(offers)
+      wait(3s)
+      sell("good")
+      wait(3s)
+    })
+
+    process.signal(:kill)
+    Peers.refusing.clear()
+    expect run_command(arguments, input: offers).exit_code == 0
+    expect Peers.prices == prices_of([780, 800, 1000, 1100, 960, 1000])
+  })
+}
+
 type Rung = Int where 0 <= it < 4
 type Level = Int where 0 <= it <= 8
 type Happening = priced(Rung, Level) | pause(Level) | crash
@@ -526,5 +548,69 @@ test "the rules hold on a flaky marketplace, among any offers and crashes" (
 
     set_peer("market", :ok)
     expect finish(process) == 0
+  })
+}
+
+type Shelf = Int where 0 <= it < 6
+
+type Trade =
+  | offered(Shelf, Level)
+  | bought(Shelf, Level)
+  | sold(Shelf)
+  | corrected(Shelf, Level)
+  | refusing(Shelf)
+  | slow_readings(Level)
+  | quiet(Level)
+  | killed
+  | power_cut
+
+fn offer_for(shelf: Shelf, price: Int) -> Text {
+  grade = ["fair", "good", "like_new", "good", "good", "like_new"][shelf]
+  offer(
+    "Ann",
+    grade,
+    price,
+    if shelf == 3 { 256 } else { 128 },
+    if shelf < 4 { "P8" } else { "P9" },
+  )
+}
+
+fn id_of(shelf: Shelf) -> Text { opening_phones[shelf].listing }
+
+test "the rules hold through a day's trade, with refusals, slow readings and power cuts" (
+  story: [Trade; 14],
+  is_flaky: Bool,
+) {
+  set_time_limit(120s)
+  with_shop(() => {
+    if is_flaky { set_peer("market", :flaky(30)) }
+    var process = warmed_up()
+    for trade in story {
+      match trade {
+        :offered(shelf, level) => process.type_text(offer_for(shelf, 500 + 100 * level))
+        :bought(shelf, level) => buy(id_of(shelf), 400 + 100 * level)
+        :sold(shelf) => sell(id_of(shelf))
+        :corrected(shelf, level) => correct(id_of(shelf), 400 + 100 * level)
+        :refusing(shelf) => _ = Peers.refusing.add(id_of(shelf))
+        :slow_readings(level) => Peers.reading_delay_ms = 1000 * level
+        :quiet(level) => wait(8s * level)
+        :killed | :power_cut => {
+          if trade is :killed { process.signal(:kill) } else { power_loss() }
+          process = warmed_up()
+        }
+      }
+
+      wait(400ms)
+    }
+
+    // Once the trouble is over, no phone is left on sale under its floor.
+    set_peer("market", :ok, optional: true)
+    Peers.refusing.clear()
+    process.signal(:term)
+    expect process.wait_for_exit(1m) == 0
+    expect run_command(arguments).exit_code == 0
+    for phone in Peers.shelf {
+      expect is_profitable(Peers.prices[phone.listing], phone.cost)
+    }
   })
 }
