@@ -198,7 +198,9 @@ fn Engine.begin(edit self, group: Group, move: Move, now: Moment) -> Decision? {
   }
 
   claim if result is some(decision) {
-    decision.permit.listing == move.listing and decision.permit.price == move.price
+    decision.permit.listing == move.listing
+      and decision.permit.price == move.price
+      and decision.reason == move.reason
   } else {
     identical(self, old self)
   }

@@ -137,6 +137,31 @@ test "an automatic seller is followed three times, and then not until the pause 
   expect engine.sends(at: 60m) == ["nine 1459.00"]
 }
 
+test "the shop's own rules for prices and contests apply" {
+  var engine = opened()
+  engine.shop.pricing.undercut = 0.5
+  engine.shop.contests = rivals.Rules { rounds: 1, pause_seconds: 2m, offer_life_seconds: 5m }
+  engine.shop.listings.retain(listing => listing.id == "nine")
+  engine.offer("bot", "nine", 1490)
+  expect engine.sends() == ["nine 1489.50"]
+  engine.end_edit("nine", :confirmed, start)
+  engine.offer("bot", "nine", 1480)
+  expect engine.sends(at: 119s).is_empty()
+  expect engine.sends(at: 2m) == ["nine 1479.50"]
+  engine.end_edit("nine", :confirmed, start + 2m)
+  expect engine.sends(at: 299s).is_empty()
+  expect engine.sends(at: 5m) == ["nine 2000.00"]
+}
+
+test "the stake goes by the phones that are likely to sell, and not by the whole stock" {
+  var engine = opened(edits: 1)
+  engine.stocks["fair"] = Stock { cost: 400, phones: 3, sold_at: [start, start] }
+  engine.stocks["nine"] = Stock { cost: 400, phones: 50 }
+  engine.offer("bob", "fair", 891)
+  engine.offer("bob", "nine", 1481)
+  expect engine.sends() == ["fair 890.00"]
+}
+
 test "after a crash, prices aren't trusted while an old edit could still take effect" {
   var crashed = opened(edits: 1)
   crashed.offer("bob", "nine", 1201)

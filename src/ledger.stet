@@ -62,10 +62,16 @@ spec fn covers_every_phone(stocks: Map<Text, Stock>, source: [u8]) -> Bool {
 pub fn read(source: [u8]) -> Map<Text, Stock> {
   claim if succeeds { covers_every_phone(result, source) }
 
+  // No line is skipped, since it may hold a cost.
+  claim if succeeds {
+    every line in source.parts('\n') { line.trim().is_empty() or entry_on(line) is not none }
+  }
+
   spec lines = source.parts('\n')
   var unsold = Map<Text, Purchase>(), stocks = Map<Text, Stock>(), number = 0
   for line in source.split('\n') {
     invariant 0 <= number <= lines.size and _rest.remaining() == lines[number..]
+    invariant every done in lines[..number] { done.trim().is_empty() or entry_on(done) is not none }
     invariant every serial: Text { unsold.get(serial) == unsold_phone(lines[..number], serial) }
 
     prove line == lines[number] and lines[..number + 1][..number] == lines[..number]

@@ -2,8 +2,8 @@
 import json { Json }
 import server/scenarios {
   Behavior, Checkpoint, set_peer_behavior, CommandResult, FakeResponse, HostProcess, PeerRequest,
-  Peers, main_host, peer_address, power_loss, read_file, run_command, set_disk_fault, set_peer,
-  start_command, wait, write_file,
+  Peers, main_host, move_clock, peer_address, power_loss, read_file, run_command, set_disk_fault,
+  set_peer, start_command, wait, write_file,
 }
 import ./money { Zloty }
 
@@ -330,6 +330,52 @@ test "the limit on edits holds from one run to the next" {
     }
 
     expect Peers.accepted.size == 6 and Peers.prices["best"] == 700
+  })
+}
+
+test "setting the date forward neither gives edits back nor ends a pause" {
+  with_shop(() => {
+    process = warmed_up()
+    for price in [890, 880, 870, 860] {
+      process.type_text(offer("Bot", "fair", price))
+      wait(2s)
+    }
+
+    move_clock(2h)
+    for price in [1140, 1130, 1120] {
+      process.type_text(offer("Seller {price}", "good", price, model: "P9"))
+      wait(2s)
+    }
+
+    expect Peers.accepted[3..] == ["nine 1139.00", "nine 1129.00"]
+    expect finish(process) == 0 and Peers.accepted[5..] == ["nine 1119.00"]
+  })
+}
+
+test "no edit is sent for as long as the marketplace asks, even by the next run" {
+  with_shop(() => {
+    process = warmed_up()
+    path = "/listings/fair/price"
+    set_peer_behavior("market", Behavior {
+      path,
+      response: :status(429),
+      headers: [("retry-after", "300")],
+    })
+
+    process.type_text(offer("Ann", "fair", 801))
+    wait(2s)
+    set_peer_behavior("market", Behavior { path })
+    wait(1m)
+
+    process.signal(:kill)
+    move_clock(each(0s, 2h))
+    restarted = warmed_up()
+    wait(200s)
+    expect sent_prices().size == 1
+
+    // The offer was saved within a minute, so the crash didn't lose it.
+    wait(10s)
+    expect Peers.accepted == ["fair 800.00"] and finish(restarted) == 0
   })
 }
 

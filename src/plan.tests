@@ -109,3 +109,21 @@ test "what a paused seller asks has no bearing on the plan" (sketches: List<Sket
 
   expect plan_for(before) == plan_for(after)
 }
+
+test "each move's reason is true of its price" (sketches: List<Sketch>) {
+  members = family_of(sketches).members
+  by_id = Map.of(members, one => (one.id, one))
+  for move in plan_for(members).groups.flat_map(group => group.moves) {
+    moved = by_id[move.listing]
+    expect match move.reason {
+      :undercut(seller, price) =>
+        moved.offers.has(Standing { seller, price }) and move.price == price - 1
+      :list_price => move.price == moved.list_price
+      :floor => move.price == moved.floor
+      :stay_above(worse) => by_id[worse].product.is_below(moved.product)
+      :stay_below(better) => moved.product.is_below(by_id[better].product)
+      :contest_paused(_) => false
+      :unchanged => move.price == moved.price  // It's on its way back from making room.
+    }
+  }
+}

@@ -20,6 +20,11 @@ test "listings can't share an id or a product" {
   expect parse(valid.replace("fair", "good")) fails Clash.same_product("a", "b")
 }
 
+test "a listing's model is matched whatever its case and surrounding spaces" {
+  shop = parse(valid.replace("Pixel 8", " ŻUBR 8 ").replace("pixel 8", "żubr 8"))
+  expect shop.listings[1].product().is_below(shop.listings[0].product())
+}
+
 test "a mistake in the shop file is refused" {
   (right, wrong) = each(
     ("8.5", "100"),
