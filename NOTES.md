@@ -26,6 +26,7 @@
 - A sold-out listing moves only to make room or to mend the order, and its cost is that of the last phone sold.
 - A listing with no cost in the ledger is never edited, and one whose edit was refused isn't for ten minutes. The others fit around them. One that isn't on the marketplace is left out.
 - Prices are read from the marketplace every ten seconds. One that was changed by hand is repriced like any other.
+- A price goes by the ledger as it was when the edit was decided. If a dearer phone is entered while that edit is on its way, the listing is raised afterward. A ledger that's rewritten in place with the same size and time isn't noticed.
 - No edit is sent while the ledger can't be read. A sale of a phone that isn't in stock is ignored.
 - Model and seller names ignore case and surrounding spaces. A seller has one offer for each product, and our own are ignored. The shop can't list one product twice, and its file is read only at the start.
 - Every edit counts against the limit, even a failed one, until a whole period after its answer. After a reboot, the time that the machine was off doesn't count toward that period.

@@ -54,9 +54,30 @@ For real use, set `MARKETPLACE_URL` and `MARKETPLACE_TOKEN`, and pipe the feed o
 - `POST /listings/ID/price` sends `{"price":1229.00}`. A 200 or 204 confirms it, a 429 postpones it, and another 4xx apart from 408 refuses it. After anything else, both prices are allowed for until `settle_seconds` have passed and the prices have been read again.
 
 ## What's proved
-- Every price that's sent covers the cost that the program holds for its listing, the fees and the minimum margin, and the floor is the lowest price that does. Working out that cost from the ledger, and addressing the call to the right listing, are only tested.
-- An edit begins only if its price is in order with every other grade and size of its model, whichever of the unconfirmed edits take effect. So prices that are in order stay so, when an edit begins and however it ends. No edit is held back for its price unless it breaks this rule or the one above. This is about the program's record of the marketplace. That the record stays true through lost answers and restarts is only tested, and rests on the assumptions in [NOTES.md](NOTES.md).
-- No price is sent until its decision has been written to the log. What the line says is only tested.
+The numbers are those of the rules in [NOTES.md](NOTES.md).
+
+1. **The floor.** Every price that's sent covers the fees, the minimum margin and the cost that the program holds for its listing, and the floor is the lowest price that does. That cost is at least that of every unsold phone that the ledger has for the listing, and no line is skipped. Edits begin only after a look at the ledger in the same round, which reads it again unless its size, time and identity are all unchanged. The call has that price, and its address is made from that listing's id.
+
+   How the address is spelled, a sold-out listing's cost, and that a cost is no higher than it has to be are only tested.
+2. **The order.** An edit begins only if its price is in order with every other grade and size of its model, whichever of the unconfirmed edits take effect. So prices that are in order stay so, when an edit begins and however it ends. No edit is held back for its price unless it breaks this rule or the first. Only a 200 or 204 replaces the recorded price, only a refusal or a call that wasn't sent drops the new one, and anything else keeps both. An answer is stamped after it came and a reading before it was asked for, and a reading is ignored for a listing whose edit could have overtaken it. What happens to one listing leaves the record of the others alone. A run that starts with an edit unanswered trusts no price for `settle_seconds`.
+
+   Those are the steps by which the program keeps its record of the marketplace. That together they keep it true, across tasks and restarts, is only tested, and rests on the assumptions in NOTES.md. So is which names count as one model.
+3. **The limit.** In any history of edits, the budget lets no more than the limit arrive in any one period, if each arrives by the time that it's closed with. That's when its answer came, or `settle_seconds` later if it was lost or left open by a crash. Every edit is counted against the shop's limit, and the budget is saved before the edit goes out in a single call.
+
+   Reading the budget back, a date that's been set, waiting after a 429, and that room comes back at all are only tested.
+4. **The ranking.** A plan has the listings under their floors first, then those out of order, and within each kind the most money for each edit.
+
+   What goes in the plan, its targets and stakes, and that edits are spent in its order are only tested.
+5. **Pauses.** A pause has its full length, and no offer, withdrawal, expiry or edit of ours removes it. A paused seller's offers are marked, and a listing never takes its own competitive price from a marked offer. A pause is saved before it's logged.
+
+   Recognizing an automatic seller, that the rest of the plan ignores its price, and reading a pause back are only tested.
+6. **The log.** No price is sent until a line of its own has been written to the log, with its listing, price and cost, and the reason from the plan, which is never empty.
+
+   That the reason is the right one is only tested.
 
 ## What's only tested
-Targets, the ranking by stake, that a group of edits gets finished, recognizing automatic sellers, and the limit on edits, which is also checked at each edit. The whole program runs against a fake marketplace that checks the floor, the order and the limit at every edit, through lost and late calls, crashes and disk failures. A script floods the built program with a million offers for 960 listings.
+Besides what's named above, that a group of edits gets finished, and that anything is sent at all. Costs, the spending of scarce edits and contests are compared with plain models on generated inputs.
+
+The whole program runs against a fake marketplace with two models. It checks the order and the limit at each edit that reaches it, and every price that's sent is checked against the seller's real costs and the log. The runs have purchases, sales, corrections, refusals, slow readings, lost and late calls, crashes, power cuts and disk failures. A script floods the built program with a million offers for 960 listings.
+
+That each answer is for an edit that's open is checked at run time.
