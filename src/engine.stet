@@ -171,8 +171,6 @@ pub fn Engine.begin_edits(edit self, groups: [Group], now: Moment) -> List<Decis
     invariant @memory.budget.room(@shop.edit_limit, now) >= room - provided_for.size
 
     for move in group.moves {
-      invariant @memory.budget.room(@shop.edit_limit, now) >= room - provided_for.size
-
       if provided_for.size >= room or @memory.budget.open >= max_open_edits { return decisions }
 
       // A listing that has to go past its target and back needs room for both edits.
