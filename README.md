@@ -58,19 +58,19 @@ The numbers are those of the rules in [NOTES.md](NOTES.md).
 
 1. **The floor.** Every price that's sent covers the fees, the minimum margin and the cost that the program holds for its listing, and the floor is the lowest price that does. That cost is at least that of every unsold phone that the ledger has for the listing, and no line is skipped. Edits begin only after a look at the ledger in the same round, which reads it again unless its size, time and identity are all unchanged. The call has that price, and its address is made from that listing's id.
 
-   How the address is spelled, a sold-out listing's cost, and that a cost is no higher than it has to be are only tested.
-2. **The order.** An edit begins only if its price is in order with every other grade and size of its model, whichever of the unconfirmed edits take effect. So prices that are in order stay so, when an edit begins and however it ends. No edit is held back for its price unless it breaks this rule or the first. Only a 200 or 204 replaces the recorded price, only a refusal or a call that wasn't sent drops the new one, and anything else keeps both. An answer is stamped after it came and a reading before it was asked for, and a reading is ignored for a listing whose edit could have overtaken it. What happens to one listing leaves the record of the others alone. A run that starts with an edit unanswered trusts no price for `settle_seconds`.
+   Handing over the costs that are read at the start, how the address is spelled, a sold-out listing's cost, and that a cost is no higher than it has to be are only tested.
+2. **The order.** An edit begins only if its price is in order with every other grade and size of its model, whichever of the unconfirmed edits take effect. So prices that are in order stay so, when an edit begins and however it ends. No edit is held back for its price unless it breaks this rule or the first. When an edit ends, a 200 or 204 replaces the recorded price, a 4xx other than 408 or a call that wasn't sent leaves it, and anything else keeps both. An answer is stamped after it came and a reading before it was asked for, and a reading is ignored for a listing whose edit could have overtaken it. What happens to one listing leaves the record of the others alone. A run that starts with an edit unanswered trusts no price for `settle_seconds`.
 
-   Those are the steps by which the program keeps its record of the marketplace. That together they keep it true, across tasks and restarts, is only tested, and rests on the assumptions in NOTES.md. So is which names count as one model.
-3. **The limit.** In any history of edits, the budget lets no more than the limit arrive in any one period, if each arrives by the time that it's closed with. That's when its answer came, or `settle_seconds` later if it was lost or left open by a crash. Every edit is counted against the shop's limit, and the budget is saved before the edit goes out in a single call.
+   Those are the steps by which the program keeps its record of the marketplace. That together they keep it true, across tasks and restarts, is only tested, and rests on the assumptions in NOTES.md. Which names count as one model is only tested too.
+3. **The limit.** In any history of edits, the budget lets no more than the limit arrive in any one period, if each arrives by the time that it's closed with. That's when its answer came, or `settle_seconds` later if it was lost or left open by a crash. Every edit is counted against the shop's limit, and the budget is saved before the edit goes out.
 
-   Reading the budget back, a date that's been set, waiting after a 429, and that room comes back at all are only tested.
+   Writing and reading the budget's file, a date that's been set, waiting after a 429, that an edit is sent only once, and that room comes back at all are only tested.
 4. **The ranking.** A plan has the listings under their floors first, then those out of order, and within each kind the most money for each edit.
 
    What goes in the plan, its targets and stakes, and that edits are spent in its order are only tested.
-5. **Pauses.** A pause has its full length, and no offer, withdrawal, expiry or edit of ours removes it. A paused seller's offers are marked, and a listing never takes its own competitive price from a marked offer. A pause is saved before it's logged.
+5. **Pauses.** A pause has its full length, and no offer, withdrawal, expiry or edit of ours removes it. A paused seller's offers are marked, and a listing's own competitive price is never a cut to beat a marked offer. A pause is saved before it's logged.
 
-   Recognizing an automatic seller, that the rest of the plan ignores its price, and reading a pause back are only tested.
+   Recognizing an automatic seller, that the rest of the plan ignores its price, and writing and reading the file of offers are only tested.
 6. **The log.** No price is sent until a line of its own has been written to the log, with its listing, price and cost, and the reason from the plan, which is never empty.
 
    That the reason is the right one is only tested.

@@ -76,12 +76,15 @@ pub fn Engine.new(take shop: Shop, take memory: Memory, now: Moment) -> Engine {
 
 // If this offer starts a pause, returns when that ends.
 pub fn Engine.hear(edit self, offer: Offer, now: Moment) -> Moment? {
+  claim identical(@board, old @board) and @memory.budget == old @memory.budget
+
   if offer.seller == @our_name or not @products.has(offer.product) { return none }
   @memory.rivals.add(offer, @shop.contests, now)
 }
 
 // Takes in the marketplace's list of our prices.
 pub fn Engine.observe(edit self, prices: Map<Text, Amount>, asked_at: Moment) {
+  claim identical(@memory, old @memory)
   claim if @quiet_at is some(quiet_at) and asked_at <= quiet_at { identical(self, old self) }
 
   // Otherwise the board is told of every listing, with that listing's own product and price.
@@ -134,6 +137,8 @@ fn Engine.member(self, listing: Listing, now: Moment) -> Member? {
 // The plan supposes that open edits will take effect. The board holds back whatever depends on
 // that.
 pub fn Engine.make_plan(edit self, now: Moment) -> Plan {
+  claim identical(@board, old @board) and @memory.budget == old @memory.budget
+
   @memory.rivals.forget_old(@shop.contests, now)
   members = @shop.listings.filter_map(listing => @member(listing, now))
   by_model = members.group_by(member => member.product.model)

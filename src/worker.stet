@@ -193,6 +193,7 @@ fn Worker.handle_feed(edit self, items: [Feed], now: Moment) {
   // A pause is saved before anyone is told of it, so that a crash can't undo it.
   claim before Journal.log_pause(_, _, _, _) { Journal.save_rivals returned _ }
   claim before Engine.hear(_, _, _) { Journal.save_rivals never called }
+  claim identical(@engine.stocks, old @engine.stocks)
 
   var pauses = List<(Offer, Moment)>()
   for item in items {
@@ -231,6 +232,7 @@ fn Worker.handle_reply(edit self, reply: Reply, now: Moment) {
   }
 
   claim Engine.observe.calls.size + Engine.end_edit.calls.size == 1
+  claim identical(@engine.stocks, old @engine.stocks)
 
   @next_round = now
   match reply {
