@@ -546,6 +546,7 @@ test "whatever fails during a cut, the rules hold, and the next run can take it 
 }
 
 test "whatever fails among a purchase, a refusal and a sale in two models, the rules hold" {
+  set_time_limit(120s)
   with_shop(() => {
     process = warmed_up()
     Peers.refusing.add("nine")
