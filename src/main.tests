@@ -302,6 +302,23 @@ test "a contest with an automatic seller is paused, and stays so after a restart
   })
 }
 
+test "a contest is paused in a shop that only matches competitors" {
+  with_shop(() => {
+    write_file(
+      "shop.json",
+      shop_file.replace(`"listings"`, `"pricing": {"undercut": 0}, "listings"`),
+    )
+    process = warmed_up()
+    for price in [890, 880, 870, 860, 850] {
+      process.type_text(offer("Bot", "fair", price))
+      wait(5s)
+    }
+
+    expect finish(process) == 0
+    expect Peers.accepted == ["fair 890.00", "fair 880.00", "fair 870.00"]
+  })
+}
+
 test "once a pause is in the log, no crash undoes it" {
   with_shop(() => {
     process = warmed_up()
