@@ -311,3 +311,28 @@ test "a listing that has to go past its target keeps room for the way back" {
   var engine = selling(members, edits: 3)
   expect engine.spend_budget() == ["128-good", "128-fair", "128-good"]
 }
+
+// ## How far an automatic seller is followed
+
+type Undercut = Int where 0 <= it <= 12
+type Cut = Int where 1 <= it <= 30
+type Rounds = Int where 1 <= it <= 4
+
+// This asks only what the seller would see, and not what counts as undercutting.
+test "a seller that answers each of our cuts with another is followed just `rounds` times" (
+  undercut: Undercut,
+  cuts: [Cut; 8],
+  rounds: Rounds,
+) {
+  var engine = selling([loner("phone", 1000, 1000)], edits: 100), asking = 990, followed = 0
+  engine.shop.pricing.undercut = Amount(undercut)
+  engine.shop.contests.rounds = rounds
+  for cut in cuts {
+    engine.offer("bot", "phone", Amount(asking))
+    if engine.spend_budget().is_empty() { break }
+    followed += 1
+    asking -= cut
+  }
+
+  expect followed == rounds
+}
