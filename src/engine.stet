@@ -79,7 +79,7 @@ pub fn Engine.hear(edit self, offer: Offer, now: Moment) -> Moment? {
   claim identical(@board, old @board) and @memory.budget == old @memory.budget
 
   if offer.seller == @our_name or not @products.has(offer.product) { return none }
-  @memory.rivals.add(offer, @shop.contests, now)
+  @memory.rivals.add(offer, @shop.contests, @shop.pricing.undercut, now)
 }
 
 // Takes in the marketplace's list of our prices.

@@ -58,16 +58,13 @@ pub fn Rivals.note_our_price(edit self, product: Product, price: Amount, now: Mo
   for _, edit rival in contest.rivals { rival.has_answered = false }
 }
 
-// Whether a move from `before` to `after` took the lead from a price that we had only just set.
-// Matching it counts, since we would answer that with another cut.
-fn OurPrice.is_undercut(self, before: Amount?, after: Amount?, rules: Rules, now: Moment) -> Bool {
-  was_ahead = before is some(old_price) and old_price <= @price
-  is_ahead = after is some(new_price) and new_price <= @price
-  is_ahead and not was_ahead and now - @sent_at <= rules.reaction_seconds
+// Whether we would answer this offer with a cut, in a shop that goes `lead` below its competitors.
+fn OurPrice.is_undercut_by(self, theirs: Amount?, lead: Amount) -> Bool {
+  theirs is some(price) and price - lead < @price
 }
 
 // If this offer starts a pause, returns when that ends.
-pub fn Rivals.add(edit self, offer: Offer, rules: Rules, now: Moment) -> Moment? {
+pub fn Rivals.add(edit self, offer: Offer, rules: Rules, lead: Amount, now: Moment) -> Moment? {
   // A pause that starts has its full length. No offer or withdrawal does anything else to one.
   claim if result is some(end) { end == now + rules.pause_seconds }
   claim every phone: Product {
@@ -84,7 +81,8 @@ pub fn Rivals.add(edit self, offer: Offer, rules: Rules, now: Moment) -> Moment?
   rival.seen_at = now
 
   ours = try contest.ours
-  if rival.has_answered or not ours.is_undercut(before, offer.price, rules, now) { return none }
+  if rival.has_answered or now - ours.sent_at > rules.reaction_seconds { return none }
+  if ours.is_undercut_by(before, lead) or not ours.is_undercut_by(offer.price, lead) { return none }
   rival.has_answered = true
   rival.undercut_at.retain(at => now - at <= rules.pause_seconds)
   rival.undercut_at.push(now)

@@ -2,7 +2,7 @@ const phone = Product("Pixel 8", 128, :good)
 const start = Moment.epoch()
 
 fn Rivals.hear(edit self, price: Amount?, at: Duration, seller: Str = "bot") -> Moment? {
-  @add(Offer { seller, product: phone, price }, Rules {}, start + at)
+  @add(Offer { seller, product: phone, price }, Rules {}, lead: 1, now: start + at)
 }
 
 // We set a price at each `interval`, and the rival answers it after `delay`, with `cut` off.
@@ -147,7 +147,7 @@ test "sellers are paused just when a plain reading of the history says so" (
         rivals.note_our_price(phone, price, start + 1s * event.at)
       } else {
         offer = Offer { seller: event.seller, product: phone, price: event.price }
-        _ = rivals.add(offer, rules, start + 1s * event.at)
+        _ = rivals.add(offer, rules, lead: 1, now: start + 1s * event.at)
       }
     }
 
@@ -166,9 +166,9 @@ test "a pause outlasts the offer that started it" {
   rules = Rules { rounds: 1, offer_life_seconds: 1m }
   var rivals = Rivals()
   rivals.note_our_price(phone, 1000, start)
-  expect rivals.add(Offer("bot", phone, 999), rules, start) == start + 1h
+  expect rivals.add(Offer("bot", phone, 999), rules, lead: 1, now: start) == start + 1h
   rivals.forget_old(rules, start + 59m)
-  _ = rivals.add(Offer("bot", phone, 900), rules, start + 59m)
+  _ = rivals.add(Offer("bot", phone, 900), rules, lead: 1, now: start + 59m)
   expect rivals.offers_for(phone, start + 59m)
     == [Standing { seller: "bot", price: 900, is_paused: true }]
 }
