@@ -319,6 +319,22 @@ test "a contest is paused in a shop that only matches competitors" {
   })
 }
 
+test "a contest is paused when the rival answers before its group of edits is finished" {
+  with_shop(() => {
+    write_file("shop.json", shop_file.replace(`"edits": 5`, `"edits": 1`))
+    process = warmed_up()
+
+    // The fair phone has to come down first, and each time the bot's good one goes under it.
+    for price in [899, 877, 855, 833, 811] {
+      process.type_text(offer("Bot", "good", price))
+      wait(if price == 899 { 5s } else { 62s })
+    }
+
+    expect finish(process) == 0 and process.stdout().contains("good: not following bot")
+    expect Peers.accepted == ["fair 878.00", "fair 856.00", "fair 834.00", "fair 900.00"]
+  })
+}
+
 test "once a pause is in the log, no crash undoes it" {
   with_shop(() => {
     process = warmed_up()
