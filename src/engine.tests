@@ -229,14 +229,14 @@ fn selling(members: [Member], edits: Int) -> Engine {
 }
 
 // Confirms every edit at once, until no more can be sent in this period.
-fn Engine.spend_budget(edit self) -> List<Text> {
+fn Engine.spend_budget(edit self, at: Duration = 0s) -> List<Text> {
   var edited = List<Text>()
   loop {
-    decisions = @begin_edits(@make_plan(start).groups, start)
+    decisions = @begin_edits(@make_plan(start + at).groups, start + at)
     if decisions.is_empty() { return edited }
     expect decisions.size <= 4
     for decision in decisions {
-      @end_edit(decision.permit.listing, :confirmed, start)
+      @end_edit(decision.permit.listing, :confirmed, start + at)
       edited.push(decision.permit.listing)
     }
   }
@@ -320,18 +320,37 @@ type Rounds = Int where 1 <= it <= 4
 
 // This asks only what the seller would see, and not what counts as undercutting.
 test "a seller that answers each of our cuts with another is followed just `rounds` times" (
+  contested: Sketch,
+  relatives: List<Sketch>,
+  edits: Edits,
   undercut: Undercut,
   cuts: [Cut; 8],
   rounds: Rounds,
 ) {
-  var engine = selling([loner("phone", 1000, 1000)], edits: 100), asking = 990, followed = 0
-  engine.shop.pricing.undercut = Amount(undercut)
+  phone = family_of([contested]).members[0].id
+  members = family_of(relatives + [contested]).members.map(one => {
+    Member { ..one, price: 1000, floor: 500, list_price: 1000, phones_at_stake: 1, offers: [] }
+  })
+
+  // With no gaps, each listing that follows the bot goes to the same price.
+  var engine = selling(members, edits), asking = 990, lowest: Amount = 1000, followed = 0
   engine.shop.contests.rounds = rounds
-  for cut in cuts {
-    engine.offer("bot", "phone", Amount(asking))
-    if engine.spend_budget().is_empty() { break }
-    followed += 1
-    asking -= cut
+  engine.shop.pricing = targets.Rules {
+    undercut: Amount(undercut),
+    grade_gap: 0,
+    storage_gap: 0,
+    min_stake: 0,
+  }
+
+  engine.offer("bot", phone, Amount(asking))
+  for period, cut in cuts {
+    at = 61s * period
+    _ = engine.spend_budget(at)
+    cheapest = engine.board.slots.map((_, slot) => slot.price).min() else panic("one is listed")
+    if cheapest >= lowest { continue }
+
+    (lowest, followed, asking) = (cheapest, followed + 1, asking - cut)
+    engine.offer("bot", phone, Amount(asking), at)
   }
 
   expect followed == rounds
