@@ -217,6 +217,11 @@ fn Engine.begin(edit self, group: Group, move: Move, now: Moment) -> Decision? {
   // allow(slow-guard): The budget is short, and edits are rare.
   @memory.budget.spend(@shop.edit_limit, now)
   @memory.rivals.note_our_price(slot.product, move.price, now)
+
+  // A rival may answer this edit before the cut that it prepares for is sent, time after time. So
+  // that contest has to count from here.
+  if move.prepares_for is some(cut) { @memory.rivals.note_our_price(cut.product, cut.price, now) }
+
   Decision {
     permit,
     from: slot.price,

@@ -1,11 +1,15 @@
 // Chooses which targets are worth reaching, and finds a safe order of edits for each.
 import ./money { Amount, Zloty }
+import ./product { Product }
 import ./targets { Family, Reason, Rules, Target }
 
 // Why a listing needs an edit, with the most pressing first.
 pub type Need = under_floor | out_of_order | off_target
 
-pub data Move { listing: Text, price: Amount, reason: Reason }
+// A cut to a better listing, which is still to be sent.
+pub data ComingCut { product: Product, price: Amount }
+
+pub data Move { listing: Text, price: Amount, reason: Reason, prepares_for: ComingCut? }
 
 // The edits that take one listing to its target. Its own is the last, and the others clear its way.
 pub data Group { goal: Text, need: Need, stake: Zloty, moves: List<Move> }
@@ -69,10 +73,27 @@ fn route(family: Family, targets: [Target], goal: Int) -> List<Move>? {
   while prices[goal] != targets[goal].price {
     (at, step) = try next_step(family, targets, prices, goal)
     prices[at] = step.price
-    moves.push(Move { listing: family.members[at].id, price: step.price, reason: step.reason })
+    moves.push(Move {
+      listing: family.members[at].id,
+      price: step.price,
+      reason: step.reason,
+      prepares_for: coming_cut(family, targets, at),
+    })
   }
 
   moves
+}
+
+// The cut that pulls this listing's target down, perhaps by way of those in between.
+fn coming_cut(family: Family, targets: [Target], at: Int) -> ComingCut? {
+  var leader = at
+  while targets[leader].reason is :stay_below(better) {
+    leader = family.members.find_where(member => member.id == better) else panic("it's a relative")
+  }
+
+  member = family.members[leader]
+  if leader == at or targets[leader].price >= member.price { return none }
+  ComingCut { product: member.product, price: targets[leader].price }
 }
 
 // Follows whatever is in the goal's way, to a listing that can move now. So rises start with the
