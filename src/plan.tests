@@ -65,6 +65,34 @@ test "a listing is stuck if its floor is above a better one that can't be edited
   expect plan == Plan { groups: [], stuck: [("128-fair", :under_floor)] }
 }
 
+test "a listing is lifted over its floor even if a better one is stuck under its own" {
+  plan = plan_for([
+    Member { ..member(:fair, 700), floor: 750 },
+    Member { ..member(:good, 800), floor: 950 },
+    Member { ..member(:like_new, 900), floor: none },
+  ])
+  expect moves_for(plan, "128-fair") == ["128-fair 780.00"]
+  expect plan.stuck == [("128-good", :under_floor)]
+}
+
+test "a listing is lifted past its target if a worse one is stuck above that" {
+  plan = plan_for([
+    Member { ..member(:fair, 1000), floor: 800 },
+    Member { ..member(:good, 800, ann: 901), floor: 850 },
+    Member { ..member(:fair, 700, storage_gb: 256), floor: none },
+  ])
+  expect moves_for(plan, "128-good") == ["128-good 1000.00"]
+}
+
+test "the order is mended by a cut if there's no headroom to be had" {
+  plan = plan_for([
+    member(:fair, 1200),
+    member(:good, 800),
+    Member { ..member(:like_new, 900), floor: none },
+  ])
+  expect moves_for(plan, "128-fair") == ["128-fair 800.00"]
+}
+
 const no_fees = Terms { commission_percent: 0, fixed_fee: 0, min_margin: 0 }
 
 test "from any prices, the board allows each move, and the plans come to an end" (
