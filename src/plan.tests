@@ -95,18 +95,20 @@ test "the order is mended by a cut if there's no headroom to be had" {
 
 const no_fees = Terms { commission_percent: 0, fixed_fee: 0, min_margin: 0 }
 
-test "from any prices, the board allows each move, and the plans come to an end" (
-  sketches: List<Sketch>,
-  has_fixed_listings: Bool,
-) {
-  var members = family_of(sketches.filter(s => has_fixed_listings or s.floor is not none)).members
-  var board = Board(), edits = 0
+fn board_of(members: [Member]) -> Board {
+  var board = Board()
   for one in members {
     board.observe(one.id, one.product, one.price, Moment.epoch())
   }
 
-  // As in the program, the plan is made afresh after each confirmation.
-  while plan_for(members).groups.first() is some(group) {
+  board
+}
+
+// Returns the listings once no edit is left. As in the program, the plan is made afresh after each
+// confirmation.
+fn repriced(take members: List<Member>, rules: Rules = Rules {}) -> List<Member> {
+  var board = board_of(members), edits = 0
+  while make([Family(members)], rules).groups.first() is some(group) {
     move = group.moves[0]
     edit moved = members.first_where(one => one.id == move.listing) else panic("it's a member")
     floor = moved.floor else panic("a listing that can't be edited was moved")
@@ -117,11 +119,62 @@ test "from any prices, the board allows each move, and the plans come to an end"
     expect edits <= 2 * members.size
   }
 
+  members
+}
+
+fn Member.sells_at_a_loss(self) -> Bool {
+  @phones_at_stake > 0 and @floor is some(floor) and @price < floor
+}
+
+fn Member.is_out_of_order(self, members: [Member]) -> Bool {
+  members.any(other => {
+    (@product.is_below(other.product) and @price > other.price)
+      or (other.product.is_below(@product) and other.price > @price)
+  })
+}
+
+test "from any prices, the board allows each move, and the plans come to an end" (
+  sketches: List<Sketch>,
+  has_fixed_listings: Bool,
+) {
+  members =
+    repriced(family_of(sketches.filter(s => has_fixed_listings or s.floor is not none)).members)
   if has_fixed_listings { return }
   for one in members {
-    expect one.phones_at_stake == 0 or (one.floor is some(floor) and one.price >= floor)
-    expect members.all(other => not one.product.is_below(other.product) or one.price <= other.price)
+    expect not one.sells_at_a_loss() and not one.is_out_of_order(members)
   }
+}
+
+// If any price is allowed, then so is the floor or another listing's price.
+test "nothing is left wrong that one allowed edit would mend" (sketches: List<Sketch>) {
+  members = repriced(family_of(sketches).members)
+  var board = board_of(members)
+  for one in members {
+    floor = one.floor else continue
+    if not one.sells_at_a_loss() and not one.is_out_of_order(members) { continue }
+    for price in [floor] + members.map(other => other.price) {
+      expect board.begin_edit(one.id, price, floor, no_fees) is none
+    }
+  }
+}
+
+test "from prices in order, a phone stays under its floor only if no series of rises could lift it" (
+  sketches: List<Sketch>,
+) {
+  var members = family_of(sketches).members
+  prices = members.map(one => one.price).sorted()
+  for at, edit one in members { one.price = prices[at] }
+
+  // The best first, each goes as high as it's allowed to.
+  var highest = copy members
+  for at, one in reverse members {
+    above = highest.filter(other => one.product.is_below(other.product))
+    ceiling = above.map(other => other.price).min() else 5000
+    if one.floor is some(floor) and floor <= ceiling { highest[at].price = ceiling }
+  }
+
+  expect repriced(members).map(one => one.sells_at_a_loss())
+    == highest.map(one => one.sells_at_a_loss())
 }
 
 test "what a paused seller asks has no bearing on the plan" (sketches: List<Sketch>, cut_to: Step) {
