@@ -22,6 +22,7 @@
 - The stake is the change in price times the phones that it's likely to apply to: one more than sold in the last week, as far as the stock goes.
 - Listings under their floor come first, then those out of order, and then the highest stake for each edit that it takes. A group that's waiting for a confirmation keeps the edits that it still needs. Mending prices that began out of order can call for edits that weren't in the plan, and none are kept for those.
 - To mend prices that began out of order, a listing may go above its target, and even its list price, until the worse ones have come down.
+- A listing that's under its floor or out of order, and can't reach its target, goes as near to it as the other prices allow.
 - A pause is for one seller and one product. Any new offer that we would answer with a cut counts as undercutting, even one that matches our price or is above it by less than `pricing.undercut`. While worse phones come down to make way for a cut, an offer is judged against the price that's coming. During a pause the listing doesn't rise while that seller has an offer, unless a floor or the order requires it, and it still follows other sellers down.
 - A sold-out listing moves only to make room or to mend the order, and its cost is that of the last phone sold.
 - A listing with no cost in the ledger is never edited, and one whose edit was refused isn't for ten minutes. The others fit around them. One that isn't on the marketplace is left out.

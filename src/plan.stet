@@ -41,7 +41,7 @@ pub fn make(families: [Family], rules: Rules) -> Plan {
     for at, member in family.members {
       stake = (targets[at].price - member.price).abs() * member.phones_at_stake
       need = need_of(family, at, stake, rules) else continue
-      if route(family, targets, at) is some(moves) {
+      if meet_need(family, targets, at, need) is some(moves) {
         if not moves.is_empty() {
           plan.groups.push(Group { goal: member.id, need, stake, moves })
         }
@@ -60,9 +60,26 @@ fn need_of(family: Family, at: Int, stake: Zloty, rules: Rules) -> Need? {
   price = members[at].price
   floor = try members[at].floor
   if price < floor and members[at].phones_at_stake > 0 { return :under_floor }
-  if family.below(at).any(i => members[i].price > price) { return :out_of_order }
-  if family.above(at).any(i => members[i].price < price) { return :out_of_order }
+  if not clashes(family, at).is_empty() { return :out_of_order }
   if stake > 0 and stake >= rules.min_stake { :off_target } else { none }
+}
+
+// The positions of the members whose prices are out of order with this one's.
+fn clashes(family: Family, at: Int) -> List<Int> {
+  members = family.members
+  family.below(at).filter(i => members[i].price > members[at].price)
+    + family.above(at).filter(i => members[i].price < members[at].price)
+}
+
+// Returns no moves if it's for other listings to move, and none if nothing can be done.
+fn meet_need(family: Family, targets: [Target], goal: Int, need: Need) -> List<Move>? {
+  if need is :off_target { return route(family, targets, goal) }
+  if route(family, targets, goal) is some(moves) and not moves.is_empty() { return moves }
+
+  is_left_to_others = need is :out_of_order
+    and family.members[goal].price == targets[goal].price
+    and clashes(family, goal).all(other => route(family, targets, other) is not none)
+  if is_left_to_others { [] } else { [try nearest_move(family, targets[goal], goal)] }
 }
 
 // Returns none if a listing that can't be edited is in the way.
@@ -82,6 +99,19 @@ fn route(family: Family, targets: [Target], goal: Int) -> List<Move>? {
   }
 
   moves
+}
+
+// Mends a listing whose target is out of reach, by going as near to it as the other prices allow.
+// Returns none if they allow no price that covers its floor.
+fn nearest_move(family: Family, target: Target, at: Int) -> Move? {
+  members = family.members
+  var step = target
+  for i in family.above(at) { step.at_most(members[i].price, :stay_below(members[i].id)) }
+  step.at_least(try members[at].floor, :floor)
+  for i in family.below(at) { step.at_least(members[i].price, :stay_above(members[i].id)) }
+  if family.above(at).any(i => members[i].price < step.price) { return none }
+
+  Move { listing: members[at].id, price: step.price, reason: step.reason, prepares_for: none }
 }
 
 // The cut that pulls this listing's target down, perhaps by way of those in between.

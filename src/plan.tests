@@ -93,6 +93,16 @@ test "the order is mended by a cut if there's no headroom to be had" {
   expect moves_for(plan, "128-fair") == ["128-fair 800.00"]
 }
 
+test "a listing leaves its target to mend the order, if the other one can't move" {
+  plan = plan_for([
+    member(:very_good, 600, ann: 601, storage_gb: 64),
+    Member { ..member(:fair, 750), floor: none },
+    member(:very_good, 550),
+    Member { ..member(:very_good, 700, storage_gb: 256), floor: none },
+  ])
+  expect moves_for(plan, "64-very_good") == ["64-very_good 550.00"]
+}
+
 const no_fees = Terms { commission_percent: 0, fixed_fee: 0, min_margin: 0 }
 
 fn board_of(members: [Member]) -> Board {

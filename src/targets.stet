@@ -73,7 +73,7 @@ pub fn Target.at_least(edit self, price: Zloty, reason: Reason) {
   if price > @price { self = Target { price, reason } }
 }
 
-fn Target.at_most(edit self, price: Zloty, reason: Reason) {
+pub fn Target.at_most(edit self, price: Zloty, reason: Reason) {
   if price < @price { self = Target { price, reason } }
 }
 
@@ -153,7 +153,7 @@ pub fn Family.targets(self, rules: Rules) -> List<Target> {
   lowest = @lowest_prices(rules)
   var targets = @wishes(lowest, rules)
   for at, member in reverse @members {
-    if member.floor is none { continue }
+    floor = member.floor else continue
     var target = targets[at]
     above = @above(at)
     for i in above {
@@ -166,6 +166,10 @@ pub fn Family.targets(self, rules: Rules) -> List<Target> {
     for i in above {
       target.at_most(targets[i].price, :stay_below(@members[i].id))
     }
+
+    // If it can't be sent its target it stays where it is, and the worse ones have to fit under
+    // that.
+    if target.price < floor { target.at_most(member.price, :unchanged) }
 
     target.price = min(target.price, max_amount)
     targets[at] = target
