@@ -62,6 +62,12 @@ test "a listing that's sold out makes room, and pulls nothing down" {
   expect prices([member(:fair, 800, ann: 1001), sold_out]) == [1000, 1020]
 }
 
+test "the cost of a phone that's gone doesn't lift the better ones, while its listing stays put" {
+  sold_out = Member { ..member(:fair, 1000), floor: 1700, phones_at_stake: 0 }
+  expect explained([sold_out, member(:good, 1300, ann: 1250)])
+    == ["1000.00 no reason to change", "1249.00 to beat ann at 1250.00"]
+}
+
 test "the others fit around a listing that can't be edited, if need be with no gap" {
   fixed = Member { ..member(:good, 900), floor: none }
   expect prices([member(:fair, 800), fixed, member(:very_good, 950, ann: 920)]) == [880, 900, 920]
