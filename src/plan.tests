@@ -187,6 +187,24 @@ test "from prices in order, a phone stays under its floor only if no series of r
     == highest.map(one => one.sells_at_a_loss())
 }
 
+test "a phone ends above its list price only as far as its floor or a worse one's price requires" (
+  sketches: List<Sketch>,
+) {
+  // Each listing's offer becomes its list price, so that floors are often above that.
+  opening = family_of(sketches.filter(sketch => sketch.floor is not none)).members.map(one => {
+    Member { ..one, list_price: one.offers.first()?.price else 500, offers: [] }
+  })
+
+  members = repriced(opening, Rules { grade_gap: 0, storage_gap: 0, min_stake: 0 })
+  for one in members {
+    if one.phones_at_stake == 0 or one.price <= one.list_price or one.price == one.floor {
+      continue
+    }
+
+    expect members.any(worse => worse.product.is_below(one.product) and worse.price == one.price)
+  }
+}
+
 test "what a paused seller asks has no bearing on the plan" (sketches: List<Sketch>, cut_to: Step) {
   var before = family_of(sketches).members, after = copy before
   for at in 0..before.size by 2 {
