@@ -24,7 +24,7 @@
 - To mend prices that began out of order, a listing may go above its target, and even its list price, until the worse ones have come down.
 - A listing that's under its floor or out of order, and can't reach its target, goes as near to it as the other prices allow.
 - A pause is for one seller and one product. Any new offer that we would answer with a cut counts as undercutting, even one that matches our price or is above it by less than `pricing.undercut`. While worse phones come down to make way for a cut, an offer is judged against the price that's coming. During a pause the listing doesn't rise while that seller has an offer, unless a floor or the order requires it, and it still follows other sellers down.
-- A sold-out listing moves only to make room or to mend the order, and its cost is that of the last phone sold.
+- A sold-out listing moves only to make room or to mend the order, and its cost is that of the last phone sold. If it's under that floor, the floor lifts better phones only while a worse one's price or floor is above the listing's price.
 - A listing with no cost in the ledger is never edited, and one whose edit was refused isn't for ten minutes. The others fit around them. One that isn't on the marketplace is left out.
 - Prices are read from the marketplace every ten seconds. One that was changed by hand is repriced like any other.
 - A price goes by the ledger as it was when the edit was decided. If a dearer phone is entered while that edit is on its way, the listing is raised afterward. A ledger that's rewritten in place with the same size and time isn't noticed.

@@ -103,6 +103,17 @@ test "a listing leaves its target to mend the order, if the other one can't move
   expect moves_for(plan, "64-very_good") == ["64-very_good 550.00"]
 }
 
+test "a sold-out listing goes up to its floor if mending the order needs the headroom" {
+  plan = plan_for([
+    Member { ..member(:fair, 1100, ann: 951), floor: 950 },
+    member(:good, 900, ann: 971),
+    Member { ..member(:very_good, 1000), floor: 1200, phones_at_stake: 0 },
+    member(:like_new, 1150, ann: 1101),
+  ])
+  expect moves_for(plan, "128-fair")
+    == ["128-like_new 2000.00", "128-very_good 1200.00", "128-good 1100.00", "128-fair 950.00"]
+}
+
 const no_fees = Terms { commission_percent: 0, fixed_fee: 0, min_margin: 0 }
 
 fn board_of(members: [Member]) -> Board {

@@ -83,20 +83,37 @@ fn Rules.gap(self, worse: Member, better: Member) -> Zloty {
   if has_more_storage { for_grade + @storage_gap } else { for_grade }
 }
 
-// The least that each member can cost, given its own floor and the floors of those below it.
-fn Family.lowest_prices(self, rules: Rules) -> List<Target> {
-  var lowest = List<Target>()
+// The least that each member can cost, leaving out the gaps. One that's sold out can stay under its
+// floor, unless a worse one costs more than it does, or has to.
+fn Family.own_minimums(self) -> List<Target> {
+  var minimums = List<Target>()
   for at, member in @members {
     var least = Target { price: member.price, reason: :unchanged }
     if member.floor is some(floor) {
-      least = Target { price: floor, reason: :floor }
-      for i in @below(at) {
-        worse = @members[i]
-        least.at_least(lowest[i].price + rules.gap(worse, member), :stay_above(worse.id))
-      }
+      can_stay = member.phones_at_stake == 0
+        and member.price < floor
+        and @below(at).all(i => max(minimums[i].price, @members[i].price) <= member.price)
+      if not can_stay { least = Target { price: floor, reason: :floor } }
     }
 
-    lowest.push(least)
+    minimums.push(least)
+  }
+
+  minimums
+}
+
+// The least that each member can cost, given its own floor and the floors of those below it.
+fn Family.lowest_prices(self, rules: Rules) -> List<Target> {
+  var lowest = @own_minimums()
+  for at, member in @members {
+    if member.floor is none { continue }
+    var least = lowest[at]
+    for i in @below(at) {
+      worse = @members[i]
+      least.at_least(lowest[i].price + rules.gap(worse, member), :stay_above(worse.id))
+    }
+
+    lowest[at] = least
   }
 
   lowest
@@ -132,11 +149,13 @@ fn Family.wishes(self, lowest: [Target], rules: Rules) -> List<Target> {
     var wish = Target { price: member.price, reason: :unchanged }
     if member.floor is not none and member.phones_at_stake > 0 {
       wish = member.competitive_price(lowest[at].price, rules)
-    } else if member.floor is not none {
+    } else if member.floor is some(floor) {
       for i in @below(at) {
         worse = @members[i]
         wish.at_least(wishes[i].price + rules.gap(worse, member), :stay_above(worse.id))
       }
+
+      if wish.price > member.price { wish.at_least(floor, :floor) }
     }
 
     wish.at_least(lowest[at].price, lowest[at].reason)
@@ -147,8 +166,9 @@ fn Family.wishes(self, lowest: [Target], rules: Rules) -> List<Target> {
 }
 
 // Returns a target for each member. A better phone's competition pulls the worse ones down with it,
-// and a worse phone's floor pushes the better ones up. A target is under its floor only where a
-// better listing that can't be edited leaves no room, and is then never sent.
+// and a worse phone's floor pushes the better ones up. A target that's under its floor is never
+// sent. That's so where a better listing that can't be edited leaves no room, or a sold-out one is
+// staying put.
 pub fn Family.targets(self, rules: Rules) -> List<Target> {
   lowest = @lowest_prices(rules)
   var targets = @wishes(lowest, rules)

@@ -68,6 +68,21 @@ test "the cost of a phone that's gone doesn't lift the better ones, while its li
     == ["1000.00 no reason to change", "1249.00 to beat ann at 1250.00"]
 }
 
+test "a sold-out listing that's under its floor goes all the way up to it to make room" {
+  sold_out = Member { ..member(:good, 1000), floor: 1700, phones_at_stake: 0 }
+  best = member(:like_new, 1300, ann: 1251)
+  expect prices([member(:fair, 900, ann: 1101), sold_out]) == [1100, 1700]
+  expect prices([member(:fair, 900, ann: 1101), sold_out, best]) == [980, 1000, 1250]
+  expect prices([Member { ..member(:fair, 900, ann: 1101), floor: 1001 }, sold_out, best])
+    == [1100, 1700, 2000]
+}
+
+test "an offer that's out of reach once a sold-out listing has made room isn't chased before" {
+  sold_out = Member { ..member(:fair, each(500, 534)), floor: 525, phones_at_stake: 0 }
+  best = member(:very_good, 700, ann: 625, storage_gb: 256)
+  expect prices([member(:fair, 500, storage_gb: 64), sold_out, best]) == [1860, 1910, 2000]
+}
+
 test "the others fit around a listing that can't be edited, if need be with no gap" {
   fixed = Member { ..member(:good, 900), floor: none }
   expect prices([member(:fair, 800), fixed, member(:very_good, 950, ann: 920)]) == [880, 900, 920]
@@ -79,11 +94,21 @@ test "targets cover their floors and keep the gaps, and are stable once reached"
 ) {
   family = family_of(sketches.filter(sketch => sketch.floor is not none))
   targets = family.targets(Rules {})
-  var reached = List<Member>()
+  var reached = List<Member>(), staying = List<Int>()
   for i, one in family.members {
-    expect one.floor is some(floor) and targets[i].price >= floor
+    if one.floor is some(floor) and targets[i].price < floor {
+      expect one.phones_at_stake == 0 and targets[i].price == one.price
+      staying.push(i)
+    }
+  }
+
+  for i, one in family.members {
     for j, other in family.members {
-      if one.product.is_below(other.product) { expect targets[i].price + 20 <= targets[j].price }
+      if not one.product.is_below(other.product) { continue }
+
+      // The gaps give way under a sold-out listing that stays under its floor.
+      is_squeezed = staying.has(j) or family.above(j).any(k => staying.has(k))
+      expect targets[i].price + (if is_squeezed { 0 } else { 20 }) <= targets[j].price
     }
 
     reached.push(Member { ..one, price: targets[i].price })
