@@ -356,6 +356,26 @@ test "once a pause is in the log, no crash undoes it" {
   })
 }
 
+test "the log survives a power cut, even after a run was killed just as its sync failed" {
+  with_shop(() => {
+    warmed_up().signal(:kill)
+
+    // This is what that run leaves: a line that reads back, but will never reach the disk.
+    write_file("data/log.jsonl", "")
+    main_host().edit_disk(disk => disk.syncs_before_failure = 1)
+    main_host().run_function(() => {
+      var log = io.open_to_write("data/log.jsonl") catch e { panic("{e}") }
+      log.add("\{}\n") catch e { panic("{e}") }
+      expect log.sync() fails io.Error { .. }
+    })
+
+    main_host().edit_disk(disk => disk.syncs_before_failure = none)
+    expect run_command(arguments, input: offer("Ann", "fair", 801)).exit_code == 0
+    power_loss()
+    expect log_file().contains("to beat ann at 801.00")
+  })
+}
+
 test "the limit on edits holds from one run to the next" {
   with_shop(() => {
     for price in [801, 701] {
