@@ -32,3 +32,4 @@
 - Model and seller names ignore case and surrounding spaces. A seller has one offer for each product, and our own are ignored. The shop can't list one product twice, and its file is read only at the start.
 - Every edit counts against the limit, even a failed one, until a whole period after its answer. After a reboot, the time that the machine was off doesn't count toward that period.
 - After a crash with an edit unanswered, the next run waits for `settle_seconds` before it trusts any price. A crash may lose the last minute's offers, but not a pause that's in the log. Between runs, offers and pauses expire by the date.
+- After a run that didn't end cleanly, the next one replaces the log with a copy of itself, or warns if it can't. So follow the log by its name, as `tail -F` does.

@@ -73,6 +73,24 @@ Entry is Json { tag = :member("event") }
 
 fn Journal.log_file(self) -> Path { "{@folder}/log.jsonl" }
 
+// This file is there from the start of a run until it ends cleanly.
+fn Journal.run_marker(self) -> Path { "{@folder}/running" }
+
+// A run that's killed just as a sync fails leaves the end of the log in a block that never reaches
+// the disk, and nor would the lines that are added to it. Only a fresh copy is rid of that.
+pub fn Journal.begin_run(self) {
+  if io.exists(@run_marker()) and io.exists(@log_file()) {
+    // Prices matter more than that risk, so a disk with no room for the copy doesn't stop the run.
+    io.copy_file(@log_file(), @log_file()) catch e {
+      Log.line("repricer: can't make a fresh copy of the log after a crash: {e}")
+    }
+  }
+
+  io.save(@run_marker(), "")
+}
+
+pub fn Journal.end_run(self) { io.remove(@run_marker()) }
+
 fn Journal.log(self, entry: Entry) {
   claim if succeeds {
     any io.append_lines(path, line, _, _) returned _ {

@@ -55,6 +55,19 @@ test "the log has a line for each event" {
   expect io.read_text("data/log.jsonl") == "{line}\n{line}\n"
 }
 
+test "the log is replaced by a copy only after a run that didn't end cleanly" {
+  journal = empty_journal()
+  journal.begin_run()
+  journal.log_pause(offer(), start + 1h, start)
+  (lines, file) = (io.read_text("data/log.jsonl"), io.stat("data/log.jsonl")?.inode)
+  has_ended = each(true, false)
+  if has_ended { journal.end_run() }
+
+  journal.begin_run()
+  expect io.read_text("data/log.jsonl") == lines
+  expect (io.stat("data/log.jsonl")?.inode == file) == has_ended
+}
+
 test "a pause of any length can be saved" {
   journal = empty_journal()
   var rivals = Rivals()

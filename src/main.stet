@@ -7,7 +7,7 @@ import io
 import sockets
 import ./board { Board }
 import ./budget { Budget }
-import ./engine { Engine }
+import ./engine { Engine, Memory }
 import ./journal { Journal }
 import ./ledger
 import ./marketplace
@@ -55,6 +55,13 @@ Options is cli.Cli {
 
 type Failure = cannot_start(LogLine) | stopped(LogLine)
 
+fn open_folder(journal: Journal, clock: SteadyClock) -> (io.Lock, Memory) {
+  lock = journal.lock()
+  memory = journal.load(clock.stamp())
+  journal.begin_run()
+  (lock, memory)
+}
+
 // Returns whether all went well.
 fn run(options: Options) -> Bool {
   seller = shop.parse(io.read(options.shop.path())) catch e {
@@ -70,7 +77,7 @@ fn run(options: Options) -> Bool {
 
   clock = SteadyClock()
   journal = Journal(options.folder.path())
-  (_lock, memory) = (journal.lock(), journal.load(clock.stamp())) catch e {
+  (_lock, memory) = open_folder(journal, clock) catch e {
     fail Failure.cannot_start("can't use the data folder: {e}")
   }
 

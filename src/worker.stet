@@ -187,6 +187,7 @@ fn Worker.work(edit self, signals: SignalQueue) {
 
   @save_budget()
   @setup.journal.save_rivals(@engine.memory.rivals)
+  @setup.journal.end_run()
 }
 
 fn Worker.handle_feed(edit self, items: [Feed], now: Moment) {
