@@ -76,10 +76,12 @@ fn meet_need(family: Family, targets: [Target], goal: Int, need: Need) -> List<M
   if need is :off_target { return route(family, targets, goal) }
   if route(family, targets, goal) is some(moves) and not moves.is_empty() { return moves }
 
-  is_left_to_others = need is :out_of_order
-    and family.members[goal].price == targets[goal].price
-    and clashes(family, goal).all(other => route(family, targets, other) is not none)
-  if is_left_to_others { [] } else { [try nearest_move(family, targets[goal], goal)] }
+  others = clashes(family, goal)
+  is_on_target = need is :out_of_order and family.members[goal].price == targets[goal].price
+  if is_on_target and others.all(other => route(family, targets, other) is not none) { return [] }
+  if nearest_move(family, targets[goal], goal) is some(move) { return [move] }
+  if others.any(other => nearest_move(family, targets[other], other) is not none) { return [] }
+  none
 }
 
 // Returns none if a listing that can't be edited is in the way.

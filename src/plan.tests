@@ -90,7 +90,7 @@ test "the order is mended by a cut if there's no headroom to be had" {
     member(:good, 800),
     Member { ..member(:like_new, 900), floor: none },
   ])
-  expect moves_for(plan, "128-fair") == ["128-fair 800.00"]
+  expect moves_for(plan, "128-fair") == ["128-fair 800.00"] and plan.stuck.is_empty()
 }
 
 test "a listing leaves its target to mend the order, if the other one can't move" {
@@ -167,12 +167,17 @@ test "from any prices, the board allows each move, and the plans come to an end"
 }
 
 // If any price is allowed, then so is the floor or another listing's price.
-test "nothing is left wrong that one allowed edit would mend" (sketches: List<Sketch>) {
+test "nothing is left wrong that one allowed edit would mend, or that the seller isn't told of" (
+  sketches: List<Sketch>,
+) {
   members = repriced(family_of(sketches).members)
   var board = board_of(members)
+  stuck = plan_for(members).stuck.map(one => one.0)
   for one in members {
     floor = one.floor else continue
-    if not one.sells_at_a_loss() and not one.is_out_of_order(members) { continue }
+    is_wrong = one.sells_at_a_loss() or one.is_out_of_order(members)
+    expect stuck.has(one.id) == is_wrong
+    if not is_wrong { continue }
     for price in [floor] + members.map(other => other.price) {
       expect board.begin_edit(one.id, price, floor, no_fees) is none
     }
