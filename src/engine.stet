@@ -77,6 +77,7 @@ pub fn Engine.new(take shop: Shop, take memory: Memory, now: Moment) -> Engine {
 // If this offer starts a pause, returns when that ends.
 pub fn Engine.hear(edit self, offer: Offer, now: Moment) -> Moment? {
   claim identical(@board, old @board) and @memory.budget == old @memory.budget
+  claim if result is none { @memory.rivals.keeps_pauses_of(old @memory.rivals, now) }
 
   if offer.seller == @our_name or not @products.has(offer.product) { return none }
   @memory.rivals.add(offer, @shop.contests, @shop.pricing.undercut, now)
@@ -138,6 +139,7 @@ fn Engine.member(self, listing: Listing, now: Moment) -> Member? {
 // that.
 pub fn Engine.make_plan(edit self, now: Moment) -> Plan {
   claim identical(@board, old @board) and @memory.budget == old @memory.budget
+  claim @memory.rivals.keeps_pauses_of(old @memory.rivals, now)
 
   @memory.rivals.forget_old(@shop.contests, now)
   members = @shop.listings.filter_map(listing => @member(listing, now))
@@ -169,6 +171,7 @@ pub fn Engine.begin_edits(edit self, groups: [Group], now: Moment) -> List<Decis
   // Every edit is counted, against the shop's limit.
   claim @memory.budget.open == old @memory.budget.open + result.size
   claim before Budget.spend(_, limit, at) { limit == (old self).shop.edit_limit and at == now }
+  claim @memory.rivals.keeps_pauses_of(old @memory.rivals, now)
 
   room = @memory.budget.room(@shop.edit_limit, now)
   var decisions = List<Decision>(), provided_for = Set<(Text, Amount)>(), tried = Set<Text>()
@@ -209,6 +212,7 @@ fn Engine.begin(edit self, group: Group, move: Move, now: Moment) -> Decision? {
   }
 
   claim same_apart_from(move.listing, old @board.slots, @board.slots)
+  claim @memory.rivals.keeps_pauses_of(old @memory.rivals, now)
 
   cost = (try @stocks.get(move.listing)).cost
   permit = try @board.begin_edit(move.listing, move.price, cost, @shop.terms)
@@ -243,6 +247,7 @@ pub fn Engine.end_edit(edit self, listing: Str, answer: Answer, now: Moment) {
     }
 
   claim same_apart_from(listing, old @board.slots, @board.slots)
+  claim identical(@memory.rivals, old @memory.rivals)
   claim if is_in_order(old @board.slots) { is_in_order(@board.slots) }
 
   // However it ended, the edit counts for as long as it could have arrived.

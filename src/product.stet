@@ -32,6 +32,8 @@ pub fn Product.is_below(self, other: Product) -> Bool {
     result == (Int(@grade) <= Int(other.grade))
   }
 
+  claim if @model != other.model or @storage_gb > other.storage_gb { not result }
+
   @storage_gb <= other.storage_gb
     and Int(@grade) <= Int(other.grade)
     and @model == other.model

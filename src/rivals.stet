@@ -45,6 +45,17 @@ pub spec fn Rivals.pause_end(self, product: Product, seller: Text) -> Moment? {
   }
 }
 
+// Whether every pause that's still running at this time is as it was before.
+pub spec fn Rivals.keeps_pauses_of(self, before: Rivals, now: Moment) -> Bool {
+  every phone: Product {
+    every seller: Text {
+      if before.pause_end(phone, seller) is some(end) and now < end {
+        @pause_end(phone, seller) == end
+      }
+    }
+  }
+}
+
 // This is called when a price is sent, because a fast rival's answer can beat our confirmation.
 pub fn Rivals.note_our_price(edit self, product: Product, price: Amount, now: Moment) {
   claim every phone: Product {
@@ -94,13 +105,7 @@ pub fn Rivals.add(edit self, offer: Offer, rules: Rules, lead: Amount, now: Mome
 }
 
 pub fn Rivals.forget_old(edit self, rules: Rules, now: Moment) {
-  claim every phone: Product {
-    every seller: Text {
-      if (old self).pause_end(phone, seller) is some(end) and now < end {
-        @pause_end(phone, seller) == end
-      }
-    }
-  }
+  claim @keeps_pauses_of(old self, now)
 
   for _, edit contest in @contests {
     contest.rivals.retain((_, rival) => {
