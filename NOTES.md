@@ -6,6 +6,14 @@
 - **Is VAT a fee?** Fees are taken to be a commission and a fixed amount for each sale. Tax, including Poland's margin scheme for used goods, has to be allowed for in those or in the minimum margin.
 - **What if prices are already out of order at the start?** One edit can't always mend that. Each edit puts its own listing in order with all of its relatives, and mending comes before chasing competitors.
 - **What if the two guarantees conflict?** That happens when a listing is under its floor, and a better one that can't be edited is in the way. Nothing is sent, and the seller is told.
+- **Should edits stop when the ledger is rewritten in place?** They don't, and either of two things can then send a price under the real floor. An export by `> ledger.jsonl` that pauses at the end of a line is taken for the whole ledger. And a rewrite with the same size and time isn't noticed. Accepting only appends and renames would stop the first, but would halt edits after a save from some editors.
+- **Should an edit be dropped if the ledger changes just before it goes out?** A price goes by the ledger as it was when the edit was decided, which on a slow disk can be seconds earlier, and the listing is raised afterward. A second look would shorten that time, at the cost of the dropped edits, and can't remove it.
+- **Should edits stop while our prices can't be read?** They go on from the last reading, however old, so that floors are still mended. A price that's changed by hand meanwhile can then be left out of order. At the start nothing is sent until a reading works, and one entry with no price spoils it, even for a listing that isn't in the shop file.
+- **Does the marketplace hide sold-out listings, and bring them back at their old prices?** A listing that's missing from a reading is left out, so a better phone can be cut below it. If it comes back, it's out of order until the next reading and an edit.
+- **Should failing edits use up the limit?** They do, even those that never left this machine, so an outage can spend a whole period's edits. And a listing that always gets a 5xx is tried again and again with no warning, which under a tight limit can starve the others. Unsent edits could be given back, and such a listing rested like a refused one.
+- **Should a sold-out listing hold better phones up?** It can't be cut below the floor of the last phone that it sold, however long ago, and the better ones have to stay above it. Today the seller has to lower it by hand, or take it off the marketplace.
+- **Should saved offers outlast a restart?** They do, so one that was withdrawn while the program was off is still followed for up to `offer_life_seconds`. They could be dropped after the warm-up, if the feed always starts with every offer.
+- **Are "iPhone 13" and "iPhone13" one model?** They aren't, so a slip in the shop file leaves two listings out of each other's order, with no warning.
 
 ## Rules that must always hold
 1. No price is sent that leaves me less than the phone's cost, the fees and my minimum margin.
@@ -27,7 +35,6 @@
 - A sold-out listing moves only to make room or to mend the order, and its cost is that of the last phone sold. If it's under that floor, the floor lifts better phones only while a worse one's price or floor is above the listing's price.
 - A listing with no cost in the ledger is never edited, and one whose edit was refused isn't for ten minutes. The others fit around them. One that isn't on the marketplace is left out.
 - Prices are read from the marketplace every ten seconds. One that was changed by hand is repriced like any other.
-- A price goes by the ledger as it was when the edit was decided. If a dearer phone is entered while that edit is on its way, the listing is raised afterward. A ledger that's rewritten in place with the same size and time isn't noticed.
 - No edit is sent while the ledger can't be read. A sale of a phone that isn't in stock is ignored.
 - Model and seller names ignore case and surrounding spaces. A seller has one offer for each product, and our own are ignored. The shop can't list one product twice, and its file is read only at the start.
 - Every edit counts against the limit, even a failed one, until a whole period after its answer. After a reboot, the time that the machine was off doesn't count toward that period.

@@ -30,7 +30,7 @@ For real use, set `MARKETPLACE_URL` and `MARKETPLACE_TOKEN`, and pipe the feed o
 ## What it reads
 [example/](example) has one of each file. Money is in złoty, up to 1,000,000, and the grades are `fair`, `good`, `very_good` and `like_new`.
 
-**The ledger** has a `purchase` or a `sale` on each line. Append to it at any time, or replace it by renaming a new file over it. To enter a repair's cost, a new grade or a return, repeat the phone's purchase with its whole cost.
+**The ledger** has a `purchase` or a `sale` on each line. Append to it at any time, or replace it by renaming a new file over it. Don't rewrite it in place, since a half-written ledger can lead to a price that's too low. To enter a repair's cost, a new grade or a return, repeat the phone's purchase with its whole cost.
 
 **The feed** has an `offer` or a `withdrawal` on each line. It should start with the offers that already stand, and repeat each at least daily.
 
@@ -56,10 +56,10 @@ For real use, set `MARKETPLACE_URL` and `MARKETPLACE_TOKEN`, and pipe the feed o
 ## What's proved
 The numbers are those of the rules in [NOTES.md](NOTES.md).
 
-1. **The floor.** Every price that's sent covers the fees, the minimum margin and the cost that the program holds for its listing, and the floor is the lowest price that does. That cost is at least that of every unsold phone that the ledger has for the listing, and no line is skipped. Edits begin only after a look at the ledger in the same round, which reads it again unless its size, time and identity are all unchanged. The call has that price, and its address is made from that listing's id.
+1. **The floor.** Every price that's sent covers the fees, the minimum margin and the cost that the program holds for its listing, and the floor is the lowest price that does. That cost is at least that of every unsold phone that the ledger had for the listing when it was read, and no line is skipped. Edits begin only after a look at the ledger in the same round, which reads it again unless its size, time and identity are all unchanged. The call has that price, and its address is made from that listing's id.
 
    Handing over the costs that are read at the start, how the address is spelled, a sold-out listing's cost, and that a cost is no higher than it has to be are only tested.
-2. **The order.** An edit begins only if its price is in order with every other grade and size of its model, whichever of the unconfirmed edits take effect. So prices that are in order stay so, when an edit begins and however it ends. No edit is held back for its price unless it breaks this rule or the first. When an edit ends, a 200 or 204 replaces the recorded price, a 4xx other than 408 or a call that wasn't sent leaves it, and anything else keeps both. An answer is stamped after it came and a reading before it was asked for, and a reading is ignored for a listing whose edit could have overtaken it. What happens to one listing leaves the record of the others alone. A run that starts with an edit unanswered trusts no price for `settle_seconds`.
+2. **The order.** An edit begins only if its price is in order with every worse and better listing of its model that the program knows to be on the marketplace, whichever of the unconfirmed edits take effect. So prices that are in order stay so, when an edit begins and however it ends. That check refuses no price unless it breaks this rule or the first. When an edit ends, a 200 or 204 replaces the recorded price, a 4xx other than 408 or a call that wasn't sent leaves it, and anything else keeps both. An answer is stamped after it came and a reading before it was asked for, and a reading is ignored for a listing whose edit could have overtaken it. What happens to one listing leaves the record of the others alone. A run that starts with an edit unanswered trusts no price for `settle_seconds`.
 
    Those are the steps by which the program keeps its record of the marketplace. That together they keep it true, across tasks and restarts, is only tested, and rests on the assumptions in NOTES.md. Which names count as one model is only tested too.
 3. **The limit.** In any history of edits, the budget lets no more than the limit arrive in any one period, if each arrives by the time that it's closed with. That's when its answer came, or `settle_seconds` later if it was lost or left open by a crash. Every edit is counted against the shop's limit, and the budget is saved before the edit goes out.
@@ -67,13 +67,13 @@ The numbers are those of the rules in [NOTES.md](NOTES.md).
    Writing and reading the budget's file, a date that's been set, waiting after a 429, that an edit is sent only once, and that room comes back at all are only tested.
 4. **The ranking.** A plan has the listings under their floors first, then those out of order, and within each kind the most money for each edit.
 
-   What goes in the plan, its targets and stakes, and that edits are spent in its order are only tested.
+   What goes in the plan, its targets and stakes, that it mends a listing whenever one edit could, and that edits are spent in its order are only tested.
 5. **Pauses.** A pause has its full length, and no offer, withdrawal, expiry or edit of ours removes it. A paused seller's offers are marked, and a listing's own competitive price is never a cut to beat a marked offer. A pause is saved before it's logged.
 
    Recognizing an automatic seller, that the rest of the plan ignores its price, and writing and reading the file of offers are only tested.
 6. **The log.** No price is sent until a line of its own has been written to the log, with its listing, price and cost, and the reason from the plan, which is never empty.
 
-   That the reason is the right one is only tested.
+   That the reason is the right one, and that the line survives a power cut, are only tested.
 
 ## What's only tested
 Besides what's named above, that a group of edits gets finished, and that anything is sent at all. Costs, the spending of scarce edits and contests are compared with plain models on generated inputs.
