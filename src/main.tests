@@ -5,7 +5,9 @@ import server/scenarios {
   Peers, main_host, move_clock, peer_address, power_loss, read_file, run_command, set_disk_fault,
   set_peer, start_command, wait, write_file,
 }
-import ./money { Zloty }
+import ./budget { Count, Limit, Period }
+import ./money { Amount, Zloty }
+import ./product { Gigabytes, Grade }
 
 with scenarios
 
@@ -13,8 +15,7 @@ with scenarios
 
 data Priced is Json { id: Text = "", price: Zloty }
 
-// Pairs of a worse listing and a better one.
-const order: List<(Text, Text)> = [
+const opening_order: List<(Text, Text)> = [
   ("fair", "good"),
   ("good", "best"),
   ("fair", "best"),
@@ -40,6 +41,8 @@ fn prices_of(in_order: [Zloty; 6]) -> Map<Text, Zloty> {
 
 shared type Market {
   prices: Map<Text, Zloty> = prices_of([900, 950, 1000, 1100, 1150, 1200]),
+  order: List<(Text, Text)> = opening_order,  // pairs of a worse listing and a better one
+  limit: Limit = Limit { edits: 5, per_seconds: 1m },
   accepted: List<Text> = [],
   arrivals: List<Moment> = [],
   reading_delay_ms: Int = 0,  // how old a reading is when it arrives
@@ -68,12 +71,12 @@ Market is Peers {
       ["POST", "listings", id, "price"] => {
         price = json.try_decode<Priced>(request.body)?.price else panic("an edit has a price")
         @arrivals.push(request.at)
-        expect @arrivals.count(at => request.at - at <= 1m) <= 5
+        expect @arrivals.count(at => request.at - at <= @limit.per_seconds) <= @limit.edits
         if @refusing.has(id) { return FakeResponse { status: 422, delay_ms: 200 } }
 
         @prices[id] = price
         @accepted.push("{id} {price}")
-        for (worse, better) in order {
+        for (worse, better) in @order {
           if id == worse or id == better { expect @prices[worse] <= @prices[better] }
         }
 
@@ -117,6 +120,10 @@ fn buy(listing: Str, cost: Int) {
   })
 }
 
+fn replace_ledger(text: Str) {
+  main_host().run_function(() => io.save("ledger.jsonl", text) catch e { panic("{e}") })
+}
+
 // Sells the listing's newest phone, if it has one.
 fn sell(listing: Str) {
   phone = Peers.shelf.last_where(one => one.listing == listing) else return
@@ -134,8 +141,7 @@ fn correct(listing: Str, cost: Int) {
   wrong = purchase(Peers.shelf[at])
   change_books(() => {
     Peers.shelf[at].cost = cost
-    corrected = ledger_file().replace(wrong, purchase(Peers.shelf[at]))
-    main_host().run_function(() => io.save("ledger.jsonl", corrected) catch e { panic("{e}") })
+    replace_ledger(ledger_file().replace(wrong, purchase(Peers.shelf[at])))
   })
 }
 
@@ -156,10 +162,12 @@ fn sent_prices() -> List<Priced> {
 }
 
 fn costs() -> Map<Text, Int> {
-  Map.of(opening_phones, first => {
-    dearest = Peers.shelf.filter(one => one.listing == first.listing).map(one => one.cost).max()
-    (first.listing, dearest else Peers.last_sold[first.listing])
-  })
+  var cost_of = Peers.last_sold
+  for listing, phones in Peers.shelf.group_by(phone => phone.listing) {
+    cost_of[listing] = phones.map(phone => phone.cost).max() else panic("a group has a phone")
+  }
+
+  cost_of
 }
 
 fn is_profitable(price: Zloty, cost: Int) -> Bool {
@@ -207,6 +215,50 @@ fn with_shop(story: fn()) {
     expect_floors_held(costs())
     expect_every_edit_was_logged()
   })
+}
+
+// A listing of a shop that a test sets up for itself.
+data Item {
+  id: Text,
+  grade: Grade,
+  list_price: Amount,
+  model: Text = "iPhone 13",
+  storage_gb: Gigabytes = 128,
+  price: Amount? = none,  // where it stands, if that isn't its list price
+  costs: List<Int> = [400],
+}
+
+fn Item.entry(self) -> Text {
+  product = "\"model\":\"{@model}\",\"storage_gb\":{@storage_gb},\"grade\":\"{@grade.name}\""
+  "\{\"id\":\"{@id}\",{product},\"list_price\":{@list_price}}"
+}
+
+fn Item.is_no_better_than(self, other: Item) -> Bool {
+  @model == other.model and @storage_gb <= other.storage_gb and Int(@grade) <= Int(other.grade)
+}
+
+// Replaces the usual shop, in the seller's files and on the marketplace.
+fn set_up_shop(items: [Item], edits: Count = 100, per: Period = 1m, settle: Period = 30s) {
+  Peers.limit = Limit { edits, per_seconds: per }
+  Peers.prices = Map.of(items, item => (item.id, Zloty(item.price else item.list_price)))
+  Peers.order = items.flat_map(worse => {
+    items.filter(better => worse.is_no_better_than(better)).map(better => (worse.id, better.id))
+  })
+
+  Peers.shelf.clear()
+  for item in items {
+    for cost in item.costs {
+      Peers.shelf.push(Phone { serial: Peers.shelf.size + 1, listing: item.id, cost })
+    }
+  }
+
+  Peers.next_serial = Peers.shelf.size + 1
+  write_file("ledger.jsonl", Peers.shelf.map(phone => purchase(phone)).join(""))
+
+  terms = `"terms": {"commission_percent": 8, "fixed_fee": 10, "min_margin": 50}`
+  timing = "\"edit_limit\": {json.encode(Peers.limit)}, \"settle_seconds\": {settle.seconds()}"
+  listings = items.map(item => item.entry()).join(", ")
+  write_file("shop.json", "\{\"seller\": \"Us\", {terms}, {timing}, \"listings\": [{listings}]}")
 }
 
 fn warmed_up() -> HostProcess {
@@ -490,6 +542,41 @@ test "nothing is sent while a purchase is only half written" {
 
     write_file("ledger.jsonl", opening_ledger() + dear)
     expect finish(process) == 0 and Peers.accepted.is_empty()
+  })
+}
+
+test "nothing is sent from a ledger that's rewritten in place, until it's restored or replaced" {
+  with_shop(() => {
+    set_up_shop([
+      Item { id: "good", grade: :good, list_price: 950, price: 989.14, costs: [400, 850] },
+    ])
+    rival = offer("Ann", "good", 600, model: "iPhone 13")
+    var process = warmed_up()
+    process.type_text(rival)
+    whole = ledger_file()
+    first_line = purchase(Peers.shelf[0])
+    write_file("ledger.jsonl", first_line)
+    wait(1m)
+    expect sent_prices().is_empty()
+    expect process.stderr()
+      == "repricer: no edits until the ledger can be read: it was rewritten "
+        + "in place. Restore what it began with, rename a new file over it, or restart the repricer\n"
+
+    way_out = each("restore", "rename", "restart")
+    if way_out == "restore" {
+      write_file("ledger.jsonl", whole)
+      sell("good")
+    } else if way_out == "rename" {
+      _ = Peers.shelf.pop()
+      replace_ledger(first_line)
+    } else {
+      _ = Peers.shelf.pop()
+      process.signal(:kill)
+      process = start_command(arguments)
+      process.type_text(rival)
+    }
+
+    expect finish(process) == 0 and Peers.accepted == ["good 599.00"]
   })
 }
 
