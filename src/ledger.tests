@@ -112,3 +112,52 @@ test "a ledger that's damaged or missing fails every time, until it's mended" {
   io.save("ledger", bought("1", "a", 900))
   expect watcher.new_cost() == 900
 }
+
+type Quarters = Int where 0 <= it <= 4
+
+type Change =
+  | append(Serial, u8)
+  | append_half
+  | cut_to(Quarters)  // of the lines that it has
+  | overwrite(Serial, u8)
+  | restore
+  | rename_over(Serial, u8)
+
+fn write_in_place(text: Str) {
+  Fs.time += 1_000_000_000
+  file = io.open_to_write("ledger")
+  file.resize(0)
+  file.add(text)
+}
+
+test "there are costs just when the file is whole, and has lost nothing that was read from it" (
+  story: List<(Change, Bool)>,
+) {
+  var text = bought("0", "a", 40) + bought("1", "a", 85), already_read = copy text
+  io.save("ledger", text)
+  var watcher = Watcher("ledger"), held = watcher.read_if_changed()
+  for (change, is_looked_at) in story {
+    lines = text.lines().map(line => "{line}\n")
+    text = match change {
+      :append(serial, cost) => text + bought("{serial}", "a", cost)
+      :append_half => text + `{"torn`
+      :cut_to(quarters) => lines.first_items(lines.size * quarters / 4).join("")
+      :overwrite(serial, cost) | :rename_over(serial, cost) => bought("{serial}", "a", cost)
+      :restore => already_read
+    }
+
+    if change is :rename_over(_, _) {
+      io.save("ledger", text)
+      already_read = ""
+    } else {
+      write_in_place(text)
+    }
+
+    if not is_looked_at { continue }
+    is_whole = text.starts_with(already_read) and not text.contains("torn")
+    if text.starts_with(already_read) { already_read = text }
+    held = (watcher.read_if_changed() else held) catch _ { none }
+    expect (held is not none) == is_whole
+    if is_whole { expect held == read(text) }
+  }
+}
