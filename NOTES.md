@@ -6,7 +6,6 @@
 - **Is VAT a fee?** Fees are taken to be a commission and a fixed amount for each sale. Tax, including Poland's margin scheme for used goods, has to be allowed for in those or in the minimum margin.
 - **What if prices are already out of order at the start?** One edit can't always mend that. Each edit puts its own listing in order with all of its relatives, and mending comes before chasing competitors.
 - **What if the two guarantees conflict?** That happens when a listing is under its floor, and a better one that can't be edited is in the way. Nothing is sent, and the seller is told.
-- **Should edits stop when the ledger is rewritten in place?** They don't, and either of two things can then send a price under the real floor. An export by `> ledger.jsonl` that pauses at the end of a line is taken for the whole ledger. And a rewrite with the same size and time isn't noticed. Accepting only appends and renames would stop the first, but would halt edits after a save from some editors.
 - **Should an edit be dropped if the ledger changes just before it goes out?** A price goes by the ledger as it was when the edit was decided, which on a slow disk can be seconds earlier, and the listing is raised afterward. A second look would shorten that time, at the cost of the dropped edits, and can't remove it.
 - **Should edits stop while our prices can't be read?** They go on from the last reading, however old, so that floors are still mended. A price that's changed by hand meanwhile can then be left out of order. At the start nothing is sent until a reading works, and one entry with no price spoils it, even for a listing that isn't in the shop file.
 - **Does the marketplace hide sold-out listings, and bring them back at their old prices?** A listing that's missing from a reading is left out, so a better phone can be cut below it. If it comes back, it's out of order until the next reading and an edit.
@@ -22,6 +21,7 @@
 4. When edits are scarce, they go where the most money is at stake.
 5. Once another automatic seller has undercut me again and again, I stop following it down until the pause is over.
 6. Every price that is sent has its reason in the log first.
+7. No price is sent from a ledger that was seen to be rewritten in place, until it's restored or replaced, or I restart.
 
 ## Other rules
 - A listing's target is just under the cheapest offer for the same model, storage and grade that it can afford to match. Cheaper offers are ignored, since going part of the way would only give up margin. With no such offer it's the list price, and the floor beats both.
@@ -35,7 +35,7 @@
 - A sold-out listing moves only to make room or to mend the order, and its cost is that of the last phone sold. If it's under that floor, the floor lifts better phones only while a worse one's price or floor is above the listing's price.
 - A listing with no cost in the ledger is never edited, and one whose edit was refused isn't for ten minutes. The others fit around them. One that isn't on the marketplace is left out.
 - Prices are read from the marketplace every ten seconds. One that was changed by hand is repriced like any other.
-- No edit is sent while the ledger can't be read. A sale of a phone that isn't in stock is ignored.
+- No edit is sent while the ledger can't be read, or while the same file no longer begins with everything that was read from it. That includes a line that was bad or half written. A run whose feed has ended waits for the ledger too. A sale of a phone that isn't in stock is ignored.
 - Model and seller names ignore case and surrounding spaces. A seller has one offer for each product, and our own are ignored. The shop can't list one product twice, and its file is read only at the start.
 - Every edit counts against the limit, even a failed one, until a whole period after its answer. After a reboot, the time that the machine was off doesn't count toward that period.
 - After a crash with an edit unanswered, the next run waits for `settle_seconds` before it trusts any price. A crash may lose the last minute's offers, but not a pause that's in the log. Between runs, offers and pauses expire by the date.

@@ -30,7 +30,7 @@ For real use, set `MARKETPLACE_URL` and `MARKETPLACE_TOKEN`, and pipe the feed o
 ## What it reads
 [example/](example) has one of each file. Money is in złoty, up to 1,000,000, and the grades are `fair`, `good`, `very_good` and `like_new`.
 
-**The ledger** has a `purchase` or a `sale` on each line. Append to it at any time, or replace it by renaming a new file over it. Don't rewrite it in place, since a half-written ledger can lead to a price that's too low. To enter a repair's cost, a new grade or a return, repeat the phone's purchase with its whole cost.
+**The ledger** has a `purchase` or a `sale` on each line. Append to it at any time, or replace it by renaming a new file over it. If it's rewritten in place, there's a warning and no edit until it again begins with everything that was read from it, a new file is renamed over it, or the program is restarted. To enter a repair's cost, a new grade or a return, repeat the phone's purchase with its whole cost.
 
 **The feed** has an `offer` or a `withdrawal` on each line. It should start with the offers that already stand, and repeat each at least daily.
 

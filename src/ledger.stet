@@ -106,27 +106,70 @@ fn add_phones(edit stocks: Map<Text, Stock>, unsold: [Purchase]) {
   }
 }
 
-pub type Watcher { path: Path, last_read: io.Stat? }
+pub data Rewritten {}
 
-pub fn Watcher.new(path: Path) -> Watcher { Watcher { path, last_read: none } }
+pub Rewritten is Shown {
+  fn text(self) -> LogLine {
+    "it was rewritten in place. Restore what it began with, rename a new file over it, or restart the repricer"
+  }
+}
 
-// Returns none if the file hasn't changed since it was last read without a failure. It's read
-// whole, so that a correction to an old line counts too.
+// Everything that has been read from one file, whether or not it made sense. The file is kept open
+// so that a new one can't be given its inode, and be taken for it.
+type Seen { file: io.File, stat: io.Stat, source: List<u8> }
+
+pub type Watcher { path: Path, seen: Seen?, last_read: io.Stat? }
+
+pub fn Watcher.new(path: Path) -> Watcher { Watcher { path, seen: none, last_read: none } }
+
+// Returns none if the file hasn't changed since it was last read, and that read didn't fail.
 pub fn Watcher.read_if_changed(edit self) -> Map<Text, Stock>? {
   claim if succeeds and result is some(stocks) {
-    any io.read(path, _) returned source { path == @path and covers_every_phone(stocks, source) }
+    any Watcher.read_source(_) returned source { covers_every_phone(stocks, source) }
   }
 
   // The file is skipped only if its size, time and identity are all as they were just before it was
-  // last read.
-  claim before io.stat(path) { path == (old self).path and io.read never called }
+  // last read, and never after a read that failed.
+  claim before io.stat(path) { path == (old self).path and Watcher.read_source never called }
   claim if succeeds { last io.stat(_) returned stat and @last_read == stat }
-  claim if succeeds and result is none { @last_read is not none and self == old self }
-  claim if fails { self == old self }
+  claim if succeeds and result is none { @last_read is not none and @last_read == old @last_read }
+  claim if fails { @last_read is none }
+  claim @path == old @path
 
+  last_read = @last_read.take()
   stat = io.stat(@path)
-  if stat is not none and stat == @last_read { return none }
-  stocks = read(io.read(@path))
+  stocks = if stat is not none and stat == last_read { none } else { read(@read_source()) }
   @last_read = stat
   stocks
+}
+
+// Reads the whole file. Fails if it's the same file as before and has lost any of what was read
+// from it, since what's there now may be only the start of an export.
+fn Watcher.read_source(edit self) -> List<u8> {
+  claim before io.open(path) { path == (old self).path }
+  claim if succeeds {
+    @seen is some(seen)
+      and last io.File.stat(_) returned stat
+      and last io.File.read_all(_, _) returned source
+      and seen.stat == stat
+      and seen.source == source
+      and result == source
+      and if old @seen is some(before) and before.stat.is_same_file(stat) {
+        source.starts_with(before.source)
+      }
+  }
+
+  claim if fails {
+    @seen?.source == (old @seen)?.source and @seen?.stat == (old @seen)?.stat
+  }
+
+  file = io.open(@path)
+  stat = file.stat()
+  source = file.read_all()
+  if @seen is some(seen) and seen.stat.is_same_file(stat) and not source.starts_with(seen.source) {
+    fail Rewritten {}
+  }
+
+  @seen = Seen { file, stat, source }
+  source
 }

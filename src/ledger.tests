@@ -87,14 +87,16 @@ test "a cost that's corrected by a rename is seen, even with the same size and t
   expect watcher.new_cost() == 900 and watcher.new_cost() is none
 }
 
-test "a cost that's corrected in place is seen by its time" {
+test "a cost that's changed in place is seen by its time, and putting that back doesn't hide it" {
   io.save("ledger", bought("1", "a", 400))
   var watcher = Watcher("ledger")
   expect watcher.new_cost() == 400
 
-  Fs.time += 1_000_000_000
-  io.open_to_write("ledger").write_at(0, bought("1", "a", 900))
-  expect watcher.new_cost() == 900
+  for step in [1_000_000_000, -1_000_000_000] {
+    Fs.time += step
+    io.open_to_write("ledger").write_at(0, bought("1", "a", 900))
+    expect watcher.new_cost() fails Rewritten {}
+  }
 }
 
 test "a ledger that's damaged or missing fails every time, until it's mended" {

@@ -84,8 +84,14 @@ fn run(options: Options) -> Bool {
   setup = Setup { market, journal, clock, warm_up: seller.warm_up_seconds }
   var engine = Engine(seller, memory, clock.now())
   engine.stocks = stocks else panic("a new watcher hasn't read the file before")
+
+  // The watcher has a file open, so it can't be copied into the closure.
+  var unclaimed: ledger.Watcher? = watcher
   sockets.receive_signals([:int, :term], signals => {
-    worker.run(setup, engine, watcher, signals) catch e { fail Failure.stopped("had to stop: {e}") }
+    watching = unclaimed.take() else panic("this is called once")
+    worker.run(setup, engine, watching, signals) catch e {
+      fail Failure.stopped("had to stop: {e}")
+    }
   })
 }
 
