@@ -47,6 +47,7 @@ shared type Market {
   arrivals: List<Moment> = [],
   reading_delay_ms: Int = 0,  // how old a reading is when it arrives
   refusing: Set<Text> = Set(),
+  unpriced: Set<Text> = Set(),  // ids that readings show with a null price
   // The seller's own books, which the prices are checked against.
   shelf: List<Phone> = opening_phones,
   last_sold: Map<Text, Int> = Map(),
@@ -62,11 +63,12 @@ Market is Peers {
 
     match request.route {
       ["GET", "listings"] => {
-        listings = @prices.map((id, price) => Priced { id, price })
-        FakeResponse {
-          body: "\{\"listings\":{json.encode(listings)}}",
-          delay_ms: @reading_delay_ms,
-        }
+        priced = @prices.filter_map((id, price) => {
+          if @unpriced.has(id) { none } else { json.encode(Priced { id, price }) }
+        })
+
+        listings = priced + @unpriced.keys().map(id => "\{\"id\":\"{id}\",\"price\":null}")
+        FakeResponse { body: "\{\"listings\":[{listings.join(",")}]}", delay_ms: @reading_delay_ms }
       }
       ["POST", "listings", id, "price"] => {
         price = json.try_decode<Priced>(request.body)?.price else panic("an edit has a price")
@@ -577,6 +579,45 @@ test "nothing is sent from a ledger that's rewritten in place, until it's restor
     }
 
     expect finish(process) == 0 and Peers.accepted == ["good 599.00"]
+  })
+}
+
+type Sequel = feed_ends | price_is_back | listing_is_gone
+
+test "a listing with no price holds up its own model until it has one, and nothing else" {
+  with_shop(() => {
+    set_up_shop([
+      Item { id: "ip13-fair", grade: :fair, list_price: 900 },
+      Item { id: "ip13-good", grade: :good, list_price: 950 },
+      Item { id: "px7", model: "Pixel 7", grade: :good, list_price: 1000 },
+    ])
+    Peers.unpriced = Set.of(["ip13-fair", "case-1"])
+    process = warmed_up()
+    process.type_text(
+      offer("Ann", "good", 800, model: "iPhone 13") + offer("Ann", "good", 700, model: "Pixel 7")
+    )
+    wait(1m)
+    expect Peers.accepted == ["px7 699.00"]
+    expect process.stderr()
+      == "repricer: ip13-fair has no usable price on the marketplace, so no "
+        + "listing of its model is edited\n"
+
+    match each(Sequel.all) {
+      :feed_ends => expect finish(process) == 1 and Peers.accepted.size == 1
+      :price_is_back => {
+        Peers.unpriced.swap_remove("ip13-fair")
+        wait(12s)
+        expect Peers.accepted[1..] == ["ip13-fair 779.00", "ip13-good 799.00"]
+        expect finish(process) == 0
+      }
+      :listing_is_gone => {
+        Peers.unpriced.swap_remove("ip13-fair")
+        Peers.prices.swap_remove("ip13-fair")
+        Peers.order.clear()
+        wait(12s)
+        expect Peers.accepted[1..] == ["ip13-good 799.00"]
+      }
+    }
   })
 }
 
