@@ -47,7 +47,9 @@ shared type Market {
   arrivals: List<Moment> = [],
   reading_delay_ms: Int = 0,  // how old a reading is when it arrives
   refusing: Set<Text> = Set(),
-  unpriced: Set<Text> = Set(),  // ids that readings show with a null price
+  unpriced: Set<Text> = Set(),  // ids that readings show with `no_price`
+  no_price: Text = `,"price":null`,
+  strays: List<Text> = [],  // entries that aren't the shop's
   // The seller's own books, which the prices are checked against.
   shelf: List<Phone> = opening_phones,
   last_sold: Map<Text, Int> = Map(),
@@ -67,8 +69,9 @@ Market is Peers {
           if @unpriced.has(id) { none } else { json.encode(Priced { id, price }) }
         })
 
-        listings = priced + @unpriced.keys().map(id => "\{\"id\":\"{id}\",\"price\":null}")
-        FakeResponse { body: "\{\"listings\":[{listings.join(",")}]}", delay_ms: @reading_delay_ms }
+        unpriced = @unpriced.keys().map(id => "\{\"id\":\"{id}\"{@no_price}}")
+        listings = (@strays + priced + unpriced).join(",")
+        FakeResponse { body: "\{\"listings\":[{listings}]}", delay_ms: @reading_delay_ms }
       }
       ["POST", "listings", id, "price"] => {
         price = json.try_decode<Priced>(request.body)?.price else panic("an edit has a price")
@@ -787,6 +790,8 @@ type Trade =
   | sold(Shelf)
   | corrected(Shelf, Level)
   | refusing(Shelf)
+  | unpriced(Shelf)
+  | priced_again
   | slow_readings(Level)
   | quiet(Level)
   | killed
@@ -805,6 +810,47 @@ fn offer_for(shelf: Shelf, price: Int) -> Text {
 
 fn id_of(shelf: Shelf) -> Text { opening_phones[shelf].listing }
 
+table Flaw | text: Str {
+  null     | `,"price":null`
+  missing  | ""
+  words    | `,"price":"ask us"`
+  negative | `,"price":-1`
+  huge     | `,"price":1e99`
+  too_fine | `,"price":9.999`
+  nested   | `,"price":{"amount":900}`
+  repeated | `,"price":1,"price":2`
+}
+
+table Stray | entry: Str {
+  flawed    | `{"id":"case-1","price":[],"price":null}`
+  priceless | `{"id":"case-1"}`
+  numbered  | `{"id":7,"price":5}`
+  nameless  | `{"price":5}`
+  empty     | "null"
+}
+
+test "whatever else a reading has, just the models with all their prices are repriced" (
+  unpriced: List<Shelf>,
+  flaw: Flaw,
+  strays: List<Stray>,
+) {
+  with_shop(() => {
+    Peers.unpriced = Set.of(unpriced.map(shelf => id_of(shelf)))
+    Peers.no_price = flaw.text
+    Peers.strays = strays.map(stray => Text(stray.entry))
+    process = start_command(arguments)
+    process.type_text(offer_for(0, 801) + offer_for(4, 1001))
+    expect finish(process) == if unpriced.is_empty() { 0 } else { 1 }
+
+    expect Peers.accepted.has("fair 800.00") == unpriced.all(shelf => shelf >= 4)
+    expect Peers.accepted.has("nine 1000.00") == unpriced.all(shelf => shelf < 4)
+    expect process.stderr().lines().size == Peers.unpriced.size
+    for id in Peers.unpriced {
+      expect process.stderr().contains(" {id} has no usable price")
+    }
+  })
+}
+
 test "the rules hold through a day's trade, with refusals, slow readings and power cuts" (
   story: [Trade; 14],
   is_flaky: Bool,
@@ -820,6 +866,8 @@ test "the rules hold through a day's trade, with refusals, slow readings and pow
         :sold(shelf) => sell(id_of(shelf))
         :corrected(shelf, level) => correct(id_of(shelf), 400 + 100 * level)
         :refusing(shelf) => _ = Peers.refusing.add(id_of(shelf))
+        :unpriced(shelf) => _ = Peers.unpriced.add(id_of(shelf))
+        :priced_again => Peers.unpriced.clear()
         :slow_readings(level) => Peers.reading_delay_ms = 1000 * level
         :quiet(level) => wait(8s * level)
         :killed | :power_cut => {
@@ -834,6 +882,7 @@ test "the rules hold through a day's trade, with refusals, slow readings and pow
     // Once the trouble is over, no phone is left on sale under its floor.
     set_peer("market", :ok, optional: true)
     Peers.refusing.clear()
+    Peers.unpriced.clear()
     process.signal(:term)
     expect process.wait_for_exit(1m) == 0
     expect run_command(arguments).exit_code == 0
