@@ -7,7 +7,7 @@
 - **What if prices are already out of order at the start?** One edit can't always mend that. Each edit puts its own listing in order with all of its relatives, and mending comes before chasing competitors.
 - **What if the two guarantees conflict?** That happens when a listing is under its floor, and a better one that can't be edited is in the way. Nothing is sent, and the seller is told.
 - **Should an edit be dropped if the ledger changes just before it goes out?** A price goes by the ledger as it was when the edit was decided, which on a slow disk can be seconds earlier, and the listing is raised afterward. A second look would shorten that time, at the cost of the dropped edits, and can't remove it.
-- **Should edits stop while our prices can't be read?** They go on from the last reading, however old, so that floors are still mended. A price that's changed by hand meanwhile can then be left out of order. At the start nothing is sent until a reading works, and one entry with no price spoils it, even for a listing that isn't in the shop file.
+- **Should edits stop while our prices can't be read?** They go on from the last reading, however old, so that floors are still mended. A price that's changed by hand meanwhile can then be left out of order.
 - **Does the marketplace hide sold-out listings, and bring them back at their old prices?** A listing that's missing from a reading is left out, so a better phone can be cut below it. If it comes back, it's out of order until the next reading and an edit.
 - **Should failing edits use up the limit?** They do, even those that never left this machine, so an outage can spend a whole period's edits. And a listing that always gets a 5xx is tried again and again with no warning, which under a tight limit can starve the others. Unsent edits could be given back, and such a listing rested like a refused one.
 - **Should a sold-out listing hold better phones up?** It can't be cut below the floor of the last phone that it sold, however long ago, and the better ones have to stay above it. Today the seller has to lower it by hand, or take it off the marketplace.
@@ -16,7 +16,7 @@
 
 ## Rules that must always hold
 1. No price is sent that leaves me less than the phone's cost, the fees and my minimum margin.
-2. No edit leaves a worse grade or a smaller storage size of a model priced above a better one. That holds halfway through a group of changes, when an edit's answer is lost, and after a crash.
+2. No edit leaves a worse grade or a smaller storage size of a model priced above a better one. That holds halfway through a group of changes, when an edit's answer is lost, when a listing is resting or its price is unknown, and after a crash.
 3. I never make more edits than the marketplace allows, even across a restart.
 4. When edits are scarce, they go where the most money is at stake.
 5. Once another automatic seller has undercut me again and again, I stop following it down until the pause is over.
@@ -34,7 +34,8 @@
 - A pause is for one seller and one product. Any new offer that we would answer with a cut counts as undercutting, even one that matches our price or is above it by less than `pricing.undercut`. While worse phones come down to make way for a cut, an offer is judged against the price that's coming. During a pause the listing doesn't rise while that seller has an offer, unless a floor or the order requires it, and it still follows other sellers down.
 - A sold-out listing moves only to make room or to mend the order, and its cost is that of the last phone sold. If it's under that floor, the floor lifts better phones only while a worse one's price or floor is above the listing's price.
 - A listing with no cost in the ledger is never edited, and one whose edit was refused isn't for ten minutes. The others fit around them. One that isn't on the marketplace is left out.
-- Prices are read from the marketplace every ten seconds. One that was changed by hand is repriced like any other.
+- Prices are read from the marketplace every ten seconds, and nothing is sent until a reading works. One that was changed by hand is repriced like any other.
+- A price is unusable if it's missing, or isn't a number from 0 to 1,000,000 in whole grosze. An entry whose id is missing, or isn't text, is ignored like any other that isn't in the shop file.
 - No edit is sent while the ledger can't be read, or while the same file no longer begins with everything that was read from it. That includes a line that was bad or half written. A run whose feed has ended waits for the ledger too. A sale of a phone that isn't in stock is ignored.
 - Model and seller names ignore case and surrounding spaces. A seller has one offer for each product, and our own are ignored. The shop can't list one product twice, and its file is read only at the start.
 - Every edit counts against the limit, even a failed one, until a whole period after its answer. After a reboot, the time that the machine was off doesn't count toward that period.

@@ -29,9 +29,19 @@ pub fn Slot.expected(self) -> Amount {
 }
 
 // Only listings that are on the marketplace have a slot.
-pub type Board { pub readonly slots: Map<Text, Slot> }
+pub type Board {
+  pub readonly slots: Map<Text, Slot>,
+  // Listings that are on the marketplace at a price that we don't know, whatever their slots say.
+  pub readonly unpriced: Map<Text, Product>,
+}
 
-pub fn Board.new() -> Board { Board { slots: Map() } }
+pub fn Board.new() -> Board { Board { slots: Map(), unpriced: Map() } }
+
+pub fn Board.knows_prices_of(self, model: Str) -> Bool {
+  claim result == every _, product in @unpriced { product.model != model }
+
+  @unpriced.all((_, product) => product.model != model)
+}
 
 // Whether a buyer could be seeing this price.
 pub spec fn may_show(slot: Slot, price: Amount) -> Bool {
@@ -73,6 +83,8 @@ pub spec fn same_apart_from(listing: Str, before: Map<Text, Slot>, now: Map<Text
   every other: Text { other == listing or now.get(other) == before.get(other) }
 }
 
+fn Slot.allows_for(self, price: Amount) -> Bool { price == @price or price == @expected() }
+
 fn Slot.leaves_room(self, product: Product, price: Amount) -> Bool {
   if @product.is_below(product) { return max(@price, @expected()) <= price }
   if product.is_below(@product) { return price <= min(@price, @expected()) }
@@ -90,6 +102,7 @@ pub fn Board.begin_edit(
   claim (result is not none)
     == ((old @slots).get(listing) is some(slot)
       and slot.status is :settled(_)
+      and (old self).knows_prices_of(slot.product.model)
       and earns_margin(price, cost, terms)
       and is_in_place(old @slots, slot.product, price))
   claim if result is some(granted) {
@@ -101,11 +114,12 @@ pub fn Board.begin_edit(
   }
 
   claim if result is none { identical(self, old self) }
-  claim same_apart_from(listing, old @slots, @slots)
+  claim same_apart_from(listing, old @slots, @slots) and identical(@unpriced, old @unpriced)
   claim if is_in_order(old @slots) { is_in_order(@slots) }
 
   slot = try @slots.get(listing)
   if slot.status is not :settled(_) or price < try terms.floor(cost) { return none }
+  if not @knows_prices_of(slot.product.model) { return none }
   if not @slots.all((_, other) => other.leaves_room(slot.product, price)) { return none }
 
   @slots[listing].status = :sending(price)
@@ -126,7 +140,7 @@ pub fn Board.end_edit(edit self, listing: Str, outcome: Outcome, now: Moment) {
   }
 
   claim @slots[listing].product == (old @slots)[listing].product
-  claim same_apart_from(listing, old @slots, @slots)
+  claim same_apart_from(listing, old @slots, @slots) and identical(@unpriced, old @unpriced)
 
   edit slot = @slots[listing]
   if outcome is :applied { slot.price = slot.expected() }
@@ -141,13 +155,23 @@ pub fn Board.end_edit(edit self, listing: Str, outcome: Outcome, now: Moment) {
 pub fn Board.observe(edit self, listing: Str, product: Product, shown: Amount?, asked_at: Moment) {
   // An edit that could still take effect is never forgotten, and a confirmed one is never undone.
   claim if (old @slots).get(listing) is some(before) and may_change_after(before, asked_at) {
-    identical(self, old self)
+    identical(@slots, old @slots)
   } else {
     @slots.get(listing)
       == shown.map(price => Slot { product, price, status: :settled(since: asked_at) })
   }
 
+  // A price is known again just when the board allows for the one that was shown.
+  claim if shown is some(price) and not may_show(@slots[listing], price) {
+    @unpriced.get(listing) == (old @unpriced).get(listing)
+  } else {
+    not @unpriced.has(listing)
+  }
+
   claim same_apart_from(listing, old @slots, @slots)
+  claim every other: Text {
+    other == listing or @unpriced.get(other) == (old @unpriced).get(other)
+  }
 
   if @slots.get(listing) is some(slot) {
     is_fresh = match slot.status {
@@ -155,12 +179,27 @@ pub fn Board.observe(edit self, listing: Str, product: Product, shown: Amount?, 
       :sending(_) => false
     }
 
-    if not is_fresh { return }
+    if not is_fresh {
+      if slot.allows_for(shown else slot.price) { @unpriced.swap_remove(listing) }
+      return
+    }
   }
 
+  @unpriced.swap_remove(listing)
   if shown is some(price) {
     @slots[listing] = Slot { product, price, status: :settled(since: asked_at) }
   } else {
     @slots.swap_remove(listing)
   }
+}
+
+// Takes in that the marketplace has a listing, but gave no usable price for it. Its slot stays,
+// since an open edit may still take effect.
+pub fn Board.observe_unpriced(edit self, listing: Str, product: Product) {
+  claim identical(@slots, old @slots)
+  claim every id: Text {
+    @unpriced.get(id) == if id == listing { product } else { (old @unpriced).get(id) }
+  }
+
+  @unpriced[listing] = product
 }

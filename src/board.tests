@@ -67,3 +67,13 @@ test "a listing that has left the marketplace is neither edited nor in the way" 
   board.observe("good", good, none, start + 1s)
   expect not board.allows("good", 1000) and board.allows("fair", 1100)
 }
+
+test "a lost edit still counts after its listing's price was unknown" {
+  var board = board_of(900, 1000)
+  expect board.allows("good", 920)
+  board.end_edit("good", :unknown(until: start + 30s), start)
+  board.observe_unpriced("good", good)
+  expect not board.allows("fair", 800) and board.allows("other", 800)
+  board.observe("good", good, 1000, start + 10s)
+  expect not board.allows("fair", 950) and board.allows("fair", 800)
+}

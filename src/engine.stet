@@ -31,6 +31,9 @@ pub data Decision {
   stake: Zloty,
 }
 
+// The marketplace's list of our prices. A listing that's `unpriced` is there with no usable price.
+pub data Reading { prices: Map<Text, Amount>, unpriced: Set<Text> = Set() }
+
 // How an edit ended.
 pub type Answer =
   | confirmed
@@ -48,7 +51,7 @@ pub type Engine {
   refused_at: Map<Text, Moment> = Map(),
   // Until this time, an edit from an earlier run may still take effect.
   quiet_at: Moment?,
-  has_prices: Bool = false,
+  read_at: Moment? = none,  // when the last good reading was asked for
 }
 
 pub fn Engine.new(take shop: Shop, take memory: Memory, now: Moment) -> Engine {
@@ -83,20 +86,31 @@ pub fn Engine.hear(edit self, offer: Offer, now: Moment) -> Moment? {
   @memory.rivals.add(offer, @shop.contests, @shop.pricing.undercut, now)
 }
 
-// Takes in the marketplace's list of our prices.
-pub fn Engine.observe(edit self, prices: Map<Text, Amount>, asked_at: Moment) {
+// Entries that aren't in the shop file are ignored.
+pub fn Engine.observe(edit self, reading: Reading, asked_at: Moment) {
   claim identical(@memory, old @memory)
   claim if @quiet_at is some(quiet_at) and asked_at <= quiet_at { identical(self, old self) }
 
   // Otherwise the board is told of every listing, with that listing's own product and price.
   claim before Board.observe(_, id, product, shown, at) {
-    at == asked_at and shown == prices.get(id) and any listing in (old self).shop.listings {
+    at == asked_at
+      and shown == reading.prices.get(id)
+      and not reading.unpriced.has(id)
+      and any listing in (old self).shop.listings {
+        listing.id == id and listing.product() == product
+      }
+  }
+
+  claim before Board.observe_unpriced(_, id, product) {
+    reading.unpriced.has(id) and any listing in (old self).shop.listings {
       listing.id == id and listing.product() == product
     }
   }
 
   claim if not (@quiet_at is some(quiet_at) and asked_at <= quiet_at) {
-    every listing in @shop.listings { Board.observe(_, listing.id) called }
+    every listing in @shop.listings {
+      Board.observe(_, listing.id) called or Board.observe_unpriced(_, listing.id) called
+    }
   }
 
   claim every id, slot in old @board.slots {
@@ -104,9 +118,13 @@ pub fn Engine.observe(edit self, prices: Map<Text, Amount>, asked_at: Moment) {
   }
 
   if @quiet_at is some(quiet_at) and asked_at <= quiet_at { return }
-  @has_prices = true
+  @read_at = asked_at
   for listing in @shop.listings {
-    @board.observe(listing.id, listing.product(), prices.get(listing.id), asked_at)
+    if reading.unpriced.has(listing.id) {
+      @board.observe_unpriced(listing.id, listing.product())
+    } else {
+      @board.observe(listing.id, listing.product(), reading.prices.get(listing.id), asked_at)
+    }
   }
 }
 
@@ -114,9 +132,11 @@ fn Engine.is_resting(self, listing: Str, now: Moment) -> Bool {
   @refused_at.get(listing) is some(at) and now - at < rest_after_refusal
 }
 
-// Returns none if the listing isn't on the marketplace.
+// Returns none if the listing isn't on the marketplace, or one of its model has an unknown price.
 fn Engine.member(self, listing: Listing, now: Moment) -> Member? {
   slot = try @board.slots.get(listing.id)
+  if not @board.knows_prices_of(slot.product.model) { return none }
+
   var member = Member {
     id: listing.id,
     product: slot.product,
@@ -273,9 +293,15 @@ pub fn Engine.end_edit(edit self, listing: Str, answer: Answer, now: Moment) {
   }
 }
 
-// Whether every edit so far has a known outcome.
+// Whether every edit so far has a known outcome, or the reading that should have shown it had no
+// price for its listing.
 pub fn Engine.is_settled(self) -> Bool {
-  @has_prices and @board.slots.all((_, slot) => slot.status is :settled(_))
+  read_at = @read_at else return false
+  @board.slots.all((_, slot) => match slot.status {
+    :settled(_) => true
+    :sending(_) => false
+    :in_doubt(_, until) => until < read_at
+  })
 }
 
 // What the seller should look into, because no edit can put it right.
@@ -283,6 +309,12 @@ pub fn Engine.warnings(self, stuck: [(Text, Need)], now: Moment) -> List<Text> {
   var warnings = @shop.listings.filter_map(listing => {
     "{listing.id} can't be repriced: {try @obstacle(listing.id, now)}"
   })
+
+  for id, _ in @board.unpriced {
+    warnings.push(
+      "{id} has no usable price on the marketplace, so no listing of its model is edited"
+    )
+  }
 
   for (id, need) in stuck {
     trouble = if need is :under_floor { "under its floor" } else { "out of order" }
@@ -302,7 +334,8 @@ pub fn Engine.warnings(self, stuck: [(Text, Need)], now: Moment) -> List<Text> {
 fn Engine.obstacle(self, listing: Str, now: Moment) -> Text? {
   if not @board.slots.has(listing) {
     is_in_stock = @stocks.get(listing) is some(stock) and stock.phones > 0
-    return if is_in_stock and @has_prices { "it isn't on the marketplace" } else { none }
+    is_missing = @read_at is not none and not @board.unpriced.has(listing)
+    return if is_in_stock and is_missing { "it isn't on the marketplace" } else { none }
   }
 
   stock = @stocks.get(listing) else return "the ledger has no cost for it"

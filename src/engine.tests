@@ -24,7 +24,7 @@ fn shop_with(edits: Int) -> Shop {
   }
 }
 
-fn opening_prices() -> Map<Text, Amount> { Map.of(listings, one => (one.0, one.3)) }
+fn opening_prices() -> Reading { Reading { prices: Map.of(listings, one => (one.0, one.3)) } }
 
 fn opened(edits: Int = 100) -> Engine {
   var engine = Engine(shop_with(edits), Memory {}, start)
@@ -117,6 +117,22 @@ test "a refused listing is left alone for a while, and the others fit around it"
   expect engine.sends(at: 10m) == ["fair 780.00"]
 }
 
+test "a model with an unknown price keeps no edits, and its lost one isn't waited for" {
+  var engine = opened(edits: 2)
+  engine.offer("bob", "best", 801)
+  engine.offer("bob", "nine", 1491)
+  expect engine.sends() == ["fair 740.00"]
+  engine.end_edit("fair", :lost, start)
+
+  reading = Reading { ..opening_prices(), unpriced: Set.of(["fair"]) }
+  engine.observe(reading, start + 10s)
+  expect engine.sends(at: 10s) == ["nine 1490.00"]
+  engine.end_edit("nine", :confirmed, start + 10s)
+  expect not engine.is_settled()
+  engine.observe(reading, start + 31s)
+  expect engine.is_settled()
+}
+
 test "a listing with no known cost is never edited" {
   var engine = opened()
   engine.stocks.swap_remove("nine")
@@ -184,9 +200,9 @@ test "the seller is told of whatever an edit can't put right" {
   engine.stocks.swap_remove("good")
   engine.stocks["best"].cost = 999_999
   engine.stocks["godo"] = Stock { cost: 400, phones: 1 }
-  var prices = opening_prices()
-  prices.swap_remove("nine")
-  engine.observe(prices, start + 1s)
+  var reading = opening_prices()
+  reading.prices.swap_remove("nine")
+  engine.observe(reading, start + 1s)
   stuck = engine.make_plan(start).stuck
   expect engine.warnings(stuck, start) == [
     "good can't be repriced: the ledger has no cost for it",
@@ -216,7 +232,7 @@ fn selling(members: [Member], edits: Int) -> Engine {
   }
 
   var engine = Engine(shop, Memory {}, start)
-  engine.observe(Map.of(members, one => (one.id, one.price)), start)
+  engine.observe(Reading { prices: Map.of(members, one => (one.id, one.price)) }, start)
   for one in members {
     for offer in one.offers { engine.offer(offer.seller, one.id, offer.price) }
     if one.floor is some(cost) {

@@ -32,6 +32,7 @@ claim never uses worker.queue_edit except [worker.Worker.run_round]
 // The record of our prices changes only by an edit, its answer or a reading.
 claim never uses Board.end_edit except [Engine.end_edit]
 claim never uses Board.observe except [Engine.observe]
+claim never uses Board.observe_unpriced except [Engine.observe]
 claim never uses Engine.end_edit except [worker.Worker.handle_reply]
 claim never uses Engine.observe except [worker.Worker.handle_reply]
 

@@ -2,7 +2,7 @@
 import json { Json }
 import web
 import ./board { Edit }
-import ./engine { Answer }
+import ./engine { Answer, Reading }
 import ./money { Amount }
 
 pub type Marketplace { api: web.Client }
@@ -12,22 +12,53 @@ pub fn from_env() -> Marketplace {
   Marketplace { api: web.from_env(url: "MARKETPLACE_URL", bearer: "MARKETPLACE_TOKEN") }
 }
 
-data Listed { id: Text, price: Amount }
-data Listings is Json { listings: List<Listed> }
+// Each entry is read by itself, so that a flaw in one can't spoil the others.
+data Listings is Json { listings: List<json.RawJson> }
+data Named is Json { id: Text }
+data Priced is Json { price: Amount }
 
-pub fn Marketplace.prices(self) -> Map<Text, Amount> {
-  // A listing is left out only if the marketplace left it out, and no price is made up.
+pub fn Marketplace.prices(self) -> Reading {
   claim if succeeds {
-    any web.Client.get_json<Listings>(_, _) returned page {
-      page.listings.all(listed => result.has(listed.id))
-        and every id, price in result { page.listings.has(Listed { id, price }) }
+    any web.Client.get_json<Listings>(_, _) returned page { is_true_to(result, page.listings) }
+  }
+
+  reading_of(@api.get_json<Listings>("/listings").listings)
+}
+
+// A listing is left out only if the marketplace left it out, and no price is made up.
+spec fn is_true_to(reading: Reading, entries: [json.RawJson]) -> Bool {
+  (every entry in entries {
+    if json.try_decode<Named>(entry.text()) is some(named) {
+      if json.try_decode<Priced>(entry.text()) is none {
+        reading.unpriced.has(named.id)
+      } else {
+        reading.prices.has(named.id)
+      }
+    }
+  })
+    and every id, price in reading.prices {
+      any entry in entries {
+        json.try_decode<Named>(entry.text())?.id == id
+          and json.try_decode<Priced>(entry.text())?.price == price
+      }
+    }
+}
+
+fn reading_of(entries: [json.RawJson]) -> Reading {
+  claim is_true_to(result, entries)
+
+  var reading = Reading { prices: Map() }
+  for entry in entries {
+    named = json.try_decode<Named>(entry.text()) else continue
+    if json.try_decode<Priced>(entry.text()) is some(priced) {
+      reading.prices[named.id] = priced.price
+    } else {
+      reading.unpriced.add(named.id)
     }
   }
 
-  Map.of(@api.get_json<Listings>("/listings").listings, listed => (listed.id, listed.price))
+  reading
 }
-
-data NewPrice is Json { price: Amount }
 
 fn price_address(listing: Str) -> Url { "/listings/{listing}/price" }
 
@@ -51,7 +82,7 @@ pub fn Marketplace.set_price(self, permit: Edit) -> (Answer, Text) {
     path == price_address(permit.listing)
       and call.method == "POST"
       and call.body is :json(body)
-      and json.try_decode<NewPrice>(body) == NewPrice { price: permit.price }
+      and json.try_decode<Priced>(body) == Priced { price: permit.price }
   }
 
   claim web.Client.send.calls.size == 1
@@ -60,7 +91,7 @@ pub fn Marketplace.set_price(self, permit: Edit) -> (Answer, Text) {
       and (result.0 is :refused | :try_later(_)) == says_no(sent)
   }
 
-  body = json.encode(NewPrice { price: permit.price })
+  body = json.encode(Priced { price: permit.price })
   call = web.Request { method: "POST", body: :json(body) }
   sent = @api.send(price_address(permit.listing), call)
   (answer_of(sent, Clock.now()), sent.describe())

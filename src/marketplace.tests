@@ -16,7 +16,7 @@ fn permit_for(price: Amount, listing: Str = "p8") -> Edit {
 test "our prices are read" {
   body = `{"listings":[{"id":"p8","price":999.90,"title":"Pixel 8"}]}`
   var http = web.FakeHttp { replies: [web.reply(200, body)] }
-  with Http = edit http { expect test_market().prices()["p8"] == 999.9 }
+  with Http = edit http { expect test_market().prices().prices["p8"] == 999.9 }
 }
 
 test "an edit is sent once, and only a plain yes confirms it" {

@@ -7,11 +7,10 @@ import sockets { SignalQueue }
 import system
 import tasks
 import ./budget { Budget }
-import ./engine { Answer, Decision, Engine, max_open_edits }
+import ./engine { Answer, Decision, Engine, Reading, max_open_edits }
 import ./journal { Journal, outcome_of }
 import ./ledger
 import ./marketplace { Marketplace }
-import ./money { Amount }
 import ./offers { Offer }
 import ./steady_clock { SteadyClock }
 
@@ -23,7 +22,7 @@ type Feed = offer(Offer) | bad_line(LogLine) | ended
 
 // A reply carries its own time, since the loop may be waiting for the disk when it comes.
 type Reply =
-  | prices(Map<Text, Amount>, asked_at: Moment)
+  | prices(Reading, asked_at: Moment)
   | answer(Decision, Answer, details: Text, answered_at: Moment)
 
 // Replies have a queue of their own, so that they never wait behind a flood of offers.
