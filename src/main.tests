@@ -624,6 +624,33 @@ test "a listing with no price holds up its own model until it has one, and nothi
   })
 }
 
+test "a listing whose edits all fail is rested for longer and longer, and others get their turn" {
+  set_time_limit(120s)
+  with_shop(() => {
+    items = [
+      Item { id: "px7", model: "Pixel 7", grade: :good, list_price: 1000 },
+      Item { id: "s22", model: "Galaxy S22", grade: :good, list_price: 1000 },
+    ]
+    set_up_shop(items, edits: 1, per: 12s, settle: 1s)
+    set_peer_behavior("market", Behavior { path: "/listings/px7/price", response: :status(500) })
+    process = warmed_up()
+    process.type_text(
+      offer("Ann", "good", 700, model: "Pixel 7") + offer("Ann", "good", 900, model: "Galaxy S22")
+    )
+    wait(1m)
+    expect sent_prices().map(sent => "{sent.id} {sent.price}")
+      == ["px7 699.00", "px7 699.00", "px7 699.00", "s22 899.00"]
+    expect process.stderr() == "repricer: px7 can't be repriced: its edits keep having no effect\n"
+
+    for (time, edits) in [(9m, 4), (1m, 5), (19m + 30s, 5), (1m, 6)] {
+      wait(time)
+      expect sent_prices().size == edits
+    }
+
+    expect finish(process) == 1
+  })
+}
+
 test "a refused edit ends its group, and is reported" {
   with_shop(() => {
     set_peer_behavior("market", Behavior { path: "/listings/fair/price", response: :status(422) })
