@@ -328,6 +328,51 @@ test "a listing that has to go past its target keeps room for the way back" {
   expect engine.spend_budget() == ["128-good", "128-fair", "128-good"]
 }
 
+// ## How often a failing listing is tried
+
+type Fate = confirmed | applied_unconfirmed | ignored | refused | postponed
+type Repeats = Int where 1 <= it <= 10
+
+test "a listing is left alone, with a warning, for just as long as its failures call for" (
+  story: List<(Fate, Repeats)>,
+) {
+  var engine = selling([loner("phone", 1000, 2000)], edits: 100), at = 0s, shown: Amount = 1000
+  var ignored = 0, rests = 0
+  for fate in story.first_items(6).flat_map(((fate, repeats)) => List.filled(repeats, fate)) {
+    wanted = Amount(shown - 1)
+    engine.offer("seller {wanted}", "phone", Amount(wanted + 1), at)
+    engine.observe(Reading { prices: Map.of_pairs([("phone", shown)]) }, start + at)
+    expect engine.sends(at) == ["phone {wanted}"]
+    answer: Answer = match fate {
+      :confirmed => :confirmed
+      :applied_unconfirmed | :ignored => :lost
+      :refused => :refused
+      :postponed => :try_later(1s)
+    }
+
+    engine.end_edit("phone", answer, start + at)
+    if fate is :confirmed | :applied_unconfirmed { (shown, ignored, rests) = (wanted, 0, 0) }
+    if fate is :ignored { ignored += 1 }
+
+    // Only the first of these readings that comes after settle_seconds can tell.
+    reading = Reading { prices: Map.of_pairs([("phone", shown)]) }
+    for after in [10s, 31s, 32s] { engine.observe(reading, start + at + after) }
+    must_rest = fate is :refused or (fate is :ignored and (ignored >= 3 or rests > 0))
+    if must_rest {
+      at += [10m, 20m, 40m, 80m, 160m, 320m, 640m, 1280m].get(rests) else 24h
+      at += if fate is :ignored { 31s } else { 0s }
+      rests += 1
+      engine.observe(reading, start + at - 1s)
+      expect engine.sends(at - 1s).is_empty()
+      expect engine.warnings([], start + at - 1s).any(warning => warning.starts_with("phone"))
+    } else {
+      at += 33s
+    }
+
+    expect engine.warnings([], start + at).is_empty()
+  }
+}
+
 // ## How far an automatic seller is followed
 
 type Undercut = Int where 0 <= it <= 12
