@@ -9,7 +9,7 @@
 - **Should an edit be dropped if the ledger changes just before it goes out?** A price goes by the ledger as it was when the edit was decided, which on a slow disk can be seconds earlier, and the listing is raised afterward. A second look would shorten that time, at the cost of the dropped edits, and can't remove it.
 - **Should edits stop while our prices can't be read?** They go on from the last reading, however old, so that floors are still mended. A price that's changed by hand meanwhile can then be left out of order.
 - **Does the marketplace hide sold-out listings, and bring them back at their old prices?** A listing that's missing from a reading is left out, so a better phone can be cut below it. If it comes back, it's out of order until the next reading and an edit.
-- **Should failing edits use up the limit?** They do, even those that never left this machine, so an outage can spend a whole period's edits. And a listing that always gets a 5xx is tried again and again with no warning, which under a tight limit can starve the others. Unsent edits could be given back, and such a listing rested like a refused one.
+- **Should edits that never left this machine use up the limit?** They do, so an outage can spend a whole period's edits. They could be given back.
 - **Should a sold-out listing hold better phones up?** It can't be cut below the floor of the last phone that it sold, however long ago, and the better ones have to stay above it. Today the seller has to lower it by hand, or take it off the marketplace.
 - **Should saved offers outlast a restart?** They do, so one that was withdrawn while the program was off is still followed for up to `offer_life_seconds`. They could be dropped after the warm-up, if the feed always starts with every offer.
 - **Are "iPhone 13" and "iPhone13" one model?** They aren't, so a slip in the shop file leaves two listings out of each other's order, with no warning.
@@ -33,7 +33,8 @@
 - A listing that's under its floor or out of order, and can't reach its target, goes as near to it as the other prices allow.
 - A pause is for one seller and one product. Any new offer that we would answer with a cut counts as undercutting, even one that matches our price or is above it by less than `pricing.undercut`. While worse phones come down to make way for a cut, an offer is judged against the price that's coming. During a pause the listing doesn't rise while that seller has an offer, unless a floor or the order requires it, and it still follows other sellers down.
 - A sold-out listing moves only to make room or to mend the order, and its cost is that of the last phone sold. If it's under that floor, the floor lifts better phones only while a worse one's price or floor is above the listing's price.
-- A listing with no cost in the ledger is never edited, and one whose edit was refused isn't for ten minutes. The others fit around them. One that isn't on the marketplace is left out.
+- A listing with no cost in the ledger is never edited, and nor is one that's resting. The others fit around them. One that isn't on the marketplace is left out.
+- A listing rests for ten minutes after a refusal, or after three unconfirmed edits in a row that had no effect. From then on each failure of either kind doubles its rest, up to a day, until an edit takes effect or the program is restarted. An unconfirmed edit had no effect if the first reading to have its listing's price after `settle_seconds` shows the old one. A third price, a missing listing or a postponed edit neither counts nor clears the count.
 - Prices are read from the marketplace every ten seconds, and nothing is sent until a reading works. One that was changed by hand is repriced like any other.
 - A price is unusable if it's missing, or isn't a number from 0 to 1,000,000 in whole grosze. An entry whose id is missing, or isn't text, is ignored like any other that isn't in the shop file.
 - No edit is sent while the ledger can't be read, or while the same file no longer begins with everything that was read from it. That includes a line that was bad or half written. A run whose feed has ended waits for the ledger too. A sale of a phone that isn't in stock is ignored.

@@ -8,15 +8,13 @@ import ./money { Amount, Zloty, earns_margin }
 import ./offers { Offer }
 import ./plan { Group, Move, Need, Plan }
 import ./product { Product }
+import ./rests { Rests }
 import ./rivals { Rivals }
 import ./shop { Listing, Shop }
 import ./targets { Family, Member, Reason }
 
 // How many edits may be waiting for an answer at once.
 pub const max_open_edits = 4
-
-// How long a listing is left alone after the marketplace has refused its price.
-const rest_after_refusal = 10m
 
 // What has to outlast a restart. Prices and costs are read afresh.
 pub data Memory { rivals: Rivals = Rivals(), budget: Budget = Budget() }
@@ -48,7 +46,7 @@ pub type Engine {
   pub readonly memory: Memory,
   pub readonly board: Board = Board(),
   pub stocks: Map<Text, Stock> = Map(),
-  refused_at: Map<Text, Moment> = Map(),
+  rests: Rests = Rests(),
   // Until this time, an edit from an earlier run may still take effect.
   quiet_at: Moment?,
   read_at: Moment? = none,  // when the last good reading was asked for
@@ -123,13 +121,11 @@ pub fn Engine.observe(edit self, reading: Reading, asked_at: Moment) {
     if reading.unpriced.has(listing.id) {
       @board.observe_unpriced(listing.id, listing.product())
     } else {
-      @board.observe(listing.id, listing.product(), reading.prices.get(listing.id), asked_at)
+      shown = reading.prices.get(listing.id)
+      @rests.note_reading(@board, listing.id, shown, asked_at)
+      @board.observe(listing.id, listing.product(), shown, asked_at)
     }
   }
-}
-
-fn Engine.is_resting(self, listing: Str, now: Moment) -> Bool {
-  @refused_at.get(listing) is some(at) and now - at < rest_after_refusal
 }
 
 // Returns none if the listing isn't on the marketplace, or one of its model has an unknown price.
@@ -146,7 +142,7 @@ fn Engine.member(self, listing: Listing, now: Moment) -> Member? {
     phones_at_stake: 0,
   }
 
-  if @stocks.get(listing.id) is some(stock) and not @is_resting(listing.id, now) {
+  if @stocks.get(listing.id) is some(stock) and @rests.cause(listing.id, now) is none {
     member.floor = @shop.terms.floor(stock.cost)
     member.phones_at_stake = stock.phones_at_stake(now)
     member.offers = @memory.rivals.offers_for(slot.product, now)
@@ -280,11 +276,14 @@ pub fn Engine.end_edit(edit self, listing: Str, answer: Answer, now: Moment) {
   settled_at = if answer is :lost { now + @shop.settle_seconds } else { now }
   @memory.budget.close(settled_at)
   match answer {
-    :confirmed => @board.end_edit(listing, :applied, now)
+    :confirmed => {
+      @board.end_edit(listing, :applied, now)
+      @rests.note_success(listing)
+    }
     :lost => @board.end_edit(listing, :unknown(until: settled_at), now)
     :refused => {
       @board.end_edit(listing, :not_applied, now)
-      @refused_at[listing] = now
+      @rests.note_setback(listing, :refused, now)
     }
     :try_later(delay) => {
       @board.end_edit(listing, :not_applied, now)
@@ -340,5 +339,5 @@ fn Engine.obstacle(self, listing: Str, now: Moment) -> Text? {
 
   stock = @stocks.get(listing) else return "the ledger has no cost for it"
   if @shop.terms.floor(stock.cost) is none { return "no price is high enough for its cost" }
-  if @is_resting(listing, now) { "the marketplace refused its last price" } else { none }
+  (try @rests.cause(listing, now)).warning
 }
