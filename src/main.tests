@@ -651,6 +651,21 @@ test "a listing whose edits all fail is rested for longer and longer, and others
   })
 }
 
+test "an outage spends no edits on refused connections" {
+  with_shop(() => {
+    set_up_shop([Item { id: "good", grade: :good, list_price: 950 }], edits: 2, per: 1h)
+    process = warmed_up()
+    set_peer("market", :down)
+    process.type_text(offer("Ann", "good", 800, model: "iPhone 13"))
+    wait(25s)
+    expect process.stdout().count("postponed") >= 2
+
+    set_peer("market", :ok)
+    wait(11s)
+    expect Peers.accepted == ["good 799.00"] and finish(process) == 0
+  })
+}
+
 test "a refused edit ends its group, and is reported" {
   with_shop(() => {
     set_peer_behavior("market", Behavior { path: "/listings/fair/price", response: :status(422) })
