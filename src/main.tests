@@ -933,3 +933,33 @@ test "the rules hold through a day's trade, with refusals, slow readings and pow
     }
   })
 }
+
+type Spell = outage(Level) | working(Level) | restart
+type Allowance = Int where 1 <= it <= 5
+
+test "across outages and restarts, the marketplace gets just as many edits as it allows" (
+  story: [Spell; 6],
+  edits: Allowance,
+) {
+  set_time_limit(120s)
+  with_shop(() => {
+    set_up_shop([Item { id: "good", grade: :good, list_price: 950 }], edits, per: 1h)
+    var process = warmed_up(), asking = 900
+    for spell in story + List.filled(edits, Spell.working(8)) {
+      match spell {
+        :outage(level) | :working(level) => {
+          set_peer("market", if spell is :outage(_) { :down } else { :ok }, optional: true)
+          asking -= 10
+          process.type_text(offer("Seller {asking}", "good", asking, model: "iPhone 13"))
+          wait(1500ms + 5s * level)
+        }
+        :restart => {
+          process.signal(:kill)
+          process = warmed_up()
+        }
+      }
+    }
+
+    expect Peers.arrivals.size == edits
+  })
+}
