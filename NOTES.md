@@ -9,7 +9,6 @@
 - **Should an edit be dropped if the ledger changes just before it goes out?** A price goes by the ledger as it was when the edit was decided, which on a slow disk can be seconds earlier, and the listing is raised afterward. A second look would shorten that time, at the cost of the dropped edits, and can't remove it.
 - **Should edits stop while our prices can't be read?** They go on from the last reading, however old, so that floors are still mended. A price that's changed by hand meanwhile can then be left out of order.
 - **Does the marketplace hide sold-out listings, and bring them back at their old prices?** A listing that's missing from a reading is left out, so a better phone can be cut below it. If it comes back, it's out of order until the next reading and an edit.
-- **Should edits that never left this machine use up the limit?** They do, so an outage can spend a whole period's edits. They could be given back.
 - **Should a sold-out listing hold better phones up?** It can't be cut below the floor of the last phone that it sold, however long ago, and the better ones have to stay above it. Today the seller has to lower it by hand, or take it off the marketplace.
 - **Should saved offers outlast a restart?** They do, so one that was withdrawn while the program was off is still followed for up to `offer_life_seconds`. They could be dropped after the warm-up, if the feed always starts with every offer.
 - **Are "iPhone 13" and "iPhone13" one model?** They aren't, so a slip in the shop file leaves two listings out of each other's order, with no warning.
@@ -17,7 +16,7 @@
 ## Rules that must always hold
 1. No price is sent that leaves me less than the phone's cost, the fees and my minimum margin.
 2. No edit leaves a worse grade or a smaller storage size of a model priced above a better one. That holds halfway through a group of changes, when an edit's answer is lost, when a listing is resting or its price is unknown, and after a crash.
-3. I never make more edits than the marketplace allows, even across a restart.
+3. The marketplace never receives more edits than it allows, even across an outage and a restart.
 4. When edits are scarce, they go where the most money is at stake.
 5. Once another automatic seller has undercut me again and again, I stop following it down until the pause is over.
 6. Every price that is sent has its reason in the log first.
@@ -39,6 +38,6 @@
 - A price is unusable if it's missing, or isn't a number from 0 to 1,000,000 in whole grosze. An entry whose id is missing, or isn't text, is ignored like any other that isn't in the shop file.
 - No edit is sent while the ledger can't be read, or while the same file no longer begins with everything that was read from it. That includes a line that was bad or half written. A run whose feed has ended waits for the ledger too. A sale of a phone that isn't in stock is ignored.
 - Model and seller names ignore case and surrounding spaces. A seller has one offer for each product, and our own are ignored. The shop can't list one product twice, and its file is read only at the start.
-- Every edit counts against the limit, even a failed one, until a whole period after its answer. After a reboot, the time that the machine was off doesn't count toward that period.
+- Every edit counts against the limit, even a failed one, until a whole period after its answer, unless it certainly never left this machine, as when the connection was refused. One counts if the marketplace hung up during the call or its TLS handshake, or if a crash left it open. After a reboot, the time that the machine was off doesn't count toward that period.
 - After a crash with an edit unanswered, the next run waits for `settle_seconds` before it trusts any price. A crash may lose the last minute's offers, but not a pause that's in the log. Between runs, offers and pauses expire by the date.
 - After a run that didn't end cleanly, the next one replaces the log with a copy of itself, or warns if it can't. So follow the log by its name, as `tail -F` does.

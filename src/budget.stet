@@ -64,6 +64,14 @@ pub fn Budget.close(edit self, arrived_by: Moment) {
   @arrived_by.push(arrived_by)
 }
 
+// For an open edit that certainly never left this machine.
+pub fn Budget.give_back(edit self) {
+  require @open > 0
+  claim self == Budget { ..old self, open: old @open - 1 }
+
+  @open -= 1
+}
+
 // For when the marketplace asks us to slow down.
 pub fn Budget.hold_until(edit self, until: Moment) {
   @held_until = max(@held_until else until, until)

@@ -38,6 +38,8 @@ pub type Answer =
   | refused
   | try_later(Duration)  // It had no effect, and no other edit would have either.
   | lost                 // It may have taken effect, or may yet.
+  | unsent(Duration)     // As for try_later, but it never left this machine.
+  | unsendable           // As for refused, but it never left this machine.
 
 pub type Engine {
   shop: Shop,
@@ -258,7 +260,10 @@ pub fn Engine.end_edit(edit self, listing: Str, answer: Answer, now: Moment) {
     and before.status is :sending(sent)
     and @board.slots.get(listing) == match answer {
       :confirmed => Slot { ..before, price: sent, status: :settled(since: now) }
-      :refused | :try_later(_) => Slot { ..before, status: :settled(since: now) }
+      :refused | :try_later(_) | :unsent(_) | :unsendable => Slot {
+        ..before,
+        status: :settled(since: now),
+      }
       :lost => Slot { ..before, status: :in_doubt(sent, until: now + @shop.settle_seconds) }
     }
 
@@ -266,26 +271,32 @@ pub fn Engine.end_edit(edit self, listing: Str, answer: Answer, now: Moment) {
   claim identical(@memory.rivals, old @memory.rivals)
   claim if is_in_order(old @board.slots) { is_in_order(@board.slots) }
 
-  // However it ended, the edit counts for as long as it could have arrived.
+  // The edit counts for as long as it could have arrived, which is never if it didn't leave.
   claim every from: Moment {
     if from <= now or (answer is :lost and from <= now + @shop.settle_seconds) {
-      @memory.budget.may_arrive_from(from) == (old @memory.budget).may_arrive_from(from)
+      @memory.budget.may_arrive_from(from)
+        == (old @memory.budget).may_arrive_from(from) - Int(answer is :unsent(_) | :unsendable)
     }
   }
 
   settled_at = if answer is :lost { now + @shop.settle_seconds } else { now }
-  @memory.budget.close(settled_at)
+  if answer is :unsent(_) | :unsendable {
+    @memory.budget.give_back()
+  } else {
+    @memory.budget.close(settled_at)
+  }
+
   match answer {
     :confirmed => {
       @board.end_edit(listing, :applied, now)
       @rests.note_success(listing)
     }
     :lost => @board.end_edit(listing, :unknown(until: settled_at), now)
-    :refused => {
+    :refused | :unsendable => {
       @board.end_edit(listing, :not_applied, now)
       @rests.note_setback(listing, :refused, now)
     }
-    :try_later(delay) => {
+    :try_later(delay) | :unsent(delay) => {
       @board.end_edit(listing, :not_applied, now)
       @memory.budget.hold_until(now + delay)
     }

@@ -330,7 +330,7 @@ test "a listing that has to go past its target keeps room for the way back" {
 
 // ## How often a failing listing is tried
 
-type Fate = confirmed | applied_unconfirmed | ignored | refused | postponed
+type Fate = confirmed | applied_unconfirmed | ignored | refused | postponed | unsent
 type Repeats = Int where 1 <= it <= 10
 
 test "a listing is left alone, with a warning, for just as long as its failures call for" (
@@ -348,6 +348,7 @@ test "a listing is left alone, with a warning, for just as long as its failures 
       :applied_unconfirmed | :ignored => :lost
       :refused => :refused
       :postponed => :try_later(1s)
+      :unsent => :unsent(1s)
     }
 
     engine.end_edit("phone", answer, start + at)

@@ -127,10 +127,10 @@ pub fn Journal.log_decision(self, decision: Decision, at: Moment) {
 }
 
 pub table outcome_of(answer: Answer) -> Str {
-  :confirmed    => "confirmed"
-  :refused      => "refused"
-  :try_later(_) => "postponed"
-  :lost         => "unconfirmed"
+  :confirmed                  => "confirmed"
+  :refused or :unsendable     => "refused"
+  :try_later(_) or :unsent(_) => "postponed"
+  :lost                       => "unconfirmed"
 }
 
 pub fn Journal.log_answer(self, decision: Decision, answer: Answer, details: Str, at: Moment) {

@@ -38,6 +38,7 @@ claim never uses Engine.observe except [worker.Worker.handle_reply]
 
 // Nothing else gives an edit's room back, or moves the time when it will come back.
 claim never uses Budget.close except [Engine.new, Engine.end_edit]
+claim never uses Budget.give_back except [Engine.end_edit]
 claim never uses Budget.shift except [Journal.load]
 
 claim never uses network except [marketplace.Marketplace.set_price, marketplace.Marketplace.prices]

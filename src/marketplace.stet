@@ -75,6 +75,12 @@ spec fn says_no(sent: web.SendResult) -> Bool {
     or (sent is :response(response) and 400 <= response.status < 500 and response.status != 408)
 }
 
+// A peer that hangs up, or rejects our certificate, may have been sent some of the call by then.
+spec fn never_left(sent: web.SendResult) -> Bool {
+  sent is :invalid(_)
+    or (sent is :not_sent(why) and why is not :peer_closed | :needs_client_certificate)
+}
+
 // This is a POST, because a PUT may be sent again, and the first copy could then arrive after a
 // later edit. Returns how it ended, and the details for the log.
 pub fn Marketplace.set_price(self, permit: Edit) -> (Answer, Text) {
@@ -88,7 +94,8 @@ pub fn Marketplace.set_price(self, permit: Edit) -> (Answer, Text) {
   claim web.Client.send.calls.size == 1
   claim any web.Client.send(_, _, _) returned sent {
     (result.0 is :confirmed) == says_yes(sent)
-      and (result.0 is :refused | :try_later(_)) == says_no(sent)
+      and (result.0 is :refused | :try_later(_) | :unsent(_) | :unsendable) == says_no(sent)
+      and (result.0 is :unsent(_) | :unsendable) == never_left(sent)
   }
 
   body = json.encode(Priced { price: permit.price })
@@ -107,8 +114,9 @@ fn answer_of(sent: web.SendResult, now: Moment) -> Answer {
       400..=499 => :refused
       else => :lost
     }
-    :not_sent(_) => :try_later(default_delay)
-    :invalid(_) => :refused
+    :not_sent(:peer_closed | :needs_client_certificate) => :try_later(default_delay)
+    :not_sent(_) => :unsent(default_delay)
+    :invalid(_) => :unsendable
     :too_large(_, _) | :truncated(_, _) | :lost(_) | :timed_out | :canceled(_) => :lost
   }
 }

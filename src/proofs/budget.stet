@@ -5,6 +5,7 @@ pub type Happening =
   | wait(Duration)
   | send
   | hold(until: Moment)
+  | give_back(which: Int)  // One of the open edits never left this machine.
   // One of the open edits reached the marketplace at `arrived`, and is closed with `arrived_by`.
   | close(which: Int, arrived: Moment, arrived_by: Moment)
 
@@ -28,6 +29,10 @@ pub fn arrivals_in_period(limit: Limit, from: Moment, start: Moment, history: [H
       :send => if budget.room(limit, now) > 0 {
         budget.spend(limit, now)
         sent_at.push(now)
+      }
+      :give_back(which) => if sent_at.get(which) is not none {
+        budget.give_back()
+        _ = sent_at.remove(which)
       }
       :close(which, arrived, arrived_by) => {
         if sent_at.get(which) is some(sent) and sent <= arrived <= arrived_by {
