@@ -46,6 +46,7 @@ shared type Market {
   accepted: List<Text> = [],
   arrivals: List<Moment> = [],
   reading_delay_ms: Int = 0,  // how old a reading is when it arrives
+  do_readings_fail: Bool = false,
   refusing: Set<Text> = Set(),
   unpriced: Set<Text> = Set(),  // ids that readings show with `no_price`
   no_price: Text = `,"price":null`,
@@ -64,6 +65,7 @@ Market is Peers {
     }
 
     match request.route {
+      ["GET", "listings"] if @do_readings_fail => FakeResponse { status: 503 }
       ["GET", "listings"] => {
         priced = @prices.filter_map((id, price) => {
           if @unpriced.has(id) { none } else { json.encode(Priced { id, price }) }
@@ -495,6 +497,30 @@ test "a price that was changed by hand is noticed and mended" {
     Peers.prices["fair"] = 2000
     wait(15s)
     expect Peers.accepted == ["fair 900.00"]
+    expect finish(process) == 0
+  })
+}
+
+test "no edit begins on a reading that's over a minute old, even to mend a floor" {
+  with_shop(() => {
+    set_up_shop([
+      Item { id: "fair", grade: :fair, list_price: 700 },
+      Item { id: "good", grade: :good, list_price: 950 },
+      Item { id: "px7", model: "Pixel 7", grade: :good, list_price: 1000 },
+    ])
+    process = warmed_up()
+    Peers.do_readings_fail = true
+    Peers.prices["fair"] = 900
+    wait(61s)
+    process.type_text(offer("Ann", "good", 800, model: "iPhone 13"))
+    buy("px7", 952)
+    wait(1m)
+    expect sent_prices().is_empty()
+    expect process.stderr().count("no edits until our prices can be read again") == 1
+
+    Peers.do_readings_fail = false
+    wait(11s)
+    expect Peers.accepted == ["px7 1100.00", "fair 700.00", "good 799.00"]
     expect finish(process) == 0
   })
 }
