@@ -328,6 +328,56 @@ test "a listing that has to go past its target keeps room for the way back" {
   expect engine.spend_budget() == ["128-good", "128-fair", "128-good"]
 }
 
+// ## Prices that are changed by hand
+
+type Rung = Int where 0 <= it < 3
+type Level = Int where 0 <= it <= 6
+
+type Event =
+  | by_hand(Rung, Level)
+  | offered(Rung, Level)
+  | reading
+  | pass(Level)
+  | edits(is_lost: Bool)
+
+test "only a change by hand in the last minute, since the last reading, can upset the order" (
+  story: [Event; 30],
+) {
+  var engine = opened(), shown = opening_prices(), at = 0s, read_at = 0s, unseen = Set<Text>()
+  engine.shop.settle_seconds = 5m
+  grades = listings[..3].map(one => one.0)
+  for event in story {
+    at += 1ms
+    match event {
+      :by_hand(rung, level) => {
+        shown.prices[grades[rung]] = Amount(600 + 100 * level)
+        unseen.add(grades[rung])
+      }
+      :offered(rung, level) => engine.offer("bob", grades[rung], Amount(650 + 50 * level), at)
+      :reading => {
+        engine.observe(shown, start + at)
+        (read_at, unseen) = (at, Set())
+      }
+      :pass(level) => at += 10s * level
+      :edits(is_lost) => {
+        is_old = at - read_at > 1m
+        expect engine.warnings([], start + at).any(text => text.starts_with("no edits")) == is_old
+        for decision in engine.begin_edits(engine.make_plan(start + at).groups, start + at) {
+          (id, price) = (decision.permit.listing, decision.permit.price)
+          rung = grades.find(id) else panic("the other model has no reason to move")
+          expect not is_old
+          expect grades[..rung].all(worse => unseen.has(worse) or shown.prices[worse] <= price)
+          expect grades[rung + 1..].all(
+            better => unseen.has(better) or price <= shown.prices[better]
+          )
+          engine.end_edit(id, if is_lost { :lost } else { :confirmed }, start + at)
+          if not is_lost { shown.prices[id] = price }
+        }
+      }
+    }
+  }
+}
+
 // ## How often a failing listing is tried
 
 type Fate = confirmed | applied_unconfirmed | ignored | refused | postponed | unsent
