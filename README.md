@@ -50,7 +50,7 @@ For real use, set `MARKETPLACE_URL` and `MARKETPLACE_TOKEN`, and pipe the feed o
 | `settle_seconds` | 30 | How long after we've given up on a call the marketplace may still act on it. |
 
 **The marketplace** gets the token as a bearer token, in two calls:
-- `GET /listings` returns `{"listings":[{"id":"…","price":1299.00}]}`, with every confirmed edit in it. An entry whose id isn't in the shop file is ignored. If one of ours has no usable price, there's a warning, and no listing of its model is edited until a reading has that price or leaves the listing out. A run whose feed has ended doesn't wait for that, and exits with 1.
+- `GET /listings` returns `{"listings":[{"id":"…","price":1299.00}]}`, with every confirmed edit in it. An entry whose id isn't in the shop file is ignored. If one of ours has no usable price, there's a warning, and no listing of its model is edited until a reading has that price or leaves the listing out. A run whose feed has ended doesn't wait for that, and exits with 1. While the last good reading was asked for more than 60 seconds ago, there's a warning and no edit begins, even to mend a floor.
 - `POST /listings/ID/price` sends `{"price":1229.00}`. A 200 or 204 confirms it, a 429 postpones it, and another 4xx apart from 408 refuses it. After anything else, both prices are allowed for until `settle_seconds` have passed and the prices have been read again. An edit that certainly never left this machine is postponed too, and doesn't count against the limit. A listing is rested, with a warning, after a refusal or three unconfirmed edits in a row that had no effect: for ten minutes at first, and twice as long after each further failure, up to a day.
 
 ## What's proved

@@ -151,7 +151,7 @@ pub fn Board.end_edit(edit self, listing: Str, outcome: Outcome, now: Moment) {
 }
 
 // Takes in what the marketplace said about a listing, where none means that it isn't listed. An
-// answer is ignored if an edit could have taken effect after the question was asked.
+// answer doesn't change a slot if an edit could have taken effect after the question was asked.
 pub fn Board.observe(edit self, listing: Str, product: Product, shown: Amount?, asked_at: Moment) {
   // An edit that could still take effect is never forgotten, and a confirmed one is never undone.
   claim if (old @slots).get(listing) is some(before) and may_change_after(before, asked_at) {
@@ -161,9 +161,15 @@ pub fn Board.observe(edit self, listing: Str, product: Product, shown: Amount?, 
       == shown.map(price => Slot { product, price, status: :settled(since: asked_at) })
   }
 
-  // A price is known again just when the board allows for the one that was shown.
+  // A price is known if the board allows for the one that was shown. If it doesn't, the price is
+  // unknown while an edit is in doubt, and otherwise the reading is just out of date.
   claim if shown is some(price) and not may_show(@slots[listing], price) {
-    @unpriced.get(listing) == (old @unpriced).get(listing)
+    @unpriced.get(listing)
+      == if @slots[listing].status is :in_doubt(_, _) {
+        product
+      } else {
+        (old @unpriced).get(listing)
+      }
   } else {
     not @unpriced.has(listing)
   }
@@ -180,7 +186,12 @@ pub fn Board.observe(edit self, listing: Str, product: Product, shown: Amount?, 
     }
 
     if not is_fresh {
-      if slot.allows_for(shown else slot.price) { @unpriced.swap_remove(listing) }
+      if slot.allows_for(shown else slot.price) {
+        @unpriced.swap_remove(listing)
+      } else if slot.status is :in_doubt(_, _) {
+        @unpriced[listing] = product  // Someone else has changed it, and our edit still may.
+      }
+
       return
     }
   }

@@ -77,3 +77,15 @@ test "a lost edit still counts after its listing's price was unknown" {
   board.observe("good", good, 1000, start + 10s)
   expect not board.allows("fair", 950) and board.allows("fair", 800)
 }
+
+test "a change by hand isn't overlooked because the listing has a lost edit" {
+  var board = board_of(700, 1000)
+  expect board.allows("fair", 720)
+  board.end_edit("fair", :unknown(until: start + 5m), start)
+  for at in [10s, 5m + 1s] {
+    board.observe("fair", Product("Pixel 8", 128, :fair), 900, start + at)
+    expect not board.allows("good", 800)
+  }
+
+  expect board.allows("good", 900)
+}

@@ -16,6 +16,9 @@ import ./targets { Family, Member, Reason }
 // How many edits may be waiting for an answer at once.
 pub const max_open_edits = 4
 
+// An older reading may have missed a price that was changed by hand.
+const max_reading_age = 60s
+
 // What has to outlast a restart. Prices and costs are read afresh.
 pub data Memory { rivals: Rivals = Rivals(), budget: Budget = Budget() }
 
@@ -89,7 +92,11 @@ pub fn Engine.hear(edit self, offer: Offer, now: Moment) -> Moment? {
 // Entries that aren't in the shop file are ignored.
 pub fn Engine.observe(edit self, reading: Reading, asked_at: Moment) {
   claim identical(@memory, old @memory)
-  claim if @quiet_at is some(quiet_at) and asked_at <= quiet_at { identical(self, old self) }
+  claim if @quiet_at is some(quiet_at) and asked_at <= quiet_at {
+    identical(self, old self)
+  } else {
+    @read_at == asked_at
+  }
 
   // Otherwise the board is told of every listing, with that listing's own product and price.
   claim before Board.observe(_, id, product, shown, at) {
@@ -128,6 +135,10 @@ pub fn Engine.observe(edit self, reading: Reading, asked_at: Moment) {
       @board.observe(listing.id, listing.product(), shown, asked_at)
     }
   }
+}
+
+fn Engine.is_reading_old(self, now: Moment) -> Bool {
+  @read_at is some(read_at) and now - read_at > max_reading_age
 }
 
 // Returns none if the listing isn't on the marketplace, or one of its model has an unknown price.
@@ -190,6 +201,11 @@ pub fn Engine.begin_edits(edit self, groups: [Group], now: Moment) -> List<Decis
   claim @memory.budget.open == old @memory.budget.open + result.size
   claim before Budget.spend(_, limit, at) { limit == (old self).shop.edit_limit and at == now }
   claim @memory.rivals.keeps_pauses_of(old @memory.rivals, now)
+
+  // No edit begins unless a good reading was asked for in the last minute.
+  claim result.is_empty() or (old @read_at is some(read_at) and now - read_at <= 60s)
+
+  if @read_at is none or @is_reading_old(now) { return [] }
 
   room = @memory.budget.room(@shop.edit_limit, now)
   var decisions = List<Decision>(), provided_for = Set<(Text, Amount)>(), tried = Set<Text>()
@@ -319,6 +335,12 @@ pub fn Engine.warnings(self, stuck: [(Text, Need)], now: Moment) -> List<Text> {
   var warnings = @shop.listings.filter_map(listing => {
     "{listing.id} can't be repriced: {try @obstacle(listing.id, now)}"
   })
+
+  if @is_reading_old(now) {
+    warnings.push(
+      "no edits until our prices can be read again: the last reading is over a minute old"
+    )
+  }
 
   for id, _ in @board.unpriced {
     warnings.push(

@@ -42,7 +42,11 @@ fn Engine.offer(edit self, seller: Str, id: Str, price: Amount, at: Duration = 0
   _ = @hear(Offer(seller, listing.product(), price), start + at)
 }
 
+// Stands for the readings up to this time, which showed nothing new.
+fn Engine.keep_reading(edit self, at: Duration) { @read_at = @read_at.map(_ => start + at) }
+
 fn Engine.sends(edit self, at: Duration = 0s) -> List<Text> {
+  @keep_reading(at)
   groups = @make_plan(start + at).groups
   @begin_edits(groups, start + at).map(sent => "{sent.permit.listing} {sent.permit.price}")
 }
@@ -246,6 +250,7 @@ fn selling(members: [Member], edits: Int) -> Engine {
 
 // Confirms every edit at once, until no more can be sent in this period.
 fn Engine.spend_budget(edit self, at: Duration = 0s) -> List<Text> {
+  @keep_reading(at)
   var edited = List<Text>()
   loop {
     decisions = @begin_edits(@make_plan(start + at).groups, start + at)

@@ -258,6 +258,11 @@ fn Worker.run_round(edit self) {
       and identical(engine.stocks, changed else (old self).engine.stocks)
   }
 
+  // The age of the last reading is judged by a time from after that, since the disk may be slow.
+  claim before Engine.begin_edits(_, _, at) {
+    after ledger.Watcher.read_if_changed(_) returned _ { SteadyClock.now returned at }
+  }
+
   // A change is reported only once, so its costs have to be kept for later rounds.
   claim ledger.Watcher.read_if_changed.calls.size == 1
   claim every ledger.Watcher.read_if_changed(_) returned changed {
