@@ -549,6 +549,37 @@ test "it doesn't start without its files, or beside another copy" {
   })
 }
 
+test "it doesn't start if two model names differ only in their inner spaces" {
+  with_shop(() => {
+    (first, second) =
+      each(("iPhone 13", "iPhone13"), ("Galaxy S22", "galaxy  s22"), ("Pixel 7", "Pixel\u{a0}7"))
+    set_up_shop([
+      Item { id: "one-fair", model: first, grade: :fair, list_price: 900 },
+      Item { id: "other", model: "Nokia 3310", grade: :good, list_price: 900 },
+      Item { id: "one-good", model: second, grade: :good, list_price: 950 },
+    ])
+    expect run_command(arguments) == CommandResult {
+      exit_code: 2,
+      stderr: "repricer: can't use the shop file: the models of one-fair and one-good differ only "
+        + "in their spaces\n",
+    }
+  })
+}
+
+test "model names may differ in case and surrounding spaces, or by a word" {
+  with_shop(() => {
+    set_up_shop([
+      Item { id: "ip13-fair", grade: :fair, list_price: 900 },
+      Item { id: "ip13-good", model: " IPHONE 13 ", grade: :good, list_price: 950 },
+      Item { id: "ip13pro-good", model: "iPhone 13 Pro", grade: :good, list_price: 1400 },
+    ])
+
+    // An offer's model still has to have the same spaces.
+    expect run_command(arguments, input: offer("Ann", "fair", 801, model: "iPhone13"))
+      == CommandResult {}
+  })
+}
+
 test "it stops if its token is refused, but waits out other trouble" {
   with_shop(() => {
     set_peer("market", :status(401))
