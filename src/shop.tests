@@ -37,3 +37,41 @@ test "a mistake in the shop file is refused" {
   )
   expect parse(valid.replace(right, wrong)) fails json.Error { .. }
 }
+
+const spaces: List<Text> = [
+  "",
+  " ",
+  "  ",
+  "\t",
+  "\u{a0}",
+  "\u{2009}",
+  "\u{202f}",
+  "\u{3000}",
+  "\u{200b}",
+  "\u{feff}",
+]
+
+type Space = Int where 0 <= it < 10
+data Spelling { gaps: [Space; 2], is_upper: Bool, is_padded: Bool, is_pro: Bool }
+
+fn Spelling.name(self) -> Text {
+  words = if @is_upper { ["ŻUBR", "8", "PRO", "MAX"] } else { ["żubr", "8", "pro", "max"] }
+  name =
+    words[0] + spaces[@gaps[0]] + words[1] + spaces[@gaps[1]] + words[if @is_pro { 2 } else { 3 }]
+  json.quote(if @is_padded { " {name}\u{a0}" } else { name })
+}
+
+test "two listings with the same words are kept in order, or else refused" (
+  a: Spelling,
+  b: Spelling,
+) {
+  source = valid.replace(`"Pixel 8"`, a.name()).replace(`"pixel 8"`, b.name())
+  is_slip = a.is_pro == b.is_pro and a.gaps != b.gaps
+  shop = parse(source) catch _ {
+    expect is_slip
+    return
+  }
+
+  expect not is_slip
+  expect shop.listings[1].product().is_below(shop.listings[0].product()) == (a.is_pro == b.is_pro)
+}
