@@ -10,7 +10,6 @@
 - **Does the marketplace hide sold-out listings, and bring them back at their old prices?** A listing that's missing from a reading is left out, so a better phone can be cut below it. If it comes back, it's out of order until the next reading and an edit.
 - **Should a sold-out listing hold better phones up?** It can't be cut below the floor of the last phone that it sold, however long ago, and the better ones have to stay above it. Today the seller has to lower it by hand, or take it off the marketplace.
 - **Should saved offers outlast a restart?** They do, so one that was withdrawn while the program was off is still followed for up to `offer_life_seconds`. They could be dropped after the warm-up, if the feed always starts with every offer.
-- **Are "iPhone 13" and "iPhone13" one model?** They aren't, so a slip in the shop file leaves two listings out of each other's order, with no warning.
 
 ## Rules that must always hold
 1. No price is sent that leaves me less than the phone's cost, the fees and my minimum margin.
@@ -36,7 +35,7 @@
 - Prices are read from the marketplace every ten seconds, and nothing is sent until a reading works. One that was changed by hand is repriced like any other.
 - A price is unusable if it's missing, or isn't a number from 0 to 1,000,000 in whole grosze. So is one that's neither the old nor the new price of an unconfirmed edit, until that edit can no longer take effect. An entry whose id is missing, or isn't text, is ignored like any other that isn't in the shop file.
 - No edit is sent while the ledger can't be read, or while the same file no longer begins with everything that was read from it. That includes a line that was bad or half written. A run whose feed has ended waits for the ledger too. A sale of a phone that isn't in stock is ignored.
-- Model and seller names ignore case and surrounding spaces. A seller has one offer for each product, and our own are ignored. The shop can't list one product twice, and its file is read only at the start.
+- Model and seller names ignore case and surrounding spaces. In the shop file, spaces with no width count among those by which two model names mustn't differ. A seller has one offer for each product, and our own are ignored. The shop can't list one product twice, and its file is read only at the start.
 - Every edit counts against the limit, even a failed one, until a whole period after its answer, unless it certainly never left this machine, as when the connection was refused. One counts if the marketplace hung up during the call or its TLS handshake, or if a crash left it open. After a reboot, the time that the machine was off doesn't count toward that period.
 - After a crash with an edit unanswered, the next run waits for `settle_seconds` before it trusts any price. A crash may lose the last minute's offers, but not a pause that's in the log. Between runs, offers and pauses expire by the date.
 - After a run that didn't end cleanly, the next one replaces the log with a copy of itself, or warns if it can't. So follow the log by its name, as `tail -F` does.

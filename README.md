@@ -34,7 +34,7 @@ For real use, set `MARKETPLACE_URL` and `MARKETPLACE_TOKEN`, and pipe the feed o
 
 **The feed** has an `offer` or a `withdrawal` on each line. It should start with the offers that already stand, and repeat each at least daily.
 
-**The shop file** has our `seller` name, `terms`, the marketplace's `edit_limit` and the `listings`. A listing asks its `list_price` when no competitor is cheaper. These settings are optional:
+**The shop file** has our `seller` name, `terms`, the marketplace's `edit_limit` and the `listings`. A listing asks its `list_price` when no competitor is cheaper. The file is refused if two model names differ only in their inner spaces, ignoring case, as "iPhone 13" and "iphone13" do. These settings are optional:
 
 | Setting | Default | Meaning |
 |-|-|-|

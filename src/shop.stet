@@ -1,5 +1,6 @@
 // The shop file, which has the seller's listings and terms.
 import json { Json }
+import unicode
 import ./budget { Limit, Period }
 import ./money { Amount, Terms }
 import ./product { Gigabytes, Grade, Name, Product }
@@ -38,20 +39,29 @@ pub data Shop {
 
 pub Shop is Json
 
-pub type Clash = same_id(Text) | same_product(Text, Text)
+pub type Clash = same_id(Text) | same_product(Text, Text) | same_but_for_spaces(Text, Text)
 
 pub Clash is Shown {
   fn text(self) -> LogLine {
     match self {
       :same_id(id) => "two listings have the id {id}"
       :same_product(first, second) => "{first} and {second} are the same model, storage and grade"
+      :same_but_for_spaces(first, second) =>
+        "the models of {first} and {second} differ only in their spaces"
     }
   }
 }
 
+// Unicode doesn't count these as white space, since they have no width.
+fn is_zero_width_space(c: Char) -> Bool { c is '\u{180e}' | '\u{200b}' | '\u{2060}' | '\u{feff}' }
+
+fn without_spaces(name: Str) -> Text {
+  unicode.split_where(name, c => c.is_space() or is_zero_width_space(c)).join("")
+}
+
 pub fn parse(source: [u8]) -> Shop {
   shop = json.decode_strict<Shop>(source)
-  var ids = Set<Text>(), by_product = Map<Product, Text>()
+  var ids = Set<Text>(), by_product = Map<Product, Text>(), by_letters = Map<Text, Listing>()
   for listing in shop.listings {
     if not ids.add(listing.id) { fail Clash.same_id(listing.id) }
     if by_product.get(listing.product()) is some(first) {
@@ -59,6 +69,11 @@ pub fn parse(source: [u8]) -> Shop {
     }
 
     by_product[listing.product()] = listing.id
+
+    // These would be taken for two models, and not be kept in order.
+    model = listing.product().model
+    alike = by_letters.get_or_insert(without_spaces(model), listing)
+    if alike.product().model != model { fail Clash.same_but_for_spaces(alike.id, listing.id) }
   }
 
   shop
