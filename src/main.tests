@@ -525,6 +525,23 @@ test "no edit begins on a reading that's over a minute old, even to mend a floor
   })
 }
 
+test "a trifle doesn't take the edit that mending the order turns out to need" {
+  with_shop(() => {
+    iphones: List<Item> = [
+      Item { id: "good-128", grade: :good, list_price: 1100, price: 900 },
+      Item { id: "new-128", grade: :like_new, list_price: 800, price: 1000 },
+      Item { id: "very-256", grade: :very_good, storage_gb: 256, list_price: 1000, price: 700 },
+      Item { id: "new-256", grade: :like_new, storage_gb: 256, list_price: 800, costs: [] },
+    ]
+    pixel = Item { id: "px7", model: "Pixel 7", grade: :good, list_price: 1000, price: 1010 }
+    set_up_shop(if each(true, false) { iphones + [pixel] } else { iphones }, edits: 2, per: 1h)
+    _process = warmed_up()
+    wait(1m)
+    expect Peers.accepted == ["good-128 700.00", "new-128 750.00"]
+    for (worse, better) in Peers.order { expect Peers.prices[worse] <= Peers.prices[better] }
+  })
+}
+
 test "a bad offer is reported and skipped" {
   with_shop(() => {
     run = run_command(arguments, input: "\n\{oops\n" + offer("Ann", "fair", 801))
