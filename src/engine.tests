@@ -306,7 +306,6 @@ test "a trifle gets an edit only if a family that began in order leaves one over
   expect edited.has("trifle") == (needed.size < edits)
 }
 
-// Mending the order can call for edits that weren't in the plan, and no room is kept for those.
 test "from any prices, a trifle leaves room for each planned edit, and no room goes unused" (
   sketches: List<Sketch>,
   edits: Edits,
@@ -325,6 +324,58 @@ test "from any prices, a trifle leaves room for each planned edit, and no room g
     for decision in decisions { engine.end_edit(decision.permit.listing, :confirmed, start) }
     spent += decisions.size
   }
+}
+
+fn faults(members: [Member], prices: Map<Text, Amount>) -> List<Text> {
+  var found = List<Text>()
+  for one in members {
+    if one.phones_at_stake > 0 and one.floor is some(floor) and prices[one.id] < floor {
+      found.push("{one.id} is under its floor")
+    }
+
+    for other in members {
+      if one.product.is_below(other.product) and prices[one.id] > prices[other.id] {
+        found.push("{one.id} is above {other.id}")
+      }
+    }
+  }
+
+  found
+}
+
+type Turn = Int where 0 <= it < 8
+
+// With any smaller limit, the later edit is the one that would have to wait.
+test "no mending is left for after an edit of a listing that's only off its target" (
+  sketches: List<Sketch>,
+  stray_price: Amount,
+  lost: [Turn?; 2],
+) {
+  members = family_of(sketches).members + [loner("stray", max(stray_price, 600), 500)]
+  var engine = selling(members, edits: 1000), shown = Map.of(members, one => (one.id, one.price))
+  var at = 0s, open = List<Decision>(), turn = 0, has_moved_on = false
+  loop {
+    // A round runs after each answer, and again after the reading that follows it.
+    for _ in 0..2 {
+      begun = engine.begin_edits(engine.make_plan(start + at).groups, start + at)
+      if begun.any(decision => decision.need is :off_target) { has_moved_on = true }
+      open.append(begun)
+      at += 31s
+      engine.observe(Reading { prices: shown }, start + at)
+    }
+
+    if open.is_empty() { break }
+    permit = open.remove(0).permit
+    before = faults(members, shown)
+    is_lost = lost.any(one => one is some(number) and number == turn)
+    engine.end_edit(permit.listing, if is_lost { :lost } else { :confirmed }, start + at)
+    if not is_lost { shown[permit.listing] = permit.price }
+    if has_moved_on { expect faults(members, shown) == before }
+    turn += 1
+  }
+
+  // Nothing is held back for what can't be mended.
+  expect shown["stray"] == 500
 }
 
 test "a listing that has to go past its target keeps room for the way back" {
