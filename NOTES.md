@@ -15,7 +15,7 @@
 1. No price is sent that leaves me less than the phone's cost, the fees and my minimum margin.
 2. No edit leaves a worse grade or a smaller storage size of a model priced above a better one. That holds halfway through a group of changes, when an edit's answer is lost, when a listing is resting or its price is unknown, and after a crash.
 3. The marketplace never receives more edits than it allows, even across an outage and a restart.
-4. When edits are scarce, they go where the most money is at stake.
+4. When edits are scarce, they go where the most money is at stake. A listing that's only off its target never takes an edit that mending a floor or the order then has to wait for.
 5. Once another automatic seller has undercut me again and again, I stop following it down until the pause is over.
 6. Every price that is sent has its reason in the log first.
 7. No price is sent from a ledger that was seen to be rewritten in place, until it's restored or replaced, or I restart.
@@ -25,7 +25,8 @@
 - A better phone's competition pulls the worse ones down, and a worse phone's floor pushes the better ones up. A better grade with less storage isn't compared.
 - The gaps between grades and sizes are aimed for, but only the order is guaranteed, so two prices may be equal.
 - The stake is the change in price times the phones that it's likely to apply to: one more than sold in the last week, as far as the stock goes.
-- Listings under their floor come first, then those out of order, and then the highest stake for each edit that it takes. A group that's waiting for a confirmation keeps the edits that it still needs. Mending prices that began out of order can call for edits that weren't in the plan, and none are kept for those.
+- Listings under their floor come first, then those out of order, and then the highest stake for each edit that it takes. A group that's waiting for a confirmation keeps the edits that it still needs.
+- No listing that's only off its target is edited while a floor or the order is being mended, which lasts until those edits are known to have taken effect. Nothing is held back for what can't be mended now, because a listing has no cost, is resting or has an unknown price.
 - To mend prices that began out of order, a listing may go above its target, and even its list price, until the worse ones have come down.
 - A listing that's under its floor or out of order, and can't reach its target, goes as near to it as the other prices allow.
 - A pause is for one seller and one product. Any new offer that we would answer with a cut counts as undercutting, even one that matches our price or is above it by less than `pricing.undercut`. While worse phones come down to make way for a cut, an offer is judged against the price that's coming. During a pause the listing doesn't rise while that seller has an offer, unless a floor or the order requires it, and it still follows other sellers down.

@@ -2,7 +2,7 @@
 
 Turns a flood of competitors' price changes into a few worthwhile updates, keeping a seller's grades and storage sizes in a sensible order.
 
-It reads offers from standard input, follows the seller's ledger of purchases and sales, and sends up to four edits at a time to the marketplace. Scarce edits go where the most money is at stake. Related listings move together, each edit waiting for the confirmations that make it safe. A seller that keeps undercutting us automatically isn't followed for an hour.
+It reads offers from standard input, follows the seller's ledger of purchases and sales, and sends up to four edits at a time to the marketplace. Scarce edits go to mending floors and the order first, and then where the most money is at stake. Related listings move together, each edit waiting for the confirmations that make it safe. A seller that keeps undercutting us automatically isn't followed for an hour.
 
 ## Try it
 This runs the example against a stand-in marketplace, which needs Python 3.
@@ -11,7 +11,7 @@ This runs the example against a stand-in marketplace, which needs Python 3.
     python3 example/marketplace.py example/shop.json \
       tmp/main --shop example/shop.json --ledger example/ledger.jsonl --data data < example/offers.jsonl
 
-It prints these lines, though the first may come later:
+It prints these lines:
 
     s22-128-b: 999.00 -> 1035.86 confirmed: the lowest price that covers the cost, the fees and the minimum margin
     ip13-128-c: 1299.00 -> 1229.00 confirmed: to stay below ip13-128-b

@@ -91,6 +91,10 @@ fn Slot.leaves_room(self, product: Product, price: Amount) -> Bool {
   true
 }
 
+pub fn Board.has_room_for(self, product: Product, price: Amount) -> Bool {
+  @slots.all((_, other) => other.leaves_room(product, price))
+}
+
 // Returns none unless the price is safe to send now.
 pub fn Board.begin_edit(
   edit self,
@@ -120,7 +124,7 @@ pub fn Board.begin_edit(
   slot = try @slots.get(listing)
   if slot.status is not :settled(_) or price < try terms.floor(cost) { return none }
   if not @knows_prices_of(slot.product.model) { return none }
-  if not @slots.all((_, other) => other.leaves_room(slot.product, price)) { return none }
+  if not @has_room_for(slot.product, price) { return none }
 
   @slots[listing].status = :sending(price)
   Edit { listing, price, cost, terms }

@@ -176,8 +176,26 @@ pub fn Engine.make_plan(edit self, now: Moment) -> Plan {
   plan.make(by_model.map((_, relatives) => Family(relatives)), @shop.pricing)
 }
 
+// Whether an edit that's open, or in doubt, puts right a price that's under its floor or out of
+// order. The plan supposes that it will take effect, but it may have to be sent again.
+fn Engine.awaits_mending(self) -> Bool {
+  @board.slots.any((id, slot) => {
+    slot.status is not :settled(_)
+      and @board.knows_prices_of(slot.product.model)
+      and (@sells_at_a_loss(id, slot.price) or not @board.has_room_for(slot.product, slot.price))
+  })
+}
+
+fn Engine.sells_at_a_loss(self, listing: Str, price: Amount) -> Bool {
+  @stocks.get(listing) is some(stock)
+    and stock.phones > 0
+    and @shop.terms.floor(stock.cost) is some(floor)
+    and price < floor
+}
+
 // Begins the edits that can be sent now. A group that's waiting for a confirmation keeps room in
 // the budget for the rest of its edits, so that less valuable ones can't take it meanwhile.
+// Mending can call for edits that aren't in the plan yet, so until it's done it keeps all the room.
 pub fn Engine.begin_edits(edit self, groups: [Group], now: Moment) -> List<Decision> {
   claim every decision in result {
     (old @stocks).get(decision.permit.listing) is some(stock)
@@ -205,13 +223,20 @@ pub fn Engine.begin_edits(edit self, groups: [Group], now: Moment) -> List<Decis
   // No edit begins unless a good reading was asked for in the last minute.
   claim result.is_empty() or (old @read_at is some(read_at) and now - read_at <= 60s)
 
+  // A listing that's only off its target gets no edit while the plan has anything to mend.
+  claim if groups.any(group => group.need is not :off_target) {
+    every decision in result { decision.need is not :off_target }
+  }
+
   if @read_at is none or @is_reading_old(now) { return [] }
 
+  is_mending = groups.any(group => group.need is not :off_target) or @awaits_mending()
   room = @memory.budget.room(@shop.edit_limit, now)
   var decisions = List<Decision>(), provided_for = Set<(Text, Amount)>(), tried = Set<Text>()
   for group in groups {
     invariant @memory.budget.room(@shop.edit_limit, now) >= room - provided_for.size
 
+    if is_mending and group.need is :off_target { continue }
     for move in group.moves {
       if provided_for.size >= room or @memory.budget.open >= max_open_edits { return decisions }
 

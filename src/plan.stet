@@ -81,7 +81,7 @@ fn meet_need(family: Family, targets: [Target], goal: Int, need: Need) -> List<M
   if is_on_target and others.all(other => route(family, targets, other) is not none) { return [] }
   if nearest_move(family, targets[goal], goal) is some(move) { return [move] }
   if others.any(other => nearest_move(family, targets[other], other) is not none) { return [] }
-  none
+  lift_and_mend(family, targets, goal)
 }
 
 // Returns none if a listing that can't be edited is in the way.
@@ -114,6 +114,23 @@ fn nearest_move(family: Family, target: Target, at: Int) -> Move? {
   if family.above(at).any(i => members[i].price < step.price) { return none }
 
   Move { listing: members[at].id, price: step.price, reason: step.reason, prepares_for: none }
+}
+
+// Mends a listing whose target is out of reach, once the better ones that are under its floor have
+// risen to their own targets. They may only be off target, but their edits are part of the mending.
+fn lift_and_mend(family: Family, targets: [Target], goal: Int) -> List<Move>? {
+  floor = try family.members[goal].floor
+  var members = family.members, moves = List<Move>()
+  for better in family.above(goal) {
+    if members[better].price >= floor { continue }
+    for move in try route(Family(copy members), targets, better) {
+      edit moved = members.first_where(one => one.id == move.listing) else panic("it's a relative")
+      moved.price = move.price
+      moves.push(move)
+    }
+  }
+
+  moves + [try nearest_move(Family(members), targets[goal], goal)]
 }
 
 // The cut that pulls this listing's target down, perhaps by way of those in between.

@@ -84,6 +84,18 @@ test "a listing is lifted past its target if a worse one is stuck above that" {
   expect moves_for(plan, "128-good") == ["128-good 1000.00"]
 }
 
+test "a rise that makes room for a floor is mending, even if the target is out of reach" {
+  plan = plan_for([
+    Member { ..member(:good, 500, storage_gb: 64), floor: 525 },
+    member(:very_good, 500, storage_gb: 64),
+    Member { ..member(:fair, 625), floor: none },
+    member(:good, 525, storage_gb: 256),
+    Member { ..member(:very_good, 600, storage_gb: 256), floor: none },
+  ])
+  expect plan.groups[0].need == :under_floor
+  expect moves_for(plan, "64-good") == ["64-very_good 550.00", "64-good 525.00"]
+}
+
 test "the order is mended by a cut if there's no headroom to be had" {
   plan = plan_for([
     member(:fair, 1200),
