@@ -33,7 +33,7 @@
 - A sold-out listing moves only to make room or to mend the order, and its cost is that of the last phone sold. If it's under that floor, the floor lifts better phones only while a worse one's price or floor is above the listing's price.
 - A listing with no cost in the ledger is never edited, and nor is one that's resting. The others fit around them. One that isn't on the marketplace is left out.
 - A listing rests for ten minutes after a refusal, or after three unconfirmed edits in a row that had no effect. From then on each failure of either kind doubles its rest, up to a day, until an edit takes effect or the program is restarted. An unconfirmed edit had no effect if the first reading to have its listing's price after `settle_seconds` shows the old one. A third price, a missing listing or a postponed edit neither counts nor clears the count.
-- Prices are read from the marketplace every ten seconds, and nothing is sent until a reading works. One that was changed by hand is repriced like any other.
+- Prices are read from the marketplace every ten seconds, and nothing is sent until a reading works. One that was changed by hand is repriced like any other. If the feed ends while the last reading is too old, the run waits for a new one if it has an edit to make, and otherwise exits with 1.
 - A price is unusable if it's missing, or isn't a number from 0 to 1,000,000 in whole grosze. So is one that's neither the old nor the new price of an unconfirmed edit, until that edit can no longer take effect. An entry whose id is missing, or isn't text, is ignored like any other that isn't in the shop file.
 - No edit is sent while the ledger can't be read, or while the same file no longer begins with everything that was read from it. That includes a line that was bad or half written. A run whose feed has ended waits for the ledger too. A sale of a phone that isn't in stock is ignored.
 - Model and seller names ignore case and surrounding spaces. In the shop file, spaces with no width count among those by which two model names mustn't differ. A seller has one offer for each product, and our own are ignored. The shop can't list one product twice, and its file is read only at the start.

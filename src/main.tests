@@ -525,6 +525,22 @@ test "no edit begins on a reading that's over a minute old, even to mend a floor
   })
 }
 
+test "when the feed ends on an old reading, the run waits only if it has an edit to make" {
+  with_shop(() => {
+    process = warmed_up()
+    Peers.do_readings_fail = true
+    wait(61s)
+    has_work = each(true, false)
+    if has_work { process.type_text(offer("Ann", "fair", 801)) }
+    expect finish(process) == if has_work { none } else { 1 }
+
+    Peers.do_readings_fail = false
+    if has_work {
+      expect process.wait_for_exit(11s) == 0 and Peers.accepted == ["fair 800.00"]
+    }
+  })
+}
+
 test "a trifle doesn't take the edit that mending the order turns out to need" {
   with_shop(() => {
     iphones: List<Item> = [
@@ -873,6 +889,7 @@ type Happening = priced(Rung, Level) | pause(Level) | crash
 test "the rules hold on a flaky marketplace, among any offers and crashes" (
   story: [Happening; 10],
 ) {
+  set_time_limit(120s)
   with_shop(() => {
     set_peer("market", :flaky(30))
     var process = warmed_up()
@@ -893,7 +910,9 @@ test "the rules hold on a flaky marketplace, among any offers and crashes" (
       }
     }
 
+    // The trouble may have left a warning standing, about an old reading or a resting listing.
     set_peer("market", :ok)
+    wait(12m)
     expect finish(process) == 0
   })
 }
