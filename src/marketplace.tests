@@ -19,6 +19,16 @@ test "our prices are read" {
   with Http = edit http { expect test_market().prices().prices["p8"] == 999.9 }
 }
 
+test "a listing isn't taken for missing or unpriced because of its other fields" {
+  extra = each(`"\ud83d"`, "1e999", `{"a":1,"a":2}`, "[".repeat(2000) + "]".repeat(2000))
+  price = each("1000", "1000.000", "1e3")
+  body = "\{\"listings\":[\{\"title\":{extra}, \"id\":\"p8\", \"price\":{price}}]}"
+  var http = web.FakeHttp { replies: [web.reply(200, body)] }
+  with Http = edit http {
+    expect test_market().prices() == Reading { prices: Map.of_pairs([("p8", Amount(1000))]) }
+  }
+}
+
 test "an edit is sent once, and only a plain yes confirms it" {
   cases: List<(u16, Answer)> = [
     (200, :confirmed),
