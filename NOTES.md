@@ -1,15 +1,8 @@
 # Notes
 
 ## Open questions
-- **Which marketplace?** The spec names none, so the program speaks a small HTTP API of its own, and a real marketplace needs an adapter. It assumes that the marketplace never acts on a call more than a known time after it was sent, and that nobody else changes or relists the seller's listings while it runs. Such a change is only seen at the next reading.
-- **What does a listing cost, when its phones were bought at different prices?** Any of them may be the next to sell, so the dearest one in stock counts.
-- **Is VAT a fee?** Fees are taken to be a commission and a fixed amount for each sale. Tax, including Poland's margin scheme for used goods, has to be allowed for in those or in the minimum margin.
-- **What if prices are already out of order at the start?** One edit can't always mend that. Each edit puts its own listing in order with all of its relatives, and mending comes before chasing competitors.
-- **What if the two guarantees conflict?** That happens when a listing is under its floor, and a better one that can't be edited is in the way. Nothing is sent, and the seller is told.
-- **Should an edit be dropped if the ledger changes just before it goes out?** A price goes by the ledger as it was when the edit was decided, which on a slow disk can be seconds earlier, and the listing is raised afterward. A second look would shorten that time, at the cost of the dropped edits, and can't remove it.
-- **Does the marketplace hide sold-out listings, and bring them back at their old prices?** A listing that's missing from a reading is left out, so a better phone can be cut below it. If it comes back, it's out of order until the next reading and an edit.
-- **Should a sold-out listing hold better phones up?** It can't be cut below the floor of the last phone that it sold, however long ago, and the better ones have to stay above it. Today the seller has to lower it by hand, or take it off the marketplace.
-- **Should saved offers outlast a restart?** They do, so one that was withdrawn while the program was off is still followed for up to `offer_life_seconds`. They could be dropped after the warm-up, if the feed always starts with every offer.
+- **Should a bad line in the ledger be mendable in place?** It isn't, since it's part of what was already read. After correcting it, the seller has to rename a new file over the ledger, or restart. Remembering only the good lines would allow it, but would let a half-written purchase vanish unnoticed.
+- **Should edits be kept for a resting listing that needs mending?** They aren't, since a rest can last a day. So when it ends, the mending may have to wait for the limit.
 
 ## Rules that must always hold
 1. No price is sent that leaves me less than the phone's cost, the fees and my minimum margin.
@@ -38,5 +31,17 @@
 - No edit is sent while the ledger can't be read, or while the same file no longer begins with everything that was read from it. That includes a line that was bad or half written. A run whose feed has ended waits for the ledger too. A sale of a phone that isn't in stock is ignored.
 - Model and seller names ignore case and surrounding spaces. In the shop file, spaces with no width count among those by which two model names mustn't differ. A seller has one offer for each product, and our own are ignored. The shop can't list one product twice, and its file is read only at the start.
 - Every edit counts against the limit, even a failed one, until a whole period after its answer, unless it certainly never left this machine, as when the connection was refused. One counts if the marketplace hung up during the call or its TLS handshake, or if a crash left it open. After a reboot, the time that the machine was off doesn't count toward that period.
-- After a crash with an edit unanswered, the next run waits for `settle_seconds` before it trusts any price. A crash may lose the last minute's offers, but not a pause that's in the log. Between runs, offers and pauses expire by the date.
+- After a crash with an edit unanswered, the next run waits for `settle_seconds` before it trusts any price. A crash may lose the last minute's offers, but not a pause that's in the log.
 - After a run that didn't end cleanly, the next one replaces the log with a copy of itself, or warns if it can't. So follow the log by its name, as `tail -F` does.
+
+### Settled by the owner
+- The program speaks a small HTTP API of its own, and a real marketplace needs an adapter. It assumes that the marketplace never acts on a call more than a known time after it was sent. A listing that someone else changes or relists is only seen at the next reading.
+- Any of a listing's phones may be the next to sell, so its cost is that of the dearest one in stock.
+- Fees are a commission and a fixed amount for each sale. Tax, including Poland's margin scheme for used goods, has to be allowed for in those or in the minimum margin.
+- If prices are out of order at the start, one edit can't always mend that. Each edit puts its own listing in order with all of its relatives, and mending comes before chasing competitors.
+- If a listing is under its floor, and a better one that can't be edited is in the way, nothing is sent and the seller is told.
+- A price goes by the ledger as it was when the edit was decided. The edit isn't dropped for a later purchase, and the listing is raised afterward.
+- A listing that's missing from a reading is left out, so a better phone can be cut below it. If it comes back, it's out of order until the next reading and an edit.
+- A sold-out listing can't be cut below the floor of the last phone that it sold, however long ago, and the better ones have to stay above it. The seller has to lower it by hand, or take it off the marketplace.
+- Saved offers outlast a restart, so one that was withdrawn while the program was off is still followed for up to `offer_life_seconds`.
+- Between runs, offers and pauses expire by the date, so setting that forward ends a pause.

@@ -53,21 +53,28 @@ For real use, set `MARKETPLACE_URL` and `MARKETPLACE_TOKEN`, and pipe the feed o
 - `GET /listings` returns `{"listings":[{"id":"…","price":1299.00}]}`, with every confirmed edit in it. An entry whose id isn't in the shop file is ignored. If one of ours has no usable price, there's a warning, and no listing of its model is edited until a reading has that price or leaves the listing out. A run whose feed has ended doesn't wait for that, and exits with 1. While the last good reading was asked for more than 60 seconds ago, there's a warning and no edit begins, even to mend a floor.
 - `POST /listings/ID/price` sends `{"price":1229.00}`. A 200 or 204 confirms it, a 429 postpones it, and another 4xx apart from 408 refuses it. After anything else, both prices are allowed for until `settle_seconds` have passed and the prices have been read again. An edit that certainly never left this machine is postponed too, and doesn't count against the limit. A listing is rested, with a warning, after a refusal or three unconfirmed edits in a row that had no effect: for ten minutes at first, and twice as long after each further failure, up to a day.
 
+## Limits
+The program can't see these, so they can lead to a price that's under the real floor, or out of order:
+- **A ledger that's rewritten with the same size and time** isn't read again until it next changes.
+- **A new ledger file that's still being written** is taken for the whole ledger whenever it ends with a whole line. So is a half-written one at a restart. Write it under another name, and rename it when it's complete.
+- **A purchase that's entered after an edit was decided** doesn't stop that edit, which on a slow disk can go out seconds later. The listing is raised afterward.
+- **A price that's changed by hand since the last reading** isn't known, so a relative's edit can leave it out of order. That reading can be up to 60 seconds old, and doesn't count for a listing whose own edit was waiting for an answer.
+
 ## What's proved
 The numbers are those of the rules in [NOTES.md](NOTES.md).
 
-1. **The floor.** Every price that's sent covers the fees, the minimum margin and the cost that the program holds for its listing, and the floor is the lowest price that does. That cost is at least that of every unsold phone that the ledger had for the listing when it was read, and no line is skipped. Edits begin only after a look at the ledger in the same round, which reads it again unless its size, time and identity are all unchanged. The call has that price, and its address is made from that listing's id.
+1. **The floor.** Every price that's sent covers the fees, the minimum margin and the cost that the program holds for its listing, and the floor is the lowest price that does. That cost is at least that of every unsold phone that the ledger had for the listing when it was read, and no line is skipped. Edits begin only after a look at the ledger in the same round, which reads it again unless its size, time and identity are all unchanged and the last read didn't fail. A read fails if the file is the same one as before, and doesn't begin with everything that was read from it. The call has that price, and its address is made from that listing's id.
 
-   Handing over the costs that are read at the start, how the address is spelled, a sold-out listing's cost, and that a cost is no higher than it has to be are only tested.
-2. **The order.** An edit begins only if its price is in order with every worse and better listing of its model that the program knows to be on the marketplace, whichever of the unconfirmed edits take effect. So prices that are in order stay so, when an edit begins and however it ends. That check refuses no price unless it breaks this rule or the first. When an edit ends, a 200 or 204 replaces the recorded price, a 4xx other than 408 or a call that wasn't sent leaves it, and anything else keeps both. An answer is stamped after it came and a reading before it was asked for, and a reading is ignored for a listing whose edit could have overtaken it. What happens to one listing leaves the record of the others alone. A run that starts with an edit unanswered trusts no price for `settle_seconds`.
+   Handing over the costs that are read at the start, that edits resume once the ledger is restored or replaced, how the address is spelled, a sold-out listing's cost, and that a cost is no higher than it has to be are only tested.
+2. **The order.** An edit begins only if its price is in order with every worse and better listing of its model that the program knows to be on the marketplace, whichever of the unconfirmed edits take effect. So prices that are in order stay so, when an edit begins and however it ends. That check refuses no price unless it breaks this rule or the first, or a listing of that model has an unknown price. A listing whose entry in a reading has no usable price is marked so, and no edit of its model begins until a reading has a price for it or leaves it out. No edit is decided unless the last good reading was asked for in the last 60 seconds. When an edit ends, a 200 or 204 replaces the recorded price, a 4xx other than 408 or a call that wasn't sent leaves it, and anything else keeps both. An answer is stamped after it came and a reading before it was asked for, and a reading doesn't replace the price of a listing whose edit could have overtaken it. What happens to one listing leaves the record of the others alone. A run that starts with an edit unanswered trusts no price for `settle_seconds`.
 
-   Those are the steps by which the program keeps its record of the marketplace. That together they keep it true, across tasks and restarts, is only tested, and rests on the assumptions in NOTES.md. Which names count as one model is only tested too.
-3. **The limit.** In any history of edits, the budget lets no more than the limit arrive in any one period, if each arrives by the time that it's closed with. That's when its answer came, or `settle_seconds` later if it was lost or left open by a crash. Every edit is counted against the shop's limit, and the budget is saved before the edit goes out.
+   Those are the steps by which the program keeps its record of the marketplace. That together they keep it true, across tasks and restarts, is only tested, and rests on the assumptions in NOTES.md. Which names count as one model, which are refused, and the warnings are only tested too.
+3. **The limit.** In any history of edits, the budget lets no more than the limit arrive in any one period, if each arrives by the time that it's closed with. That's when its answer came, or `settle_seconds` later if it was lost or left open by a crash. Every edit is counted against the shop's limit, and the budget is saved before the edit goes out. An edit's room is given back early just when the HTTP client reports that the call wasn't sent, for a cause that rules out any of it having left.
 
-   Writing and reading the budget's file, a date that's been set, waiting after a 429, that an edit is sent only once, and that room comes back at all are only tested.
-4. **The ranking.** A plan has the listings under their floors first, then those out of order, and within each kind the most money for each edit.
+   Writing and reading the budget's file, a date that's been set, waiting after a 429, resting a listing, that an edit is sent only once, and that room comes back at all are only tested.
+4. **The ranking.** A plan has the listings under their floors first, then those out of order, and within each kind the most money for each edit. While it has either of those, no edit begins for the sake of a listing that's only off its target.
 
-   What goes in the plan, its targets and stakes, that it mends a listing whenever one edit could, and that edits are spent in its order are only tested.
+   What goes in the plan, its targets and stakes, that it mends a listing whenever one edit could, that edits are spent in its order, that they're also kept while the last mending edit is unconfirmed, and that none are kept for what can't be mended are only tested.
 5. **Pauses.** A pause has its full length, and no offer, withdrawal, expiry or edit of ours removes it. A paused seller's offers are marked, and a listing's own competitive price is never a cut to beat a marked offer. A pause is saved before it's logged.
 
    Recognizing an automatic seller, that the rest of the plan ignores its price, and writing and reading the file of offers are only tested.
@@ -76,8 +83,8 @@ The numbers are those of the rules in [NOTES.md](NOTES.md).
    That the reason is the right one, and that the line survives a power cut, are only tested.
 
 ## What's only tested
-Besides what's named above, that a group of edits gets finished, and that anything is sent at all. Costs, the spending of scarce edits and contests are compared with plain models on generated inputs.
+Besides what's named above, that a group of edits gets finished, and that anything is sent at all. Costs, rewritten ledgers, rests, the spending of scarce edits and contests are compared with plain models on generated inputs.
 
-The whole program runs against a fake marketplace with two models. It checks the order and the limit at each edit that reaches it, and every price that's sent is checked against the seller's real costs and the log. The runs have purchases, sales, corrections, refusals, slow readings, lost and late calls, crashes, power cuts and disk failures. A script floods the built program with a million offers for 960 listings.
+The whole program runs against a fake marketplace with two models. It checks the order and the limit at each edit that reaches it, and every price that's sent is checked against the seller's real costs and the log. The runs have purchases, sales, corrections, refusals, slow readings, missing prices, outages, lost and late calls, crashes, power cuts and disk failures. A script floods the built program with a million offers for 960 listings.
 
 That each answer is for an edit that's open is checked at run time.
