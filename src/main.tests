@@ -599,6 +599,20 @@ test "it doesn't start if two model names differ only in their inner spaces" {
   })
 }
 
+test "it doesn't start if follow_stock is neither true nor false" {
+  with_shop(() => {
+    place = each(`"listings"`, `"id": "good"`)
+    value = each("true", "false", `"yes"`, `"true"`, "1", "null")
+    write_file("shop.json", shop_file.replace(place, "\"follow_stock\": {value}, {place}"))
+    run = run_command(arguments)
+    if value == "true" or value == "false" {
+      expect run == CommandResult {}
+    } else {
+      expect run.exit_code == 2 and run.stderr.contains("follow_stock")
+    }
+  })
+}
+
 test "model names may differ in case and surrounding spaces, or by a word" {
   with_shop(() => {
     set_up_shop([

@@ -19,8 +19,11 @@ pub data Listing {
   model: Name,
   storage_gb: Gigabytes,
   grade: Grade,
-  list_price: Amount,  // what to ask when no competitor is cheaper
+  list_price: Amount,          // what to ask when no competitor is cheaper
+  follow_stock: Bool? = none,  // overrides the shop's
 }
+
+pub Listing is Json { null_is_none = false }
 
 pub fn Listing.product(self) -> Product { Product(@model, @storage_gb, @grade) }
 
@@ -32,12 +35,18 @@ pub data Shop {
   settle_seconds: Period = 30s,
   // How long to gather offers before the first edit, unless the feed ends sooner.
   warm_up_seconds: Period = 30s,
+  // Whether listings are taken off sale when they're sold out, and brought back when they aren't.
+  follow_stock: Bool = false,
   pricing: targets.Rules = targets.Rules {},
   contests: rivals.Rules = rivals.Rules {},
   listings: List<Listing>,
 }
 
 pub Shop is Json
+
+pub fn Shop.follows_stock(self, listing: Listing) -> Bool {
+  listing.follow_stock else @follow_stock
+}
 
 pub type Clash = same_id(Text) | same_product(Text, Text) | same_but_for_spaces(Text, Text)
 

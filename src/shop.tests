@@ -38,6 +38,21 @@ test "a mistake in the shop file is refused" {
   expect parse(valid.replace(right, wrong)) fails json.Error { .. }
 }
 
+fn with_follow_stock(source: Str, before: Str, value: Str) -> Text {
+  if value.is_empty() {
+    source
+  } else {
+    source.replace(before, "\"follow_stock\": {value}, {before}")
+  }
+}
+
+test "a listing follows stock if it says so, or else if the shop does" {
+  (shops, own) = (each("", "true", "false"), each("", "true", "false"))
+  shop = parse(with_follow_stock(with_follow_stock(valid, `"seller"`, shops), `"id": "b"`, own))
+  expect shop.follows_stock(shop.listings[0]) == (shops == "true")
+  expect shop.follows_stock(shop.listings[1]) == (own == "true" or (own == "" and shops == "true"))
+}
+
 const spaces: List<Text> = [
   "",
   " ",
