@@ -1,6 +1,6 @@
 """A stand-in marketplace: python3 marketplace.py SHOP_FILE COMMAND...
 
-Lists the shop's phones at their list prices, and runs the command with MARKETPLACE_URL and
+Puts the shop's phones on sale at their list prices, and runs the command with MARKETPLACE_URL and
 MARKETPLACE_TOKEN set. It ends when the command does, and fails if an edit broke the order of the
 prices or the limit on edits.
 """
@@ -18,7 +18,7 @@ with open(sys.argv[1], encoding="utf-8") as file:
     shop = json.load(file)
 listings = {listing["id"]: listing for listing in shop["listings"]}
 prices = {name: listing["list_price"] for name, listing in listings.items()}
-arrivals, complaints, lock = [], [], threading.Lock()
+hidden, arrivals, complaints, lock = set(), [], [], threading.Lock()
 
 
 def is_inverted(worse, better):
@@ -27,14 +27,20 @@ def is_inverted(worse, better):
         a["model"] == b["model"]
         and a["storage_gb"] <= b["storage_gb"]
         and GRADES.index(a["grade"]) <= GRADES.index(b["grade"])
+        and not {worse, better} & hidden
         and prices[worse] > prices[better]
     )
 
 
-def set_price(name, price):
-    prices[name] = price
+def edit(name, action, body):
+    if action == "hide":
+        hidden.add(name)
+    else:
+        prices[name] = body["price"]
+    if action == "show":
+        hidden.discard(name)
     if any(is_inverted(name, other) or is_inverted(other, name) for other in listings):
-        complaints.append(f"{name} is out of order at {price}")
+        complaints.append(f"{name} is out of order at {prices[name]}")
 
     now, limit = time.monotonic(), shop["edit_limit"]
     arrivals.append(now)
@@ -45,13 +51,16 @@ def set_price(name, price):
 class Handler(BaseHTTPRequestHandler):
     def do_GET(self):
         with lock:
-            listed = [{"id": name, "price": price} for name, price in prices.items()]
+            listed = [{"id": name, "price": price, "on_sale": name not in hidden} for name, price in prices.items()]
         self.respond({"listings": listed})
 
     def do_POST(self):
         body = json.loads(self.rfile.read(int(self.headers["content-length"])))
+        name, action = self.path.split("/")[2:]
+        if action not in ("price", "hide", "show"):
+            return self.send_error(404)
         with lock:
-            set_price(self.path.split("/")[2], body["price"])
+            edit(name, action, body)
         self.respond({})
 
     def respond(self, value):

@@ -4,14 +4,14 @@ const good = Product("Pixel 8", 128, :good)
 
 fn board_of(fair_price: Amount, good_price: Amount) -> Board {
   var board = Board()
-  board.observe("fair", Product("Pixel 8", 128, :fair), fair_price, start)
-  board.observe("good", good, good_price, start)
-  board.observe("other", Product("Pixel 9", 128, :fair), 5000, start)
+  board.observe("fair", Product("Pixel 8", 128, :fair), :on_sale(fair_price), start)
+  board.observe("good", good, :on_sale(good_price), start)
+  board.observe("other", Product("Pixel 9", 128, :fair), :on_sale(5000), start)
   board
 }
 
 fn Board.allows(edit self, listing: Str, price: Amount) -> Bool {
-  @begin_edit(listing, price, 400, terms) is not none
+  @begin_edit(listing, :on_sale(price), 400, terms) is not none
 }
 
 test "a price one grosz under the floor is refused" {
@@ -47,9 +47,9 @@ test "both prices count until a lost edit can no longer take effect" {
   var board = board_of(900, 1000)
   expect board.allows("good", 920)
   board.end_edit("good", :unknown(until: start + 30s), start)
-  board.observe("good", good, 1000, start + 30s)
+  board.observe("good", good, :on_sale(1000), start + 30s)
   expect not board.allows("fair", 950)
-  board.observe("good", good, 1000, start + 31s)
+  board.observe("good", good, :on_sale(1000), start + 31s)
   expect board.allows("fair", 950)
 }
 
@@ -58,8 +58,8 @@ test "a reading that an edit overtook is ignored" {
   expect board.allows("good", 920)
   board.observe("good", good, none, start + 1s)
   board.end_edit("good", :applied, start + 2s)
-  board.observe("good", good, 1000, start + 2s)
-  expect board.slots["good"].price == 920
+  board.observe("good", good, :on_sale(1000), start + 2s)
+  expect board.slots["good"].confirmed == :on_sale(920)
 }
 
 test "a listing that has left the marketplace is neither edited nor in the way" {
@@ -74,7 +74,7 @@ test "a lost edit still counts after its listing's price was unknown" {
   board.end_edit("good", :unknown(until: start + 30s), start)
   board.observe_unpriced("good", good)
   expect not board.allows("fair", 800) and board.allows("other", 800)
-  board.observe("good", good, 1000, start + 10s)
+  board.observe("good", good, :on_sale(1000), start + 10s)
   expect not board.allows("fair", 950) and board.allows("fair", 800)
 }
 
@@ -83,9 +83,29 @@ test "a change by hand isn't overlooked because the listing has a lost edit" {
   expect board.allows("fair", 720)
   board.end_edit("fair", :unknown(until: start + 5m), start)
   for at in [10s, 5m + 1s] {
-    board.observe("fair", Product("Pixel 8", 128, :fair), 900, start + at)
+    board.observe("fair", Product("Pixel 8", 128, :fair), :on_sale(900), start + at)
     expect not board.allows("good", 800)
   }
 
   expect board.allows("good", 900)
+}
+
+test "a listing is in the way until it's known to be off sale" {
+  var board = board_of(900, 1000)
+  expect board.begin_edit("fair", :off_sale, none, terms) is not none
+  expect not board.allows("good", 800)
+  outcome: Outcome = each(:applied, :not_applied, :unknown(until: start + 30s))
+  board.end_edit("fair", outcome, start)
+  expect board.allows("good", 800) == (outcome is :applied)
+}
+
+test "a listing comes back only over its floor and in order, and counts from when that's sent" {
+  var board = board_of(900, 1000)
+  board.observe("fair", Product("Pixel 8", 128, :fair), :off_sale, start + 1s)
+  expect board.begin_edit("fair", :on_sale(950), none, terms) is none
+  expect not board.allows("fair", 499.99) and not board.allows("fair", 1000.01)
+  expect board.allows("fair", 950) and not board.allows("good", 940)
+  outcome: Outcome = each(:applied, :not_applied, :unknown(until: start + 30s))
+  board.end_edit("fair", outcome, start + 1s)
+  expect board.allows("good", 940) == (outcome is :not_applied)
 }

@@ -1,7 +1,7 @@
 // All of the repricer's state, and what each event does to it. It uses no ports, and is told the
 // time.
 import unicode
-import ./board { Board, Edit, Slot, is_in_order, may_change_after, same_apart_from }
+import ./board { Board, Edit, Showing, Slot, is_in_order, may_change_after, same_apart_from }
 import ./budget { Budget }
 import ./ledger { Stock }
 import ./money { Amount, Zloty, earns_margin }
@@ -23,17 +23,13 @@ const max_reading_age = 60s
 pub data Memory { rivals: Rivals = Rivals(), budget: Budget = Budget() }
 
 // An edit to send, and why. `goal` is the listing whose `need` and `stake` it serves.
-pub data Decision {
-  permit: Edit,
-  from: Amount,
-  reason: Reason,
-  goal: Text,
-  need: Need,
-  stake: Zloty,
-}
+pub data Decision { permit: Edit, reason: Reason, goal: Text, need: Need, stake: Zloty }
 
 // The marketplace's list of our prices. A listing that's `unpriced` is there with no usable price.
 pub data Reading { prices: Map<Text, Amount>, unpriced: Set<Text> = Set() }
+
+// Returns none if the listing isn't there.
+fn Reading.showing(self, listing: Str) -> Showing? { :on_sale(try @prices.get(listing)) }
 
 // How an edit ended.
 pub type Answer =
@@ -101,7 +97,7 @@ pub fn Engine.observe(edit self, reading: Reading, asked_at: Moment) {
   // Otherwise the board is told of every listing, with that listing's own product and price.
   claim before Board.observe(_, id, product, shown, at) {
     at == asked_at
-      and shown == reading.prices.get(id)
+      and shown == reading.prices.get(id).map(price => Showing.on_sale(price))
       and not reading.unpriced.has(id)
       and any listing in (old self).shop.listings {
         listing.id == id and listing.product() == product
@@ -130,7 +126,7 @@ pub fn Engine.observe(edit self, reading: Reading, asked_at: Moment) {
     if reading.unpriced.has(listing.id) {
       @board.observe_unpriced(listing.id, listing.product())
     } else {
-      shown = reading.prices.get(listing.id)
+      shown = reading.showing(listing.id)
       @rests.note_reading(@board, listing.id, shown, asked_at)
       @board.observe(listing.id, listing.product(), shown, asked_at)
     }
@@ -141,7 +137,7 @@ fn Engine.is_reading_old(self, now: Moment) -> Bool {
   @read_at is some(read_at) and now - read_at > max_reading_age
 }
 
-// Returns none if the listing isn't on the marketplace, or one of its model has an unknown price.
+// Returns none if the listing isn't on sale, or one of its model has an unknown price.
 fn Engine.member(self, listing: Listing, now: Moment) -> Member? {
   slot = try @board.slots.get(listing.id)
   if not @board.knows_prices_of(slot.product.model) { return none }
@@ -149,7 +145,7 @@ fn Engine.member(self, listing: Listing, now: Moment) -> Member? {
   var member = Member {
     id: listing.id,
     product: slot.product,
-    price: slot.expected(),
+    price: try slot.expected().price(),
     floor: none,
     list_price: listing.list_price,
     phones_at_stake: 0,
@@ -182,7 +178,8 @@ fn Engine.awaits_mending(self) -> Bool {
   @board.slots.any((id, slot) => {
     slot.status is not :settled(_)
       and @board.knows_prices_of(slot.product.model)
-      and (@sells_at_a_loss(id, slot.price) or not @board.has_room_for(slot.product, slot.price))
+      and slot.confirmed is :on_sale(price)
+      and (@sells_at_a_loss(id, price) or not @board.has_room_for(slot.product, price))
   })
 }
 
@@ -198,14 +195,16 @@ fn Engine.sells_at_a_loss(self, listing: Str, price: Amount) -> Bool {
 // Mending can call for edits that aren't in the plan yet, so until it's done it keeps all the room.
 pub fn Engine.begin_edits(edit self, groups: [Group], now: Moment) -> List<Decision> {
   claim every decision in result {
-    (old @stocks).get(decision.permit.listing) is some(stock)
-      and earns_margin(decision.permit.price, stock.cost, old @shop.terms)
+    if decision.permit.to is :on_sale(price) {
+      (old @stocks).get(decision.permit.listing) is some(stock)
+        and earns_margin(price, stock.cost, old @shop.terms)
+    }
   }
 
   // The board knows of every edit that's returned, and of no other.
   claim every decision in result {
     @board.slots.get(decision.permit.listing) is some(slot)
-      and slot.status == :sending(decision.permit.price)
+      and slot.status == :sending(decision.permit.to)
   }
 
   claim every id: Text {
@@ -257,14 +256,13 @@ fn Engine.begin(edit self, group: Group, move: Move, now: Moment) -> Decision? {
 
   // Each price is checked against its own listing's latest cost, and the shop's terms.
   claim if result is some(decision) {
-    @stocks.get(decision.permit.listing) is some(stock)
-      and decision.permit.cost == stock.cost
+    decision.permit.cost == @stocks.get(decision.permit.listing)?.cost
       and decision.permit.terms == @shop.terms
   }
 
   claim if result is some(decision) {
     decision.permit.listing == move.listing
-      and decision.permit.price == move.price
+      and decision.permit.to == :on_sale(move.price)
       and decision.reason == move.reason
   } else {
     identical(self, old self)
@@ -273,8 +271,8 @@ fn Engine.begin(edit self, group: Group, move: Move, now: Moment) -> Decision? {
   claim same_apart_from(move.listing, old @board.slots, @board.slots)
   claim @memory.rivals.keeps_pauses_of(old @memory.rivals, now)
 
-  cost = (try @stocks.get(move.listing)).cost
-  permit = try @board.begin_edit(move.listing, move.price, cost, @shop.terms)
+  cost = @stocks.get(move.listing)?.cost
+  permit = try @board.begin_edit(move.listing, :on_sale(move.price), cost, @shop.terms)
   slot = @board.slots[move.listing]
 
   // allow(slow-guard): The budget is short, and edits are rare.
@@ -285,14 +283,7 @@ fn Engine.begin(edit self, group: Group, move: Move, now: Moment) -> Decision? {
   // that contest has to count from here.
   if move.prepares_for is some(cut) { @memory.rivals.note_our_price(cut.product, cut.price, now) }
 
-  Decision {
-    permit,
-    from: slot.price,
-    reason: move.reason,
-    goal: group.goal,
-    need: group.need,
-    stake: group.stake,
-  }
+  Decision { permit, reason: move.reason, goal: group.goal, need: group.need, stake: group.stake }
 }
 
 pub fn Engine.end_edit(edit self, listing: Str, answer: Answer, now: Moment) {
@@ -300,7 +291,7 @@ pub fn Engine.end_edit(edit self, listing: Str, answer: Answer, now: Moment) {
   claim (old @board.slots).get(listing) is some(before)
     and before.status is :sending(sent)
     and @board.slots.get(listing) == match answer {
-      :confirmed => Slot { ..before, price: sent, status: :settled(since: now) }
+      :confirmed => Slot { ..before, confirmed: sent, status: :settled(since: now) }
       :refused | :try_later(_) | :unsent(_) | :unsendable => Slot {
         ..before,
         status: :settled(since: now),

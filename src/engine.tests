@@ -45,10 +45,12 @@ fn Engine.offer(edit self, seller: Str, id: Str, price: Amount, at: Duration = 0
 // Stands for the readings up to this time, which showed nothing new.
 fn Engine.keep_reading(edit self, at: Duration) { @read_at = @read_at.map(_ => start + at) }
 
+fn price_sent(permit: Edit) -> Amount { permit.to.price() else panic("no listing follows stock") }
+
 fn Engine.sends(edit self, at: Duration = 0s) -> List<Text> {
   @keep_reading(at)
   groups = @make_plan(start + at).groups
-  @begin_edits(groups, start + at).map(sent => "{sent.permit.listing} {sent.permit.price}")
+  @begin_edits(groups, start + at).map(sent => "{sent.permit.listing} {sent.permit.to.describe()}")
 }
 
 test "a flood of offers becomes one edit" {
@@ -369,7 +371,7 @@ test "no mending is left for after an edit of a listing that's only off its targ
     before = faults(members, shown)
     is_lost = lost.any(one => one is some(number) and number == turn)
     engine.end_edit(permit.listing, if is_lost { :lost } else { :confirmed }, start + at)
-    if not is_lost { shown[permit.listing] = permit.price }
+    if not is_lost { shown[permit.listing] = price_sent(permit) }
     if has_moved_on { expect faults(members, shown) == before }
     turn += 1
   }
@@ -419,7 +421,7 @@ test "only a change by hand in the last minute, since the last reading, can upse
         is_old = at - read_at > 1m
         expect engine.warnings([], start + at).any(text => text.starts_with("no edits")) == is_old
         for decision in engine.begin_edits(engine.make_plan(start + at).groups, start + at) {
-          (id, price) = (decision.permit.listing, decision.permit.price)
+          (id, price) = (decision.permit.listing, price_sent(decision.permit))
           rung = grades.find(id) else panic("the other model has no reason to move")
           expect not is_old
           expect grades[..rung].all(worse => unseen.has(worse) or shown.prices[worse] <= price)
@@ -514,7 +516,8 @@ test "a seller that answers each of our cuts with another is followed just `roun
   for period, cut in cuts {
     at = 61s * period
     _ = engine.spend_budget(at)
-    cheapest = engine.board.slots.map((_, slot) => slot.price).min() else panic("one is listed")
+    cheapest = engine.board.slots.filter_map((_, slot) => slot.confirmed.price()).min()
+      else panic("one is listed")
     if cheapest >= lowest { continue }
 
     (lowest, followed, asking) = (cheapest, followed + 1, asking - cut)

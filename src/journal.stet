@@ -53,22 +53,25 @@ pub fn Journal.save_rivals(self, rivals: Rivals) {
   io.save("{@folder}/rivals.json", json.encode(rivals))
 }
 
+// In the log, a price of null means off sale.
 data Sending {
   at: Moment,
   listing: Text,
-  from: Amount,
-  to: Amount,
-  cost: Amount,
+  from: Amount?,
+  to: Amount?,
+  cost: Amount?,
   reason: Text,
   goal: Text,
   need: Text,
   stake: Zloty,
 }
 
-data Answered { at: Moment, listing: Text, to: Amount, outcome: Text, details: Text }
+data Answered { at: Moment, listing: Text, to: Amount?, outcome: Text, details: Text }
 data Paused { at: Moment, seller: Text, product: Product, until: Moment }
 type Entry = sending(Sending) | answered(Answered) | paused(Paused)
 
+Sending is Json { writes_null = true }
+Answered is Json { writes_null = true }
 Entry is Json { tag = :member("event") }
 
 fn Journal.log_file(self) -> Path { "{@folder}/log.jsonl" }
@@ -107,7 +110,7 @@ pub fn Journal.log_decision(self, decision: Decision, at: Moment) {
       journal == self
         and entry is :sending(line)
         and line.listing == decision.permit.listing
-        and line.to == decision.permit.price
+        and line.to == decision.permit.to.price()
         and line.cost == decision.permit.cost
         and line.reason == decision.reason.explain()
     }
@@ -116,8 +119,8 @@ pub fn Journal.log_decision(self, decision: Decision, at: Moment) {
   @log(:sending(Sending {
     at,
     listing: decision.permit.listing,
-    from: decision.from,
-    to: decision.permit.price,
+    from: decision.permit.from.price(),
+    to: decision.permit.to.price(),
     cost: decision.permit.cost,
     reason: decision.reason.explain(),
     goal: decision.goal,
@@ -138,7 +141,7 @@ pub fn Journal.log_answer(self, decision: Decision, answer: Answer, details: Str
   @log(:answered(Answered {
     at,
     listing: permit.listing,
-    to: permit.price,
+    to: permit.to.price(),
     outcome: outcome_of(answer),
     details,
   }))

@@ -15,10 +15,10 @@ import ./shop
 import ./steady_clock { SteadyClock }
 import ./worker { Setup }
 
-// No price is sent until its own decision is in the log. A line for an earlier edit won't do, even
+// No edit is sent until its own decision is in the log. A line for an earlier edit won't do, even
 // one to the same price.
-claim before marketplace.Marketplace.set_price(_, permit) inside worker.send_edit {
-  marketplace.Marketplace.set_price never called
+claim before marketplace.Marketplace.send_edit(_, permit) inside worker.send_edit {
+  marketplace.Marketplace.send_edit never called
     and any Journal.log_decision(_, decision, _) returned _ { decision.permit == permit }
 }
 
@@ -41,7 +41,7 @@ claim never uses Budget.close except [Engine.new, Engine.end_edit]
 claim never uses Budget.give_back except [Engine.end_edit]
 claim never uses Budget.shift except [Journal.load]
 
-claim never uses network except [marketplace.Marketplace.set_price, marketplace.Marketplace.prices]
+claim never uses network except [marketplace.Marketplace.send_edit, marketplace.Marketplace.prices]
 
 // Keeps a used-phone seller's prices competitive, profitable and in order. Reads competitors'
 // offers from standard input, and needs MARKETPLACE_URL and MARKETPLACE_TOKEN.

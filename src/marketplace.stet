@@ -1,7 +1,7 @@
 // The marketplace's API. No other module uses the network.
 import json { Json }
 import web
-import ./board { Edit }
+import ./board { Edit, Showing }
 import ./engine { Answer, Reading }
 import ./money { Amount }
 
@@ -60,7 +60,15 @@ fn reading_of(entries: [json.RawJson]) -> Reading {
   reading
 }
 
-fn price_address(listing: Str) -> Url { "/listings/{listing}/price" }
+table action_for(from: Showing, to: Showing) -> Str {
+  _           | :off_sale   => "hide"
+  :off_sale   | :on_sale(_) => "show"
+  :on_sale(_) | :on_sale(_) => "price"
+}
+
+fn address_of(permit: Edit) -> Url {
+  "/listings/{permit.listing}/{action_for(permit.from, permit.to)}"
+}
 
 // How long to hold off when the marketplace is down or busy, and doesn't say.
 const default_delay = 10s
@@ -83,12 +91,15 @@ spec fn never_left(sent: web.SendResult) -> Bool {
 
 // This is a POST, because a PUT may be sent again, and the first copy could then arrive after a
 // later edit. Returns how it ended, and the details for the log.
-pub fn Marketplace.set_price(self, permit: Edit) -> (Answer, Text) {
+pub fn Marketplace.send_edit(self, permit: Edit) -> (Answer, Text) {
   claim before web.Client.send(_, path, call) {
-    path == price_address(permit.listing)
+    path == address_of(permit)
       and call.method == "POST"
       and call.body is :json(body)
-      and json.try_decode<Priced>(body) == Priced { price: permit.price }
+      and match permit.to {
+        :on_sale(price) => json.try_decode<Priced>(body) == Priced { price }
+        :off_sale => body == "\{}"
+      }
   }
 
   claim web.Client.send.calls.size == 1
@@ -98,9 +109,9 @@ pub fn Marketplace.set_price(self, permit: Edit) -> (Answer, Text) {
       and (result.0 is :unsent(_) | :unsendable) == never_left(sent)
   }
 
-  body = json.encode(Priced { price: permit.price })
+  body: Text = if permit.to is :on_sale(price) { json.encode(Priced { price }) } else { "\{}" }
   call = web.Request { method: "POST", body: :json(body) }
-  sent = @api.send(price_address(permit.listing), call)
+  sent = @api.send(address_of(permit), call)
   (answer_of(sent, Clock.now()), sent.describe())
 }
 

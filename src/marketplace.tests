@@ -6,11 +6,11 @@ fn test_market() -> Marketplace {
   Marketplace { api: web.Client { site: web.site("https://market.example") } }
 }
 
-fn permit_for(price: Amount, listing: Str = "p8") -> Edit {
+fn permit_for(to: Showing, listing: Str = "p8", from: Showing = :on_sale(900)) -> Edit {
   var board = Board()
-  board.observe(listing, Product("Pixel 8", 128, :good), 900, Moment.epoch())
+  board.observe(listing, Product("Pixel 8", 128, :good), from, Moment.epoch())
   terms = Terms { commission_percent: 0, fixed_fee: 0, min_margin: 0 }
-  board.begin_edit(listing, price, 1, terms) else panic("nothing is in its way")
+  board.begin_edit(listing, to, 1, terms) else panic("nothing is in its way")
 }
 
 test "our prices are read" {
@@ -45,7 +45,7 @@ test "an edit is sent once, and only a plain yes confirms it" {
   for (status, expected) in cases {
     var http = web.FakeHttp { replies: [web.reply(status)] }
     with Http = edit http {
-      expect test_market().set_price(permit_for(849.5)).0 == expected
+      expect test_market().send_edit(permit_for(:on_sale(849.5))).0 == expected
     }
 
     expect http.sent.size == 1
@@ -54,9 +54,15 @@ test "an edit is sent once, and only a plain yes confirms it" {
 
 test "an edit is addressed to its listing's id, exactly as that's spelled" {
   id = each("p8", "P8-128_b", "7")
+  call: (Showing, Showing, Str) = each(
+    (:on_sale(900), :on_sale(849.5), "price"),
+    (:on_sale(900), :off_sale, "hide"),
+    (:off_sale, :on_sale(849.5), "show"),
+  )
+  (from, to, action) = call
   var http = web.FakeHttp {}
-  http.by_url["https://market.example/listings/{id}/price"] = web.reply(200)
+  http.by_url["https://market.example/listings/{id}/{action}"] = web.reply(200)
   with Http = edit http {
-    expect test_market().set_price(permit_for(849.5, id)).0 == :confirmed
+    expect test_market().send_edit(permit_for(to, id, from)).0 == :confirmed
   }
 }

@@ -131,7 +131,7 @@ const no_fees = Terms { commission_percent: 0, fixed_fee: 0, min_margin: 0 }
 fn board_of(members: [Member]) -> Board {
   var board = Board()
   for one in members {
-    board.observe(one.id, one.product, one.price, Moment.epoch())
+    board.observe(one.id, one.product, :on_sale(one.price), Moment.epoch())
   }
 
   board
@@ -145,7 +145,7 @@ fn repriced(take members: List<Member>, rules: Rules = Rules {}) -> List<Member>
     move = group.moves[0]
     edit moved = members.first_where(one => one.id == move.listing) else panic("it's a member")
     floor = moved.floor else panic("a listing that can't be edited was moved")
-    expect board.begin_edit(move.listing, move.price, floor, no_fees) is not none
+    expect board.begin_edit(move.listing, :on_sale(move.price), floor, no_fees) is not none
     board.end_edit(move.listing, :applied, Moment.epoch())
     moved.price = move.price
     edits += 1
@@ -191,7 +191,7 @@ test "nothing is left wrong that one allowed edit would mend, or that the seller
     expect stuck.has(one.id) == is_wrong
     if not is_wrong { continue }
     for price in [floor] + members.map(other => other.price) {
-      expect board.begin_edit(one.id, price, floor, no_fees) is none
+      expect board.begin_edit(one.id, :on_sale(price), floor, no_fees) is none
     }
   }
 }

@@ -1,6 +1,5 @@
 // Which listings are left alone for now, so that edits that keep failing can't use up the limit.
-import ./board { Board }
-import ./money { Amount }
+import ./board { Board, Showing }
 
 const first_rest = 10m
 const longest_rest = 24h
@@ -36,12 +35,18 @@ pub fn Rests.note_success(edit self, listing: Str) { @records.swap_remove(listin
 
 // Once a lost edit can no longer take effect, a reading shows whether it did. A price that's
 // neither the old one nor the new shows nothing. Call this before the board takes the reading in.
-pub fn Rests.note_reading(edit self, board: Board, listing: Str, shown: Amount?, asked_at: Moment) {
+pub fn Rests.note_reading(
+  edit self,
+  board: Board,
+  listing: Str,
+  shown: Showing?,
+  asked_at: Moment,
+) {
   slot = board.slots.get(listing) else return
   if slot.status is :in_doubt(sent, until) and until < asked_at {
     if shown == sent {
       @note_success(listing)
-    } else if shown == slot.price {
+    } else if shown == slot.confirmed {
       @note_setback(listing, :no_effect, asked_at)
     }
   }

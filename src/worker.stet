@@ -83,7 +83,7 @@ fn send_edits(setup: Setup) {
 }
 
 fn send_edit(setup: Setup, decision: Decision) {
-  claim before Marketplace.set_price(_, permit) {
+  claim before Marketplace.send_edit(_, permit) {
     permit == decision.permit and Journal.log_decision(_, decision, _) returned _
   }
 
@@ -93,12 +93,12 @@ fn send_edit(setup: Setup, decision: Decision) {
   claim before queue.put<Reply>(_, reply) {
     reply is :answer(about, answer, details, answered_at)
       and about == decision
-      and last Marketplace.set_price(_, decision.permit) returned (answer, details)
-      and after Marketplace.set_price(_, _) returned _ { SteadyClock.now returned answered_at }
+      and last Marketplace.send_edit(_, decision.permit) returned (answer, details)
+      and after Marketplace.send_edit(_, _) returned _ { SteadyClock.now returned answered_at }
   }
 
   setup.journal.log_decision(decision, setup.clock.now())
-  (answer, details) = setup.market.set_price(decision.permit)
+  (answer, details) = setup.market.send_edit(decision.permit)
   _ = queue.put(
     replies,
     :answer(decision, answer, details: details, answered_at: setup.clock.now()),
@@ -242,7 +242,7 @@ fn Worker.handle_reply(edit self, reply: Reply, now: Moment) {
       @engine.end_edit(permit.listing, answer, answered_at)
       @setup.journal.log_answer(decision, answer, details, answered_at)
       say(
-        "{permit.listing}: {decision.from} -> {permit.price} {outcome_of(answer)}: {decision.reason.explain()}"
+        "{permit.listing}: {permit.from.describe()} -> {permit.to.describe()} {outcome_of(answer)}: {decision.reason.explain()}"
       )
     }
   }
