@@ -94,8 +94,9 @@ pub spec fn same_apart_from(listing: Str, before: Map<Text, Slot>, now: Map<Text
   every other: Text { other == listing or now.get(other) == before.get(other) }
 }
 
-fn Slot.allows_for(self, showing: Showing) -> Bool {
-  showing == @confirmed or showing == @expected()
+// A listing that's missing or off sale is in nobody's way, so any slot allows for that.
+fn Slot.allows_for(self, shown: Showing?) -> Bool {
+  shown?.price() is none or shown == @confirmed or shown == @expected()
 }
 
 fn Showing.is_over(self, price: Amount) -> Bool { self is :on_sale(own) and own > price }
@@ -196,7 +197,7 @@ pub fn Board.observe(edit self, listing: Str, product: Product, shown: Showing?,
 
   // A price is known if the board allows for the one that was shown. If it doesn't, the price is
   // unknown while an edit is in doubt, and otherwise the reading is just out of date.
-  claim if shown is some(showing) and not may_show(@slots[listing], showing) {
+  claim if shown is some(:on_sale(price)) and not may_show(@slots[listing], :on_sale(price)) {
     @unpriced.get(listing)
       == if @slots[listing].status is :in_doubt(_, _) {
         product
@@ -219,7 +220,7 @@ pub fn Board.observe(edit self, listing: Str, product: Product, shown: Showing?,
     }
 
     if not is_fresh {
-      if slot.allows_for(shown else slot.confirmed) {
+      if slot.allows_for(shown) {
         @unpriced.swap_remove(listing)
       } else if slot.status is :in_doubt(_, _) {
         @unpriced[listing] = product  // Someone else has changed it, and our edit still may.

@@ -109,3 +109,11 @@ test "a listing comes back only over its floor and in order, and counts from whe
   board.end_edit("fair", outcome, start + 1s)
   expect board.allows("good", 940) == (outcome is :not_applied)
 }
+
+test "a listing that's hidden by hand after a lost edit doesn't hold up its model" {
+  var board = board_of(900, 1000)
+  expect board.allows("good", 920)
+  board.end_edit("good", :unknown(until: start + 30s), start)
+  board.observe("good", good, :off_sale, start + 10s)
+  expect board.allows("fair", 800)
+}

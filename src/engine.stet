@@ -26,10 +26,21 @@ pub data Memory { rivals: Rivals = Rivals(), budget: Budget = Budget() }
 pub data Decision { permit: Edit, reason: Reason, goal: Text, need: Need, stake: Zloty }
 
 // The marketplace's list of our prices. A listing that's `unpriced` is there with no usable price.
-pub data Reading { prices: Map<Text, Amount>, unpriced: Set<Text> = Set() }
+pub data Reading {
+  prices: Map<Text, Amount>,
+  unpriced: Set<Text> = Set(),
+  off_sale: Set<Text> = Set(),
+}
 
-// Returns none if the listing isn't there.
-fn Reading.showing(self, listing: Str) -> Showing? { :on_sale(try @prices.get(listing)) }
+// Returns none if the listing isn't there. If it's there twice, it's safer to take it to be on
+// sale.
+fn Reading.showing(self, listing: Str) -> Showing? {
+  claim result?.price() == @prices.get(listing)
+  claim (result is none) == not (@prices.has(listing) or @off_sale.has(listing))
+
+  if @prices.get(listing) is some(price) { return :on_sale(price) }
+  if @off_sale.has(listing) { :off_sale } else { none }
+}
 
 // How an edit ended.
 pub type Answer =
@@ -97,7 +108,7 @@ pub fn Engine.observe(edit self, reading: Reading, asked_at: Moment) {
   // Otherwise the board is told of every listing, with that listing's own product and price.
   claim before Board.observe(_, id, product, shown, at) {
     at == asked_at
-      and shown == reading.prices.get(id).map(price => Showing.on_sale(price))
+      and shown == reading.showing(id)
       and not reading.unpriced.has(id)
       and any listing in (old self).shop.listings {
         listing.id == id and listing.product() == product
@@ -380,12 +391,13 @@ pub fn Engine.warnings(self, stuck: [(Text, Need)], now: Moment) -> List<Text> {
 }
 
 fn Engine.obstacle(self, listing: Str, now: Moment) -> Text? {
-  if not @board.slots.has(listing) {
+  slot = @board.slots.get(listing) else {
     is_in_stock = @stocks.get(listing) is some(stock) and stock.phones > 0
     is_missing = @read_at is not none and not @board.unpriced.has(listing)
     return if is_in_stock and is_missing { "it isn't on the marketplace" } else { none }
   }
 
+  if slot.expected() is :off_sale { return none }
   stock = @stocks.get(listing) else return "the ledger has no cost for it"
   if @shop.terms.floor(stock.cost) is none { return "no price is high enough for its cost" }
   (try @rests.cause(listing, now)).warning

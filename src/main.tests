@@ -14,6 +14,8 @@ with scenarios
 // ## The fake marketplace, which checks the seller's rules at every edit
 
 data Priced is Json { id: Text = "", price: Zloty }
+data Hidden { id: Text, price: Zloty?, on_sale: Bool }
+Hidden is Json { writes_null = true }
 
 const opening_order: List<(Text, Text)> = [
   ("fair", "good"),
@@ -41,6 +43,7 @@ fn prices_of(in_order: [Zloty; 6]) -> Map<Text, Zloty> {
 
 shared type Market {
   prices: Map<Text, Zloty> = prices_of([900, 950, 1000, 1100, 1150, 1200]),
+  hidden: Set<Text> = Set(),
   order: List<(Text, Text)> = opening_order,  // pairs of a worse listing and a better one
   limit: Limit = Limit { edits: 5, per_seconds: 1m },
   accepted: List<Text> = [],
@@ -50,6 +53,7 @@ shared type Market {
   refusing: Set<Text> = Set(),
   unpriced: Set<Text> = Set(),  // ids that readings show with `no_price`
   no_price: Text = `,"price":null`,
+  are_hidden_prices_null: Bool = false,
   strays: List<Text> = [],  // entries that aren't the shop's
   // The seller's own books, which the prices are checked against.
   shelf: List<Phone> = opening_phones,
@@ -68,7 +72,13 @@ Market is Peers {
       ["GET", "listings"] if @do_readings_fail => FakeResponse { status: 503 }
       ["GET", "listings"] => {
         priced = @prices.filter_map((id, price) => {
-          if @unpriced.has(id) { none } else { json.encode(Priced { id, price }) }
+          if @unpriced.has(id) { return none }
+          if not @hidden.has(id) { return json.encode(Priced { id, price }) }
+          json.encode(Hidden {
+            id,
+            price: if @are_hidden_prices_null { none } else { price },
+            on_sale: false,
+          })
         })
 
         unpriced = @unpriced.keys().map(id => "\{\"id\":\"{id}\"{@no_price}}")
@@ -84,6 +94,7 @@ Market is Peers {
         @prices[id] = price
         @accepted.push("{id} {price}")
         for (worse, better) in @order {
+          if @hidden.has(worse) or @hidden.has(better) { continue }
           if id == worse or id == better { expect @prices[worse] <= @prices[better] }
         }
 
@@ -686,6 +697,20 @@ test "nothing is sent from a ledger that's rewritten in place, until it's restor
     }
 
     expect finish(process) == 0 and Peers.accepted == ["good 599.00"]
+  })
+}
+
+test "a listing that's off sale is left alone and left out, with no warning" {
+  with_shop(() => {
+    costs: List<Int> = each([], [400], [900])
+    set_up_shop([
+      Item { id: "c", grade: :fair, list_price: 900, costs },
+      Item { id: "b", grade: :good, list_price: 950 },
+    ])
+    Peers.hidden.add("c")
+    Peers.are_hidden_prices_null = each(true, false)
+    expect run_command(arguments, input: offer("Ann", "good", 700, model: "iPhone 13"))
+      == CommandResult { stdout: "b: 950.00 -> 699.00 confirmed: to beat ann at 700.00\n" }
   })
 }
 

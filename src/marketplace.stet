@@ -16,6 +16,7 @@ pub fn from_env() -> Marketplace {
 data Listings is Json { listings: List<json.RawJson> }
 data Named is Json { id: Text }
 data Priced is Json { price: Amount }
+data Availability is Json { on_sale: Bool = true }
 
 pub fn Marketplace.prices(self) -> Reading {
   claim if succeeds {
@@ -25,20 +26,31 @@ pub fn Marketplace.prices(self) -> Reading {
   reading_of(@api.get_json<Listings>("/listings").listings)
 }
 
-// A listing is left out only if the marketplace left it out, and no price is made up.
+// A listing is left out or taken to be off sale only if the marketplace said so, and no price is
+// made up.
 spec fn is_true_to(reading: Reading, entries: [json.RawJson]) -> Bool {
   (every entry in entries {
     if json.try_decode<Named>(entry.text()) is some(named) {
-      if json.try_decode<Priced>(entry.text()) is none {
+      on_sale = json.try_decode<Availability>(entry.text())?.on_sale
+      if on_sale == false {
+        reading.off_sale.has(named.id)
+      } else if on_sale is none or json.try_decode<Priced>(entry.text()) is none {
         reading.unpriced.has(named.id)
       } else {
         reading.prices.has(named.id)
       }
     }
   })
+    and (every id in reading.off_sale {
+      any entry in entries {
+        json.try_decode<Named>(entry.text())?.id == id
+          and json.try_decode<Availability>(entry.text())?.on_sale == false
+      }
+    })
     and every id, price in reading.prices {
       any entry in entries {
         json.try_decode<Named>(entry.text())?.id == id
+          and json.try_decode<Availability>(entry.text())?.on_sale == true
           and json.try_decode<Priced>(entry.text())?.price == price
       }
     }
@@ -50,7 +62,10 @@ fn reading_of(entries: [json.RawJson]) -> Reading {
   var reading = Reading { prices: Map() }
   for entry in entries {
     named = json.try_decode<Named>(entry.text()) else continue
-    if json.try_decode<Priced>(entry.text()) is some(priced) {
+    on_sale = json.try_decode<Availability>(entry.text())?.on_sale
+    if on_sale == false {
+      reading.off_sale.add(named.id)
+    } else if on_sale == true and json.try_decode<Priced>(entry.text()) is some(priced) {
       reading.prices[named.id] = priced.price
     } else {
       reading.unpriced.add(named.id)

@@ -29,6 +29,27 @@ test "a listing isn't taken for missing or unpriced because of its other fields"
   }
 }
 
+fn reading_with(fields: Str) -> Reading {
+  var http = web.FakeHttp {
+    replies: [web.reply(200, "\{\"listings\":[\{\"id\":\"p8\"{fields}}]}")],
+  }
+
+  with Http = edit http { test_market().prices() }
+}
+
+test "the price of a listing that's off sale is ignored" {
+  price = each(`,"price":900`, `,"price":null`, `,"price":1,"price":2`, "")
+  expect reading_with(price + `,"on_sale":false`)
+    == Reading { prices: Map(), off_sale: Set.of(["p8"]) }
+}
+
+test "an on_sale that's neither true nor false counts as an unusable price" {
+  expect reading_with(`,"price":900,"on_sale":true`) == reading_with(`,"price":900`)
+  value = each("null", "0", `"false"`, "[]", `false,"on_sale":true`)
+  expect reading_with(`,"price":900,"on_sale":` + value)
+    == Reading { prices: Map(), unpriced: Set.of(["p8"]) }
+}
+
 test "an edit is sent once, and only a plain yes confirms it" {
   cases: List<(u16, Answer)> = [
     (200, :confirmed),
