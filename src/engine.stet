@@ -180,7 +180,7 @@ pub fn Engine.make_plan(edit self, now: Moment) -> Plan {
   @memory.rivals.forget_old(@shop.contests, now)
   members = @shop.listings.filter_map(listing => @member(listing, now))
   by_model = members.group_by(member => member.product.model)
-  plan.make(by_model.map((_, relatives) => Family(relatives)), @shop.pricing)
+  plan.make(by_model.map((_, relatives) => Family(relatives)), [], @shop.pricing)
 }
 
 // Whether an edit that's open, or in doubt, puts right a price that's under its floor or out of
@@ -233,27 +233,25 @@ pub fn Engine.begin_edits(edit self, groups: [Group], now: Moment) -> List<Decis
   // No edit begins unless a good reading was asked for in the last minute.
   claim result.is_empty() or (old @read_at is some(read_at) and now - read_at <= 60s)
 
-  // A listing that's only off its target gets no edit while the plan has anything to mend.
-  claim if groups.any(group => group.need is not :off_target) {
-    every decision in result { decision.need is not :off_target }
+  // While the plan has anything to mend, no edit begins for any other need.
+  claim if groups.any(group => group.need is :under_floor | :out_of_order) {
+    every decision in result { decision.need is :under_floor | :out_of_order }
   }
 
   if @read_at is none or @is_reading_old(now) { return [] }
 
-  is_mending = groups.any(group => group.need is not :off_target) or @awaits_mending()
+  is_mending = groups.any(group => group.need.is_mending) or @awaits_mending()
   room = @memory.budget.room(@shop.edit_limit, now)
-  var decisions = List<Decision>(), provided_for = Set<(Text, Amount)>(), tried = Set<Text>()
+  var decisions = List<Decision>(), provided_for = Set<(Text, Showing)>(), tried = Set<Text>()
   for group in groups {
     invariant @memory.budget.room(@shop.edit_limit, now) >= room - provided_for.size
 
-    if is_mending and group.need is :off_target { continue }
+    if is_mending and not group.need.is_mending { continue }
     for move in group.moves {
       if provided_for.size >= room or @memory.budget.open >= max_open_edits { return decisions }
 
       // A listing that has to go past its target and back needs room for both edits.
-      if not provided_for.add((move.listing, move.price)) or not tried.add(move.listing) {
-        continue
-      }
+      if not provided_for.add((move.listing, move.to)) or not tried.add(move.listing) { continue }
 
       if @begin(group, move, now) is some(decision) { decisions.push(decision) }
     }
@@ -273,7 +271,7 @@ fn Engine.begin(edit self, group: Group, move: Move, now: Moment) -> Decision? {
 
   claim if result is some(decision) {
     decision.permit.listing == move.listing
-      and decision.permit.to == :on_sale(move.price)
+      and decision.permit.to == move.to
       and decision.reason == move.reason
   } else {
     identical(self, old self)
@@ -283,12 +281,12 @@ fn Engine.begin(edit self, group: Group, move: Move, now: Moment) -> Decision? {
   claim @memory.rivals.keeps_pauses_of(old @memory.rivals, now)
 
   cost = @stocks.get(move.listing)?.cost
-  permit = try @board.begin_edit(move.listing, :on_sale(move.price), cost, @shop.terms)
+  permit = try @board.begin_edit(move.listing, move.to, cost, @shop.terms)
   slot = @board.slots[move.listing]
 
   // allow(slow-guard): The budget is short, and edits are rare.
   @memory.budget.spend(@shop.edit_limit, now)
-  @memory.rivals.note_our_price(slot.product, move.price, now)
+  if move.to is :on_sale(price) { @memory.rivals.note_our_price(slot.product, price, now) }
 
   // A rival may answer this edit before the cut that it prepares for is sent, time after time. So
   // that contest has to count from here.

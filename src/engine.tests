@@ -319,7 +319,7 @@ test "from any prices, a trifle leaves room for each planned edit, and no room g
     decisions = engine.begin_edits(groups, start)
     expect not decisions.is_empty()
     if decisions.any(decision => decision.goal == "trifle") {
-      planned = groups.flat_map(group => group.moves.map(move => (move.listing, move.price)))
+      planned = groups.flat_map(group => group.moves.map(move => (move.listing, move.to)))
       expect Set.of(planned).size <= edits - spent
     }
 

@@ -1,17 +1,27 @@
 // Chooses which targets are worth reaching, and finds a safe order of edits for each.
+import ./board { Showing }
 import ./money { Amount, Zloty }
 import ./product { Product }
-import ./targets { Family, Reason, Rules, Target }
+import ./targets { Family, Member, Reason, Rules, Target }
 
-// Why a listing needs an edit, with the most pressing first.
-pub type Need = under_floor | out_of_order | off_target
+// Why a listing needs an edit. The lowest rank is the most pressing.
+pub table Need | rank: Int | is_mending: Bool {
+  under_floor  | 0         | true
+  out_of_order | 1         | true
+  sold_out     | 2         | false
+  off_target   | 3         | false
+}
 
 // A cut to a better listing, which is still to be sent.
 pub data ComingCut { product: Product, price: Amount }
 
-pub data Move { listing: Text, price: Amount, reason: Reason, prepares_for: ComingCut? }
+pub data Move { listing: Text, to: Showing, reason: Reason, prepares_for: ComingCut? }
 
-// The edits that take one listing to its target. Its own is the last, and the others clear its way.
+fn take_off(member: Member) -> Move {
+  Move { listing: member.id, to: :off_sale, reason: :sold_out, prepares_for: none }
+}
+
+// The edits that meet one listing's need. Any of its own is the last, and the others clear its way.
 pub data Group { goal: Text, need: Need, stake: Zloty, moves: List<Move> }
 
 pub data Plan {
@@ -22,13 +32,15 @@ pub data Plan {
 // Whether the second group should get scarce edits before the first. Less than a grosz for each
 // edit makes no difference.
 spec fn is_outranked(first: Group, second: Group) -> Bool {
-  Int(second.need) < Int(first.need)
-    or (second.need == first.need
+  second.need.rank < first.need.rank
+    or (second.need.rank == first.need.rank
       and second.stake.units / max(second.moves.size, 1)
         > first.stake.units / max(first.moves.size, 1))
 }
 
-pub fn make(families: [Family], rules: Rules) -> Plan {
+// `leaving` has the listings that are to be taken off sale, in the shop file's order. They're in no
+// family, so the targets leave them out.
+pub fn make(families: [Family], leaving: [Member], rules: Rules) -> Plan {
   claim every later in 0..result.groups.size {
     every earlier in 0..later {
       not is_outranked(result.groups[earlier], result.groups[later])
@@ -37,30 +49,63 @@ pub fn make(families: [Family], rules: Rules) -> Plan {
 
   var plan = Plan { groups: [], stuck: [] }
   for family in families {
-    targets = family.targets(rules)
-    for at, member in family.members {
-      stake = (targets[at].price - member.price).abs() * member.phones_at_stake
-      need = need_of(family, at, stake, rules) else continue
-      if meet_need(family, targets, at, need) is some(moves) {
-        if not moves.is_empty() {
-          plan.groups.push(Group { goal: member.id, need, stake, moves })
-        }
-      } else if need is not :off_target {
-        plan.stuck.push((member.id, need))
-      }
-    }
+    model = family.members.first()?.product.model
+    plan.add_family(family, leaving.filter(one => one.product.model == model), rules)
   }
 
-  plan.groups.sort_by(group => (Int(group.need), -group.stake.div(group.moves.size, :down).units))
+  plan.add_leaving(families, leaving)
+  plan.groups.sort_by(group => (group.need.rank, -group.stake.div(group.moves.size, :down).units))
   plan
 }
 
-fn need_of(family: Family, at: Int, stake: Zloty, rules: Rules) -> Need? {
+fn Plan.add_family(edit self, family: Family, leaving: [Member], rules: Rules) {
+  targets = family.targets(rules)
+  for at, member in family.members {
+    stake = (targets[at].price - member.price).abs() * member.phones_at_stake
+    need = need_of(family, leaving, at, stake, rules) else continue
+    moves = if need.is_mending {
+      mend(family, leaving, targets, at, need)
+    } else {
+      route(family, targets, at)
+    }
+
+    if moves is some(found) {
+      if not found.is_empty() {
+        @groups.push(Group { goal: member.id, need, stake, moves: found })
+      }
+    } else if need.is_mending {
+      @stuck.push((member.id, need))
+    }
+  }
+}
+
+// Taking a listing off mends the order, if it clashes with one that no other mending will move.
+fn Plan.add_leaving(edit self, families: [Family], leaving: [Member]) {
+  var mended = Set<Text>()
+  for group in @groups {
+    if group.need.is_mending { mended.extend(group.moves.map(move => move.listing)) }
+  }
+
+  for one in leaving {
+    is_mending = is_out_of_order(one, leaving, mended)
+      or families.any(family => is_out_of_order(one, family.members, mended))
+    if is_mending { mended.add(one.id) }
+    need: Need = if is_mending { :out_of_order } else { :sold_out }
+    @groups.push(Group { goal: one.id, need, stake: 0, moves: [take_off(one)] })
+  }
+}
+
+fn is_out_of_order(one: Member, others: [Member], except: Set<Text>) -> Bool {
+  others.any(other => other.clashes_with(one.product, one.price) and not except.has(other.id))
+}
+
+fn need_of(family: Family, leaving: [Member], at: Int, stake: Zloty, rules: Rules) -> Need? {
   members = family.members
   price = members[at].price
   floor = try members[at].floor
   if price < floor and members[at].phones_at_stake > 0 { return :under_floor }
   if not clashes(family, at).is_empty() { return :out_of_order }
+  if leaving.any(one => one.clashes_with(members[at].product, price)) { return :out_of_order }
   if stake > 0 and stake >= rules.min_stake { :off_target } else { none }
 }
 
@@ -71,9 +116,32 @@ fn clashes(family: Family, at: Int) -> List<Int> {
     + family.above(at).filter(i => members[i].price < members[at].price)
 }
 
+// Any other taking off waits for mending, so those that are in its way have to be part of it.
+fn mend(
+  family: Family,
+  leaving: [Member],
+  targets: [Target],
+  goal: Int,
+  need: Need,
+) -> List<Move>? {
+  if need is :out_of_order and clashes(family, goal).is_empty() {
+    member = family.members[goal]
+    return leaving
+      .filter(one => one.clashes_with(member.product, member.price))
+      .map(one => take_off(one))
+  }
+
+  moves = try reprice_to_mend(family, targets, goal, need)
+  in_the_way = leaving.filter(one => moves.any(move => {
+    move.to is :on_sale(price)
+      and one.clashes_with(family.members[family.position_of(move.listing)].product, price)
+  }))
+
+  in_the_way.map(one => take_off(one)) + moves
+}
+
 // Returns no moves if it's for other listings to move, and none if nothing can be done.
-fn meet_need(family: Family, targets: [Target], goal: Int, need: Need) -> List<Move>? {
-  if need is :off_target { return route(family, targets, goal) }
+fn reprice_to_mend(family: Family, targets: [Target], goal: Int, need: Need) -> List<Move>? {
   if route(family, targets, goal) is some(moves) and not moves.is_empty() { return moves }
 
   others = clashes(family, goal)
@@ -94,7 +162,7 @@ fn route(family: Family, targets: [Target], goal: Int) -> List<Move>? {
     prices[at] = step.price
     moves.push(Move {
       listing: family.members[at].id,
-      price: step.price,
+      to: :on_sale(step.price),
       reason: step.reason,
       prepares_for: coming_cut(family, targets, at),
     })
@@ -113,7 +181,12 @@ fn nearest_move(family: Family, target: Target, at: Int) -> Move? {
   for i in family.below(at) { step.at_least(members[i].price, :stay_above(members[i].id)) }
   if family.above(at).any(i => members[i].price < step.price) { return none }
 
-  Move { listing: members[at].id, price: step.price, reason: step.reason, prepares_for: none }
+  Move {
+    listing: members[at].id,
+    to: :on_sale(step.price),
+    reason: step.reason,
+    prepares_for: none,
+  }
 }
 
 // Mends a listing whose target is out of reach, once the better ones that are under its floor have
@@ -124,8 +197,8 @@ fn lift_and_mend(family: Family, targets: [Target], goal: Int) -> List<Move>? {
   for better in family.above(goal) {
     if members[better].price >= floor { continue }
     for move in try route(Family(copy members), targets, better) {
-      edit moved = members.first_where(one => one.id == move.listing) else panic("it's a relative")
-      moved.price = move.price
+      members[family.position_of(move.listing)].price =
+        move.to.price() else panic("a route only reprices")
       moves.push(move)
     }
   }
@@ -136,9 +209,7 @@ fn lift_and_mend(family: Family, targets: [Target], goal: Int) -> List<Move>? {
 // The cut that pulls this listing's target down, perhaps by way of those in between.
 fn coming_cut(family: Family, targets: [Target], at: Int) -> ComingCut? {
   var leader = at
-  while targets[leader].reason is :stay_below(better) {
-    leader = family.members.find_where(member => member.id == better) else panic("it's a relative")
-  }
+  while targets[leader].reason is :stay_below(better) { leader = family.position_of(better) }
 
   member = family.members[leader]
   if leader == at or targets[leader].price >= member.price { return none }

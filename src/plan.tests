@@ -4,11 +4,15 @@ import ./rivals { Standing }
 import ./samples { Sketch, Step, family_of, member }
 import ./targets { Member }
 
-fn plan_for(take members: List<Member>) -> Plan { make([Family(members)], Rules {}) }
+fn plan_for(take members: List<Member>, leaving: [Member] = []) -> Plan {
+  make([Family(members)], leaving, Rules {})
+}
+
+fn Move.price(self) -> Amount { @to.price() else panic("no listing is leaving") }
 
 fn moves_for(plan: Plan, goal: Str) -> List<Text> {
   group = plan.groups.first_where(group => group.goal == goal) else return []
-  group.moves.map(move => "{move.listing} {move.price}")
+  group.moves.map(move => "{move.listing} {move.to.describe()}")
 }
 
 test "a cut starts with the worst grade" {
@@ -53,7 +57,7 @@ test "mending comes first, and then the most money for each edit" {
     ]),
     Family([Member { ..member(:good, 499.99, ann: 501), id: "under its floor" }]),
   ]
-  expect make(families, Rules {}).groups.map(group => group.goal)
+  expect make(families, [], Rules {}).groups.map(group => group.goal)
     == ["under its floor", "128-fair", "120 in one edit", "100 in one edit", "150 in two edits"]
 }
 
@@ -126,6 +130,50 @@ test "a sold-out listing goes up to its floor if mending the order needs the hea
     == ["128-like_new 2000.00", "128-very_good 1200.00", "128-good 1100.00", "128-fair 950.00"]
 }
 
+// ## Taking off
+
+fn ranked(plan: Plan) -> List<Text> {
+  plan.groups.map(group => {
+    "{group.need.name}: {group.moves.map(move => "{move.listing} {move.to.describe()}").join(", ")}"
+  })
+}
+
+test "taking off comes after mending, in the order given, and before any stake" {
+  families = [
+    Family([Member { ..member(:good, 1000, ann: 601), id: "rich" }]),
+    Family([Member { ..member(:good, 499, ann: 501), id: "cheap" }]),
+  ]
+  expect ranked(make(families, [member(:like_new, 3000), member(:fair, 400)], Rules {})) == [
+    "under_floor: cheap 500.00",
+    "sold_out: 128-like_new off sale",
+    "sold_out: 128-fair off sale",
+    "off_target: rich 600.00",
+  ]
+}
+
+test "taking off counts as mending a floor only if it's in the way" {
+  leaving = [member(:good, 900), member(:like_new, 960)]
+  expect ranked(plan_for([member(:fair, 499, ann: 951)], leaving)) == [
+    "under_floor: 128-good off sale, 128-fair 950.00",
+    "sold_out: 128-good off sale",
+    "sold_out: 128-like_new off sale",
+  ]
+}
+
+test "a listing that's out of order only with one that's leaving is mended by taking that off" {
+  plan = plan_for([member(:good, 800, ann: 701)], [member(:fair, 900)])
+  expect ranked(plan)[0] == "out_of_order: 128-fair off sale" and plan.groups[0].stake == 100
+}
+
+test "taking off mends the order with a listing that can't be edited, or is leaving too" {
+  (fair, good) = (member(:fair, 900), Member { ..member(:good, 800), floor: none })
+  expect ranked(plan_for([good], [fair])) == ["out_of_order: 128-fair off sale"]
+  expect ranked(plan_for([], [fair, good]))
+    == ["out_of_order: 128-fair off sale", "sold_out: 128-good off sale"]
+}
+
+// ## From any prices
+
 const no_fees = Terms { commission_percent: 0, fixed_fee: 0, min_margin: 0 }
 
 fn board_of(members: [Member]) -> Board {
@@ -141,13 +189,13 @@ fn board_of(members: [Member]) -> Board {
 // confirmation.
 fn repriced(take members: List<Member>, rules: Rules = Rules {}) -> List<Member> {
   var board = board_of(members), edits = 0
-  while make([Family(members)], rules).groups.first() is some(group) {
+  while make([Family(members)], [], rules).groups.first() is some(group) {
     move = group.moves[0]
     edit moved = members.first_where(one => one.id == move.listing) else panic("it's a member")
     floor = moved.floor else panic("a listing that can't be edited was moved")
-    expect board.begin_edit(move.listing, :on_sale(move.price), floor, no_fees) is not none
+    expect board.begin_edit(move.listing, move.to, floor, no_fees) is not none
     board.end_edit(move.listing, :applied, Moment.epoch())
-    moved.price = move.price
+    moved.price = move.price()
     edits += 1
     expect edits <= 2 * members.size
   }
@@ -254,13 +302,13 @@ test "each move's reason is true of its price" (sketches: List<Sketch>) {
     moved = by_id[move.listing]
     expect match move.reason {
       :undercut(seller, price) =>
-        moved.offers.has(Standing { seller, price }) and move.price == price - 1
-      :list_price => move.price == moved.list_price
-      :floor => move.price == moved.floor
+        moved.offers.has(Standing { seller, price }) and move.price() == price - 1
+      :list_price => move.price() == moved.list_price
+      :floor => move.price() == moved.floor
       :stay_above(worse) => by_id[worse].product.is_below(moved.product)
       :stay_below(better) => moved.product.is_below(by_id[better].product)
-      :contest_paused(_) => false
-      :unchanged => move.price == moved.price  // It's on its way back from making room.
+      :contest_paused(_) | :sold_out => false
+      :unchanged => move.price() == moved.price  // It's on its way back from making room.
     }
   }
 }

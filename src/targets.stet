@@ -24,12 +24,21 @@ pub data Member {
   offers: List<Standing> = [],
 }
 
+// Whether this one is out of order with a listing of that product at that price.
+pub fn Member.clashes_with(self, product: Product, price: Amount) -> Bool {
+  (@price > price and @product.is_below(product)) or (@price < price and product.is_below(@product))
+}
+
 // The listings of one model. Each comes after all those that are below it.
 pub type Family { pub readonly members: List<Member> }
 
 pub fn Family.new(take members: List<Member>) -> Family {
   members.sort_by(member => (member.product.storage_gb, Int(member.product.grade)))
   Family { members }
+}
+
+pub fn Family.position_of(self, listing: Str) -> Int {
+  @members.find_where(member => member.id == listing) else panic("it's a relative")
 }
 
 // The positions of the members that have to cost no more than this one.
@@ -52,6 +61,7 @@ pub type Reason =
   | stay_above(listing: Text)
   | stay_below(listing: Text)
   | unchanged
+  | sold_out
 
 pub fn Reason.explain(self) -> Text {
   claim not result.is_empty()
@@ -64,6 +74,7 @@ pub fn Reason.explain(self) -> Text {
     :stay_above(listing) => "to stay above {listing}"
     :stay_below(listing) => "to stay below {listing}"
     :unchanged => "no reason to change"
+    :sold_out => "no phone in stock"
   }
 }
 
