@@ -148,6 +148,29 @@ fn Engine.is_reading_old(self, now: Moment) -> Bool {
   @read_at is some(read_at) and now - read_at > max_reading_age
 }
 
+// What a listing's stock calls for.
+table Duty | verb: Str {
+  reprice  | "repriced"
+  take_off | "taken off sale"
+}
+
+// Returns none if the listing is to stay off sale.
+table duty_for(follows_stock: Bool, has_phone: Bool, showing: Showing) -> Duty? {
+  true | false | :on_sale(_) => :take_off
+  _    | _     | :on_sale(_) => :reprice
+  _    | _     | :off_sale   => none
+}
+
+fn Engine.has_phone(self, listing: Str) -> Bool {
+  @stocks.get(listing) is some(stock) and stock.phones > 0
+}
+
+// Returns none if the listing is to stay off sale, or isn't on the marketplace.
+fn Engine.duty(self, listing: Listing) -> Duty? {
+  slot = try @board.slots.get(listing.id)
+  duty_for(@shop.follows_stock(listing), @has_phone(listing.id), slot.expected())
+}
+
 // Returns none if the listing isn't on sale, or one of its model has an unknown price.
 fn Engine.member(self, listing: Listing, now: Moment) -> Member? {
   slot = try @board.slots.get(listing.id)
@@ -178,9 +201,18 @@ pub fn Engine.make_plan(edit self, now: Moment) -> Plan {
   claim @memory.rivals.keeps_pauses_of(old @memory.rivals, now)
 
   @memory.rivals.forget_old(@shop.contests, now)
-  members = @shop.listings.filter_map(listing => @member(listing, now))
+  var members = List<Member>(), leaving = List<Member>()
+  for listing in @shop.listings {
+    member = @member(listing, now) else continue
+    if @duty(listing) is some(:take_off) and @rests.cause(listing.id, now) is none {
+      leaving.push(member)
+    } else {
+      members.push(member)
+    }
+  }
+
   by_model = members.group_by(member => member.product.model)
-  plan.make(by_model.map((_, relatives) => Family(relatives)), [], @shop.pricing)
+  plan.make(by_model.map((_, relatives) => Family(relatives)), leaving, @shop.pricing)
 }
 
 // Whether an edit that's open, or in doubt, puts right a price that's under its floor or out of
@@ -201,6 +233,16 @@ fn Engine.sells_at_a_loss(self, listing: Str, price: Amount) -> Bool {
     and price < floor
 }
 
+spec fn heeds_stock(permit: Edit, shop: Shop, stocks: Map<Text, Stock>) -> Bool {
+  if permit.from is :off_sale or permit.to is :off_sale {
+    (permit.to is :on_sale(_)) == (stocks.get(permit.listing) is some(stock) and stock.phones > 0)
+      and any listing in shop.listings {
+        listing.id == permit.listing
+          and (listing.follow_stock == true or (listing.follow_stock is none and shop.follow_stock))
+      }
+  }
+}
+
 // Begins the edits that can be sent now. A group that's waiting for a confirmation keeps room in
 // the budget for the rest of its edits, so that less valuable ones can't take it meanwhile.
 // Mending can call for edits that aren't in the plan yet, so until it's done it keeps all the room.
@@ -211,6 +253,10 @@ pub fn Engine.begin_edits(edit self, groups: [Group], now: Moment) -> List<Decis
         and earns_margin(price, stock.cost, old @shop.terms)
     }
   }
+
+  // Only a listing that follows stock is taken off or brought back, and only as its stock calls
+  // for.
+  claim every decision in result { heeds_stock(decision.permit, old @shop, old @stocks) }
 
   // The board knows of every edit that's returned, and of no other.
   claim every decision in result {
@@ -269,6 +315,8 @@ fn Engine.begin(edit self, group: Group, move: Move, now: Moment) -> Decision? {
       and decision.permit.terms == @shop.terms
   }
 
+  claim if result is some(decision) { heeds_stock(decision.permit, @shop, @stocks) }
+
   claim if result is some(decision) {
     decision.permit.listing == move.listing
       and decision.permit.to == move.to
@@ -280,9 +328,15 @@ fn Engine.begin(edit self, group: Group, move: Move, now: Moment) -> Decision? {
   claim same_apart_from(move.listing, old @board.slots, @board.slots)
   claim @memory.rivals.keeps_pauses_of(old @memory.rivals, now)
 
+  slot = try @board.slots.get(move.listing)
+  if slot.confirmed is :off_sale or move.to is :off_sale {
+    listing = try @shop.listings.first_where(one => one.id == move.listing)
+    if not @shop.follows_stock(listing) { return none }
+    if @has_phone(move.listing) != (move.to is :on_sale(_)) { return none }
+  }
+
   cost = @stocks.get(move.listing)?.cost
   permit = try @board.begin_edit(move.listing, move.to, cost, @shop.terms)
-  slot = @board.slots[move.listing]
 
   // allow(slow-guard): The budget is short, and edits are rare.
   @memory.budget.spend(@shop.edit_limit, now)
@@ -334,8 +388,9 @@ pub fn Engine.end_edit(edit self, listing: Str, answer: Answer, now: Moment) {
     }
     :lost => @board.end_edit(listing, :unknown(until: settled_at), now)
     :refused | :unsendable => {
+      is_hiding = @board.slots[listing].expected() is :off_sale
+      @rests.note_setback(listing, if is_hiding { :hide_refused } else { :refused }, now)
       @board.end_edit(listing, :not_applied, now)
-      @rests.note_setback(listing, :refused, now)
     }
     :try_later(delay) | :unsent(delay) => {
       @board.end_edit(listing, :not_applied, now)
@@ -358,7 +413,8 @@ pub fn Engine.is_settled(self) -> Bool {
 // What the seller should look into, because no edit can put it right.
 pub fn Engine.warnings(self, stuck: [(Text, Need)], now: Moment) -> List<Text> {
   var warnings = @shop.listings.filter_map(listing => {
-    "{listing.id} can't be repriced: {try @obstacle(listing.id, now)}"
+    obstacle = try @obstacle(listing, now)
+    "{listing.id} can't be {(@duty(listing) else :reprice).verb}: {obstacle}"
   })
 
   if @is_reading_old(now) {
@@ -388,15 +444,16 @@ pub fn Engine.warnings(self, stuck: [(Text, Need)], now: Moment) -> List<Text> {
   warnings
 }
 
-fn Engine.obstacle(self, listing: Str, now: Moment) -> Text? {
-  slot = @board.slots.get(listing) else {
-    is_in_stock = @stocks.get(listing) is some(stock) and stock.phones > 0
-    is_missing = @read_at is not none and not @board.unpriced.has(listing)
-    return if is_in_stock and is_missing { "it isn't on the marketplace" } else { none }
+fn Engine.obstacle(self, listing: Listing, now: Moment) -> Text? {
+  if not @board.slots.has(listing.id) {
+    is_missing = @read_at is not none and not @board.unpriced.has(listing.id)
+    return if @has_phone(listing.id) and is_missing { "it isn't on the marketplace" } else { none }
   }
 
-  if slot.expected() is :off_sale { return none }
-  stock = @stocks.get(listing) else return "the ledger has no cost for it"
-  if @shop.terms.floor(stock.cost) is none { return "no price is high enough for its cost" }
-  (try @rests.cause(listing, now)).warning
+  if (try @duty(listing)) is not :take_off {
+    stock = @stocks.get(listing.id) else return "the ledger has no cost for it"
+    if @shop.terms.floor(stock.cost) is none { return "no price is high enough for its cost" }
+  }
+
+  (try @rests.cause(listing.id, now)).warning
 }

@@ -85,12 +85,20 @@ Market is Peers {
         listings = (@strays + priced + unpriced).join(",")
         FakeResponse { body: "\{\"listings\":[{listings}]}", delay_ms: @reading_delay_ms }
       }
-      ["POST", "listings", id, "price"] => {
-        price = json.try_decode<Priced>(request.body)?.price else panic("an edit has a price")
+      ["POST", "listings", id, action] if action is "price" | "hide" | "show" => {
         @arrivals.push(request.at)
         expect @arrivals.count(at => request.at - at <= @limit.per_seconds) <= @limit.edits
         if @refusing.has(id) { return FakeResponse { status: 422, delay_ms: 200 } }
 
+        if action == "hide" {
+          expect request.body == "\{}"
+          @hidden.add(id)
+          @accepted.push("{id} off sale")
+          return FakeResponse { delay_ms: 200 }
+        }
+
+        price = json.try_decode<Priced>(request.body)?.price else panic("an edit has a price")
+        if action == "show" { @hidden.swap_remove(id) }
         @prices[id] = price
         @accepted.push("{id} {price}")
         for (worse, better) in @order {
@@ -170,50 +178,65 @@ fn offer(seller: Str, grade: Str, price: Int, storage_gb: Int = 128, model: Str 
 
 fn log_file() -> Text { read_file("data/log.jsonl") else "" }
 
-// ## Checks of every price that was sent, even one that the marketplace never acted on
+// ## Checks of every edit that was sent, even one that the marketplace never acted on
 
-fn sent_prices() -> List<Priced> {
-  Checkpoint {}.outgoing_calls("POST").map(call => Priced {
-    id: call.text.split('/').get(2) else panic("an edit names its listing"),
-    price: json.try_decode<Priced>(call.body)?.price else panic("an edit has a price"),
+data Sent { id: Text, action: Text, price: Zloty? }
+
+fn sent_edits() -> List<Sent> {
+  Checkpoint {}.outgoing_calls("POST").map(call => {
+    [_, _, id, rest, ..] = call.text.split('/').list() else panic("an edit names its listing")
+    Sent { id, action: rest.cut(' ').0, price: json.try_decode<Priced>(call.body)?.price }
   })
 }
 
-fn costs() -> Map<Text, Int> {
-  var cost_of = Peers.last_sold
+fn sent_prices() -> List<Priced> {
+  sent_edits().filter_map(sent => Priced { id: sent.id, price: try sent.price })
+}
+
+data Books { costs: Map<Text, Int>, in_stock: Set<Text> }
+
+fn books() -> Books {
+  var costs = Peers.last_sold
   for listing, phones in Peers.shelf.group_by(phone => phone.listing) {
-    cost_of[listing] = phones.map(phone => phone.cost).max() else panic("a group has a phone")
+    costs[listing] = phones.map(phone => phone.cost).max() else panic("a group has a phone")
   }
 
-  cost_of
+  Books { costs, in_stock: Set.of(Peers.shelf.map(phone => phone.listing)) }
 }
 
 fn is_profitable(price: Zloty, cost: Int) -> Bool {
   price.units * 92 >= (cost + 10 + 50) * 100 * 100
 }
 
-// Checks the prices that were sent since the last check.
-fn expect_floors_held(cost_of: Map<Text, Int>) {
-  sent = sent_prices()
-  for one in sent[Peers.checked_calls..] { expect is_profitable(one.price, cost_of[one.id]) }
+fn Books.allow(self, sent: Sent) -> Bool {
+  if sent.action == "hide" { return not @in_stock.has(sent.id) }
+  if sent.action == "show" and not @in_stock.has(sent.id) { return false }
+  sent.price is some(price) and @costs.get(sent.id) is some(cost) and is_profitable(price, cost)
+}
+
+// Checks the edits that were sent since the last check.
+fn expect_edits_went_by(versions: [Books]) {
+  sent = sent_edits()
+  for one in sent[Peers.checked_calls..] { expect versions.any(version => version.allow(one)) }
   Peers.checked_calls = sent.size
 }
 
-// An edit that's already on its way gets a tenth of a second to leave, and may go by either cost.
+// An edit that's already on its way gets a tenth of a second to leave, and may go by either
+// version.
 fn change_books(change: fn()) {
-  before = costs()
-  expect_floors_held(before)
+  before = books()
+  expect_edits_went_by([before])
   change()
   wait(100ms)
-  expect_floors_held(Map.of_pairs(costs().map((id, cost) => (Text(id), min(cost, before[id])))))
+  expect_edits_went_by([before, books()])
 }
 
-data Logged is Json { listing: Text, to: Zloty, reason: Text }
+data Logged is Json { listing: Text, to: Zloty?, reason: Text }
 
 // Each call needs a line of its own.
 fn expect_every_edit_was_logged() {
   var logged = log_file().lines().filter_map(line => json.try_decode<Logged>(line))
-  for sent in sent_prices() {
+  for sent in sent_edits() {
     found = logged.find_where(line => line.listing == sent.id and line.to == sent.price)
     expect found is some(at) and not logged[at].reason.is_empty()
     if found is some(at) { _ = logged.remove(at) }
@@ -230,7 +253,7 @@ fn with_shop(story: fn()) {
   files: [(Str, [u8])] = [("shop.json", shop_file), ("ledger.jsonl", purchases)]
   scenarios.run(main, autostart: false, settings: settings, files: files, () => {
     story()
-    expect_floors_held(costs())
+    expect_edits_went_by([books()])
     expect_every_edit_was_logged()
   })
 }
@@ -244,11 +267,13 @@ data Item {
   storage_gb: Gigabytes = 128,
   price: Amount? = none,  // where it stands, if that isn't its list price
   costs: List<Int> = [400],
+  follow_stock: Bool? = none,
 }
 
 fn Item.entry(self) -> Text {
   product = "\"model\":\"{@model}\",\"storage_gb\":{@storage_gb},\"grade\":\"{@grade.name}\""
-  "\{\"id\":\"{@id}\",{product},\"list_price\":{@list_price}}"
+  setting = if @follow_stock is some(own) { ",\"follow_stock\":{own}" } else { "" }
+  "\{\"id\":\"{@id}\",{product},\"list_price\":{@list_price}{setting}}"
 }
 
 fn Item.is_no_better_than(self, other: Item) -> Bool {
@@ -277,6 +302,11 @@ fn set_up_shop(items: [Item], edits: Count = 100, per: Period = 1m, settle: Peri
   timing = "\"edit_limit\": {json.encode(Peers.limit)}, \"settle_seconds\": {settle.seconds()}"
   listings = items.map(item => item.entry()).join(", ")
   write_file("shop.json", "\{\"seller\": \"Us\", {terms}, {timing}, \"listings\": [{listings}]}")
+}
+
+fn follow_stock() {
+  shop = read_file("shop.json") else panic("the shop file is there")
+  write_file("shop.json", shop.replace(`"listings"`, `"follow_stock": true, "listings"`))
 }
 
 fn warmed_up() -> HostProcess {
@@ -1093,5 +1123,80 @@ test "across outages and restarts, the marketplace gets just as many edits as it
     }
 
     expect Peers.arrivals.size == edits
+  })
+}
+
+// ## Following stock
+
+const item_c = Item { id: "c", grade: :fair, list_price: 900, costs: [] }
+const item_b = Item { id: "b", grade: :good, list_price: 950, costs: [450] }
+
+fn offer_for_b(price: Int) -> Text { offer("Ann", "good", price, model: "iPhone 13") }
+
+fn sell_out(c: Item) {
+  set_up_shop([c, item_b])
+  follow_stock()
+  sell("c")
+}
+
+test "a sold-out listing is taken off sale, and then the better one follows its rival" {
+  with_shop(() => {
+    costs: List<Int> = each([760], [999_999], [])
+    sell_out(Item { ..item_c, costs })
+    expect run_command(arguments, input: offer_for_b(700)) == CommandResult {
+      stdout: "c: 900.00 -> off sale confirmed: no phone in stock\n"
+        + "b: 950.00 -> 699.00 confirmed: to beat ann at 700.00\n",
+    }
+
+    expect Peers.arrivals[1] - Peers.arrivals[0] >= 200ms
+    expect log_file().contains(`"listing":"c","from":900.00,"to":null,`)
+    expect run_command(arguments) == CommandResult {}
+  })
+}
+
+test "a sold-out listing that doesn't follow stock stays on sale" {
+  with_shop(() => {
+    sell_out(Item { ..item_c, costs: [760], follow_stock: false })
+    expect run_command(arguments, input: offer_for_b(700)) == CommandResult {}
+  })
+}
+
+test "a listing that can't be taken off is rested, and the order still counts it" {
+  with_shop(() => {
+    costs: List<Int> = each([760], [])
+    sell_out(Item { ..item_c, costs })
+    is_refused = each(true, false)
+    response = if is_refused { 422 } else { 500 }
+    set_peer_behavior("market", Behavior { path: "/listings/c/hide", response: :status(response) })
+    run = run_command(arguments, input: offer_for_b(700))
+    cause = if is_refused {
+      "the marketplace refused to hide it"
+    } else {
+      "its edits keep having no effect"
+    }
+
+    expect run.exit_code == 1 and run.stderr == "repricer: c can't be taken off sale: {cause}\n"
+    expect sent_edits()
+      == List.filled(if is_refused { 1 } else { 3 }, Sent { id: "c", action: "hide", price: none })
+  })
+}
+
+test "listings are taken off in the shop file's order, unless one is in the way of a floor" {
+  with_shop(() => {
+    set_up_shop(
+      [
+        Item { ..item_c, id: "px7-best", model: "Pixel 7", grade: :like_new },
+        Item { ..item_c, id: "s22", model: "Galaxy S22" },
+        Item { ..item_c, id: "px7-fair", model: "Pixel 7" },
+        Item { ..item_b, costs: [] },
+        Item { ..item_c, costs: [860] },
+      ],
+      edits: 1,
+      per: 5s,
+    )
+    follow_stock()
+    expect run_command(arguments) is CommandResult { exit_code: 0, stderr: "", .. }
+    expect Peers.accepted
+      == ["b off sale", "c 1000.00", "px7-best off sale", "s22 off sale", "px7-fair off sale"]
   })
 }

@@ -9,6 +9,7 @@ const tries_before_rest = 3
 
 pub table Setback | warning: Str {
   refused         | "the marketplace refused its last price"
+  hide_refused    | "the marketplace refused to hide it"
   no_effect       | "its edits keep having no effect"
 }
 
