@@ -9,10 +9,11 @@ pub table Need | rank: Int | is_mending: Bool {
   under_floor  | 0         | true
   out_of_order | 1         | true
   sold_out     | 2         | false
+  restocked    | 3         | false
   off_target   | 3         | false
 }
 
-// A cut to a better listing, which is still to be sent.
+// A cut to a better listing, or the price that one comes back at, which is still to be sent.
 pub data ComingCut { product: Product, price: Amount }
 
 pub data Move { listing: Text, to: Showing, reason: Reason, prepares_for: ComingCut? }
@@ -26,7 +27,7 @@ pub data Group { goal: Text, need: Need, stake: Zloty, moves: List<Move> }
 
 pub data Plan {
   groups: List<Group>,        // the most valuable first
-  stuck: List<(Text, Need)>,  // listings that have to be mended, and can't be
+  stuck: List<(Text, Need)>,  // listings that have to be mended or brought back, and can't be
 }
 
 // Whether the second group should get scarce edits before the first. Less than a grosz for each
@@ -60,7 +61,21 @@ pub fn make(families: [Family], leaving: [Member], rules: Rules) -> Plan {
 
 fn Plan.add_family(edit self, family: Family, leaving: [Member], rules: Rules) {
   targets = family.targets(rules)
+  var groups = List<Group>()
   for at, member in family.members {
+    if not member.is_returning { continue }
+    group = bring_back(family, targets, at) else {
+      // It stays off sale, so no relative's target may allow for it.
+      @stuck.push((member.id, :restocked))
+      return @add_family(Family(family.members.filter(one => one.id != member.id)), leaving, rules)
+    }
+
+    groups.push(group)
+  }
+
+  @groups.append(groups)
+  for at, member in family.members {
+    if member.is_returning { continue }
     stake = (targets[at].price - member.price).abs() * member.phones_at_stake
     need = need_of(family, leaving, at, stake, rules) else continue
     moves = if need.is_mending {
@@ -77,6 +92,14 @@ fn Plan.add_family(edit self, family: Family, leaving: [Member], rules: Rules) {
       @stuck.push((member.id, need))
     }
   }
+}
+
+// Returns none if no price can cover its floor and keep the order.
+fn bring_back(family: Family, targets: [Target], goal: Int) -> Group? {
+  moves = try (route(family, targets, goal) else come_back_near(family, targets, goal))
+  price = moves.last()?.to.price() else panic("its own move is the last")
+  member = family.members[goal]
+  Group { goal: member.id, need: :restocked, stake: price * member.phones_at_stake, moves }
 }
 
 // Taking a listing off mends the order, if it clashes with one that no other mending will move.
@@ -112,8 +135,8 @@ fn need_of(family: Family, leaving: [Member], at: Int, stake: Zloty, rules: Rule
 // The positions of the members whose prices are out of order with this one's.
 fn clashes(family: Family, at: Int) -> List<Int> {
   members = family.members
-  family.below(at).filter(i => members[i].price > members[at].price)
-    + family.above(at).filter(i => members[i].price < members[at].price)
+  family.on_sale_below(at).filter(i => members[i].price > members[at].price)
+    + family.on_sale_above(at).filter(i => members[i].price < members[at].price)
 }
 
 // Any other taking off waits for mending, so those that are in its way have to be part of it.
@@ -157,9 +180,11 @@ fn route(family: Family, targets: [Target], goal: Int) -> List<Move>? {
   if targets[goal].price < try family.members[goal].floor { return none }
 
   var prices = family.members.map(member => Zloty(member.price)), moves = List<Move>()
-  while prices[goal] != targets[goal].price {
+  var is_off_sale = family.members[goal].is_returning
+  while is_off_sale or prices[goal] != targets[goal].price {
     (at, step) = try next_step(family, targets, prices, goal)
     prices[at] = step.price
+    if at == goal { is_off_sale = false }
     moves.push(Move {
       listing: family.members[at].id,
       to: :on_sale(step.price),
@@ -171,15 +196,15 @@ fn route(family: Family, targets: [Target], goal: Int) -> List<Move>? {
   moves
 }
 
-// Mends a listing whose target is out of reach, by going as near to it as the other prices allow.
+// Moves a listing whose target is out of reach, by going as near to it as the other prices allow.
 // Returns none if they allow no price that covers its floor.
 fn nearest_move(family: Family, target: Target, at: Int) -> Move? {
   members = family.members
   var step = target
-  for i in family.above(at) { step.at_most(members[i].price, :stay_below(members[i].id)) }
+  for i in family.on_sale_above(at) { step.at_most(members[i].price, :stay_below(members[i].id)) }
   step.at_least(try members[at].floor, :floor)
-  for i in family.below(at) { step.at_least(members[i].price, :stay_above(members[i].id)) }
-  if family.above(at).any(i => members[i].price < step.price) { return none }
+  for i in family.on_sale_below(at) { step.at_least(members[i].price, :stay_above(members[i].id)) }
+  if family.on_sale_above(at).any(i => members[i].price < step.price) { return none }
 
   Move {
     listing: members[at].id,
@@ -194,16 +219,43 @@ fn nearest_move(family: Family, target: Target, at: Int) -> Move? {
 fn lift_and_mend(family: Family, targets: [Target], goal: Int) -> List<Move>? {
   floor = try family.members[goal].floor
   var members = family.members, moves = List<Move>()
-  for better in family.above(goal) {
+  for better in family.on_sale_above(goal) {
     if members[better].price >= floor { continue }
-    for move in try route(Family(copy members), targets, better) {
-      members[family.position_of(move.listing)].price =
-        move.to.price() else panic("a route only reprices")
-      moves.push(move)
-    }
+    rises = try route(Family(copy members), targets, better)
+    suppose_made(edit members, rises)
+    moves.append(rises)
   }
 
   moves + [try nearest_move(Family(members), targets[goal], goal)]
+}
+
+// Brings back a listing whose target is out of reach, once the relatives that are in its way have
+// gone as near to their own targets as they can.
+fn come_back_near(family: Family, targets: [Target], goal: Int) -> List<Move>? {
+  var members = family.members, moves = List<Move>()
+  wanted = targets[goal].price
+  in_the_way = family.on_sale_above(goal).reversed().filter(i => members[i].price < wanted)
+    + family.on_sale_below(goal).filter(i => members[i].price > wanted)
+  for at in in_the_way {
+    so_far = Family(copy members)
+    steps = route(so_far, targets, at) else {
+      nearest = nearest_move(so_far, targets[at], at) else continue
+      if nearest.to.price() == members[at].price { continue }
+      [nearest]
+    }
+
+    suppose_made(edit members, steps)
+    moves.append(steps)
+  }
+
+  moves + [try nearest_move(Family(members), targets[goal], goal)]
+}
+
+fn suppose_made(edit members: List<Member>, moves: [Move]) {
+  for move in moves {
+    edit moved = members.first_where(one => one.id == move.listing) else panic("it's a relative")
+    moved.price = move.to.price() else panic("no member of a family is taken off")
+  }
 }
 
 // The cut that pulls this listing's target down, perhaps by way of those in between.
@@ -212,7 +264,8 @@ fn coming_cut(family: Family, targets: [Target], at: Int) -> ComingCut? {
   while targets[leader].reason is :stay_below(better) { leader = family.position_of(better) }
 
   member = family.members[leader]
-  if leader == at or targets[leader].price >= member.price { return none }
+  is_cut = member.is_returning or targets[leader].price < member.price
+  if leader == at or not is_cut { return none }
   ComingCut { product: member.product, price: targets[leader].price }
 }
 
@@ -226,13 +279,15 @@ fn next_step(family: Family, targets: [Target], prices: [Zloty], goal: Int) -> (
     // If the prices began out of order, a listing may have to go past its target for a while, since
     // no edit may leave it under a worse one.
     if is_making_headroom {
-      for i in family.below(at) { step.at_least(prices[i], :stay_above(family.members[i].id)) }
+      for i in family.on_sale_below(at) {
+        step.at_least(prices[i], :stay_above(family.members[i].id))
+      }
     }
 
     if step.price < try family.members[at].floor { return none }
-    if family.above(at).last_where(i => prices[i] < step.price) is some(better) {
+    if family.on_sale_above(at).last_where(i => prices[i] < step.price) is some(better) {
       (at, is_making_headroom) = (better, true)
-    } else if family.below(at).first_where(i => prices[i] > step.price) is some(worse) {
+    } else if family.on_sale_below(at).first_where(i => prices[i] > step.price) is some(worse) {
       at = worse
     } else {
       return (at, step)

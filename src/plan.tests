@@ -172,6 +172,69 @@ test "taking off mends the order with a listing that can't be edited, or is leav
     == ["out_of_order: 128-fair off sale", "sold_out: 128-good off sale"]
 }
 
+// ## Bringing back
+
+fn returning(one: Member, floor: Amount = 500) -> Member {
+  Member { ..one, price: floor, floor, is_returning: true }
+}
+
+test "relatives that are in the way of a returning listing move first" {
+  plan =
+    plan_for([member(:fair, 900), returning(member(:good, 0, ann: 801)), member(:like_new, 950)])
+  expect moves_for(plan, "128-good") == ["128-fair 780.00", "128-good 800.00"]
+  expect moves_for(plan, "128-fair") == ["128-fair 780.00"]
+}
+
+test "a listing comes back at its floor, with its whole price at stake, however little that is" {
+  one = returning(Member { ..member(:good, 0), list_price: 1, phones_at_stake: 2 }, floor: 2)
+  expect ranked(plan_for([one])) == ["restocked: 128-good 2.00"]
+  expect plan_for([one]).groups[0].stake == 4
+}
+
+test "bringing back ranks among the off-target listings" {
+  families = [
+    Family([Member { ..member(:good, 1000, ann: 901), id: "100" }]),
+    Family([Member { ..returning(member(:good, 0, ann: 601)), id: "600" }]),
+    Family([Member { ..member(:good, 1000), id: "1000" }]),
+  ]
+  expect make(families, [], Rules {}).groups.map(group => group.goal) == ["1000", "600", "100"]
+}
+
+test "a paused seller's offer has no bearing on the price that a listing comes back at" {
+  offers: List<Standing> = [Standing { seller: "bot", price: 800, is_paused: true }]
+  expect ranked(plan_for([returning(Member { ..member(:good, 0), offers })]))
+    == ["restocked: 128-good 2000.00"]
+}
+
+test "a listing whose target is out of reach comes back as near to it as it can" {
+  plan = plan_for([
+    returning(member(:good, 0, storage_gb: 64)),
+    member(:good, 600),
+    Member { ..member(:fair, 1000), floor: none },
+    Member { ..member(:good, 900, storage_gb: 256), floor: none },
+  ])
+  expect moves_for(plan, "64-good") == ["64-good 600.00"]
+}
+
+test "a relative makes way for a returning listing even if its own target is out of reach" {
+  plan = plan_for([
+    returning(member(:fair, 0, storage_gb: 64), floor: 525),
+    Member { ..member(:good, 575, storage_gb: 64), floor: none },
+    member(:fair, 500),
+    member(:good, 525),
+    Member { ..member(:very_good, 550), floor: none },
+  ])
+  expect moves_for(plan, "64-fair") == ["128-fair 525.00", "64-fair 525.00"]
+}
+
+test "no relative is moved for a listing that can't come back" {
+  others = [member(:good, 700, ann: 701), Member { ..member(:like_new, 800), floor: none }]
+  expect plan_for([returning(member(:fair, 0), floor: 800.01)] + others)
+    == Plan { groups: [], stuck: [("128-fair", :restocked)] }
+  expect moves_for(plan_for([returning(member(:fair, 0), floor: 800)] + others), "128-fair")
+    == ["128-good 800.00", "128-fair 800.00"]
+}
+
 // ## From any prices
 
 const no_fees = Terms { commission_percent: 0, fixed_fee: 0, min_margin: 0 }
@@ -179,7 +242,8 @@ const no_fees = Terms { commission_percent: 0, fixed_fee: 0, min_margin: 0 }
 fn board_of(members: [Member]) -> Board {
   var board = Board()
   for one in members {
-    board.observe(one.id, one.product, :on_sale(one.price), Moment.epoch())
+    showing: Showing = if one.is_returning { :off_sale } else { :on_sale(one.price) }
+    board.observe(one.id, one.product, showing, Moment.epoch())
   }
 
   board
@@ -195,7 +259,7 @@ fn repriced(take members: List<Member>, rules: Rules = Rules {}) -> List<Member>
     floor = moved.floor else panic("a listing that can't be edited was moved")
     expect board.begin_edit(move.listing, move.to, floor, no_fees) is not none
     board.end_edit(move.listing, :applied, Moment.epoch())
-    moved.price = move.price()
+    (moved.price, moved.is_returning) = (move.price(), false)
     edits += 1
     expect edits <= 2 * members.size
   }
@@ -279,6 +343,81 @@ test "a phone ends above its list price only as far as its floor or a worse one'
 
     expect members.any(worse => worse.product.is_below(one.product) and worse.price == one.price)
   }
+}
+
+// Each of the sketches that has a floor is coming back.
+fn with_returning(staying: [Sketch], restocked: [Sketch], is_in_order: Bool) -> List<Member> {
+  back = family_of(restocked).members
+    .filter_map(one => returning(Member { ..one, phones_at_stake: 1 }, try one.floor))
+  var members = family_of(staying).members.filter(one => back.all(other => other.id != one.id))
+  prices = members.map(one => one.price).sorted()
+  if is_in_order {
+    for at, edit one in members { one.price = prices[at] }
+  }
+
+  Family(members + back).members
+}
+
+// Makes the first of these edits that the board allows.
+fn Board.try_prices(edit self, one: Member, prices: [Amount]) -> Bool {
+  for price in prices {
+    if @begin_edit(one.id, :on_sale(price), one.floor, no_fees) is not none {
+      @end_edit(one.id, :applied, Moment.epoch())
+      return true
+    }
+  }
+
+  false
+}
+
+test "a listing stays off sale only with a warning, and if its relatives can't make way" (
+  staying: List<Sketch>,
+  restocked: List<Sketch>,
+  is_in_order: Bool,
+) {
+  members = repriced(with_returning(staying, restocked, is_in_order))
+  stuck = plan_for(members).stuck
+  prices = (members.map(one => one.price) + members.filter_map(one => one.floor)).sorted()
+  for one in members {
+    expect stuck.has((one.id, :restocked)) == one.is_returning
+    if not one.is_returning { continue }
+
+    // The better ones go as high as they're allowed to, and the worse ones as low.
+    var board = board_of(members)
+    on_sale = members.filter(other => not other.is_returning)
+    for other in reverse on_sale {
+      if one.product.is_below(other.product) { _ = board.try_prices(other, prices.reversed()) }
+    }
+
+    for other in on_sale {
+      if other.product.is_below(one.product) { _ = board.try_prices(other, prices) }
+    }
+
+    expect not board.try_prices(one, prices)
+  }
+}
+
+test "listings that can't come back make no difference to the others" (
+  staying: List<Sketch>,
+  restocked: List<Sketch>,
+) {
+  opening = with_returning(staying, restocked, is_in_order: true)
+  members = repriced(opening)
+  stranded = members.filter(one => one.is_returning)
+  expect repriced(opening.filter(one => not stranded.has(one)))
+    == members.filter(one => not one.is_returning)
+}
+
+test "listings come back at the targets that they'd have had on sale" (
+  staying: List<Sketch>,
+  restocked: List<Sketch>,
+  old_price: Amount,
+) {
+  can_move = staying.filter(sketch => sketch.floor is not none and not sketch.is_sold_out)
+  opening = with_returning(can_move, restocked, is_in_order: false)
+  on_sale = opening.map(one => Member { ..one, price: old_price, is_returning: false })
+  expect repriced(opening, Rules { min_stake: 0 }).map(one => Zloty(one.price))
+    == Family(on_sale).targets(Rules {}).map(target => target.price)
 }
 
 test "what a paused seller asks has no bearing on the plan" (sketches: List<Sketch>, cut_to: Step) {

@@ -22,10 +22,14 @@ pub data Member {
   list_price: Amount,
   phones_at_stake: Int,  // 0 if it's sold out
   offers: List<Standing> = [],
+  // It's off sale, and due to come back. It has a target, but it's in nobody's way, and `price` is
+  // only its floor.
+  is_returning: Bool = false,
 }
 
 // Whether this one is out of order with a listing of that product at that price.
 pub fn Member.clashes_with(self, product: Product, price: Amount) -> Bool {
+  if @is_returning { return false }
   (@price > price and @product.is_below(product)) or (@price < price and product.is_below(@product))
 }
 
@@ -42,15 +46,24 @@ pub fn Family.position_of(self, listing: Str) -> Int {
 }
 
 // The positions of the members that have to cost no more than this one.
-pub fn Family.below(self, at: Int) -> List<Int> {
+fn Family.below(self, at: Int) -> List<Int> {
   List.filled_by(at, i => i).filter(i => @members[i].product.is_below(@members[at].product))
 }
 
 // The positions of the members that have to cost no less than this one.
-pub fn Family.above(self, at: Int) -> List<Int> {
+fn Family.above(self, at: Int) -> List<Int> {
   List
     .filled_by(@members.size, i => i)
     .filter(i => @members[at].product.is_below(@members[i].product))
+}
+
+// As for below and above, but only those that could be in this one's way.
+pub fn Family.on_sale_below(self, at: Int) -> List<Int> { @on_sale(@below(at)) }
+pub fn Family.on_sale_above(self, at: Int) -> List<Int> { @on_sale(@above(at)) }
+
+fn Family.on_sale(self, take positions: List<Int>) -> List<Int> {
+  positions.retain(i => not @members[i].is_returning)
+  positions
 }
 
 pub type Reason =
@@ -140,7 +153,7 @@ fn Member.competitive_price(self, lowest: Zloty, rules: Rules) -> Target {
   var target = Target { price: @list_price, reason: :list_price }
   for offer in @offers {
     if offer.is_paused {
-      target.at_most(@price, :contest_paused(offer.seller))
+      if not @is_returning { target.at_most(@price, :contest_paused(offer.seller)) }
     } else if offer.price >= lowest {
       target.at_most(
         offer.price - rules.undercut,
