@@ -149,15 +149,17 @@ fn Engine.is_reading_old(self, now: Moment) -> Bool {
 }
 
 // What a listing's stock calls for.
-table Duty | verb: Str {
-  reprice  | "repriced"
-  take_off | "taken off sale"
+table Duty   | verb: Str {
+  reprice    | "repriced"
+  take_off   | "taken off sale"
+  bring_back | "brought back"
 }
 
 // Returns none if the listing is to stay off sale.
 table duty_for(follows_stock: Bool, has_phone: Bool, showing: Showing) -> Duty? {
   true | false | :on_sale(_) => :take_off
   _    | _     | :on_sale(_) => :reprice
+  true | true  | :off_sale   => :bring_back
   _    | _     | :off_sale   => none
 }
 
@@ -171,23 +173,27 @@ fn Engine.duty(self, listing: Listing) -> Duty? {
   duty_for(@shop.follows_stock(listing), @has_phone(listing.id), slot.expected())
 }
 
-// Returns none if the listing isn't on sale, or one of its model has an unknown price.
+// Returns none if the listing isn't on sale and can't be brought back, or one of its model has an
+// unknown price.
 fn Engine.member(self, listing: Listing, now: Moment) -> Member? {
-  slot = try @board.slots.get(listing.id)
+  duty = try @duty(listing)
+  slot = @board.slots[listing.id]
   if not @board.knows_prices_of(slot.product.model) { return none }
 
+  stock = if @rests.cause(listing.id, now) is none { @stocks.get(listing.id) } else { none }
+  floor = if stock is some(known) { @shop.terms.floor(known.cost) } else { none }
   var member = Member {
     id: listing.id,
     product: slot.product,
-    price: try slot.expected().price(),
-    floor: none,
+    price: try (slot.expected().price() else floor),
+    floor,
     list_price: listing.list_price,
     phones_at_stake: 0,
+    is_returning: duty is :bring_back,
   }
 
-  if @stocks.get(listing.id) is some(stock) and @rests.cause(listing.id, now) is none {
-    member.floor = @shop.terms.floor(stock.cost)
-    member.phones_at_stake = stock.phones_at_stake(now)
+  if stock is some(known) {
+    member.phones_at_stake = known.phones_at_stake(now)
     member.offers = @memory.rivals.offers_for(slot.product, now)
   }
 
@@ -430,8 +436,12 @@ pub fn Engine.warnings(self, stuck: [(Text, Need)], now: Moment) -> List<Text> {
   }
 
   for (id, need) in stuck {
-    trouble = if need is :under_floor { "under its floor" } else { "out of order" }
-    warnings.push("{id} is {trouble}, and a listing that can't be repriced is in the way")
+    if need is :restocked {
+      warnings.push("{id} can't be brought back: no price covers its floor and keeps the order")
+    } else {
+      trouble = if need is :under_floor { "under its floor" } else { "out of order" }
+      warnings.push("{id} is {trouble}, and a listing that can't be repriced is in the way")
+    }
   }
 
   ids = Set.of(@shop.listings.map(listing => Text(listing.id)))

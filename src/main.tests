@@ -1200,3 +1200,129 @@ test "listings are taken off in the shop file's order, unless one is in the way 
       == ["b off sale", "c 1000.00", "px7-best off sale", "s22 off sale", "px7-fair off sale"]
   })
 }
+
+// Leaves c off sale, and b at 699.
+fn taken_off() -> HostProcess {
+  sell_out(Item { ..item_c, costs: [760] })
+  process = warmed_up()
+  process.type_text(offer_for_b(700))
+  wait(3s)
+  expect Peers.accepted == ["c off sale", "b 699.00"]
+  process
+}
+
+test "a listing comes back in one call when it has a phone again" {
+  with_shop(() => {
+    process = taken_off()
+    buy("c", 400)
+    wait(2s)
+    expect finish(process) == 0 and process.stderr() == ""
+    expect process.stdout().lines()[2..] == ["c: off sale -> 679.00 confirmed: to stay below b"]
+    expect sent_edits()[2..] == [Sent { id: "c", action: "show", price: 679 }]
+  })
+}
+
+test "a listing with a dear phone comes back once the better one's rise is confirmed" {
+  with_shop(() => {
+    process = taken_off()
+    buy("c", 760)
+    expect finish(process) == 0 and Peers.accepted[2..] == ["b 950.00", "c 900.00"]
+    expect Peers.arrivals[3] - Peers.arrivals[2] >= 200ms and Peers.hidden.is_empty()
+  })
+}
+
+test "a listing that may have come back isn't undercut by a better one, even after a crash" {
+  with_shop(() => {
+    var process = taken_off()
+    path = "/listings/c/show"
+    is_killed = each(false, true)
+    set_peer_behavior("market", Behavior {
+      path,
+      response: if is_killed { :slow(5s) } else { :late(1ms) },
+    })
+
+    buy("c", 400)
+    wait(1s)
+    expect sent_edits().size == 3
+    if is_killed {
+      process.signal(:kill)
+      process = start_command(arguments)
+    }
+
+    process.type_text(offer_for_b(650))
+    process.close_input()
+    wait(28s)
+    expect Peers.accepted[2..] == ["c 679.00"]
+    expect process.wait_for_exit(1m) == 0
+    expect Peers.accepted[3..] == ["c 629.00", "b 649.00"]
+    expect sent_edits()[2..].map(sent => sent.action) == ["show", "price", "price"]
+  })
+}
+
+test "a listing comes back under one that can't be edited, or stays off with a warning" {
+  with_shop(() => {
+    cost = each(400, 760, 999_999)
+    set_up_shop([
+      Item { ..item_c, costs: [cost] },
+      Item { ..item_b, price: 800, costs: [], follow_stock: false },
+    ])
+    follow_stock()
+    Peers.hidden.add("c")
+    Peers.are_hidden_prices_null = true
+    run = run_command(arguments)
+    expect run.exit_code == 1 and run.stderr.contains("b can't be repriced")
+    expect run.stderr.contains("c can't be brought back") == (cost > 400)
+    expect sent_edits().map(sent => sent.price) == if cost > 400 { [] } else { [780] }
+  })
+}
+
+test "no relative stays out of its place for a listing that's resting off sale" {
+  with_shop(() => {
+    process = taken_off()
+    Peers.refusing.add("c")
+    buy("c", 760)
+    expect finish(process) == 1 and Peers.accepted[2..] == ["b 950.00", "b 699.00"]
+    expect process.stderr()
+      == "repricer: c can't be brought back: the marketplace refused its last price\n"
+  })
+}
+
+test "scarce edits go to a floor, then to taking off, and then to the highest stake" {
+  with_shop(() => {
+    edits = each(1..=4)
+    phone = Item { id: "px8", model: "Pixel 8", grade: :good, list_price: 1000 }
+    set_up_shop(
+      [
+        phone,
+        Item { ..phone, id: "ip14", model: "iPhone 14" },
+        Item { ..phone, id: "s22", model: "Galaxy S22", costs: [] },
+        Item { ..phone, id: "px7", model: "Pixel 7", costs: [950] },
+      ],
+      Count(edits),
+      per: 1h,
+    )
+    follow_stock()
+    Peers.hidden.add("ip14")
+    process = start_command(arguments)
+    process.type_text(offer("Ann", "good", 700, model: "Pixel 8"))
+    wait(2m)
+    wanted: List<Text> = ["px7 1097.83", "s22 off sale", "ip14 1000.00", "px8 699.00"]
+    expect Peers.accepted.sorted() == wanted[..edits].sorted()
+  })
+}
+
+test "a contest is paused when the rival answers each cut that makes way for a returning listing" {
+  with_shop(() => {
+    set_up_shop([Item { ..item_c, costs: [400] }, item_b], edits: 1)
+    follow_stock()
+    Peers.hidden.add("b")
+    process = start_command(arguments)
+    for price in [899, 877, 855, 833, 811] {
+      process.type_text(offer("Bot", "good", price, model: "iPhone 13"))
+      wait(if price == 899 { 35s } else { 62s })
+    }
+
+    expect finish(process) == 0 and process.stdout().contains("good: not following bot")
+    expect Peers.accepted == ["c 878.00", "c 856.00", "c 834.00", "b 950.00", "c 900.00"]
+  })
+}
