@@ -386,6 +386,77 @@ test "a listing that has to go past its target keeps room for the way back" {
   expect engine.spend_budget() == ["128-good", "128-fair", "128-good"]
 }
 
+// ## Following stock
+
+data Stocked { sketch: Sketch, follows_stock: Bool, is_hidden: Bool }
+
+fn reading_of(shown: Map<Text, Showing>) -> Reading {
+  var reading = Reading { prices: Map() }
+  for id, showing in shown {
+    if showing is :on_sale(price) { reading.prices[id] = price } else { reading.off_sale.add(id) }
+  }
+
+  reading
+}
+
+fn faults_on_sale(members: [Member], shown: Map<Text, Showing>) -> Set<Text> {
+  prices = reading_of(shown).prices
+  Set.of(faults(members.filter(one => prices.has(one.id)), prices))
+}
+
+test "from any prices, mending comes first, and then the listings on sale follow the stock" (
+  listed: List<Stocked>,
+  lost: [Turn?; 2],
+) {
+  settings = Map.of(listed, one => (family_of([one.sketch]).members[0].id, one))
+  members = family_of(listed.map(one => one.sketch)).members
+  var engine = selling(members, edits: 1000), at = 0s, open = List<Decision>(), turn = 0
+  for edit listing in engine.shop.listings {
+    listing.follow_stock = settings[listing.id].follows_stock
+  }
+
+  var shown = Map.of(members, one => {
+    (one.id, if settings[one.id].is_hidden { Showing.off_sale } else { :on_sale(one.price) })
+  })
+
+  var has_moved_on = false
+  loop {
+    for _ in 0..2 {
+      at += 31s
+      engine.observe(reading_of(shown), start + at)
+      begun = engine.begin_edits(engine.make_plan(start + at).groups, start + at)
+      if begun.any(decision => not decision.need.is_mending) { has_moved_on = true }
+      open.append(begun)
+    }
+
+    if open.is_empty() { break }
+    permit = open.remove(0).permit
+    before = faults_on_sale(members, shown)
+    is_lost = lost.any(one => one is some(number) and number == turn)
+    engine.end_edit(permit.listing, if is_lost { :lost } else { :confirmed }, start + at)
+    if not is_lost { shown[permit.listing] = permit.to }
+    after = faults_on_sale(members, shown)
+    expect if has_moved_on { after == before } else { before.has_all(after) }
+    turn += 1
+    expect turn <= 2 * members.size + lost.size
+  }
+
+  left = engine.make_plan(start + at)
+  expect left.groups.is_empty()
+  for one in members {
+    is_on_sale = shown[one.id] is :on_sale(_)
+    if not settings[one.id].follows_stock {
+      expect is_on_sale != settings[one.id].is_hidden
+    } else if one.floor is none or one.phones_at_stake == 0 {
+      expect not is_on_sale
+    } else {
+      warning = "{one.id} can't be brought back"
+      expect is_on_sale
+        != engine.warnings(left.stuck, start + at).any(text => text.starts_with(warning))
+    }
+  }
+}
+
 // ## Prices that are changed by hand
 
 type Rung = Int where 0 <= it < 3

@@ -1055,6 +1055,39 @@ test "whatever else a reading has, just the models with all their prices are rep
   })
 }
 
+fn play(trade: Trade, edit process: HostProcess) {
+  match trade {
+    :offered(shelf, level) => process.type_text(offer_for(shelf, 500 + 100 * level))
+    :bought(shelf, level) => buy(id_of(shelf), 400 + 100 * level)
+    :sold(shelf) => sell(id_of(shelf))
+    :corrected(shelf, level) => correct(id_of(shelf), 400 + 100 * level)
+    :refusing(shelf) => _ = Peers.refusing.add(id_of(shelf))
+    :unpriced(shelf) => _ = Peers.unpriced.add(id_of(shelf))
+    :priced_again => Peers.unpriced.clear()
+    :slow_readings(level) => Peers.reading_delay_ms = 1000 * level
+    :quiet(level) => wait(8s * level)
+    :killed | :power_cut => {
+      if trade is :killed { process.signal(:kill) } else { power_loss() }
+      process = warmed_up()
+    }
+  }
+
+  wait(400ms)
+}
+
+// Once the trouble is over, no phone is left on sale under its floor.
+fn end_trouble(process: HostProcess) {
+  set_peer("market", :ok, optional: true)
+  Peers.refusing.clear()
+  Peers.unpriced.clear()
+  process.signal(:term)
+  expect process.wait_for_exit(1m) == 0
+  expect run_command(arguments).exit_code == 0
+  for phone in Peers.shelf {
+    expect is_profitable(Peers.prices[phone.listing], phone.cost)
+  }
+}
+
 test "the rules hold through a day's trade, with refusals, slow readings and power cuts" (
   story: [Trade; 14],
   is_flaky: Bool,
@@ -1063,36 +1096,8 @@ test "the rules hold through a day's trade, with refusals, slow readings and pow
   with_shop(() => {
     if is_flaky { set_peer("market", :flaky(30)) }
     var process = warmed_up()
-    for trade in story {
-      match trade {
-        :offered(shelf, level) => process.type_text(offer_for(shelf, 500 + 100 * level))
-        :bought(shelf, level) => buy(id_of(shelf), 400 + 100 * level)
-        :sold(shelf) => sell(id_of(shelf))
-        :corrected(shelf, level) => correct(id_of(shelf), 400 + 100 * level)
-        :refusing(shelf) => _ = Peers.refusing.add(id_of(shelf))
-        :unpriced(shelf) => _ = Peers.unpriced.add(id_of(shelf))
-        :priced_again => Peers.unpriced.clear()
-        :slow_readings(level) => Peers.reading_delay_ms = 1000 * level
-        :quiet(level) => wait(8s * level)
-        :killed | :power_cut => {
-          if trade is :killed { process.signal(:kill) } else { power_loss() }
-          process = warmed_up()
-        }
-      }
-
-      wait(400ms)
-    }
-
-    // Once the trouble is over, no phone is left on sale under its floor.
-    set_peer("market", :ok, optional: true)
-    Peers.refusing.clear()
-    Peers.unpriced.clear()
-    process.signal(:term)
-    expect process.wait_for_exit(1m) == 0
-    expect run_command(arguments).exit_code == 0
-    for phone in Peers.shelf {
-      expect is_profitable(Peers.prices[phone.listing], phone.cost)
-    }
+    for trade in story { play(trade, edit process) }
+    end_trouble(process)
   })
 }
 
@@ -1324,5 +1329,45 @@ test "a contest is paused when the rival answers each cut that makes way for a r
 
     expect finish(process) == 0 and process.stdout().contains("good: not following bot")
     expect Peers.accepted == ["c 878.00", "c 856.00", "c 834.00", "b 950.00", "c 900.00"]
+  })
+}
+
+test "whatever fails while a listing goes off sale and comes back, the rules hold" {
+  set_time_limit(120s)
+  with_shop(() => {
+    sell_out(Item { ..item_c, costs: [760] })
+    _ = simulate(() => run_command(arguments, input: offer_for_b(700)))
+    buy("c", 760)
+    _ = simulate(() => run_command(arguments, input: offer_for_b(700)))
+    expect run_command(arguments, input: offer_for_b(700)).exit_code == 0
+    expect Peers.hidden.is_empty() and Peers.prices["c"] == 900 and Peers.prices["b"] == 950
+  })
+}
+
+type Turnover = trade(Trade) | sold_out(Shelf) | restocked(Shelf, Level) | hidden_by_hand(Shelf)
+
+test "the rules hold through a day's trade in a shop that follows stock" (
+  story: [Turnover; 14],
+  is_flaky: Bool,
+) {
+  set_time_limit(120s)
+  with_shop(() => {
+    follow_stock()
+    if is_flaky { set_peer("market", :flaky(30)) }
+    var process = warmed_up()
+    for turn in story {
+      match turn {
+        :trade(trade) => play(trade, edit process)
+        :sold_out(shelf) => while books().in_stock.has(id_of(shelf)) { sell(id_of(shelf)) }
+        :restocked(shelf, level) => buy(id_of(shelf), 400 + 100 * level)
+        :hidden_by_hand(shelf) => _ = Peers.hidden.add(id_of(shelf))
+      }
+
+      wait(1s)
+    }
+
+    end_trouble(process)
+    in_stock = books().in_stock
+    for id, _ in Peers.prices { expect Peers.hidden.has(id) != in_stock.has(id) }
   })
 }
