@@ -13,6 +13,9 @@ pub table Need | rank: Int | is_mending: Bool {
   off_target   | 3         | false
 }
 
+claim Need.under_floor.rank < Need.out_of_order.rank < Need.sold_out.rank < Need.off_target.rank
+claim Need.restocked.rank == Need.off_target.rank
+
 // A cut to a better listing, or the price that one comes back at, which is still to be sent.
 pub data ComingCut { product: Product, price: Amount }
 
