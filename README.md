@@ -2,7 +2,7 @@
 
 Turns a flood of competitors' price changes into a few worthwhile updates, keeping a seller's grades and storage sizes in a sensible order.
 
-It reads offers from standard input, follows the seller's ledger of purchases and sales, and sends up to four edits at a time to the marketplace. Scarce edits go to mending floors and the order first, and then where the most money is at stake. Related listings move together, each edit waiting for the confirmations that make it safe. A seller that keeps undercutting us automatically isn't followed for an hour.
+It reads offers from standard input, follows the seller's ledger of purchases and sales, and sends up to four edits at a time to the marketplace. Scarce edits go to mending floors and the order first, then to taking sold-out listings off sale, and then where the most money is at stake. Related listings move together, each edit waiting for the confirmations that make it safe. A seller that keeps undercutting us automatically isn't followed for an hour.
 
 ## Try it
 This runs the example against a stand-in marketplace, which needs Python 3.
@@ -18,7 +18,7 @@ It prints these lines:
     ip13-128-b: 1399.00 -> 1249.00 confirmed: to stay below ip13-128-a
     ip13-128-a: 1549.00 -> 1289.00 confirmed: to beat fonmax at 1290.00
 
-For real use, set `MARKETPLACE_URL` and `MARKETPLACE_TOKEN`, and pipe the feed of offers in. It runs until SIGTERM or Ctrl-C, or until the feed has ended and no worthwhile edit is left. Every price and its reason, each answer and each pause go in `log.jsonl` in the data folder, beside what the next run needs.
+For real use, set `MARKETPLACE_URL` and `MARKETPLACE_TOKEN`, and pipe the feed of offers in. It runs until SIGTERM or Ctrl-C, or until the feed has ended and no worthwhile edit is left. Every edit and its reason, each answer and each pause go in `log.jsonl` in the data folder, beside what the next run needs.
 
 | Exit code | Meaning |
 |-|-|
@@ -38,6 +38,7 @@ For real use, set `MARKETPLACE_URL` and `MARKETPLACE_TOKEN`, and pipe the feed o
 
 | Setting | Default | Meaning |
 |-|-|-|
+| `follow_stock` | false | Whether to take sold-out listings off sale, and bring them back. A listing may have its own, which overrides the shop's. |
 | `pricing.undercut` | 1 | How far to go below a competitor. |
 | `pricing.grade_gap` | 20 | The least that a target adds for each step up in grade. |
 | `pricing.storage_gap` | 50 | The least that a target adds for more storage. |
@@ -49,42 +50,58 @@ For real use, set `MARKETPLACE_URL` and `MARKETPLACE_TOKEN`, and pipe the feed o
 | `warm_up_seconds` | 30 | How long to gather offers before the first edit. |
 | `settle_seconds` | 30 | How long after we've given up on a call the marketplace may still act on it. |
 
-**The marketplace** gets the token as a bearer token, in two calls:
-- `GET /listings` returns `{"listings":[{"id":"…","price":1299.00}]}`, with every confirmed edit in it. An entry whose id isn't in the shop file is ignored. If one of ours has no usable price, there's a warning, and no listing of its model is edited until a reading has that price or leaves the listing out. A run whose feed has ended doesn't wait for that, and exits with 1. While the last good reading was asked for more than 60 seconds ago, there's a warning and no edit begins, even to mend a floor.
+**The marketplace** gets the token as a bearer token, in four calls:
+- `GET /listings` returns `{"listings":[{"id":"…","price":1299.00}]}`, with every confirmed edit in it. An entry whose id isn't in the shop file is ignored. One with `"on_sale":false` is off sale, so its price is ignored, it isn't repriced and the order leaves it out. A missing `on_sale` means true, and any other value counts as an unusable price. If one of ours has no usable price, there's a warning, and no listing of its model is edited until a reading has that price or leaves the listing out. A run whose feed has ended doesn't wait for that, and exits with 1. While the last good reading was asked for more than 60 seconds ago, there's a warning and no edit begins, even to mend a floor.
 - `POST /listings/ID/price` sends `{"price":1229.00}`. A 200 or 204 confirms it, a 429 postpones it, and another 4xx apart from 408 refuses it. After anything else, both prices are allowed for until `settle_seconds` have passed and the prices have been read again. An edit that certainly never left this machine is postponed too, and doesn't count against the limit. A listing is rested, with a warning, after a refusal or three unconfirmed edits in a row that had no effect: for ten minutes at first, and twice as long after each further failure, up to a day.
+- `POST /listings/ID/hide` sends `{}`, and takes a listing off sale.
+- `POST /listings/ID/show` sends `{"price":679.00}`, and sets the price and puts the listing on sale in one step.
+
+Hiding and showing are edits like any other, with the same limit, log, answers and rests. After a lost answer, the listing may be either on sale or off, and both are allowed for.
+
+## Following stock
+A listing that follows stock is taken off sale when the ledger has no phone for it, and no longer holds its relatives' prices up. When it has a phone again it comes back, even if it was hidden by hand, at a fresh price that covers its floor and keeps the order. Any relatives that are in its way move first. If there's no such price, it stays off sale with a warning. To keep a listing with a phone off sale, set its own `follow_stock` to false.
+
+    c: 900.00 -> off sale confirmed: no phone in stock
+    c: off sale -> 679.00 confirmed: to stay below b
+
+In the log, off sale is a `from` or `to` of null.
 
 ## Limits
 The program can't see these, so they can lead to a price that's under the real floor, or out of order:
 - **A ledger that's rewritten with the same size and time** isn't read again until it next changes.
-- **A new ledger file that's still being written** is taken for the whole ledger whenever it ends with a whole line. So is a half-written one at a restart. Write it under another name, and rename it when it's complete.
+- **A new ledger file that's still being written** is taken for the whole ledger whenever it ends with a whole line. So is a half-written one at a restart. Listings that follow stock are taken off sale meanwhile if their phones aren't in it yet. Write it under another name, and rename it when it's complete.
 - **A purchase that's entered after an edit was decided** doesn't stop that edit, which on a slow disk can go out seconds later. The listing is raised afterward.
-- **A price that's changed by hand since the last reading** isn't known, so a relative's edit can leave it out of order. That reading can be up to 60 seconds old, and doesn't count for a listing whose own edit was waiting for an answer.
+- **A price that's changed by hand since the last reading,** or a listing that's put back on sale by hand, isn't known, so a relative's edit can leave it out of order. That reading can be up to 60 seconds old, and doesn't count for a listing whose own edit was waiting for an answer.
 
 ## What's proved
 The numbers are those of the rules in [NOTES.md](NOTES.md).
 
-1. **The floor.** Every price that's sent covers the fees, the minimum margin and the cost that the program holds for its listing, and the floor is the lowest price that does. That cost is at least that of every unsold phone that the ledger had for the listing when it was read, and no line is skipped. Edits begin only after a look at the ledger in the same round, which reads it again unless its size, time and identity are all unchanged and the last read didn't fail. A read fails if the file is the same one as before, and doesn't begin with everything that was read from it. The call has that price, and its address is made from that listing's id.
+1. **The floor.** Every price that's sent, even to bring a listing back, covers the fees, the minimum margin and the cost that the program holds for its listing, and the floor is the lowest price that does. That cost is at least that of every unsold phone that the ledger had for the listing when it was read, and no line is skipped. Edits begin only after a look at the ledger in the same round, which reads it again unless its size, time and identity are all unchanged and the last read didn't fail. A read fails if the file is the same one as before, and doesn't begin with everything that was read from it. The call has that price, and its address is made from that listing's id.
 
-   Handing over the costs that are read at the start, that edits resume once the ledger is restored or replaced, how the address is spelled, a sold-out listing's cost, and that a cost is no higher than it has to be are only tested.
-2. **The order.** An edit begins only if its price is in order with every worse and better listing of its model that the program knows to be on the marketplace, whichever of the unconfirmed edits take effect. So prices that are in order stay so, when an edit begins and however it ends. That check refuses no price unless it breaks this rule or the first, or a listing of that model has an unknown price. A listing whose entry in a reading has no usable price is marked so, and no edit of its model begins until a reading has a price for it or leaves it out. No edit is decided unless the last good reading was asked for in the last 60 seconds. When an edit ends, a 200 or 204 replaces the recorded price, a 4xx other than 408 or a call that wasn't sent leaves it, and anything else keeps both. An answer is stamped after it came and a reading before it was asked for, and a reading doesn't replace the price of a listing whose edit could have overtaken it. What happens to one listing leaves the record of the others alone. A run that starts with an edit unanswered trusts no price for `settle_seconds`.
+   Handing over the costs that are read at the start, that edits resume once the ledger is restored or replaced, how the address is spelled and which of the three calls it names, a sold-out listing's cost, and that a cost is no higher than it has to be are only tested.
+2. **The order.** An edit begins only if its price is in order with every worse and better listing of its model that the program knows may be on sale, whichever of the unconfirmed edits take effect. So prices that are in order stay so, when an edit begins and however it ends. That check refuses no price unless it breaks this rule or the first, or a listing of that model has an unknown price. A reading is taken to have a listing off sale only if an entry says so. Any other listing whose entry has no usable price is marked so, and no edit of its model begins until a reading has a price for it, has it off sale or leaves it out. No edit is decided unless the last good reading was asked for in the last 60 seconds. When an edit ends, a 200 or 204 replaces the record of its price and of whether it's on sale, a 4xx other than 408 or a call that wasn't sent leaves it, and anything else keeps both. An answer is stamped after it came and a reading before it was asked for, and a reading doesn't replace the price of a listing whose edit could have overtaken it. What happens to one listing leaves the record of the others alone. A run that starts with an edit unanswered trusts no price for `settle_seconds`.
 
    Those are the steps by which the program keeps its record of the marketplace. That together they keep it true, across tasks and restarts, is only tested, and rests on the assumptions in NOTES.md. Which names count as one model, which are refused, and the warnings are only tested too.
 3. **The limit.** In any history of edits, the budget lets no more than the limit arrive in any one period, if each arrives by the time that it's closed with. That's when its answer came, or `settle_seconds` later if it was lost or left open by a crash. Every edit is counted against the shop's limit, and the budget is saved before the edit goes out. An edit's room is given back early just when the HTTP client reports that the call wasn't sent, for a cause that rules out any of it having left.
 
    Writing and reading the budget's file, a date that's been set, waiting after a 429, resting a listing, that an edit is sent only once, and that room comes back at all are only tested.
-4. **The ranking.** A plan has the listings under their floors first, then those out of order, and within each kind the most money for each edit. While it has either of those, no edit begins for the sake of a listing that's only off its target.
+4. **The ranking.** A plan has the listings under their floors first, then those out of order, then those to take off, and then those that are off target or coming back. Within each rank, the most money for each edit comes first. While it has a floor or the order to mend, no edit begins for any other need.
 
-   What goes in the plan, its targets and stakes, that it mends a listing whenever one edit could, that edits are spent in its order, that they're also kept while the last mending edit is unconfirmed, and that none are kept for what can't be mended are only tested.
+   What goes in the plan, its targets and stakes, which taking off counts as mending, that the rest is in the shop file's order, that it mends a listing whenever one edit could, that edits are spent in its order, that they're also kept while the last mending edit is unconfirmed, and that none are kept for what can't be mended are only tested.
 5. **Pauses.** A pause has its full length, and no offer, withdrawal, expiry or edit of ours removes it. A paused seller's offers are marked, and a listing's own competitive price is never a cut to beat a marked offer. A pause is saved before it's logged.
 
    Recognizing an automatic seller, that the rest of the plan ignores its price, and writing and reading the file of offers are only tested.
-6. **The log.** No price is sent until a line of its own has been written to the log, with its listing, price and cost, and the reason from the plan, which is never empty.
+6. **The log.** No edit is sent until a line of its own has been written to the log, with its listing, any price and cost, and the reason from the plan, which is never empty.
 
    That the reason is the right one, and that the line survives a power cut, are only tested.
 
-## What's only tested
-Besides what's named above, that a group of edits gets finished, and that anything is sent at all. Costs, rewritten ledgers, rests, the spending of scarce edits and contests are compared with plain models on generated inputs.
+As for rule 8, on **the stock,** an edit that takes a listing off sale begins only if the program's stock for it has no phone, and one that brings it back only if that has one. Neither begins unless the shop file has that listing follow stock. That stock comes from the same look at the ledger as the costs, and whether a listing is on sale from the same record as the order.
 
-The whole program runs against a fake marketplace with two models. It checks the order and the limit at each edit that reaches it, and every price that's sent is checked against the seller's real costs and the log. The runs have purchases, sales, corrections, refusals, slow readings, missing prices, outages, lost and late calls, crashes, power cuts and disk failures. A script floods the built program with a million offers for 960 listings.
+Counting the phones in the ledger, that listings are taken off and brought back at all, the price that they come back at, and the warnings are only tested.
+
+## What's only tested
+Besides what's named above, that a group of edits gets finished, and that anything is sent at all. Costs, rewritten ledgers, rests, the spending of scarce edits, bringing back and contests are compared with plain models on generated inputs.
+
+The whole program runs against a fake marketplace with two models. It checks the order and the limit at each edit that reaches it, and every edit that's sent is checked against the seller's real costs and stock, and the log. The runs have purchases, sales, corrections, refusals, slow readings, missing prices, listings hidden by hand, outages, lost and late calls, crashes, power cuts and disk failures. A script floods the built program with a million offers for 960 listings, and another has it take 640 of them off sale and bring them back.
 
 That each answer is for an edit that's open is checked at run time.
