@@ -1,7 +1,7 @@
 # Notes
 
 ## Open questions
-- **Should taking off wait for mending even when the limit has room to spare?** It does, since mending can call for edits that weren't planned, and has to come first. So a sold-out listing stays on sale while any model's mending is unconfirmed.
+- **With `end_in_9`, should a rival be followed if no price that ends in 9 both beats it and covers the floor?** With a floor of 500 and an offer of 505, 499 would break rule 1, so the listing goes to 509. That's the nearest price to the 504 that it would have asked, but it gives up margin and is still dearer than the rival. The other choice is to ignore that offer, like one that's under the floor.
 
 ## Rules that must always hold
 1. No price is sent that leaves me less than the phone's cost, the fees and my minimum margin. So no listing comes back under its floor.
@@ -12,11 +12,15 @@
 6. Every edit that is sent has its reason in the log first.
 7. No edit is sent from a ledger that was seen to be rewritten in place, until it's restored or replaced, or I restart.
 8. No listing is put on sale without a phone in stock, or taken off sale with one, going by the ledger when the edit was decided. One that doesn't follow stock is never taken off or brought back.
+9. With `pricing.end_in_9` on, every price that's sent ends in 9.00, and rules 1 and 2 still hold. With it off, nothing is rounded.
 
 ## Other rules
 - A listing's target is just under the cheapest offer for the same model, storage and grade that it can afford to match. Cheaper offers are ignored, since going part of the way would only give up margin. With no such offer it's the list price, and the floor beats both.
 - A better phone's competition pulls the worse ones down, and a worse phone's floor pushes the better ones up. A better grade with less storage isn't compared.
 - The gaps between grades and sizes are aimed for, but only the order is guaranteed, so two prices may be equal.
+- With `end_in_9`, a target is rounded down, and a worse phone's gap is measured from the better one's rounded target. It's rounded up instead where that would go under 9.00, its floor, or the least that a worse phone can cost. A gap that a floor pushes up is rounded down like any other price, so it may come out short.
+- With `end_in_9`, a listing that's held by a pause, or is sold out, isn't edited for its ending. A sold-out one that makes room is rounded up, so that it pulls nothing down.
+- With `end_in_9`, the prices on the way to a target end in 9 too. If none that does covers a listing's floor and keeps the order, it isn't sent one, and there's the usual warning if it needs mending or is due to come back. A listing is under its floor only if it's under the exact one.
 - The stake is the change in price times the phones that it's likely to apply to: one more than sold in the last week, as far as the stock goes. For a listing that's coming back it's the whole price times those phones, and `min_stake` doesn't apply.
 - Listings under their floor come first, then those out of order, then taking off in the shop file's order, and then the highest stake for each edit that it takes, whether a listing is off its target or coming back. A group that's waiting for a confirmation keeps the edits that it still needs.
 - No other edit begins while a floor or the order is being mended, which lasts until those edits are known to have taken effect. Taking off a listing that's in the way of mending counts as that mending. Any other taking off only ranks ahead, and neither holds the rest back nor counts among the edits that a stake is shared by. Nothing is held back for what can't be mended now, because a listing has no cost, is resting or has an unknown price.
@@ -50,3 +54,4 @@
 - Between runs, offers and pauses expire by the date, so setting that forward ends a pause.
 - A bad line in the ledger can't be mended in place, since it's part of what was already read. After correcting it, the seller renames a new file over the ledger, or restarts.
 - No edits are kept for a resting listing that needs mending. So when its rest ends, the mending may have to wait for the limit.
+- Taking off waits for mending, even when the limit has room to spare. So a sold-out listing stays on sale while any model's mending is unconfirmed.
