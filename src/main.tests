@@ -309,6 +309,11 @@ fn follow_stock() {
   write_file("shop.json", shop.replace(`"listings"`, `"follow_stock": true, "listings"`))
 }
 
+fn set_pricing(settings: Str) {
+  shop = read_file("shop.json") else panic("the shop file is there")
+  write_file("shop.json", shop.replace(`"listings"`, "\"pricing\": \{{settings}}, \"listings\""))
+}
+
 fn warmed_up() -> HostProcess {
   process = start_command(arguments)
   wait(31s)
@@ -650,6 +655,19 @@ test "it doesn't start if follow_stock is neither true nor false" {
       expect run == CommandResult {}
     } else {
       expect run.exit_code == 2 and run.stderr.contains("follow_stock")
+    }
+  })
+}
+
+test "it doesn't start if end_in_9 is neither true nor false" {
+  with_shop(() => {
+    value = each("true", "false", `"yes"`, `"true"`, "9", "null")
+    set_pricing("\"end_in_9\": {value}")
+    run = run_command(arguments)
+    if value == "true" or value == "false" {
+      expect run == CommandResult {}
+    } else {
+      expect run.exit_code == 2 and run.stderr.contains("end_in_9")
     }
   })
 }

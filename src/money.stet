@@ -32,6 +32,9 @@ pub fn Terms.floor(self, cost: Amount) -> Amount? {
   Amount.of(Zloty.units((needed.units * 10_000).ceil_div(kept_per_10_000)))
 }
 
+// Whether this is one of 9.00, 19.00 and so on, or carries that series on below zero.
+pub spec fn ends_in_9(price: Zloty) -> Bool { price.units.floor_mod(1000) == 900 }
+
 test "the floor covers the cost, both fees and the margin" {
   terms = Terms { commission_percent: 8, fixed_fee: 10, min_margin: 50 }
   expect terms.floor(860) == 1000

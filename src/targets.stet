@@ -1,6 +1,6 @@
 // Works out what each listing of one model should cost, and why.
 import json { Json }
-import ./money { Amount, Zloty, max_amount }
+import ./money { Amount, Zloty, ends_in_9, max_amount }
 import ./product { Product }
 import ./rivals { Standing }
 
@@ -9,9 +9,28 @@ pub data Rules {
   grade_gap: Amount = 20,    // the least to add for each step up in grade
   storage_gap: Amount = 50,  // the least to add for more storage
   min_stake: Amount = 5,     // the least money that's worth an edit
+  end_in_9: Bool = false,    // whether to send only whole złoty that end in 9
 }
 
 pub Rules is Json
+
+// The nearest price at or below this one that has the right ending. It may be negative.
+pub fn Rules.round_down(self, price: Zloty) -> Zloty {
+  claim if @end_in_9 { ends_in_9(result) and price - 10 < result <= price } else { result == price }
+
+  if @end_in_9 {
+    Zloty.units((price.units + 100).floor_div(1000) * 1000 - 100)
+  } else {
+    price
+  }
+}
+
+// The nearest price at or above this one that has the right ending. It may be over `max_amount`.
+pub fn Rules.round_up(self, price: Zloty) -> Zloty {
+  claim if @end_in_9 { ends_in_9(result) and price <= result < price + 10 } else { result == price }
+
+  if @end_in_9 { @round_down(price + 9.99) } else { price }
+}
 
 // What's known of one listing.
 pub data Member {

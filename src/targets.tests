@@ -116,3 +116,13 @@ test "targets cover their floors and keep the gaps, and are stable once reached"
 
   expect prices(reached) == targets.map(target => target.price)
 }
+
+// ## Prices that end in 9
+
+const nines = Rules { end_in_9: true }
+
+test "a price is rounded to the nearest that ends in 9" {
+  expect nines.round_down(each(749, 749.01, 754, 758.99)) == 749
+  expect nines.round_up(each(739.01, 740, 748.99, 749)) == 749
+  expect nines.round_down(8.99) < 0 and nines.round_up(0) == 9
+}
