@@ -52,6 +52,22 @@ pub fn Member.clashes_with(self, product: Product, price: Amount) -> Bool {
   (@price > price and @product.is_below(product)) or (@price < price and product.is_below(@product))
 }
 
+// Whether it would keep the price that it has, whatever that ends in.
+fn Member.stays_put(self) -> Bool {
+  is_held = not @is_returning and @offers.any(offer => offer.is_paused)
+  @floor is none or @phones_at_stake == 0 or is_held
+}
+
+// Rounds a target down, or up if it would then be under `least`.
+fn Member.rounded(self, take target: Target, least: Target, rules: Rules) -> Target {
+  if not (@stays_put() and target.price == @price) { target.price = rules.round_down(target.price) }
+  target.at_least(
+    if @stays_put() { least.price } else { rules.round_up(least.price) },
+    least.reason,
+  )
+  target
+}
+
 // The listings of one model. Each comes after all those that are below it.
 pub type Family { pub readonly members: List<Member> }
 
@@ -162,6 +178,28 @@ fn Family.lowest_prices(self, rules: Rules) -> List<Target> {
   lowest
 }
 
+// The least that each member can end up at without breaking a floor or the order. That's a rounded
+// price, unless it's the one that the member has already.
+fn Family.rounded_minimums(self, rules: Rules) -> List<Target> {
+  var minimums = @own_minimums()
+  for at, member in @members {
+    floor = member.floor else continue
+    var least = minimums[at]
+    for i in @below(at) {
+      least.at_least(minimums[i].price, :stay_above(@members[i].id))
+    }
+
+    if least.price > member.price { least.at_least(floor, :floor) }
+
+    can_stay = least.price <= member.price and not member.is_returning
+    least.price = rules.round_up(least.price)
+    if can_stay { least.price = min(least.price, member.price) }
+    minimums[at] = least
+  }
+
+  minimums
+}
+
 // An offer under `lowest` is ignored, since going part of the way would only give up margin.
 fn Member.competitive_price(self, lowest: Zloty, rules: Rules) -> Target {
   // A paused seller is never followed: a cut is to the list price, or to beat someone else.
@@ -186,7 +224,7 @@ fn Member.competitive_price(self, lowest: Zloty, rules: Rules) -> Target {
 
 // What each member would cost if there were nothing above it. One that's sold out has no reason to
 // compete, so it only makes room for those below it.
-fn Family.wishes(self, lowest: [Target], rules: Rules) -> List<Target> {
+fn Family.wishes(self, lowest: [Target], minimums: [Target], rules: Rules) -> List<Target> {
   var wishes = List<Target>()
   for at, member in @members {
     var wish = Target { price: member.price, reason: :unchanged }
@@ -195,10 +233,14 @@ fn Family.wishes(self, lowest: [Target], rules: Rules) -> List<Target> {
     } else if member.floor is some(floor) {
       for i in @below(at) {
         worse = @members[i]
-        wish.at_least(wishes[i].price + rules.gap(worse, member), :stay_above(worse.id))
+        asked = worse.rounded(wishes[i], minimums[i], rules).price
+        wish.at_least(asked + rules.gap(worse, member), :stay_above(worse.id))
       }
 
-      if wish.price > member.price { wish.at_least(floor, :floor) }
+      if wish.price > member.price {
+        wish.at_least(floor, :floor)
+        wish.price = rules.round_up(wish.price)
+      }
     }
 
     wish.at_least(lowest[at].price, lowest[at].reason)
@@ -214,7 +256,8 @@ fn Family.wishes(self, lowest: [Target], rules: Rules) -> List<Target> {
 // staying put.
 pub fn Family.targets(self, rules: Rules) -> List<Target> {
   lowest = @lowest_prices(rules)
-  var targets = @wishes(lowest, rules)
+  minimums = if rules.end_in_9 { @rounded_minimums(rules) } else { copy lowest }
+  var targets = @wishes(lowest, minimums, rules)
   for at, member in reverse @members {
     floor = member.floor else continue
     var target = targets[at]
@@ -230,11 +273,25 @@ pub fn Family.targets(self, rules: Rules) -> List<Target> {
       target.at_most(targets[i].price, :stay_below(@members[i].id))
     }
 
+    // Rounding comes last, so that the reason is the usual one unless a floor or the order objects.
+    if rules.end_in_9 {
+      least = minimums[at]
+      target = member.rounded(target, least, rules)
+      for i in above {
+        cap = targets[i].price
+        if target.price <= cap { continue }
+        target.at_most(rules.round_down(cap), :stay_below(@members[i].id))
+
+        // No rounded price fits, but the one that it has already may.
+        if least.price <= cap { target.at_least(least.price, :unchanged) }
+      }
+    }
+
     // If it can't be sent its target it stays where it is, and the worse ones have to fit under
     // that.
     if target.price < floor { target.at_most(member.price, :unchanged) }
 
-    target.price = min(target.price, max_amount)
+    if target.price > max_amount { target.price = rules.round_down(max_amount) }
     targets[at] = target
   }
 

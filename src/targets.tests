@@ -1,11 +1,11 @@
-import ./samples { Sketch, family_of, member }
+import ./samples { Sketch, Style, family_of, member }
 
-fn explained(take members: List<Member>) -> List<Text> {
-  Family(members).targets(Rules {}).map(target => "{target.price} {target.reason.explain()}")
+fn explained(take members: List<Member>, rules: Rules = Rules {}) -> List<Text> {
+  Family(members).targets(rules).map(target => "{target.price} {target.reason.explain()}")
 }
 
-fn prices(take members: List<Member>) -> List<Zloty> {
-  Family(members).targets(Rules {}).map(target => target.price)
+fn prices(take members: List<Member>, rules: Rules = Rules {}) -> List<Zloty> {
+  Family(members).targets(rules).map(target => target.price)
 }
 
 test "a listing follows the cheapest offer that it can beat, up or down" {
@@ -125,4 +125,147 @@ test "a price is rounded to the nearest that ends in 9" {
   expect nines.round_down(each(749, 749.01, 754, 758.99)) == 749
   expect nines.round_up(each(739.01, 740, 748.99, 749)) == 749
   expect nines.round_down(8.99) < 0 and nines.round_up(0) == 9
+}
+
+test "a target is rounded down, and keeps its reason" {
+  offers: List<Standing> = [
+    Standing { seller: "bob", price: 758 },
+    Standing { seller: "ann", price: 755 },
+  ]
+  expect explained([Member { ..member(:good, 900), offers }], nines)
+    == ["749.00 to beat ann at 755.00"]
+  expect prices([member(:good, 900, ann: each(750, 759.99))], nines) == [749]
+  expect prices([member(:good, each(900, 2000))], nines) == [1999]
+}
+
+test "a gap is measured from the better phone's rounded target" {
+  members = [member(:fair, 900), member(:good, 950), member(:very_good, 1000, ann: 759)]
+  expect prices(members, Rules { ..nines, grade_gap: 25 }) == [689, 719, 749]
+}
+
+test "a target is rounded up if it would go under its floor, or under 9" {
+  expect Family([member(:good, 900, ann: each(500, 505, 509.99))]).targets(nines)
+    == [Target { price: 509, reason: :floor }]
+  expect prices([Member { ..member(:good, 900), floor: 2109 }], nines) == [2109]
+  expect prices([Member { ..member(:good, 900), floor: 2109.01 }], nines) == [2119]
+  expect prices([Member { ..member(:good, 900), floor: 0, list_price: each(0, 8.99) }], nines)
+    == [9]
+}
+
+test "a target is rounded up if it would go under a worse phone, but not to keep a gap" {
+  fixed = Member { ..member(:fair, 754), floor: none }
+  expect explained([fixed, member(:good, 900, ann: 756)], Rules { ..nines, grade_gap: 0 })[1]
+    == "759.00 to stay above 128-fair"
+  expect prices([fixed, member(:good, 900, ann: 776)], nines) == [754, 769]
+  expect prices([member(:fair, 900), member(:good, 950, ann: 525)], nines) == [509, 519]
+}
+
+test "a listing stays where it is if no price that ends in 9 fits" {
+  fixed = Member { ..member(:good, 505), floor: none }
+  expect explained([member(:fair, each(500, 503, 505)), fixed], nines)[0]
+    .ends_with("no reason to change")
+}
+
+test "no target is rounded up past the largest amount" {
+  dear = Member { ..member(:fair, 900), floor: 999_990 }
+  expect prices([dear, member(:good, 950)], nines) == [999_999, 999_999]
+}
+
+test "a listing that's held by a pause isn't moved for its ending" {
+  price: Amount = each(503, 758)
+  bot = Standing { seller: "bot", price: 502, is_paused: true }
+  held = Member { ..member(:good, price), offers: [bot] }
+  expect explained([held], nines) == ["{price} held while the contest with bot is paused"]
+  expect prices([held, Member { ..member(:very_good, 900), phones_at_stake: 0 }], nines)[0] == price
+}
+
+test "a sold-out listing keeps its ending, or is rounded up to make room" {
+  rules = Rules { ..nines, grade_gap: 25 }
+  sold_out = Member { ..member(:good, 900), phones_at_stake: 0 }
+  expect prices([member(:fair, 800, ann: 801), sold_out], rules) == [799, 900]
+  expect prices([member(:fair, 800, ann: 1001), sold_out], rules) == [999, 1029]
+  expect prices([member(:fair, 800, ann: 1001), Member { ..sold_out, floor: 1700 }], rules)
+    == [999, 1709]
+  expect prices([Member { ..member(:fair, 800, ann: 926), floor: 925 }, sold_out], rules)
+    == [929, 959]
+}
+
+test "a sold-out listing under its floor makes way only if a worse one can't be left under it" {
+  rules = Rules { ..nines, grade_gap: 0 }
+  sold_out = Member { ..member(:good, 505), floor: 600, phones_at_stake: 0 }
+  best = member(:like_new, 900, ann: 551)
+  expect prices([member(:fair, 503, ann: 504), sold_out, best], rules)[1..] == [505, 549]
+  expect prices([member(:fair, 490, ann: 504), sold_out, best], rules) == [509, 609, 609]
+}
+
+test "rounded targets are what a plain search finds, from the best phone down" (
+  sketches: List<Sketch>,
+) {
+  style = each(Style.rounded, Style.crowded, Style.crowded_no_gap)
+  in_stock = sketches.filter(sketch => sketch.floor is not none and not sketch.is_sold_out)
+  family = family_of(in_stock, style)
+  rules = style.rules()
+  lowest = family.lowest_prices(Rules { ..rules, end_in_9: false })
+  targets = family.targets(rules)
+  for at, one in family.members {
+    var asked = one.competitive_price(lowest[at].price, rules).price, cap = max_amount
+    for i in family.above(at) {
+      asked = min(asked, targets[i].price - rules.gap(one, family.members[i]))
+      cap = min(cap, targets[i].price)
+    }
+
+    asked = min(max(asked, lowest[at].price), cap)
+    floors = (family.below(at) + [at]).filter_map(i => family.members[i].floor)
+    allowed = List
+      .filled_by(200, tens => Zloty(10 * tens + 9))
+      .filter(price => floors.all(floor => floor <= price))
+    expect targets[at].price == (allowed.last_where(price => price <= asked) else allowed[0])
+  }
+}
+
+test "rounded targets are in order, end in 9 unless they stay put, and are stable once reached" (
+  sketches: List<Sketch>,
+  paused: List<Bool>,
+) {
+  style = each(Style.rounded, Style.crowded, Style.crowded_no_gap)
+  var members = family_of(sketches.filter(sketch => sketch.floor is not none), style).members
+  for at, edit one in members {
+    if paused.get(at) == true {
+      one.offers.push(Standing { seller: "bot", price: 1, is_paused: true })
+    }
+  }
+
+  targets = prices(members, style.rules())
+  for i, one in members {
+    if targets[i] != one.price {
+      expect "{targets[i]}".ends_with("9.00") and one.floor is some(floor) and targets[i] >= floor
+    }
+
+    for j, other in members {
+      if one.product.is_below(other.product) { expect targets[i] <= targets[j] }
+    }
+  }
+
+  // A sold-out listing's floor counts once it's over it, which can put an offer out of reach.
+  var is_lifted = false
+  for i, edit one in members {
+    if one.phones_at_stake == 0 and one.floor is some(floor) and one.price < floor <= targets[i] {
+      is_lifted = true
+    }
+
+    one.price = targets[i]
+  }
+
+  again = prices(members, style.rules())
+  for i in 0..members.size {
+    expect again[i] == targets[i] or (is_lifted and again[i] > targets[i])
+  }
+}
+
+test "rounding up can lift a sold-out listing over its floor, and so put an offer out of reach" {
+  sold_out = Member { ..member(:good, 500), floor: 503, phones_at_stake: 0 }
+  (fair, best) = (member(:fair, 500), member(:very_good, 500, ann: 500))
+  rules = Rules { ..nines, grade_gap: 0 }
+  expect prices([fair, sold_out, best], rules) == [509, 509, 509]
+  expect prices([fair, Member { ..sold_out, price: 509 }, best], rules) == [1999, 1999, 1999]
 }
