@@ -1,6 +1,6 @@
 // Chooses which targets are worth reaching, and finds a safe order of edits for each.
 import ./board { Showing }
-import ./money { Amount, Zloty }
+import ./money { Amount, Zloty, max_amount }
 import ./product { Product }
 import ./targets { Family, Member, Reason, Rules, Target }
 
@@ -67,7 +67,7 @@ fn Plan.add_family(edit self, family: Family, leaving: [Member], rules: Rules) {
   var groups = List<Group>()
   for at, member in family.members {
     if not member.is_returning { continue }
-    group = bring_back(family, targets, at) else {
+    group = bring_back(family, targets, at, rules) else {
       // It stays off sale, so no relative's target may allow for it.
       @stuck.push((member.id, :restocked))
       return @add_family(Family(family.members.filter(one => one.id != member.id)), leaving, rules)
@@ -82,9 +82,9 @@ fn Plan.add_family(edit self, family: Family, leaving: [Member], rules: Rules) {
     stake = (targets[at].price - member.price).abs() * member.phones_at_stake
     need = need_of(family, leaving, at, stake, rules) else continue
     moves = if need.is_mending {
-      mend(family, leaving, targets, at, need)
+      mend(family, leaving, targets, at, need, rules)
     } else {
-      route(family, targets, at)
+      route(family, targets, at, rules)
     }
 
     if moves is some(found) {
@@ -98,8 +98,9 @@ fn Plan.add_family(edit self, family: Family, leaving: [Member], rules: Rules) {
 }
 
 // Returns none if no price can cover its floor and keep the order.
-fn bring_back(family: Family, targets: [Target], goal: Int) -> Group? {
-  moves = try (route(family, targets, goal) else come_back_near(family, targets, goal))
+fn bring_back(family: Family, targets: [Target], goal: Int, rules: Rules) -> Group? {
+  moves =
+    try (route(family, targets, goal, rules) else come_back_near(family, targets, goal, rules))
   price = moves.last()?.to.price() else panic("its own move is the last")
   member = family.members[goal]
   Group { goal: member.id, need: :restocked, stake: price * member.phones_at_stake, moves }
@@ -149,6 +150,7 @@ fn mend(
   targets: [Target],
   goal: Int,
   need: Need,
+  rules: Rules,
 ) -> List<Move>? {
   if need is :out_of_order and clashes(family, goal).is_empty() {
     member = family.members[goal]
@@ -157,7 +159,7 @@ fn mend(
       .map(one => take_off(one))
   }
 
-  moves = try reprice_to_mend(family, targets, goal, need)
+  moves = try reprice_to_mend(family, targets, goal, need, rules)
   in_the_way = leaving.filter(one => moves.any(move => {
     move.to is :on_sale(price)
       and one.clashes_with(family.members[family.position_of(move.listing)].product, price)
@@ -167,25 +169,39 @@ fn mend(
 }
 
 // Returns no moves if it's for other listings to move, and none if nothing can be done.
-fn reprice_to_mend(family: Family, targets: [Target], goal: Int, need: Need) -> List<Move>? {
-  if route(family, targets, goal) is some(moves) and not moves.is_empty() { return moves }
+fn reprice_to_mend(
+  family: Family,
+  targets: [Target],
+  goal: Int,
+  need: Need,
+  rules: Rules,
+) -> List<Move>? {
+  if route(family, targets, goal, rules) is some(moves) and not moves.is_empty() { return moves }
 
   others = clashes(family, goal)
   is_on_target = need is :out_of_order and family.members[goal].price == targets[goal].price
-  if is_on_target and others.all(other => route(family, targets, other) is not none) { return [] }
-  if nearest_move(family, targets[goal], goal) is some(move) { return [move] }
-  if others.any(other => nearest_move(family, targets[other], other) is not none) { return [] }
-  lift_and_mend(family, targets, goal)
+  if is_on_target and others.all(other => route(family, targets, other, rules) is not none) {
+    return []
+  }
+
+  if nearest_move(family, targets[goal], goal, rules) is some(move) { return [move] }
+  if others.any(other => nearest_move(family, targets[other], other, rules) is not none) {
+    return []
+  }
+
+  lift_and_mend(family, targets, goal, rules)
 }
 
 // Returns none if a listing that can't be edited is in the way.
-fn route(family: Family, targets: [Target], goal: Int) -> List<Move>? {
+fn route(family: Family, targets: [Target], goal: Int, rules: Rules) -> List<Move>? {
   if targets[goal].price < try family.members[goal].floor { return none }
 
   var prices = family.members.map(member => Zloty(member.price)), moves = List<Move>()
   var is_off_sale = family.members[goal].is_returning
-  while is_off_sale or prices[goal] != targets[goal].price {
-    (at, step) = try next_step(family, targets, prices, goal)
+  if not is_off_sale and prices[goal] == targets[goal].price { return [] }
+
+  while is_off_sale or prices[goal] != rules.round_up(targets[goal].price) {
+    (at, step) = try next_step(family, targets, prices, goal, rules)
     prices[at] = step.price
     if at == goal { is_off_sale = false }
     moves.push(Move {
@@ -201,12 +217,15 @@ fn route(family: Family, targets: [Target], goal: Int) -> List<Move>? {
 
 // Moves a listing whose target is out of reach, by going as near to it as the other prices allow.
 // Returns none if they allow no price that covers its floor.
-fn nearest_move(family: Family, target: Target, at: Int) -> Move? {
+fn nearest_move(family: Family, target: Target, at: Int, rules: Rules) -> Move? {
   members = family.members
   var step = target
   for i in family.on_sale_above(at) { step.at_most(members[i].price, :stay_below(members[i].id)) }
+  step.price = rules.round_down(step.price)
   step.at_least(try members[at].floor, :floor)
   for i in family.on_sale_below(at) { step.at_least(members[i].price, :stay_above(members[i].id)) }
+  step.price = rules.round_up(step.price)
+  if step.price > max_amount { return none }
   if family.on_sale_above(at).any(i => members[i].price < step.price) { return none }
 
   Move {
@@ -219,30 +238,30 @@ fn nearest_move(family: Family, target: Target, at: Int) -> Move? {
 
 // Mends a listing whose target is out of reach, once the better ones that are under its floor have
 // risen to their own targets. They may only be off target, but their edits are part of the mending.
-fn lift_and_mend(family: Family, targets: [Target], goal: Int) -> List<Move>? {
+fn lift_and_mend(family: Family, targets: [Target], goal: Int, rules: Rules) -> List<Move>? {
   floor = try family.members[goal].floor
   var members = family.members, moves = List<Move>()
   for better in family.on_sale_above(goal) {
-    if members[better].price >= floor { continue }
-    rises = try route(Family(copy members), targets, better)
+    if members[better].price >= rules.round_up(floor) { continue }
+    rises = try route(Family(copy members), targets, better, rules)
     suppose_made(edit members, rises)
     moves.append(rises)
   }
 
-  moves + [try nearest_move(Family(members), targets[goal], goal)]
+  moves + [try nearest_move(Family(members), targets[goal], goal, rules)]
 }
 
 // Brings back a listing whose target is out of reach, once the relatives that are in its way have
 // gone as near to their own targets as they can.
-fn come_back_near(family: Family, targets: [Target], goal: Int) -> List<Move>? {
+fn come_back_near(family: Family, targets: [Target], goal: Int, rules: Rules) -> List<Move>? {
   var members = family.members, moves = List<Move>()
   wanted = targets[goal].price
   in_the_way = family.on_sale_above(goal).reversed().filter(i => members[i].price < wanted)
     + family.on_sale_below(goal).filter(i => members[i].price > wanted)
   for at in in_the_way {
     so_far = Family(copy members)
-    steps = route(so_far, targets, at) else {
-      nearest = nearest_move(so_far, targets[at], at) else continue
+    steps = route(so_far, targets, at, rules) else {
+      nearest = nearest_move(so_far, targets[at], at, rules) else continue
       if nearest.to.price() == members[at].price { continue }
       [nearest]
     }
@@ -251,7 +270,7 @@ fn come_back_near(family: Family, targets: [Target], goal: Int) -> List<Move>? {
     moves.append(steps)
   }
 
-  moves + [try nearest_move(Family(members), targets[goal], goal)]
+  moves + [try nearest_move(Family(members), targets[goal], goal, rules)]
 }
 
 fn suppose_made(edit members: List<Member>, moves: [Move]) {
@@ -274,7 +293,13 @@ fn coming_cut(family: Family, targets: [Target], at: Int) -> ComingCut? {
 
 // Follows whatever is in the goal's way, to a listing that can move now. So rises start with the
 // best phone, and cuts with the worst.
-fn next_step(family: Family, targets: [Target], prices: [Zloty], goal: Int) -> (Int, Target)? {
+fn next_step(
+  family: Family,
+  targets: [Target],
+  prices: [Zloty],
+  goal: Int,
+  rules: Rules,
+) -> (Int, Target)? {
   var at = goal, is_making_headroom = false
   loop {
     var step = targets[at]
@@ -283,11 +308,13 @@ fn next_step(family: Family, targets: [Target], prices: [Zloty], goal: Int) -> (
     // no edit may leave it under a worse one.
     if is_making_headroom {
       for i in family.on_sale_below(at) {
-        step.at_least(prices[i], :stay_above(family.members[i].id))
+        step.at_least(rules.round_up(prices[i]), :stay_above(family.members[i].id))
       }
     }
 
-    if step.price < try family.members[at].floor { return none }
+    // A target that isn't rounded is a price that the listing had, and can't be sent back to.
+    step.price = rules.round_up(step.price)
+    if step.price < try family.members[at].floor or step.price > max_amount { return none }
     if family.on_sale_above(at).last_where(i => prices[i] < step.price) is some(better) {
       (at, is_making_headroom) = (better, true)
     } else if family.on_sale_below(at).first_where(i => prices[i] > step.price) is some(worse) {

@@ -1,11 +1,11 @@
 import ./board { Board }
 import ./money { Terms }
 import ./rivals { Standing }
-import ./samples { Sketch, Step, family_of, member }
+import ./samples { Sketch, Step, Style, family_of, member }
 import ./targets { Member }
 
-fn plan_for(take members: List<Member>, leaving: [Member] = []) -> Plan {
-  make([Family(members)], leaving, Rules {})
+fn plan_for(take members: List<Member>, leaving: [Member] = [], rules: Rules = Rules {}) -> Plan {
+  make([Family(members)], leaving, rules)
 }
 
 fn Move.price(self) -> Amount { @to.price() else panic("no listing is leaving") }
@@ -235,6 +235,99 @@ test "no relative is moved for a listing that can't come back" {
     == ["128-good 800.00", "128-fair 800.00"]
 }
 
+// ## Prices that end in 9
+
+const nines = Rules { end_in_9: true }
+
+test "the stake is measured to the rounded price" {
+  expect plan_for([member(:good, 753.99, ann: 759)], rules: nines).groups.is_empty()
+  expect plan_for([member(:good, 754, ann: 755)], rules: nines).groups[0].stake == 5
+}
+
+test "a listing that's over its exact floor isn't mended, though the rounded one is higher" {
+  expect ranked(plan_for([member(:good, 505, ann: 506)], rules: nines)).is_empty()
+  expect ranked(plan_for([member(:good, 500, ann: 506)], rules: nines))
+    == ["off_target: 128-good 509.00"]
+  expect ranked(plan_for([member(:good, 499.99, ann: 506)], rules: nines))
+    == ["under_floor: 128-good 509.00"]
+}
+
+test "a listing that goes past its target is rounded up, over the worse one" {
+  plan = plan_for([member(:fair, 1200), member(:good, 800, ann: 1001)], rules: nines)
+  expect moves_for(plan, "128-good") == ["128-good 1209.00", "128-fair 979.00", "128-good 999.00"]
+}
+
+test "a listing whose target is out of reach is rounded down, under the better one" {
+  fixed = Member { ..member(:like_new, 900), floor: none }
+  plan = plan_for([member(:fair, 1200), member(:good, 800), fixed], rules: nines)
+  expect moves_for(plan, "128-fair") == ["128-fair 799.00"]
+}
+
+test "no price goes past the largest amount to get over a worse one" {
+  worse = member(:fair, 1_000_000)
+  expect moves_for(plan_for([worse, member(:good, 800)], rules: nines), "128-fair")
+    == ["128-fair 799.00"]
+  expect plan_for([Member { ..worse, floor: none }, member(:good, 800)], rules: nines)
+    == Plan { groups: [], stuck: [("128-good", :out_of_order)] }
+}
+
+test "a listing is stuck if no price that ends in 9 covers its floor and keeps the order" {
+  fixed = Member { ..member(:good, 508.99), floor: none }
+  expect plan_for([member(:fair, 499), fixed], rules: nines)
+    == Plan { groups: [], stuck: [("128-fair", :under_floor)] }
+  expect plan_for([returning(member(:fair, 0)), fixed], rules: nines)
+    == Plan { groups: [], stuck: [("128-fair", :restocked)] }
+}
+
+test "a better listing makes room for a rounded floor, even if it's sold out or held by a pause" {
+  offers: List<Standing> = [Standing { seller: "bot", price: 400, is_paused: true }]
+  good = member(:good, 505)
+  better = if each(true, false) {
+    Member { ..good, offers }
+  } else {
+    Member { ..good, phones_at_stake: 0 }
+  }
+
+  plan = plan_for([member(:fair, 499, ann: 501), better], rules: Rules { ..nines, grade_gap: 0 })
+  expect moves_for(plan, "128-fair") == ["128-good 509.00", "128-fair 509.00"]
+}
+
+test "a sold-out listing goes up to its floor if only a rounded price needs the headroom" {
+  sold_out = Member { ..member(:very_good, 550), floor: 575, phones_at_stake: 0 }
+  plan =
+    plan_for([member(:fair, 550, ann: 510), member(:good, 500, ann: 530), sold_out], rules: nines)
+  expect moves_for(plan, "128-fair")
+    == ["128-very_good 579.00", "128-good 559.00", "128-fair 509.00"]
+}
+
+test "a better listing makes room for a rounded price over one that's stuck out of order" {
+  between = member(:very_good, 500, ann: 500)
+  plan = plan_for(
+    [
+      member(:fair, 512, ann: 500),
+      Member { ..member(:good, 500), floor: none },
+      if each(true, false) { returning(between) } else { between },
+      Member { ..member(:like_new, 512), phones_at_stake: 0 },
+    ],
+    rules: Rules { ..nines, grade_gap: 0 },
+  )
+  expect moves_for(plan, "128-very_good") == ["128-like_new 519.00", "128-very_good 519.00"]
+}
+
+test "a listing comes back under a better one that has no rounded price to go to" {
+  plan = plan_for(
+    [
+      Member { ..member(:fair, 575, storage_gb: 64), floor: 550 },
+      returning(member(:very_good, 0, storage_gb: 64)),
+      Member { ..member(:fair, 600), floor: none },
+      member(:very_good, 575),
+      Member { ..member(:very_good, 600, storage_gb: 256), floor: none },
+    ],
+    rules: nines,
+  )
+  expect moves_for(plan, "64-very_good") == ["64-fair 559.00", "64-very_good 569.00"]
+}
+
 // ## From any prices
 
 const no_fees = Terms { commission_percent: 0, fixed_fee: 0, min_margin: 0 }
@@ -254,6 +347,7 @@ fn board_of(members: [Member]) -> Board {
 fn repriced(take members: List<Member>, rules: Rules = Rules {}) -> List<Member> {
   var board = board_of(members), edits = 0
   while make([Family(members)], [], rules).groups.first() is some(group) {
+    expect not rules.end_in_9 or group.moves.all(one => one.to.describe().ends_with("9.00"))
     move = group.moves[0]
     edit moved = members.first_where(one => one.id == move.listing) else panic("it's a member")
     floor = moved.floor else panic("a listing that can't be edited was moved")
@@ -282,27 +376,35 @@ test "from any prices, the board allows each move, and the plans come to an end"
   sketches: List<Sketch>,
   has_fixed_listings: Bool,
 ) {
-  members =
-    repriced(family_of(sketches.filter(s => has_fixed_listings or s.floor is not none)).members)
+  style = each(Style.all)
+  family = family_of(sketches.filter(s => has_fixed_listings or s.floor is not none), style)
+  members = repriced(family.members, style.rules())
   if has_fixed_listings { return }
   for one in members {
     expect not one.sells_at_a_loss() and not one.is_out_of_order(members)
   }
 }
 
-// If any price is allowed, then so is the floor or another listing's price.
+// If any price is allowed, then so is one of these: a floor or a listing's price, or with end_in_9
+// any in their range that has that ending.
+fn telling_prices(members: [Member], style: Style) -> List<Amount> {
+  if style.end_in_9 { return List.filled_by(200, tens => Amount(499 + 10 * tens)) }
+  (members.map(one => one.price) + members.filter_map(one => one.floor)).sorted()
+}
+
 test "nothing is left wrong that one allowed edit would mend, or that the seller isn't told of" (
   sketches: List<Sketch>,
 ) {
-  members = repriced(family_of(sketches).members)
+  style = each(Style.all)
+  members = repriced(family_of(sketches, style).members, style.rules())
   var board = board_of(members)
-  stuck = plan_for(members).stuck.map(one => one.0)
+  stuck = plan_for(members, rules: style.rules()).stuck.map(one => one.0)
   for one in members {
     floor = one.floor else continue
     is_wrong = one.sells_at_a_loss() or one.is_out_of_order(members)
     expect stuck.has(one.id) == is_wrong
     if not is_wrong { continue }
-    for price in [floor] + members.map(other => other.price) {
+    for price in telling_prices(members, style) {
       expect board.begin_edit(one.id, :on_sale(price), floor, no_fees) is none
     }
   }
@@ -311,7 +413,8 @@ test "nothing is left wrong that one allowed edit would mend, or that the seller
 test "from prices in order, a phone stays under its floor only if no series of rises could lift it" (
   sketches: List<Sketch>,
 ) {
-  var members = family_of(sketches).members
+  style = each(Style.all)
+  var members = family_of(sketches, style).members
   prices = members.map(one => one.price).sorted()
   for at, edit one in members { one.price = prices[at] }
 
@@ -319,11 +422,11 @@ test "from prices in order, a phone stays under its floor only if no series of r
   var highest = copy members
   for at, one in reverse members {
     above = highest.filter(other => one.product.is_below(other.product))
-    ceiling = above.map(other => other.price).min() else 5000
-    if one.floor is some(floor) and floor <= ceiling { highest[at].price = ceiling }
+    ceiling = style.rules().round_down(above.map(other => other.price).min() else 5000)
+    if one.floor is some(floor) and floor <= ceiling { highest[at].price = max(one.price, ceiling) }
   }
 
-  expect repriced(members).map(one => one.sells_at_a_loss())
+  expect repriced(members, style.rules()).map(one => one.sells_at_a_loss())
     == highest.map(one => one.sells_at_a_loss())
 }
 
@@ -346,10 +449,16 @@ test "a phone ends above its list price only as far as its floor or a worse one'
 }
 
 // Each of the sketches that has a floor is coming back.
-fn with_returning(staying: [Sketch], restocked: [Sketch], is_in_order: Bool) -> List<Member> {
-  back = family_of(restocked).members
+fn with_returning(
+  staying: [Sketch],
+  restocked: [Sketch],
+  is_in_order: Bool,
+  style: Style,
+) -> List<Member> {
+  back = family_of(restocked, style).members
     .filter_map(one => returning(Member { ..one, phones_at_stake: 1 }, try one.floor))
-  var members = family_of(staying).members.filter(one => back.all(other => other.id != one.id))
+  var members =
+    family_of(staying, style).members.filter(one => back.all(other => other.id != one.id))
   prices = members.map(one => one.price).sorted()
   if is_in_order {
     for at, edit one in members { one.price = prices[at] }
@@ -375,9 +484,10 @@ test "a listing stays off sale only with a warning, and if its relatives can't m
   restocked: List<Sketch>,
   is_in_order: Bool,
 ) {
-  members = repriced(with_returning(staying, restocked, is_in_order))
-  stuck = plan_for(members).stuck
-  prices = (members.map(one => one.price) + members.filter_map(one => one.floor)).sorted()
+  style = each(Style.all)
+  members = repriced(with_returning(staying, restocked, is_in_order, style), style.rules())
+  stuck = plan_for(members, rules: style.rules()).stuck
+  prices = telling_prices(members, style)
   for one in members {
     expect stuck.has((one.id, :restocked)) == one.is_returning
     if not one.is_returning { continue }
@@ -401,10 +511,11 @@ test "listings that can't come back make no difference to the others" (
   staying: List<Sketch>,
   restocked: List<Sketch>,
 ) {
-  opening = with_returning(staying, restocked, is_in_order: true)
-  members = repriced(opening)
+  style = each(Style.all)
+  opening = with_returning(staying, restocked, is_in_order: true, style: style)
+  members = repriced(opening, style.rules())
   stranded = members.filter(one => one.is_returning)
-  expect repriced(opening.filter(one => not stranded.has(one)))
+  expect repriced(opening.filter(one => not stranded.has(one)), style.rules())
     == members.filter(one => not one.is_returning)
 }
 
@@ -414,14 +525,16 @@ test "listings come back at the targets that they'd have had on sale" (
   old_price: Amount,
 ) {
   can_move = staying.filter(sketch => sketch.floor is not none and not sketch.is_sold_out)
-  opening = with_returning(can_move, restocked, is_in_order: false)
+  style = each(Style.all)
+  opening = with_returning(can_move, restocked, is_in_order: false, style: style)
   on_sale = opening.map(one => Member { ..one, price: old_price, is_returning: false })
-  expect repriced(opening, Rules { min_stake: 0 }).map(one => Zloty(one.price))
-    == Family(on_sale).targets(Rules {}).map(target => target.price)
+  expect repriced(opening, Rules { ..style.rules(), min_stake: 0 }).map(one => Zloty(one.price))
+    == Family(on_sale).targets(style.rules()).map(target => target.price)
 }
 
 test "what a paused seller asks has no bearing on the plan" (sketches: List<Sketch>, cut_to: Step) {
-  var before = family_of(sketches).members, after = copy before
+  style = each(Style.all)
+  var before = family_of(sketches, style).members, after = copy before
   for at in 0..before.size by 2 {
     before[at].offers.push(Standing { seller: "bot", price: 5000, is_paused: true })
     after[at].offers.push(Standing {
@@ -431,23 +544,26 @@ test "what a paused seller asks has no bearing on the plan" (sketches: List<Sket
     })
   }
 
-  expect plan_for(before) == plan_for(after)
+  expect plan_for(before, rules: style.rules()) == plan_for(after, rules: style.rules())
 }
 
 test "each move's reason is true of its price" (sketches: List<Sketch>) {
-  members = family_of(sketches).members
+  style = each(Style.all)
+  rules = style.rules()
+  members = family_of(sketches, style).members
   by_id = Map.of(members, one => (one.id, one))
-  for move in plan_for(members).groups.flat_map(group => group.moves) {
+  for move in plan_for(members, rules: rules).groups.flat_map(group => group.moves) {
     moved = by_id[move.listing]
     expect match move.reason {
       :undercut(seller, price) =>
-        moved.offers.has(Standing { seller, price }) and move.price() == price - 1
-      :list_price => move.price() == moved.list_price
-      :floor => move.price() == moved.floor
+        moved.offers.has(Standing { seller, price }) and move.price() == rules.round_down(price - 1)
+      :list_price => move.price() == rules.round_down(moved.list_price)
+      :floor => move.price() == moved.floor.map(floor => rules.round_up(floor))
       :stay_above(worse) => by_id[worse].product.is_below(moved.product)
       :stay_below(better) => moved.product.is_below(by_id[better].product)
       :contest_paused(_) | :sold_out => false
-      :unchanged => move.price() == moved.price  // It's on its way back from making room.
+      // It's on its way back from making room.
+      :unchanged => move.price() == rules.round_up(moved.price)
     }
   }
 }

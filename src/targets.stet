@@ -178,18 +178,58 @@ fn Family.lowest_prices(self, rules: Rules) -> List<Target> {
   lowest
 }
 
+// Whether two worse ones are out of order, and the first rounded price that's over both of theirs
+// is over this one's too.
+fn Family.blocks_mending(self, at: Int, rules: Rules) -> Bool {
+  worse = @on_sale_below(at).map(i => @members[i])
+  worse.any(one => {
+    rules.round_up(one.price) > @members[at].price
+      and worse.any(other => other.clashes_with(one.product, one.price))
+  })
+}
+
+// The positions of the members that are stuck at their prices. Those are the ones that can't be
+// edited, and any that those leave no rounded price for.
+fn Family.pinned(self, rules: Rules) -> Set<Int> {
+  var pinned = Set<Int>()
+  loop {
+    known = pinned.size
+    for at, member in @members {
+      if not member.is_returning and not @can_move(at, pinned, rules) { pinned.add(at) }
+    }
+
+    if pinned.size == known { return pinned }
+  }
+}
+
+fn Family.can_move(self, at: Int, pinned: Set<Int>, rules: Rules) -> Bool {
+  var least = @members[at].floor else return false
+  if pinned.is_empty() { return true }
+  for i in @below(at) {
+    if pinned.has(i) { least = max(least, @members[i].price) }
+  }
+
+  @above(at).all(i => not pinned.has(i) or rules.round_up(least) <= @members[i].price)
+}
+
 // The least that each member can end up at without breaking a floor or the order. That's a rounded
 // price, unless it's the one that the member has already.
-fn Family.rounded_minimums(self, rules: Rules) -> List<Target> {
+fn Family.rounded_minimums(self, pinned: Set<Int>, rules: Rules) -> List<Target> {
   var minimums = @own_minimums()
   for at, member in @members {
     floor = member.floor else continue
     var least = minimums[at]
     for i in @below(at) {
-      least.at_least(minimums[i].price, :stay_above(@members[i].id))
+      worse = @members[i]
+      least.at_least(minimums[i].price, :stay_above(worse.id))
+      if pinned.has(i) and (member.is_returning or member.price < worse.price) {
+        least.at_least(worse.price, :stay_above(worse.id))
+      }
     }
 
-    if least.price > member.price { least.at_least(floor, :floor) }
+    if least.price < floor and (least.price > member.price or @blocks_mending(at, rules)) {
+      least = Target { price: floor, reason: :floor }
+    }
 
     can_stay = least.price <= member.price and not member.is_returning
     least.price = rules.round_up(least.price)
@@ -256,7 +296,8 @@ fn Family.wishes(self, lowest: [Target], minimums: [Target], rules: Rules) -> Li
 // staying put.
 pub fn Family.targets(self, rules: Rules) -> List<Target> {
   lowest = @lowest_prices(rules)
-  minimums = if rules.end_in_9 { @rounded_minimums(rules) } else { copy lowest }
+  pinned = if rules.end_in_9 { @pinned(rules) } else { Set<Int>() }
+  minimums = if rules.end_in_9 { @rounded_minimums(pinned, rules) } else { copy lowest }
   var targets = @wishes(lowest, minimums, rules)
   for at, member in reverse @members {
     floor = member.floor else continue
@@ -289,7 +330,7 @@ pub fn Family.targets(self, rules: Rules) -> List<Target> {
 
     // If it can't be sent its target it stays where it is, and the worse ones have to fit under
     // that.
-    if target.price < floor { target.at_most(member.price, :unchanged) }
+    if target.price < floor or pinned.has(at) { target.at_most(member.price, :unchanged) }
 
     if target.price > max_amount { target.price = rules.round_down(max_amount) }
     targets[at] = target
