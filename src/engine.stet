@@ -4,7 +4,7 @@ import unicode
 import ./board { Board, Edit, Showing, Slot, is_in_order, may_change_after, same_apart_from }
 import ./budget { Budget }
 import ./ledger { Stock }
-import ./money { Amount, Zloty, earns_margin }
+import ./money { Amount, Zloty, earns_margin, ends_in_9, max_amount }
 import ./offers { Offer }
 import ./plan { Group, Move, Need, Plan }
 import ./product { Product }
@@ -173,6 +173,12 @@ fn Engine.duty(self, listing: Listing) -> Duty? {
   duty_for(@shop.follows_stock(listing), @has_phone(listing.id), slot.expected())
 }
 
+// Returns none if no price that may be sent is high enough.
+fn Engine.floor(self, stock: Stock) -> Amount? {
+  floor = try @shop.terms.floor(stock.cost)
+  if @shop.pricing.round_up(floor) <= max_amount { floor } else { none }
+}
+
 // Returns none if the listing isn't on sale and can't be brought back, or one of its model has an
 // unknown price.
 fn Engine.member(self, listing: Listing, now: Moment) -> Member? {
@@ -181,7 +187,7 @@ fn Engine.member(self, listing: Listing, now: Moment) -> Member? {
   if not @board.knows_prices_of(slot.product.model) { return none }
 
   stock = if @rests.cause(listing.id, now) is none { @stocks.get(listing.id) } else { none }
-  floor = if stock is some(known) { @shop.terms.floor(known.cost) } else { none }
+  floor = if stock is some(known) { @floor(known) } else { none }
   var member = Member {
     id: listing.id,
     product: slot.product,
@@ -260,6 +266,10 @@ pub fn Engine.begin_edits(edit self, groups: [Group], now: Moment) -> List<Decis
     }
   }
 
+  claim every decision in result {
+    if old @shop.pricing.end_in_9 and decision.permit.to is :on_sale(price) { ends_in_9(price) }
+  }
+
   // Only a listing that follows stock is taken off or brought back, and only as its stock calls
   // for.
   claim every decision in result { heeds_stock(decision.permit, old @shop, old @stocks) }
@@ -322,6 +332,9 @@ fn Engine.begin(edit self, group: Group, move: Move, now: Moment) -> Decision? {
   }
 
   claim if result is some(decision) { heeds_stock(decision.permit, @shop, @stocks) }
+  claim if result is not none and @shop.pricing.end_in_9 and move.to is :on_sale(price) {
+    ends_in_9(price)
+  }
 
   claim if result is some(decision) {
     decision.permit.listing == move.listing
@@ -340,6 +353,8 @@ fn Engine.begin(edit self, group: Group, move: Move, now: Moment) -> Decision? {
     if not @shop.follows_stock(listing) { return none }
     if @has_phone(move.listing) != (move.to is :on_sale(_)) { return none }
   }
+
+  if move.to is :on_sale(price) and @shop.pricing.round_down(price) != price { return none }
 
   cost = @stocks.get(move.listing)?.cost
   permit = try @board.begin_edit(move.listing, move.to, cost, @shop.terms)
@@ -462,7 +477,7 @@ fn Engine.obstacle(self, listing: Listing, now: Moment) -> Text? {
 
   if (try @duty(listing)) is not :take_off {
     stock = @stocks.get(listing.id) else return "the ledger has no cost for it"
-    if @shop.terms.floor(stock.cost) is none { return "no price is high enough for its cost" }
+    if @floor(stock) is none { return "no price is high enough for its cost" }
   }
 
   (try @rests.cause(listing.id, now)).warning

@@ -1,7 +1,7 @@
 import ./budget { Limit }
 import ./money { Terms }
 import ./product { Grade }
-import ./samples { Sketch, family_of, member }
+import ./samples { Sketch, Style, family_of, member }
 
 const start = Moment.epoch()
 
@@ -353,8 +353,10 @@ test "no mending is left for after an edit of a listing that's only off its targ
   stray_price: Amount,
   lost: [Turn?; 2],
 ) {
-  members = family_of(sketches).members + [loner("stray", max(stray_price, 600), 500)]
+  style = each(Style.all)
+  members = family_of(sketches, style).members + [loner("stray", max(stray_price, 600), 500)]
   var engine = selling(members, edits: 1000), shown = Map.of(members, one => (one.id, one.price))
+  engine.shop.pricing = targets.Rules { ..style.rules(), min_stake: 0.01 }
   var at = 0s, open = List<Decision>(), turn = 0, has_moved_on = false
   loop {
     // A round runs after each answer, and again after the reading that follows it.
@@ -377,7 +379,7 @@ test "no mending is left for after an edit of a listing that's only off its targ
   }
 
   // Nothing is held back for what can't be mended.
-  expect shown["stray"] == 500
+  expect shown["stray"] == if style.end_in_9 { 509 } else { 500 }
 }
 
 test "a listing that has to go past its target keeps room for the way back" {
@@ -409,8 +411,10 @@ test "from any prices, mending comes first, and then the listings on sale follow
   lost: [Turn?; 2],
 ) {
   settings = Map.of(listed, one => (family_of([one.sketch]).members[0].id, one))
-  members = family_of(listed.map(one => one.sketch)).members
+  style = each(Style.all)
+  members = family_of(listed.map(one => one.sketch), style).members
   var engine = selling(members, edits: 1000), at = 0s, open = List<Decision>(), turn = 0
+  engine.shop.pricing = targets.Rules { ..style.rules(), min_stake: 0.01 }
   for edit listing in engine.shop.listings {
     listing.follow_stock = settings[listing.id].follows_stock
   }
@@ -596,4 +600,94 @@ test "a seller that answers each of our cuts with another is followed just `roun
   }
 
   expect followed == rounds
+}
+
+// ## Prices that end in 9
+
+test "with end_in_9, no edit begins for a price with another ending, whatever the plan says" {
+  var engine = opened()
+  engine.offer("bob", "nine", 1201)
+  groups = engine.make_plan(start).groups
+  engine.shop.pricing.end_in_9 = true
+  expect not groups.is_empty() and engine.begin_edits(groups, start).is_empty()
+  expect engine.sends() == ["nine 1199.00"]
+}
+
+test "with end_in_9, the seller is told if a floor is over the last price that ends in 9" {
+  cost: Amount = each(999_999, 999_999.01)
+  var engine = selling([Member { ..loner("phone", 600, 600), floor: cost }], edits: 1)
+  engine.shop.pricing.end_in_9 = true
+  expect engine.sends() == if cost == 999_999 { ["phone 999999.00"] } else { [] }
+  expect engine.warnings(engine.make_plan(start).stuck, start)
+      .has("phone can't be repriced: no price is high enough for its cost")
+    == (cost > 999_999)
+}
+
+test "with end_in_9, an automatic seller is followed three times, and then not for an ending" {
+  var engine = opened()
+  engine.shop.pricing.end_in_9 = true
+  engine.offer("bot", "nine", 1490)
+  for price in [1489, 1479, 1469] {
+    expect engine.sends() == ["nine {price}.00"]
+    engine.end_edit("nine", :confirmed, start)
+    engine.offer("bot", "nine", Amount(price - 1))
+  }
+
+  var reading = opening_prices()
+  reading.prices["nine"] = 1468.5  // The seller sets this by hand.
+  engine.observe(reading, start + 1s)
+  expect engine.sends(at: 59m).is_empty()
+  expect engine.sends(at: 60m) == ["nine 1459.00"]
+}
+
+type Grosze = Int where 0 <= it <= 4000
+data Amounts { price: Grosze, floor: Grosze, list_price: Grosze, offer: Grosze }
+
+test "with end_in_9, any amounts lead to edits that end in 9 and do no harm, and then to rest" (
+  listed: List<(Stocked, Amounts)>,
+  gaps: [Grosze; 3],
+) {
+  base: Amount = each(0, 999_960)
+  by_slot = Map.of(listed, one => (one.0.sketch.slot, one))
+  var members = List<Member>(), shown = Map<Text, Showing>()
+  for _, (stocked, amounts) in by_slot {
+    var one = family_of([stocked.sketch]).members[0]
+    one.price = base + Zloty.units(amounts.price)
+    one.list_price = base + Zloty.units(amounts.list_price)
+    one.floor = one.floor.map(_ => Amount(base + Zloty.units(amounts.floor)))
+    for edit offer in one.offers { offer.price = base + Zloty.units(amounts.offer) }
+    shown[one.id] = if stocked.is_hidden { :off_sale } else { :on_sale(one.price) }
+    members.push(one)
+  }
+
+  var engine = selling(members, edits: 1000), edits = 0
+  for at, stocked in by_slot.values() {
+    engine.shop.listings[at].follow_stock = stocked.0.follows_stock
+  }
+
+  engine.shop.pricing = targets.Rules {
+    undercut: Zloty.units(gaps[0]),
+    grade_gap: Zloty.units(gaps[1]),
+    storage_gap: Zloty.units(gaps[2]),
+    min_stake: 0,
+    end_in_9: true,
+  }
+
+  now = start + 1s
+  engine.observe(reading_of(shown), now)
+  while engine.make_plan(now).groups is [_, ..] {
+    decisions = engine.begin_edits(engine.make_plan(now).groups, now)
+    expect not decisions.is_empty()
+    for decision in decisions {
+      permit = decision.permit
+      expect permit.to is :off_sale or permit.to.describe().ends_with("9.00")
+      before = faults_on_sale(members, shown)
+      engine.end_edit(permit.listing, :confirmed, now)
+      shown[permit.listing] = permit.to
+      expect before.has_all(faults_on_sale(members, shown))
+    }
+
+    edits += decisions.size
+    expect edits <= 4 * members.size
+  }
 }
