@@ -60,6 +60,7 @@ shared type Market {
   last_sold: Map<Text, Int> = Map(),
   next_serial: Int = opening_phones.size,
   checked_calls: Int = 0,
+  wants_nines: Bool = false,
 }
 
 Market is Peers {
@@ -217,7 +218,11 @@ fn Books.allow(self, sent: Sent) -> Bool {
 // Checks the edits that were sent since the last check.
 fn expect_edits_went_by(versions: [Books]) {
   sent = sent_edits()
-  for one in sent[Peers.checked_calls..] { expect versions.any(version => version.allow(one)) }
+  for one in sent[Peers.checked_calls..] {
+    expect versions.any(version => version.allow(one))
+    if Peers.wants_nines and one.price is some(price) { expect "{price}".ends_with("9.00") }
+  }
+
   Peers.checked_calls = sent.size
 }
 
@@ -1364,28 +1369,139 @@ test "whatever fails while a listing goes off sale and comes back, the rules hol
 
 type Turnover = trade(Trade) | sold_out(Shelf) | restocked(Shelf, Level) | hidden_by_hand(Shelf)
 
+fn trade_following_stock(story: [Turnover], is_flaky: Bool) {
+  follow_stock()
+  if is_flaky { set_peer("market", :flaky(30)) }
+  var process = warmed_up()
+  for turn in story {
+    match turn {
+      :trade(trade) => play(trade, edit process)
+      :sold_out(shelf) => while books().in_stock.has(id_of(shelf)) { sell(id_of(shelf)) }
+      :restocked(shelf, level) => buy(id_of(shelf), 400 + 100 * level)
+      :hidden_by_hand(shelf) => _ = Peers.hidden.add(id_of(shelf))
+    }
+
+    wait(1s)
+  }
+
+  end_trouble(process)
+  in_stock = books().in_stock
+  for id, _ in Peers.prices { expect Peers.hidden.has(id) != in_stock.has(id) }
+}
+
 test "the rules hold through a day's trade in a shop that follows stock" (
   story: [Turnover; 14],
   is_flaky: Bool,
 ) {
   set_time_limit(120s)
-  with_shop(() => {
-    follow_stock()
-    if is_flaky { set_peer("market", :flaky(30)) }
-    var process = warmed_up()
-    for turn in story {
-      match turn {
-        :trade(trade) => play(trade, edit process)
-        :sold_out(shelf) => while books().in_stock.has(id_of(shelf)) { sell(id_of(shelf)) }
-        :restocked(shelf, level) => buy(id_of(shelf), 400 + 100 * level)
-        :hidden_by_hand(shelf) => _ = Peers.hidden.add(id_of(shelf))
-      }
+  with_shop(() => trade_following_stock(story, is_flaky))
+}
 
-      wait(1s)
+// ## Prices that end in 9
+
+// `more` is any other settings under `pricing`, each after a comma.
+fn end_in_9(more: Str = "") {
+  Peers.wants_nines = true
+  set_pricing("\"end_in_9\": true{more}")
+}
+
+fn set_up_pair(b_price: Amount = 950) {
+  set_up_shop([Item { ..item_c, costs: [400] }, Item { ..item_b, costs: [400], price: b_price }])
+}
+
+fn offer_from_r(price: Str) -> Text {
+  offer("r", "good", 0, model: "iPhone 13").replace(":0}", ":{price}}")
+}
+
+test "with end_in_9, a rival is beaten by the nearest price that ends in 9" {
+  with_shop(() => {
+    set_up_pair()
+    end_in_9()
+    process = warmed_up()
+    for price in ["755", "750"] {
+      process.type_text(offer_from_r(price))
+      wait(5s)
+      expect process.stdout()
+        == "c: 900.00 -> 729.00 confirmed: to stay below b\n"
+          + "b: 950.00 -> 749.00 confirmed: to beat r at 755.00\n"
     }
 
-    end_trouble(process)
-    in_stock = books().in_stock
-    for id, _ in Peers.prices { expect Peers.hidden.has(id) != in_stock.has(id) }
+    expect log_file()
+      .contains(`"from":950.00,"to":749.00,"cost":400.00,"reason":"to beat r at 755.00"`)
+    process.type_text(offer_from_r("749.99"))
+    expect finish(process) == 0 and Peers.accepted[2..] == ["c 719.00", "b 739.00"]
+  })
+}
+
+test "without end_in_9, nothing is rounded" {
+  with_shop(() => {
+    set_up_pair()
+    set_pricing(each("", `"end_in_9": false`))
+    expect run_command(arguments, input: offer_from_r("755")).exit_code == 0
+    expect Peers.accepted == ["c 734.00", "b 754.00"]
+  })
+}
+
+test "with end_in_9, the gap is measured from the better phone's rounded price" {
+  with_shop(() => {
+    set_up_pair()
+    end_in_9(`, "grade_gap": 25`)
+    expect run_command(arguments, input: offer_from_r("759")).exit_code == 0
+    expect Peers.accepted == ["c 719.00", "b 749.00"]
+  })
+}
+
+test "with end_in_9, a price is sent for its ending only if that's worth an edit" {
+  with_shop(() => {
+    (more, b_price, wanted) =
+      each(("", 950, ""), (`, "min_stake": 0`, 950, "b 949.00, c 899.00"), ("", 1000, "b 949.00"))
+    set_up_pair(Amount(b_price))
+    end_in_9(more)
+    expect run_command(arguments).exit_code == 0
+    expect Peers.accepted.sorted().join(", ") == wanted
+  })
+}
+
+test "with end_in_9, a listing comes back at a price that ends in 9" {
+  with_shop(() => {
+    set_up_pair()
+    follow_stock()
+    end_in_9()
+    Peers.hidden.add("c")
+    expect run_command(arguments).exit_code == 0
+    expect sent_edits() == [Sent { id: "c", action: "show", price: 899 }]
+  })
+}
+
+test "with end_in_9, the floor and the order outrank rounding down" {
+  with_shop(() => {
+    set_up_shop([Item { ..item_c, costs: [860] }, item_b])
+    end_in_9()
+    expect run_command(arguments) == CommandResult {
+      stdout: "b: 950.00 -> 1019.00 confirmed: to stay above c\n"
+        + "c: 900.00 -> 1009.00 confirmed: the lowest price that covers the cost, the fees and the "
+        + "minimum margin\n",
+    }
+  })
+}
+
+test "with end_in_9, the seller is told if no such price covers a floor and keeps the order" {
+  with_shop(() => {
+    set_up_shop([Item { ..item_c, costs: [860] }, Item { ..item_b, costs: [], price: 1005 }])
+    end_in_9()
+    run = run_command(arguments)
+    expect run.exit_code == 1 and run.stderr.contains("c is under its floor")
+    expect sent_edits().is_empty()
+  })
+}
+
+test "the rules hold through a day's trade with prices that end in 9" (
+  story: [Turnover; 14],
+  is_flaky: Bool,
+) {
+  set_time_limit(120s)
+  with_shop(() => {
+    end_in_9()
+    trade_following_stock(story, is_flaky)
   })
 }
