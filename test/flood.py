@@ -9,6 +9,7 @@ import time
 from decimal import Decimal
 
 marketplace = os.path.join(os.path.dirname(os.path.abspath(__file__)), "../example/marketplace.py")
+end_in_9 = "--end-in-9" in sys.argv
 random.seed(1)
 products = [
     {"model": f"Phone {model}", "storage_gb": size, "grade": grade}
@@ -25,6 +26,7 @@ with open("shop.json", "w") as file:
         "terms": {"commission_percent": 8, "fixed_fee": 10, "min_margin": 50},
         "edit_limit": {"edits": 200, "per_seconds": 1},
         "warm_up_seconds": 0.01,
+        "pricing": {"end_in_9": end_in_9},
         "listings": listings,
     }, file)
 
@@ -53,6 +55,7 @@ with open("data/log.jsonl") as file:
     log = [json.loads(line, parse_float=Decimal) for line in file]
 sent = [entry for entry in log if entry["event"] == "sending"]
 print(f"{len(sent)} edits in {time.monotonic() - started:.1f} s")
+assert not end_in_9 or all(entry["to"] % 10 == 9 for entry in sent)
 assert 500 < len(sent) < 10_000
 
 prices = {listing["id"]: listing["list_price"] for listing in listings}

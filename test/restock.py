@@ -9,6 +9,7 @@ import time
 from decimal import Decimal
 
 marketplace = os.path.join(os.path.dirname(os.path.abspath(__file__)), "../example/marketplace.py")
+end_in_9 = "--end-in-9" in sys.argv
 random.seed(1)
 products = [
     {"model": f"Phone {model}", "storage_gb": size, "grade": grade}
@@ -25,6 +26,7 @@ with open("shop.json", "w") as file:
         "terms": {"commission_percent": 8, "fixed_fee": 10, "min_margin": 50},
         "edit_limit": {"edits": 1000, "per_seconds": 1},
         "follow_stock": True,
+        "pricing": {"end_in_9": end_in_9},
         "listings": listings,
     }, file)
 
@@ -54,5 +56,6 @@ with open("data/log.jsonl") as file:
     log = [json.loads(line, parse_float=Decimal) for line in file]
 sent = [entry for entry in log if entry["event"] == "sending"]
 print(f"{len(sent)} edits in {time.monotonic() - started:.1f} s")
+assert not end_in_9 or all(entry["to"] is None or entry["to"] % 10 == 9 for entry in sent)
 for entry in sent:
     assert entry["to"] is None or entry["to"] * Decimal("0.92") - 10 - costs[entry["listing"]] >= 50, entry
