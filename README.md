@@ -43,6 +43,7 @@ For real use, set `MARKETPLACE_URL` and `MARKETPLACE_TOKEN`, and pipe the feed o
 | `pricing.grade_gap` | 20 | The least that a target adds for each step up in grade. |
 | `pricing.storage_gap` | 50 | The least that a target adds for more storage. |
 | `pricing.min_stake` | 5 | The least money that's worth an edit. |
+| `pricing.end_in_9` | false | Whether to send only whole złoty that end in 9, as explained below. |
 | `contests.rounds` | 3 | How many quick undercuts, within the length of a pause, start one. |
 | `contests.reaction_seconds` | 300 | How soon after our edit an undercut counts as quick. |
 | `contests.pause_seconds` | 3600 | How long a pause lasts. |
@@ -65,6 +66,17 @@ A listing that follows stock is taken off sale when the ledger has no phone for 
     c: off sale -> 679.00 confirmed: to stay below b
 
 In the log, off sale is a `from` or `to` of null.
+
+## Prices that end in 9
+With `pricing.end_in_9` true, every price that's sent is one of 9.00, 19.00 and so on up to 999,999.00, even to bring a listing back. It's the nearest at or below the one that would have been asked, so 754.00 and 758.99 become 749.00, and a list price of 950 becomes 949.00. The printed line and the log give the price that's sent.
+
+    c: 900.00 -> 729.00 confirmed: to stay below b
+    b: 950.00 -> 749.00 confirmed: to beat r at 755.00
+
+- A worse phone's gap is measured from the better one's rounded target.
+- The stake is measured to the rounded price, and `min_stake` applies. So a listing at 950 isn't sent 949 unless that's worth an edit.
+- The floor and the order come first, so a price is rounded up where rounding down would break either. With a floor of 500, an offer of 505 is answered with 509, which doesn't beat it. If no price that ends in 9 fits, none is sent, and there's a warning if the listing needs mending or is due to come back.
+- A listing that's sold out, or held by a pause, isn't edited for its ending.
 
 ## Limits
 The program can't see these, so they can lead to a price that's under the real floor, or out of order:
@@ -99,9 +111,13 @@ As for rule 8, on **the stock,** an edit that takes a listing off sale begins on
 
 Counting the phones in the ledger, that listings are taken off and brought back at all, the price that they come back at, and the warnings are only tested.
 
-## What's only tested
-Besides what's named above, that a group of edits gets finished, and that anything is sent at all. Costs, rewritten ledgers, rests, the spending of scarce edits, bringing back and contests are compared with plain models on generated inputs.
+As for rule 9, on **the ending,** with `pricing.end_in_9` on, an edit that has a price begins only if that ends in 9.00. The rule is checked on every edit, and the checks of the floor and the order see that same price. Rounding down or up gives the nearest such price, and changes nothing with the setting off.
 
-The whole program runs against a fake marketplace with two models. It checks the order and the limit at each edit that reaches it, and every edit that's sent is checked against the seller's real costs and stock, and the log. The runs have purchases, sales, corrections, refusals, slow readings, missing prices, listings hidden by hand, outages, lost and late calls, crashes, power cuts and disk failures. A script floods the built program with a million offers for 960 listings, and another has it take 640 of them off sale and bring them back.
+Which way a price is rounded, the gaps and stakes that follow, that the plan has only prices that pass the check, and that the setting changes nothing else when it's off are only tested.
+
+## What's only tested
+Besides what's named above, that a group of edits gets finished, and that anything is sent at all. Costs, rewritten ledgers, rests, the spending of scarce edits, bringing back, rounded targets and contests are compared with plain models on generated inputs.
+
+The whole program runs against a fake marketplace with two models. It checks the order and the limit at each edit that reaches it, and every edit that's sent is checked against the seller's real costs and stock, and the log. The runs have purchases, sales, corrections, refusals, slow readings, missing prices, listings hidden by hand, outages, lost and late calls, crashes, power cuts and disk failures. A script floods the built program with a million offers for 960 listings, and another has it take 640 of them off sale and bring them back. Both run with and without `pricing.end_in_9`.
 
 That each answer is for an edit that's open is checked at run time.
