@@ -86,37 +86,53 @@ The program can't see these, so they can lead to a price that's under the real f
 - **A price that's changed by hand since the last reading,** or a listing that's put back on sale by hand, isn't known, so a relative's edit can leave it out of order. That reading can be up to 60 seconds old, and doesn't count for a listing whose own edit was waiting for an answer.
 
 ## What's proved
-The numbers are those of the rules in [NOTES.md](NOTES.md).
+The numbers are those of the rules in [NOTES.md](NOTES.md). Each proof is about what the program knows: the shop file, the ledger as it last read it, and its own record of the marketplace. [Limits](#limits) says where that can be out of date, and the next section has the unproved parts that several rules share.
 
-1. **The floor.** Every price that's sent, even to bring a listing back, covers the fees, the minimum margin and the cost that the program holds for its listing, and the floor is the lowest price that does. That cost is at least that of every unsold phone that the ledger had for the listing when it was read, and no line is skipped. Edits begin only after a look at the ledger in the same round, which reads it again unless its size, time and identity are all unchanged and the last read didn't fail. A read fails if the file is the same one as before, and doesn't begin with everything that was read from it. The call has that price, and its address is made from that listing's id.
+**The floor (rules 1 and 7).** Every price that's sent, even to bring a listing back, covers the fees, the minimum margin and the cost of every unsold phone that the ledger has for that listing. The floor is the lowest price that covers those for a given cost. The program looks at the ledger just before it decides on edits, and reads it again if its size or time has changed, or it's a new file. It decides on none if the ledger has a bad line, or the same file no longer begins with what was read from it.
 
-   Handing over the costs that are read at the start, that edits resume once the ledger is restored or replaced, how the address is spelled and which of the three calls it names, a sold-out listing's cost, and that a cost is no higher than it has to be are only tested.
-2. **The order.** An edit begins only if its price is in order with every worse and better listing of its model that the program knows may be on sale, whichever of the unconfirmed edits take effect. So prices that are in order stay so, when an edit begins and however it ends. That check refuses no price unless it breaks this rule or the first, or a listing of that model has an unknown price. A reading is taken to have a listing off sale only if an entry says so. Any other listing whose entry has no usable price is marked so, and no edit of its model begins until a reading has a price for it, has it off sale or leaves it out. No edit is decided unless the last good reading was asked for in the last 60 seconds. When an edit ends, a 200 or 204 replaces the record of its price and of whether it's on sale, a 4xx other than 408 or a call that wasn't sent leaves it, and anything else keeps both. An answer is stamped after it came and a reading before it was asked for, and a reading doesn't replace the price of a listing whose edit could have overtaken it. What happens to one listing leaves the record of the others alone. A run that starts with an edit unanswered trusts no price for `settle_seconds`.
+Only tested: that the costs which are read at the start are the ones used until the ledger changes, a sold-out listing's cost, that no cost is higher than it has to be, and that edits resume once the ledger is put right.
 
-   Those are the steps by which the program keeps its record of the marketplace. That together they keep it true, across tasks and restarts, is only tested, and rests on the assumptions in NOTES.md. Which names count as one model, which are refused, and the warnings are only tested too.
-3. **The limit.** In any history of edits, the budget lets no more than the limit arrive in any one period, if each arrives by the time that it's closed with. That's when its answer came, or `settle_seconds` later if it was lost or left open by a crash. Every edit is counted against the shop's limit, and the budget is saved before the edit goes out. An edit's room is given back early just when the HTTP client reports that the call wasn't sent, for a cause that rules out any of it having left.
+**The order (rule 2).** An edit begins only if its price is in order with every worse and better listing of its model that may be on sale, whichever unconfirmed edits take effect. So prices that are in order stay so, however an edit ends. No edit begins if the last good reading of our prices is over 60 seconds old, or a listing of that model has no usable price.
 
-   Writing and reading the budget's file, a date that's been set, waiting after a 429, resting a listing, that an edit is sent only once, and that room comes back at all are only tested.
-4. **The ranking.** A plan has the listings under their floors first, then those out of order, then those to take off, and then those that are off target or coming back. Within each rank, the most money for each edit comes first. While it has a floor or the order to mend, no edit begins for any other need.
+These steps in keeping the record are proved too:
+- A confirmed edit changes it, a refused or postponed one doesn't, and after a lost answer both prices are allowed for.
+- A reading can't undo a newer edit, and has a listing off sale only if the marketplace said so.
+- After a crash with an edit unanswered, no price is trusted for `settle_seconds`.
 
-   What goes in the plan, its targets and stakes, which taking off counts as mending, that the rest is in the shop file's order, that it mends a listing whenever one edit could, that edits are spent in its order, that they're also kept while the last mending edit is unconfirmed, and that none are kept for what can't be mended are only tested.
-5. **Pauses.** A pause has its full length, and no offer, withdrawal, expiry or edit of ours removes it. A paused seller's offers are marked, and a listing's own competitive price is never a cut to beat a marked offer. A pause is saved before it's logged.
+Only tested: that these steps together keep the record true, and which names count as one model. If a reading has two prices for one listing, only one of them is allowed for.
 
-   Recognizing an automatic seller, that the rest of the plan ignores its price, and writing and reading the file of offers are only tested.
-6. **The log.** No edit is sent until a line of its own has been written to the log, with its listing, any price and cost, and the reason from the plan, which is never empty.
+**The limit (rule 3).** The marketplace gets no more than the limit in any one period, as long as each edit reaches it before the answer comes, or within `settle_seconds` of a lost answer or a crash. Every edit is counted, and the count is saved before it's sent. It's taken off the count early only if it certainly never left this machine.
 
-   That the reason is the right one, and that the line survives a power cut, are only tested.
+Only tested: waiting after a 429, resting a listing, that an edit is sent only once, and that more edits are allowed when the period has passed.
 
-As for rule 8, on **the stock,** an edit that takes a listing off sale begins only if the program's stock for it has no phone, and one that brings it back only if that has one. Neither begins unless the shop file has that listing follow stock. That stock comes from the same look at the ledger as the costs, and whether a listing is on sale from the same record as the order.
+**The ranking (rule 4).** The plan of edits puts listings under their floors first, then those out of order, then those to take off, and then those that are off target or coming back. Within each rank, the most money for each edit comes first. While the plan has a floor or the order to mend, no other edit begins.
 
-Counting the phones in the ledger, that listings are taken off and brought back at all, the price that they come back at, and the warnings are only tested.
+Only tested: which listings go in the plan, their ranks, targets and stakes, and that edits are really spent in the plan's order. So is that other edits wait until the last mending is confirmed, and don't wait for what can't be mended.
 
-As for rule 9, on **the ending,** with `pricing.end_in_9` on, an edit that has a price begins only if that ends in 9.00. The rule is checked on every edit, and the checks of the floor and the order see that same price. Rounding down or up gives the nearest such price, and changes nothing with the setting off.
+**Pauses (rule 5).** A pause is saved before it's logged, and no offer, withdrawal, expiry or edit of ours ends it early. The first step in choosing a listing's price, which compares the offers, never cuts it to beat a paused seller.
 
-Which way a price is rounded, the gaps and stakes that follow, that the plan has only prices that pass the check, and that the setting changes nothing else when it's off are only tested.
+Only tested: recognizing an automatic seller, and that the later steps don't follow it either. Those are the gaps, the order and rounding, which can still cut a listing during a pause.
+
+**The log (rule 6).** No edit is sent until its own line has been written to the log, with its listing, any price and cost, and a reason.
+
+Only tested: that the reason is the right one, and that the line survives a power cut.
+
+**The stock (rule 8).** An edit takes a listing off sale only if the program counts no phone for it, and brings it back only if it counts at least one. Neither happens unless that listing follows stock.
+
+Only tested: counting the phones in the ledger, and the price that a listing comes back at, apart from its floor, order and ending.
+
+**The ending (rule 9).** With `pricing.end_in_9` on, every price that's sent ends in 9.00. That's checked on every edit, and it's the same price that keeps the floor and the order. Rounding down or up gives the nearest such price, and changes nothing with the setting off.
+
+Only tested: which prices are rounded and which way, the gaps and stakes that follow, that no edit is held up by failing the check, and that the setting changes nothing else when it's off.
 
 ## What's only tested
-Besides what's named above, that a group of edits gets finished, and that anything is sent at all. Costs, rewritten ledgers, rests, the spending of scarce edits, bringing back, rounded targets and contests are compared with plain models on generated inputs.
+Besides what's named above, several of the rules depend on these:
+- That anything is sent at all, that a group of edits gets finished, and the warnings.
+- Reading the shop file, which gives the fees, the limit and the settings.
+- That a call goes to the right address for its listing, and for repricing, hiding or showing it.
+- That the count of edits and the pauses are the same after a restart, and what happens if the date is set. Setting it forward between runs ends a pause.
+
+Costs, rewritten ledgers, rests, the spending of scarce edits, bringing back, rounded targets and contests are compared with plain models on generated inputs.
 
 The whole program runs against a fake marketplace with two models. It checks the order and the limit at each edit that reaches it, and every edit that's sent is checked against the seller's real costs and stock, and the log. The runs have purchases, sales, corrections, refusals, slow readings, missing prices, listings hidden by hand, outages, lost and late calls, crashes, power cuts and disk failures. A script floods the built program with a million offers for 960 listings, and another has it take 640 of them off sale and bring them back. Both run with and without `pricing.end_in_9`.
 
