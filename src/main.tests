@@ -5,6 +5,7 @@ import server/scenarios {
   Peers, main_host, move_clock, peer_address, power_loss, read_file, run_command, set_disk_fault,
   set_peer, start_command, wait, write_file,
 }
+import unix { FakeProcess }
 import ./budget { Count, Limit, Period }
 import ./money { Amount, Zloty }
 import ./product { Gigabytes, Grade }
@@ -61,6 +62,7 @@ shared type Market {
   next_serial: Int = opening_phones.size,
   checked_calls: Int = 0,
   wants_nines: Bool = false,
+  booted_at: Duration = 0s,  // when the seller's machine was last switched on
 }
 
 Market is Peers {
@@ -252,11 +254,18 @@ fn expect_every_edit_was_logged() {
 
 const arguments = "--shop shop.json --ledger ledger.jsonl --data data"
 
-fn with_shop(story: fn()) {
+// The simulated machine's uptime never starts again, so this gives main one that does.
+fn main_since_boot() -> u8 {
+  with Process = FakeProcess { time_asleep: -Peers.booted_at } { main() }
+}
+
+fn with_shop(story: fn()) { with_program(main, story) }
+
+fn with_program(program: concurrent fn() -> u8, story: fn()) {
   settings: [Str] = ["MARKETPLACE_URL={peer_address("market")}", "MARKETPLACE_TOKEN=placeholder"]
   purchases = opening_ledger()
   files: [(Str, [u8])] = [("shop.json", shop_file), ("ledger.jsonl", purchases)]
-  scenarios.run(main, autostart: false, settings: settings, files: files, () => {
+  scenarios.run(program, autostart: false, settings: settings, files: files, () => {
     story()
     expect_edits_went_by([books()])
     expect_every_edit_was_logged()
@@ -1503,5 +1512,38 @@ test "the rules hold through a day's trade with prices that end in 9" (
   with_shop(() => {
     end_in_9()
     trade_following_stock(story, is_flaky)
+  })
+}
+
+// ## A machine that's switched off
+
+fn switch_off_for(time: Duration) {
+  power_loss()
+  wait(time)
+  Peers.booted_at = Duration.from_ms(scenarios.now())
+}
+
+test "spent edits come back on a machine that's switched off every night" {
+  set_time_limit(120s)
+  with_program(main_since_boot, () => {
+    set_up_shop([Item { ..item_c, costs: [400] }, Item { ..item_b, costs: [400] }], 2, per: 24h)
+    for day in 1..=3 {
+      wait(1m)
+      process = warmed_up()
+      if day == 1 {
+        process.type_text(offer_from_r("755"))
+        wait(5s)
+        buy("b", 800)
+      }
+
+      wait(if day < 3 { 9h } else { 5h + 55m })
+      expect Peers.accepted == ["c 734.00", "b 754.00"]
+      if day == 3 { wait(5m) }
+      process.signal(:term)
+      expect process.wait_for_exit(5s) == 0
+      switch_off_for(15h - 1m)
+    }
+
+    expect Peers.accepted[2..] == ["b 950.00", "c 900.00"]
   })
 }
