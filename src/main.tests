@@ -51,6 +51,7 @@ shared type Market {
   arrivals: List<Moment> = [],
   reading_delay_ms: Int = 0,  // how old a reading is when it arrives
   do_readings_fail: Bool = false,
+  is_reading_refused: Bool = false,
   refusing: Set<Text> = Set(),
   unpriced: Set<Text> = Set(),  // ids that readings show with `no_price`
   no_price: Text = `,"price":null`,
@@ -62,7 +63,8 @@ shared type Market {
   next_serial: Int = opening_phones.size,
   checked_calls: Int = 0,
   wants_nines: Bool = false,
-  booted_at: Duration = 0s,  // when the seller's machine was last switched on
+  booted_at: Duration = 0s,   // when the seller's machine was last switched on
+  date_error: Duration = 0s,  // A request's time is by the seller's date, which is this far ahead.
 }
 
 Market is Peers {
@@ -72,6 +74,7 @@ Market is Peers {
     }
 
     match request.route {
+      ["GET", "listings"] if @is_reading_refused => FakeResponse { status: 401 }
       ["GET", "listings"] if @do_readings_fail => FakeResponse { status: 503 }
       ["GET", "listings"] => {
         priced = @prices.filter_map((id, price) => {
@@ -89,8 +92,9 @@ Market is Peers {
         FakeResponse { body: "\{\"listings\":[{listings}]}", delay_ms: @reading_delay_ms }
       }
       ["POST", "listings", id, action] if action is "price" | "hide" | "show" => {
-        @arrivals.push(request.at)
-        expect @arrivals.count(at => request.at - at <= @limit.per_seconds) <= @limit.edits
+        now = request.at - @date_error
+        @arrivals.push(now)
+        expect @arrivals.count(at => now - at <= @limit.per_seconds) <= @limit.edits
         if @refusing.has(id) { return FakeResponse { status: 422, delay_ms: 200 } }
 
         if action == "hide" {
@@ -1545,5 +1549,80 @@ test "spent edits come back on a machine that's switched off every night" {
     }
 
     expect Peers.accepted[2..] == ["b 950.00", "c 900.00"]
+  })
+}
+
+fn move_date(by: Duration) {
+  move_clock(by)
+  Peers.date_error += by
+}
+
+type Ending = stopped | token_refused | killed | power_cut
+
+data Shift {
+  delay: Level,  // how long the machine is on before the program starts
+  length: Level,
+  is_ledger_bad: Bool,
+  ending: Ending,
+  is_switched_off: Bool,
+  date_change: Level?,
+}
+
+// Returns how much of the run has to count.
+fn work(shift: Shift) -> Duration {
+  wait(30s * shift.delay)
+  (began, ledger) = (scenarios.now(), ledger_file())
+  process = start_command(arguments)
+  wait(100ms)
+  if shift.is_ledger_bad { write_file("ledger.jsonl", ledger + "oops\n") }
+  wait(19s * shift.length)
+  match shift.ending {
+    :stopped => process.signal(:term)
+    :token_refused => Peers.is_reading_refused = true
+    :killed => process.signal(:kill)
+    :power_cut => power_loss()
+  }
+
+  is_crash = shift.ending is :killed | :power_cut
+  if not is_crash {
+    expect process.wait_for_exit(11s) == if shift.ending is :stopped { 0 } else { 3 }
+  }
+
+  length = Duration.from_ms(scenarios.now() - began)
+
+  Peers.is_reading_refused = false
+  write_file("ledger.jsonl", ledger)
+  if shift.is_switched_off { switch_off_for(1s) }
+  if shift.date_change is some(level) { move_date(1h * (level - 4)) }
+  if is_crash { max(length - 1m, 0s) } else { length }
+}
+
+test "a wait is over once the program has run that long, and no sooner, however its runs end" (
+  shifts: [Shift; 4],
+  is_429: Bool,
+) {
+  set_time_limit(120s)
+  with_program(main_since_boot, () => {
+    set_up_shop([item_b], edits: if is_429 { 100 } else { 1 }, per: 10m)
+    path = "/listings/b/price"
+    if is_429 {
+      headers: List<(Text, Text)> = [("retry-after", "600")]
+      set_peer_behavior("market", Behavior { path, response: :status(429), headers })
+    }
+
+    first = warmed_up()
+    first.type_text(offer_for_b(800))
+    wait(2s)
+    first.signal(:term)
+    expect first.wait_for_exit(1s) == 0
+    set_peer_behavior("market", Behavior { path }, optional: true)
+    buy("b", 900)
+
+    var left = 10m
+    for shift in shifts { left -= work(shift) }
+    _last = warmed_up()
+    wait(max(left - 30s, 0s))
+    calls = Checkpoint {}.outgoing_calls("POST")
+    expect calls.size == 2 and calls[1].at - calls[0].at >= 600_000
   })
 }
