@@ -6,7 +6,7 @@
 ## Rules that must always hold
 1. No price is sent that leaves me less than the phone's cost, the fees and my minimum margin. So no listing comes back under its floor.
 2. No edit leaves a worse grade or a smaller storage size of a model priced above a better one, among the listings that may be on sale. That holds halfway through a group of changes, when an edit's answer is lost, when a listing is resting or its price is unknown, and after a crash.
-3. The marketplace never receives more edits than it allows, even across an outage and a restart.
+3. The marketplace never receives more edits than it allows, even across an outage and a restart. Spent edits always come back while the program runs, across any number of reboots.
 4. When edits are scarce, they go where the most money is at stake. A listing that's only off its target never takes an edit that mending a floor or the order then has to wait for.
 5. Once another automatic seller has undercut me again and again, I stop following it down until the pause is over.
 6. Every edit that is sent has its reason in the log first.
@@ -37,7 +37,7 @@
 - A price is unusable if it's missing, or isn't a number from 0 to 1,000,000 in whole grosze, or if its entry's `on_sale` is neither true nor false. So is one that's neither the old nor the new price of an unconfirmed edit, until that edit can no longer take effect. An entry whose id is missing, or isn't text, is ignored like any other that isn't in the shop file.
 - No edit is sent while the ledger can't be read, or while the same file no longer begins with everything that was read from it. That includes a line that was bad or half written. A run whose feed has ended waits for the ledger too. A sale of a phone that isn't in stock is ignored.
 - Model and seller names ignore case and surrounding spaces. In the shop file, spaces with no width count among those by which two model names mustn't differ. A seller has one offer for each product, and our own are ignored. The shop can't list one product twice, and its file is read only at the start.
-- Every edit counts against the limit, even a failed one, until a whole period after its answer, unless it certainly never left this machine, as when the connection was refused. One counts if the marketplace hung up during the call or its TLS handshake, or if a crash left it open. After a reboot, the time that the machine was off doesn't count toward that period.
+- Every edit counts against the limit, even a failed one, until a whole period after its answer, unless it certainly never left this machine, as when the connection was refused. One counts if the marketplace hung up during the call or its TLS handshake, or if a crash left it open.
 - After a crash with an edit unanswered, the next run waits for `settle_seconds` before it trusts any price. A crash may lose the last minute's offers, but not a pause that's in the log.
 - After a run that didn't end cleanly, the next one replaces the log with a copy of itself, or warns if it can't. So follow the log by its name, as `tail -F` does.
 

@@ -59,6 +59,15 @@ For real use, set `MARKETPLACE_URL` and `MARKETPLACE_TOKEN`, and pipe the feed o
 
 Hiding and showing are edits like any other, with the same limit, log, answers and rests. After a lost answer, the listing may be either on sale or off, and both are allowed for.
 
+## Time between runs
+All the time that the program runs counts toward the limit's period, and toward the wait after a 429, across any number of reboots. A crash or a power cut may lose the last minute of it.
+
+Time between runs counts only as far as both the date and the machine's uptime show it. So these are left out:
+- The time that the machine was off, and the time from the end of a run until it was switched off.
+- Any boot in which the program didn't run.
+- After a reboot, as much of the new uptime as the machine had when the last run ended, if it has been on for at least that long again. The program can't tell that there was a reboot.
+- Whatever the date doesn't show, if it was set back.
+
 ## Following stock
 A listing that follows stock is taken off sale when the ledger has no phone for it, and no longer holds its relatives' prices up. When it has a phone again it comes back, even if it was hidden by hand, at a fresh price that covers its floor and keeps the order. Any relatives that are in its way move first. If there's no such price, it stays off sale with a warning. To keep a listing with a phone off sale, set its own `follow_stock` to false.
 
@@ -103,7 +112,7 @@ Only tested: that these steps together keep the record true, and which names cou
 
 **The limit (rule 3).** The marketplace gets no more than the limit in any one period, as long as each edit reaches it before the answer comes, or within `settle_seconds` of a lost answer or a crash. Every edit is counted, and the count is saved before it's sent. It's taken off the count early only if it certainly never left this machine.
 
-Only tested: waiting after a 429, resting a listing, that an edit is sent only once, and that more edits are allowed when the period has passed.
+Only tested: waiting after a 429, resting a listing, that an edit is sent only once, and that more edits are allowed when the period has passed, even across reboots.
 
 **The ranking (rule 4).** The plan of edits puts listings under their floors first, then those out of order, then those to take off, and then those that are off target or coming back. Within each rank, the most money for each edit comes first. While the plan has a floor or the order to mend, no other edit begins.
 
@@ -134,6 +143,6 @@ Besides what's named above, several of the rules depend on these:
 
 Costs, rewritten ledgers, rests, the spending of scarce edits, bringing back, rounded targets and contests are compared with plain models on generated inputs.
 
-The whole program runs against a fake marketplace with two models. It checks the order and the limit at each edit that reaches it, and every edit that's sent is checked against the seller's real costs and stock, and the log. The runs have purchases, sales, corrections, refusals, slow readings, missing prices, listings hidden by hand, outages, lost and late calls, crashes, power cuts and disk failures. A script floods the built program with a million offers for 960 listings, and another has it take 640 of them off sale and bring them back. Both run with and without `pricing.end_in_9`.
+The whole program runs against a fake marketplace with two models. It checks the order and the limit at each edit that reaches it, and every edit that's sent is checked against the seller's real costs and stock, and the log. The runs have purchases, sales, corrections, refusals, slow readings, missing prices, listings hidden by hand, outages, lost and late calls, crashes, power cuts, reboots and disk failures. A script floods the built program with a million offers for 960 listings, and another has it take 640 of them off sale and bring them back. Both run with and without `pricing.end_in_9`.
 
 That each answer is for an edit that's open is checked at run time.

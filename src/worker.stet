@@ -17,6 +17,7 @@ import ./steady_clock { SteadyClock }
 const round_interval = 1s  // An answer from the marketplace also starts a round.
 const reading_interval = 10s
 const saving_interval = 1m
+const stamping_interval = 30s  // A crash may lose no more than a minute, even on a slow disk.
 
 type Feed = offer(Offer) | bad_line(LogLine) | ended
 
@@ -112,6 +113,7 @@ type Worker {
   saved_budget: Budget,
   next_round: Moment,
   next_save: Moment,
+  next_stamp: Moment,
   edits_begin: Moment,
   warnings: Set<Text> = Set(),
   has_feed_ended: Bool = false,
@@ -136,6 +138,7 @@ pub fn run(
     ledger: watcher,
     next_round: now,
     next_save: now + saving_interval,
+    next_stamp: now + stamping_interval,
     edits_begin: now + setup.warm_up,
   }
 
@@ -152,7 +155,10 @@ pub fn run(
       },
       () => read_prices(setup),
       () => tasks.each_index(max_open_edits, _ => send_edits(setup)),
-    )
+    ) catch e {
+      worker.stamp_budget() catch _ {}  // `e` is the failure to report.
+      fail e
+    }
   }
 
   worker.is_stopping or (worker.warnings.is_empty() and not worker.has_skipped_lines)
@@ -181,10 +187,11 @@ fn Worker.work(edit self, signals: SignalQueue) {
       @run_round()
     }
 
+    if now >= @next_stamp { @stamp_budget() }
     if now >= @next_save { @save_rivals(now) }
   }
 
-  @save_budget()
+  @stamp_budget()
   @setup.journal.save_rivals(@engine.memory.rivals)
   @setup.journal.end_run()
 }
@@ -321,9 +328,16 @@ fn Worker.save_budget(edit self) {
         or Journal.save_budget(_, @engine.memory.budget, _) returned _)
   }
 
-  if @engine.memory.budget == @saved_budget { return }
-  @setup.journal.save_budget(@engine.memory.budget, @setup.clock.stamp())
+  if @engine.memory.budget != @saved_budget { @stamp_budget() }
+}
+
+// Saves the budget even if it hasn't changed. After a reboot, its stamp is all that tells the next
+// run how long this one went on.
+fn Worker.stamp_budget(edit self) {
+  stamp = @setup.clock.stamp()
+  @setup.journal.save_budget(@engine.memory.budget, stamp)
   @saved_budget = @engine.memory.budget
+  @next_stamp = stamp.at + stamping_interval
 }
 
 fn Worker.save_rivals(edit self, now: Moment) {
