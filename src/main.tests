@@ -1508,6 +1508,49 @@ test "with end_in_9, the seller is told if no such price covers a floor and keep
   })
 }
 
+test "with end_in_9, an offer is ignored if no such price at or under it covers the floor" {
+  with_shop(() => {
+    case: (Amount, List<Text>, List<Text>) = each(
+      (950, ["505"], []),
+      (950, ["508.99"], []),
+      (950, ["505", "900"], ["b 899.00"]),
+      (509, ["505"], ["b 949.00"]),
+      (950, ["509"], ["b 509.00"]),
+    )
+    (price, asked, wanted) = case
+    set_up_shop([Item { ..item_b, costs: [400], price }])
+    end_in_9()
+    input = asked.map(one => offer_from_r(one).replace(`"r"`, "\"r{one}\"")).join("")
+    expect run_command(arguments, input: input).exit_code == 0 and Peers.accepted == wanted
+  })
+}
+
+test "with end_in_9, an offer is ignored if no such price at or under it clears a worse phone" {
+  with_shop(() => {
+    set_up_shop([Item { ..item_c, price: 745 }, Item { ..item_b, costs: [400] }])
+    end_in_9(`, "grade_gap": 0`)
+    expect run_command(arguments, input: offer_from_r("748")) == CommandResult {
+      exit_code: 1,
+      stderr: "repricer: c can't be repriced: the ledger has no cost for it\n",
+    }
+  })
+}
+
+test "with end_in_9, an offer that's ignored has no bearing on the worse phones" {
+  with_shop(() => {
+    set_up_shop([
+      Item { ..item_c, costs: [400], price: 500 },
+      Item { ..item_b, costs: [403], price: 500 },
+      Item { id: "a", grade: :very_good, list_price: 1000 },
+    ])
+    sell("b")
+    end_in_9(`, "grade_gap": 0`)
+    input = each(offer("r", "very_good", 502, model: "iPhone 13"), "")
+    expect run_command(arguments, input: input).exit_code == 0
+    expect Peers.accepted == ["b 899.00", "c 899.00"]
+  })
+}
+
 test "the rules hold through a day's trade with prices that end in 9" (
   story: [Turnover; 14],
   is_flaky: Bool,
