@@ -262,6 +262,32 @@ test "rounded targets are in order, end in 9 unless they stay put, and are stabl
   }
 }
 
+test "an offer changes no target unless its listing then aims at or under that offer" (
+  sketches: List<Sketch>,
+  paused: List<Bool>,
+  returning: List<Bool>,
+) {
+  style = each(Style.all)
+  var members = family_of(sketches, style).members
+  for at, edit one in members {
+    if paused.get(at) == true {
+      one.offers.push(Standing { seller: "bot", price: 1, is_paused: true })
+    }
+
+    if returning.get(at) == true and one.floor is some(floor) {
+      (one.price, one.phones_at_stake, one.is_returning) = (floor, 1, true)
+    }
+  }
+
+  targets = prices(members, style.rules())
+  for at, one in members {
+    asked = one.offers.first_where(offer => not offer.is_paused)?.price else continue
+    var without = copy members
+    without[at].offers.retain(offer => offer.is_paused)
+    expect targets[at] <= asked or targets == prices(without, style.rules())
+  }
+}
+
 test "rounding up can lift a sold-out listing over its floor, and so put an offer out of reach" {
   sold_out = Member { ..member(:good, 500), floor: 503, phones_at_stake: 0 }
   (fair, best) = (member(:fair, 500), member(:very_good, 500, ann: 500))
