@@ -1,7 +1,7 @@
 # Notes
 
 ## Open questions
-- **With `end_in_9`, should a rival be followed if no price that ends in 9 both beats it and covers the floor?** With a floor of 500 and an offer of 505, 499 would break rule 1, so the listing goes to 509. That's the nearest price to the 504 that it would have asked, but it gives up margin and is still dearer than the rival. The other choice is to ignore that offer, like one that's under the floor.
+None.
 
 ## Rules that must always hold
 1. No price is sent that leaves me less than the phone's cost, the fees and my minimum margin. So no listing comes back under its floor.
@@ -13,6 +13,7 @@
 7. No edit is sent from a ledger that was seen to be rewritten in place, until it's restored or replaced, or I restart.
 8. No listing is put on sale without a phone in stock, or taken off sale with one, going by the ledger when the edit was decided. One that doesn't follow stock is never taken off or brought back.
 9. With `pricing.end_in_9` on, every price that's sent ends in 9.00, and rules 1 and 2 still hold. With it off, nothing is rounded.
+10. A listing that follows an offer never aims at a price above that offer.
 
 ## Other rules
 - A listing's target is just under the cheapest offer for the same model, storage and grade that it can afford to match. Cheaper offers are ignored, since going part of the way would only give up margin. With no such offer it's the list price, and the floor beats both.

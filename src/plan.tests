@@ -1,7 +1,7 @@
 import ./board { Board }
 import ./money { Terms }
 import ./rivals { Standing }
-import ./samples { Sketch, Step, Style, family_of, member }
+import ./samples { Sketch, Step, Style, family_of, listed_at, member }
 import ./targets { Member }
 
 fn plan_for(take members: List<Member>, leaving: [Member] = [], rules: Rules = Rules {}) -> Plan {
@@ -245,10 +245,10 @@ test "the stake is measured to the rounded price" {
 }
 
 test "a listing that's over its exact floor isn't mended, though the rounded one is higher" {
-  expect ranked(plan_for([member(:good, 505, ann: 506)], rules: nines)).is_empty()
-  expect ranked(plan_for([member(:good, 500, ann: 506)], rules: nines))
+  expect ranked(plan_for([listed_at(505, :good, 505)], rules: nines)).is_empty()
+  expect ranked(plan_for([listed_at(505, :good, 500)], rules: nines))
     == ["off_target: 128-good 509.00"]
-  expect ranked(plan_for([member(:good, 499.99, ann: 506)], rules: nines))
+  expect ranked(plan_for([listed_at(505, :good, 499.99)], rules: nines))
     == ["under_floor: 128-good 509.00"]
 }
 
@@ -288,7 +288,7 @@ test "a better listing makes room for a rounded floor, even if it's sold out or 
     Member { ..good, phones_at_stake: 0 }
   }
 
-  plan = plan_for([member(:fair, 499, ann: 501), better], rules: Rules { ..nines, grade_gap: 0 })
+  plan = plan_for([listed_at(500, :fair, 499), better], rules: Rules { ..nines, grade_gap: 0 })
   expect moves_for(plan, "128-fair") == ["128-good 509.00", "128-fair 509.00"]
 }
 
@@ -301,10 +301,10 @@ test "a sold-out listing goes up to its floor if only a rounded price needs the 
 }
 
 test "a better listing makes room for a rounded price over one that's stuck out of order" {
-  between = member(:very_good, 500, ann: 500)
+  between = listed_at(500, :very_good, 500)
   plan = plan_for(
     [
-      member(:fair, 512, ann: 500),
+      listed_at(500, :fair, 512),
       Member { ..member(:good, 500), floor: none },
       if each(true, false) { returning(between) } else { between },
       Member { ..member(:like_new, 512), phones_at_stake: 0 },

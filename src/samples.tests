@@ -22,6 +22,11 @@ pub fn member(
   }
 }
 
+// The same, with no competitor and a list price of its own.
+pub fn listed_at(list_price: Amount, grade: Grade, price: Amount) -> Member {
+  Member { ..member(grade, price), list_price }
+}
+
 // Few values are used, so that ties and clashes are common.
 pub type Step = Int where 0 <= it <= 12
 pub type Slot = Int where 0 <= it < 12

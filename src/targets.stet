@@ -269,7 +269,9 @@ fn Family.wishes(self, lowest: [Target], minimums: [Target], rules: Rules) -> Li
   for at, member in @members {
     var wish = Target { price: member.price, reason: :unchanged }
     if member.floor is not none and member.phones_at_stake > 0 {
-      wish = member.competitive_price(lowest[at].price, rules)
+      // An offer counts only if it leaves room for the gaps, and for a price that may be sent.
+      least_offer = max(lowest[at].price, rules.round_up(minimums[at].price))
+      wish = member.competitive_price(least_offer, rules)
     } else if member.floor is some(floor) {
       for i in @below(at) {
         worse = @members[i]

@@ -1,4 +1,4 @@
-import ./samples { Sketch, Style, family_of, member }
+import ./samples { Sketch, Style, family_of, listed_at, member }
 
 fn explained(take members: List<Member>, rules: Rules = Rules {}) -> List<Text> {
   Family(members).targets(rules).map(target => "{target.price} {target.reason.explain()}")
@@ -144,8 +144,12 @@ test "a gap is measured from the better phone's rounded target" {
 }
 
 test "a target is rounded up if it would go under its floor, or under 9" {
-  expect Family([member(:good, 900, ann: each(500, 505, 509.99))]).targets(nines)
-    == [Target { price: 509, reason: :floor }]
+  low = each(
+    listed_at(500, :good, 900),
+    listed_at(505, :good, 900),
+    member(:good, 900, ann: 509.99),
+  )
+  expect Family([low]).targets(nines) == [Target { price: 509, reason: :floor }]
   expect prices([Member { ..member(:good, 900), floor: 2109 }], nines) == [2109]
   expect prices([Member { ..member(:good, 900), floor: 2109.01 }], nines) == [2119]
   expect prices([Member { ..member(:good, 900), floor: 0, list_price: each(0, 8.99) }], nines)
@@ -154,7 +158,7 @@ test "a target is rounded up if it would go under its floor, or under 9" {
 
 test "a target is rounded up if it would go under a worse phone, but not to keep a gap" {
   fixed = Member { ..member(:fair, 754), floor: none }
-  expect explained([fixed, member(:good, 900, ann: 756)], Rules { ..nines, grade_gap: 0 })[1]
+  expect explained([fixed, member(:good, 900, ann: 759)], Rules { ..nines, grade_gap: 0 })[1]
     == "759.00 to stay above 128-fair"
   expect prices([fixed, member(:good, 900, ann: 776)], nines) == [754, 769]
   expect prices([member(:fair, 900), member(:good, 950, ann: 525)], nines) == [509, 519]
@@ -186,7 +190,7 @@ test "a sold-out listing keeps its ending, or is rounded up to make room" {
   expect prices([member(:fair, 800, ann: 1001), sold_out], rules) == [999, 1029]
   expect prices([member(:fair, 800, ann: 1001), Member { ..sold_out, floor: 1700 }], rules)
     == [999, 1709]
-  expect prices([Member { ..member(:fair, 800, ann: 926), floor: 925 }, sold_out], rules)
+  expect prices([Member { ..member(:fair, 800, ann: 929), floor: 925 }, sold_out], rules)
     == [929, 959]
 }
 
@@ -194,8 +198,8 @@ test "a sold-out listing under its floor makes way only if a worse one can't be 
   rules = Rules { ..nines, grade_gap: 0 }
   sold_out = Member { ..member(:good, 505), floor: 600, phones_at_stake: 0 }
   best = member(:like_new, 900, ann: 551)
-  expect prices([member(:fair, 503, ann: 504), sold_out, best], rules)[1..] == [505, 549]
-  expect prices([member(:fair, 490, ann: 504), sold_out, best], rules) == [509, 609, 609]
+  expect prices([listed_at(503, :fair, 503), sold_out, best], rules)[1..] == [505, 549]
+  expect prices([listed_at(503, :fair, 490), sold_out, best], rules) == [509, 609, 1999]
 }
 
 test "rounded targets are what a plain search finds, from the best phone down" (
@@ -208,17 +212,19 @@ test "rounded targets are what a plain search finds, from the best phone down" (
   lowest = family.lowest_prices(Rules { ..rules, end_in_9: false })
   targets = family.targets(rules)
   for at, one in family.members {
-    var asked = one.competitive_price(lowest[at].price, rules).price, cap = max_amount
+    floors = (family.below(at) + [at]).filter_map(i => family.members[i].floor)
+    allowed = List
+      .filled_by(200, tens => Zloty(10 * tens + 9))
+      .filter(price => floors.all(floor => floor <= price))
+    offers = one.offers.filter(offer => allowed.any(price => price <= offer.price))
+    var asked = Member { ..one, offers }.competitive_price(lowest[at].price, rules).price
+    var cap = max_amount
     for i in family.above(at) {
       asked = min(asked, targets[i].price - rules.gap(one, family.members[i]))
       cap = min(cap, targets[i].price)
     }
 
     asked = min(max(asked, lowest[at].price), cap)
-    floors = (family.below(at) + [at]).filter_map(i => family.members[i].floor)
-    allowed = List
-      .filled_by(200, tens => Zloty(10 * tens + 9))
-      .filter(price => floors.all(floor => floor <= price))
     expect targets[at].price == (allowed.last_where(price => price <= asked) else allowed[0])
   }
 }
@@ -288,10 +294,8 @@ test "an offer changes no target unless its listing then aims at or under that o
   }
 }
 
-test "rounding up can lift a sold-out listing over its floor, and so put an offer out of reach" {
-  sold_out = Member { ..member(:good, 500), floor: 503, phones_at_stake: 0 }
+test "an offer isn't followed only to be dropped once a sold-out listing is rounded over its floor" {
+  sold_out = Member { ..member(:good, each(500, 509)), floor: 503, phones_at_stake: 0 }
   (fair, best) = (member(:fair, 500), member(:very_good, 500, ann: 500))
-  rules = Rules { ..nines, grade_gap: 0 }
-  expect prices([fair, sold_out, best], rules) == [509, 509, 509]
-  expect prices([fair, Member { ..sold_out, price: 509 }, best], rules) == [1999, 1999, 1999]
+  expect prices([fair, sold_out, best], Rules { ..nines, grade_gap: 0 }) == [1999, 1999, 1999]
 }
