@@ -53,6 +53,8 @@ shared type Market {
   do_readings_fail: Bool = false,
   is_reading_refused: Bool = false,
   refusing: Set<Text> = Set(),
+  ignoring: Set<Text> = Set(),  // ids whose edits are confirmed, and not made
+  drops_grosze: Bool = false,
   unpriced: Set<Text> = Set(),  // ids that readings show with `no_price`
   no_price: Text = `,"price":null`,
   are_hidden_prices_null: Bool = false,
@@ -96,6 +98,7 @@ Market is Peers {
         @arrivals.push(now)
         expect @arrivals.count(at => now - at <= @limit.per_seconds) <= @limit.edits
         if @refusing.has(id) { return FakeResponse { status: 422, delay_ms: 200 } }
+        if @ignoring.has(id) { return FakeResponse { delay_ms: 200 } }
 
         if action == "hide" {
           expect request.body == "\{}"
@@ -106,7 +109,7 @@ Market is Peers {
 
         price = json.try_decode<Priced>(request.body)?.price else panic("an edit has a price")
         if action == "show" { @hidden.swap_remove(id) }
-        @prices[id] = price
+        @prices[id] = if @drops_grosze { Zloty.units(price.units / 100 * 100) } else { price }
         @accepted.push("{id} {price}")
         for (worse, better) in @order {
           if @hidden.has(worse) or @hidden.has(better) { continue }
@@ -1559,6 +1562,48 @@ test "the rules hold through a day's trade with prices that end in 9" (
   with_shop(() => {
     end_in_9()
     trade_following_stock(story, is_flaky)
+  })
+}
+
+// ## Confirmed edits that don't stick
+
+test "a listing is rested if the marketplace confirms its price, but drops the grosze" {
+  with_shop(() => {
+    set_up_shop([Item { ..item_b, costs: [860] }])
+    write_file("ledger.jsonl", ledger_file().replace("860", "860.50"))
+    Peers.drops_grosze = true
+    process = warmed_up()
+    wait(1m)
+    expect Peers.accepted == List.filled(4, "b 1000.55")
+    expect process.stderr() == "repricer: b can't be repriced: its edits keep having no effect\n"
+
+    for (time, edits) in [(9m + 30s, 4), (30s, 5), (19m + 30s, 5), (1m, 6)] {
+      wait(time)
+      expect Peers.accepted.size == edits
+    }
+  })
+}
+
+test "a listing whose confirmed cuts aren't made is rested, and the better one goes back" {
+  with_shop(() => {
+    set_up_pair()
+    Peers.ignoring.add("c")
+    Peers.order.clear()  // A false confirmation can leave prices out of order.
+    process = warmed_up()
+    process.type_text(offer_from_r("755"))
+    wait(1m)
+    expect sent_prices().map(sent => "{sent.id} {sent.price}")
+      == ["c 734.00", "b 754.00", "c 734.00", "c 734.00", "b 950.00"]
+    expect process.stderr() == "repricer: c can't be repriced: its edits keep having no effect\n"
+  })
+}
+
+test "a run whose feed has ended doesn't wait to see whether a confirmed edit stuck" {
+  with_shop(() => {
+    set_up_shop([item_b])
+    Peers.ignoring.add("b")
+    expect run_command(arguments, input: offer_from_r("755"))
+      == CommandResult { stdout: "b: 950.00 -> 754.00 confirmed: to beat r at 755.00\n" }
   })
 }
 
