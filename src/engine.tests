@@ -513,7 +513,16 @@ test "only a change by hand in the last minute, since the last reading, can upse
 
 // ## How often a failing listing is tried
 
-type Fate = confirmed | applied_unconfirmed | ignored | refused | postponed | unsent
+type Fate =
+  | confirmed
+  | applied_unconfirmed
+  | ignored(is_confirmed: Bool)
+  | altered(is_confirmed: Bool)  // The listing ends up at a third price.
+  | overtaken                    // It's confirmed, and the next edit begins before any reading.
+  | refused
+  | postponed
+  | unsent
+
 type Repeats = Int where 1 <= it <= 10
 
 test "a listing is left alone, with a warning, for just as long as its failures call for" (
@@ -527,24 +536,33 @@ test "a listing is left alone, with a warning, for just as long as its failures 
     engine.observe(Reading { prices: Map.of_pairs([("phone", shown)]) }, start + at)
     expect engine.sends(at) == ["phone {wanted}"]
     answer: Answer = match fate {
-      :confirmed => :confirmed
-      :applied_unconfirmed | :ignored => :lost
+      :confirmed | :overtaken | :ignored(true) | :altered(true) => :confirmed
+      :applied_unconfirmed | :ignored(false) | :altered(false) => :lost
       :refused => :refused
       :postponed => :try_later(1s)
       :unsent => :unsent(1s)
     }
 
     engine.end_edit("phone", answer, start + at)
-    if fate is :confirmed | :applied_unconfirmed { (shown, ignored, rests) = (wanted, 0, 0) }
-    if fate is :ignored { ignored += 1 }
+    if fate is :confirmed | :applied_unconfirmed | :overtaken {
+      (shown, ignored, rests) = (wanted, 0, 0)
+    }
 
-    // Only the first of these readings that comes after settle_seconds can tell.
+    if fate is :ignored(_) { ignored += 1 }
+    if fate is :altered(_) { shown = Amount(wanted + 0.5) }
+    if fate is :overtaken { continue }
+
+    // Only the first of these readings can tell, or after a lost answer, the first that comes after
+    // settle_seconds.
     reading = Reading { prices: Map.of_pairs([("phone", shown)]) }
     for after in [10s, 31s, 32s] { engine.observe(reading, start + at + after) }
-    must_rest = fate is :refused or (fate is :ignored and (ignored >= 3 or rests > 0))
+    must_rest = fate is :refused or (fate is :ignored(_) and (ignored >= 3 or rests > 0))
     if must_rest {
       at += [10m, 20m, 40m, 80m, 160m, 320m, 640m, 1280m].get(rests) else 24h
-      at += if fate is :ignored { 31s } else { 0s }
+      if fate is :ignored(is_confirmed) {
+        at += if is_confirmed { 10s } else { 31s }
+      }
+
       rests += 1
       engine.observe(reading, start + at - 1s)
       expect engine.sends(at - 1s).is_empty()
@@ -555,6 +573,38 @@ test "a listing is left alone, with a warning, for just as long as its failures 
 
     expect engine.warnings([], start + at).is_empty()
   }
+}
+
+data Attempt { is_confirmed: Bool, unpriced_readings: Rung }
+
+test "any edit that never takes effect is tried three times, whatever the answers say" (
+  attempts: [Attempt; 3],
+) {
+  duty = each(Duty.all)
+  phones = if duty is :take_off { 0 } else { 1 }
+  var engine = selling([loner("phone", 1000, 2000, phones)], edits: 100), at = 1s
+  engine.shop.follow_stock = true
+  showing: Showing = if duty is :bring_back { :off_sale } else { :on_sale(1000) }
+  unchanged = reading_of(Map.of_pairs([("phone", showing)]))
+  engine.observe(unchanged, start + at)
+  for attempt in attempts {
+    expect engine.sends(at).size == 1
+    engine.end_edit("phone", if attempt.is_confirmed { :confirmed } else { :lost }, start + at + 1s)
+    engine.observe(unchanged, start + at)  // This was asked for before the answer came.
+    for _ in 0..attempt.unpriced_readings {
+      at += 40s
+      engine.observe(Reading { prices: Map(), unpriced: Set.of(["phone"]) }, start + at)
+    }
+
+    expect engine.warnings([], start + at).all(text => not text.contains("no effect"))
+    at += 40s
+    engine.observe(unchanged, start + at)
+  }
+
+  expect engine.sends(at + 599s).is_empty()
+  expect engine.warnings([], start + at + 599s)
+    == ["phone can't be {duty.verb}: its edits keep having no effect"]
+  expect engine.sends(at + 10m).size == 1
 }
 
 // ## How far an automatic seller is followed
