@@ -33,7 +33,7 @@ None.
 - A listing that follows stock, is off sale and has a phone comes back, whoever hid it. Its target and its relatives' are worked out as if it were on sale, ignoring its old price and any paused seller's offer for it. Relatives that are in its way move first, and are confirmed. If no price can cover its floor and keep the order, it stays off sale with a warning. No relative is moved for it then, or while it's resting.
 - A sold-out listing that doesn't follow stock moves only to make room or to mend the order, and its cost is that of the last phone sold. If it's under that floor, the floor lifts better phones only while a worse one's price or floor is above the listing's price.
 - A listing with no cost in the ledger is never repriced, and one that's resting gets no edit at all. The others fit around them. One that isn't on the marketplace is left out.
-- A listing rests for ten minutes after a refusal, or after three unconfirmed edits in a row that had no effect. From then on each failure of either kind doubles its rest, up to a day, until an edit takes effect or the program is restarted. An unconfirmed edit had no effect if the first reading to have its listing's price after `settle_seconds` shows the old one, or shows it still off sale. A third price, a listing that's missing or was hidden by hand, or a postponed edit neither counts nor clears the count.
+- A listing rests for ten minutes after a refusal, or after three edits in a row that had no effect, confirmed or not. From then on each failure of either kind doubles its rest, up to a day, until an edit takes effect or the program is restarted. An edit is judged by the first reading that's asked for after its confirmation, or else after `settle_seconds`, passing over any in which its price is unusable. It had no effect if that shows the old price, or shows it still off sale. A third price, a listing that's missing or was hidden by hand, or a postponed edit neither counts nor clears the count. If the listing's next edit begins before that reading, a confirmation clears the count. Relatives move as soon as an edit is confirmed, and a run whose feed has ended doesn't wait for the reading.
 - Prices are read from the marketplace every ten seconds, and nothing is sent until a reading works. One that was changed by hand is repriced like any other. If the feed ends while the last reading is too old, the run waits for a new one if it has an edit to make, and otherwise exits with 1.
 - A price is unusable if it's missing, or isn't a number from 0 to 1,000,000 in whole grosze, or if its entry's `on_sale` is neither true nor false. So is one that's neither the old nor the new price of an unconfirmed edit, until that edit can no longer take effect. An entry whose id is missing, or isn't text, is ignored like any other that isn't in the shop file.
 - No edit is sent while the ledger can't be read, or while the same file no longer begins with everything that was read from it. That includes a line that was bad or half written. A run whose feed has ended waits for the ledger too. A sale of a phone that isn't in stock is ignored.

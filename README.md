@@ -53,7 +53,7 @@ For real use, set `MARKETPLACE_URL` and `MARKETPLACE_TOKEN`, and pipe the feed o
 
 **The marketplace** gets the token as a bearer token, in four calls:
 - `GET /listings` returns `{"listings":[{"id":"…","price":1299.00}]}`, with every confirmed edit in it. An entry whose id isn't in the shop file is ignored. One with `"on_sale":false` is off sale, so its price is ignored, it isn't repriced and the order leaves it out. A missing `on_sale` means true, and any other value counts as an unusable price. If one of ours has no usable price, there's a warning, and no listing of its model is edited until a reading has that price or leaves the listing out. A run whose feed has ended doesn't wait for that, and exits with 1. While the last good reading was asked for more than 60 seconds ago, there's a warning and no edit begins, even to mend a floor.
-- `POST /listings/ID/price` sends `{"price":1229.00}`. A 200 or 204 confirms it, a 429 postpones it, and another 4xx apart from 408 refuses it. After anything else, both prices are allowed for until `settle_seconds` have passed and the prices have been read again. An edit that certainly never left this machine is postponed too, and doesn't count against the limit. A listing is rested, with a warning, after a refusal or three unconfirmed edits in a row that had no effect: for ten minutes at first, and twice as long after each further failure, up to a day.
+- `POST /listings/ID/price` sends `{"price":1229.00}`. A 200 or 204 confirms it, a 429 postpones it, and another 4xx apart from 408 refuses it. After anything else, both prices are allowed for until `settle_seconds` have passed and the prices have been read again. An edit that certainly never left this machine is postponed too, and doesn't count against the limit. A listing is rested, with a warning, after a refusal, or three edits in a row that the next reading shows had no effect, even if they were confirmed: for ten minutes at first, and twice as long after each further failure, up to a day.
 - `POST /listings/ID/hide` sends `{}`, and takes a listing off sale.
 - `POST /listings/ID/show` sends `{"price":679.00}`, and sets the price and puts the listing on sale in one step.
 
@@ -94,6 +94,7 @@ The program can't see these, so they can lead to a price that's under the real f
 - **A new ledger file that's still being written** is taken for the whole ledger whenever it ends with a whole line. So is a half-written one at a restart. Listings that follow stock are taken off sale meanwhile if their phones aren't in it yet. Write it under another name, and rename it when it's complete.
 - **A purchase that's entered after an edit was decided** doesn't stop that edit, which on a slow disk can go out seconds later. The listing is raised afterward.
 - **A price that's changed by hand since the last reading,** or a listing that's put back on sale by hand, isn't known, so a relative's edit can leave it out of order. That reading can be up to 60 seconds old, and doesn't count for a listing whose own edit was waiting for an answer.
+- **A false confirmation,** for an edit that the marketplace didn't make or made at another price, is believed until the next reading. Relatives move as soon as an edit is confirmed, so that can leave prices out of order. A run whose feed has ended doesn't wait for that reading, and so may end with them out of order and no warning.
 
 ## What's proved
 The numbers are those of the rules in [NOTES.md](NOTES.md). Each proof is about what the program knows: the shop file, the ledger as it last read it, and its own record of the marketplace. [Limits](#limits) says where that can be out of date, and the next section has the unproved parts that several rules share.
@@ -145,6 +146,6 @@ Besides what's named above, several of the rules depend on these:
 
 Costs, rewritten ledgers, rests, the spending of scarce edits, bringing back, rounded targets and contests are compared with plain models on generated inputs.
 
-The whole program runs against a fake marketplace with two models. It checks the order and the limit at each edit that reaches it, and every edit that's sent is checked against the seller's real costs and stock, and the log. The runs have purchases, sales, corrections, refusals, slow readings, missing prices, listings hidden by hand, outages, lost and late calls, crashes, power cuts, reboots and disk failures. A script floods the built program with a million offers for 960 listings, and another has it take 640 of them off sale and bring them back. Both run with and without `pricing.end_in_9`.
+The whole program runs against a fake marketplace with two models. It checks the order and the limit at each edit that reaches it, and every edit that's sent is checked against the seller's real costs and stock, and the log. The runs have purchases, sales, corrections, refusals, slow readings, missing prices, listings hidden by hand, outages, lost and late calls, false confirmations, crashes, power cuts, reboots and disk failures. A script floods the built program with a million offers for 960 listings, and another has it take 640 of them off sale and bring them back. Both run with and without `pricing.end_in_9`.
 
 That each answer is for an edit that's open is checked at run time.

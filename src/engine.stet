@@ -361,6 +361,7 @@ fn Engine.begin(edit self, group: Group, move: Move, now: Moment) -> Decision? {
 
   // allow(slow-guard): The budget is short, and edits are rare.
   @memory.budget.spend(@shop.edit_limit, now)
+  @rests.note_new_edit(move.listing)
   if move.to is :on_sale(price) { @memory.rivals.note_our_price(slot.product, price, now) }
 
   // A rival may answer this edit before the cut that it prepares for is sent, time after time. So
@@ -404,8 +405,8 @@ pub fn Engine.end_edit(edit self, listing: Str, answer: Answer, now: Moment) {
 
   match answer {
     :confirmed => {
+      @rests.note_confirmation(@board, listing, now)
       @board.end_edit(listing, :applied, now)
-      @rests.note_success(listing)
     }
     :lost => @board.end_edit(listing, :unknown(until: settled_at), now)
     :refused | :unsendable => {
