@@ -822,6 +822,26 @@ test "a listing with no price holds up its own model until it has one, and nothi
   })
 }
 
+test "a listing that's in a reading twice has a usable price only if both entries agree" {
+  with_shop(() => {
+    (first, second) = each((900, 700), (700, 900), (900, 900))
+    set_up_pair()
+    Peers.strays = ["\{\"id\":\"c\",\"price\":{first}}"]
+    Peers.unpriced.add("c")
+    Peers.no_price = ",\"price\":{second}"
+    run = run_command(arguments, input: offer_from_r("755"))
+    if first == second {
+      expect run.exit_code == 0 and Peers.accepted == ["c 734.00", "b 754.00"]
+    } else {
+      expect run == CommandResult {
+        exit_code: 1,
+        stderr: "repricer: c has no usable price on the marketplace, so no listing of its model is "
+          + "edited\n",
+      }
+    }
+  })
+}
+
 test "a listing whose edits all fail is rested for longer and longer, and others get their turn" {
   set_time_limit(120s)
   with_shop(() => {
