@@ -27,17 +27,18 @@ pub fn Marketplace.prices(self) -> Reading {
 }
 
 // A listing is left out or taken to be off sale only if the marketplace said so, and no price is
-// made up.
+// made up. A price that's usable is the one in every entry that has its listing on sale.
 spec fn is_true_to(reading: Reading, entries: [json.RawJson]) -> Bool {
   (every entry in entries {
     if json.try_decode<Named>(entry.text()) is some(named) {
       on_sale = json.try_decode<Availability>(entry.text())?.on_sale
       if on_sale == false {
         reading.off_sale.has(named.id)
-      } else if on_sale is none or json.try_decode<Priced>(entry.text()) is none {
-        reading.unpriced.has(named.id)
-      } else {
+      } else if on_sale == true and json.try_decode<Priced>(entry.text()) is some(priced) {
         reading.prices.has(named.id)
+          and (reading.prices.get(named.id) == priced.price or reading.unpriced.has(named.id))
+      } else {
+        reading.unpriced.has(named.id)
       }
     }
   })

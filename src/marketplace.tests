@@ -50,6 +50,25 @@ test "an on_sale that's neither true nor false counts as an unusable price" {
     == Reading { prices: Map(), unpriced: Set.of(["p8"]) }
 }
 
+type Choice = Int where 0 <= it <= 2
+data Entry { id: Choice, price: Choice?, is_on_sale: Bool }
+
+test "a listing's price is usable just when all its entries that are on sale agree on one" (
+  entries: List<Entry>,
+) {
+  reading = reading_of(entries.map(entry => {
+    price = if entry.price is some(number) { "{number}" } else { "null" }
+    text = "\{\"id\":\"{entry.id}\",\"price\":{price},\"on_sale\":{entry.is_on_sale}}"
+    json.try_decode<json.RawJson>(text) else panic("it's JSON")
+  }))
+
+  for id, own in entries.filter(entry => entry.is_on_sale).group_by(entry => entry.id) {
+    usable = if reading.unpriced.has("{id}") { none } else { reading.prices.get("{id}") }
+    agreed = if own.all(entry => entry.price == own[0].price) { own[0].price } else { none }
+    expect usable == agreed.map(number => Amount(number))
+  }
+}
+
 test "an edit is sent once, and only a plain yes confirms it" {
   cases: List<(u16, Answer)> = [
     (200, :confirmed),
