@@ -35,7 +35,7 @@ None.
 - A listing with no cost in the ledger is never repriced, and one that's resting gets no edit at all. The others fit around them. One that isn't on the marketplace is left out.
 - A listing rests for ten minutes after a refusal, or after three edits in a row that had no effect, confirmed or not. From then on each failure of either kind doubles its rest, up to a day, until an edit takes effect or the program is restarted. An edit is judged by the first reading that's asked for after its confirmation, or else after `settle_seconds`, passing over any in which its price is unusable. It had no effect if that shows the old price, or shows it still off sale. A third price, a listing that's missing or was hidden by hand, or a postponed edit neither counts nor clears the count. If the listing's next edit begins before that reading, a confirmation clears the count. Relatives move as soon as an edit is confirmed, and a run whose feed has ended doesn't wait for the reading.
 - Prices are read from the marketplace every ten seconds, and nothing is sent until a reading works. One that was changed by hand is repriced like any other. If the feed ends while the last reading is too old, the run waits for a new one if it has an edit to make, and otherwise exits with 1.
-- A price is unusable if it's missing, or isn't a number from 0 to 1,000,000 in whole grosze, or if its entry's `on_sale` is neither true nor false. So is one that's neither the old nor the new price of an unconfirmed edit, until that edit can no longer take effect. An entry whose id is missing, or isn't text, is ignored like any other that isn't in the shop file.
+- A price is unusable if it's missing, or isn't a number from 0 to 1,000,000 in whole grosze, or if its entry's `on_sale` is neither true nor false, or if the listing's entries that are on sale give different prices. So is one that's neither the old nor the new price of an unconfirmed edit, until that edit can no longer take effect. An entry whose id is missing, or isn't text, is ignored like any other that isn't in the shop file.
 - No edit is sent while the ledger can't be read, or while the same file no longer begins with everything that was read from it. That includes a line that was bad or half written. A run whose feed has ended waits for the ledger too. A sale of a phone that isn't in stock is ignored.
 - Model and seller names ignore case and surrounding spaces. In the shop file, spaces with no width count among those by which two model names mustn't differ. A seller has one offer for each product, and our own are ignored. The shop can't list one product twice, and its file is read only at the start.
 - Every edit counts against the limit, even a failed one, until a whole period after its answer, unless it certainly never left this machine, as when the connection was refused. One counts if the marketplace hung up during the call or its TLS handshake, or if a crash left it open.

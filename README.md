@@ -52,7 +52,7 @@ For real use, set `MARKETPLACE_URL` and `MARKETPLACE_TOKEN`, and pipe the feed o
 | `settle_seconds` | 30 | How long after we've given up on a call the marketplace may still act on it. |
 
 **The marketplace** gets the token as a bearer token, in four calls:
-- `GET /listings` returns `{"listings":[{"id":"…","price":1299.00}]}`, with every confirmed edit in it. An entry whose id isn't in the shop file is ignored. One with `"on_sale":false` is off sale, so its price is ignored, it isn't repriced and the order leaves it out. A missing `on_sale` means true, and any other value counts as an unusable price. If one of ours has no usable price, there's a warning, and no listing of its model is edited until a reading has that price or leaves the listing out. A run whose feed has ended doesn't wait for that, and exits with 1. While the last good reading was asked for more than 60 seconds ago, there's a warning and no edit begins, even to mend a floor.
+- `GET /listings` returns `{"listings":[{"id":"…","price":1299.00}]}`, with every confirmed edit in it. An entry whose id isn't in the shop file is ignored. One with `"on_sale":false` is off sale, so its price is ignored, it isn't repriced and the order leaves it out. A missing `on_sale` means true, and any other value counts as an unusable price. So do two different prices for a listing that's on sale. If one of ours has no usable price, there's a warning, and no listing of its model is edited until a reading has that price or leaves the listing out. A run whose feed has ended doesn't wait for that, and exits with 1. While the last good reading was asked for more than 60 seconds ago, there's a warning and no edit begins, even to mend a floor.
 - `POST /listings/ID/price` sends `{"price":1229.00}`. A 200 or 204 confirms it, a 429 postpones it, and another 4xx apart from 408 refuses it. After anything else, both prices are allowed for until `settle_seconds` have passed and the prices have been read again. An edit that certainly never left this machine is postponed too, and doesn't count against the limit. A listing is rested, with a warning, after a refusal, or three edits in a row that the next reading shows had no effect, even if they were confirmed: for ten minutes at first, and twice as long after each further failure, up to a day.
 - `POST /listings/ID/hide` sends `{}`, and takes a listing off sale.
 - `POST /listings/ID/show` sends `{"price":679.00}`, and sets the price and puts the listing on sale in one step.
@@ -107,10 +107,10 @@ Only tested: that the costs which are read at the start are the ones used until 
 
 These steps in keeping the record are proved too:
 - A confirmed edit changes it, a refused or postponed one doesn't, and after a lost answer both prices are allowed for.
-- A reading can't undo a newer edit, and has a listing off sale only if the marketplace said so.
+- A reading can't undo a newer edit, and has a listing off sale only if the marketplace said so. A price is taken from it only if every entry that has that listing on sale gives that price.
 - After a crash with an edit unanswered, no price is trusted for `settle_seconds`.
 
-Only tested: that these steps together keep the record true, and which names count as one model. If a reading has two prices for one listing, only one of them is allowed for.
+Only tested: that these steps together keep the record true, and which names count as one model.
 
 **The limit (rule 3).** The marketplace gets no more than the limit in any one period, as long as each edit reaches it before the answer comes, or within `settle_seconds` of a lost answer or a crash. Every edit is counted, and the count is saved before it's sent. It's taken off the count early only if it certainly never left this machine.
 

@@ -67,6 +67,10 @@ fn reading_of(entries: [json.RawJson]) -> Reading {
     if on_sale == false {
       reading.off_sale.add(named.id)
     } else if on_sale == true and json.try_decode<Priced>(entry.text()) is some(priced) {
+      if reading.prices.get(named.id) is some(other) and other != priced.price {
+        reading.unpriced.add(named.id)
+      }
+
       reading.prices[named.id] = priced.price
     } else {
       reading.unpriced.add(named.id)
