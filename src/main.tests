@@ -1585,6 +1585,41 @@ test "the rules hold through a day's trade with prices that end in 9" (
   })
 }
 
+// ## The seller's own name
+
+fn rename_seller(from: Str, to: Str) {
+  shop = read_file("shop.json") else panic("the shop file is there")
+  write_file("shop.json", shop.replace("\"seller\": \"{from}\"", "\"seller\": \"{to}\""))
+}
+
+test "once the seller's name is corrected, its own offer from an earlier run isn't beaten" {
+  with_shop(() => {
+    set_up_pair()
+    rename_seller("Us", "Drugie Zycie")
+    own = offer("Drugie Życie", "good", 800, model: "iPhone 13")
+    expect run_command(arguments, input: own).exit_code == 0
+    expect Peers.accepted == ["c 779.00", "b 799.00"]
+
+    rename_seller("Drugie Zycie", "Drugie Życie")
+    expect run_command(arguments, input: each(own.replace("800", "799"), "")).exit_code == 0
+    expect Peers.accepted[2..] == ["b 950.00", "c 900.00"]
+  })
+}
+
+test "it starts with a padded name or a daily limit, but not a blank name or a period of 0" {
+  with_shop(() => {
+    (right, changed, complaint) = each(
+      (`"Us"`, `" Drugie Życie "`, ""),
+      (`"Us"`, `" "`, "seller"),
+      (`"per_seconds": 60`, `"per_seconds": 86400`, ""),
+      (`"per_seconds": 60`, `"per_seconds": 0`, "per_seconds"),
+    )
+    write_file("shop.json", shop_file.replace(right, changed))
+    run = run_command(arguments)
+    expect run.exit_code == (if complaint == "" { 0 } else { 2 }) and run.stderr.contains(complaint)
+  })
+}
+
 // ## Confirmed edits that don't stick
 
 test "a listing is rested if the marketplace confirms its price, but drops the grosze" {
