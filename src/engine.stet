@@ -63,6 +63,8 @@ pub type Engine {
   quiet_at: Moment?,
   read_at: Moment? = none,  // when the last good reading was asked for
 }
+  // We never compete with ourselves.
+  claim not @memory.rivals.knows(@our_name)
 
 pub fn Engine.new(take shop: Shop, take memory: Memory, now: Moment) -> Engine {
   // After a crash, no price is trusted while an edit that was open could still take effect.

@@ -69,6 +69,38 @@ test "our own offers aren't competition" {
   expect engine.sends().is_empty()
 }
 
+const sellers: List<Text> = ["ann", "Bob", " BOB "]
+
+data Heard { seller: Rung, listing: Rung, price: Level, is_paused: Bool }
+
+fn memory_after(story: [Heard]) -> Memory {
+  var engine = Engine(shop_with(100), Memory {}, start)
+  engine.shop.contests.rounds = 1
+  for heard in story {
+    listing = engine.shop.listings[heard.listing]
+    engine.memory.rivals.note_our_price(
+      listing.product(),
+      if heard.is_paused { 2000 } else { 0 },
+      start,
+    )
+    engine.offer(sellers[heard.seller], listing.id, Amount(600 + 100 * heard.price))
+  }
+
+  engine.memory
+}
+
+test "a run under a new name has just the offers and pauses that other sellers left" (
+  story: List<Heard>,
+  us: Rung,
+) {
+  shop = Shop { ..shop_with(100), seller: product.Name(sellers[us]) }
+  kept = Engine(shop, memory_after(story), start).memory.rivals
+  others = memory_after(story.filter(heard => (heard.seller == 0) != (us == 0))).rivals
+  for listing in shop.listings {
+    expect kept.offers_for(listing.product(), start) == others.offers_for(listing.product(), start)
+  }
+}
+
 test "each edit of a group waits for the one before, while other models go ahead" {
   var engine = opened()
   engine.offer("bob", "best", 801)

@@ -36,6 +36,11 @@ pub Rivals is Json { is_saved = true }
 
 pub fn Rivals.new() -> Rivals { Rivals { contests: Map() } }
 
+// Whether anything is kept about this seller, for any product.
+pub spec fn Rivals.knows(self, seller: Text) -> Bool {
+  any _, contest in @contests { contest.rivals.has(seller) }
+}
+
 // When this seller's latest pause for this product ends.
 pub spec fn Rivals.pause_end(self, product: Product, seller: Text) -> Moment? {
   if @contests.get(product) is some(contest) and contest.rivals.get(seller) is some(rival) {
