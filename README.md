@@ -124,6 +124,10 @@ Only tested: which listings go in the plan, their ranks, targets and stakes, and
 
 Only tested: recognizing an automatic seller, and that the later steps don't follow it either. Those are the gaps, the order and rounding, which can still cut a listing during a pause.
 
+**Our own offers.** The program never holds an offer or a pause under the shop's own name, even one that an earlier run saved.
+
+Only tested: which spellings count as that name, and that other sellers' are kept.
+
 **The log (rule 6).** No edit is sent until its own line has been written to the log, with its listing, any price and cost, and a reason.
 
 Only tested: that the reason is the right one, and that the line survives a power cut.

@@ -80,8 +80,12 @@ pub fn Engine.new(take shop: Shop, take memory: Memory, now: Moment) -> Engine {
   }
 
   while memory.budget.open > 0 { memory.budget.close(now + shop.settle_seconds) }
+
+  // An earlier run may have had another name for us.
+  our_name = unicode.name_key(shop.seller)
+  memory.rivals.forget_seller(our_name)
   Engine {
-    our_name: unicode.name_key(shop.seller),
+    our_name,
     products: Set.of(shop.listings.map(listing => listing.product())),
     quiet_at: memory.budget.last_arrival(),
     shop,

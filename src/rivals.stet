@@ -69,6 +69,8 @@ pub fn Rivals.note_our_price(edit self, product: Product, price: Amount, now: Mo
     }
   }
 
+  claim every seller: Text { (old self).knows(seller) or not @knows(seller) }
+
   edit contest = @contests.get_or_insert(product, Contest {})
   contest.ours = OurPrice { price, sent_at: now }
   for _, edit rival in contest.rivals { rival.has_answered = false }
@@ -117,6 +119,12 @@ pub fn Rivals.forget_old(edit self, rules: Rules, now: Moment) {
       rival.is_paused(now) or now - rival.seen_at < rules.offer_life_seconds
     })
   }
+}
+
+pub fn Rivals.forget_seller(edit self, seller: Str) {
+  claim not @knows(seller)
+
+  for _, edit contest in @contests { contest.rivals.retain((name, _) => name != seller) }
 }
 
 pub data Standing { seller: Text, price: Amount, is_paused: Bool = false }
