@@ -608,20 +608,52 @@ test "when the feed ends on an old reading, the run waits only if it has an edit
   })
 }
 
+const crossed_iphones: List<Item> = [
+  Item { id: "good-128", grade: :good, list_price: 1100, price: 900 },
+  Item { id: "new-128", grade: :like_new, list_price: 800, price: 1000 },
+  Item { id: "very-256", grade: :very_good, storage_gb: 256, list_price: 1000, price: 700 },
+  Item { id: "new-256", grade: :like_new, storage_gb: 256, list_price: 800, costs: [] },
+]
+
 test "a trifle doesn't take the edit that mending the order turns out to need" {
   with_shop(() => {
-    iphones: List<Item> = [
-      Item { id: "good-128", grade: :good, list_price: 1100, price: 900 },
-      Item { id: "new-128", grade: :like_new, list_price: 800, price: 1000 },
-      Item { id: "very-256", grade: :very_good, storage_gb: 256, list_price: 1000, price: 700 },
-      Item { id: "new-256", grade: :like_new, storage_gb: 256, list_price: 800, costs: [] },
-    ]
     pixel = Item { id: "px7", model: "Pixel 7", grade: :good, list_price: 1000, price: 1010 }
-    set_up_shop(if each(true, false) { iphones + [pixel] } else { iphones }, edits: 2, per: 1h)
+    others: List<Item> = each([pixel], [])
+    set_up_shop(crossed_iphones + others, edits: 2, per: 1h)
     _process = warmed_up()
     wait(1m)
     expect Peers.accepted == ["good-128 700.00", "new-128 750.00"]
     for (worse, better) in Peers.order { expect Peers.prices[worse] <= Peers.prices[better] }
+  })
+}
+
+test "a listing is lifted over its floor once a better one has risen as far as it can" {
+  with_shop(() => {
+    big = Item { id: "good-256", grade: :good, storage_gb: 256, list_price: 1000, price: 895 }
+    set_up_shop([
+      Item { ..item_c, price: 700, costs: [760] },
+      Item { ..item_b, price: 750, costs: [400] },
+      Item { ..big, id: "fair-256", grade: :fair, price: 1000, costs: [] },
+      big,
+      Item { ..big, id: "new-256", grade: :like_new, price: 900, costs: [] },
+    ])
+    run = run_command(arguments)
+    expect Peers.accepted == ["b 895.00", "c 891.31"]
+    expect run.exit_code == 1
+      and run.stderr.lines() == [
+        "repricer: fair-256 can't be repriced: the ledger has no cost for it",
+        "repricer: new-256 can't be repriced: the ledger has no cost for it",
+        "repricer: good-256 is out of order, and a listing that can't be repriced is in the way",
+      ]
+  })
+}
+
+test "there's no warning about a listing that can be mended once another has been" {
+  with_shop(() => {
+    set_up_shop(crossed_iphones)
+    run = run_command(arguments)
+    expect Peers.accepted[..2] == ["good-128 700.00", "new-128 750.00"]
+    expect run.stderr == "repricer: new-256 can't be repriced: the ledger has no cost for it\n"
   })
 }
 
