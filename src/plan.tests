@@ -479,6 +479,21 @@ fn Board.try_prices(edit self, one: Member, prices: [Amount]) -> Bool {
   false
 }
 
+// The same, once the better ones have gone as high as they're allowed to, and the worse ones as
+// low.
+fn Board.try_hard(edit self, one: Member, members: [Member], prices: [Amount]) -> Bool {
+  on_sale = members.filter(other => @slots[other.id].confirmed is :on_sale(_))
+  for other in reverse on_sale {
+    if one.product.is_below(other.product) { _ = @try_prices(other, prices.reversed()) }
+  }
+
+  for other in on_sale {
+    if other.product.is_below(one.product) { _ = @try_prices(other, prices) }
+  }
+
+  @try_prices(one, prices)
+}
+
 test "a listing stays off sale only with a warning, and if its relatives can't make way" (
   staying: List<Sketch>,
   restocked: List<Sketch>,
@@ -491,20 +506,61 @@ test "a listing stays off sale only with a warning, and if its relatives can't m
   for one in members {
     expect stuck.has((one.id, :restocked)) == one.is_returning
     if not one.is_returning { continue }
-
-    // The better ones go as high as they're allowed to, and the worse ones as low.
     var board = board_of(members)
-    on_sale = members.filter(other => not other.is_returning)
-    for other in reverse on_sale {
-      if one.product.is_below(other.product) { _ = board.try_prices(other, prices.reversed()) }
-    }
-
-    for other in on_sale {
-      if other.product.is_below(one.product) { _ = board.try_prices(other, prices) }
-    }
-
-    expect not board.try_prices(one, prices)
+    expect not board.try_hard(one, members, prices)
   }
+}
+
+// The listings that are still wrong, or off sale, once every one that can ever be edited has been.
+fn beyond_help(take members: List<Member>, style: Style) -> List<Text> {
+  prices = telling_prices(members, style).filter(price => price < style.price_of(12) + 10)
+  var board = board_of(members), waiting = copy members
+  loop {
+    before = waiting.size
+    waiting = waiting.filter(one => not board.try_hard(one, members, prices))
+    if waiting.size == before { break }
+  }
+
+  for edit one in members {
+    if board.slots[one.id].confirmed is :on_sale(price) {
+      (one.price, one.is_returning) = (price, false)
+    }
+  }
+
+  left_wrong(members)
+}
+
+fn left_wrong(members: [Member]) -> List<Text> {
+  on_sale = members.filter(one => not one.is_returning)
+  members
+    .filter(one => one.is_returning or one.sells_at_a_loss() or one.is_out_of_order(on_sale))
+    .map(one => one.id)
+}
+
+// A large family, in which few listings can't be edited, has the longest ways to mend it.
+type Odds = Int where 0 <= it < 6
+data Place { price: Step, floor: Step, offer: Step?, odds: Odds }
+
+test "whatever a series of safe edits could put right is put right, with no warning" (
+  places: [Place; 12],
+) {
+  var staying = List<Sketch>(), restocked = List<Sketch>()
+  for slot, place in places {
+    Place { price, floor, offer, odds } = place
+    sketch = Sketch { slot, price, floor, offer, is_sold_out: odds == 1 }
+    match odds {
+      0 => {}
+      2 => restocked.push(sketch)
+      3 => staying.push(Sketch { ..sketch, floor: none })
+      else => staying.push(sketch)
+    }
+  }
+
+  style = each(Style.all)
+  opening = with_returning(staying, restocked, is_in_order: false, style: style)
+  hopeless = beyond_help(opening, style)
+  for (id, _) in plan_for(opening, rules: style.rules()).stuck { expect hopeless.has(id) }
+  expect left_wrong(repriced(opening, style.rules())) == hopeless
 }
 
 test "listings that can't come back make no difference to the others" (
