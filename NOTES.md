@@ -26,7 +26,7 @@ None.
 - Listings under their floor come first, then those out of order, then taking off in the shop file's order, and then the highest stake for each edit that it takes, whether a listing is off its target or coming back. A group that's waiting for a confirmation keeps the edits that it still needs.
 - No other edit begins while a floor or the order is being mended, which lasts until those edits are known to have taken effect. Taking off a listing that's in the way of mending counts as that mending. Any other taking off only ranks ahead, and neither holds the rest back nor counts among the edits that a stake is shared by. Nothing is held back for what can't be mended now, because a listing has no cost, is resting or has an unknown price.
 - To mend prices that began out of order, a listing may go above its target, and even its list price, until the worse ones have come down.
-- A listing that's under its floor, out of order or coming back, and can't reach its target, goes as near to it as the other prices allow.
+- A listing that's under its floor, out of order or coming back, and can't reach its target, goes as near to it as the other prices allow. Relatives that are in its way go as near to their own targets as they can, and it's said to be stuck only if no series of safe edits could put it right.
 - A pause is for one seller and one product. Any new offer that we would answer with a cut counts as undercutting, even one that matches our price or is above it by less than `pricing.undercut`. While worse phones come down to make way for a cut, or for a listing that's coming back, an offer is judged against the price that's coming. During a pause the listing doesn't rise while that seller has an offer, unless it's coming back or a floor or the order requires it, and it still follows other sellers down.
 - A listing that's off sale isn't repriced, and the order leaves it out. There's no warning about it unless it's due to come back. If a reading has it both on sale and off, it counts as on sale.
 - A listing that follows stock and has no phone is taken off sale instead of being repriced, with no warning about its cost. Unless it's resting, its relatives' targets leave it out at once, but the order counts it until it's known to be off sale. If a relative is out of order only with such listings, taking them off is what mends it.

@@ -143,12 +143,13 @@ Only tested: which prices are rounded and which way, the gaps and stakes that fo
 ## What's only tested
 Besides what's named above, several of the rules depend on these:
 - Which offers are followed, and that a listing never aims above the one that it follows (rule 10).
+- That every listing which a series of safe edits could mend or bring back is, and gets no warning that it can't be.
 - That anything is sent at all, that a group of edits gets finished, and the warnings.
 - Reading the shop file, which gives the fees, the limit and the settings.
 - That a call goes to the right address for its listing, and for repricing, hiding or showing it.
 - That the count of edits and the pauses are the same after a restart, and what happens if the date is set. Setting it forward between runs ends a pause.
 
-Costs, rewritten ledgers, rests, the spending of scarce edits, bringing back, rounded targets and contests are compared with plain models on generated inputs.
+Costs, rewritten ledgers, rests, the spending of scarce edits, mending, bringing back, rounded targets and contests are compared with plain models on generated inputs.
 
 The whole program runs against a fake marketplace with two models. It checks the order and the limit at each edit that reaches it, and every edit that's sent is checked against the seller's real costs and stock, and the log. The runs have purchases, sales, corrections, refusals, slow readings, missing prices, listings hidden by hand, outages, lost and late calls, false confirmations, crashes, power cuts, reboots and disk failures. A script floods the built program with a million offers for 960 listings, and another has it take 640 of them off sale and bring them back. Both run with and without `pricing.end_in_9`.
 

@@ -76,10 +76,10 @@ fn Plan.add_family(edit self, family: Family, leaving: [Member], rules: Rules) {
     groups.push(group)
   }
 
-  @groups.append(groups)
+  var blocked = List<(Int, Need)>()
   for at, member in family.members {
     if member.is_returning { continue }
-    stake = (targets[at].price - member.price).abs() * member.phones_at_stake
+    stake = stake_of(member, targets[at])
     need = need_of(family, leaving, at, stake, rules) else continue
     moves = if need.is_mending {
       mend(family, leaving, targets, at, need, rules)
@@ -89,18 +89,46 @@ fn Plan.add_family(edit self, family: Family, leaving: [Member], rules: Rules) {
 
     if moves is some(found) {
       if not found.is_empty() {
-        @groups.push(Group { goal: member.id, need, stake, moves: found })
+        groups.push(Group { goal: member.id, need, stake, moves: found })
       }
     } else if need.is_mending {
-      @stuck.push((member.id, need))
+      blocked.push((at, need))
     }
   }
+
+  // With no direct way to mend a listing, there may still be a long one.
+  can_move = if blocked.is_empty() { Set<Int>() } else { movable(family, targets, Set(), rules) }
+  for (at, need) in blocked {
+    member = family.members[at]
+    if not can_move.has(at) {
+      if need is :under_floor or clashes(family, at).any(other => not can_move.has(other)) {
+        @stuck.push((member.id, need))
+      }
+    } else if groups.all(group => group.need.rank > need.rank) {
+      // This is the last resort, since other mending that's as pressing may clear the way.
+      moves = untangle(family, targets, at, targets[at], Set(), rules) else panic("it can move")
+      stake = stake_of(member, targets[at])
+      groups.push(Group {
+        goal: member.id,
+        need,
+        stake,
+        moves: after_taking_off(family, leaving, moves),
+      })
+    }
+  }
+
+  @groups.append(groups)
+}
+
+fn stake_of(member: Member, target: Target) -> Zloty {
+  (target.price - member.price).abs() * member.phones_at_stake
 }
 
 // Returns none if no price can cover its floor and keep the order.
 fn bring_back(family: Family, targets: [Target], goal: Int, rules: Rules) -> Group? {
-  moves =
-    try (route(family, targets, goal, rules) else come_back_near(family, targets, goal, rules))
+  moves = try (route(family, targets, goal, rules)
+    else come_back_near(family, targets, goal, rules)
+    else untangle(family, targets, goal, targets[goal], Set(), rules))
   price = moves.last()?.to.price() else panic("its own move is the last")
   member = family.members[goal]
   Group { goal: member.id, need: :restocked, stake: price * member.phones_at_stake, moves }
@@ -138,12 +166,10 @@ fn need_of(family: Family, leaving: [Member], at: Int, stake: Zloty, rules: Rule
 
 // The positions of the members whose prices are out of order with this one's.
 fn clashes(family: Family, at: Int) -> List<Int> {
-  members = family.members
-  family.on_sale_below(at).filter(i => members[i].price > members[at].price)
-    + family.on_sale_above(at).filter(i => members[i].price < members[at].price)
+  in_the_way_of(family, at, family.members[at].price)
 }
 
-// Any other taking off waits for mending, so those that are in its way have to be part of it.
+// Returns no moves if it's for other listings to move, and none if there's no direct way.
 fn mend(
   family: Family,
   leaving: [Member],
@@ -159,7 +185,11 @@ fn mend(
       .map(one => take_off(one))
   }
 
-  moves = try reprice_to_mend(family, targets, goal, need, rules)
+  after_taking_off(family, leaving, try reprice_to_mend(family, targets, goal, need, rules))
+}
+
+// Any other taking off waits for mending, so those that are in its way have to be part of it.
+fn after_taking_off(family: Family, leaving: [Member], moves: List<Move>) -> List<Move> {
   in_the_way = leaving.filter(one => moves.any(move => {
     move.to is :on_sale(price)
       and one.clashes_with(family.members[family.position_of(move.listing)].product, price)
@@ -168,7 +198,6 @@ fn mend(
   in_the_way.map(one => take_off(one)) + moves
 }
 
-// Returns no moves if it's for other listings to move, and none if nothing can be done.
 fn reprice_to_mend(
   family: Family,
   targets: [Target],
@@ -217,16 +246,24 @@ fn route(family: Family, targets: [Target], goal: Int, rules: Rules) -> List<Mov
 
 // Moves a listing whose target is out of reach, by going as near to it as the other prices allow.
 // Returns none if they allow no price that covers its floor.
-fn nearest_move(family: Family, target: Target, at: Int, rules: Rules) -> Move? {
+fn nearest_move(
+  family: Family,
+  target: Target,
+  at: Int,
+  rules: Rules,
+  ignoring: Set<Int> = Set(),
+) -> Move? {
   members = family.members
+  above = family.on_sale_above(at).filter(i => not ignoring.has(i))
+  below = family.on_sale_below(at).filter(i => not ignoring.has(i))
   var step = target
-  for i in family.on_sale_above(at) { step.at_most(members[i].price, :stay_below(members[i].id)) }
+  for i in above { step.at_most(members[i].price, :stay_below(members[i].id)) }
   step.price = rules.round_down(step.price)
   step.at_least(try members[at].floor, :floor)
-  for i in family.on_sale_below(at) { step.at_least(members[i].price, :stay_above(members[i].id)) }
+  for i in below { step.at_least(members[i].price, :stay_above(members[i].id)) }
   step.price = rules.round_up(step.price)
   if step.price > max_amount { return none }
-  if family.on_sale_above(at).any(i => members[i].price < step.price) { return none }
+  if above.any(i => members[i].price < step.price) { return none }
 
   Move {
     listing: members[at].id,
@@ -255,10 +292,7 @@ fn lift_and_mend(family: Family, targets: [Target], goal: Int, rules: Rules) -> 
 // gone as near to their own targets as they can.
 fn come_back_near(family: Family, targets: [Target], goal: Int, rules: Rules) -> List<Move>? {
   var members = family.members, moves = List<Move>()
-  wanted = targets[goal].price
-  in_the_way = family.on_sale_above(goal).reversed().filter(i => members[i].price < wanted)
-    + family.on_sale_below(goal).filter(i => members[i].price > wanted)
-  for at in in_the_way {
+  for at in in_the_way_of(family, goal, targets[goal].price) {
     so_far = Family(copy members)
     steps = route(so_far, targets, at, rules) else {
       nearest = nearest_move(so_far, targets[at], at, rules) else continue
@@ -271,6 +305,97 @@ fn come_back_near(family: Family, targets: [Target], goal: Int, rules: Rules) ->
   }
 
   moves + [try nearest_move(Family(members), targets[goal], goal, rules)]
+}
+
+// The positions of the members that some series of safe edits could move, while those in `held`
+// stay where they are. One edit puts a listing over its floor and in order with all of its
+// relatives. From then on it can get out of the way of any of them, so only the others are
+// obstacles.
+fn movable(family: Family, targets: [Target], held: Set<Int>, rules: Rules) -> Set<Int> {
+  var found = Set<Int>()
+  loop {
+    known = found.size
+    for at, target in targets {
+      if found.has(at) or held.has(at) { continue }
+      if nearest_move(family, target, at, rules, ignoring: found) is not none { found.add(at) }
+    }
+
+    if found.size == known { return found }
+  }
+}
+
+// Whether it's off sale, under its floor or out of order, even if it's sold out.
+fn is_tangled(family: Family, at: Int) -> Bool {
+  member = family.members[at]
+  member.is_returning
+    or (member.floor is some(floor) and member.price < floor)
+    or not clashes(family, at).is_empty()
+}
+
+// Puts a listing right, as near to `wanted` as the ones that can't move allow. Relatives that are
+// in its way are untangled first, and then step aside. Returns none only if no safe edits could
+// move it while those in `held` stay where they are.
+fn untangle(
+  family: Family,
+  targets: [Target],
+  goal: Int,
+  wanted: Target,
+  take held: Set<Int>,
+  rules: Rules,
+) -> List<Move>? {
+  held.add(goal)
+  can_move = movable(family, targets, held, rules)
+  var members = family.members, moves = List<Move>()
+  loop {
+    so_far = Family(copy members)
+    price = try price_to_clear_for(so_far, goal, wanted, can_move, rules)
+    in_the_way = in_the_way_of(so_far, goal, price)
+    at = in_the_way.first_where(i => is_tangled(so_far, i)) else in_the_way.first() else {
+      if is_tangled(so_far, goal) { moves.push(try nearest_move(so_far, wanted, goal, rules)) }
+      return moves
+    }
+
+    var aside = targets[at]
+    if members[at].price < price {
+      aside.at_least(price, :stay_above(members[goal].id))
+    } else {
+      aside.at_most(price, :stay_below(members[goal].id))
+    }
+
+    steps: List<Move> = if is_tangled(so_far, at) {
+      try untangle(so_far, targets, at, aside, copy held, rules)
+    } else {
+      [try nearest_move(so_far, aside, at, rules)]
+    }
+
+    suppose_made(edit members, steps)
+    moves.append(steps)
+  }
+}
+
+// The nearest price to `wanted` that those in `can_move` could all get out of the way of.
+fn price_to_clear_for(
+  family: Family,
+  goal: Int,
+  take wanted: Target,
+  can_move: Set<Int>,
+  rules: Rules,
+) -> Amount? {
+  for i in family.on_sale_below(goal) {
+    worse = family.members[i]
+    if worse.floor is some(floor) {
+      wanted.at_least(rules.round_up(min(floor, worse.price)), :stay_above(worse.id))
+    }
+  }
+
+  nearest_move(family, wanted, goal, rules, ignoring: can_move)?.to.price()
+}
+
+// The positions of the members that would be out of order with this one at that price, in the order
+// that they can move out of its way.
+fn in_the_way_of(family: Family, at: Int, price: Zloty) -> List<Int> {
+  family.on_sale_above(at).reversed().filter(i => family.members[i].price < price)
+    + family.on_sale_below(at).filter(i => family.members[i].price > price)
 }
 
 fn suppose_made(edit members: List<Member>, moves: [Move]) {

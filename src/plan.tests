@@ -160,6 +160,24 @@ test "taking off counts as mending a floor only if it's in the way" {
   ]
 }
 
+test "a floor that's mended the long way still comes first, with any taking off that it needs" {
+  plan = plan_for(
+    [
+      Member { ..member(:fair, 700), floor: 890 },
+      member(:good, 750),
+      Member { ..member(:fair, 1000, storage_gb: 256), floor: none },
+      member(:good, 895, storage_gb: 256),
+      Member { ..member(:like_new, 900, storage_gb: 256), floor: none },
+      member(:like_new, 950, storage_gb: 64),
+    ],
+    [member(:very_good, 800)],
+  )
+  expect ranked(plan)[..2] == [
+    "under_floor: 128-very_good off sale, 128-good 895.00, 128-fair 890.00",
+    "out_of_order: 64-like_new 850.00",
+  ]
+}
+
 test "a listing that's out of order only with one that's leaving is mended by taking that off" {
   plan = plan_for([member(:good, 800, ann: 701)], [member(:fair, 900)])
   expect ranked(plan)[0] == "out_of_order: 128-fair off sale" and plan.groups[0].stake == 100
@@ -225,6 +243,17 @@ test "a relative makes way for a returning listing even if its own target is out
     Member { ..member(:very_good, 550), floor: none },
   ])
   expect moves_for(plan, "64-fair") == ["128-fair 525.00", "64-fair 525.00"]
+}
+
+test "a listing isn't said to be stuck off sale if it can come back once a relative is mended" {
+  plan = plan_for([
+    Member { ..member(:good, 600, storage_gb: 64), floor: 525, phones_at_stake: 0 },
+    Member { ..member(:very_good, 500, storage_gb: 64), floor: none },
+    returning(member(:like_new, 0, ann: 575, storage_gb: 64)),
+    member(:like_new, 575),
+  ])
+  expect moves_for(plan, "64-like_new") == ["128-like_new 2000.00", "64-like_new 600.00"]
+  expect not plan.stuck.has(("64-like_new", :restocked))
 }
 
 test "no relative is moved for a listing that can't come back" {
