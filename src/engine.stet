@@ -79,11 +79,17 @@ pub fn Engine.new(take shop: Shop, take memory: Memory, now: Moment) -> Engine {
     }
   }
 
-  while memory.budget.open > 0 { memory.budget.close(now + shop.settle_seconds) }
-
   // An earlier run may have had another name for us.
   our_name = unicode.name_key(shop.seller)
   memory.rivals.forget_seller(our_name)
+
+  while memory.budget.open > 0 {
+    invariant memory.budget.open == (old memory).budget.open
+      or (memory.budget.last_arrival() is some(last) and last >= now + shop.settle_seconds)
+
+    memory.budget.close(now + shop.settle_seconds)
+  }
+
   Engine {
     our_name,
     products: Set.of(shop.listings.map(listing => listing.product())),
