@@ -126,7 +126,7 @@ Only tested: recognizing an automatic seller, and that the later steps don't fol
 
 **Our own offers.** The program never holds an offer or a pause under the shop's own name, even one that an earlier run saved.
 
-Only tested: which spellings count as that name, and that other sellers' are kept.
+Only tested: taking that name from the shop file, which spellings count as it, and that other sellers' are kept.
 
 **The log (rule 6).** No edit is sent until its own line has been written to the log, with its listing, any price and cost, and a reason.
 
