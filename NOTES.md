@@ -20,7 +20,7 @@ None.
 - A better phone's competition pulls the worse ones down, and a worse phone's floor pushes the better ones up. A better grade with less storage isn't compared.
 - The gaps between grades and sizes are aimed for, but only the order is guaranteed, so two prices may be equal.
 - With `end_in_9`, a target is rounded down, and a worse phone's gap is measured from the better one's rounded target. It's rounded up instead where that would go under 9.00, its floor, or the least that a worse phone can cost. A gap that a floor pushes up is rounded down like any other price, so it may come out short.
-- With `end_in_9`, a listing that's held by a pause, or is sold out, isn't edited for its ending. A sold-out one that makes room is rounded up, so that it pulls nothing down.
+- With `end_in_9`, a listing that's held by a pause, or is sold out, keeps its price while that's its target. If a relative moves the target, it's rounded, which can cut a held listing. A sold-out one that makes room is rounded up, so that it pulls nothing down.
 - With `end_in_9`, the prices on the way to a target end in 9 too. If none that does covers a listing's floor and keeps the order, it isn't sent one, and there's the usual warning if it needs mending or is due to come back. A listing is under its floor only if it's under the exact one.
 - The stake is the change in price times the phones that it's likely to apply to: one more than sold in the last week, as far as the stock goes. For a listing that's coming back it's the whole price times those phones, and `min_stake` doesn't apply.
 - Listings under their floor come first, then those out of order, then taking off in the shop file's order, and then the highest stake for each edit that it takes, whether a listing is off its target or coming back. A group that's waiting for a confirmation keeps the edits that it still needs.
@@ -31,7 +31,7 @@ None.
 - A listing that's off sale isn't repriced, and the order leaves it out. There's no warning about it unless it's due to come back. If a reading has it both on sale and off, it counts as on sale.
 - A listing that follows stock and has no phone is taken off sale instead of being repriced, with no warning about its cost. Unless it's resting, its relatives' targets leave it out at once, but the order counts it until it's known to be off sale. If a relative is out of order only with such listings, taking them off is what mends it.
 - A listing that follows stock, is off sale and has a phone comes back, whoever hid it. Its target and its relatives' are worked out as if it were on sale, ignoring its old price and any paused seller's offer for it. Relatives that are in its way move first, and are confirmed. If no price can cover its floor and keep the order, it stays off sale with a warning. No relative is moved for it then, or while it's resting.
-- A sold-out listing that doesn't follow stock moves only to make room or to mend the order, and its cost is that of the last phone sold. If it's under that floor, the floor lifts better phones only while a worse one's price or floor is above the listing's price.
+- A sold-out listing that doesn't follow stock moves only to make room or to mend the order, and its cost is that of the phone whose sale comes last in the ledger, whatever the dates say. If it's under that floor, the floor lifts better phones only while a worse one's price or floor is above the listing's price.
 - A listing with no cost in the ledger is never repriced, and one that's resting gets no edit at all. The others fit around them. One that isn't on the marketplace is left out.
 - A listing rests for ten minutes after a refusal, or after three edits in a row that had no effect, confirmed or not. From then on each failure of either kind doubles its rest, up to a day, until an edit takes effect or the program is restarted. An edit is judged by the first reading that's asked for after its confirmation, or else after `settle_seconds`, passing over any in which its price is unusable. It had no effect if that shows the old price, or shows it still off sale. A third price, a listing that's missing or was hidden by hand, or a postponed edit neither counts nor clears the count. If the listing's next edit begins before that reading, a confirmation clears the count. Relatives move as soon as an edit is confirmed, and a run whose feed has ended doesn't wait for the reading.
 - Prices are read from the marketplace every ten seconds, and nothing is sent until a reading works. One that was changed by hand is repriced like any other. If the feed ends while the last reading is too old, the run waits for a new one if it has an edit to make, and otherwise exits with 1.
@@ -50,7 +50,7 @@ None.
 - If a listing is under its floor, and a better one that can't be edited is in the way, nothing is sent and the seller is told.
 - A price goes by the ledger as it was when the edit was decided. The edit isn't dropped for a later purchase, and the listing is raised afterward.
 - A listing that's missing from a reading is left out, so a better phone can be cut below it. If it comes back, it's out of order until the next reading and an edit.
-- A sold-out listing that doesn't follow stock can't be cut below the floor of the last phone that it sold, however long ago, and the better ones have to stay above it. The seller has to lower it by hand, or take it off the marketplace.
+- A sold-out listing that doesn't follow stock can't be cut below the floor of that phone, however long ago it was sold, and the better ones have to stay above it. The seller has to lower it by hand, or take it off the marketplace.
 - Saved offers outlast a restart, so one that was withdrawn while the program was off is still followed for up to `offer_life_seconds`.
 - Between runs, offers and pauses expire by the date, so setting that forward ends a pause.
 - A bad line in the ledger can't be mended in place, since it's part of what was already read. After correcting it, the seller renames a new file over the ledger, or restarts.
