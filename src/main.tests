@@ -150,6 +150,10 @@ fn ledger_file() -> Text { read_file("ledger.jsonl") else panic("the ledger is t
 fn buy(listing: Str, cost: Int) {
   phone = Phone { serial: Peers.next_serial, listing, cost }
   Peers.next_serial += 1
+  enter_purchase(phone)
+}
+
+fn enter_purchase(phone: Phone) {
   change_books(() => {
     Peers.shelf.push(phone)
     write_file("ledger.jsonl", ledger_file() + purchase(phone))
@@ -161,12 +165,12 @@ fn replace_ledger(text: Str) {
 }
 
 // Sells the listing's newest phone, if it has one.
-fn sell(listing: Str) {
+fn sell(listing: Str, date: Str = "2027-03-01") {
   phone = Peers.shelf.last_where(one => one.listing == listing) else return
   change_books(() => {
     Peers.shelf.retain(one => one != phone)
     Peers.last_sold[listing] = phone.cost
-    sale = "\{\"type\":\"sale\",\"serial\":\"{phone.serial}\",\"at\":\"2027-03-01T09:00:00Z\"}\n"
+    sale = "\{\"type\":\"sale\",\"serial\":\"{phone.serial}\",\"at\":\"{date}T09:00:00Z\"}\n"
     write_file("ledger.jsonl", ledger_file() + sale)
   })
 }
@@ -1799,5 +1803,98 @@ test "a wait is over once the program has run that long, and no sooner, however 
     wait(max(left - 30s, 0s))
     calls = Checkpoint {}.outgoing_calls("POST")
     expect calls.size == 2 and calls[1].at - calls[0].at >= 600_000
+  })
+}
+
+// ## Limits that README.md gives
+
+test "an offer is ignored if it leaves no room for the gap over a worse phone's floor" {
+  with_shop(() => {
+    set_up_pair()
+    expect run_command(arguments, input: offer_from_r("515")) == CommandResult {}
+    expect sent_edits().is_empty()
+  })
+}
+
+test "a sold-out listing's cost goes by the ledger's last sale, and not by the dates" {
+  with_shop(() => {
+    is_dear_one_last = each(true, false)
+    set_up_shop([item_c, Item { ..item_b, costs: [400] }])
+    sales = [(400, "2027-01-08"), (700, "2026-06-01")]
+    for (cost, date) in if is_dear_one_last { sales } else { [sales[1], sales[0]] } {
+      buy("c", cost)
+      sell("c", date)
+    }
+
+    run = run_command(arguments, input: offer_from_r("755"))
+    expect run is CommandResult { exit_code: 0, stderr: "", .. }
+    expect Peers.accepted == if is_dear_one_last { [] } else { ["c 734.00", "b 754.00"] }
+  })
+}
+
+test "a phone's purchase that's repeated after its sale puts it back on sale" {
+  with_shop(() => {
+    set_up_pair()
+    follow_stock()
+    Peers.hidden.add("c")
+    repaired = Phone { ..Peers.shelf[0], cost: 450 }
+    sell("c")
+    enter_purchase(repaired)
+    expect run_command(arguments) == CommandResult {
+      stdout: "c: off sale -> 900.00 confirmed: the list price, since no offer that we could beat "
+        + "is lower\n",
+    }
+  })
+}
+
+test "with end_in_9, a worse phone's floor can get a listing cut during a pause" {
+  with_shop(() => {
+    set_up_pair()
+    for price in ["785", "775", "765", "755"] {
+      run = run_command(arguments, input: offer_from_r(price))
+      expect run is CommandResult { exit_code: 0, stderr: "", .. }
+      expect run.stdout.contains("not following r") == (price == "755")
+    }
+
+    expect Peers.prices["c"] == 744 and Peers.prices["b"] == 764
+    buy("c", 625)
+    end_in_9()
+    expect run_command(arguments, input: offer_from_r("755")) == CommandResult {
+      stdout: "c: 744.00 -> 749.00 confirmed: the lowest price that covers the cost, the fees and "
+        + "the minimum margin\n"
+        + "b: 764.00 -> 759.00 confirmed: to stay above c\n",
+    }
+  })
+}
+
+// ## Starting up
+
+test "it doesn't start without a data folder" {
+  with_shop(() => {
+    run = run_command("--shop shop.json --ledger ledger.jsonl")
+    expect run.exit_code == 2 and run.stdout == "" and run.stderr.contains("--data")
+  })
+}
+
+test "it doesn't start if two listings share an id or a product" {
+  with_shop(() => {
+    (second, complaint) = each(
+      (Item { ..item_c, id: "b" }, "two listings have the id b"),
+      (
+        Item { ..item_b, id: "other", model: " IPHONE 13" },
+        "are the same model, storage and grade",
+      ),
+    )
+    set_up_shop([item_b, second])
+    run = run_command(arguments)
+    expect run.exit_code == 2 and run.stdout == "" and run.stderr.contains(complaint)
+  })
+}
+
+test "it doesn't start with a setting that it doesn't know" {
+  with_shop(() => {
+    set_pricing(`"under_cut": 1`)
+    run = run_command(arguments)
+    expect run.exit_code == 2 and run.stdout == "" and run.stderr.contains("under_cut")
   })
 }
