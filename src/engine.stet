@@ -6,10 +6,11 @@ import ./budget { Budget }
 import ./ledger { Stock }
 import ./money { Amount, Zloty, earns_margin, ends_in_9, max_amount }
 import ./offers { Offer }
-import ./plan { Group, Move, Need, Plan }
+import ./plan { Group, Need, Plan }
 import ./product { Product }
 import ./rests { Rests }
 import ./rivals { Rivals }
+import ./routes { Move }
 import ./shop { Listing, Shop }
 import ./targets { Family, Member, Reason }
 

@@ -1,5 +1,5 @@
-import ./board { Board }
-import ./money { Terms }
+import ./board { Board, Showing }
+import ./money { Amount, Terms }
 import ./rivals { Standing }
 import ./samples { Sketch, Step, Style, family_of, listed_at, member }
 import ./targets { Member }
