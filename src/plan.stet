@@ -1,8 +1,6 @@
 // Chooses which targets are worth reaching, and ranks them.
 import ./money { Zloty }
-import ./routes {
-  Move, clashes, come_back_near, lift_and_mend, movable, nearest_move, route, untangle,
-}
+import ./routes { Move, Router }
 import ./targets { Family, Member, Rules, Target }
 
 // Why a listing needs an edit. The lowest rank is the most pressing.
@@ -60,10 +58,11 @@ pub fn make(families: [Family], leaving: [Member], rules: Rules) -> Plan {
 
 fn Plan.add_family(edit self, family: Family, leaving: [Member], rules: Rules) {
   targets = family.targets(rules)
+  router = Router(family, targets, rules)
   var groups = List<Group>()
   for at, member in family.members {
     if not member.is_returning { continue }
-    group = bring_back(family, targets, at, rules) else {
+    group = bring_back(router, at) else {
       // It stays off sale, so no relative's target may allow for it.
       @stuck.push((member.id, :restocked))
       return @add_family(Family(family.members.filter(one => one.id != member.id)), leaving, rules)
@@ -76,12 +75,8 @@ fn Plan.add_family(edit self, family: Family, leaving: [Member], rules: Rules) {
   for at, member in family.members {
     if member.is_returning { continue }
     stake = stake_of(member, targets[at])
-    need = need_of(family, leaving, at, stake, rules) else continue
-    moves = if need.is_mending {
-      mend(family, leaving, targets, at, need, rules)
-    } else {
-      route(family, targets, at, rules)
-    }
+    need = need_of(router, leaving, at, stake, rules) else continue
+    moves = if need.is_mending { mend(router, leaving, at, need) } else { router.to_target(at) }
 
     if moves is some(found) {
       if not found.is_empty() {
@@ -93,17 +88,17 @@ fn Plan.add_family(edit self, family: Family, leaving: [Member], rules: Rules) {
   }
 
   // With no direct way to mend a listing, there may still be a long one.
-  can_move = if blocked.is_empty() { Set<Int>() } else { movable(family, targets, Set(), rules) }
+  can_move = if blocked.is_empty() { Set<Int>() } else { router.movable() }
 
   for (at, need) in blocked {
     member = family.members[at]
     if not can_move.has(at) {
-      if need is :under_floor or clashes(family, at).any(other => not can_move.has(other)) {
+      if need is :under_floor or router.clashes(at).any(other => not can_move.has(other)) {
         @stuck.push((member.id, need))
       }
     } else if groups.all(group => group.need.rank > need.rank) {
       // This is the last resort, since other mending that's as pressing may clear the way.
-      moves = untangle(family, targets, at, targets[at], Set(), rules) else panic("it can move")
+      moves = router.untangle(at, router.targets[at]) else panic("it can move")
       stake = stake_of(member, targets[at])
       groups.push(Group {
         goal: member.id,
@@ -122,12 +117,12 @@ fn stake_of(member: Member, target: Target) -> Zloty {
 }
 
 // Returns none if no price can cover its floor and keep the order.
-fn bring_back(family: Family, targets: [Target], goal: Int, rules: Rules) -> Group? {
-  moves = try (route(family, targets, goal, rules)
-    else come_back_near(family, targets, goal, rules)
-    else untangle(family, targets, goal, targets[goal], Set(), rules))
+fn bring_back(router: Router, goal: Int) -> Group? {
+  moves = try (router.to_target(goal)
+    else router.after_making_way(goal)
+    else router.untangle(goal, router.targets[goal]))
   price = moves.last()?.to.price() else panic("its own move is the last")
-  member = family.members[goal]
+  member = router.family.members[goal]
   Group { goal: member.id, need: :restocked, stake: price * member.phones_at_stake, moves }
 }
 
@@ -151,33 +146,26 @@ fn is_out_of_order(one: Member, others: [Member], except: Set<Text>) -> Bool {
   others.any(other => other.clashes_with(one.product, one.price) and not except.has(other.id))
 }
 
-fn need_of(family: Family, leaving: [Member], at: Int, stake: Zloty, rules: Rules) -> Need? {
-  members = family.members
+fn need_of(router: Router, leaving: [Member], at: Int, stake: Zloty, rules: Rules) -> Need? {
+  members = router.family.members
   price = members[at].price
   floor = try members[at].floor
   if price < floor and members[at].phones_at_stake > 0 { return :under_floor }
-  if not clashes(family, at).is_empty() { return :out_of_order }
+  if not router.clashes(at).is_empty() { return :out_of_order }
   if leaving.any(one => one.clashes_with(members[at].product, price)) { return :out_of_order }
   if stake > 0 and stake >= rules.min_stake { :off_target } else { none }
 }
 
 // Returns no moves if it's for other listings to move, and none if there's no direct way.
-fn mend(
-  family: Family,
-  leaving: [Member],
-  targets: [Target],
-  goal: Int,
-  need: Need,
-  rules: Rules,
-) -> List<Move>? {
-  if need is :out_of_order and clashes(family, goal).is_empty() {
-    member = family.members[goal]
+fn mend(router: Router, leaving: [Member], goal: Int, need: Need) -> List<Move>? {
+  if need is :out_of_order and router.clashes(goal).is_empty() {
+    member = router.family.members[goal]
     return leaving
       .filter(one => one.clashes_with(member.product, member.price))
       .map(one => take_off(one))
   }
 
-  after_taking_off(family, leaving, try reprice_to_mend(family, targets, goal, need, rules))
+  after_taking_off(router.family, leaving, try reprice_to_mend(router, goal, need))
 }
 
 // Any other taking off waits for mending, so those that are in its way have to be part of it.
@@ -190,25 +178,16 @@ fn after_taking_off(family: Family, leaving: [Member], moves: List<Move>) -> Lis
   in_the_way.map(one => take_off(one)) + moves
 }
 
-fn reprice_to_mend(
-  family: Family,
-  targets: [Target],
-  goal: Int,
-  need: Need,
-  rules: Rules,
-) -> List<Move>? {
-  if route(family, targets, goal, rules) is some(moves) and not moves.is_empty() { return moves }
+fn reprice_to_mend(router: Router, goal: Int, need: Need) -> List<Move>? {
+  if router.to_target(goal) is some(moves) and not moves.is_empty() { return moves }
 
-  others = clashes(family, goal)
-  is_on_target = need is :out_of_order and family.members[goal].price == targets[goal].price
-  if is_on_target and others.all(other => route(family, targets, other, rules) is not none) {
-    return []
-  }
+  others = router.clashes(goal)
+  is_on_target =
+    need is :out_of_order and router.family.members[goal].price == router.targets[goal].price
+  if is_on_target and others.all(other => router.to_target(other) is not none) { return [] }
 
-  if nearest_move(family, targets[goal], goal, rules) is some(move) { return [move] }
-  if others.any(other => nearest_move(family, targets[other], other, rules) is not none) {
-    return []
-  }
+  if router.near_target(goal) is some(move) { return [move] }
+  if others.any(other => router.near_target(other) is not none) { return [] }
 
-  lift_and_mend(family, targets, goal, rules)
+  router.after_lifting(goal)
 }

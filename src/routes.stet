@@ -2,243 +2,249 @@
 import ./board { Showing }
 import ./money { Amount, Zloty, max_amount }
 import ./product { Product }
-import ./targets { Family, Member, Reason, Rules, Target }
+import ./targets { Family, Reason, Rules, Target }
 
 // A cut to a better listing, or the price that one comes back at, which is still to be sent.
 pub data ComingCut { product: Product, price: Amount }
 
 pub data Move { listing: Text, to: Showing, reason: Reason, prepares_for: ComingCut? }
 
-// The positions of the members whose prices are out of order with this one's.
-pub fn clashes(family: Family, at: Int) -> List<Int> {
-  in_the_way_of(family, at, family.members[at].price)
+// It names each listing by its position in the family. A search tries its moves out on a copy.
+pub type Router {
+  pub readonly family: read Family,
+  pub readonly targets: [Target],
+  rules: Rules,
+  prices: List<Amount?>,  // after the moves that have been tried, and none while off sale
 }
 
-// Returns none if a listing that can't be edited is in the way.
-pub fn route(family: Family, targets: [Target], goal: Int, rules: Rules) -> List<Move>? {
-  if targets[goal].price < try family.members[goal].floor { return none }
+pub fn Router.new(family: Family, targets: [Target], rules: Rules) -> Router {
+  prices = family.members.map(member => if member.is_returning { none } else { member.price })
+  Router { family, targets, rules, prices }
+}
 
-  var prices = family.members.map(member => Zloty(member.price)), moves = List<Move>()
-  var is_off_sale = family.members[goal].is_returning
-  if not is_off_sale and prices[goal] == targets[goal].price { return [] }
+// ## Going to the target
 
-  while is_off_sale or prices[goal] != rules.round_up(targets[goal].price) {
-    (at, step) = try next_step(family, targets, prices, goal, rules)
-    prices[at] = step.price
-    if at == goal { is_off_sale = false }
-    moves.push(Move {
-      listing: family.members[at].id,
-      to: :on_sale(step.price),
-      reason: step.reason,
-      prepares_for: coming_cut(family, targets, at),
-    })
+// Takes a listing to its target, after any relatives that are in its way have gone to theirs.
+// Returns no moves if it's there already, and none if one of those targets can't be sent.
+pub fn Router.to_target(self, goal: Int) -> List<Move>? {
+  target = @targets[goal].price
+  if target < try @family.members[goal].floor { return none }
+  if @prices[goal] == target { return [] }
+
+  var so_far = copy self, moves = List<Move>()
+  while so_far.prices[goal] != @rules.round_up(target) {
+    (at, step) = try so_far.next_step(goal)
+    so_far.prices[at] = Amount(step.price)
+    moves.push(@move(at, step, prepares_for: @coming_cut(at)))
   }
 
   moves
 }
 
-// Moves a listing whose target is out of reach, by going as near to it as the other prices allow.
-// Returns none if they allow no price that covers its floor.
-pub fn nearest_move(
-  family: Family,
-  target: Target,
-  at: Int,
-  rules: Rules,
-  ignoring: Set<Int> = Set(),
-) -> Move? {
-  members = family.members
-  above = family.on_sale_above(at).filter(i => not ignoring.has(i))
-  below = family.on_sale_below(at).filter(i => not ignoring.has(i))
-  var step = target
-  for i in above { step.at_most(members[i].price, :stay_below(members[i].id)) }
-  step.price = rules.round_down(step.price)
-  step.at_least(try members[at].floor, :floor)
-  for i in below { step.at_least(members[i].price, :stay_above(members[i].id)) }
-  step.price = rules.round_up(step.price)
-  if step.price > max_amount { return none }
-  if above.any(i => members[i].price < step.price) { return none }
+// Follows whatever is in the goal's way, to a listing that can move now. So rises start with the
+// best phone, and cuts with the worst.
+fn Router.next_step(self, goal: Int) -> (Int, Target)? {
+  var at = goal, is_making_headroom = false
+  loop {
+    var step = @targets[at]
 
-  Move {
-    listing: members[at].id,
-    to: :on_sale(step.price),
-    reason: step.reason,
-    prepares_for: none,
-  }
-}
-
-// Mends a listing whose target is out of reach, once the better ones that are under its floor have
-// risen to their own targets. They may only be off target, but their edits are part of the mending.
-pub fn lift_and_mend(family: Family, targets: [Target], goal: Int, rules: Rules) -> List<Move>? {
-  floor = try family.members[goal].floor
-  var members = family.members, moves = List<Move>()
-  for better in family.on_sale_above(goal) {
-    if members[better].price >= rules.round_up(floor) { continue }
-    rises = try route(Family(copy members), targets, better, rules)
-    suppose_made(edit members, rises)
-    moves.append(rises)
-  }
-
-  moves + [try nearest_move(Family(members), targets[goal], goal, rules)]
-}
-
-// Brings back a listing whose target is out of reach, once the relatives that are in its way have
-// gone as near to their own targets as they can.
-pub fn come_back_near(family: Family, targets: [Target], goal: Int, rules: Rules) -> List<Move>? {
-  var members = family.members, moves = List<Move>()
-  for at in in_the_way_of(family, goal, targets[goal].price) {
-    so_far = Family(copy members)
-    steps = route(so_far, targets, at, rules) else {
-      nearest = nearest_move(so_far, targets[at], at, rules) else continue
-      if nearest.to.price() == members[at].price { continue }
-      [nearest]
+    // If the prices began out of order, a listing may have to go past its target for a while, since
+    // no edit may leave it under a worse one.
+    if is_making_headroom {
+      for i in @family.below(at) {
+        if @prices[i] is some(price) { step.at_least(@rules.round_up(price), :stay_above(@id(i))) }
+      }
     }
 
-    suppose_made(edit members, steps)
+    // A target that isn't rounded is a price that the listing had, and can't be sent back to.
+    step.price = @rules.round_up(step.price)
+    if step.price < try @family.members[at].floor or step.price > max_amount { return none }
+    if @family.above(at).last_where(i => @is_under(i, step.price)) is some(better) {
+      (at, is_making_headroom) = (better, true)
+    } else if @family.below(at).first_where(i => @is_over(i, step.price)) is some(worse) {
+      at = worse
+    } else {
+      return (at, step)
+    }
+  }
+}
+
+// The cut that pulls this listing's target down, perhaps by way of those in between.
+fn Router.coming_cut(self, at: Int) -> ComingCut? {
+  var leader = at
+  while @targets[leader].reason is :stay_below(better) { leader = @family.position_of(better) }
+
+  price = @targets[leader].price
+  is_cut = @prices[leader] is none or @is_over(leader, price)
+  if leader == at or not is_cut { return none }
+  ComingCut { product: @family.members[leader].product, price }
+}
+
+// ## Going near the target
+
+// One edit that takes a listing as near to its target as the other prices allow. Returns none if
+// they allow no price that covers its floor.
+pub fn Router.near_target(self, at: Int) -> Move? {
+  @move(at, try @nearest_price(at, @targets[at]))
+}
+
+fn Router.nearest_price(self, at: Int, wanted: Target, ignoring: Set<Int> = Set()) -> Target? {
+  floor = try @family.members[at].floor
+  var step = wanted, ceiling = max_amount
+  for i in @family.above(at) {
+    if @prices[i] is some(price) and not ignoring.has(i) {
+      step.at_most(price, :stay_below(@id(i)))
+      ceiling = min(ceiling, price)
+    }
+  }
+
+  step.price = @rules.round_down(step.price)
+  step.at_least(floor, :floor)
+  for i in @family.below(at) {
+    if @prices[i] is some(price) and not ignoring.has(i) {
+      step.at_least(price, :stay_above(@id(i)))
+    }
+  }
+
+  step.price = @rules.round_up(step.price)
+  if step.price <= ceiling { step } else { none }
+}
+
+// The same, once each of these relatives has made way in its turn.
+fn Router.near_target_after(
+  self,
+  goal: Int,
+  relatives: [Int],
+  make_way: fn(Router, Int) -> List<Move>?,
+) -> List<Move>? {
+  var so_far = copy self, moves = List<Move>()
+  for at in relatives {
+    steps = try make_way(so_far, at)
+    so_far.suppose_made(steps)
     moves.append(steps)
   }
 
-  moves + [try nearest_move(Family(members), targets[goal], goal, rules)]
+  moves + [try so_far.near_target(goal)]
+}
+
+// The better ones that are under this one's floor rise to their targets first. They may only be off
+// target, but their edits are part of the mending.
+pub fn Router.after_lifting(self, goal: Int) -> List<Move>? {
+  floor = @rules.round_up(try @family.members[goal].floor)
+  @near_target_after(goal, @family.above(goal), (so_far, better) => {
+    if so_far.is_under(better, floor) { so_far.to_target(better) } else { [] }
+  })
+}
+
+// The relatives that are in the way of this one's target go as near to their own as they can first.
+pub fn Router.after_making_way(self, goal: Int) -> List<Move>? {
+  @near_target_after(goal, @in_the_way_of(goal, @targets[goal].price), (so_far, at) => {
+    if so_far.to_target(at) is some(moves) { return moves }
+    move = so_far.near_target(at) else return []
+    if move.to.price() == so_far.prices[at] { [] } else { [move] }
+  })
+}
+
+// ## Untangling
+
+// Puts a listing right, as near to `wanted` as the ones that can't move allow. Relatives that are
+// in its way are untangled first, and then step aside. Returns none only if no safe edits could
+// move it while those in `held` stay where they are.
+pub fn Router.untangle(
+  self,
+  goal: Int,
+  wanted: Target,
+  take held: Set<Int> = Set(),
+) -> List<Move>? {
+  held.add(goal)
+  can_move = @movable(held)
+  var so_far = copy self, moves = List<Move>()
+  loop {
+    price = try so_far.price_to_clear_for(goal, wanted, can_move)
+    in_the_way = so_far.in_the_way_of(goal, price)
+    at = in_the_way.first_where(i => so_far.is_tangled(i)) else in_the_way.first() else break
+
+    var aside = @targets[at]
+    if so_far.is_under(at, price) {
+      aside.at_least(price, :stay_above(@id(goal)))
+    } else {
+      aside.at_most(price, :stay_below(@id(goal)))
+    }
+
+    steps: List<Move> = if so_far.is_tangled(at) {
+      try so_far.untangle(at, aside, copy held)
+    } else {
+      [@move(at, try so_far.nearest_price(at, aside))]
+    }
+
+    so_far.suppose_made(steps)
+    moves.append(steps)
+  }
+
+  if so_far.is_tangled(goal) {
+    moves.push(@move(goal, try so_far.nearest_price(goal, wanted)))
+  }
+
+  moves
 }
 
 // The positions of the members that some series of safe edits could move, while those in `held`
 // stay where they are. One edit puts a listing over its floor and in order with all of its
 // relatives. From then on it can get out of the way of any of them, so only the others are
 // obstacles.
-pub fn movable(family: Family, targets: [Target], held: Set<Int>, rules: Rules) -> Set<Int> {
+pub fn Router.movable(self, held: Set<Int> = Set()) -> Set<Int> {
   var found = Set<Int>()
   loop {
     known = found.size
-    for at, target in targets {
+    for at, target in @targets {
       if found.has(at) or held.has(at) { continue }
-      if nearest_move(family, target, at, rules, ignoring: found) is not none { found.add(at) }
+      if @nearest_price(at, target, ignoring: found) is not none { found.add(at) }
     }
 
     if found.size == known { return found }
   }
 }
 
-// Whether it's off sale, under its floor or out of order, even if it's sold out.
-fn is_tangled(family: Family, at: Int) -> Bool {
-  member = family.members[at]
-  member.is_returning
-    or (member.floor is some(floor) and member.price < floor)
-    or not clashes(family, at).is_empty()
-}
-
-// Puts a listing right, as near to `wanted` as the ones that can't move allow. Relatives that are
-// in its way are untangled first, and then step aside. Returns none only if no safe edits could
-// move it while those in `held` stay where they are.
-pub fn untangle(
-  family: Family,
-  targets: [Target],
-  goal: Int,
-  wanted: Target,
-  take held: Set<Int>,
-  rules: Rules,
-) -> List<Move>? {
-  held.add(goal)
-  can_move = movable(family, targets, held, rules)
-  var members = family.members, moves = List<Move>()
-  loop {
-    so_far = Family(copy members)
-    price = try price_to_clear_for(so_far, goal, wanted, can_move, rules)
-    in_the_way = in_the_way_of(so_far, goal, price)
-    at = in_the_way.first_where(i => is_tangled(so_far, i)) else in_the_way.first() else {
-      if is_tangled(so_far, goal) { moves.push(try nearest_move(so_far, wanted, goal, rules)) }
-      return moves
-    }
-
-    var aside = targets[at]
-    if members[at].price < price {
-      aside.at_least(price, :stay_above(members[goal].id))
-    } else {
-      aside.at_most(price, :stay_below(members[goal].id))
-    }
-
-    steps: List<Move> = if is_tangled(so_far, at) {
-      try untangle(so_far, targets, at, aside, copy held, rules)
-    } else {
-      [try nearest_move(so_far, aside, at, rules)]
-    }
-
-    suppose_made(edit members, steps)
-    moves.append(steps)
-  }
-}
-
 // The nearest price to `wanted` that those in `can_move` could all get out of the way of.
-fn price_to_clear_for(
-  family: Family,
-  goal: Int,
-  take wanted: Target,
-  can_move: Set<Int>,
-  rules: Rules,
-) -> Amount? {
-  for i in family.on_sale_below(goal) {
-    worse = family.members[i]
-    if worse.floor is some(floor) {
-      wanted.at_least(rules.round_up(min(floor, worse.price)), :stay_above(worse.id))
+fn Router.price_to_clear_for(self, goal: Int, take wanted: Target, can_move: Set<Int>) -> Zloty? {
+  for i in @family.below(goal) {
+    if @prices[i] is some(price) and @family.members[i].floor is some(floor) {
+      wanted.at_least(@rules.round_up(min(floor, price)), :stay_above(@id(i)))
     }
   }
 
-  nearest_move(family, wanted, goal, rules, ignoring: can_move)?.to.price()
+  @nearest_price(goal, wanted, ignoring: can_move)?.price
+}
+
+// Whether it's off sale, under its floor or out of order, even if it's sold out.
+fn Router.is_tangled(self, at: Int) -> Bool {
+  price = @prices[at] else return true
+  (@family.members[at].floor is some(floor) and price < floor) or not @clashes(at).is_empty()
+}
+
+// ## The prices so far
+
+// The positions of the members whose prices are out of order with this one's.
+pub fn Router.clashes(self, at: Int) -> List<Int> {
+  if @prices[at] is some(price) { @in_the_way_of(at, price) } else { [] }
 }
 
 // The positions of the members that would be out of order with this one at that price, in the order
 // that they can move out of its way.
-fn in_the_way_of(family: Family, at: Int, price: Zloty) -> List<Int> {
-  family.on_sale_above(at).reversed().filter(i => family.members[i].price < price)
-    + family.on_sale_below(at).filter(i => family.members[i].price > price)
+fn Router.in_the_way_of(self, at: Int, price: Zloty) -> List<Int> {
+  @family.above(at).filter(i => @is_under(i, price)).reversed()
+    + @family.below(at).filter(i => @is_over(i, price))
 }
 
-fn suppose_made(edit members: List<Member>, moves: [Move]) {
-  for move in moves {
-    edit moved = members.first_where(one => one.id == move.listing) else panic("it's a relative")
-    moved.price = move.to.price() else panic("no member of a family is taken off")
-  }
+fn Router.is_under(self, at: Int, price: Zloty) -> Bool { @prices[at] is some(own) and own < price }
+fn Router.is_over(self, at: Int, price: Zloty) -> Bool { @prices[at] is some(own) and own > price }
+
+fn Router.id(self, at: Int) -> Str { @family.members[at].id }
+
+fn Router.move(self, at: Int, take step: Target, take prepares_for: ComingCut? = none) -> Move {
+  Move { listing: @id(at), to: :on_sale(step.price), reason: step.reason, prepares_for }
 }
 
-// The cut that pulls this listing's target down, perhaps by way of those in between.
-fn coming_cut(family: Family, targets: [Target], at: Int) -> ComingCut? {
-  var leader = at
-  while targets[leader].reason is :stay_below(better) { leader = family.position_of(better) }
-
-  member = family.members[leader]
-  is_cut = member.is_returning or targets[leader].price < member.price
-  if leader == at or not is_cut { return none }
-  ComingCut { product: member.product, price: targets[leader].price }
-}
-
-// Follows whatever is in the goal's way, to a listing that can move now. So rises start with the
-// best phone, and cuts with the worst.
-fn next_step(
-  family: Family,
-  targets: [Target],
-  prices: [Zloty],
-  goal: Int,
-  rules: Rules,
-) -> (Int, Target)? {
-  var at = goal, is_making_headroom = false
-  loop {
-    var step = targets[at]
-
-    // If the prices began out of order, a listing may have to go past its target for a while, since
-    // no edit may leave it under a worse one.
-    if is_making_headroom {
-      for i in family.on_sale_below(at) {
-        step.at_least(rules.round_up(prices[i]), :stay_above(family.members[i].id))
-      }
-    }
-
-    // A target that isn't rounded is a price that the listing had, and can't be sent back to.
-    step.price = rules.round_up(step.price)
-    if step.price < try family.members[at].floor or step.price > max_amount { return none }
-    if family.on_sale_above(at).last_where(i => prices[i] < step.price) is some(better) {
-      (at, is_making_headroom) = (better, true)
-    } else if family.on_sale_below(at).first_where(i => prices[i] > step.price) is some(worse) {
-      at = worse
-    } else {
-      return (at, step)
-    }
-  }
+fn Router.suppose_made(edit self, moves: [Move]) {
+  for move in moves { @prices[@family.position_of(move.listing)] = move.to.price() }
 }

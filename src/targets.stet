@@ -69,11 +69,20 @@ fn Member.rounded(self, take target: Target, least: Target, rules: Rules) -> Tar
 }
 
 // The listings of one model. Each comes after all those that are below it.
-pub type Family { pub readonly members: List<Member> }
+pub type Family {
+  pub readonly members: List<Member>,
+  worse: List<List<Int>>,  // for each member, the positions of those that are below it
+  better: List<List<Int>>,
+}
 
 pub fn Family.new(take members: List<Member>) -> Family {
   members.sort_by(member => (member.product.storage_gb, Int(member.product.grade)))
-  Family { members }
+  positions = List.filled_by(members.size, i => i)
+  Family {
+    worse: members.map(one => positions.filter(i => members[i].product.is_below(one.product))),
+    better: members.map(one => positions.filter(i => one.product.is_below(members[i].product))),
+    members,
+  }
 }
 
 pub fn Family.position_of(self, listing: Str) -> Int {
@@ -81,25 +90,10 @@ pub fn Family.position_of(self, listing: Str) -> Int {
 }
 
 // The positions of the members that have to cost no more than this one.
-fn Family.below(self, at: Int) -> List<Int> {
-  List.filled_by(at, i => i).filter(i => @members[i].product.is_below(@members[at].product))
-}
+pub fn Family.below(self, at: Int) -> [Int] { @worse[at] }
 
 // The positions of the members that have to cost no less than this one.
-fn Family.above(self, at: Int) -> List<Int> {
-  List
-    .filled_by(@members.size, i => i)
-    .filter(i => @members[at].product.is_below(@members[i].product))
-}
-
-// As for below and above, but only those that could be in this one's way.
-pub fn Family.on_sale_below(self, at: Int) -> List<Int> { @on_sale(@below(at)) }
-pub fn Family.on_sale_above(self, at: Int) -> List<Int> { @on_sale(@above(at)) }
-
-fn Family.on_sale(self, take positions: List<Int>) -> List<Int> {
-  positions.retain(i => not @members[i].is_returning)
-  positions
-}
+pub fn Family.above(self, at: Int) -> [Int] { @better[at] }
 
 pub type Reason =
   | undercut(seller: Text, price: Amount)
@@ -181,7 +175,7 @@ fn Family.lowest_prices(self, rules: Rules) -> List<Target> {
 // Whether two worse ones are out of order, and the first rounded price that's over both of theirs
 // is over this one's too.
 fn Family.blocks_mending(self, at: Int, rules: Rules) -> Bool {
-  worse = @on_sale_below(at).map(i => @members[i])
+  worse = @below(at).map(i => @members[i]).filter(one => not one.is_returning)
   worse.any(one => {
     rules.round_up(one.price) > @members[at].price
       and worse.any(other => other.clashes_with(one.product, one.price))
