@@ -15,10 +15,6 @@ pub table Need | rank: Int | is_mending: Bool {
 claim Need.under_floor.rank < Need.out_of_order.rank < Need.sold_out.rank < Need.off_target.rank
 claim Need.restocked.rank == Need.off_target.rank
 
-fn take_off(member: Member) -> Move {
-  Move { listing: member.id, to: :off_sale, reason: :sold_out, prepares_for: none }
-}
-
 // The edits that meet one listing's need. Any of its own is the last, and the others clear its way.
 pub data Group { goal: Text, need: Need, stake: Zloty, moves: List<Move> }
 
@@ -38,7 +34,7 @@ spec fn is_outranked(first: Group, second: Group) -> Bool {
 
 // `leaving` has the listings that are to be taken off sale, in the shop file's order. They're in no
 // family, so the targets leave them out.
-pub fn make(families: [Family], leaving: [Member], rules: Rules) -> Plan {
+pub fn make(take families: List<Family>, leaving: [Member], rules: Rules) -> Plan {
   claim every later in 0..result.groups.size {
     every earlier in 0..later {
       not is_outranked(result.groups[earlier], result.groups[later])
@@ -46,9 +42,14 @@ pub fn make(families: [Family], leaving: [Member], rules: Rules) -> Plan {
   }
 
   var plan = Plan { groups: [], stuck: [] }
-  for family in families {
+  for edit family in families {
     model = family.members.first()?.product.model
-    plan.add_family(family, leaving.filter(one => one.product.model == model), rules)
+    leaving_model = leaving.filter(one => one.product.model == model)
+    targets = plan.add_returning(edit family, rules)
+    router = Router(family, targets, rules)
+    goals = goals_of(router, leaving_model, rules)
+    plan.add_mending(router, goals.filter(goal => goal.need.is_mending), leaving_model)
+    plan.add_repricing(router, goals.filter(goal => not goal.need.is_mending))
   }
 
   plan.add_leaving(families, leaving)
@@ -56,74 +57,122 @@ pub fn make(families: [Family], leaving: [Member], rules: Rules) -> Plan {
   plan
 }
 
-fn Plan.add_family(edit self, family: Family, leaving: [Member], rules: Rules) {
-  targets = family.targets(rules)
-  router = Router(family, targets, rules)
+// ## Bringing back
+
+// Returns the family's targets. A listing that can't come back is taken out of the family first,
+// since no relative's target may allow for one that stays off sale.
+fn Plan.add_returning(edit self, edit family: Family, rules: Rules) -> List<Target> {
+  loop {
+    targets = family.targets(rules)
+    match bring_all_back(Router(family, targets, rules)) {
+      :all_back(groups) => {
+        @groups.extend(groups)
+        return targets
+      }
+      :stranded(listing) => {
+        @stuck.push((listing, :restocked))
+        family = Family(family.members.filter(one => one.id != listing))
+      }
+    }
+  }
+}
+
+type Comeback = all_back(List<Group>) | stranded(listing: Text)
+
+fn bring_all_back(router: Router) -> Comeback {
   var groups = List<Group>()
-  for at, member in family.members {
+  for at, member in router.family.members {
     if not member.is_returning { continue }
-    group = bring_back(router, at) else {
-      // It stays off sale, so no relative's target may allow for it.
-      @stuck.push((member.id, :restocked))
-      return @add_family(Family(family.members.filter(one => one.id != member.id)), leaving, rules)
-    }
-
-    groups.push(group)
+    moves = router.bring_back(at) else return :stranded(listing: member.id)
+    price = moves.last()?.to.price() else panic("its own move is the last")
+    stake = price * member.phones_at_stake
+    groups.push(Group { goal: member.id, need: :restocked, stake, moves })
   }
 
-  var blocked = List<(Int, Need)>()
-  for at, member in family.members {
-    if member.is_returning { continue }
-    stake = stake_of(member, targets[at])
-    need = need_of(router, leaving, at, stake, rules) else continue
-    moves = if need.is_mending { mend(router, leaving, at, need) } else { router.to_target(at) }
+  :all_back(groups)
+}
 
-    if moves is some(found) {
-      if not found.is_empty() {
-        groups.push(Group { goal: member.id, need, stake, moves: found })
-      }
-    } else if need.is_mending {
-      blocked.push((at, need))
+// ## Mending and repricing
+
+// A listing that's on sale and needs an edit, and its position in its family.
+data Goal { at: Int, listing: Str, need: Need, stake: Zloty }
+
+fn Goal.met_by(self, take moves: List<Move>) -> Group {
+  Group { goal: @listing, need: @need, stake: @stake, moves }
+}
+
+fn goals_of(router: Router, leaving: [Member], rules: Rules) -> List<Goal> {
+  var goals = List<Goal>()
+  for at, member in router.family.members {
+    if member.is_returning or member.floor is none { continue }
+    stake = (router.targets[at].price - member.price).abs() * member.phones_at_stake
+    need: Need = if member.is_under_floor() {
+      :under_floor
+    } else if not router.clashes(at).is_empty()
+        or leaving.any(one => one.clashes_with(member.product, member.price)) {
+      :out_of_order
+    } else if stake > 0 and stake >= rules.min_stake {
+      :off_target
+    } else {
+      continue
+    }
+
+    goals.push(Goal { at, listing: member.id, need, stake })
+  }
+
+  goals
+}
+
+fn Plan.add_mending(edit self, router: Router, goals: [Goal], leaving: [Member]) {
+  var groups = List<Group>(), put_off = List<Goal>()
+  for goal in goals {
+    // It may be out of order only with listings that are leaving.
+    if goal.need is :out_of_order and router.clashes(goal.at).is_empty() {
+      member = router.family.members[goal.at]
+      in_the_way = leaving.filter(one => one.clashes_with(member.product, member.price))
+      groups.push(goal.met_by(in_the_way.map(one => take_off(one))))
+      continue
+    }
+
+    match router.mend(goal.at) {
+      :by(moves) => groups.push(goal.met_by(after_taking_off(router.family, leaving, moves)))
+      :by_last_resort => put_off.push(goal)
+      :left_to_relatives => {}
+      :stuck => @stuck.push((goal.listing, goal.need))
     }
   }
 
-  // With no direct way to mend a listing, there may still be a long one.
-  can_move = if blocked.is_empty() { Set<Int>() } else { router.movable() }
-
-  for (at, need) in blocked {
-    member = family.members[at]
-    if not can_move.has(at) {
-      if need is :under_floor or router.clashes(at).any(other => not can_move.has(other)) {
-        @stuck.push((member.id, need))
-      }
-    } else if groups.all(group => group.need.rank > need.rank) {
-      // This is the last resort, since other mending that's as pressing may clear the way.
-      moves = router.untangle(at, router.targets[at]) else panic("it can move")
-      stake = stake_of(member, targets[at])
-      groups.push(Group {
-        goal: member.id,
-        need,
-        stake,
-        moves: after_taking_off(family, leaving, moves),
-      })
-    }
+  // The last resort waits for any other mending that's as pressing, which may clear the way.
+  for goal in put_off {
+    if groups.any(group => group.need.rank <= goal.need.rank) { continue }
+    moves = router.last_resort(goal.at) else panic("it can move")
+    groups.push(goal.met_by(after_taking_off(router.family, leaving, moves)))
   }
 
   @groups.append(groups)
 }
 
-fn stake_of(member: Member, target: Target) -> Zloty {
-  (target.price - member.price).abs() * member.phones_at_stake
+fn Plan.add_repricing(edit self, router: Router, goals: [Goal]) {
+  for goal in goals {
+    moves = router.reprice(goal.at)
+    if not moves.is_empty() { @groups.push(goal.met_by(moves)) }
+  }
 }
 
-// Returns none if no price can cover its floor and keep the order.
-fn bring_back(router: Router, goal: Int) -> Group? {
-  moves = try (router.to_target(goal)
-    else router.after_making_way(goal)
-    else router.untangle(goal, router.targets[goal]))
-  price = moves.last()?.to.price() else panic("its own move is the last")
-  member = router.family.members[goal]
-  Group { goal: member.id, need: :restocked, stake: price * member.phones_at_stake, moves }
+// ## Taking off
+
+fn take_off(member: Member) -> Move {
+  Move { listing: member.id, to: :off_sale, reason: :sold_out, prepares_for: none }
+}
+
+// Any other taking off waits for mending, so those that are in its way have to be part of it.
+fn after_taking_off(family: Family, leaving: [Member], moves: List<Move>) -> List<Move> {
+  in_the_way = leaving.filter(one => moves.any(move => {
+    move.to is :on_sale(price)
+      and one.clashes_with(family.members[family.position_of(move.listing)].product, price)
+  }))
+
+  in_the_way.map(one => take_off(one)) + moves
 }
 
 // Taking a listing off mends the order, if it clashes with one that no other mending will move.
@@ -144,50 +193,4 @@ fn Plan.add_leaving(edit self, families: [Family], leaving: [Member]) {
 
 fn is_out_of_order(one: Member, others: [Member], except: Set<Text>) -> Bool {
   others.any(other => other.clashes_with(one.product, one.price) and not except.has(other.id))
-}
-
-fn need_of(router: Router, leaving: [Member], at: Int, stake: Zloty, rules: Rules) -> Need? {
-  members = router.family.members
-  price = members[at].price
-  floor = try members[at].floor
-  if price < floor and members[at].phones_at_stake > 0 { return :under_floor }
-  if not router.clashes(at).is_empty() { return :out_of_order }
-  if leaving.any(one => one.clashes_with(members[at].product, price)) { return :out_of_order }
-  if stake > 0 and stake >= rules.min_stake { :off_target } else { none }
-}
-
-// Returns no moves if it's for other listings to move, and none if there's no direct way.
-fn mend(router: Router, leaving: [Member], goal: Int, need: Need) -> List<Move>? {
-  if need is :out_of_order and router.clashes(goal).is_empty() {
-    member = router.family.members[goal]
-    return leaving
-      .filter(one => one.clashes_with(member.product, member.price))
-      .map(one => take_off(one))
-  }
-
-  after_taking_off(router.family, leaving, try reprice_to_mend(router, goal, need))
-}
-
-// Any other taking off waits for mending, so those that are in its way have to be part of it.
-fn after_taking_off(family: Family, leaving: [Member], moves: List<Move>) -> List<Move> {
-  in_the_way = leaving.filter(one => moves.any(move => {
-    move.to is :on_sale(price)
-      and one.clashes_with(family.members[family.position_of(move.listing)].product, price)
-  }))
-
-  in_the_way.map(one => take_off(one)) + moves
-}
-
-fn reprice_to_mend(router: Router, goal: Int, need: Need) -> List<Move>? {
-  if router.to_target(goal) is some(moves) and not moves.is_empty() { return moves }
-
-  others = router.clashes(goal)
-  is_on_target =
-    need is :out_of_order and router.family.members[goal].price == router.targets[goal].price
-  if is_on_target and others.all(other => router.to_target(other) is not none) { return [] }
-
-  if router.near_target(goal) is some(move) { return [move] }
-  if others.any(other => router.near_target(other) is not none) { return [] }
-
-  router.after_lifting(goal)
 }

@@ -22,11 +22,59 @@ pub fn Router.new(family: Family, targets: [Target], rules: Rules) -> Router {
   Router { family, targets, rules, prices }
 }
 
+// ## Which ways are tried, and in what order
+
+// A listing that's only off its target does no harm where it is, so it goes there or nowhere.
+pub fn Router.reprice(self, goal: Int) -> List<Move> { @to_target(goal) else [] }
+
+// Returns none if no price can cover its floor and keep the order.
+pub fn Router.bring_back(self, goal: Int) -> List<Move>? {
+  if @to_target(goal) is some(moves) { return moves }
+
+  // Its target is out of reach, but any safe price is better than staying off sale.
+  if @after_making_way(goal) is some(moves) { return moves }
+
+  // Its relatives may have to go further than their targets, or be mended themselves.
+  @last_resort(goal)
+}
+
+// What can be done for a listing that's under its floor or out of order.
+pub type Mending =
+  | by(List<Move>)
+  | by_last_resort     // There's no direct way, but `last_resort` will find a long one.
+  | left_to_relatives  // The ones that it's out of order with can move instead.
+  | stuck              // No series of safe edits could put it right.
+
+pub fn Router.mend(self, goal: Int) -> Mending {
+  // Targets are best, since they leave nothing to edit again. If this one is at its own already,
+  // it's for the others to go to theirs.
+  if @to_target(goal) is some(moves) and not moves.is_empty() { return :by(moves) }
+  (others, is_under_floor) = (@clashes(goal), @family.members[goal].is_under_floor())
+  is_on_target = not is_under_floor and @prices[goal] == @targets[goal].price
+  if is_on_target and others.all(i => @to_target(i) is not none) { return :left_to_relatives }
+
+  // A target is out of reach, but one edit to some other price may do, on either side of a clash.
+  if @near_target(goal) is some(move) { return :by([move]) }
+  if others.any(i => @near_target(i) is not none) { return :left_to_relatives }
+
+  // One edit can't cover its floor while a better one costs less than that.
+  if @after_lifting(goal) is some(moves) { return :by(moves) }
+
+  // Relatives may have to go further than their targets, or be mended themselves.
+  can_move = @movable()
+  if can_move.has(goal) { return :by_last_resort }
+  if is_under_floor or others.any(i => not can_move.has(i)) { :stuck } else { :left_to_relatives }
+}
+
+// This finds a way whenever there is one, but it may take many edits, and move relatives away from
+// their targets.
+pub fn Router.last_resort(self, goal: Int) -> List<Move>? { @untangle(goal, @targets[goal], Set()) }
+
 // ## Going to the target
 
 // Takes a listing to its target, after any relatives that are in its way have gone to theirs.
 // Returns no moves if it's there already, and none if one of those targets can't be sent.
-pub fn Router.to_target(self, goal: Int) -> List<Move>? {
+fn Router.to_target(self, goal: Int) -> List<Move>? {
   target = @targets[goal].price
   if target < try @family.members[goal].floor { return none }
   if @prices[goal] == target { return [] }
@@ -84,9 +132,7 @@ fn Router.coming_cut(self, at: Int) -> ComingCut? {
 
 // One edit that takes a listing as near to its target as the other prices allow. Returns none if
 // they allow no price that covers its floor.
-pub fn Router.near_target(self, at: Int) -> Move? {
-  @move(at, try @nearest_price(at, @targets[at]))
-}
+fn Router.near_target(self, at: Int) -> Move? { @move(at, try @nearest_price(at, @targets[at])) }
 
 fn Router.nearest_price(self, at: Int, wanted: Target, ignoring: Set<Int> = Set()) -> Target? {
   floor = try @family.members[at].floor
@@ -129,7 +175,7 @@ fn Router.near_target_after(
 
 // The better ones that are under this one's floor rise to their targets first. They may only be off
 // target, but their edits are part of the mending.
-pub fn Router.after_lifting(self, goal: Int) -> List<Move>? {
+fn Router.after_lifting(self, goal: Int) -> List<Move>? {
   floor = @rules.round_up(try @family.members[goal].floor)
   @near_target_after(goal, @family.above(goal), (so_far, better) => {
     if so_far.is_under(better, floor) { so_far.to_target(better) } else { [] }
@@ -137,7 +183,7 @@ pub fn Router.after_lifting(self, goal: Int) -> List<Move>? {
 }
 
 // The relatives that are in the way of this one's target go as near to their own as they can first.
-pub fn Router.after_making_way(self, goal: Int) -> List<Move>? {
+fn Router.after_making_way(self, goal: Int) -> List<Move>? {
   @near_target_after(goal, @in_the_way_of(goal, @targets[goal].price), (so_far, at) => {
     if so_far.to_target(at) is some(moves) { return moves }
     move = so_far.near_target(at) else return []
@@ -150,12 +196,7 @@ pub fn Router.after_making_way(self, goal: Int) -> List<Move>? {
 // Puts a listing right, as near to `wanted` as the ones that can't move allow. Relatives that are
 // in its way are untangled first, and then step aside. Returns none only if no safe edits could
 // move it while those in `held` stay where they are.
-pub fn Router.untangle(
-  self,
-  goal: Int,
-  wanted: Target,
-  take held: Set<Int> = Set(),
-) -> List<Move>? {
+fn Router.untangle(self, goal: Int, wanted: Target, take held: Set<Int>) -> List<Move>? {
   held.add(goal)
   can_move = @movable(held)
   var so_far = copy self, moves = List<Move>()
@@ -192,7 +233,7 @@ pub fn Router.untangle(
 // stay where they are. One edit puts a listing over its floor and in order with all of its
 // relatives. From then on it can get out of the way of any of them, so only the others are
 // obstacles.
-pub fn Router.movable(self, held: Set<Int> = Set()) -> Set<Int> {
+fn Router.movable(self, held: Set<Int> = Set()) -> Set<Int> {
   var found = Set<Int>()
   loop {
     known = found.size

@@ -52,6 +52,11 @@ pub fn Member.clashes_with(self, product: Product, price: Amount) -> Bool {
   (@price > price and @product.is_below(product)) or (@price < price and product.is_below(@product))
 }
 
+// Whether it would sell a phone at a loss.
+pub fn Member.is_under_floor(self) -> Bool {
+  @phones_at_stake > 0 and @floor is some(floor) and @price < floor
+}
+
 // Whether it would keep the price that it has, whatever that ends in.
 fn Member.stays_put(self) -> Bool {
   is_held = not @is_returning and @offers.any(offer => offer.is_paused)
