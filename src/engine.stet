@@ -3,6 +3,7 @@
 import unicode
 import ./board { Board, Edit, Showing, Slot, is_in_order, may_change_after, same_apart_from }
 import ./budget { Budget }
+import ./family { Family, Member }
 import ./ledger { Stock }
 import ./money { Amount, Zloty, earns_margin, ends_in_9, max_amount }
 import ./offers { Offer }
@@ -12,7 +13,7 @@ import ./rests { Rests }
 import ./rivals { Rivals }
 import ./routes { Move }
 import ./shop { Listing, Shop }
-import ./targets { Family, Member, Reason }
+import ./targets { Reason }
 
 // How many edits may be waiting for an answer at once.
 pub const max_open_edits = 4

@@ -1,7 +1,8 @@
 // Chooses which targets are worth reaching, and ranks them.
+import ./family { Family, Member }
 import ./money { Zloty }
 import ./routes { Move, Router }
-import ./targets { Family, Member, Rules, Target }
+import ./targets { Rules, Target, targets_for }
 
 // Why a listing needs an edit. The lowest rank is the most pressing.
 pub table Need | rank: Int | is_mending: Bool {
@@ -63,7 +64,7 @@ pub fn make(take families: List<Family>, leaving: [Member], rules: Rules) -> Pla
 // since no relative's target may allow for one that stays off sale.
 fn Plan.add_returning(edit self, edit family: Family, rules: Rules) -> List<Target> {
   loop {
-    targets = family.targets(rules)
+    targets = targets_for(family, rules)
     match bring_all_back(Router(family, targets, rules)) {
       :all_back(groups) => {
         @groups.extend(groups)

@@ -2,7 +2,6 @@ import ./board { Board, Showing }
 import ./money { Amount, Terms }
 import ./rivals { Standing }
 import ./samples { Sketch, Step, Style, family_of, listed_at, member }
-import ./targets { Member }
 
 fn plan_for(take members: List<Member>, leaving: [Member] = [], rules: Rules = Rules {}) -> Plan {
   make([Family(members)], leaving, rules)
@@ -614,7 +613,7 @@ test "listings come back at the targets that they'd have had on sale" (
   opening = with_returning(can_move, restocked, is_in_order: false, style: style)
   on_sale = opening.map(one => Member { ..one, price: old_price, is_returning: false })
   expect repriced(opening, Rules { ..style.rules(), min_stake: 0 }).map(one => Zloty(one.price))
-    == Family(on_sale).targets(style.rules()).map(target => target.price)
+    == targets_for(Family(on_sale), style.rules()).map(target => target.price)
 }
 
 test "what a paused seller asks has no bearing on the plan" (sketches: List<Sketch>, cut_to: Step) {

@@ -1,8 +1,9 @@
 // Finds a safe order of edits that takes a listing to its target, or as near to it as it can go.
 import ./board { Showing }
+import ./family { Family }
 import ./money { Amount, Zloty, max_amount }
 import ./product { Product }
-import ./targets { Family, Reason, Rules, Target }
+import ./targets { Reason, Rules, Target }
 
 // A cut to a better listing, or the price that one comes back at, which is still to be sent.
 pub data ComingCut { product: Product, price: Amount }

@@ -1,8 +1,9 @@
 // Listings for the tests of several modules.
+import ./family { Family, Member }
 import ./money { Amount }
 import ./product { Gigabytes, Grade, Product }
 import ./rivals { Standing }
-import ./targets { Family, Member, Rules }
+import ./targets { Rules }
 
 // A listing with one phone, and perhaps an offer from a competitor called ann.
 pub fn member(

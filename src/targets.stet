@@ -1,8 +1,7 @@
 // Works out what each listing of one model should cost, and why.
 import json { Json }
+import ./family { Family, Member }
 import ./money { Amount, Zloty, ends_in_9, max_amount }
-import ./product { Product }
-import ./rivals { Standing }
 
 pub data Rules {
   undercut: Amount = 1,      // how far to go below a competitor
@@ -32,73 +31,24 @@ pub fn Rules.round_up(self, price: Zloty) -> Zloty {
   if @end_in_9 { @round_down(price + 9.99) } else { price }
 }
 
-// What's known of one listing.
-pub data Member {
-  id: Text,
-  product: Product,
-  price: Amount,
-  floor: Amount?,  // none if it can't be edited, so that the others have to fit around it
-  list_price: Amount,
-  phones_at_stake: Int,  // 0 if it's sold out
-  offers: List<Standing> = [],
-  // It's off sale, and due to come back. It has a target, but it's in nobody's way, and `price` is
-  // only its floor.
-  is_returning: Bool = false,
-}
-
-// Whether this one is out of order with a listing of that product at that price.
-pub fn Member.clashes_with(self, product: Product, price: Amount) -> Bool {
-  if @is_returning { return false }
-  (@price > price and @product.is_below(product)) or (@price < price and product.is_below(@product))
-}
-
-// Whether it would sell a phone at a loss.
-pub fn Member.is_under_floor(self) -> Bool {
-  @phones_at_stake > 0 and @floor is some(floor) and @price < floor
-}
-
 // Whether it would keep the price that it has, whatever that ends in.
-fn Member.stays_put(self) -> Bool {
-  is_held = not @is_returning and @offers.any(offer => offer.is_paused)
-  @floor is none or @phones_at_stake == 0 or is_held
+fn stays_put(member: Member) -> Bool {
+  is_held = not member.is_returning and member.offers.any(offer => offer.is_paused)
+  member.floor is none or member.phones_at_stake == 0 or is_held
 }
 
 // Rounds a target down, or up if it would then be under `least`.
-fn Member.rounded(self, take target: Target, least: Target, rules: Rules) -> Target {
-  if not (@stays_put() and target.price == @price) { target.price = rules.round_down(target.price) }
+fn rounded(member: Member, take target: Target, least: Target, rules: Rules) -> Target {
+  if not (stays_put(member) and target.price == member.price) {
+    target.price = rules.round_down(target.price)
+  }
+
   target.at_least(
-    if @stays_put() { least.price } else { rules.round_up(least.price) },
+    if stays_put(member) { least.price } else { rules.round_up(least.price) },
     least.reason,
   )
   target
 }
-
-// The listings of one model. Each comes after all those that are below it.
-pub type Family {
-  pub readonly members: List<Member>,
-  worse: List<List<Int>>,  // for each member, the positions of those that are below it
-  better: List<List<Int>>,
-}
-
-pub fn Family.new(take members: List<Member>) -> Family {
-  members.sort_by(member => (member.product.storage_gb, Int(member.product.grade)))
-  positions = List.filled_by(members.size, i => i)
-  Family {
-    worse: members.map(one => positions.filter(i => members[i].product.is_below(one.product))),
-    better: members.map(one => positions.filter(i => one.product.is_below(members[i].product))),
-    members,
-  }
-}
-
-pub fn Family.position_of(self, listing: Str) -> Int {
-  @members.find_where(member => member.id == listing) else panic("it's a relative")
-}
-
-// The positions of the members that have to cost no more than this one.
-pub fn Family.below(self, at: Int) -> [Int] { @worse[at] }
-
-// The positions of the members that have to cost no less than this one.
-pub fn Family.above(self, at: Int) -> [Int] { @better[at] }
 
 pub type Reason =
   | undercut(seller: Text, price: Amount)
@@ -143,14 +93,15 @@ fn Rules.gap(self, worse: Member, better: Member) -> Zloty {
 
 // The least that each member can cost, leaving out the gaps. One that's sold out can stay under its
 // floor, unless a worse one costs more than it does, or has to.
-fn Family.own_minimums(self) -> List<Target> {
+fn own_minimums(family: Family) -> List<Target> {
   var minimums = List<Target>()
-  for at, member in @members {
+  for at, member in family.members {
     var least = Target { price: member.price, reason: :unchanged }
     if member.floor is some(floor) {
       can_stay = member.phones_at_stake == 0
         and member.price < floor
-        and @below(at).all(i => max(minimums[i].price, @members[i].price) <= member.price)
+        and family.below(at)
+          .all(i => max(minimums[i].price, family.members[i].price) <= member.price)
       if not can_stay { least = Target { price: floor, reason: :floor } }
     }
 
@@ -161,13 +112,13 @@ fn Family.own_minimums(self) -> List<Target> {
 }
 
 // The least that each member can cost, given its own floor and the floors of those below it.
-fn Family.lowest_prices(self, rules: Rules) -> List<Target> {
-  var lowest = @own_minimums()
-  for at, member in @members {
+fn lowest_prices(family: Family, rules: Rules) -> List<Target> {
+  var lowest = own_minimums(family)
+  for at, member in family.members {
     if member.floor is none { continue }
     var least = lowest[at]
-    for i in @below(at) {
-      worse = @members[i]
+    for i in family.below(at) {
+      worse = family.members[i]
       least.at_least(lowest[i].price + rules.gap(worse, member), :stay_above(worse.id))
     }
 
@@ -179,54 +130,54 @@ fn Family.lowest_prices(self, rules: Rules) -> List<Target> {
 
 // Whether two worse ones are out of order, and the first rounded price that's over both of theirs
 // is over this one's too.
-fn Family.blocks_mending(self, at: Int, rules: Rules) -> Bool {
-  worse = @below(at).map(i => @members[i]).filter(one => not one.is_returning)
+fn blocks_mending(family: Family, at: Int, rules: Rules) -> Bool {
+  worse = family.below(at).map(i => family.members[i]).filter(one => not one.is_returning)
   worse.any(one => {
-    rules.round_up(one.price) > @members[at].price
+    rules.round_up(one.price) > family.members[at].price
       and worse.any(other => other.clashes_with(one.product, one.price))
   })
 }
 
 // The positions of the members that are stuck at their prices. Those are the ones that can't be
 // edited, and any that those leave no rounded price for.
-fn Family.pinned(self, rules: Rules) -> Set<Int> {
+fn pinned_in(family: Family, rules: Rules) -> Set<Int> {
   var pinned = Set<Int>()
   loop {
     known = pinned.size
-    for at, member in @members {
-      if not member.is_returning and not @can_move(at, pinned, rules) { pinned.add(at) }
+    for at, member in family.members {
+      if not member.is_returning and not can_move(family, at, pinned, rules) { pinned.add(at) }
     }
 
     if pinned.size == known { return pinned }
   }
 }
 
-fn Family.can_move(self, at: Int, pinned: Set<Int>, rules: Rules) -> Bool {
-  var least = @members[at].floor else return false
+fn can_move(family: Family, at: Int, pinned: Set<Int>, rules: Rules) -> Bool {
+  var least = family.members[at].floor else return false
   if pinned.is_empty() { return true }
-  for i in @below(at) {
-    if pinned.has(i) { least = max(least, @members[i].price) }
+  for i in family.below(at) {
+    if pinned.has(i) { least = max(least, family.members[i].price) }
   }
 
-  @above(at).all(i => not pinned.has(i) or rules.round_up(least) <= @members[i].price)
+  family.above(at).all(i => not pinned.has(i) or rules.round_up(least) <= family.members[i].price)
 }
 
 // The least that each member can end up at without breaking a floor or the order. That's a rounded
 // price, unless it's the one that the member has already.
-fn Family.rounded_minimums(self, pinned: Set<Int>, rules: Rules) -> List<Target> {
-  var minimums = @own_minimums()
-  for at, member in @members {
+fn rounded_minimums(family: Family, pinned: Set<Int>, rules: Rules) -> List<Target> {
+  var minimums = own_minimums(family)
+  for at, member in family.members {
     floor = member.floor else continue
     var least = minimums[at]
-    for i in @below(at) {
-      worse = @members[i]
+    for i in family.below(at) {
+      worse = family.members[i]
       least.at_least(minimums[i].price, :stay_above(worse.id))
       if pinned.has(i) and (member.is_returning or member.price < worse.price) {
         least.at_least(worse.price, :stay_above(worse.id))
       }
     }
 
-    if least.price < floor and (least.price > member.price or @blocks_mending(at, rules)) {
+    if least.price < floor and (least.price > member.price or blocks_mending(family, at, rules)) {
       least = Target { price: floor, reason: :floor }
     }
 
@@ -240,16 +191,16 @@ fn Family.rounded_minimums(self, pinned: Set<Int>, rules: Rules) -> List<Target>
 }
 
 // An offer under `lowest` is ignored, since going part of the way would only give up margin.
-fn Member.competitive_price(self, lowest: Zloty, rules: Rules) -> Target {
+fn competitive_price(member: Member, lowest: Zloty, rules: Rules) -> Target {
   // A paused seller is never followed: a cut is to the list price, or to beat someone else.
-  claim result.price >= min(@price, @list_price) or any offer in @offers {
+  claim result.price >= min(member.price, member.list_price) or any offer in member.offers {
     not offer.is_paused and result.price == offer.price - rules.undercut
   }
 
-  var target = Target { price: @list_price, reason: :list_price }
-  for offer in @offers {
+  var target = Target { price: member.list_price, reason: :list_price }
+  for offer in member.offers {
     if offer.is_paused {
-      if not @is_returning { target.at_most(@price, :contest_paused(offer.seller)) }
+      if not member.is_returning { target.at_most(member.price, :contest_paused(offer.seller)) }
     } else if offer.price >= lowest {
       target.at_most(
         offer.price - rules.undercut,
@@ -263,18 +214,18 @@ fn Member.competitive_price(self, lowest: Zloty, rules: Rules) -> Target {
 
 // What each member would cost if there were nothing above it. One that's sold out has no reason to
 // compete, so it only makes room for those below it.
-fn Family.wishes(self, lowest: [Target], minimums: [Target], rules: Rules) -> List<Target> {
+fn wishes(family: Family, lowest: [Target], minimums: [Target], rules: Rules) -> List<Target> {
   var wishes = List<Target>()
-  for at, member in @members {
+  for at, member in family.members {
     var wish = Target { price: member.price, reason: :unchanged }
     if member.floor is not none and member.phones_at_stake > 0 {
       // An offer counts only if it leaves room for the gaps, and for a price that may be sent.
       least_offer = max(lowest[at].price, rules.round_up(minimums[at].price))
-      wish = member.competitive_price(least_offer, rules)
+      wish = competitive_price(member, least_offer, rules)
     } else if member.floor is some(floor) {
-      for i in @below(at) {
-        worse = @members[i]
-        asked = worse.rounded(wishes[i], minimums[i], rules).price
+      for i in family.below(at) {
+        worse = family.members[i]
+        asked = rounded(worse, wishes[i], minimums[i], rules).price
         wish.at_least(asked + rules.gap(worse, member), :stay_above(worse.id))
       }
 
@@ -295,34 +246,34 @@ fn Family.wishes(self, lowest: [Target], minimums: [Target], rules: Rules) -> Li
 // and a worse phone's floor pushes the better ones up. A target that's under its floor is never
 // sent. That's so where a better listing that can't be edited leaves no room, or a sold-out one is
 // staying put.
-pub fn Family.targets(self, rules: Rules) -> List<Target> {
-  lowest = @lowest_prices(rules)
-  pinned = if rules.end_in_9 { @pinned(rules) } else { Set<Int>() }
-  minimums = if rules.end_in_9 { @rounded_minimums(pinned, rules) } else { copy lowest }
-  var targets = @wishes(lowest, minimums, rules)
-  for at, member in reverse @members {
+pub fn targets_for(family: Family, rules: Rules) -> List<Target> {
+  lowest = lowest_prices(family, rules)
+  pinned = if rules.end_in_9 { pinned_in(family, rules) } else { Set<Int>() }
+  minimums = if rules.end_in_9 { rounded_minimums(family, pinned, rules) } else { copy lowest }
+  var targets = wishes(family, lowest, minimums, rules)
+  for at, member in reverse family.members {
     floor = member.floor else continue
     var target = targets[at]
-    above = @above(at)
+    above = family.above(at)
     for i in above {
-      better = @members[i]
+      better = family.members[i]
       target.at_most(targets[i].price - rules.gap(member, better), :stay_below(better.id))
     }
 
     // Where there's too little room, the gaps give way before the floor and the order do.
     target.at_least(lowest[at].price, lowest[at].reason)
     for i in above {
-      target.at_most(targets[i].price, :stay_below(@members[i].id))
+      target.at_most(targets[i].price, :stay_below(family.members[i].id))
     }
 
     // Rounding comes last, so that the reason is the usual one unless a floor or the order objects.
     if rules.end_in_9 {
       least = minimums[at]
-      target = member.rounded(target, least, rules)
+      target = rounded(member, target, least, rules)
       for i in above {
         cap = targets[i].price
         if target.price <= cap { continue }
-        target.at_most(rules.round_down(cap), :stay_below(@members[i].id))
+        target.at_most(rules.round_down(cap), :stay_below(family.members[i].id))
 
         // No rounded price fits, but the one that it has already may.
         if least.price <= cap { target.at_least(least.price, :unchanged) }

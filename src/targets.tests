@@ -1,11 +1,12 @@
+import ./rivals { Standing }
 import ./samples { Sketch, Style, family_of, listed_at, member }
 
 fn explained(take members: List<Member>, rules: Rules = Rules {}) -> List<Text> {
-  Family(members).targets(rules).map(target => "{target.price} {target.reason.explain()}")
+  targets_for(Family(members), rules).map(target => "{target.price} {target.reason.explain()}")
 }
 
 fn prices(take members: List<Member>, rules: Rules = Rules {}) -> List<Zloty> {
-  Family(members).targets(rules).map(target => target.price)
+  targets_for(Family(members), rules).map(target => target.price)
 }
 
 test "a listing follows the cheapest offer that it can beat, up or down" {
@@ -22,7 +23,7 @@ test "a target is between the floor and the list price, and the floor comes firs
   expect prices([member(:good, 900)]) == [2000]
   expect prices([member(:good, 900, ann: 3000)]) == [2000]
   expect prices([member(:good, 900, ann: 499.99)]) == [2000]
-  expect Family([member(:good, 900, ann: 500.5)]).targets(Rules {})
+  expect targets_for(Family([member(:good, 900, ann: 500.5)]), Rules {})
     == [Target { price: 500, reason: :floor }]
   expect prices([Member { ..member(:good, 900), floor: 2100 }]) == [2100]
 }
@@ -93,7 +94,7 @@ test "targets cover their floors and keep the gaps, and are stable once reached"
   sketches: List<Sketch>,
 ) {
   family = family_of(sketches.filter(sketch => sketch.floor is not none))
-  targets = family.targets(Rules {})
+  targets = targets_for(family, Rules {})
   var reached = List<Member>(), staying = List<Int>()
   for i, one in family.members {
     if one.floor is some(floor) and targets[i].price < floor {
@@ -149,7 +150,7 @@ test "a target is rounded up if it would go under its floor, or under 9" {
     listed_at(505, :good, 900),
     member(:good, 900, ann: 509.99),
   )
-  expect Family([low]).targets(nines) == [Target { price: 509, reason: :floor }]
+  expect targets_for(Family([low]), nines) == [Target { price: 509, reason: :floor }]
   expect prices([Member { ..member(:good, 900), floor: 2109 }], nines) == [2109]
   expect prices([Member { ..member(:good, 900), floor: 2109.01 }], nines) == [2119]
   expect prices([Member { ..member(:good, 900), floor: 0, list_price: each(0, 8.99) }], nines)
@@ -209,15 +210,15 @@ test "rounded targets are what a plain search finds, from the best phone down" (
   in_stock = sketches.filter(sketch => sketch.floor is not none and not sketch.is_sold_out)
   family = family_of(in_stock, style)
   rules = style.rules()
-  lowest = family.lowest_prices(Rules { ..rules, end_in_9: false })
-  targets = family.targets(rules)
+  lowest = lowest_prices(family, Rules { ..rules, end_in_9: false })
+  targets = targets_for(family, rules)
   for at, one in family.members {
     floors = (family.below(at) + [at]).filter_map(i => family.members[i].floor)
     allowed = List
       .filled_by(200, tens => Zloty(10 * tens + 9))
       .filter(price => floors.all(floor => floor <= price))
     offers = one.offers.filter(offer => allowed.any(price => price <= offer.price))
-    var asked = Member { ..one, offers }.competitive_price(lowest[at].price, rules).price
+    var asked = competitive_price(Member { ..one, offers }, lowest[at].price, rules).price
     var cap = max_amount
     for i in family.above(at) {
       asked = min(asked, targets[i].price - rules.gap(one, family.members[i]))
