@@ -3,7 +3,7 @@
 import unicode
 import ./board { Board, Edit, Showing, Slot, is_in_order, may_change_after, same_apart_from }
 import ./budget { Budget }
-import ./family { Family, Member }
+import ./family { Family, Member, State }
 import ./ledger { Stock }
 import ./money { Amount, Zloty, earns_margin, ends_in_9, max_amount }
 import ./offers { Offer }
@@ -196,28 +196,33 @@ fn Engine.floor(self, stock: Stock) -> Amount? {
 // Returns none if the listing isn't on sale and can't be brought back, or one of its model has an
 // unknown price.
 fn Engine.member(self, listing: Listing, now: Moment) -> Member? {
-  duty = try @duty(listing)
+  if @duty(listing) is none { return none }
   slot = @board.slots[listing.id]
   if not @board.knows_prices_of(slot.product.model) { return none }
 
-  stock = if @rests.cause(listing.id, now) is none { @stocks.get(listing.id) } else { none }
-  floor = if stock is some(known) { @floor(known) } else { none }
-  var member = Member {
+  state = try @state_of(listing.id, slot.expected(), now)
+  Member {
     id: listing.id,
     product: slot.product,
-    price: try (slot.expected().price() else floor),
-    floor,
     list_price: listing.list_price,
-    phones_at_stake: 0,
-    is_returning: duty is :bring_back,
+    offers: if state is :fixed(_) { [] } else { @memory.rivals.offers_for(slot.product, now) },
+    state,
+  }
+}
+
+// Returns none if the listing is off sale and can't be edited.
+fn Engine.state_of(self, listing: Str, showing: Showing, now: Moment) -> State? {
+  is_resting = @rests.cause(listing, now) is not none
+  if not is_resting and @stocks.get(listing) is some(stock) and @floor(stock) is some(floor) {
+    phones_at_stake = stock.phones_at_stake(now)
+    return match showing {
+      :on_sale(price) if stock.phones == 0 => :sold_out(price, floor)
+      :on_sale(price) => :in_stock(price, floor, phones_at_stake)
+      :off_sale => :returning(floor, phones_at_stake)
+    }
   }
 
-  if stock is some(known) {
-    member.phones_at_stake = known.phones_at_stake(now)
-    member.offers = @memory.rivals.offers_for(slot.product, now)
-  }
-
-  member
+  :fixed(try showing.price())
 }
 
 // The plan supposes that open edits will take effect. The board holds back whatever depends on

@@ -1,7 +1,7 @@
 import ./budget { Limit }
 import ./money { Terms }
 import ./product { Grade }
-import ./samples { Sketch, Style, family_of, member }
+import ./samples { at_price, price_of, phones_of, Sketch, Style, family_of, member }
 
 const start = Moment.epoch()
 
@@ -270,11 +270,11 @@ fn selling(members: [Member], edits: Int) -> Engine {
   }
 
   var engine = Engine(shop, Memory {}, start)
-  engine.observe(Reading { prices: Map.of(members, one => (one.id, one.price)) }, start)
+  engine.observe(Reading { prices: Map.of(members, one => (one.id, price_of(one))) }, start)
   for one in members {
     for offer in one.offers { engine.offer(offer.seller, one.id, offer.price) }
-    if one.floor is some(cost) {
-      phones = Size(one.phones_at_stake)
+    if one.floor() is some(cost) {
+      phones = Size(phones_of(one))
       engine.stocks[one.id] = Stock { cost, phones, sold_at: List.filled(phones, start) }
     }
   }
@@ -298,8 +298,19 @@ fn Engine.spend_budget(edit self, at: Duration = 0s) -> List<Text> {
 }
 
 // The only listing of its model.
-fn loner(id: Str, price: Amount, list_price: Amount, phones_at_stake: Int = 1) -> Member {
-  Member { id, product: Product(id, 128, :good), price, floor: 500, list_price, phones_at_stake }
+fn loner(
+  id: Str,
+  price: Amount,
+  list_price: Amount,
+  phones: Int = 1,
+  floor: Amount = 500,
+) -> Member {
+  Member {
+    ..member(:good, price, floor: floor, phones: phones),
+    id,
+    product: Product(id, 128, :good),
+    list_price,
+  }
 }
 
 type Edits = Int where 1 <= it <= 12
@@ -330,8 +341,8 @@ test "a trifle gets an edit only if a family that began in order leaves one over
   edits: Edits,
 ) {
   var family = family_of(sketches).members
-  prices = family.map(one => one.price).sorted()
-  for at, edit one in family { one.price = prices[at] }
+  prices = family.map(one => price_of(one)).sorted()
+  for at, edit one in family { one = at_price(one, prices[at]) }
 
   var alone = selling(family, edits), beside = selling([trifle()] + family, edits)
   needed = alone.spend_budget()
@@ -363,7 +374,7 @@ test "from any prices, a trifle leaves room for each planned edit, and no room g
 fn faults(members: [Member], prices: Map<Text, Amount>) -> List<Text> {
   var found = List<Text>()
   for one in members {
-    if one.phones_at_stake > 0 and one.floor is some(floor) and prices[one.id] < floor {
+    if one.state is :in_stock(_, floor, _) and prices[one.id] < floor {
       found.push("{one.id} is under its floor")
     }
 
@@ -387,7 +398,8 @@ test "no mending is left for after an edit of a listing that's only off its targ
 ) {
   style = each(Style.all)
   members = family_of(sketches, style).members + [loner("stray", max(stray_price, 600), 500)]
-  var engine = selling(members, edits: 1000), shown = Map.of(members, one => (one.id, one.price))
+  var engine = selling(members, edits: 1000)
+  var shown = Map.of(members, one => (one.id, price_of(one)))
   engine.shop.pricing = targets.Rules { ..style.rules(), min_stake: 0.01 }
   var at = 0s, open = List<Decision>(), turn = 0, has_moved_on = false
   loop {
@@ -452,7 +464,7 @@ test "from any prices, mending comes first, and then the listings on sale follow
   }
 
   var shown = Map.of(members, one => {
-    (one.id, if settings[one.id].is_hidden { Showing.off_sale } else { :on_sale(one.price) })
+    (one.id, if settings[one.id].is_hidden { Showing.off_sale } else { :on_sale(price_of(one)) })
   })
 
   var has_moved_on = false
@@ -483,7 +495,7 @@ test "from any prices, mending comes first, and then the listings on sale follow
     is_on_sale = shown[one.id] is :on_sale(_)
     if not settings[one.id].follows_stock {
       expect is_on_sale != settings[one.id].is_hidden
-    } else if one.floor is none or one.phones_at_stake == 0 {
+    } else if one.state is :fixed(_) | :sold_out(_, _) {
       expect not is_on_sale
     } else {
       warning = "{one.id} can't be brought back"
@@ -656,7 +668,7 @@ test "a seller that answers each of our cuts with another is followed just `roun
 ) {
   phone = family_of([contested]).members[0].id
   members = family_of(relatives + [contested]).members.map(one => {
-    Member { ..one, price: 1000, floor: 500, list_price: 1000, phones_at_stake: 1, offers: [] }
+    Member { ..one, state: :in_stock(1000, 500, 1), list_price: 1000, offers: [] }
   })
 
   // With no gaps, each listing that follows the bot goes to the same price.
@@ -697,7 +709,7 @@ test "with end_in_9, no edit begins for a price with another ending, whatever th
 
 test "with end_in_9, the seller is told if a floor is over the last price that ends in 9" {
   cost: Amount = each(999_999, 999_999.01)
-  var engine = selling([Member { ..loner("phone", 600, 600), floor: cost }], edits: 1)
+  var engine = selling([loner("phone", 600, 600, floor: cost)], edits: 1)
   engine.shop.pricing.end_in_9 = true
   expect engine.sends() == if cost == 999_999 { ["phone 999999.00"] } else { [] }
   expect engine.warnings(engine.make_plan(start).stuck, start)
@@ -734,11 +746,17 @@ test "with end_in_9, any amounts lead to edits that end in 9 and do no harm, and
   var members = List<Member>(), shown = Map<Text, Showing>()
   for _, (stocked, amounts) in by_slot {
     var one = family_of([stocked.sketch]).members[0]
-    one.price = base + Zloty.units(amounts.price)
+    price: Amount = base + Zloty.units(amounts.price)
+    floor: Amount = base + Zloty.units(amounts.floor)
+    one.state = match one.state {
+      :fixed(_) => :fixed(price)
+      :sold_out(_, _) => :sold_out(price, floor)
+      else => :in_stock(price, floor, 1)
+    }
+
     one.list_price = base + Zloty.units(amounts.list_price)
-    one.floor = one.floor.map(_ => Amount(base + Zloty.units(amounts.floor)))
     for edit offer in one.offers { offer.price = base + Zloty.units(amounts.offer) }
-    shown[one.id] = if stocked.is_hidden { :off_sale } else { :on_sale(one.price) }
+    shown[one.id] = if stocked.is_hidden { :off_sale } else { :on_sale(price_of(one)) }
     members.push(one)
   }
 

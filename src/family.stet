@@ -3,29 +3,55 @@ import ./money { Amount }
 import ./product { Product }
 import ./rivals { Standing }
 
+// Where a listing stands, which decides what may be done with it.
+pub type State =
+  // It's on sale, and competes.
+  | in_stock(price: Amount, floor: Amount, phones_at_stake: Int)
+  // It's on sale with no phone, so it moves only to make room or to mend the order.
+  | sold_out(price: Amount, floor: Amount)
+  // It's on sale and can't be edited, so the others have to fit around it.
+  | fixed(price: Amount)
+  // It's off sale, and due to come back. It has a target, but it's in nobody's way.
+  | returning(floor: Amount, phones_at_stake: Int)
+
 // What's known of one listing.
 pub data Member {
   id: Text,
   product: Product,
-  price: Amount,
-  floor: Amount?,  // none if it can't be edited, so that the others have to fit around it
+  state: State,
   list_price: Amount,
-  phones_at_stake: Int,  // 0 if it's sold out
   offers: List<Standing> = [],
-  // It's off sale, and due to come back. It has a target, but it's in nobody's way, and `price` is
-  // only its floor.
-  is_returning: Bool = false,
 }
 
-// Whether this one is out of order with a listing of that product at that price.
-pub fn Member.clashes_with(self, product: Product, price: Amount) -> Bool {
-  if @is_returning { return false }
-  (@price > price and @product.is_below(product)) or (@price < price and product.is_below(@product))
+// What buyers see it at, if they see it.
+pub fn Member.price(self) -> Amount? {
+  match @state {
+    :in_stock(price, _, _) | :sold_out(price, _) | :fixed(price) => price
+    :returning(_, _) => none
+  }
+}
+
+// The least that it may be sent, if it may be sent anything.
+pub fn Member.floor(self) -> Amount? {
+  match @state {
+    :in_stock(_, floor, _) | :sold_out(_, floor) | :returning(floor, _) => floor
+    :fixed(_) => none
+  }
 }
 
 // Whether it would sell a phone at a loss.
 pub fn Member.is_under_floor(self) -> Bool {
-  @phones_at_stake > 0 and @floor is some(floor) and @price < floor
+  @state is :in_stock(price, floor, _) and price < floor
+}
+
+// Whether this one is out of order with a listing of that product at that price.
+pub fn Member.clashes_at(self, product: Product, price: Amount) -> Bool {
+  own = @price() else return false
+  (own > price and @product.is_below(product)) or (own < price and product.is_below(@product))
+}
+
+pub fn Member.clashes_with(self, other: Member) -> Bool {
+  other.price() is some(price) and @clashes_at(other.product, price)
 }
 
 // The listings of one model. Each comes after all those that are below it.

@@ -83,10 +83,10 @@ type Comeback = all_back(List<Group>) | stranded(listing: Text)
 fn bring_all_back(router: Router) -> Comeback {
   var groups = List<Group>()
   for at, member in router.family.members {
-    if not member.is_returning { continue }
+    :returning(_, phones_at_stake) = member.state else continue
     moves = router.bring_back(at) else return :stranded(listing: member.id)
     price = moves.last()?.to.price() else panic("its own move is the last")
-    stake = price * member.phones_at_stake
+    stake = price * phones_at_stake
     groups.push(Group { goal: member.id, need: :restocked, stake, moves })
   }
 
@@ -105,12 +105,15 @@ fn Goal.met_by(self, take moves: List<Move>) -> Group {
 fn goals_of(router: Router, leaving: [Member], rules: Rules) -> List<Goal> {
   var goals = List<Goal>()
   for at, member in router.family.members {
-    if member.is_returning or member.floor is none { continue }
-    stake = (router.targets[at].price - member.price).abs() * member.phones_at_stake
+    stake: Zloty = match member.state {
+      :in_stock(price, _, phones) => (router.targets[at].price - price).abs() * phones
+      :sold_out(_, _) => 0
+      :fixed(_) | :returning(_, _) => continue
+    }
+
     need: Need = if member.is_under_floor() {
       :under_floor
-    } else if not router.clashes(at).is_empty()
-        or leaving.any(one => one.clashes_with(member.product, member.price)) {
+    } else if not router.clashes(at).is_empty() or leaving.any(one => one.clashes_with(member)) {
       :out_of_order
     } else if stake > 0 and stake >= rules.min_stake {
       :off_target
@@ -130,7 +133,7 @@ fn Plan.add_mending(edit self, router: Router, goals: [Goal], leaving: [Member])
     // It may be out of order only with listings that are leaving.
     if goal.need is :out_of_order and router.clashes(goal.at).is_empty() {
       member = router.family.members[goal.at]
-      in_the_way = leaving.filter(one => one.clashes_with(member.product, member.price))
+      in_the_way = leaving.filter(one => one.clashes_with(member))
       groups.push(goal.met_by(in_the_way.map(one => take_off(one))))
       continue
     }
@@ -170,7 +173,7 @@ fn take_off(member: Member) -> Move {
 fn after_taking_off(family: Family, leaving: [Member], moves: List<Move>) -> List<Move> {
   in_the_way = leaving.filter(one => moves.any(move => {
     move.to is :on_sale(price)
-      and one.clashes_with(family.members[family.position_of(move.listing)].product, price)
+      and one.clashes_at(family.members[family.position_of(move.listing)].product, price)
   }))
 
   in_the_way.map(one => take_off(one)) + moves
@@ -193,5 +196,5 @@ fn Plan.add_leaving(edit self, families: [Family], leaving: [Member]) {
 }
 
 fn is_out_of_order(one: Member, others: [Member], except: Set<Text>) -> Bool {
-  others.any(other => other.clashes_with(one.product, one.price) and not except.has(other.id))
+  others.any(other => other.clashes_with(one) and not except.has(other.id))
 }

@@ -1,7 +1,10 @@
 import ./board { Board, Showing }
 import ./money { Amount, Terms }
 import ./rivals { Standing }
-import ./samples { Sketch, Step, Style, family_of, listed_at, member }
+import ./samples {
+  floor_of, is_returning, phones_of, at_price, fixed, price_of, returning, Sketch, Step, Style,
+  family_of, listed_at, member,
+}
 
 fn plan_for(take members: List<Member>, leaving: [Member] = [], rules: Rules = Rules {}) -> Plan {
   make([Family(members)], leaving, rules)
@@ -37,21 +40,20 @@ test "prices that begin back to front are mended without another wrong one" {
 }
 
 test "a change is worth an edit once enough money is at stake" {
-  near = member(:good, 1000, ann: 999)
-  expect plan_for([Member { ..near, phones_at_stake: 2 }]).groups.is_empty()
-  expect plan_for([Member { ..near, phones_at_stake: 3 }]).groups[0].stake == 6
+  expect plan_for([member(:good, 1000, ann: 999, phones: 2)]).groups.is_empty()
+  expect plan_for([member(:good, 1000, ann: 999, phones: 3)]).groups[0].stake == 6
 }
 
 test "mending comes first, and then the most money for each edit" {
   families = [
     Family([Member { ..member(:good, 1000, ann: 901), id: "100 in one edit" }]),
-    Family([Member { ..member(:good, 1000, ann: 961), id: "120 in one edit", phones_at_stake: 3 }]),
+    Family([Member { ..member(:good, 1000, ann: 961, phones: 3), id: "120 in one edit" }]),
     Family([
-      Member { ..member(:fair, 1000), phones_at_stake: 0 },
+      member(:fair, 1000, phones: 0),
       Member { ..member(:good, 1000, ann: 851), id: "150 in two edits" },
     ]),
     Family([
-      Member { ..member(:fair, 1001, ann: 981), phones_at_stake: 0 },
+      member(:fair, 1001, ann: 981, phones: 0),
       Member { ..member(:good, 1000, ann: 1001), id: "on target" },
     ]),
     Family([Member { ..member(:good, 499.99, ann: 501), id: "under its floor" }]),
@@ -61,18 +63,15 @@ test "mending comes first, and then the most money for each edit" {
 }
 
 test "a listing is stuck if its floor is above a better one that can't be edited" {
-  plan = plan_for([
-    Member { ..member(:fair, each(800, 900)), floor: 950 },
-    Member { ..member(:good, 900), floor: none },
-  ])
+  plan = plan_for([member(:fair, each(800, 900), floor: 950), fixed(member(:good, 900))])
   expect plan == Plan { groups: [], stuck: [("128-fair", :under_floor)] }
 }
 
 test "a listing is lifted over its floor even if a better one is stuck under its own" {
   plan = plan_for([
-    Member { ..member(:fair, 700), floor: 750 },
-    Member { ..member(:good, 800), floor: 950 },
-    Member { ..member(:like_new, 900), floor: none },
+    member(:fair, 700, floor: 750),
+    member(:good, 800, floor: 950),
+    fixed(member(:like_new, 900)),
   ])
   expect moves_for(plan, "128-fair") == ["128-fair 780.00"]
   expect plan.stuck == [("128-good", :under_floor)]
@@ -80,49 +79,45 @@ test "a listing is lifted over its floor even if a better one is stuck under its
 
 test "a listing is lifted past its target if a worse one is stuck above that" {
   plan = plan_for([
-    Member { ..member(:fair, 1000), floor: 800 },
-    Member { ..member(:good, 800, ann: 901), floor: 850 },
-    Member { ..member(:fair, 700, storage_gb: 256), floor: none },
+    member(:fair, 1000, floor: 800),
+    member(:good, 800, ann: 901, floor: 850),
+    fixed(member(:fair, 700, storage_gb: 256)),
   ])
   expect moves_for(plan, "128-good") == ["128-good 1000.00"]
 }
 
 test "a rise that makes room for a floor is mending, even if the target is out of reach" {
   plan = plan_for([
-    Member { ..member(:good, 500, storage_gb: 64), floor: 525 },
+    member(:good, 500, storage_gb: 64, floor: 525),
     member(:very_good, 500, storage_gb: 64),
-    Member { ..member(:fair, 625), floor: none },
+    fixed(member(:fair, 625)),
     member(:good, 525, storage_gb: 256),
-    Member { ..member(:very_good, 600, storage_gb: 256), floor: none },
+    fixed(member(:very_good, 600, storage_gb: 256)),
   ])
   expect plan.groups[0].need == :under_floor
   expect moves_for(plan, "64-good") == ["64-very_good 550.00", "64-good 525.00"]
 }
 
 test "the order is mended by a cut if there's no headroom to be had" {
-  plan = plan_for([
-    member(:fair, 1200),
-    member(:good, 800),
-    Member { ..member(:like_new, 900), floor: none },
-  ])
+  plan = plan_for([member(:fair, 1200), member(:good, 800), fixed(member(:like_new, 900))])
   expect moves_for(plan, "128-fair") == ["128-fair 800.00"] and plan.stuck.is_empty()
 }
 
 test "a listing leaves its target to mend the order, if the other one can't move" {
   plan = plan_for([
     member(:very_good, 600, ann: 601, storage_gb: 64),
-    Member { ..member(:fair, 750), floor: none },
+    fixed(member(:fair, 750)),
     member(:very_good, 550),
-    Member { ..member(:very_good, 700, storage_gb: 256), floor: none },
+    fixed(member(:very_good, 700, storage_gb: 256)),
   ])
   expect moves_for(plan, "64-very_good") == ["64-very_good 550.00"]
 }
 
 test "a sold-out listing goes up to its floor if mending the order needs the headroom" {
   plan = plan_for([
-    Member { ..member(:fair, 1100, ann: 951), floor: 950 },
+    member(:fair, 1100, ann: 951, floor: 950),
     member(:good, 900, ann: 971),
-    Member { ..member(:very_good, 1000), floor: 1200, phones_at_stake: 0 },
+    member(:very_good, 1000, floor: 1200, phones: 0),
     member(:like_new, 1150, ann: 1101),
   ])
   expect moves_for(plan, "128-fair")
@@ -162,11 +157,11 @@ test "taking off counts as mending a floor only if it's in the way" {
 test "a floor that's mended the long way still comes first, with any taking off that it needs" {
   plan = plan_for(
     [
-      Member { ..member(:fair, 700), floor: 890 },
+      member(:fair, 700, floor: 890),
       member(:good, 750),
-      Member { ..member(:fair, 1000, storage_gb: 256), floor: none },
+      fixed(member(:fair, 1000, storage_gb: 256)),
       member(:good, 895, storage_gb: 256),
-      Member { ..member(:like_new, 900, storage_gb: 256), floor: none },
+      fixed(member(:like_new, 900, storage_gb: 256)),
       member(:like_new, 950, storage_gb: 64),
     ],
     [member(:very_good, 800)],
@@ -183,17 +178,13 @@ test "a listing that's out of order only with one that's leaving is mended by ta
 }
 
 test "taking off mends the order with a listing that can't be edited, or is leaving too" {
-  (fair, good) = (member(:fair, 900), Member { ..member(:good, 800), floor: none })
+  (fair, good) = (member(:fair, 900), fixed(member(:good, 800)))
   expect ranked(plan_for([good], [fair])) == ["out_of_order: 128-fair off sale"]
   expect ranked(plan_for([], [fair, good]))
     == ["out_of_order: 128-fair off sale", "sold_out: 128-good off sale"]
 }
 
 // ## Bringing back
-
-fn returning(one: Member, floor: Amount = 500) -> Member {
-  Member { ..one, price: floor, floor, is_returning: true }
-}
 
 test "relatives that are in the way of a returning listing move first" {
   plan =
@@ -203,7 +194,7 @@ test "relatives that are in the way of a returning listing move first" {
 }
 
 test "a listing comes back at its floor, with its whole price at stake, however little that is" {
-  one = returning(Member { ..member(:good, 0), list_price: 1, phones_at_stake: 2 }, floor: 2)
+  one = returning(Member { ..member(:good, 0, floor: 2, phones: 2), list_price: 1 })
   expect ranked(plan_for([one])) == ["restocked: 128-good 2.00"]
   expect plan_for([one]).groups[0].stake == 4
 }
@@ -227,27 +218,27 @@ test "a listing whose target is out of reach comes back as near to it as it can"
   plan = plan_for([
     returning(member(:good, 0, storage_gb: 64)),
     member(:good, 600),
-    Member { ..member(:fair, 1000), floor: none },
-    Member { ..member(:good, 900, storage_gb: 256), floor: none },
+    fixed(member(:fair, 1000)),
+    fixed(member(:good, 900, storage_gb: 256)),
   ])
   expect moves_for(plan, "64-good") == ["64-good 600.00"]
 }
 
 test "a relative makes way for a returning listing even if its own target is out of reach" {
   plan = plan_for([
-    returning(member(:fair, 0, storage_gb: 64), floor: 525),
-    Member { ..member(:good, 575, storage_gb: 64), floor: none },
+    returning(member(:fair, 0, storage_gb: 64, floor: 525)),
+    fixed(member(:good, 575, storage_gb: 64)),
     member(:fair, 500),
     member(:good, 525),
-    Member { ..member(:very_good, 550), floor: none },
+    fixed(member(:very_good, 550)),
   ])
   expect moves_for(plan, "64-fair") == ["128-fair 525.00", "64-fair 525.00"]
 }
 
 test "a listing isn't said to be stuck off sale if it can come back once a relative is mended" {
   plan = plan_for([
-    Member { ..member(:good, 600, storage_gb: 64), floor: 525, phones_at_stake: 0 },
-    Member { ..member(:very_good, 500, storage_gb: 64), floor: none },
+    member(:good, 600, storage_gb: 64, floor: 525, phones: 0),
+    fixed(member(:very_good, 500, storage_gb: 64)),
     returning(member(:like_new, 0, ann: 575, storage_gb: 64)),
     member(:like_new, 575),
   ])
@@ -256,10 +247,10 @@ test "a listing isn't said to be stuck off sale if it can come back once a relat
 }
 
 test "no relative is moved for a listing that can't come back" {
-  others = [member(:good, 700, ann: 701), Member { ..member(:like_new, 800), floor: none }]
-  expect plan_for([returning(member(:fair, 0), floor: 800.01)] + others)
+  others = [member(:good, 700, ann: 701), fixed(member(:like_new, 800))]
+  expect plan_for([returning(member(:fair, 0, floor: 800.01))] + others)
     == Plan { groups: [], stuck: [("128-fair", :restocked)] }
-  expect moves_for(plan_for([returning(member(:fair, 0), floor: 800)] + others), "128-fair")
+  expect moves_for(plan_for([returning(member(:fair, 0, floor: 800))] + others), "128-fair")
     == ["128-good 800.00", "128-fair 800.00"]
 }
 
@@ -286,8 +277,8 @@ test "a listing that goes past its target is rounded up, over the worse one" {
 }
 
 test "a listing whose target is out of reach is rounded down, under the better one" {
-  fixed = Member { ..member(:like_new, 900), floor: none }
-  plan = plan_for([member(:fair, 1200), member(:good, 800), fixed], rules: nines)
+  uneditable = fixed(member(:like_new, 900))
+  plan = plan_for([member(:fair, 1200), member(:good, 800), uneditable], rules: nines)
   expect moves_for(plan, "128-fair") == ["128-fair 799.00"]
 }
 
@@ -295,33 +286,29 @@ test "no price goes past the largest amount to get over a worse one" {
   worse = member(:fair, 1_000_000)
   expect moves_for(plan_for([worse, member(:good, 800)], rules: nines), "128-fair")
     == ["128-fair 799.00"]
-  expect plan_for([Member { ..worse, floor: none }, member(:good, 800)], rules: nines)
+  expect plan_for([fixed(worse), member(:good, 800)], rules: nines)
     == Plan { groups: [], stuck: [("128-good", :out_of_order)] }
 }
 
 test "a listing is stuck if no price that ends in 9 covers its floor and keeps the order" {
-  fixed = Member { ..member(:good, 508.99), floor: none }
-  expect plan_for([member(:fair, 499), fixed], rules: nines)
+  uneditable = fixed(member(:good, 508.99))
+  expect plan_for([member(:fair, 499), uneditable], rules: nines)
     == Plan { groups: [], stuck: [("128-fair", :under_floor)] }
-  expect plan_for([returning(member(:fair, 0)), fixed], rules: nines)
+  expect plan_for([returning(member(:fair, 0)), uneditable], rules: nines)
     == Plan { groups: [], stuck: [("128-fair", :restocked)] }
 }
 
 test "a better listing makes room for a rounded floor, even if it's sold out or held by a pause" {
   offers: List<Standing> = [Standing { seller: "bot", price: 400, is_paused: true }]
   good = member(:good, 505)
-  better = if each(true, false) {
-    Member { ..good, offers }
-  } else {
-    Member { ..good, phones_at_stake: 0 }
-  }
+  better = if each(true, false) { Member { ..good, offers } } else { member(:good, 505, phones: 0) }
 
   plan = plan_for([listed_at(500, :fair, 499), better], rules: Rules { ..nines, grade_gap: 0 })
   expect moves_for(plan, "128-fair") == ["128-good 509.00", "128-fair 509.00"]
 }
 
 test "a sold-out listing goes up to its floor if only a rounded price needs the headroom" {
-  sold_out = Member { ..member(:very_good, 550), floor: 575, phones_at_stake: 0 }
+  sold_out = member(:very_good, 550, floor: 575, phones: 0)
   plan =
     plan_for([member(:fair, 550, ann: 510), member(:good, 500, ann: 530), sold_out], rules: nines)
   expect moves_for(plan, "128-fair")
@@ -333,9 +320,9 @@ test "a better listing makes room for a rounded price over one that's stuck out 
   plan = plan_for(
     [
       listed_at(500, :fair, 512),
-      Member { ..member(:good, 500), floor: none },
+      fixed(member(:good, 500)),
       if each(true, false) { returning(between) } else { between },
-      Member { ..member(:like_new, 512), phones_at_stake: 0 },
+      member(:like_new, 512, phones: 0),
     ],
     rules: Rules { ..nines, grade_gap: 0 },
   )
@@ -345,11 +332,11 @@ test "a better listing makes room for a rounded price over one that's stuck out 
 test "a listing comes back under a better one that has no rounded price to go to" {
   plan = plan_for(
     [
-      Member { ..member(:fair, 575, storage_gb: 64), floor: 550 },
+      member(:fair, 575, storage_gb: 64, floor: 550),
       returning(member(:very_good, 0, storage_gb: 64)),
-      Member { ..member(:fair, 600), floor: none },
+      fixed(member(:fair, 600)),
       member(:very_good, 575),
-      Member { ..member(:very_good, 600, storage_gb: 256), floor: none },
+      fixed(member(:very_good, 600, storage_gb: 256)),
     ],
     rules: nines,
   )
@@ -363,7 +350,7 @@ const no_fees = Terms { commission_percent: 0, fixed_fee: 0, min_margin: 0 }
 fn board_of(members: [Member]) -> Board {
   var board = Board()
   for one in members {
-    showing: Showing = if one.is_returning { :off_sale } else { :on_sale(one.price) }
+    showing: Showing = if one.price() is some(price) { :on_sale(price) } else { :off_sale }
     board.observe(one.id, one.product, showing, Moment.epoch())
   }
 
@@ -378,10 +365,9 @@ fn repriced(take members: List<Member>, rules: Rules = Rules {}) -> List<Member>
     expect not rules.end_in_9 or group.moves.all(one => one.to.describe().ends_with("9.00"))
     move = group.moves[0]
     edit moved = members.first_where(one => one.id == move.listing) else panic("it's a member")
-    floor = moved.floor else panic("a listing that can't be edited was moved")
-    expect board.begin_edit(move.listing, move.to, floor, no_fees) is not none
+    expect board.begin_edit(move.listing, move.to, floor_of(moved), no_fees) is not none
     board.end_edit(move.listing, :applied, Moment.epoch())
-    (moved.price, moved.is_returning) = (move.price(), false)
+    moved = at_price(moved, move.price())
     edits += 1
     expect edits <= 2 * members.size
   }
@@ -389,14 +375,12 @@ fn repriced(take members: List<Member>, rules: Rules = Rules {}) -> List<Member>
   members
 }
 
-fn Member.sells_at_a_loss(self) -> Bool {
-  @phones_at_stake > 0 and @floor is some(floor) and @price < floor
-}
+fn Member.sells_at_a_loss(self) -> Bool { phones_of(self) > 0 and price_of(self) < floor_of(self) }
 
 fn Member.is_out_of_order(self, members: [Member]) -> Bool {
   members.any(other => {
-    (@product.is_below(other.product) and @price > other.price)
-      or (other.product.is_below(@product) and other.price > @price)
+    (@product.is_below(other.product) and price_of(self) > price_of(other))
+      or (other.product.is_below(@product) and price_of(other) > price_of(self))
   })
 }
 
@@ -417,7 +401,7 @@ test "from any prices, the board allows each move, and the plans come to an end"
 // any in their range that has that ending.
 fn telling_prices(members: [Member], style: Style) -> List<Amount> {
   if style.end_in_9 { return List.filled_by(200, tens => Amount(499 + 10 * tens)) }
-  (members.map(one => one.price) + members.filter_map(one => one.floor)).sorted()
+  (members.filter_map(one => one.price()) + members.filter_map(one => one.floor())).sorted()
 }
 
 test "nothing is left wrong that one allowed edit would mend, or that the seller isn't told of" (
@@ -428,7 +412,7 @@ test "nothing is left wrong that one allowed edit would mend, or that the seller
   var board = board_of(members)
   stuck = plan_for(members, rules: style.rules()).stuck.map(one => one.0)
   for one in members {
-    floor = one.floor else continue
+    floor = one.floor() else continue
     is_wrong = one.sells_at_a_loss() or one.is_out_of_order(members)
     expect stuck.has(one.id) == is_wrong
     if not is_wrong { continue }
@@ -443,15 +427,17 @@ test "from prices in order, a phone stays under its floor only if no series of r
 ) {
   style = each(Style.all)
   var members = family_of(sketches, style).members
-  prices = members.map(one => one.price).sorted()
-  for at, edit one in members { one.price = prices[at] }
+  prices = members.map(one => price_of(one)).sorted()
+  for at, edit one in members { one = at_price(one, prices[at]) }
 
   // The best first, each goes as high as it's allowed to.
   var highest = copy members
   for at, one in reverse members {
     above = highest.filter(other => one.product.is_below(other.product))
-    ceiling = style.rules().round_down(above.map(other => other.price).min() else 5000)
-    if one.floor is some(floor) and floor <= ceiling { highest[at].price = max(one.price, ceiling) }
+    ceiling = style.rules().round_down(above.map(other => price_of(other)).min() else 5000)
+    if one.floor() is some(floor) and floor <= ceiling {
+      highest[at] = at_price(one, max(price_of(one), ceiling))
+    }
   }
 
   expect repriced(members, style.rules()).map(one => one.sells_at_a_loss())
@@ -468,11 +454,10 @@ test "a phone ends above its list price only as far as its floor or a worse one'
 
   members = repriced(opening, Rules { grade_gap: 0, storage_gap: 0, min_stake: 0 })
   for one in members {
-    if one.phones_at_stake == 0 or one.price <= one.list_price or one.price == one.floor {
-      continue
-    }
+    :in_stock(price, floor, _) = one.state else continue
+    if price <= one.list_price or price == floor { continue }
 
-    expect members.any(worse => worse.product.is_below(one.product) and worse.price == one.price)
+    expect members.any(worse => worse.product.is_below(one.product) and worse.price() == price)
   }
 }
 
@@ -484,12 +469,13 @@ fn with_returning(
   style: Style,
 ) -> List<Member> {
   back = family_of(restocked, style).members
-    .filter_map(one => returning(Member { ..one, phones_at_stake: 1 }, try one.floor))
+    .filter(one => one.state is not :fixed(_))
+    .map(one => returning(one))
   var members =
     family_of(staying, style).members.filter(one => back.all(other => other.id != one.id))
-  prices = members.map(one => one.price).sorted()
+  prices = members.map(one => price_of(one)).sorted()
   if is_in_order {
-    for at, edit one in members { one.price = prices[at] }
+    for at, edit one in members { one = at_price(one, prices[at]) }
   }
 
   Family(members + back).members
@@ -498,7 +484,7 @@ fn with_returning(
 // Makes the first of these edits that the board allows.
 fn Board.try_prices(edit self, one: Member, prices: [Amount]) -> Bool {
   for price in prices {
-    if @begin_edit(one.id, :on_sale(price), one.floor, no_fees) is not none {
+    if @begin_edit(one.id, :on_sale(price), one.floor(), no_fees) is not none {
       @end_edit(one.id, :applied, Moment.epoch())
       return true
     }
@@ -532,8 +518,8 @@ test "a listing stays off sale only with a warning, and if its relatives can't m
   stuck = plan_for(members, rules: style.rules()).stuck
   prices = telling_prices(members, style)
   for one in members {
-    expect stuck.has((one.id, :restocked)) == one.is_returning
-    if not one.is_returning { continue }
+    expect stuck.has((one.id, :restocked)) == is_returning(one)
+    if not is_returning(one) { continue }
     var board = board_of(members)
     expect not board.try_hard(one, members, prices)
   }
@@ -550,18 +536,16 @@ fn beyond_help(take members: List<Member>, style: Style) -> List<Text> {
   }
 
   for edit one in members {
-    if board.slots[one.id].confirmed is :on_sale(price) {
-      (one.price, one.is_returning) = (price, false)
-    }
+    if board.slots[one.id].confirmed is :on_sale(price) { one = at_price(one, price) }
   }
 
   left_wrong(members)
 }
 
 fn left_wrong(members: [Member]) -> List<Text> {
-  on_sale = members.filter(one => not one.is_returning)
+  on_sale = members.filter(one => not is_returning(one))
   members
-    .filter(one => one.is_returning or one.sells_at_a_loss() or one.is_out_of_order(on_sale))
+    .filter(one => is_returning(one) or one.sells_at_a_loss() or one.is_out_of_order(on_sale))
     .map(one => one.id)
 }
 
@@ -598,9 +582,9 @@ test "listings that can't come back make no difference to the others" (
   style = each(Style.all)
   opening = with_returning(staying, restocked, is_in_order: true, style: style)
   members = repriced(opening, style.rules())
-  stranded = members.filter(one => one.is_returning)
+  stranded = members.filter(one => is_returning(one))
   expect repriced(opening.filter(one => not stranded.has(one)), style.rules())
-    == members.filter(one => not one.is_returning)
+    == members.filter(one => not is_returning(one))
 }
 
 test "listings come back at the targets that they'd have had on sale" (
@@ -611,8 +595,8 @@ test "listings come back at the targets that they'd have had on sale" (
   can_move = staying.filter(sketch => sketch.floor is not none and not sketch.is_sold_out)
   style = each(Style.all)
   opening = with_returning(can_move, restocked, is_in_order: false, style: style)
-  on_sale = opening.map(one => Member { ..one, price: old_price, is_returning: false })
-  expect repriced(opening, Rules { ..style.rules(), min_stake: 0 }).map(one => Zloty(one.price))
+  on_sale = opening.map(one => at_price(one, old_price))
+  expect repriced(opening, Rules { ..style.rules(), min_stake: 0 }).map(one => Zloty(price_of(one)))
     == targets_for(Family(on_sale), style.rules()).map(target => target.price)
 }
 
@@ -642,12 +626,12 @@ test "each move's reason is true of its price" (sketches: List<Sketch>) {
       :undercut(seller, price) =>
         moved.offers.has(Standing { seller, price }) and move.price() == rules.round_down(price - 1)
       :list_price => move.price() == rules.round_down(moved.list_price)
-      :floor => move.price() == moved.floor.map(floor => rules.round_up(floor))
+      :floor => move.price() == moved.floor().map(floor => rules.round_up(floor))
       :stay_above(worse) => by_id[worse].product.is_below(moved.product)
       :stay_below(better) => moved.product.is_below(by_id[better].product)
       :contest_paused(_) | :sold_out => false
       // It's on its way back from making room.
-      :unchanged => move.price() == rules.round_up(moved.price)
+      :unchanged => move.price() == rules.round_up(price_of(moved))
     }
   }
 }

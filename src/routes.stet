@@ -19,8 +19,7 @@ pub type Router {
 }
 
 pub fn Router.new(family: Family, targets: [Target], rules: Rules) -> Router {
-  prices = family.members.map(member => if member.is_returning { none } else { member.price })
-  Router { family, targets, rules, prices }
+  Router { family, targets, rules, prices: family.members.map(member => member.price()) }
 }
 
 // ## Which ways are tried, and in what order
@@ -77,7 +76,7 @@ pub fn Router.last_resort(self, goal: Int) -> List<Move>? { @untangle(goal, @tar
 // Returns no moves if it's there already, and none if one of those targets can't be sent.
 fn Router.to_target(self, goal: Int) -> List<Move>? {
   target = @targets[goal].price
-  if target < try @family.members[goal].floor { return none }
+  if target < try @family.members[goal].floor() { return none }
   if @prices[goal] == target { return [] }
 
   var so_far = copy self, moves = List<Move>()
@@ -107,7 +106,7 @@ fn Router.next_step(self, goal: Int) -> (Int, Target)? {
 
     // A target that isn't rounded is a price that the listing had, and can't be sent back to.
     step.price = @rules.round_up(step.price)
-    if step.price < try @family.members[at].floor or step.price > max_amount { return none }
+    if step.price < try @family.members[at].floor() or step.price > max_amount { return none }
     if @family.above(at).last_where(i => @is_under(i, step.price)) is some(better) {
       (at, is_making_headroom) = (better, true)
     } else if @family.below(at).first_where(i => @is_over(i, step.price)) is some(worse) {
@@ -136,7 +135,7 @@ fn Router.coming_cut(self, at: Int) -> ComingCut? {
 fn Router.near_target(self, at: Int) -> Move? { @move(at, try @nearest_price(at, @targets[at])) }
 
 fn Router.nearest_price(self, at: Int, wanted: Target, ignoring: Set<Int> = Set()) -> Target? {
-  floor = try @family.members[at].floor
+  floor = try @family.members[at].floor()
   var step = wanted, ceiling = max_amount
   for i in @family.above(at) {
     if @prices[i] is some(price) and not ignoring.has(i) {
@@ -177,7 +176,7 @@ fn Router.near_target_after(
 // The better ones that are under this one's floor rise to their targets first. They may only be off
 // target, but their edits are part of the mending.
 fn Router.after_lifting(self, goal: Int) -> List<Move>? {
-  floor = @rules.round_up(try @family.members[goal].floor)
+  floor = @rules.round_up(try @family.members[goal].floor())
   @near_target_after(goal, @family.above(goal), (so_far, better) => {
     if so_far.is_under(better, floor) { so_far.to_target(better) } else { [] }
   })
@@ -250,7 +249,7 @@ fn Router.movable(self, held: Set<Int> = Set()) -> Set<Int> {
 // The nearest price to `wanted` that those in `can_move` could all get out of the way of.
 fn Router.price_to_clear_for(self, goal: Int, take wanted: Target, can_move: Set<Int>) -> Zloty? {
   for i in @family.below(goal) {
-    if @prices[i] is some(price) and @family.members[i].floor is some(floor) {
+    if @prices[i] is some(price) and @family.members[i].floor() is some(floor) {
       wanted.at_least(@rules.round_up(min(floor, price)), :stay_above(@id(i)))
     }
   }
@@ -261,7 +260,7 @@ fn Router.price_to_clear_for(self, goal: Int, take wanted: Target, can_move: Set
 // Whether it's off sale, under its floor or out of order, even if it's sold out.
 fn Router.is_tangled(self, at: Int) -> Bool {
   price = @prices[at] else return true
-  (@family.members[at].floor is some(floor) and price < floor) or not @clashes(at).is_empty()
+  (@family.members[at].floor() is some(floor) and price < floor) or not @clashes(at).is_empty()
 }
 
 // ## The prices so far

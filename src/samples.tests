@@ -5,20 +5,20 @@ import ./product { Gigabytes, Grade, Product }
 import ./rivals { Standing }
 import ./targets { Rules }
 
-// A listing with one phone, and perhaps an offer from a competitor called ann.
+// A listing that's on sale, perhaps with an offer from a competitor called ann.
 pub fn member(
   grade: Grade,
   price: Amount,
   ann: Amount? = none,
   storage_gb: Gigabytes = 128,
+  floor: Amount = 500,
+  phones: Int = 1,
 ) -> Member {
   Member {
     id: "{storage_gb}-{grade.name}",
     product: Product("Pixel 8", storage_gb, grade),
-    price,
-    floor: 500,
+    state: if phones == 0 { :sold_out(price, floor) } else { :in_stock(price, floor, phones) },
     list_price: 2000,
-    phones_at_stake: 1,
     offers: if ann is some(offer) { [Standing { seller: "ann", price: offer }] } else { [] },
   }
 }
@@ -27,6 +27,33 @@ pub fn member(
 pub fn listed_at(list_price: Amount, grade: Grade, price: Amount) -> Member {
   Member { ..member(grade, price), list_price }
 }
+
+pub fn fixed(one: Member) -> Member { Member { ..one, state: :fixed(price_of(one)) } }
+
+pub fn returning(one: Member) -> Member {
+  Member { ..one, state: :returning(floor_of(one), max(phones_of(one), 1)) }
+}
+
+// The same listing, once it's on sale at this price.
+pub fn at_price(one: Member, price: Amount) -> Member {
+  Member {
+    ..one,
+    state: match one.state {
+      :in_stock(_, floor, phones) | :returning(floor, phones) => :in_stock(price, floor, phones)
+      :sold_out(_, floor) => :sold_out(price, floor)
+      :fixed(_) => :fixed(price)
+    },
+  }
+}
+
+pub fn price_of(one: Member) -> Amount { one.price() else panic("{one.id} is off sale") }
+pub fn floor_of(one: Member) -> Amount { one.floor() else panic("{one.id} can't be edited") }
+
+pub fn phones_of(one: Member) -> Int {
+  if one.state is :in_stock(_, _, phones) | :returning(_, phones) { phones } else { 0 }
+}
+
+pub fn is_returning(one: Member) -> Bool { one.state is :returning(_, _) }
 
 // Few values are used, so that ties and clashes are common.
 pub type Step = Int where 0 <= it <= 12
@@ -48,14 +75,15 @@ pub fn Style.price_of(self, step: Step) -> Amount { Amount(500 + @spacing * step
 // Up to three sizes in four grades, at any prices.
 pub fn family_of(sketches: [Sketch], style: Style = :unrounded) -> Family {
   by_slot = Map.of(sketches, sketch => (sketch.slot, sketch))
-  Family(by_slot.map((slot, sketch) => Member {
-    ..member(
+  Family(by_slot.map((slot, sketch) => {
+    one = member(
       Grade.all[slot % 4],
       style.price_of(sketch.price),
       sketch.offer.map(step => style.price_of(step)),
       64 << (slot / 4),
-    ),
-    floor: sketch.floor.map(step => style.price_of(step)),
-    phones_at_stake: if sketch.is_sold_out { 0 } else { 1 },
+      style.price_of(sketch.floor else 0),
+      if sketch.is_sold_out { 0 } else { 1 },
+    )
+    if sketch.floor is none { fixed(one) } else { one }
   }))
 }

@@ -33,20 +33,21 @@ pub fn Rules.round_up(self, price: Zloty) -> Zloty {
 
 // Whether it would keep the price that it has, whatever that ends in.
 fn stays_put(member: Member) -> Bool {
-  is_held = not member.is_returning and member.offers.any(offer => offer.is_paused)
-  member.floor is none or member.phones_at_stake == 0 or is_held
+  match member.state {
+    :in_stock(_, _, _) => member.offers.any(offer => offer.is_paused)
+    :sold_out(_, _) | :fixed(_) => true
+    :returning(_, _) => false
+  }
 }
 
 // Rounds a target down, or up if it would then be under `least`.
 fn rounded(member: Member, take target: Target, least: Target, rules: Rules) -> Target {
-  if not (stays_put(member) and target.price == member.price) {
+  may_stay = stays_put(member)
+  if not (may_stay and member.price() == target.price) {
     target.price = rules.round_down(target.price)
   }
 
-  target.at_least(
-    if stays_put(member) { least.price } else { rules.round_up(least.price) },
-    least.reason,
-  )
+  target.at_least(if may_stay { least.price } else { rules.round_up(least.price) }, least.reason)
   target
 }
 
@@ -96,16 +97,17 @@ fn Rules.gap(self, worse: Member, better: Member) -> Zloty {
 fn own_minimums(family: Family) -> List<Target> {
   var minimums = List<Target>()
   for at, member in family.members {
-    var least = Target { price: member.price, reason: :unchanged }
-    if member.floor is some(floor) {
-      can_stay = member.phones_at_stake == 0
-        and member.price < floor
-        and family.below(at)
-          .all(i => max(minimums[i].price, family.members[i].price) <= member.price)
-      if not can_stay { least = Target { price: floor, reason: :floor } }
-    }
-
-    minimums.push(least)
+    minimums.push(match member.state {
+      :fixed(price) => Target { price, reason: :unchanged }
+      :sold_out(price, floor)
+        if price < floor and family.below(at).all(i => {
+          minimums[i].price <= price and not family.members[i].clashes_with(member)
+        }) => Target { price, reason: :unchanged }
+      :in_stock(_, floor, _) | :sold_out(_, floor) | :returning(floor, _) => Target {
+        price: floor,
+        reason: :floor,
+      }
+    })
   }
 
   minimums
@@ -115,7 +117,7 @@ fn own_minimums(family: Family) -> List<Target> {
 fn lowest_prices(family: Family, rules: Rules) -> List<Target> {
   var lowest = own_minimums(family)
   for at, member in family.members {
-    if member.floor is none { continue }
+    if member.state is :fixed(_) { continue }
     var least = lowest[at]
     for i in family.below(at) {
       worse = family.members[i]
@@ -130,60 +132,70 @@ fn lowest_prices(family: Family, rules: Rules) -> List<Target> {
 
 // Whether two worse ones are out of order, and the first rounded price that's over both of theirs
 // is over this one's too.
-fn blocks_mending(family: Family, at: Int, rules: Rules) -> Bool {
-  worse = family.below(at).map(i => family.members[i]).filter(one => not one.is_returning)
-  worse.any(one => {
-    rules.round_up(one.price) > family.members[at].price
-      and worse.any(other => other.clashes_with(one.product, one.price))
+fn blocks_mending(family: Family, at: Int, price: Amount, rules: Rules) -> Bool {
+  worse = family.below(at)
+  worse.any(i => {
+    one = family.members[i]
+    one.price() is some(theirs)
+      and rules.round_up(theirs) > price
+      and worse.any(other => family.members[other].clashes_with(one))
   })
 }
 
-// The positions of the members that are stuck at their prices. Those are the ones that can't be
-// edited, and any that those leave no rounded price for.
-fn pinned_in(family: Family, rules: Rules) -> Set<Int> {
-  var pinned = Set<Int>()
+// The positions and prices of the members that are stuck. Those are the ones that can't be edited,
+// and any that those leave no rounded price for.
+fn pinned_in(family: Family, rules: Rules) -> Map<Int, Amount> {
+  var pinned = Map<Int, Amount>()
   loop {
     known = pinned.size
     for at, member in family.members {
-      if not member.is_returning and not can_move(family, at, pinned, rules) { pinned.add(at) }
+      if member.price() is some(price) and not can_move(family, at, pinned, rules) {
+        pinned[at] = price
+      }
     }
 
     if pinned.size == known { return pinned }
   }
 }
 
-fn can_move(family: Family, at: Int, pinned: Set<Int>, rules: Rules) -> Bool {
-  var least = family.members[at].floor else return false
+fn can_move(family: Family, at: Int, pinned: Map<Int, Amount>, rules: Rules) -> Bool {
+  var least = family.members[at].floor() else return false
   if pinned.is_empty() { return true }
   for i in family.below(at) {
-    if pinned.has(i) { least = max(least, family.members[i].price) }
+    if pinned.get(i) is some(price) { least = max(least, price) }
   }
 
-  family.above(at).all(i => not pinned.has(i) or rules.round_up(least) <= family.members[i].price)
+  not family.above(at).any(i => pinned.get(i) is some(price) and price < rules.round_up(least))
 }
 
 // The least that each member can end up at without breaking a floor or the order. That's a rounded
 // price, unless it's the one that the member has already.
-fn rounded_minimums(family: Family, pinned: Set<Int>, rules: Rules) -> List<Target> {
+fn rounded_minimums(family: Family, pinned: Map<Int, Amount>, rules: Rules) -> List<Target> {
   var minimums = own_minimums(family)
   for at, member in family.members {
-    floor = member.floor else continue
+    if member.state is :fixed(_) { continue }
     var least = minimums[at]
     for i in family.below(at) {
       worse = family.members[i]
       least.at_least(minimums[i].price, :stay_above(worse.id))
-      if pinned.has(i) and (member.is_returning or member.price < worse.price) {
-        least.at_least(worse.price, :stay_above(worse.id))
+      if pinned.get(i) is some(price)
+          and (member.state is :returning(_, _) or member.clashes_with(worse)) {
+        least.at_least(price, :stay_above(worse.id))
       }
     }
 
-    if least.price < floor and (least.price > member.price or blocks_mending(family, at, rules)) {
-      least = Target { price: floor, reason: :floor }
+    if member.state is :sold_out(price, floor)
+        and (least.price > price or blocks_mending(family, at, price, rules)) {
+      least.at_least(floor, :floor)
     }
 
-    can_stay = least.price <= member.price and not member.is_returning
-    least.price = rules.round_up(least.price)
-    if can_stay { least.price = min(least.price, member.price) }
+    sendable = rules.round_up(least.price)
+    least.price = if member.price() is some(price) and least.price <= price {
+      min(sendable, price)
+    } else {
+      sendable
+    }
+
     minimums[at] = least
   }
 
@@ -193,14 +205,15 @@ fn rounded_minimums(family: Family, pinned: Set<Int>, rules: Rules) -> List<Targ
 // An offer under `lowest` is ignored, since going part of the way would only give up margin.
 fn competitive_price(member: Member, lowest: Zloty, rules: Rules) -> Target {
   // A paused seller is never followed: a cut is to the list price, or to beat someone else.
-  claim result.price >= min(member.price, member.list_price) or any offer in member.offers {
-    not offer.is_paused and result.price == offer.price - rules.undercut
-  }
+  claim result.price >= min(member.price() else member.list_price, member.list_price)
+    or any offer in member.offers {
+      not offer.is_paused and result.price == offer.price - rules.undercut
+    }
 
   var target = Target { price: member.list_price, reason: :list_price }
   for offer in member.offers {
     if offer.is_paused {
-      if not member.is_returning { target.at_most(member.price, :contest_paused(offer.seller)) }
+      if member.price() is some(price) { target.at_most(price, :contest_paused(offer.seller)) }
     } else if offer.price >= lowest {
       target.at_most(
         offer.price - rules.undercut,
@@ -217,22 +230,28 @@ fn competitive_price(member: Member, lowest: Zloty, rules: Rules) -> Target {
 fn wishes(family: Family, lowest: [Target], minimums: [Target], rules: Rules) -> List<Target> {
   var wishes = List<Target>()
   for at, member in family.members {
-    var wish = Target { price: member.price, reason: :unchanged }
-    if member.floor is not none and member.phones_at_stake > 0 {
-      // An offer counts only if it leaves room for the gaps, and for a price that may be sent.
-      least_offer = max(lowest[at].price, rules.round_up(minimums[at].price))
-      wish = competitive_price(member, least_offer, rules)
-    } else if member.floor is some(floor) {
-      for i in family.below(at) {
-        worse = family.members[i]
-        asked = rounded(worse, wishes[i], minimums[i], rules).price
-        wish.at_least(asked + rules.gap(worse, member), :stay_above(worse.id))
+    var wish = match member.state {
+      :in_stock(_, _, _) | :returning(_, _) => {
+        // An offer counts only if it leaves room for the gaps, and for a price that may be sent.
+        least_offer = max(lowest[at].price, rules.round_up(minimums[at].price))
+        competitive_price(member, least_offer, rules)
       }
+      :sold_out(price, floor) => {
+        var room = Target { price, reason: :unchanged }
+        for i in family.below(at) {
+          worse = family.members[i]
+          asked = rounded(worse, wishes[i], minimums[i], rules).price
+          room.at_least(asked + rules.gap(worse, member), :stay_above(worse.id))
+        }
 
-      if wish.price > member.price {
-        wish.at_least(floor, :floor)
-        wish.price = rules.round_up(wish.price)
+        if room.price > price {
+          room.at_least(floor, :floor)
+          room.price = rules.round_up(room.price)
+        }
+
+        room
       }
+      :fixed(price) => Target { price, reason: :unchanged }
     }
 
     wish.at_least(lowest[at].price, lowest[at].reason)
@@ -248,11 +267,11 @@ fn wishes(family: Family, lowest: [Target], minimums: [Target], rules: Rules) ->
 // staying put.
 pub fn targets_for(family: Family, rules: Rules) -> List<Target> {
   lowest = lowest_prices(family, rules)
-  pinned = if rules.end_in_9 { pinned_in(family, rules) } else { Set<Int>() }
+  pinned = if rules.end_in_9 { pinned_in(family, rules) } else { Map<Int, Amount>() }
   minimums = if rules.end_in_9 { rounded_minimums(family, pinned, rules) } else { copy lowest }
   var targets = wishes(family, lowest, minimums, rules)
   for at, member in reverse family.members {
-    floor = member.floor else continue
+    floor = member.floor() else continue
     var target = targets[at]
     above = family.above(at)
     for i in above {
@@ -282,7 +301,9 @@ pub fn targets_for(family: Family, rules: Rules) -> List<Target> {
 
     // If it can't be sent its target it stays where it is, and the worse ones have to fit under
     // that.
-    if target.price < floor or pinned.has(at) { target.at_most(member.price, :unchanged) }
+    if member.price() is some(price) and (target.price < floor or pinned.has(at)) {
+      target.at_most(price, :unchanged)
+    }
 
     if target.price > max_amount { target.price = rules.round_down(max_amount) }
     targets[at] = target

@@ -1,5 +1,7 @@
 import ./rivals { Standing }
-import ./samples { Sketch, Style, family_of, listed_at, member }
+import ./samples {
+  at_price, fixed, price_of, returning, Sketch, Style, family_of, listed_at, member,
+}
 
 fn explained(take members: List<Member>, rules: Rules = Rules {}) -> List<Text> {
   targets_for(Family(members), rules).map(target => "{target.price} {target.reason.explain()}")
@@ -25,7 +27,7 @@ test "a target is between the floor and the list price, and the floor comes firs
   expect prices([member(:good, 900, ann: 499.99)]) == [2000]
   expect targets_for(Family([member(:good, 900, ann: 500.5)]), Rules {})
     == [Target { price: 500, reason: :floor }]
-  expect prices([Member { ..member(:good, 900), floor: 2100 }]) == [2100]
+  expect prices([member(:good, 900, floor: 2100)]) == [2100]
 }
 
 test "a paused rival isn't followed, but others still are" {
@@ -53,41 +55,41 @@ test "a better phone's competition pulls the worse ones down" {
 }
 
 test "a worse phone's floor pushes the better ones up" {
-  dear = Member { ..member(:fair, 900), floor: 1000 }
+  dear = member(:fair, 900, floor: 1000)
   expect explained([dear, member(:good, 950, ann: 1020.5)])[1] == "1020.00 to stay above 128-fair"
 }
 
 test "a listing that's sold out makes room, and pulls nothing down" {
-  sold_out = Member { ..member(:good, 900, ann: 600), phones_at_stake: 0 }
+  sold_out = member(:good, 900, ann: 600, phones: 0)
   expect prices([member(:fair, 800, ann: 801), sold_out]) == [800, 900]
   expect prices([member(:fair, 800, ann: 1001), sold_out]) == [1000, 1020]
 }
 
 test "the cost of a phone that's gone doesn't lift the better ones, while its listing stays put" {
-  sold_out = Member { ..member(:fair, 1000), floor: 1700, phones_at_stake: 0 }
+  sold_out = member(:fair, 1000, floor: 1700, phones: 0)
   expect explained([sold_out, member(:good, 1300, ann: 1250)])
     == ["1000.00 no reason to change", "1249.00 to beat ann at 1250.00"]
 }
 
 test "a sold-out listing that's under its floor goes all the way up to it to make room" {
-  sold_out = Member { ..member(:good, 1000), floor: 1700, phones_at_stake: 0 }
+  sold_out = member(:good, 1000, floor: 1700, phones: 0)
   best = member(:like_new, 1300, ann: 1251)
   expect prices([member(:fair, 900, ann: 1101), sold_out]) == [1100, 1700]
   expect prices([member(:fair, 900, ann: 1101), sold_out, best]) == [980, 1000, 1250]
-  expect prices([Member { ..member(:fair, 900, ann: 1101), floor: 1001 }, sold_out, best])
-    == [1100, 1700, 2000]
+  expect prices([member(:fair, 900, ann: 1101, floor: 1001), sold_out, best]) == [1100, 1700, 2000]
 }
 
 test "an offer that's out of reach once a sold-out listing has made room isn't chased before" {
-  sold_out = Member { ..member(:fair, each(500, 534)), floor: 525, phones_at_stake: 0 }
+  sold_out = member(:fair, each(500, 534), floor: 525, phones: 0)
   best = member(:very_good, 700, ann: 625, storage_gb: 256)
   expect prices([member(:fair, 500, storage_gb: 64), sold_out, best]) == [1860, 1910, 2000]
 }
 
 test "the others fit around a listing that can't be edited, if need be with no gap" {
-  fixed = Member { ..member(:good, 900), floor: none }
-  expect prices([member(:fair, 800), fixed, member(:very_good, 950, ann: 920)]) == [880, 900, 920]
-  expect prices([Member { ..member(:fair, 800), floor: 900 }, fixed]) == [900, 900]
+  uneditable = fixed(member(:good, 900))
+  expect prices([member(:fair, 800), uneditable, member(:very_good, 950, ann: 920)])
+    == [880, 900, 920]
+  expect prices([member(:fair, 800, floor: 900), uneditable]) == [900, 900]
 }
 
 test "targets cover their floors and keep the gaps, and are stable once reached" (
@@ -97,8 +99,8 @@ test "targets cover their floors and keep the gaps, and are stable once reached"
   targets = targets_for(family, Rules {})
   var reached = List<Member>(), staying = List<Int>()
   for i, one in family.members {
-    if one.floor is some(floor) and targets[i].price < floor {
-      expect one.phones_at_stake == 0 and targets[i].price == one.price
+    if one.floor() is some(floor) and targets[i].price < floor {
+      expect one.state is :sold_out(price, _) and targets[i].price == price
       staying.push(i)
     }
   }
@@ -112,7 +114,7 @@ test "targets cover their floors and keep the gaps, and are stable once reached"
       expect targets[i].price + (if is_squeezed { 0 } else { 20 }) <= targets[j].price
     }
 
-    reached.push(Member { ..one, price: targets[i].price })
+    reached.push(at_price(one, targets[i].price))
   }
 
   expect prices(reached) == targets.map(target => target.price)
@@ -151,28 +153,28 @@ test "a target is rounded up if it would go under its floor, or under 9" {
     member(:good, 900, ann: 509.99),
   )
   expect targets_for(Family([low]), nines) == [Target { price: 509, reason: :floor }]
-  expect prices([Member { ..member(:good, 900), floor: 2109 }], nines) == [2109]
-  expect prices([Member { ..member(:good, 900), floor: 2109.01 }], nines) == [2119]
-  expect prices([Member { ..member(:good, 900), floor: 0, list_price: each(0, 8.99) }], nines)
+  expect prices([member(:good, 900, floor: 2109)], nines) == [2109]
+  expect prices([member(:good, 900, floor: 2109.01)], nines) == [2119]
+  expect prices([Member { ..member(:good, 900, floor: 0), list_price: each(0, 8.99) }], nines)
     == [9]
 }
 
 test "a target is rounded up if it would go under a worse phone, but not to keep a gap" {
-  fixed = Member { ..member(:fair, 754), floor: none }
-  expect explained([fixed, member(:good, 900, ann: 759)], Rules { ..nines, grade_gap: 0 })[1]
+  uneditable = fixed(member(:fair, 754))
+  expect explained([uneditable, member(:good, 900, ann: 759)], Rules { ..nines, grade_gap: 0 })[1]
     == "759.00 to stay above 128-fair"
-  expect prices([fixed, member(:good, 900, ann: 776)], nines) == [754, 769]
+  expect prices([uneditable, member(:good, 900, ann: 776)], nines) == [754, 769]
   expect prices([member(:fair, 900), member(:good, 950, ann: 525)], nines) == [509, 519]
 }
 
 test "a listing stays where it is if no price that ends in 9 fits" {
-  fixed = Member { ..member(:good, 505), floor: none }
-  expect explained([member(:fair, each(500, 503, 505)), fixed], nines)[0]
+  uneditable = fixed(member(:good, 505))
+  expect explained([member(:fair, each(500, 503, 505)), uneditable], nines)[0]
     .ends_with("no reason to change")
 }
 
 test "no target is rounded up past the largest amount" {
-  dear = Member { ..member(:fair, 900), floor: 999_990 }
+  dear = member(:fair, 900, floor: 999_990)
   expect prices([dear, member(:good, 950)], nines) == [999_999, 999_999]
 }
 
@@ -181,23 +183,22 @@ test "a listing that's held by a pause isn't moved for its ending" {
   bot = Standing { seller: "bot", price: 502, is_paused: true }
   held = Member { ..member(:good, price), offers: [bot] }
   expect explained([held], nines) == ["{price} held while the contest with bot is paused"]
-  expect prices([held, Member { ..member(:very_good, 900), phones_at_stake: 0 }], nines)[0] == price
+  expect prices([held, member(:very_good, 900, phones: 0)], nines)[0] == price
 }
 
 test "a sold-out listing keeps its ending, or is rounded up to make room" {
   rules = Rules { ..nines, grade_gap: 25 }
-  sold_out = Member { ..member(:good, 900), phones_at_stake: 0 }
+  sold_out = member(:good, 900, phones: 0)
   expect prices([member(:fair, 800, ann: 801), sold_out], rules) == [799, 900]
   expect prices([member(:fair, 800, ann: 1001), sold_out], rules) == [999, 1029]
-  expect prices([member(:fair, 800, ann: 1001), Member { ..sold_out, floor: 1700 }], rules)
+  expect prices([member(:fair, 800, ann: 1001), member(:good, 900, floor: 1700, phones: 0)], rules)
     == [999, 1709]
-  expect prices([Member { ..member(:fair, 800, ann: 929), floor: 925 }, sold_out], rules)
-    == [929, 959]
+  expect prices([member(:fair, 800, ann: 929, floor: 925), sold_out], rules) == [929, 959]
 }
 
 test "a sold-out listing under its floor makes way only if a worse one can't be left under it" {
   rules = Rules { ..nines, grade_gap: 0 }
-  sold_out = Member { ..member(:good, 505), floor: 600, phones_at_stake: 0 }
+  sold_out = member(:good, 505, floor: 600, phones: 0)
   best = member(:like_new, 900, ann: 551)
   expect prices([listed_at(503, :fair, 503), sold_out, best], rules)[1..] == [505, 549]
   expect prices([listed_at(503, :fair, 490), sold_out, best], rules) == [509, 609, 1999]
@@ -213,7 +214,7 @@ test "rounded targets are what a plain search finds, from the best phone down" (
   lowest = lowest_prices(family, Rules { ..rules, end_in_9: false })
   targets = targets_for(family, rules)
   for at, one in family.members {
-    floors = (family.below(at) + [at]).filter_map(i => family.members[i].floor)
+    floors = (family.below(at) + [at]).filter_map(i => family.members[i].floor())
     allowed = List
       .filled_by(200, tens => Zloty(10 * tens + 9))
       .filter(price => floors.all(floor => floor <= price))
@@ -244,8 +245,8 @@ test "rounded targets are in order, end in 9 unless they stay put, and are stabl
 
   targets = prices(members, style.rules())
   for i, one in members {
-    if targets[i] != one.price {
-      expect "{targets[i]}".ends_with("9.00") and one.floor is some(floor) and targets[i] >= floor
+    if targets[i] != price_of(one) {
+      expect "{targets[i]}".ends_with("9.00") and one.floor() is some(floor) and targets[i] >= floor
     }
 
     for j, other in members {
@@ -256,11 +257,9 @@ test "rounded targets are in order, end in 9 unless they stay put, and are stabl
   // A sold-out listing's floor counts once it's over it, which can put an offer out of reach.
   var is_lifted = false
   for i, edit one in members {
-    if one.phones_at_stake == 0 and one.floor is some(floor) and one.price < floor <= targets[i] {
-      is_lifted = true
-    }
+    if one.state is :sold_out(price, floor) and price < floor <= targets[i] { is_lifted = true }
 
-    one.price = targets[i]
+    one = at_price(one, targets[i])
   }
 
   again = prices(members, style.rules())
@@ -272,7 +271,7 @@ test "rounded targets are in order, end in 9 unless they stay put, and are stabl
 test "an offer changes no target unless its listing then aims at or under that offer" (
   sketches: List<Sketch>,
   paused: List<Bool>,
-  returning: List<Bool>,
+  coming_back: List<Bool>,
 ) {
   style = each(Style.all)
   var members = family_of(sketches, style).members
@@ -281,9 +280,7 @@ test "an offer changes no target unless its listing then aims at or under that o
       one.offers.push(Standing { seller: "bot", price: 1, is_paused: true })
     }
 
-    if returning.get(at) == true and one.floor is some(floor) {
-      (one.price, one.phones_at_stake, one.is_returning) = (floor, 1, true)
-    }
+    if coming_back.get(at) == true and one.state is not :fixed(_) { one = returning(one) }
   }
 
   targets = prices(members, style.rules())
@@ -296,7 +293,7 @@ test "an offer changes no target unless its listing then aims at or under that o
 }
 
 test "an offer isn't followed only to be dropped once a sold-out listing is rounded over its floor" {
-  sold_out = Member { ..member(:good, each(500, 509)), floor: 503, phones_at_stake: 0 }
+  sold_out = member(:good, each(500, 509), floor: 503, phones: 0)
   (fair, best) = (member(:fair, 500), member(:very_good, 500, ann: 500))
   expect prices([fair, sold_out, best], Rules { ..nines, grade_gap: 0 }) == [1999, 1999, 1999]
 }
