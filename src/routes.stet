@@ -232,7 +232,7 @@ fn Router.untangle(self, goal: Int, wanted: Target, take held: Set<Int>) -> List
 // The positions of the members that some series of safe edits could move, while those in `held`
 // stay where they are. One edit puts a listing over its floor and in order with all of its
 // relatives. From then on it can get out of the way of any of them, so only the others are
-// obstacles.
+// obstacles. `pinned_members` in rounding.stet is more hopeful, and says why.
 fn Router.movable(self, held: Set<Int> = Set()) -> Set<Int> {
   var found = Set<Int>()
   loop {

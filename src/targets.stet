@@ -2,6 +2,7 @@
 import json { Json }
 import ./family { Family, Member }
 import ./money { Amount, Zloty, ends_in_9, max_amount }
+import ./rounding { Rounding }
 
 pub data Rules {
   undercut: Amount = 1,      // how far to go below a competitor
@@ -29,26 +30,6 @@ pub fn Rules.round_up(self, price: Zloty) -> Zloty {
   claim if @end_in_9 { ends_in_9(result) and price <= result < price + 10 } else { result == price }
 
   if @end_in_9 { @round_down(price + 9.99) } else { price }
-}
-
-// Whether it would keep the price that it has, whatever that ends in.
-fn stays_put(member: Member) -> Bool {
-  match member.state {
-    :in_stock(_, _, _) => member.offers.any(offer => offer.is_paused)
-    :sold_out(_, _) | :fixed(_) => true
-    :returning(_, _) => false
-  }
-}
-
-// Rounds a target down, or up if it would then be under `least`.
-fn rounded(member: Member, take target: Target, least: Target, rules: Rules) -> Target {
-  may_stay = stays_put(member)
-  if not (may_stay and member.price() == target.price) {
-    target.price = rules.round_down(target.price)
-  }
-
-  target.at_least(if may_stay { least.price } else { rules.round_up(least.price) }, least.reason)
-  target
 }
 
 pub type Reason =
@@ -92,114 +73,114 @@ fn Rules.gap(self, worse: Member, better: Member) -> Zloty {
   if has_more_storage { for_grade + @storage_gap } else { for_grade }
 }
 
-// The least that each member can cost, leaving out the gaps. One that's sold out can stay under its
-// floor, unless a worse one costs more than it does, or has to.
-fn own_minimums(family: Family) -> List<Target> {
-  var minimums = List<Target>()
+// Returns a target for each member. A worse phone's floor pushes the better ones up, so the floors
+// and wishes are worked out from the worst phone. A better phone's competition pulls the worse ones
+// down with it, so the wishes are then fitted together from the best.
+//
+// A target that's under its floor is never sent. That's so where a better listing that can't be
+// edited leaves no room, or a sold-out one is staying put.
+pub fn targets_for(family: Family, rules: Rules) -> List<Target> {
+  own = own_floors(family)
+  with_gaps = floors_with_gaps(family, own, rules)
+  rounding = Rounding(family, own, rules)
+  var targets = wishes(family, with_gaps, rounding, rules)
+  for at, member in reverse family.members {
+    floor = member.floor() else continue  // The others fit around one that's fixed.
+    exact = fitted_under_better(family, at, targets, with_gaps[at], rules)
+
+    // Rounding comes last, so that the reason is the usual one unless a floor or the order objects.
+    var target = rounding.round_in_order(at, exact, targets)
+
+    // If it can't be sent its target it stays where it is, and the worse ones have to fit under
+    // that.
+    if member.price() is some(price) and (target.price < floor or rounding.is_pinned(at)) {
+      target.at_most(price, :unchanged)
+    }
+
+    if target.price > max_amount { target.price = rules.round_down(max_amount) }
+    targets[at] = target
+  }
+
+  targets
+}
+
+// ## Floors
+
+// Each member's floor, before a worse one's lifts it. A fixed one has its price instead. So does
+// one that's sold out under its floor, unless a worse one costs more than it does, or has to.
+fn own_floors(family: Family) -> List<Target> {
+  var floors = List<Target>()
   for at, member in family.members {
-    minimums.push(match member.state {
+    floors.push(match member.state {
+      :in_stock(_, floor, _) | :returning(floor, _) => Target { price: floor, reason: :floor }
       :fixed(price) => Target { price, reason: :unchanged }
-      :sold_out(price, floor)
-        if price < floor and family.below(at).all(i => {
-          minimums[i].price <= price and not family.members[i].clashes_with(member)
-        }) => Target { price, reason: :unchanged }
-      :in_stock(_, floor, _) | :sold_out(_, floor) | :returning(floor, _) => Target {
-        price: floor,
-        reason: :floor,
+      :sold_out(price, floor) => {
+        can_stay = price < floor
+          and family.below(at)
+            .all(i => floors[i].price <= price and not family.members[i].clashes_with(member))
+        if can_stay {
+          Target { price, reason: :unchanged }
+        } else {
+          Target { price: floor, reason: :floor }
+        }
       }
     })
   }
 
-  minimums
+  floors
 }
 
-// The least that each member can cost, given its own floor and the floors of those below it.
-fn lowest_prices(family: Family, rules: Rules) -> List<Target> {
-  var lowest = own_minimums(family)
+// Lifts each member's own floor, to leave the gaps over the floors of those below it.
+fn floors_with_gaps(family: Family, own: [Target], rules: Rules) -> List<Target> {
+  var floors: List<Target> = copy own
   for at, member in family.members {
     if member.state is :fixed(_) { continue }
-    var least = lowest[at]
+    var least = floors[at]
     for i in family.below(at) {
       worse = family.members[i]
-      least.at_least(lowest[i].price + rules.gap(worse, member), :stay_above(worse.id))
+      least.at_least(floors[i].price + rules.gap(worse, member), :stay_above(worse.id))
     }
 
-    lowest[at] = least
+    floors[at] = least
   }
 
-  lowest
+  floors
 }
 
-// Whether two worse ones are out of order, and the first rounded price that's over both of theirs
-// is over this one's too.
-fn blocks_mending(family: Family, at: Int, price: Amount, rules: Rules) -> Bool {
-  worse = family.below(at)
-  worse.any(i => {
-    one = family.members[i]
-    one.price() is some(theirs)
-      and rules.round_up(theirs) > price
-      and worse.any(other => family.members[other].clashes_with(one))
-  })
-}
+// ## Wishes
 
-// The positions and prices of the members that are stuck. Those are the ones that can't be edited,
-// and any that those leave no rounded price for.
-fn pinned_in(family: Family, rules: Rules) -> Map<Int, Amount> {
-  var pinned = Map<Int, Amount>()
-  loop {
-    known = pinned.size
-    for at, member in family.members {
-      if member.price() is some(price) and not can_move(family, at, pinned, rules) {
-        pinned[at] = price
-      }
-    }
-
-    if pinned.size == known { return pinned }
-  }
-}
-
-fn can_move(family: Family, at: Int, pinned: Map<Int, Amount>, rules: Rules) -> Bool {
-  var least = family.members[at].floor() else return false
-  if pinned.is_empty() { return true }
-  for i in family.below(at) {
-    if pinned.get(i) is some(price) { least = max(least, price) }
-  }
-
-  not family.above(at).any(i => pinned.get(i) is some(price) and price < rules.round_up(least))
-}
-
-// The least that each member can end up at without breaking a floor or the order. That's a rounded
-// price, unless it's the one that the member has already.
-fn rounded_minimums(family: Family, pinned: Map<Int, Amount>, rules: Rules) -> List<Target> {
-  var minimums = own_minimums(family)
+// What each member would cost if there were nothing above it.
+fn wishes(family: Family, with_gaps: [Target], rounding: Rounding, rules: Rules) -> List<Target> {
+  var wishes = List<Target>()
   for at, member in family.members {
-    if member.state is :fixed(_) { continue }
-    var least = minimums[at]
-    for i in family.below(at) {
-      worse = family.members[i]
-      least.at_least(minimums[i].price, :stay_above(worse.id))
-      if pinned.get(i) is some(price)
-          and (member.state is :returning(_, _) or member.clashes_with(worse)) {
-        least.at_least(price, :stay_above(worse.id))
+    var wish = match member.state {
+      // An offer counts only if it leaves room for the gaps, and for a price that may be sent.
+      :in_stock(_, _, _) | :returning(_, _) =>
+        competitive_price(member, max(with_gaps[at].price, rounding.lowest_offer(at)), rules)
+      :sold_out(price, floor) => {
+        // It has no reason to compete, so it only makes room for those below it.
+        var room = Target { price, reason: :unchanged }
+        for i in family.below(at) {
+          worse = family.members[i]
+          asked = rounding.round(i, wishes[i]).price
+          room.at_least(asked + rules.gap(worse, member), :stay_above(worse.id))
+        }
+
+        if room.price > price {
+          room.at_least(floor, :floor)
+          room.price = rules.round_up(room.price)
+        }
+
+        room
       }
+      :fixed(price) => Target { price, reason: :unchanged }
     }
 
-    if member.state is :sold_out(price, floor)
-        and (least.price > price or blocks_mending(family, at, price, rules)) {
-      least.at_least(floor, :floor)
-    }
-
-    sendable = rules.round_up(least.price)
-    least.price = if member.price() is some(price) and least.price <= price {
-      min(sendable, price)
-    } else {
-      sendable
-    }
-
-    minimums[at] = least
+    wish.at_least(with_gaps[at].price, with_gaps[at].reason)
+    wishes.push(wish)
   }
 
-  minimums
+  wishes
 }
 
 // An offer under `lowest` is ignored, since going part of the way would only give up margin.
@@ -225,89 +206,27 @@ fn competitive_price(member: Member, lowest: Zloty, rules: Rules) -> Target {
   target
 }
 
-// What each member would cost if there were nothing above it. One that's sold out has no reason to
-// compete, so it only makes room for those below it.
-fn wishes(family: Family, lowest: [Target], minimums: [Target], rules: Rules) -> List<Target> {
-  var wishes = List<Target>()
-  for at, member in family.members {
-    var wish = match member.state {
-      :in_stock(_, _, _) | :returning(_, _) => {
-        // An offer counts only if it leaves room for the gaps, and for a price that may be sent.
-        least_offer = max(lowest[at].price, rules.round_up(minimums[at].price))
-        competitive_price(member, least_offer, rules)
-      }
-      :sold_out(price, floor) => {
-        var room = Target { price, reason: :unchanged }
-        for i in family.below(at) {
-          worse = family.members[i]
-          asked = rounded(worse, wishes[i], minimums[i], rules).price
-          room.at_least(asked + rules.gap(worse, member), :stay_above(worse.id))
-        }
+// ## Fitting them together
 
-        if room.price > price {
-          room.at_least(floor, :floor)
-          room.price = rules.round_up(room.price)
-        }
-
-        room
-      }
-      :fixed(price) => Target { price, reason: :unchanged }
-    }
-
-    wish.at_least(lowest[at].price, lowest[at].reason)
-    wishes.push(wish)
+// Brings a member's wish under the better ones' targets. Where there's too little room, the gaps
+// under those give way before `least` and the order do.
+fn fitted_under_better(
+  family: Family,
+  at: Int,
+  targets: [Target],
+  least: Target,
+  rules: Rules,
+) -> Target {
+  var target = targets[at]
+  for i in family.above(at) {
+    better = family.members[i]
+    target.at_most(targets[i].price - rules.gap(family.members[at], better), :stay_below(better.id))
   }
 
-  wishes
-}
-
-// Returns a target for each member. A better phone's competition pulls the worse ones down with it,
-// and a worse phone's floor pushes the better ones up. A target that's under its floor is never
-// sent. That's so where a better listing that can't be edited leaves no room, or a sold-out one is
-// staying put.
-pub fn targets_for(family: Family, rules: Rules) -> List<Target> {
-  lowest = lowest_prices(family, rules)
-  pinned = if rules.end_in_9 { pinned_in(family, rules) } else { Map<Int, Amount>() }
-  minimums = if rules.end_in_9 { rounded_minimums(family, pinned, rules) } else { copy lowest }
-  var targets = wishes(family, lowest, minimums, rules)
-  for at, member in reverse family.members {
-    floor = member.floor() else continue
-    var target = targets[at]
-    above = family.above(at)
-    for i in above {
-      better = family.members[i]
-      target.at_most(targets[i].price - rules.gap(member, better), :stay_below(better.id))
-    }
-
-    // Where there's too little room, the gaps give way before the floor and the order do.
-    target.at_least(lowest[at].price, lowest[at].reason)
-    for i in above {
-      target.at_most(targets[i].price, :stay_below(family.members[i].id))
-    }
-
-    // Rounding comes last, so that the reason is the usual one unless a floor or the order objects.
-    if rules.end_in_9 {
-      least = minimums[at]
-      target = rounded(member, target, least, rules)
-      for i in above {
-        cap = targets[i].price
-        if target.price <= cap { continue }
-        target.at_most(rules.round_down(cap), :stay_below(family.members[i].id))
-
-        // No rounded price fits, but the one that it has already may.
-        if least.price <= cap { target.at_least(least.price, :unchanged) }
-      }
-    }
-
-    // If it can't be sent its target it stays where it is, and the worse ones have to fit under
-    // that.
-    if member.price() is some(price) and (target.price < floor or pinned.has(at)) {
-      target.at_most(price, :unchanged)
-    }
-
-    if target.price > max_amount { target.price = rules.round_down(max_amount) }
-    targets[at] = target
+  target.at_least(least.price, least.reason)
+  for i in family.above(at) {
+    target.at_most(targets[i].price, :stay_below(family.members[i].id))
   }
 
-  targets
+  target
 }

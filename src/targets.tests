@@ -124,6 +124,20 @@ test "targets cover their floors and keep the gaps, and are stable once reached"
 
 const nines = Rules { end_in_9: true }
 
+test "without end_in_9, rounding changes no target" (sketches: List<Sketch>) {
+  (family, rules) = (family_of(sketches), Rules {})
+  with_gaps = floors_with_gaps(family, own_floors(family), rules)
+  rounding = Rounding(family, own_floors(family), rules)
+  var targets = wishes(family, with_gaps, rounding, rules)
+  for at, one in reverse family.members {
+    expect rounding.lowest_offer(at) <= with_gaps[at].price and not rounding.is_pinned(at)
+    expect rounding.round(at, targets[at]) == targets[at]
+    if one.state is :fixed(_) { continue }
+    targets[at] = fitted_under_better(family, at, targets, with_gaps[at], rules)
+    expect rounding.round_in_order(at, targets[at], targets) == targets[at]
+  }
+}
+
 test "a price is rounded to the nearest that ends in 9" {
   expect nines.round_down(each(749, 749.01, 754, 758.99)) == 749
   expect nines.round_up(each(739.01, 740, 748.99, 749)) == 749
@@ -211,7 +225,7 @@ test "rounded targets are what a plain search finds, from the best phone down" (
   in_stock = sketches.filter(sketch => sketch.floor is not none and not sketch.is_sold_out)
   family = family_of(in_stock, style)
   rules = style.rules()
-  lowest = lowest_prices(family, Rules { ..rules, end_in_9: false })
+  lowest = floors_with_gaps(family, own_floors(family), Rules { ..rules, end_in_9: false })
   targets = targets_for(family, rules)
   for at, one in family.members {
     floors = (family.below(at) + [at]).filter_map(i => family.members[i].floor())
