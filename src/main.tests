@@ -1,356 +1,21 @@
 // These tests run the real main against a fake marketplace, on a simulated disk, network and clock.
-import json { Json }
 import server/scenarios {
   Behavior, Checkpoint, set_peer_behavior, CommandResult, FakeResponse, HostProcess, PeerRequest,
   Peers, main_host, move_clock, peer_address, power_loss, read_file, run_command, set_disk_fault,
   set_peer, start_command, wait, write_file,
 }
-import unix { FakeProcess }
 import ./budget { Count, Limit, Period }
 import ./money { Amount, Zloty }
-import ./product { Gigabytes, Grade }
-
-with scenarios
-
-// ## The fake marketplace, which checks the seller's rules at every edit
-
-data Priced is Json { id: Text = "", price: Zloty }
-data Hidden { id: Text, price: Zloty?, on_sale: Bool }
-Hidden is Json { writes_null = true }
-
-const opening_order: List<(Text, Text)> = [
-  ("fair", "good"),
-  ("good", "best"),
-  ("fair", "best"),
-  ("fair", "big"),
-  ("good", "big"),
-  ("nine", "nine-best"),
-]
-
-data Phone { serial: Int, listing: Text, cost: Int }
-
-const opening_phones: List<Phone> = [
-  Phone { serial: 0, listing: "fair", cost: 400 },
-  Phone { serial: 1, listing: "good", cost: 450 },
-  Phone { serial: 2, listing: "best", cost: 420 },
-  Phone { serial: 3, listing: "big", cost: 500 },
-  Phone { serial: 4, listing: "nine", cost: 650 },
-  Phone { serial: 5, listing: "nine-best", cost: 600 },
-]
-
-fn prices_of(in_order: [Zloty; 6]) -> Map<Text, Zloty> {
-  Map.of(opening_phones, phone => (phone.listing, in_order[phone.serial]))
+import ./scenes/setup/market { Market, Phone, opening_phones, prices_of }
+import ./scenes/setup/seller {
+  shop_file, purchase, opening_ledger, ledger_file, buy, enter_purchase, replace_ledger, sell,
+  correct, offer, log_file, Sent, sent_edits, sent_prices, Books, books, is_profitable, arguments,
+  main_since_boot, with_shop, with_program, Item, set_up_shop, follow_stock, set_pricing, warmed_up,
+  finish, rename_seller, item_c, item_b, offer_for_b, end_in_9, set_up_pair, offer_from_r,
+  switch_off_for, move_date,
 }
 
-shared type Market {
-  prices: Map<Text, Zloty> = prices_of([900, 950, 1000, 1100, 1150, 1200]),
-  hidden: Set<Text> = Set(),
-  order: List<(Text, Text)> = opening_order,  // pairs of a worse listing and a better one
-  limit: Limit = Limit { edits: 5, per_seconds: 1m },
-  accepted: List<Text> = [],
-  arrivals: List<Moment> = [],
-  reading_delay_ms: Int = 0,  // how old a reading is when it arrives
-  do_readings_fail: Bool = false,
-  is_reading_refused: Bool = false,
-  refusing: Set<Text> = Set(),
-  ignoring: Set<Text> = Set(),  // ids whose edits are confirmed, and not made
-  drops_grosze: Bool = false,
-  unpriced: Set<Text> = Set(),  // ids that readings show with `no_price`
-  no_price: Text = `,"price":null`,
-  are_hidden_prices_null: Bool = false,
-  strays: List<Text> = [],  // entries that aren't the shop's
-  // The seller's own books, which the prices are checked against.
-  shelf: List<Phone> = opening_phones,
-  last_sold: Map<Text, Int> = Map(),
-  next_serial: Int = opening_phones.size,
-  checked_calls: Int = 0,
-  wants_nines: Bool = false,
-  booted_at: Duration = 0s,   // when the seller's machine was last switched on
-  date_error: Duration = 0s,  // A request's time is by the seller's date, which is this far ahead.
-}
-
-Market is Peers {
-  fn respond(edit self, request: PeerRequest) -> FakeResponse {
-    if request.header("authorization") != "Bearer placeholder" {
-      return FakeResponse { status: 401 }
-    }
-
-    match request.route {
-      ["GET", "listings"] if @is_reading_refused => FakeResponse { status: 401 }
-      ["GET", "listings"] if @do_readings_fail => FakeResponse { status: 503 }
-      ["GET", "listings"] => {
-        priced = @prices.filter_map((id, price) => {
-          if @unpriced.has(id) { return none }
-          if not @hidden.has(id) { return json.encode(Priced { id, price }) }
-          json.encode(Hidden {
-            id,
-            price: if @are_hidden_prices_null { none } else { price },
-            on_sale: false,
-          })
-        })
-
-        unpriced = @unpriced.keys().map(id => "\{\"id\":\"{id}\"{@no_price}}")
-        listings = (@strays + priced + unpriced).join(",")
-        FakeResponse { body: "\{\"listings\":[{listings}]}", delay_ms: @reading_delay_ms }
-      }
-      ["POST", "listings", id, action] if action is "price" | "hide" | "show" => {
-        now = request.at - @date_error
-        @arrivals.push(now)
-        expect @arrivals.count(at => now - at <= @limit.per_seconds) <= @limit.edits
-        if @refusing.has(id) { return FakeResponse { status: 422, delay_ms: 200 } }
-        if @ignoring.has(id) { return FakeResponse { delay_ms: 200 } }
-
-        if action == "hide" {
-          expect request.body == "\{}"
-          @hidden.add(id)
-          @accepted.push("{id} off sale")
-          return FakeResponse { delay_ms: 200 }
-        }
-
-        price = json.try_decode<Priced>(request.body)?.price else panic("an edit has a price")
-        if action == "show" { @hidden.swap_remove(id) }
-        @prices[id] = if @drops_grosze { Zloty.units(price.units / 100 * 100) } else { price }
-        @accepted.push("{id} {price}")
-        for (worse, better) in @order {
-          if @hidden.has(worse) or @hidden.has(better) { continue }
-          if id == worse or id == better { expect @prices[worse] <= @prices[better] }
-        }
-
-        FakeResponse { delay_ms: 200 }
-      }
-      else => FakeResponse { status: 404 }
-    }
-  }
-}
-
-with Peers = Market {}
-
-// ## The seller's files
-
-const shop_file = """
-  \{"seller": "Us", "terms": \{"commission_percent": 8, "fixed_fee": 10, "min_margin": 50},
-   "edit_limit": \{"edits": 5, "per_seconds": 60},
-   "listings": [
-    \{"id": "fair", "model": "P8", "storage_gb": 128, "grade": "fair", "list_price": 900},
-    \{"id": "good", "model": "P8", "storage_gb": 128, "grade": "good", "list_price": 950},
-    \{"id": "best", "model": "P8", "storage_gb": 128, "grade": "like_new", "list_price": 1000},
-    \{"id": "big", "model": "P8", "storage_gb": 256, "grade": "good", "list_price": 1100},
-    \{"id": "nine", "model": "P9", "storage_gb": 128, "grade": "good", "list_price": 1150},
-    \{"id": "nine-best", "model": "P9", "storage_gb": 128, "grade": "like_new", "list_price": 1200}]}
-  """
-
-fn purchase(phone: Phone) -> Text {
-  Phone { serial, listing, cost } = phone
-  "\{\"type\":\"purchase\",\"serial\":\"{serial}\",\"listing\":\"{listing}\",\"cost\":{cost}}\n"
-}
-
-fn opening_ledger() -> Text { opening_phones.map(phone => purchase(phone)).join("") }
-fn ledger_file() -> Text { read_file("ledger.jsonl") else panic("the ledger is there") }
-
-fn buy(listing: Str, cost: Int) {
-  phone = Phone { serial: Peers.next_serial, listing, cost }
-  Peers.next_serial += 1
-  enter_purchase(phone)
-}
-
-fn enter_purchase(phone: Phone) {
-  change_books(() => {
-    Peers.shelf.push(phone)
-    write_file("ledger.jsonl", ledger_file() + purchase(phone))
-  })
-}
-
-fn replace_ledger(text: Str) {
-  main_host().run_function(() => io.save("ledger.jsonl", text) catch e { panic("{e}") })
-}
-
-// Sells the listing's newest phone, if it has one.
-fn sell(listing: Str, date: Str = "2027-03-01") {
-  phone = Peers.shelf.last_where(one => one.listing == listing) else return
-  change_books(() => {
-    Peers.shelf.retain(one => one != phone)
-    Peers.last_sold[listing] = phone.cost
-    sale = "\{\"type\":\"sale\",\"serial\":\"{phone.serial}\",\"at\":\"{date}T09:00:00Z\"}\n"
-    write_file("ledger.jsonl", ledger_file() + sale)
-  })
-}
-
-// Changes the cost of the listing's newest phone, by renaming a new ledger over the old.
-fn correct(listing: Str, cost: Int) {
-  at = Peers.shelf.find_last_where(one => one.listing == listing) else return
-  wrong = purchase(Peers.shelf[at])
-  change_books(() => {
-    Peers.shelf[at].cost = cost
-    replace_ledger(ledger_file().replace(wrong, purchase(Peers.shelf[at])))
-  })
-}
-
-fn offer(seller: Str, grade: Str, price: Int, storage_gb: Int = 128, model: Str = "P8") -> Text {
-  product = "\"model\":\"{model}\",\"storage_gb\":{storage_gb},\"grade\":\"{grade}\""
-  "\{\"type\":\"offer\",\"seller\":\"{seller}\",{product},\"price\":{price}}\n"
-}
-
-fn log_file() -> Text { read_file("data/log.jsonl") else "" }
-
-// ## Checks of every edit that was sent, even one that the marketplace never acted on
-
-data Sent { id: Text, action: Text, price: Zloty? }
-
-fn sent_edits() -> List<Sent> {
-  Checkpoint {}.outgoing_calls("POST").map(call => {
-    [_, _, id, rest, ..] = call.text.split('/').list() else panic("an edit names its listing")
-    Sent { id, action: rest.cut(' ').0, price: json.try_decode<Priced>(call.body)?.price }
-  })
-}
-
-fn sent_prices() -> List<Priced> {
-  sent_edits().filter_map(sent => Priced { id: sent.id, price: try sent.price })
-}
-
-data Books { costs: Map<Text, Int>, in_stock: Set<Text> }
-
-fn books() -> Books {
-  var costs = Peers.last_sold
-  for listing, phones in Peers.shelf.group_by(phone => phone.listing) {
-    costs[listing] = phones.map(phone => phone.cost).max() else panic("a group has a phone")
-  }
-
-  Books { costs, in_stock: Set.of(Peers.shelf.map(phone => phone.listing)) }
-}
-
-fn is_profitable(price: Zloty, cost: Int) -> Bool {
-  price.units * 92 >= (cost + 10 + 50) * 100 * 100
-}
-
-fn Books.allow(self, sent: Sent) -> Bool {
-  if sent.action == "hide" { return not @in_stock.has(sent.id) }
-  if sent.action == "show" and not @in_stock.has(sent.id) { return false }
-  sent.price is some(price) and @costs.get(sent.id) is some(cost) and is_profitable(price, cost)
-}
-
-// Checks the edits that were sent since the last check.
-fn expect_edits_went_by(versions: [Books]) {
-  sent = sent_edits()
-  for one in sent[Peers.checked_calls..] {
-    expect versions.any(version => version.allow(one))
-    if Peers.wants_nines and one.price is some(price) { expect "{price}".ends_with("9.00") }
-  }
-
-  Peers.checked_calls = sent.size
-}
-
-// An edit that's already on its way gets a tenth of a second to leave, and may go by either
-// version.
-fn change_books(change: fn()) {
-  before = books()
-  expect_edits_went_by([before])
-  change()
-  wait(100ms)
-  expect_edits_went_by([before, books()])
-}
-
-data Logged is Json { listing: Text, to: Zloty?, reason: Text }
-
-// Each call needs a line of its own.
-fn expect_every_edit_was_logged() {
-  var logged = log_file().lines().filter_map(line => json.try_decode<Logged>(line))
-  for sent in sent_edits() {
-    found = logged.find_where(line => line.listing == sent.id and line.to == sent.price)
-    expect found is some(at) and not logged[at].reason.is_empty()
-    if found is some(at) { _ = logged.remove(at) }
-  }
-}
-
-// ## Running it
-
-const arguments = "--shop shop.json --ledger ledger.jsonl --data data"
-
-// The simulated machine's uptime never starts again, so this gives main one that does.
-fn main_since_boot() -> u8 {
-  with Process = FakeProcess { time_asleep: -Peers.booted_at } { main() }
-}
-
-fn with_shop(story: fn()) { with_program(main, story) }
-
-fn with_program(program: concurrent fn() -> u8, story: fn()) {
-  settings: [Str] = ["MARKETPLACE_URL={peer_address("market")}", "MARKETPLACE_TOKEN=placeholder"]
-  purchases = opening_ledger()
-  files: [(Str, [u8])] = [("shop.json", shop_file), ("ledger.jsonl", purchases)]
-  scenarios.run(program, autostart: false, settings: settings, files: files, () => {
-    story()
-    expect_edits_went_by([books()])
-    expect_every_edit_was_logged()
-  })
-}
-
-// A listing of a shop that a test sets up for itself.
-data Item {
-  id: Text,
-  grade: Grade,
-  list_price: Amount,
-  model: Text = "iPhone 13",
-  storage_gb: Gigabytes = 128,
-  price: Amount? = none,  // where it stands, if that isn't its list price
-  costs: List<Int> = [400],
-  follow_stock: Bool? = none,
-}
-
-fn Item.entry(self) -> Text {
-  product = "\"model\":\"{@model}\",\"storage_gb\":{@storage_gb},\"grade\":\"{@grade.name}\""
-  setting = if @follow_stock is some(own) { ",\"follow_stock\":{own}" } else { "" }
-  "\{\"id\":\"{@id}\",{product},\"list_price\":{@list_price}{setting}}"
-}
-
-fn Item.is_no_better_than(self, other: Item) -> Bool {
-  @model == other.model and @storage_gb <= other.storage_gb and Int(@grade) <= Int(other.grade)
-}
-
-// Replaces the usual shop, in the seller's files and on the marketplace.
-fn set_up_shop(items: [Item], edits: Count = 100, per: Period = 1m, settle: Period = 30s) {
-  Peers.limit = Limit { edits, per_seconds: per }
-  Peers.prices = Map.of(items, item => (item.id, Zloty(item.price else item.list_price)))
-  Peers.order = items.flat_map(worse => {
-    items.filter(better => worse.is_no_better_than(better)).map(better => (worse.id, better.id))
-  })
-
-  Peers.shelf.clear()
-  for item in items {
-    for cost in item.costs {
-      Peers.shelf.push(Phone { serial: Peers.shelf.size + 1, listing: item.id, cost })
-    }
-  }
-
-  Peers.next_serial = Peers.shelf.size + 1
-  write_file("ledger.jsonl", Peers.shelf.map(phone => purchase(phone)).join(""))
-
-  terms = `"terms": {"commission_percent": 8, "fixed_fee": 10, "min_margin": 50}`
-  timing = "\"edit_limit\": {json.encode(Peers.limit)}, \"settle_seconds\": {settle.seconds()}"
-  listings = items.map(item => item.entry()).join(", ")
-  write_file("shop.json", "\{\"seller\": \"Us\", {terms}, {timing}, \"listings\": [{listings}]}")
-}
-
-fn follow_stock() {
-  shop = read_file("shop.json") else panic("the shop file is there")
-  write_file("shop.json", shop.replace(`"listings"`, `"follow_stock": true, "listings"`))
-}
-
-fn set_pricing(settings: Str) {
-  shop = read_file("shop.json") else panic("the shop file is there")
-  write_file("shop.json", shop.replace(`"listings"`, "\"pricing\": \{{settings}}, \"listings\""))
-}
-
-fn warmed_up() -> HostProcess {
-  process = start_command(arguments)
-  wait(31s)
-  process
-}
-
-fn finish(process: HostProcess) -> Int? {
-  process.close_input()
-  process.wait_for_exit(10m)
-}
-
-// ## Tests
+with scenarios, Peers = Market {}
 
 test "a cut goes down the grades in order, with a reason for each price" {
   with_shop(() => {
@@ -1228,11 +893,6 @@ test "across outages and restarts, the marketplace gets just as many edits as it
 
 // ## Following stock
 
-const item_c = Item { id: "c", grade: :fair, list_price: 900, costs: [] }
-const item_b = Item { id: "b", grade: :good, list_price: 950, costs: [450] }
-
-fn offer_for_b(price: Int) -> Text { offer("Ann", "good", price, model: "iPhone 13") }
-
 fn sell_out(c: Item) {
   set_up_shop([c, item_b])
   follow_stock()
@@ -1471,20 +1131,6 @@ test "the rules hold through a day's trade in a shop that follows stock" (
 
 // ## Prices that end in 9
 
-// `more` is any other settings under `pricing`, each after a comma.
-fn end_in_9(more: Str = "") {
-  Peers.wants_nines = true
-  set_pricing("\"end_in_9\": true{more}")
-}
-
-fn set_up_pair(b_price: Amount = 950) {
-  set_up_shop([Item { ..item_c, costs: [400] }, Item { ..item_b, costs: [400], price: b_price }])
-}
-
-fn offer_from_r(price: Str) -> Text {
-  offer("r", "good", 0, model: "iPhone 13").replace(":0}", ":{price}}")
-}
-
 test "with end_in_9, a rival is beaten by the nearest price that ends in 9" {
   with_shop(() => {
     set_up_pair()
@@ -1623,11 +1269,6 @@ test "the rules hold through a day's trade with prices that end in 9" (
 
 // ## The seller's own name
 
-fn rename_seller(from: Str, to: Str) {
-  shop = read_file("shop.json") else panic("the shop file is there")
-  write_file("shop.json", shop.replace("\"seller\": \"{from}\"", "\"seller\": \"{to}\""))
-}
-
 test "once the seller's name is corrected, its own offer from an earlier run isn't beaten" {
   with_shop(() => {
     set_up_pair()
@@ -1700,12 +1341,6 @@ test "a run whose feed has ended doesn't wait to see whether a confirmed edit st
 
 // ## A machine that's switched off
 
-fn switch_off_for(time: Duration) {
-  power_loss()
-  wait(time)
-  Peers.booted_at = Duration.from_ms(scenarios.now())
-}
-
 test "spent edits come back on a machine that's switched off every night" {
   set_time_limit(120s)
   with_program(main_since_boot, () => {
@@ -1729,11 +1364,6 @@ test "spent edits come back on a machine that's switched off every night" {
 
     expect Peers.accepted[2..] == ["b 950.00", "c 900.00"]
   })
-}
-
-fn move_date(by: Duration) {
-  move_clock(by)
-  Peers.date_error += by
 }
 
 type Ending = stopped | token_refused | killed | power_cut
