@@ -4,25 +4,23 @@ import server/scenarios {
   Peers, main_host, move_clock, peer_address, power_loss, read_file, run_command, set_disk_fault,
   set_peer, start_command, wait, write_file,
 }
-import ./budget { Count, Limit, Period }
 import ./money { Amount, Zloty }
-import ./scenes/setup/market { Market, Phone, opening_phones, prices_of }
+import ./scenes/setup/market { Market, Phone }
 import ./scenes/setup/seller {
-  shop_file, purchase, opening_ledger, ledger_file, buy, enter_purchase, replace_ledger, sell,
-  correct, offer, log_file, Sent, sent_edits, sent_prices, Books, books, is_profitable, arguments,
-  main_since_boot, with_shop, with_program, Item, set_up_shop, follow_stock, set_pricing, warmed_up,
-  finish, rename_seller, item_c, item_b, offer_for_b, end_in_9, set_up_pair, offer_from_r,
-  switch_off_for, move_date,
+  Sent, arguments, books, buy, change_settings, correct, enter_purchase, finish, is_profitable,
+  ledger_file, log_file, main_since_boot, move_date, purchase, replace_ledger, sell, sent_edits,
+  sent_prices, switch_off_for, warmed_up, with_program, with_shop,
+}
+import ./scenes/setup/shops {
+  Item, Settings, Shop, best, big, fair, good, item_b, item_c, nine, nine_best, nines, offer, pair,
+  px7, s22, two_models,
 }
 
 with scenarios, Peers = Market {}
 
 test "a cut goes down the grades in order, with a reason for each price" {
-  with_shop(() => {
-    run = run_command(
-      arguments,
-      input: offer("Ann", "like_new", 990) + offer("Ann", "like_new", 801),
-    )
+  with_shop(two_models, () => {
+    run = run_command(arguments, input: offer("Ann", best, 990) + offer("Ann", best, 801))
     expect run == CommandResult {
       stdout: "fair: 900.00 -> 740.00 confirmed: to stay below good\n"
         + "good: 950.00 -> 760.00 confirmed: to stay below best\n"
@@ -38,8 +36,8 @@ test "a cut goes down the grades in order, with a reason for each price" {
 }
 
 test "edits that don't depend on each other are sent at the same time" {
-  with_shop(() => {
-    input = offer("Ann", "like_new", 981) + offer("Ann", "good", 1051, storage_gb: 256)
+  with_shop(two_models, () => {
+    input = offer("Ann", best, 981) + offer("Ann", big, 1051)
     expect run_command(arguments, input: input).exit_code == 0
     expect Peers.accepted.sorted() == ["best 980.00", "big 1050.00", "good 940.00"]
     expect Peers.arrivals[2] - Peers.arrivals[0] < 200ms
@@ -47,10 +45,10 @@ test "edits that don't depend on each other are sent at the same time" {
 }
 
 test "offers are gathered before the first edit" {
-  with_shop(() => {
+  with_shop(two_models, () => {
     process = start_command(arguments)
     for price in reverse 800..820 {
-      process.type_text(offer("Ann", "fair", price))
+      process.type_text(offer("Ann", fair, Amount(price)))
       wait(1s)
     }
 
@@ -61,7 +59,7 @@ test "offers are gathered before the first edit" {
 }
 
 test "a dear purchase lifts its listing, and the better ones first" {
-  with_shop(() => {
+  with_shop(two_models, () => {
     process = warmed_up()
     buy("good", 906)
     wait(3s)
@@ -71,10 +69,10 @@ test "a dear purchase lifts its listing, and the better ones first" {
 }
 
 test "a cut isn't sent under the floor of a phone that was entered since the last round" {
-  with_shop(() => {
+  with_shop(two_models, () => {
     process = warmed_up()
     wait(500ms)
-    process.type_text(offer("Ann", "fair", 801))
+    process.type_text(offer("Ann", fair, 801))
     if each(true, false) { buy("fair", 768) } else { correct("fair", 768) }
     wait(15s)
     expect finish(process) == 0 and Peers.accepted.is_empty()
@@ -82,30 +80,26 @@ test "a cut isn't sent under the floor of a phone that was entered since the las
 }
 
 test "a contest with an automatic seller is paused, and stays so after a restart" {
-  with_shop(() => {
+  with_shop(two_models, () => {
     process = warmed_up()
     for price in [890, 880, 870, 860] {
-      process.type_text(offer("Bot", "fair", price))
+      process.type_text(offer("Bot", fair, Amount(price)))
       wait(5s)
     }
 
     process.signal(:kill)
     expect process.stdout().contains("p8 128 GB fair: not following bot")
     expect log_file().contains(`"event":"paused"`)
-    expect run_command(arguments, input: offer("Bot", "fair", 850)).exit_code == 0
+    expect run_command(arguments, input: offer("Bot", fair, 850)).exit_code == 0
     expect Peers.accepted == ["fair 889.00", "fair 879.00", "fair 869.00"]
   })
 }
 
 test "a contest is paused in a shop that only matches competitors" {
-  with_shop(() => {
-    write_file(
-      "shop.json",
-      shop_file.replace(`"listings"`, `"pricing": {"undercut": 0}, "listings"`),
-    )
+  with_shop(Shop { ..two_models, pricing: Settings { undercut: 0 } }, () => {
     process = warmed_up()
     for price in [890, 880, 870, 860, 850] {
-      process.type_text(offer("Bot", "fair", price))
+      process.type_text(offer("Bot", fair, Amount(price)))
       wait(5s)
     }
 
@@ -115,13 +109,12 @@ test "a contest is paused in a shop that only matches competitors" {
 }
 
 test "a contest is paused when the rival answers before its group of edits is finished" {
-  with_shop(() => {
-    write_file("shop.json", shop_file.replace(`"edits": 5`, `"edits": 1`))
+  with_shop(Shop { ..two_models, edits: 1 }, () => {
     process = warmed_up()
 
     // The fair phone has to come down first, and each time the bot's good one goes under it.
     for price in [899, 877, 855, 833, 811] {
-      process.type_text(offer("Bot", "good", price))
+      process.type_text(offer("Bot", good, Amount(price)))
       wait(if price == 899 { 5s } else { 62s })
     }
 
@@ -131,28 +124,28 @@ test "a contest is paused when the rival answers before its group of edits is fi
 }
 
 test "once a pause is in the log, no crash undoes it" {
-  with_shop(() => {
+  with_shop(two_models, () => {
     process = warmed_up()
     for price in [890, 880, 870] {
-      process.type_text(offer("Bot", "fair", price))
+      process.type_text(offer("Bot", fair, Amount(price)))
       wait(2s)
     }
 
     simulate(only: [:crash, :power_loss], () => {
-      process.type_text(offer("Bot", "fair", 860))
+      process.type_text(offer("Bot", fair, 860))
       wait(2s)
     })
 
     process.signal(:kill)
     if log_file().contains(`"event":"paused"`) {
-      expect run_command(arguments, input: offer("Bot", "fair", 850)).exit_code == 0
+      expect run_command(arguments, input: offer("Bot", fair, 850)).exit_code == 0
       expect Peers.prices["fair"] == 869
     }
   })
 }
 
 test "the log survives a power cut, even after a run was killed just as its sync failed" {
-  with_shop(() => {
+  with_shop(two_models, () => {
     warmed_up().signal(:kill)
 
     // This is what that run leaves: a line that reads back, but will never reach the disk.
@@ -165,16 +158,16 @@ test "the log survives a power cut, even after a run was killed just as its sync
     })
 
     main_host().edit_disk(disk => disk.syncs_before_failure = none)
-    expect run_command(arguments, input: offer("Ann", "fair", 801)).exit_code == 0
+    expect run_command(arguments, input: offer("Ann", fair, 801)).exit_code == 0
     power_loss()
     expect log_file().contains("to beat ann at 801.00")
   })
 }
 
 test "the limit on edits holds from one run to the next" {
-  with_shop(() => {
+  with_shop(two_models, () => {
     for price in [801, 701] {
-      expect run_command(arguments, input: offer("Ann", "like_new", price)).exit_code == 0
+      expect run_command(arguments, input: offer("Ann", best, Amount(price))).exit_code == 0
     }
 
     expect Peers.accepted.size == 6 and Peers.prices["best"] == 700
@@ -182,16 +175,16 @@ test "the limit on edits holds from one run to the next" {
 }
 
 test "setting the date forward neither gives edits back nor ends a pause" {
-  with_shop(() => {
+  with_shop(two_models, () => {
     process = warmed_up()
     for price in [890, 880, 870, 860] {
-      process.type_text(offer("Bot", "fair", price))
+      process.type_text(offer("Bot", fair, Amount(price)))
       wait(2s)
     }
 
     move_clock(2h)
     for price in [1140, 1130, 1120] {
-      process.type_text(offer("Seller {price}", "good", price, model: "P9"))
+      process.type_text(offer("Seller {price}", nine, Amount(price)))
       wait(2s)
     }
 
@@ -201,7 +194,7 @@ test "setting the date forward neither gives edits back nor ends a pause" {
 }
 
 test "no edit is sent for as long as the marketplace asks, even by the next run" {
-  with_shop(() => {
+  with_shop(two_models, () => {
     process = warmed_up()
     path = "/listings/fair/price"
     set_peer_behavior("market", Behavior {
@@ -210,7 +203,7 @@ test "no edit is sent for as long as the marketplace asks, even by the next run"
       headers: [("retry-after", "300")],
     })
 
-    process.type_text(offer("Ann", "fair", 801))
+    process.type_text(offer("Ann", fair, 801))
     wait(2s)
     set_peer_behavior("market", Behavior { path })
     wait(1m)
@@ -228,7 +221,7 @@ test "no edit is sent for as long as the marketplace asks, even by the next run"
 }
 
 test "a price that was changed by hand is noticed and mended" {
-  with_shop(() => {
+  with_shop(two_models, () => {
     process = warmed_up()
     Peers.prices["fair"] = 2000
     wait(15s)
@@ -238,17 +231,12 @@ test "a price that was changed by hand is noticed and mended" {
 }
 
 test "no edit begins on a reading that's over a minute old, even to mend a floor" {
-  with_shop(() => {
-    set_up_shop([
-      Item { id: "fair", grade: :fair, list_price: 700 },
-      Item { id: "good", grade: :good, list_price: 950 },
-      Item { id: "px7", model: "Pixel 7", grade: :good, list_price: 1000 },
-    ])
+  with_shop(Shop { items: [Item { ..item_c, list_price: 700 }, item_b, px7] }, () => {
     process = warmed_up()
     Peers.do_readings_fail = true
-    Peers.prices["fair"] = 900
+    Peers.prices["c"] = 900
     wait(61s)
-    process.type_text(offer("Ann", "good", 800, model: "iPhone 13"))
+    process.type_text(offer("Ann", item_b, 800))
     buy("px7", 952)
     wait(1m)
     expect sent_prices().is_empty()
@@ -256,18 +244,18 @@ test "no edit begins on a reading that's over a minute old, even to mend a floor
 
     Peers.do_readings_fail = false
     wait(11s)
-    expect Peers.accepted == ["px7 1100.00", "fair 700.00", "good 799.00"]
+    expect Peers.accepted == ["px7 1100.00", "c 700.00", "b 799.00"]
     expect finish(process) == 0
   })
 }
 
 test "when the feed ends on an old reading, the run waits only if it has an edit to make" {
-  with_shop(() => {
+  with_shop(two_models, () => {
     process = warmed_up()
     Peers.do_readings_fail = true
     wait(61s)
     has_work = each(true, false)
-    if has_work { process.type_text(offer("Ann", "fair", 801)) }
+    if has_work { process.type_text(offer("Ann", fair, 801)) }
     expect finish(process) == if has_work { none } else { 1 }
 
     Peers.do_readings_fail = false
@@ -285,10 +273,9 @@ const crossed_iphones: List<Item> = [
 ]
 
 test "a trifle doesn't take the edit that mending the order turns out to need" {
-  with_shop(() => {
-    pixel = Item { id: "px7", model: "Pixel 7", grade: :good, list_price: 1000, price: 1010 }
-    others: List<Item> = each([pixel], [])
-    set_up_shop(crossed_iphones + others, edits: 2, per: 1h)
+  pixel = Item { ..px7, price: 1010 }
+  others: List<Item> = each([pixel], [])
+  with_shop(Shop { items: crossed_iphones + others, edits: 2, per: 1h }, () => {
     _process = warmed_up()
     wait(1m)
     expect Peers.accepted == ["good-128 700.00", "new-128 750.00"]
@@ -297,15 +284,15 @@ test "a trifle doesn't take the edit that mending the order turns out to need" {
 }
 
 test "a listing is lifted over its floor once a better one has risen as far as it can" {
-  with_shop(() => {
-    big = Item { id: "good-256", grade: :good, storage_gb: 256, list_price: 1000, price: 895 }
-    set_up_shop([
-      Item { ..item_c, price: 700, costs: [760] },
-      Item { ..item_b, price: 750, costs: [400] },
-      Item { ..big, id: "fair-256", grade: :fair, price: 1000, costs: [] },
-      big,
-      Item { ..big, id: "new-256", grade: :like_new, price: 900, costs: [] },
-    ])
+  large = Item { id: "good-256", grade: :good, storage_gb: 256, list_price: 1000, price: 895 }
+  items: List<Item> = [
+    Item { ..item_c, price: 700, costs: [760] },
+    Item { ..item_b, price: 750 },
+    Item { ..large, id: "fair-256", grade: :fair, price: 1000, costs: [] },
+    large,
+    Item { ..large, id: "new-256", grade: :like_new, price: 900, costs: [] },
+  ]
+  with_shop(Shop { items }, () => {
     run = run_command(arguments)
     expect Peers.accepted == ["b 895.00", "c 891.31"]
     expect run.exit_code == 1
@@ -318,8 +305,7 @@ test "a listing is lifted over its floor once a better one has risen as far as i
 }
 
 test "there's no warning about a listing that can be mended once another has been" {
-  with_shop(() => {
-    set_up_shop(crossed_iphones)
+  with_shop(Shop { items: crossed_iphones }, () => {
     run = run_command(arguments)
     expect Peers.accepted[..2] == ["good-128 700.00", "new-128 750.00"]
     expect run.stderr == "repricer: new-256 can't be repriced: the ledger has no cost for it\n"
@@ -327,15 +313,15 @@ test "there's no warning about a listing that can be mended once another has bee
 }
 
 test "a bad offer is reported and skipped" {
-  with_shop(() => {
-    run = run_command(arguments, input: "\n\{oops\n" + offer("Ann", "fair", 801))
+  with_shop(two_models, () => {
+    run = run_command(arguments, input: "\n\{oops\n" + offer("Ann", fair, 801))
     expect run.exit_code == 1 and run.stderr.contains("skipped offer line 2")
     expect Peers.accepted == ["fair 800.00"]
   })
 }
 
 test "it doesn't start without its files, or beside another copy" {
-  with_shop(() => {
+  with_shop(two_models, () => {
     expect run_command(arguments.replace("shop.json", "missing.json")) == CommandResult {
       exit_code: 2,
       stderr: "repricer: can't use the shop file: \"missing.json\": no such file or folder\n",
@@ -351,14 +337,14 @@ test "it doesn't start without its files, or beside another copy" {
 }
 
 test "it doesn't start if two model names differ only in their inner spaces" {
-  with_shop(() => {
-    (first, second) =
-      each(("iPhone 13", "iPhone13"), ("Galaxy S22", "galaxy  s22"), ("Pixel 7", "Pixel\u{a0}7"))
-    set_up_shop([
-      Item { id: "one-fair", model: first, grade: :fair, list_price: 900 },
-      Item { id: "other", model: "Nokia 3310", grade: :good, list_price: 900 },
-      Item { id: "one-good", model: second, grade: :good, list_price: 950 },
-    ])
+  (first, second) =
+    each(("iPhone 13", "iPhone13"), ("Galaxy S22", "galaxy  s22"), ("Pixel 7", "Pixel\u{a0}7"))
+  items: List<Item> = [
+    Item { id: "one-fair", model: first, grade: :fair, list_price: 900 },
+    Item { id: "other", model: "Nokia 3310", grade: :good, list_price: 900 },
+    Item { id: "one-good", model: second, grade: :good, list_price: 950 },
+  ]
+  with_shop(Shop { items }, () => {
     expect run_command(arguments) == CommandResult {
       exit_code: 2,
       stderr: "repricer: can't use the shop file: the models of one-fair and one-good differ only "
@@ -368,10 +354,10 @@ test "it doesn't start if two model names differ only in their inner spaces" {
 }
 
 test "it doesn't start if follow_stock is neither true nor false" {
-  with_shop(() => {
-    place = each(`"listings"`, `"id": "good"`)
-    value = each("true", "false", `"yes"`, `"true"`, "1", "null")
-    write_file("shop.json", shop_file.replace(place, "\"follow_stock\": {value}, {place}"))
+  value = each("true", "false", `"yes"`, `"true"`, "1", "null")
+  raw: List<Text> = ["\"follow_stock\": {value}"]
+  shop = each(Shop { ..pair, raw }, Shop { items: [item_c, Item { ..item_b, raw }] })
+  with_shop(shop, () => {
     run = run_command(arguments)
     if value == "true" or value == "false" {
       expect run == CommandResult {}
@@ -382,9 +368,8 @@ test "it doesn't start if follow_stock is neither true nor false" {
 }
 
 test "it doesn't start if end_in_9 is neither true nor false" {
-  with_shop(() => {
-    value = each("true", "false", `"yes"`, `"true"`, "9", "null")
-    set_pricing("\"end_in_9\": {value}")
+  value = each("true", "false", `"yes"`, `"true"`, "9", "null")
+  with_shop(Shop { ..two_models, pricing: Settings { raw: ["\"end_in_9\": {value}"] } }, () => {
     run = run_command(arguments)
     if value == "true" or value == "false" {
       expect run == CommandResult {}
@@ -395,52 +380,49 @@ test "it doesn't start if end_in_9 is neither true nor false" {
 }
 
 test "model names may differ in case and surrounding spaces, or by a word" {
-  with_shop(() => {
-    set_up_shop([
-      Item { id: "ip13-fair", grade: :fair, list_price: 900 },
-      Item { id: "ip13-good", model: " IPHONE 13 ", grade: :good, list_price: 950 },
-      Item { id: "ip13pro-good", model: "iPhone 13 Pro", grade: :good, list_price: 1400 },
-    ])
-
+  items: List<Item> = [
+    Item { id: "ip13-fair", grade: :fair, list_price: 900 },
+    Item { id: "ip13-good", model: " IPHONE 13 ", grade: :good, list_price: 950 },
+    Item { id: "ip13pro-good", model: "iPhone 13 Pro", grade: :good, list_price: 1400 },
+  ]
+  with_shop(Shop { items }, () => {
     // An offer's model still has to have the same spaces.
-    expect run_command(arguments, input: offer("Ann", "fair", 801, model: "iPhone13"))
+    expect run_command(arguments, input: offer("Ann", Item { ..item_c, model: "iPhone13" }, 801))
       == CommandResult {}
   })
 }
 
 test "it stops if its token is refused, but waits out other trouble" {
-  with_shop(() => {
+  with_shop(two_models, () => {
     set_peer("market", :status(401))
     expect run_command(arguments).exit_code == 3
 
     set_peer("market", :down)
     process = warmed_up()
-    process.type_text(offer("Ann", "fair", 801))
+    process.type_text(offer("Ann", fair, 801))
     set_peer("market", :ok)
     expect finish(process) == 0 and Peers.accepted == ["fair 800.00"]
   })
 }
 
 test "nothing is sent while a purchase is only half written" {
-  with_shop(() => {
+  with_shop(two_models, () => {
     process = warmed_up()
-    dear = purchase(Phone { serial: 6, listing: "fair", cost: 768 })
-    write_file("ledger.jsonl", opening_ledger() + dear[..dear.size - 3])
-    process.type_text(offer("Ann", "fair", 801))
+    opening = ledger_file()
+    dear = purchase(Phone { serial: 7, listing: "fair", cost: 768 })
+    write_file("ledger.jsonl", opening + dear[..dear.size - 3])
+    process.type_text(offer("Ann", fair, 801))
     wait(1m)
     expect process.stderr().count("no edits until the ledger can be read: line 7") == 1
 
-    write_file("ledger.jsonl", opening_ledger() + dear)
+    write_file("ledger.jsonl", opening + dear)
     expect finish(process) == 0 and Peers.accepted.is_empty()
   })
 }
 
 test "nothing is sent from a ledger that's rewritten in place, until it's restored or replaced" {
-  with_shop(() => {
-    set_up_shop([
-      Item { id: "good", grade: :good, list_price: 950, price: 989.14, costs: [400, 850] },
-    ])
-    rival = offer("Ann", "good", 600, model: "iPhone 13")
+  with_shop(Shop { items: [Item { ..item_b, price: 989.14, costs: [400, 850] }] }, () => {
+    rival = offer("Ann", item_b, 600)
     var process = warmed_up()
     process.type_text(rival)
     whole = ledger_file()
@@ -455,7 +437,7 @@ test "nothing is sent from a ledger that's rewritten in place, until it's restor
     way_out = each("restore", "rename", "restart")
     if way_out == "restore" {
       write_file("ledger.jsonl", whole)
-      sell("good")
+      sell("b")
     } else if way_out == "rename" {
       _ = Peers.shelf.pop()
       replace_ledger(first_line)
@@ -466,20 +448,17 @@ test "nothing is sent from a ledger that's rewritten in place, until it's restor
       process.type_text(rival)
     }
 
-    expect finish(process) == 0 and Peers.accepted == ["good 599.00"]
+    expect finish(process) == 0 and Peers.accepted == ["b 599.00"]
   })
 }
 
 test "a listing that's off sale is left alone and left out, with no warning" {
-  with_shop(() => {
-    costs: List<Int> = each([], [400], [900])
-    set_up_shop([
-      Item { id: "c", grade: :fair, list_price: 900, costs },
-      Item { id: "b", grade: :good, list_price: 950 },
-    ])
+  costs: List<Amount> = each([], [400], [900])
+  items: List<Item> = [Item { ..item_c, costs }, item_b]
+  with_shop(Shop { items }, () => {
     Peers.hidden.add("c")
     Peers.are_hidden_prices_null = each(true, false)
-    expect run_command(arguments, input: offer("Ann", "good", 700, model: "iPhone 13"))
+    expect run_command(arguments, input: offer("Ann", item_b, 700))
       == CommandResult { stdout: "b: 950.00 -> 699.00 confirmed: to beat ann at 700.00\n" }
   })
 }
@@ -487,50 +466,42 @@ test "a listing that's off sale is left alone and left out, with no warning" {
 type Sequel = feed_ends | price_is_back | listing_is_gone
 
 test "a listing with no price holds up its own model until it has one, and nothing else" {
-  with_shop(() => {
-    set_up_shop([
-      Item { id: "ip13-fair", grade: :fair, list_price: 900 },
-      Item { id: "ip13-good", grade: :good, list_price: 950 },
-      Item { id: "px7", model: "Pixel 7", grade: :good, list_price: 1000 },
-    ])
-    Peers.unpriced = Set.of(["ip13-fair", "case-1"])
+  with_shop(Shop { items: [item_c, item_b, px7] }, () => {
+    Peers.unpriced = Set.of(["c", "case-1"])
     process = warmed_up()
-    process.type_text(
-      offer("Ann", "good", 800, model: "iPhone 13") + offer("Ann", "good", 700, model: "Pixel 7")
-    )
+    process.type_text(offer("Ann", item_b, 800) + offer("Ann", px7, 700))
     wait(1m)
     expect Peers.accepted == ["px7 699.00"]
     expect process.stderr()
-      == "repricer: ip13-fair has no usable price on the marketplace, so no "
+      == "repricer: c has no usable price on the marketplace, so no "
         + "listing of its model is edited\n"
 
     match each(Sequel.all) {
       :feed_ends => expect finish(process) == 1 and Peers.accepted.size == 1
       :price_is_back => {
-        Peers.unpriced.swap_remove("ip13-fair")
+        Peers.unpriced.swap_remove("c")
         wait(12s)
-        expect Peers.accepted[1..] == ["ip13-fair 779.00", "ip13-good 799.00"]
+        expect Peers.accepted[1..] == ["c 779.00", "b 799.00"]
         expect finish(process) == 0
       }
       :listing_is_gone => {
-        Peers.unpriced.swap_remove("ip13-fair")
-        Peers.prices.swap_remove("ip13-fair")
+        Peers.unpriced.swap_remove("c")
+        Peers.prices.swap_remove("c")
         Peers.order.clear()
         wait(12s)
-        expect Peers.accepted[1..] == ["ip13-good 799.00"]
+        expect Peers.accepted[1..] == ["b 799.00"]
       }
     }
   })
 }
 
 test "a listing that's in a reading twice has a usable price only if both entries agree" {
-  with_shop(() => {
-    (first, second) = each((900, 700), (700, 900), (900, 900))
-    set_up_pair()
+  (first, second) = each((900, 700), (700, 900), (900, 900))
+  with_shop(pair, () => {
     Peers.strays = ["\{\"id\":\"c\",\"price\":{first}}"]
     Peers.unpriced.add("c")
     Peers.no_price = ",\"price\":{second}"
-    run = run_command(arguments, input: offer_from_r("755"))
+    run = run_command(arguments, input: offer("r", item_b, 755))
     if first == second {
       expect run.exit_code == 0 and Peers.accepted == ["c 734.00", "b 754.00"]
     } else {
@@ -545,17 +516,10 @@ test "a listing that's in a reading twice has a usable price only if both entrie
 
 test "a listing whose edits all fail is rested for longer and longer, and others get their turn" {
   set_time_limit(120s)
-  with_shop(() => {
-    items = [
-      Item { id: "px7", model: "Pixel 7", grade: :good, list_price: 1000 },
-      Item { id: "s22", model: "Galaxy S22", grade: :good, list_price: 1000 },
-    ]
-    set_up_shop(items, edits: 1, per: 12s, settle: 1s)
+  with_shop(Shop { items: [px7, s22], edits: 1, per: 12s, settle: 1s }, () => {
     set_peer_behavior("market", Behavior { path: "/listings/px7/price", response: :status(500) })
     process = warmed_up()
-    process.type_text(
-      offer("Ann", "good", 700, model: "Pixel 7") + offer("Ann", "good", 900, model: "Galaxy S22")
-    )
+    process.type_text(offer("Ann", px7, 700) + offer("Ann", s22, 900))
     wait(1m)
     expect sent_prices().map(sent => "{sent.id} {sent.price}")
       == ["px7 699.00", "px7 699.00", "px7 699.00", "s22 899.00"]
@@ -571,24 +535,23 @@ test "a listing whose edits all fail is rested for longer and longer, and others
 }
 
 test "an outage spends no edits on refused connections" {
-  with_shop(() => {
-    set_up_shop([Item { id: "good", grade: :good, list_price: 950 }], edits: 2, per: 1h)
+  with_shop(Shop { items: [item_b], edits: 2, per: 1h }, () => {
     process = warmed_up()
     set_peer("market", :down)
-    process.type_text(offer("Ann", "good", 800, model: "iPhone 13"))
+    process.type_text(offer("Ann", item_b, 800))
     wait(25s)
     expect process.stdout().count("postponed") >= 2
 
     set_peer("market", :ok)
     wait(11s)
-    expect Peers.accepted == ["good 799.00"] and finish(process) == 0
+    expect Peers.accepted == ["b 799.00"] and finish(process) == 0
   })
 }
 
 test "a refused edit ends its group, and is reported" {
-  with_shop(() => {
+  with_shop(two_models, () => {
     set_peer_behavior("market", Behavior { path: "/listings/fair/price", response: :status(422) })
-    expect run_command(arguments, input: offer("Ann", "good", 801)) == CommandResult {
+    expect run_command(arguments, input: offer("Ann", good, 801)) == CommandResult {
       exit_code: 1,
       stdout: "fair: 900.00 -> 780.00 refused: to stay below good\n",
       stderr: "repricer: fair can't be repriced: the marketplace refused its last price\n",
@@ -599,10 +562,10 @@ test "a refused edit ends its group, and is reported" {
 }
 
 test "a signal stops it once the open edits are answered, and the next run finishes the group" {
-  with_shop(() => {
+  with_shop(two_models, () => {
     process = warmed_up()
     set_peer("market", :slow(5s))
-    process.type_text(offer("Ann", "like_new", 801))
+    process.type_text(offer("Ann", best, 801))
     wait(2s)
     process.signal(each(:term, :int))
     expect process.wait_for_exit(5s) == 0
@@ -614,16 +577,16 @@ test "a signal stops it once the open edits are answered, and the next run finis
 }
 
 test "an edit that takes effect after an error isn't overtaken, even by the next run" {
-  with_shop(() => {
+  with_shop(two_models, () => {
     process = warmed_up()
     set_peer_behavior("market", Behavior { path: "/listings/fair/price", response: :late(25s) })
-    process.type_text(offer("Ann", "fair", 801))
+    process.type_text(offer("Ann", fair, 801))
     wait(2s)
     expect process.stdout().contains("unconfirmed")
 
     // The first edit has to land before the one that takes it back.
     set_peer_behavior("market", Behavior { path: "/listings/fair/price" })
-    higher = offer("Ann", "fair", 881)
+    higher = offer("Ann", fair, 881)
     if each(true, false) {
       process.signal(:kill)
       expect run_command(arguments, input: higher).exit_code == 0
@@ -637,28 +600,28 @@ test "an edit that takes effect after an error isn't overtaken, even by the next
 }
 
 test "a slow reading doesn't replace a price that was confirmed meanwhile" {
-  with_shop(() => {
+  with_shop(two_models, () => {
     process = warmed_up()
-    process.type_text(offer("Ann", "fair", 801))
+    process.type_text(offer("Ann", fair, 801))
     wait(5s)
 
     // The next reading is asked for at 40 s, and arrives at 48 s with the fair phone still at 800.
     Peers.reading_delay_ms = 8000
     wait(5s)
-    process.type_text(offer("Ann", "fair", 891))
+    process.type_text(offer("Ann", fair, 891))
     wait(8s)
-    process.type_text(offer("Ann", "fair", 801) + offer("Ann", "good", 851))
+    process.type_text(offer("Ann", fair, 801) + offer("Ann", good, 851))
     expect finish(process) == 0
     expect Peers.accepted == ["fair 800.00", "fair 890.00", "fair 800.00", "good 850.00"]
   })
 }
 
 test "an answer that comes while the disk is slow isn't taken for an earlier one" {
-  with_shop(() => {
+  with_shop(two_models, () => {
     process = warmed_up()
-    process.type_text(offer("Ann", "fair", 801))
+    process.type_text(offer("Ann", fair, 801))
     for price in [1090, 1080, 1070] {
-      process.type_text(offer("Bot", "good", price, storage_gb: 256))
+      process.type_text(offer("Bot", big, Amount(price)))
       wait(2s)
     }
 
@@ -667,13 +630,13 @@ test "an answer that comes while the disk is slow isn't taken for an earlier one
     slow = Behavior { path: "/listings/fair/price", response: :slow(2500ms) }
     set_peer_behavior("market", slow)
     Peers.reading_delay_ms = 3000
-    process.type_text(offer("Ann", "fair", 891))
+    process.type_text(offer("Ann", fair, 891))
     wait(1500ms)
 
     // Both replies come while the pause is being written to the log.
     set_disk_fault(:slow(5s))
-    cuts = offer("Ann", "fair", 801) + offer("Ann", "good", 851)
-    process.type_text(cuts + offer("Bot", "good", 1060, storage_gb: 256))
+    cuts = offer("Ann", fair, 801) + offer("Ann", good, 851)
+    process.type_text(cuts + offer("Bot", big, 1060))
     wait(1s)
     set_disk_fault(:ok)
     set_peer_behavior("market", Behavior { path: "/listings/fair/price" })
@@ -683,19 +646,19 @@ test "an answer that comes while the disk is slow isn't taken for an earlier one
 }
 
 test "whatever fails during a cut, the rules hold, and the next run can take it back" {
-  with_shop(() => {
-    _ = simulate(() => run_command(arguments, input: offer("Ann", "like_new", 801)))
-    expect run_command(arguments, input: offer("Ann", "like_new", 991)).exit_code == 0
-    expect Peers.prices == prices_of([900, 950, 990, 1100, 1150, 1200])
+  with_shop(two_models, () => {
+    _ = simulate(() => run_command(arguments, input: offer("Ann", best, 801)))
+    expect run_command(arguments, input: offer("Ann", best, 991)).exit_code == 0
+    expect Peers.prices.values() == [900, 950, 990, 1100, 1150, 1200]
   })
 }
 
 test "whatever fails among a purchase, a refusal and a sale in two models, the rules hold" {
   set_time_limit(120s)
-  with_shop(() => {
+  with_shop(two_models, () => {
     process = warmed_up()
     Peers.refusing.add("nine")
-    offers = offer("Ann", "good", 801) + offer("Bob", "like_new", 1001, model: "P9")
+    offers = offer("Ann", good, 801) + offer("Bob", nine_best, 1001)
     simulate(() => {
       buy("good", 906)
       process.type_text(offers)
@@ -707,7 +670,7 @@ test "whatever fails among a purchase, a refusal and a sale in two models, the r
     process.signal(:kill)
     Peers.refusing.clear()
     expect run_command(arguments, input: offers).exit_code == 0
-    expect Peers.prices == prices_of([780, 800, 1000, 1100, 960, 1000])
+    expect Peers.prices.values() == [780, 800, 1000, 1100, 960, 1000]
   })
 }
 
@@ -719,16 +682,13 @@ test "the rules hold on a flaky marketplace, among any offers and crashes" (
   story: [Happening; 10],
 ) {
   set_time_limit(120s)
-  with_shop(() => {
+  with_shop(two_models, () => {
     set_peer("market", :flaky(30))
     var process = warmed_up()
     for happening in story {
       match happening {
         :priced(rung, level) => {
-          grade = ["fair", "good", "like_new", "good"][rung]
-          process.type_text(
-            offer("Ann", grade, 400 + 100 * level, if rung == 3 { 256 } else { 128 })
-          )
+          process.type_text(offer("Ann", two_models.items[rung], Amount(400 + 100 * level)))
           wait(1500ms)
         }
         :pause(level) => wait(5s * level)
@@ -761,18 +721,7 @@ type Trade =
   | killed
   | power_cut
 
-fn offer_for(shelf: Shelf, price: Int) -> Text {
-  grade = ["fair", "good", "like_new", "good", "good", "like_new"][shelf]
-  offer(
-    "Ann",
-    grade,
-    price,
-    if shelf == 3 { 256 } else { 128 },
-    if shelf < 4 { "P8" } else { "P9" },
-  )
-}
-
-fn id_of(shelf: Shelf) -> Text { opening_phones[shelf].listing }
+fn id_of(shelf: Shelf) -> Text { two_models.items[shelf].id }
 
 table Flaw | text: Str {
   null     | `,"price":null`
@@ -798,12 +747,12 @@ test "whatever else a reading has, just the models with all their prices are rep
   flaw: Flaw,
   strays: List<Stray>,
 ) {
-  with_shop(() => {
+  with_shop(two_models, () => {
     Peers.unpriced = Set.of(unpriced.map(shelf => id_of(shelf)))
     Peers.no_price = flaw.text
     Peers.strays = strays.map(stray => Text(stray.entry))
     process = start_command(arguments)
-    process.type_text(offer_for(0, 801) + offer_for(4, 1001))
+    process.type_text(offer("Ann", fair, 801) + offer("Ann", nine, 1001))
     expect finish(process) == if unpriced.is_empty() { 0 } else { 1 }
 
     expect Peers.accepted.has("fair 800.00") == unpriced.all(shelf => shelf >= 4)
@@ -817,10 +766,11 @@ test "whatever else a reading has, just the models with all their prices are rep
 
 fn play(trade: Trade, edit process: HostProcess) {
   match trade {
-    :offered(shelf, level) => process.type_text(offer_for(shelf, 500 + 100 * level))
-    :bought(shelf, level) => buy(id_of(shelf), 400 + 100 * level)
+    :offered(shelf, level) =>
+      process.type_text(offer("Ann", two_models.items[shelf], Amount(500 + 100 * level)))
+    :bought(shelf, level) => buy(id_of(shelf), Amount(400 + 100 * level))
     :sold(shelf) => sell(id_of(shelf))
-    :corrected(shelf, level) => correct(id_of(shelf), 400 + 100 * level)
+    :corrected(shelf, level) => correct(id_of(shelf), Amount(400 + 100 * level))
     :refusing(shelf) => _ = Peers.refusing.add(id_of(shelf))
     :unpriced(shelf) => _ = Peers.unpriced.add(id_of(shelf))
     :priced_again => Peers.unpriced.clear()
@@ -853,7 +803,7 @@ test "the rules hold through a day's trade, with refusals, slow readings and pow
   is_flaky: Bool,
 ) {
   set_time_limit(120s)
-  with_shop(() => {
+  with_shop(two_models, () => {
     if is_flaky { set_peer("market", :flaky(30)) }
     var process = warmed_up()
     for trade in story { play(trade, edit process) }
@@ -869,15 +819,14 @@ test "across outages and restarts, the marketplace gets just as many edits as it
   edits: Allowance,
 ) {
   set_time_limit(120s)
-  with_shop(() => {
-    set_up_shop([Item { id: "good", grade: :good, list_price: 950 }], edits, per: 1h)
+  with_shop(Shop { items: [item_b], edits, per: 1h }, () => {
     var process = warmed_up(), asking = 900
     for spell in story + List.filled(edits, Spell.working(8)) {
       match spell {
         :outage(level) | :working(level) => {
           set_peer("market", if spell is :outage(_) { :down } else { :ok }, optional: true)
           asking -= 10
-          process.type_text(offer("Seller {asking}", "good", asking, model: "iPhone 13"))
+          process.type_text(offer("Seller {asking}", item_b, Amount(asking)))
           wait(1500ms + 5s * level)
         }
         :restart => {
@@ -893,17 +842,13 @@ test "across outages and restarts, the marketplace gets just as many edits as it
 
 // ## Following stock
 
-fn sell_out(c: Item) {
-  set_up_shop([c, item_b])
-  follow_stock()
-  sell("c")
-}
+fn following_stock(c: Item) -> Shop { Shop { items: [c, item_b], follow_stock: true } }
 
 test "a sold-out listing is taken off sale, and then the better one follows its rival" {
-  with_shop(() => {
-    costs: List<Int> = each([760], [999_999], [])
-    sell_out(Item { ..item_c, costs })
-    expect run_command(arguments, input: offer_for_b(700)) == CommandResult {
+  costs: List<Amount> = each([760], [999_999], [])
+  with_shop(following_stock(Item { ..item_c, costs }), () => {
+    sell("c")
+    expect run_command(arguments, input: offer("Ann", item_b, 700)) == CommandResult {
       stdout: "c: 900.00 -> off sale confirmed: no phone in stock\n"
         + "b: 950.00 -> 699.00 confirmed: to beat ann at 700.00\n",
     }
@@ -915,20 +860,20 @@ test "a sold-out listing is taken off sale, and then the better one follows its 
 }
 
 test "a sold-out listing that doesn't follow stock stays on sale" {
-  with_shop(() => {
-    sell_out(Item { ..item_c, costs: [760], follow_stock: false })
-    expect run_command(arguments, input: offer_for_b(700)) == CommandResult {}
+  with_shop(following_stock(Item { ..item_c, costs: [760], follow_stock: false }), () => {
+    sell("c")
+    expect run_command(arguments, input: offer("Ann", item_b, 700)) == CommandResult {}
   })
 }
 
 test "a listing that can't be taken off is rested, and the order still counts it" {
-  with_shop(() => {
-    costs: List<Int> = each([760], [])
-    sell_out(Item { ..item_c, costs })
+  costs: List<Amount> = each([760], [])
+  with_shop(following_stock(Item { ..item_c, costs }), () => {
+    sell("c")
     is_refused = each(true, false)
     response = if is_refused { 422 } else { 500 }
     set_peer_behavior("market", Behavior { path: "/listings/c/hide", response: :status(response) })
-    run = run_command(arguments, input: offer_for_b(700))
+    run = run_command(arguments, input: offer("Ann", item_b, 700))
     cause = if is_refused {
       "the marketplace refused to hide it"
     } else {
@@ -942,37 +887,34 @@ test "a listing that can't be taken off is rested, and the order still counts it
 }
 
 test "listings are taken off in the shop file's order, unless one is in the way of a floor" {
-  with_shop(() => {
-    set_up_shop(
-      [
-        Item { ..item_c, id: "px7-best", model: "Pixel 7", grade: :like_new },
-        Item { ..item_c, id: "s22", model: "Galaxy S22" },
-        Item { ..item_c, id: "px7-fair", model: "Pixel 7" },
-        Item { ..item_b, costs: [] },
-        Item { ..item_c, costs: [860] },
-      ],
-      edits: 1,
-      per: 5s,
-    )
-    follow_stock()
+  items: List<Item> = [
+    Item { ..item_c, costs: [], id: "px7-best", model: "Pixel 7", grade: :like_new },
+    Item { ..item_c, costs: [], id: "s22", model: "Galaxy S22" },
+    Item { ..item_c, costs: [], id: "px7-fair", model: "Pixel 7" },
+    Item { ..item_b, costs: [] },
+    Item { ..item_c, costs: [860] },
+  ]
+  with_shop(Shop { items, edits: 1, per: 5s, follow_stock: true }, () => {
     expect run_command(arguments) is CommandResult { exit_code: 0, stderr: "", .. }
     expect Peers.accepted
       == ["b off sale", "c 1000.00", "px7-best off sale", "s22 off sale", "px7-fair off sale"]
   })
 }
 
+const dear_c = Item { ..item_c, costs: [760] }
+
 // Leaves c off sale, and b at 699.
 fn taken_off() -> HostProcess {
-  sell_out(Item { ..item_c, costs: [760] })
+  sell("c")
   process = warmed_up()
-  process.type_text(offer_for_b(700))
+  process.type_text(offer("Ann", item_b, 700))
   wait(3s)
   expect Peers.accepted == ["c off sale", "b 699.00"]
   process
 }
 
 test "a listing comes back in one call when it has a phone again" {
-  with_shop(() => {
+  with_shop(following_stock(dear_c), () => {
     process = taken_off()
     buy("c", 400)
     wait(2s)
@@ -983,7 +925,7 @@ test "a listing comes back in one call when it has a phone again" {
 }
 
 test "a listing with a dear phone comes back once the better one's rise is confirmed" {
-  with_shop(() => {
+  with_shop(following_stock(dear_c), () => {
     process = taken_off()
     buy("c", 760)
     expect finish(process) == 0 and Peers.accepted[2..] == ["b 950.00", "c 900.00"]
@@ -992,7 +934,7 @@ test "a listing with a dear phone comes back once the better one's rise is confi
 }
 
 test "a listing that may have come back isn't undercut by a better one, even after a crash" {
-  with_shop(() => {
+  with_shop(following_stock(dear_c), () => {
     var process = taken_off()
     path = "/listings/c/show"
     is_killed = each(false, true)
@@ -1009,7 +951,7 @@ test "a listing that may have come back isn't undercut by a better one, even aft
       process = start_command(arguments)
     }
 
-    process.type_text(offer_for_b(650))
+    process.type_text(offer("Ann", item_b, 650))
     process.close_input()
     wait(28s)
     expect Peers.accepted[2..] == ["c 679.00"]
@@ -1020,13 +962,12 @@ test "a listing that may have come back isn't undercut by a better one, even aft
 }
 
 test "a listing comes back under one that can't be edited, or stays off with a warning" {
-  with_shop(() => {
-    cost = each(400, 760, 999_999)
-    set_up_shop([
-      Item { ..item_c, costs: [cost] },
-      Item { ..item_b, price: 800, costs: [], follow_stock: false },
-    ])
-    follow_stock()
+  cost = each(400, 760, 999_999)
+  items: List<Item> = [
+    Item { ..item_c, costs: [Amount(cost)] },
+    Item { ..item_b, price: 800, costs: [], follow_stock: false },
+  ]
+  with_shop(Shop { items, follow_stock: true }, () => {
     Peers.hidden.add("c")
     Peers.are_hidden_prices_null = true
     run = run_command(arguments)
@@ -1037,7 +978,7 @@ test "a listing comes back under one that can't be edited, or stays off with a w
 }
 
 test "no relative stays out of its place for a listing that's resting off sale" {
-  with_shop(() => {
+  with_shop(following_stock(dear_c), () => {
     process = taken_off()
     Peers.refusing.add("c")
     buy("c", 760)
@@ -1048,23 +989,18 @@ test "no relative stays out of its place for a listing that's resting off sale" 
 }
 
 test "scarce edits go to a floor, then to taking off, and then to the highest stake" {
-  with_shop(() => {
-    edits = each(1..=4)
-    phone = Item { id: "px8", model: "Pixel 8", grade: :good, list_price: 1000 }
-    set_up_shop(
-      [
-        phone,
-        Item { ..phone, id: "ip14", model: "iPhone 14" },
-        Item { ..phone, id: "s22", model: "Galaxy S22", costs: [] },
-        Item { ..phone, id: "px7", model: "Pixel 7", costs: [950] },
-      ],
-      Count(edits),
-      per: 1h,
-    )
-    follow_stock()
+  edits = each(1..=4)
+  phone = Item { id: "px8", model: "Pixel 8", grade: :good, list_price: 1000 }
+  items: List<Item> = [
+    phone,
+    Item { ..phone, id: "ip14", model: "iPhone 14" },
+    Item { ..phone, id: "s22", model: "Galaxy S22", costs: [] },
+    Item { ..phone, id: "px7", model: "Pixel 7", costs: [950] },
+  ]
+  with_shop(Shop { items, edits, per: 1h, follow_stock: true }, () => {
     Peers.hidden.add("ip14")
     process = start_command(arguments)
-    process.type_text(offer("Ann", "good", 700, model: "Pixel 8"))
+    process.type_text(offer("Ann", phone, 700))
     wait(2m)
     wanted: List<Text> = ["px7 1097.83", "s22 off sale", "ip14 1000.00", "px8 699.00"]
     expect Peers.accepted.sorted() == wanted[..edits].sorted()
@@ -1072,13 +1008,11 @@ test "scarce edits go to a floor, then to taking off, and then to the highest st
 }
 
 test "a contest is paused when the rival answers each cut that makes way for a returning listing" {
-  with_shop(() => {
-    set_up_shop([Item { ..item_c, costs: [400] }, item_b], edits: 1)
-    follow_stock()
+  with_shop(Shop { ..pair, edits: 1, follow_stock: true }, () => {
     Peers.hidden.add("b")
     process = start_command(arguments)
     for price in [899, 877, 855, 833, 811] {
-      process.type_text(offer("Bot", "good", price, model: "iPhone 13"))
+      process.type_text(offer("Bot", item_b, Amount(price)))
       wait(if price == 899 { 35s } else { 62s })
     }
 
@@ -1089,12 +1023,12 @@ test "a contest is paused when the rival answers each cut that makes way for a r
 
 test "whatever fails while a listing goes off sale and comes back, the rules hold" {
   set_time_limit(120s)
-  with_shop(() => {
-    sell_out(Item { ..item_c, costs: [760] })
-    _ = simulate(() => run_command(arguments, input: offer_for_b(700)))
+  with_shop(following_stock(dear_c), () => {
+    sell("c")
+    _ = simulate(() => run_command(arguments, input: offer("Ann", item_b, 700)))
     buy("c", 760)
-    _ = simulate(() => run_command(arguments, input: offer_for_b(700)))
-    expect run_command(arguments, input: offer_for_b(700)).exit_code == 0
+    _ = simulate(() => run_command(arguments, input: offer("Ann", item_b, 700)))
+    expect run_command(arguments, input: offer("Ann", item_b, 700)).exit_code == 0
     expect Peers.hidden.is_empty() and Peers.prices["c"] == 900 and Peers.prices["b"] == 950
   })
 }
@@ -1102,14 +1036,13 @@ test "whatever fails while a listing goes off sale and comes back, the rules hol
 type Turnover = trade(Trade) | sold_out(Shelf) | restocked(Shelf, Level) | hidden_by_hand(Shelf)
 
 fn trade_following_stock(story: [Turnover], is_flaky: Bool) {
-  follow_stock()
   if is_flaky { set_peer("market", :flaky(30)) }
   var process = warmed_up()
   for turn in story {
     match turn {
       :trade(trade) => play(trade, edit process)
       :sold_out(shelf) => while books().in_stock.has(id_of(shelf)) { sell(id_of(shelf)) }
-      :restocked(shelf, level) => buy(id_of(shelf), 400 + 100 * level)
+      :restocked(shelf, level) => buy(id_of(shelf), Amount(400 + 100 * level))
       :hidden_by_hand(shelf) => _ = Peers.hidden.add(id_of(shelf))
     }
 
@@ -1126,18 +1059,16 @@ test "the rules hold through a day's trade in a shop that follows stock" (
   is_flaky: Bool,
 ) {
   set_time_limit(120s)
-  with_shop(() => trade_following_stock(story, is_flaky))
+  with_shop(Shop { ..two_models, follow_stock: true }, () => trade_following_stock(story, is_flaky))
 }
 
 // ## Prices that end in 9
 
 test "with end_in_9, a rival is beaten by the nearest price that ends in 9" {
-  with_shop(() => {
-    set_up_pair()
-    end_in_9()
+  with_shop(Shop { ..pair, pricing: nines }, () => {
     process = warmed_up()
-    for price in ["755", "750"] {
-      process.type_text(offer_from_r(price))
+    for price in [755, 750] {
+      process.type_text(offer("r", item_b, Amount(price)))
       wait(5s)
       expect process.stdout()
         == "c: 900.00 -> 729.00 confirmed: to stay below b\n"
@@ -1146,45 +1077,42 @@ test "with end_in_9, a rival is beaten by the nearest price that ends in 9" {
 
     expect log_file()
       .contains(`"from":950.00,"to":749.00,"cost":400.00,"reason":"to beat r at 755.00"`)
-    process.type_text(offer_from_r("749.99"))
+    process.type_text(offer("r", item_b, 749.99))
     expect finish(process) == 0 and Peers.accepted[2..] == ["c 719.00", "b 739.00"]
   })
 }
 
 test "without end_in_9, nothing is rounded" {
-  with_shop(() => {
-    set_up_pair()
-    set_pricing(each("", `"end_in_9": false`))
-    expect run_command(arguments, input: offer_from_r("755")).exit_code == 0
+  with_shop(Shop { ..pair, pricing: each(Settings {}, Settings { end_in_9: false }) }, () => {
+    expect run_command(arguments, input: offer("r", item_b, 755)).exit_code == 0
     expect Peers.accepted == ["c 734.00", "b 754.00"]
   })
 }
 
 test "with end_in_9, the gap is measured from the better phone's rounded price" {
-  with_shop(() => {
-    set_up_pair()
-    end_in_9(`, "grade_gap": 25`)
-    expect run_command(arguments, input: offer_from_r("759")).exit_code == 0
+  with_shop(Shop { ..pair, pricing: Settings { ..nines, grade_gap: 25 } }, () => {
+    expect run_command(arguments, input: offer("r", item_b, 759)).exit_code == 0
     expect Peers.accepted == ["c 719.00", "b 749.00"]
   })
 }
 
 test "with end_in_9, a price is sent for its ending only if that's worth an edit" {
-  with_shop(() => {
-    (more, b_price, wanted) =
-      each(("", 950, ""), (`, "min_stake": 0`, 950, "b 949.00, c 899.00"), ("", 1000, "b 949.00"))
-    set_up_pair(Amount(b_price))
-    end_in_9(more)
+  case: (Amount?, Amount, Str) =
+    each((none, 950, ""), (0, 950, "b 949.00, c 899.00"), (none, 1000, "b 949.00"))
+  (min_stake, price, wanted) = case
+  shop = Shop {
+    items: [item_c, Item { ..item_b, price }],
+    pricing: Settings { ..nines, min_stake },
+  }
+
+  with_shop(shop, () => {
     expect run_command(arguments).exit_code == 0
     expect Peers.accepted.sorted().join(", ") == wanted
   })
 }
 
 test "with end_in_9, a listing comes back at a price that ends in 9" {
-  with_shop(() => {
-    set_up_pair()
-    follow_stock()
-    end_in_9()
+  with_shop(Shop { ..pair, follow_stock: true, pricing: nines }, () => {
     Peers.hidden.add("c")
     expect run_command(arguments).exit_code == 0
     expect sent_edits() == [Sent { id: "c", action: "show", price: 899 }]
@@ -1192,9 +1120,7 @@ test "with end_in_9, a listing comes back at a price that ends in 9" {
 }
 
 test "with end_in_9, the floor and the order outrank rounding down" {
-  with_shop(() => {
-    set_up_shop([Item { ..item_c, costs: [860] }, item_b])
-    end_in_9()
+  with_shop(Shop { items: [Item { ..item_c, costs: [860] }, item_b], pricing: nines }, () => {
     expect run_command(arguments) == CommandResult {
       stdout: "b: 950.00 -> 1019.00 confirmed: to stay above c\n"
         + "c: 900.00 -> 1009.00 confirmed: the lowest price that covers the cost, the fees and the "
@@ -1204,9 +1130,12 @@ test "with end_in_9, the floor and the order outrank rounding down" {
 }
 
 test "with end_in_9, the seller is told if no such price covers a floor and keeps the order" {
-  with_shop(() => {
-    set_up_shop([Item { ..item_c, costs: [860] }, Item { ..item_b, costs: [], price: 1005 }])
-    end_in_9()
+  shop = Shop {
+    items: [Item { ..item_c, costs: [860] }, Item { ..item_b, costs: [], price: 1005 }],
+    pricing: nines,
+  }
+
+  with_shop(shop, () => {
     run = run_command(arguments)
     expect run.exit_code == 1 and run.stderr.contains("c is under its floor")
     expect sent_edits().is_empty()
@@ -1214,27 +1143,28 @@ test "with end_in_9, the seller is told if no such price covers a floor and keep
 }
 
 test "with end_in_9, an offer is ignored if no such price at or under it covers the floor" {
-  with_shop(() => {
-    case: (Amount, List<Text>, List<Text>) = each(
-      (950, ["505"], []),
-      (950, ["508.99"], []),
-      (950, ["505", "900"], ["b 899.00"]),
-      (509, ["505"], ["b 949.00"]),
-      (950, ["509"], ["b 509.00"]),
-    )
-    (price, asked, wanted) = case
-    set_up_shop([Item { ..item_b, costs: [400], price }])
-    end_in_9()
-    input = asked.map(one => offer_from_r(one).replace(`"r"`, "\"r{one}\"")).join("")
+  case: (Amount, List<Amount>, List<Text>) = each(
+    (950, [505], []),
+    (950, [508.99], []),
+    (950, [505, 900], ["b 899.00"]),
+    (509, [505], ["b 949.00"]),
+    (950, [509], ["b 509.00"]),
+  )
+  (price, asked, wanted) = case
+  with_shop(Shop { items: [Item { ..item_b, price }], pricing: nines }, () => {
+    input = asked.map(one => offer("r{one}", item_b, one)).join("")
     expect run_command(arguments, input: input).exit_code == 0 and Peers.accepted == wanted
   })
 }
 
 test "with end_in_9, an offer is ignored if no such price at or under it clears a worse phone" {
-  with_shop(() => {
-    set_up_shop([Item { ..item_c, price: 745 }, Item { ..item_b, costs: [400] }])
-    end_in_9(`, "grade_gap": 0`)
-    expect run_command(arguments, input: offer_from_r("748")) == CommandResult {
+  shop = Shop {
+    items: [Item { ..item_c, costs: [], price: 745 }, item_b],
+    pricing: Settings { ..nines, grade_gap: 0 },
+  }
+
+  with_shop(shop, () => {
+    expect run_command(arguments, input: offer("r", item_b, 748)) == CommandResult {
       exit_code: 1,
       stderr: "repricer: c can't be repriced: the ledger has no cost for it\n",
     }
@@ -1242,15 +1172,15 @@ test "with end_in_9, an offer is ignored if no such price at or under it clears 
 }
 
 test "with end_in_9, an offer that's ignored has no bearing on the worse phones" {
-  with_shop(() => {
-    set_up_shop([
-      Item { ..item_c, costs: [400], price: 500 },
-      Item { ..item_b, costs: [403], price: 500 },
-      Item { id: "a", grade: :very_good, list_price: 1000 },
-    ])
+  item_a = Item { id: "a", grade: :very_good, list_price: 1000 }
+  items: List<Item> = [
+    Item { ..item_c, price: 500 },
+    Item { ..item_b, costs: [403], price: 500 },
+    item_a,
+  ]
+  with_shop(Shop { items, pricing: Settings { ..nines, grade_gap: 0 } }, () => {
     sell("b")
-    end_in_9(`, "grade_gap": 0`)
-    input = each(offer("r", "very_good", 502, model: "iPhone 13"), "")
+    input = each(offer("r", item_a, 502), "")
     expect run_command(arguments, input: input).exit_code == 0
     expect Peers.accepted == ["b 899.00", "c 899.00"]
   })
@@ -1261,37 +1191,32 @@ test "the rules hold through a day's trade with prices that end in 9" (
   is_flaky: Bool,
 ) {
   set_time_limit(120s)
-  with_shop(() => {
-    end_in_9()
-    trade_following_stock(story, is_flaky)
-  })
+  shop = Shop { ..two_models, follow_stock: true, pricing: nines }
+  with_shop(shop, () => trade_following_stock(story, is_flaky))
 }
 
 // ## The seller's own name
 
 test "once the seller's name is corrected, its own offer from an earlier run isn't beaten" {
-  with_shop(() => {
-    set_up_pair()
-    rename_seller("Us", "Drugie Zycie")
-    own = offer("Drugie Życie", "good", 800, model: "iPhone 13")
-    expect run_command(arguments, input: own).exit_code == 0
+  with_shop(Shop { ..pair, seller: "Drugie Zycie" }, () => {
+    expect run_command(arguments, input: offer("Drugie Życie", item_b, 800)).exit_code == 0
     expect Peers.accepted == ["c 779.00", "b 799.00"]
 
-    rename_seller("Drugie Zycie", "Drugie Życie")
-    expect run_command(arguments, input: each(own.replace("800", "799"), "")).exit_code == 0
+    change_settings(Shop { ..pair, seller: "Drugie Życie" })
+    input = each(offer("Drugie Życie", item_b, 799), "")
+    expect run_command(arguments, input: input).exit_code == 0
     expect Peers.accepted[2..] == ["b 950.00", "c 900.00"]
   })
 }
 
 test "it starts with a padded name or a daily limit, but not a blank name or a period of 0" {
-  with_shop(() => {
-    (right, changed, complaint) = each(
-      (`"Us"`, `" Drugie Życie "`, ""),
-      (`"Us"`, `" "`, "seller"),
-      (`"per_seconds": 60`, `"per_seconds": 86400`, ""),
-      (`"per_seconds": 60`, `"per_seconds": 0`, "per_seconds"),
-    )
-    write_file("shop.json", shop_file.replace(right, changed))
+  (shop, complaint) = each(
+    (Shop { ..two_models, seller: " Drugie Życie " }, ""),
+    (Shop { ..two_models, seller: " " }, "seller"),
+    (Shop { ..two_models, per: 24h }, ""),
+    (Shop { ..two_models, per: 0s }, "per_seconds"),
+  )
+  with_shop(shop, () => {
     run = run_command(arguments)
     expect run.exit_code == (if complaint == "" { 0 } else { 2 }) and run.stderr.contains(complaint)
   })
@@ -1300,9 +1225,7 @@ test "it starts with a padded name or a daily limit, but not a blank name or a p
 // ## Confirmed edits that don't stick
 
 test "a listing is rested if the marketplace confirms its price, but drops the grosze" {
-  with_shop(() => {
-    set_up_shop([Item { ..item_b, costs: [860] }])
-    write_file("ledger.jsonl", ledger_file().replace("860", "860.50"))
+  with_shop(Shop { items: [Item { ..item_b, costs: [860.5] }] }, () => {
     Peers.drops_grosze = true
     process = warmed_up()
     wait(1m)
@@ -1317,12 +1240,11 @@ test "a listing is rested if the marketplace confirms its price, but drops the g
 }
 
 test "a listing whose confirmed cuts aren't made is rested, and the better one goes back" {
-  with_shop(() => {
-    set_up_pair()
+  with_shop(pair, () => {
     Peers.ignoring.add("c")
     Peers.order.clear()  // A false confirmation can leave prices out of order.
     process = warmed_up()
-    process.type_text(offer_from_r("755"))
+    process.type_text(offer("r", item_b, 755))
     wait(1m)
     expect sent_prices().map(sent => "{sent.id} {sent.price}")
       == ["c 734.00", "b 754.00", "c 734.00", "c 734.00", "b 950.00"]
@@ -1331,10 +1253,9 @@ test "a listing whose confirmed cuts aren't made is rested, and the better one g
 }
 
 test "a run whose feed has ended doesn't wait to see whether a confirmed edit stuck" {
-  with_shop(() => {
-    set_up_shop([item_b])
+  with_shop(Shop { items: [item_b] }, () => {
     Peers.ignoring.add("b")
-    expect run_command(arguments, input: offer_from_r("755"))
+    expect run_command(arguments, input: offer("r", item_b, 755))
       == CommandResult { stdout: "b: 950.00 -> 754.00 confirmed: to beat r at 755.00\n" }
   })
 }
@@ -1343,13 +1264,12 @@ test "a run whose feed has ended doesn't wait to see whether a confirmed edit st
 
 test "spent edits come back on a machine that's switched off every night" {
   set_time_limit(120s)
-  with_program(main_since_boot, () => {
-    set_up_shop([Item { ..item_c, costs: [400] }, Item { ..item_b, costs: [400] }], 2, per: 24h)
+  with_program(main_since_boot, Shop { ..pair, edits: 2, per: 24h }, () => {
     for day in 1..=3 {
       wait(1m)
       process = warmed_up()
       if day == 1 {
-        process.type_text(offer_from_r("755"))
+        process.type_text(offer("r", item_b, 755))
         wait(5s)
         buy("b", 800)
       }
@@ -1411,8 +1331,8 @@ test "a wait is over once the program has run that long, and no sooner, however 
   is_429: Bool,
 ) {
   set_time_limit(120s)
-  with_program(main_since_boot, () => {
-    set_up_shop([item_b], edits: if is_429 { 100 } else { 1 }, per: 10m)
+  shop = Shop { items: [item_b], edits: if is_429 { 100 } else { 1 }, per: 10m }
+  with_program(main_since_boot, shop, () => {
     path = "/listings/b/price"
     if is_429 {
       headers: List<(Text, Text)> = [("retry-after", "600")]
@@ -1420,7 +1340,7 @@ test "a wait is over once the program has run that long, and no sooner, however 
     }
 
     first = warmed_up()
-    first.type_text(offer_for_b(800))
+    first.type_text(offer("Ann", item_b, 800))
     wait(2s)
     first.signal(:term)
     expect first.wait_for_exit(1s) == 0
@@ -1439,33 +1359,29 @@ test "a wait is over once the program has run that long, and no sooner, however 
 // ## Limits that README.md gives
 
 test "an offer is ignored if it leaves no room for the gap over a worse phone's floor" {
-  with_shop(() => {
-    set_up_pair()
-    expect run_command(arguments, input: offer_from_r("515")) == CommandResult {}
+  with_shop(pair, () => {
+    expect run_command(arguments, input: offer("r", item_b, 515)) == CommandResult {}
     expect sent_edits().is_empty()
   })
 }
 
 test "a sold-out listing's cost goes by the ledger's last sale, and not by the dates" {
-  with_shop(() => {
-    is_dear_one_last = each(true, false)
-    set_up_shop([item_c, Item { ..item_b, costs: [400] }])
+  is_dear_one_last = each(true, false)
+  with_shop(Shop { items: [Item { ..item_c, costs: [] }, item_b] }, () => {
     sales = [(400, "2027-01-08"), (700, "2026-06-01")]
     for (cost, date) in if is_dear_one_last { sales } else { [sales[1], sales[0]] } {
-      buy("c", cost)
+      buy("c", Amount(cost))
       sell("c", date)
     }
 
-    run = run_command(arguments, input: offer_from_r("755"))
+    run = run_command(arguments, input: offer("r", item_b, 755))
     expect run is CommandResult { exit_code: 0, stderr: "", .. }
     expect Peers.accepted == if is_dear_one_last { [] } else { ["c 734.00", "b 754.00"] }
   })
 }
 
 test "a phone's purchase that's repeated after its sale puts it back on sale" {
-  with_shop(() => {
-    set_up_pair()
-    follow_stock()
+  with_shop(Shop { ..pair, follow_stock: true }, () => {
     Peers.hidden.add("c")
     repaired = Phone { ..Peers.shelf[0], cost: 450 }
     sell("c")
@@ -1478,18 +1394,17 @@ test "a phone's purchase that's repeated after its sale puts it back on sale" {
 }
 
 test "with end_in_9, a worse phone's floor can get a listing cut during a pause" {
-  with_shop(() => {
-    set_up_pair()
-    for price in ["785", "775", "765", "755"] {
-      run = run_command(arguments, input: offer_from_r(price))
+  with_shop(pair, () => {
+    for price in [785, 775, 765, 755] {
+      run = run_command(arguments, input: offer("r", item_b, Amount(price)))
       expect run is CommandResult { exit_code: 0, stderr: "", .. }
-      expect run.stdout.contains("not following r") == (price == "755")
+      expect run.stdout.contains("not following r") == (price == 755)
     }
 
     expect Peers.prices["c"] == 744 and Peers.prices["b"] == 764
     buy("c", 625)
-    end_in_9()
-    expect run_command(arguments, input: offer_from_r("755")) == CommandResult {
+    change_settings(Shop { ..pair, pricing: nines })
+    expect run_command(arguments, input: offer("r", item_b, 755)) == CommandResult {
       stdout: "c: 744.00 -> 749.00 confirmed: the lowest price that covers the cost, the fees and "
         + "the minimum margin\n"
         + "b: 764.00 -> 759.00 confirmed: to stay above c\n",
@@ -1500,30 +1415,25 @@ test "with end_in_9, a worse phone's floor can get a listing cut during a pause"
 // ## Starting up
 
 test "it doesn't start without a data folder" {
-  with_shop(() => {
+  with_shop(two_models, () => {
     run = run_command("--shop shop.json --ledger ledger.jsonl")
     expect run.exit_code == 2 and run.stdout == "" and run.stderr.contains("--data")
   })
 }
 
 test "it doesn't start if two listings share an id or a product" {
-  with_shop(() => {
-    (second, complaint) = each(
-      (Item { ..item_c, id: "b" }, "two listings have the id b"),
-      (
-        Item { ..item_b, id: "other", model: " IPHONE 13" },
-        "are the same model, storage and grade",
-      ),
-    )
-    set_up_shop([item_b, second])
+  (second, complaint) = each(
+    (Item { ..item_c, id: "b" }, "two listings have the id b"),
+    (Item { ..item_b, id: "other", model: " IPHONE 13" }, "are the same model, storage and grade"),
+  )
+  with_shop(Shop { items: [item_b, second] }, () => {
     run = run_command(arguments)
     expect run.exit_code == 2 and run.stdout == "" and run.stderr.contains(complaint)
   })
 }
 
 test "it doesn't start with a setting that it doesn't know" {
-  with_shop(() => {
-    set_pricing(`"under_cut": 1`)
+  with_shop(Shop { ..pair, pricing: Settings { raw: [`"under_cut": 1`] } }, () => {
     run = run_command(arguments)
     expect run.exit_code == 2 and run.stdout == "" and run.stderr.contains("under_cut")
   })

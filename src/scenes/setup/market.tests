@@ -1,42 +1,21 @@
 // The fake marketplace, which checks the order and the limit at every edit that reaches it.
 import json { Json }
 import server/scenarios { FakeResponse, PeerRequest, Peers }
-import ../../budget { Limit }
-import ../../money { Zloty }
+import ../../money { Amount, Zloty }
 
 pub data Priced is Json { id: Text = "", price: Zloty }
 data Hidden { id: Text, price: Zloty?, on_sale: Bool }
 Hidden is Json { writes_null = true }
 
-const opening_order: List<(Text, Text)> = [
-  ("fair", "good"),
-  ("good", "best"),
-  ("fair", "best"),
-  ("fair", "big"),
-  ("good", "big"),
-  ("nine", "nine-best"),
-]
+pub data Phone { serial: Int, listing: Text, cost: Amount }
 
-pub data Phone { serial: Int, listing: Text, cost: Int }
-
-pub const opening_phones: List<Phone> = [
-  Phone { serial: 0, listing: "fair", cost: 400 },
-  Phone { serial: 1, listing: "good", cost: 450 },
-  Phone { serial: 2, listing: "best", cost: 420 },
-  Phone { serial: 3, listing: "big", cost: 500 },
-  Phone { serial: 4, listing: "nine", cost: 650 },
-  Phone { serial: 5, listing: "nine-best", cost: 600 },
-]
-
-pub fn prices_of(in_order: [Zloty; 6]) -> Map<Text, Zloty> {
-  Map.of(opening_phones, phone => (phone.listing, in_order[phone.serial]))
-}
-
+// `with_shop` fills in the prices, the order, the limit and the shelf.
 pub shared type Market {
-  pub prices: Map<Text, Zloty> = prices_of([900, 950, 1000, 1100, 1150, 1200]),
+  pub prices: Map<Text, Zloty> = Map(),
   pub hidden: Set<Text> = Set(),
-  pub order: List<(Text, Text)> = opening_order,  // pairs of a worse listing and a better one
-  pub limit: Limit = Limit { edits: 5, per_seconds: 1m },
+  pub order: List<(Text, Text)> = [],  // pairs of a worse listing and a better one
+  pub allowed_edits: Int = 0,
+  pub period: Duration = 0s,
   pub accepted: List<Text> = [],
   pub arrivals: List<Moment> = [],
   pub reading_delay_ms: Int = 0,  // how old a reading is when it arrives
@@ -50,9 +29,9 @@ pub shared type Market {
   pub are_hidden_prices_null: Bool = false,
   pub strays: List<Text> = [],  // entries that aren't the shop's
   // The seller's own books, which the prices are checked against.
-  pub shelf: List<Phone> = opening_phones,
-  pub last_sold: Map<Text, Int> = Map(),
-  pub next_serial: Int = opening_phones.size,
+  pub shelf: List<Phone> = [],
+  pub last_sold: Map<Text, Amount> = Map(),
+  pub next_serial: Int = 0,
   pub checked_calls: Int = 0,
   pub wants_nines: Bool = false,
   pub booted_at: Duration = 0s,  // when the seller's machine was last switched on
@@ -87,7 +66,7 @@ pub Market is Peers {
       ["POST", "listings", id, action] if action is "price" | "hide" | "show" => {
         now = request.at - @date_error
         @arrivals.push(now)
-        expect @arrivals.count(at => now - at <= @limit.per_seconds) <= @limit.edits
+        expect @arrivals.count(at => now - at <= @period) <= @allowed_edits
         if @refusing.has(id) { return FakeResponse { status: 422, delay_ms: 200 } }
         if @ignoring.has(id) { return FakeResponse { delay_ms: 200 } }
 

@@ -6,41 +6,28 @@ import server/scenarios {
   Checkpoint, HostProcess, Peers, main_host, move_clock, peer_address, power_loss, read_file,
   start_command, wait, write_file,
 }
-import ../../budget { Count, Limit, Period }
 import ../../main
 import ../../money { Amount, Zloty }
-import ../../product { Gigabytes, Grade }
-import ./market { Market, Phone, Priced, opening_phones }
+import ./market { Market, Phone, Priced }
+import ./shops { Item, Shop, number }
 
 with scenarios, Peers = Market {}
 
 // ## The seller's files
 
-pub const shop_file = """
-  \{"seller": "Us", "terms": \{"commission_percent": 8, "fixed_fee": 10, "min_margin": 50},
-   "edit_limit": \{"edits": 5, "per_seconds": 60},
-   "listings": [
-    \{"id": "fair", "model": "P8", "storage_gb": 128, "grade": "fair", "list_price": 900},
-    \{"id": "good", "model": "P8", "storage_gb": 128, "grade": "good", "list_price": 950},
-    \{"id": "best", "model": "P8", "storage_gb": 128, "grade": "like_new", "list_price": 1000},
-    \{"id": "big", "model": "P8", "storage_gb": 256, "grade": "good", "list_price": 1100},
-    \{"id": "nine", "model": "P9", "storage_gb": 128, "grade": "good", "list_price": 1150},
-    \{"id": "nine-best", "model": "P9", "storage_gb": 128, "grade": "like_new", "list_price": 1200}]}
-  """
-
 pub fn purchase(phone: Phone) -> Text {
   Phone { serial, listing, cost } = phone
-  "\{\"type\":\"purchase\",\"serial\":\"{serial}\",\"listing\":\"{listing}\",\"cost\":{cost}}\n"
+  "\{\"type\":\"purchase\",\"serial\":\"{serial}\",\"listing\":\"{listing}\",\"cost\":{number(cost)}}\n"
 }
 
-pub fn opening_ledger() -> Text { opening_phones.map(phone => purchase(phone)).join("") }
 pub fn ledger_file() -> Text { read_file("ledger.jsonl") else panic("the ledger is there") }
 
-pub fn buy(listing: Str, cost: Int) {
-  phone = Phone { serial: Peers.next_serial, listing, cost }
+fn new_phone(listing: Str, cost: Amount) -> Phone {
   Peers.next_serial += 1
-  enter_purchase(phone)
+  Phone { serial: Peers.next_serial, listing, cost }
 }
+
+pub fn buy(listing: Str, cost: Amount) { enter_purchase(new_phone(listing, cost)) }
 
 pub fn enter_purchase(phone: Phone) {
   change_books(() => {
@@ -65,24 +52,13 @@ pub fn sell(listing: Str, date: Str = "2027-03-01") {
 }
 
 // Changes the cost of the listing's newest phone, by renaming a new ledger over the old.
-pub fn correct(listing: Str, cost: Int) {
+pub fn correct(listing: Str, cost: Amount) {
   at = Peers.shelf.find_last_where(one => one.listing == listing) else return
   wrong = purchase(Peers.shelf[at])
   change_books(() => {
     Peers.shelf[at].cost = cost
     replace_ledger(ledger_file().replace(wrong, purchase(Peers.shelf[at])))
   })
-}
-
-pub fn offer(
-  seller: Str,
-  grade: Str,
-  price: Int,
-  storage_gb: Int = 128,
-  model: Str = "P8",
-) -> Text {
-  product = "\"model\":\"{model}\",\"storage_gb\":{storage_gb},\"grade\":\"{grade}\""
-  "\{\"type\":\"offer\",\"seller\":\"{seller}\",{product},\"price\":{price}}\n"
 }
 
 pub fn log_file() -> Text { read_file("data/log.jsonl") else "" }
@@ -102,7 +78,7 @@ pub fn sent_prices() -> List<Priced> {
   sent_edits().filter_map(sent => Priced { id: sent.id, price: try sent.price })
 }
 
-pub data Books { costs: Map<Text, Int>, in_stock: Set<Text> }
+pub data Books { costs: Map<Text, Amount>, in_stock: Set<Text> }
 
 pub fn books() -> Books {
   var costs = Peers.last_sold
@@ -113,11 +89,11 @@ pub fn books() -> Books {
   Books { costs, in_stock: Set.of(Peers.shelf.map(phone => phone.listing)) }
 }
 
-pub fn is_profitable(price: Zloty, cost: Int) -> Bool {
-  price.units * 92 >= (cost + 10 + 50) * 100 * 100
+pub fn is_profitable(price: Zloty, cost: Amount) -> Bool {
+  price.units * 92 >= (cost + 10 + 50).units * 100
 }
 
-pub fn Books.allow(self, sent: Sent) -> Bool {
+fn Books.allow(self, sent: Sent) -> Bool {
   if sent.action == "hide" { return not @in_stock.has(sent.id) }
   if sent.action == "show" and not @in_stock.has(sent.id) { return false }
   sent.price is some(price) and @costs.get(sent.id) is some(cost) and is_profitable(price, cost)
@@ -165,11 +141,14 @@ pub fn main_since_boot() -> u8 {
   with Process = FakeProcess { time_asleep: -Peers.booted_at } { main.main() }
 }
 
-pub fn with_shop(story: fn()) { with_program(main.main, story) }
+pub fn with_shop(shop: Shop, story: fn()) { with_program(main.main, shop, story) }
 
-pub fn with_program(program: concurrent fn() -> u8, story: fn()) {
+// Runs the story with this shop in the seller's files and on the marketplace, and then checks every
+// edit that was sent.
+pub fn with_program(program: concurrent fn() -> u8, shop: Shop, story: fn()) {
+  open_market(shop)
   settings: [Str] = ["MARKETPLACE_URL={peer_address("market")}", "MARKETPLACE_TOKEN=placeholder"]
-  purchases = opening_ledger()
+  (shop_file, purchases) = (shop.file(), Peers.shelf.map(phone => purchase(phone)).join(""))
   files: [(Str, [u8])] = [("shop.json", shop_file), ("ledger.jsonl", purchases)]
   scenarios.run(program, autostart: false, settings: settings, files: files, () => {
     story()
@@ -178,60 +157,31 @@ pub fn with_program(program: concurrent fn() -> u8, story: fn()) {
   })
 }
 
-// A listing of a shop that a test sets up for itself.
-pub data Item {
-  id: Text,
-  grade: Grade,
-  list_price: Amount,
-  model: Text = "iPhone 13",
-  storage_gb: Gigabytes = 128,
-  price: Amount? = none,  // where it stands, if that isn't its list price
-  costs: List<Int> = [400],
-  follow_stock: Bool? = none,
-}
-
-pub fn Item.entry(self) -> Text {
-  product = "\"model\":\"{@model}\",\"storage_gb\":{@storage_gb},\"grade\":\"{@grade.name}\""
-  setting = if @follow_stock is some(own) { ",\"follow_stock\":{own}" } else { "" }
-  "\{\"id\":\"{@id}\",{product},\"list_price\":{@list_price}{setting}}"
-}
-
-pub fn Item.is_no_better_than(self, other: Item) -> Bool {
-  @model == other.model and @storage_gb <= other.storage_gb and Int(@grade) <= Int(other.grade)
-}
-
-// Replaces the usual shop, in the seller's files and on the marketplace.
-pub fn set_up_shop(items: [Item], edits: Count = 100, per: Period = 1m, settle: Period = 30s) {
-  Peers.limit = Limit { edits, per_seconds: per }
-  Peers.prices = Map.of(items, item => (item.id, Zloty(item.price else item.list_price)))
-  Peers.order = items.flat_map(worse => {
-    items.filter(better => worse.is_no_better_than(better)).map(better => (worse.id, better.id))
-  })
-
-  Peers.shelf.clear()
-  for item in items {
-    for cost in item.costs {
-      Peers.shelf.push(Phone { serial: Peers.shelf.size + 1, listing: item.id, cost })
+fn open_market(shop: Shop) {
+  Peers.allowed_edits = shop.edits
+  Peers.period = shop.per
+  Peers.wants_nines = shop.pricing?.end_in_9 == true
+  for item in shop.items {
+    Peers.prices[item.id] = item.price else item.list_price
+    for better in shop.items {
+      if is_no_better(item, better) { Peers.order.push((item.id, better.id)) }
     }
+
+    for cost in item.costs { Peers.shelf.push(new_phone(item.id, cost)) }
   }
-
-  Peers.next_serial = Peers.shelf.size + 1
-  write_file("ledger.jsonl", Peers.shelf.map(phone => purchase(phone)).join(""))
-
-  terms = `"terms": {"commission_percent": 8, "fixed_fee": 10, "min_margin": 50}`
-  timing = "\"edit_limit\": {json.encode(Peers.limit)}, \"settle_seconds\": {settle.seconds()}"
-  listings = items.map(item => item.entry()).join(", ")
-  write_file("shop.json", "\{\"seller\": \"Us\", {terms}, {timing}, \"listings\": [{listings}]}")
 }
 
-pub fn follow_stock() {
-  shop = read_file("shop.json") else panic("the shop file is there")
-  write_file("shop.json", shop.replace(`"listings"`, `"follow_stock": true, "listings"`))
+fn is_no_better(one: Item, other: Item) -> Bool {
+  one.model == other.model
+    and one.storage_gb <= other.storage_gb
+    and Int(one.grade) <= Int(other.grade)
 }
 
-pub fn set_pricing(settings: Str) {
-  shop = read_file("shop.json") else panic("the shop file is there")
-  write_file("shop.json", shop.replace(`"listings"`, "\"pricing\": \{{settings}}, \"listings\""))
+// Gives the next run other settings. The marketplace and the ledger stay as they are.
+pub fn change_settings(shop: Shop) {
+  expect_edits_went_by([books()])
+  Peers.wants_nines = shop.pricing?.end_in_9 == true
+  write_file("shop.json", shop.file())
 }
 
 pub fn warmed_up() -> HostProcess {
@@ -243,30 +193,6 @@ pub fn warmed_up() -> HostProcess {
 pub fn finish(process: HostProcess) -> Int? {
   process.close_input()
   process.wait_for_exit(10m)
-}
-
-pub fn rename_seller(from: Str, to: Str) {
-  shop = read_file("shop.json") else panic("the shop file is there")
-  write_file("shop.json", shop.replace("\"seller\": \"{from}\"", "\"seller\": \"{to}\""))
-}
-
-pub const item_c = Item { id: "c", grade: :fair, list_price: 900, costs: [] }
-pub const item_b = Item { id: "b", grade: :good, list_price: 950, costs: [450] }
-
-pub fn offer_for_b(price: Int) -> Text { offer("Ann", "good", price, model: "iPhone 13") }
-
-// `more` is any other settings under `pricing`, each after a comma.
-pub fn end_in_9(more: Str = "") {
-  Peers.wants_nines = true
-  set_pricing("\"end_in_9\": true{more}")
-}
-
-pub fn set_up_pair(b_price: Amount = 950) {
-  set_up_shop([Item { ..item_c, costs: [400] }, Item { ..item_b, costs: [400], price: b_price }])
-}
-
-pub fn offer_from_r(price: Str) -> Text {
-  offer("r", "good", 0, model: "iPhone 13").replace(":0}", ":{price}}")
 }
 
 pub fn switch_off_for(time: Duration) {
