@@ -55,11 +55,20 @@ pub const nine_best = Item {
 
 pub const two_models = Shop { items: [fair, good, best, big, nine, nine_best], edits: 5 }
 
-// ## Smaller shops, whose listings each have a floor of 500
+// For generated stories: one of those listings, and a step of price or time.
+pub type Shelf = Int where 0 <= it < 6
+pub type Level = Int where 0 <= it <= 8
+
+pub fn id_of(shelf: Shelf) -> Text { two_models.items[shelf].id }
+
+// ## Smaller shops. A phone that cost 400 has a floor of 500
 
 pub const item_c = Item { id: "c", grade: :fair, list_price: 900 }
 pub const item_b = Item { id: "b", grade: :good, list_price: 950 }
 pub const pair = Shop { items: [item_c, item_b] }
+
+pub const dear_c = Item { ..item_c, costs: [760] }
+pub fn following_stock(c: Item) -> Shop { Shop { items: [c, item_b], follow_stock: true } }
 
 pub const px7 = Item { id: "px7", model: "Pixel 7", grade: :good, list_price: 1000 }
 pub const s22 = Item { ..px7, id: "s22", model: "Galaxy S22" }
