@@ -27,22 +27,11 @@ pub data Memory { rivals: Rivals = Rivals(), budget: Budget = Budget() }
 // An edit to send, and why. `goal` is the listing whose `need` and `stake` it serves.
 pub data Decision { permit: Edit, reason: Reason, goal: Text, need: Need, stake: Zloty }
 
-// The marketplace's list of our prices. A listing that's `unpriced` is there with no usable price.
-pub data Reading {
-  prices: Map<Text, Amount>,
-  unpriced: Set<Text> = Set(),
-  off_sale: Set<Text> = Set(),
-}
+// What the marketplace has for one listing. One that's `unpriced` is there with no usable price.
+pub type Listed = shown(Showing) | unpriced
 
-// Returns none if the listing isn't there. If it's there twice, it's safer to take it to be on
-// sale.
-fn Reading.showing(self, listing: Str) -> Showing? {
-  claim result?.price() == @prices.get(listing)
-  claim (result is none) == not (@prices.has(listing) or @off_sale.has(listing))
-
-  if @prices.get(listing) is some(price) { return :on_sale(price) }
-  if @off_sale.has(listing) { :off_sale } else { none }
-}
+// The marketplace's list of our prices, by listing.
+pub type Reading = Map<Text, Listed>
 
 // How an edit ended.
 pub type Answer =
@@ -122,15 +111,14 @@ pub fn Engine.observe(edit self, reading: Reading, asked_at: Moment) {
   // Otherwise the board is told of every listing, with that listing's own product and price.
   claim before Board.observe(_, id, product, shown, at) {
     at == asked_at
-      and shown == reading.showing(id)
-      and not reading.unpriced.has(id)
+      and reading.get(id) == shown.map(showing => Listed.shown(showing))
       and any listing in (old self).shop.listings {
         listing.id == id and listing.product() == product
       }
   }
 
   claim before Board.observe_unpriced(_, id, product) {
-    reading.unpriced.has(id) and any listing in (old self).shop.listings {
+    reading.get(id) is some(:unpriced) and any listing in (old self).shop.listings {
       listing.id == id and listing.product() == product
     }
   }
@@ -148,13 +136,17 @@ pub fn Engine.observe(edit self, reading: Reading, asked_at: Moment) {
   if @quiet_at is some(quiet_at) and asked_at <= quiet_at { return }
   @read_at = asked_at
   for listing in @shop.listings {
-    if reading.unpriced.has(listing.id) {
-      @board.observe_unpriced(listing.id, listing.product())
-    } else {
-      shown = reading.showing(listing.id)
-      @rests.note_reading(@board, listing.id, shown, asked_at)
-      @board.observe(listing.id, listing.product(), shown, asked_at)
+    shown: Showing? = match reading.get(listing.id) {
+      some(:shown(showing)) => showing
+      none => none
+      some(:unpriced) => {
+        @board.observe_unpriced(listing.id, listing.product())
+        continue
+      }
     }
+
+    @rests.note_reading(@board, listing.id, shown, asked_at)
+    @board.observe(listing.id, listing.product(), shown, asked_at)
   }
 }
 

@@ -24,7 +24,11 @@ fn shop_with(edits: Int) -> Shop {
   }
 }
 
-fn opening_prices() -> Reading { Reading { prices: Map.of(listings, one => (one.0, one.3)) } }
+fn on_sale_at(prices: Map<Text, Amount>) -> Reading {
+  Map.of_pairs(prices.map((id, price) => (Text(id), Listed.shown(:on_sale(price)))))
+}
+
+fn opening_prices() -> Reading { on_sale_at(Map.of(listings, one => (one.0, one.3))) }
 
 fn opened(edits: Int = 100) -> Engine {
   var engine = Engine(shop_with(edits), Memory {}, start)
@@ -162,7 +166,8 @@ test "a model with an unknown price keeps no edits, and its lost one isn't waite
   expect engine.sends() == ["fair 740.00"]
   engine.end_edit("fair", :lost, start)
 
-  reading = Reading { ..opening_prices(), unpriced: Set.of(["fair"]) }
+  var reading = opening_prices()
+  reading["fair"] = :unpriced
   engine.observe(reading, start + 10s)
   expect engine.sends(at: 10s) == ["nine 1490.00"]
   engine.end_edit("nine", :confirmed, start + 10s)
@@ -239,7 +244,7 @@ test "the seller is told of whatever an edit can't put right" {
   engine.stocks["best"].cost = 999_999
   engine.stocks["godo"] = Stock { cost: 400, phones: 1 }
   var reading = opening_prices()
-  reading.prices.swap_remove("nine")
+  reading.swap_remove("nine")
   engine.observe(reading, start + 1s)
   stuck = engine.make_plan(start).stuck
   expect engine.warnings(stuck, start) == [
@@ -270,7 +275,7 @@ fn selling(members: [Member], edits: Int) -> Engine {
   }
 
   var engine = Engine(shop, Memory {}, start)
-  engine.observe(Reading { prices: Map.of(members, one => (one.id, price_of(one))) }, start)
+  engine.observe(on_sale_at(Map.of(members, one => (one.id, price_of(one)))), start)
   for one in members {
     for offer in one.offers { engine.offer(offer.seller, one.id, offer.price) }
     if one.floor() is some(cost) {
@@ -409,7 +414,7 @@ test "no mending is left for after an edit of a listing that's only off its targ
       if begun.any(decision => decision.need is :off_target) { has_moved_on = true }
       open.append(begun)
       at += 31s
-      engine.observe(Reading { prices: shown }, start + at)
+      engine.observe(on_sale_at(shown), start + at)
     }
 
     if open.is_empty() { break }
@@ -437,16 +442,11 @@ test "a listing that has to go past its target keeps room for the way back" {
 data Stocked { sketch: Sketch, follows_stock: Bool, is_hidden: Bool }
 
 fn reading_of(shown: Map<Text, Showing>) -> Reading {
-  var reading = Reading { prices: Map() }
-  for id, showing in shown {
-    if showing is :on_sale(price) { reading.prices[id] = price } else { reading.off_sale.add(id) }
-  }
-
-  reading
+  Map.of_pairs(shown.map((id, showing) => (Text(id), Listed.shown(showing))))
 }
 
 fn faults_on_sale(members: [Member], shown: Map<Text, Showing>) -> Set<Text> {
-  prices = reading_of(shown).prices
+  prices = Map.of_pairs(shown.filter_map((id, showing) => (Text(id), try showing.price())))
   Set.of(faults(members.filter(one => prices.has(one.id)), prices))
 }
 
@@ -520,19 +520,20 @@ type Event =
 test "only a change by hand in the last minute, since the last reading, can upset the order" (
   story: [Event; 30],
 ) {
-  var engine = opened(), shown = opening_prices(), at = 0s, read_at = 0s, unseen = Set<Text>()
+  var shown = Map.of(listings, one => (one.0, one.3))
+  var engine = opened(), at = 0s, read_at = 0s, unseen = Set<Text>()
   engine.shop.settle_seconds = 5m
   grades = listings[..3].map(one => one.0)
   for event in story {
     at += 1ms
     match event {
       :by_hand(rung, level) => {
-        shown.prices[grades[rung]] = Amount(600 + 100 * level)
+        shown[grades[rung]] = Amount(600 + 100 * level)
         unseen.add(grades[rung])
       }
       :offered(rung, level) => engine.offer("bob", grades[rung], Amount(650 + 50 * level), at)
       :reading => {
-        engine.observe(shown, start + at)
+        engine.observe(on_sale_at(shown), start + at)
         (read_at, unseen) = (at, Set())
       }
       :pass(level) => at += 10s * level
@@ -543,12 +544,10 @@ test "only a change by hand in the last minute, since the last reading, can upse
           (id, price) = (decision.permit.listing, price_sent(decision.permit))
           rung = grades.find(id) else panic("the other model has no reason to move")
           expect not is_old
-          expect grades[..rung].all(worse => unseen.has(worse) or shown.prices[worse] <= price)
-          expect grades[rung + 1..].all(
-            better => unseen.has(better) or price <= shown.prices[better]
-          )
+          expect grades[..rung].all(worse => unseen.has(worse) or shown[worse] <= price)
+          expect grades[rung + 1..].all(better => unseen.has(better) or price <= shown[better])
           engine.end_edit(id, if is_lost { :lost } else { :confirmed }, start + at)
-          if not is_lost { shown.prices[id] = price }
+          if not is_lost { shown[id] = price }
         }
       }
     }
@@ -577,7 +576,7 @@ test "a listing is left alone, with a warning, for just as long as its failures 
   for fate in story.first_items(6).flat_map(((fate, repeats)) => List.filled(repeats, fate)) {
     wanted = Amount(shown - 1)
     engine.offer("seller {wanted}", "phone", Amount(wanted + 1), at)
-    engine.observe(Reading { prices: Map.of_pairs([("phone", shown)]) }, start + at)
+    engine.observe(on_sale_at(Map.of_pairs([("phone", shown)])), start + at)
     expect engine.sends(at) == ["phone {wanted}"]
     answer: Answer = match fate {
       :confirmed | :overtaken | :ignored(true) | :altered(true) => :confirmed
@@ -598,7 +597,7 @@ test "a listing is left alone, with a warning, for just as long as its failures 
 
     // Only the first of these readings can tell, or after a lost answer, the first that comes after
     // settle_seconds.
-    reading = Reading { prices: Map.of_pairs([("phone", shown)]) }
+    reading = on_sale_at(Map.of_pairs([("phone", shown)]))
     for after in [10s, 31s, 32s] { engine.observe(reading, start + at + after) }
     must_rest = fate is :refused or (fate is :ignored(_) and (ignored >= 3 or rests > 0))
     if must_rest {
@@ -637,7 +636,7 @@ test "any edit that never takes effect is tried three times, whatever the answer
     engine.observe(unchanged, start + at)  // This was asked for before the answer came.
     for _ in 0..attempt.unpriced_readings {
       at += 40s
-      engine.observe(Reading { prices: Map(), unpriced: Set.of(["phone"]) }, start + at)
+      engine.observe(Map.of_pairs([("phone", Listed.unpriced)]), start + at)
     }
 
     expect engine.warnings([], start + at).all(text => not text.contains("no effect"))
@@ -728,7 +727,7 @@ test "with end_in_9, an automatic seller is followed three times, and then not f
   }
 
   var reading = opening_prices()
-  reading.prices["nine"] = 1468.5  // The seller sets this by hand.
+  reading["nine"] = :shown(:on_sale(1468.5))  // The seller sets this by hand.
   engine.observe(reading, start + 1s)
   expect engine.sends(at: 59m).is_empty()
   expect engine.sends(at: 60m) == ["nine 1459.00"]

@@ -2,7 +2,7 @@
 import json { Json }
 import web
 import ./board { Edit, Showing }
-import ./engine { Answer, Reading }
+import ./engine { Answer, Listed, Reading }
 import ./money { Amount }
 
 pub type Marketplace { api: web.Client }
@@ -32,27 +32,23 @@ spec fn is_true_to(reading: Reading, entries: [json.RawJson]) -> Bool {
   (every entry in entries {
     if json.try_decode<Named>(entry.text()) is some(named) {
       on_sale = json.try_decode<Availability>(entry.text())?.on_sale
-      if on_sale == false {
-        reading.off_sale.has(named.id)
-      } else if on_sale == true and json.try_decode<Priced>(entry.text()) is some(priced) {
-        reading.prices.has(named.id)
-          and (reading.prices.get(named.id) == priced.price or reading.unpriced.has(named.id))
-      } else {
-        reading.unpriced.has(named.id)
+      reading.get(named.id) is some(listed) and match listed {
+        :shown(:on_sale(price)) => on_sale == false
+          or (on_sale == true and json.try_decode<Priced>(entry.text())?.price == price)
+        :shown(:off_sale) => on_sale == false
+        :unpriced => true
       }
     }
   })
-    and (every id in reading.off_sale {
-      any entry in entries {
-        json.try_decode<Named>(entry.text())?.id == id
-          and json.try_decode<Availability>(entry.text())?.on_sale == false
-      }
-    })
-    and every id, price in reading.prices {
-      any entry in entries {
-        json.try_decode<Named>(entry.text())?.id == id
-          and json.try_decode<Availability>(entry.text())?.on_sale == true
-          and json.try_decode<Priced>(entry.text())?.price == price
+    and every id, listed in reading {
+      if listed is :shown(showing) {
+        any entry in entries {
+          json.try_decode<Named>(entry.text())?.id == id
+            and json.try_decode<Availability>(entry.text())?.on_sale == (showing is :on_sale(_))
+            and if showing is :on_sale(price) {
+              json.try_decode<Priced>(entry.text())?.price == price
+            }
+        }
       }
     }
 }
@@ -60,24 +56,32 @@ spec fn is_true_to(reading: Reading, entries: [json.RawJson]) -> Bool {
 fn reading_of(entries: [json.RawJson]) -> Reading {
   claim is_true_to(result, entries)
 
-  var reading = Reading { prices: Map() }
+  var reading: Reading = Map()
   for entry in entries {
     named = json.try_decode<Named>(entry.text()) else continue
-    on_sale = json.try_decode<Availability>(entry.text())?.on_sale
-    if on_sale == false {
-      reading.off_sale.add(named.id)
-    } else if on_sale == true and json.try_decode<Priced>(entry.text()) is some(priced) {
-      if reading.prices.get(named.id) is some(other) and other != priced.price {
-        reading.unpriced.add(named.id)
-      }
-
-      reading.prices[named.id] = priced.price
+    listed = listed_in(entry)
+    reading[named.id] = if reading.get(named.id) is some(earlier) {
+      merged(earlier, listed)
     } else {
-      reading.unpriced.add(named.id)
+      listed
     }
   }
 
   reading
+}
+
+fn listed_in(entry: json.RawJson) -> Listed {
+  availability = json.try_decode<Availability>(entry.text()) else return :unpriced
+  if not availability.on_sale { return :shown(:off_sale) }
+  priced = json.try_decode<Priced>(entry.text()) else return :unpriced
+  :shown(:on_sale(priced.price))
+}
+
+// For a listing that has two entries. It's safer to take it to be on sale, and to trust neither of
+// two prices.
+fn merged(one: Listed, other: Listed) -> Listed {
+  if one == other or other is :shown(:off_sale) { return one }
+  if one is :shown(:off_sale) { other } else { :unpriced }
 }
 
 table action_for(from: Showing, to: Showing) -> Str {

@@ -13,10 +13,14 @@ fn permit_for(to: Showing, listing: Str = "p8", from: Showing = :on_sale(900)) -
   board.begin_edit(listing, to, 1, terms) else panic("nothing is in its way")
 }
 
+fn only_p8(listed: Listed) -> Reading { Map.of_pairs([("p8", listed)]) }
+
 test "our prices are read" {
   body = `{"listings":[{"id":"p8","price":999.90,"title":"Pixel 8"}]}`
   var http = web.FakeHttp { replies: [web.reply(200, body)] }
-  with Http = edit http { expect test_market().prices().prices["p8"] == 999.9 }
+  with Http = edit http {
+    expect test_market().prices()["p8"] == :shown(:on_sale(999.9))
+  }
 }
 
 test "a listing isn't taken for missing or unpriced because of its other fields" {
@@ -25,7 +29,7 @@ test "a listing isn't taken for missing or unpriced because of its other fields"
   body = "\{\"listings\":[\{\"title\":{extra}, \"id\":\"p8\", \"price\":{price}}]}"
   var http = web.FakeHttp { replies: [web.reply(200, body)] }
   with Http = edit http {
-    expect test_market().prices() == Reading { prices: Map.of_pairs([("p8", Amount(1000))]) }
+    expect test_market().prices() == only_p8(:shown(:on_sale(1000)))
   }
 }
 
@@ -39,15 +43,13 @@ fn reading_with(fields: Str) -> Reading {
 
 test "the price of a listing that's off sale is ignored" {
   price = each(`,"price":900`, `,"price":null`, `,"price":1,"price":2`, "")
-  expect reading_with(price + `,"on_sale":false`)
-    == Reading { prices: Map(), off_sale: Set.of(["p8"]) }
+  expect reading_with(price + `,"on_sale":false`) == only_p8(:shown(:off_sale))
 }
 
 test "an on_sale that's neither true nor false counts as an unusable price" {
   expect reading_with(`,"price":900,"on_sale":true`) == reading_with(`,"price":900`)
   value = each("null", "0", `"false"`, "[]", `false,"on_sale":true`)
-  expect reading_with(`,"price":900,"on_sale":` + value)
-    == Reading { prices: Map(), unpriced: Set.of(["p8"]) }
+  expect reading_with(`,"price":900,"on_sale":` + value) == only_p8(:unpriced)
 }
 
 type Choice = Int where 0 <= it <= 2
@@ -62,10 +64,16 @@ test "a listing's price is usable just when all its entries that are on sale agr
     json.try_decode<json.RawJson>(text) else panic("it's JSON")
   }))
 
-  for id, own in entries.filter(entry => entry.is_on_sale).group_by(entry => entry.id) {
-    usable = if reading.unpriced.has("{id}") { none } else { reading.prices.get("{id}") }
-    agreed = if own.all(entry => entry.price == own[0].price) { own[0].price } else { none }
-    expect usable == agreed.map(number => Amount(number))
+  for id, all_own in entries.group_by(entry => entry.id) {
+    own = all_own.filter(entry => entry.is_on_sale)
+    expect reading["{id}"]
+      == if own.is_empty() {
+        :shown(:off_sale)
+      } else if own[0].price is some(number) and own.all(entry => entry.price == number) {
+        :shown(:on_sale(Amount(number)))
+      } else {
+        :unpriced
+      }
   }
 }
 
