@@ -1,6 +1,8 @@
 import ./budget { Limit }
 import ./money { Terms }
 import ./product { Grade }
+import ./rivals { ContestRules }
+import ./targets { Pricing }
 import ./samples { at_price, price_of, phones_of, Sketch, Style, family_of, member }
 
 const start = Moment.epoch()
@@ -199,7 +201,7 @@ test "an automatic seller is followed three times, and then not until the pause 
 test "the shop's own rules for prices and contests apply" {
   var engine = opened()
   engine.shop.pricing.undercut = 0.5
-  engine.shop.contests = rivals.Rules { rounds: 1, pause_seconds: 2m, offer_life_seconds: 5m }
+  engine.shop.contests = ContestRules { rounds: 1, pause_seconds: 2m, offer_life_seconds: 5m }
   engine.shop.listings.retain(listing => listing.id == "nine")
   engine.offer("bot", "nine", 1490)
   expect engine.sends() == ["nine 1489.50"]
@@ -264,7 +266,7 @@ fn selling(members: [Member], edits: Int) -> Engine {
     seller: "Us",
     terms: Terms { commission_percent: 0, fixed_fee: 0, min_margin: 0 },
     edit_limit: Limit { edits, per_seconds: 1m },
-    pricing: targets.Rules { min_stake: 0.01 },
+    pricing: Pricing { min_stake: 0.01 },
     listings: members.map(one => Listing {
       id: shop.ListingId(one.id),
       model: product.Name(one.product.model),
@@ -405,7 +407,7 @@ test "no mending is left for after an edit of a listing that's only off its targ
   members = family_of(sketches, style).members + [loner("stray", max(stray_price, 600), 500)]
   var engine = selling(members, edits: 1000)
   var shown = Map.of(members, one => (one.id, price_of(one)))
-  engine.shop.pricing = targets.Rules { ..style.rules(), min_stake: 0.01 }
+  engine.shop.pricing = Pricing { ..style.pricing(), min_stake: 0.01 }
   var at = 0s, open = List<Decision>(), turn = 0, has_moved_on = false
   loop {
     // A round runs after each answer, and again after the reading that follows it.
@@ -458,7 +460,7 @@ test "from any prices, mending comes first, and then the listings on sale follow
   style = each(Style.all)
   members = family_of(listed.map(one => one.sketch), style).members
   var engine = selling(members, edits: 1000), at = 0s, open = List<Decision>(), turn = 0
-  engine.shop.pricing = targets.Rules { ..style.rules(), min_stake: 0.01 }
+  engine.shop.pricing = Pricing { ..style.pricing(), min_stake: 0.01 }
   for edit listing in engine.shop.listings {
     listing.follow_stock = settings[listing.id].follows_stock
   }
@@ -673,7 +675,7 @@ test "a seller that answers each of our cuts with another is followed just `roun
   // With no gaps, each listing that follows the bot goes to the same price.
   var engine = selling(members, edits), asking = 990, lowest: Amount = 1000, followed = 0
   engine.shop.contests.rounds = rounds
-  engine.shop.pricing = targets.Rules {
+  engine.shop.pricing = Pricing {
     undercut: Amount(undercut),
     grade_gap: 0,
     storage_gap: 0,
@@ -764,7 +766,7 @@ test "with end_in_9, any amounts lead to edits that end in 9 and do no harm, and
     engine.shop.listings[at].follow_stock = stocked.0.follows_stock
   }
 
-  engine.shop.pricing = targets.Rules {
+  engine.shop.pricing = Pricing {
     undercut: Zloty.units(gaps[0]),
     grade_gap: Zloty.units(gaps[1]),
     storage_gap: Zloty.units(gaps[2]),

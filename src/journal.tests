@@ -1,6 +1,6 @@
 import system { FakeDisk }
 import ./budget { Limit }
-import ./rivals { Rules }
+import ./rivals { ContestRules }
 
 with Fs, Disk, FileInfo, FileControl = FakeDisk.new()
 
@@ -21,7 +21,7 @@ test "offers, pauses and spent edits are read back" {
 
   memory.budget.spend(Limit { edits: 1, per_seconds: 1m }, start)
   memory.rivals.note_our_price(offer().product, 901, start)
-  expect memory.rivals.add(offer(), Rules { rounds: 1 }, lead: 1, now: start) is not none
+  expect memory.rivals.add(offer(), ContestRules { rounds: 1 }, lead: 1, now: start) is not none
   journal.save_budget(memory.budget, stamp)
   journal.save_rivals(memory.rivals)
   expect journal.load(stamp) == memory
@@ -72,7 +72,7 @@ test "a pause of any length can be saved" {
   journal = empty_journal()
   var rivals = Rivals()
   rivals.note_our_price(offer().product, 901, start)
-  rules = json.decode<Rules>(`{"rounds":1,"pause_seconds":999999999999}`)
+  rules = json.decode<ContestRules>(`{"rounds":1,"pause_seconds":999999999999}`)
   expect rivals.add(offer(), rules, lead: 1, now: start) is not none
   journal.save_rivals(rivals)
   expect journal.load(stamp).rivals.offers_for(offer().product, start + 9000h)[0].is_paused

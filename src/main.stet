@@ -66,7 +66,7 @@ fn open_folder(journal: Journal, clock: SteadyClock) -> (io.Lock, Memory) {
 
 // Returns whether all went well.
 fn run(options: Options) -> Bool {
-  seller = shop.parse(io.read(options.shop.path())) catch e {
+  shop = shop.parse(io.read(options.shop.path())) catch e {
     fail Failure.cannot_start("can't use the shop file: {e}")
   }
 
@@ -83,8 +83,8 @@ fn run(options: Options) -> Bool {
     fail Failure.cannot_start("can't use the data folder: {e}")
   }
 
-  setup = Setup { market, journal, clock, warm_up: seller.warm_up_seconds }
-  var engine = Engine(seller, memory, clock.now())
+  setup = Setup { market, journal, clock, warm_up: shop.warm_up_seconds }
+  var engine = Engine(shop, memory, clock.now())
   engine.stocks = stocks else panic("a new watcher hasn't read the file before")
 
   // The watcher has a file open, so it can't be copied into the closure.

@@ -2,7 +2,7 @@
 import ./family { Family, Member }
 import ./money { Zloty }
 import ./routes { Move, Router }
-import ./targets { Rules, Target, targets_for }
+import ./targets { Pricing, Target, targets_for }
 
 // Why a listing needs an edit. The lowest rank is the most pressing.
 pub table Need | rank: Int | is_mending: Bool {
@@ -35,7 +35,7 @@ spec fn is_outranked(first: Group, second: Group) -> Bool {
 
 // `leaving` has the listings that are to be taken off sale, in the shop file's order. They're in no
 // family, so the targets leave them out.
-pub fn make(take families: List<Family>, leaving: [Member], rules: Rules) -> Plan {
+pub fn make(take families: List<Family>, leaving: [Member], pricing: Pricing) -> Plan {
   claim every later in 0..result.groups.size {
     every earlier in 0..later {
       not is_outranked(result.groups[earlier], result.groups[later])
@@ -46,9 +46,9 @@ pub fn make(take families: List<Family>, leaving: [Member], rules: Rules) -> Pla
   for edit family in families {
     model = family.members.first()?.product.model
     leaving_model = leaving.filter(one => one.product.model == model)
-    targets = plan.add_returning(edit family, rules)
-    router = Router(family, targets, rules)
-    goals = goals_of(router, leaving_model, rules)
+    targets = plan.add_returning(edit family, pricing)
+    router = Router(family, targets, pricing)
+    goals = goals_of(router, leaving_model, pricing)
     plan.add_mending(router, goals.filter(goal => goal.need.is_mending), leaving_model)
     plan.add_repricing(router, goals.filter(goal => not goal.need.is_mending))
   }
@@ -62,10 +62,10 @@ pub fn make(take families: List<Family>, leaving: [Member], rules: Rules) -> Pla
 
 // Returns the family's targets. A listing that can't come back is taken out of the family first,
 // since no relative's target may allow for one that stays off sale.
-fn Plan.add_returning(edit self, edit family: Family, rules: Rules) -> List<Target> {
+fn Plan.add_returning(edit self, edit family: Family, pricing: Pricing) -> List<Target> {
   loop {
-    targets = targets_for(family, rules)
-    match bring_all_back(Router(family, targets, rules)) {
+    targets = targets_for(family, pricing)
+    match bring_all_back(Router(family, targets, pricing)) {
       :all_back(groups) => {
         @groups.extend(groups)
         return targets
@@ -102,7 +102,7 @@ fn Goal.met_by(self, take moves: List<Move>) -> Group {
   Group { goal: @listing, need: @need, stake: @stake, moves }
 }
 
-fn goals_of(router: Router, leaving: [Member], rules: Rules) -> List<Goal> {
+fn goals_of(router: Router, leaving: [Member], pricing: Pricing) -> List<Goal> {
   var goals = List<Goal>()
   for at, member in router.family.members {
     stake: Zloty = match member.state {
@@ -115,7 +115,7 @@ fn goals_of(router: Router, leaving: [Member], rules: Rules) -> List<Goal> {
       :under_floor
     } else if not router.clashes(at).is_empty() or leaving.any(one => one.clashes_with(member)) {
       :out_of_order
-    } else if stake > 0 and stake >= rules.min_stake {
+    } else if stake > 0 and stake >= pricing.min_stake {
       :off_target
     } else {
       continue

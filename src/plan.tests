@@ -6,8 +6,12 @@ import ./samples {
   family_of, listed_at, member,
 }
 
-fn plan_for(take members: List<Member>, leaving: [Member] = [], rules: Rules = Rules {}) -> Plan {
-  make([Family(members)], leaving, rules)
+fn plan_for(
+  take members: List<Member>,
+  leaving: [Member] = [],
+  pricing: Pricing = Pricing {},
+) -> Plan {
+  make([Family(members)], leaving, pricing)
 }
 
 fn Move.price(self) -> Amount { @to.price() else panic("no listing is leaving") }
@@ -58,7 +62,7 @@ test "mending comes first, and then the most money for each edit" {
     ]),
     Family([Member { ..member(:good, 499.99, ann: 501), id: "under its floor" }]),
   ]
-  expect make(families, [], Rules {}).groups.map(group => group.goal)
+  expect make(families, [], Pricing {}).groups.map(group => group.goal)
     == ["under its floor", "128-fair", "120 in one edit", "100 in one edit", "150 in two edits"]
 }
 
@@ -137,7 +141,7 @@ test "taking off comes after mending, in the order given, and before any stake" 
     Family([Member { ..member(:good, 1000, ann: 601), id: "rich" }]),
     Family([Member { ..member(:good, 499, ann: 501), id: "cheap" }]),
   ]
-  expect ranked(make(families, [member(:like_new, 3000), member(:fair, 400)], Rules {})) == [
+  expect ranked(make(families, [member(:like_new, 3000), member(:fair, 400)], Pricing {})) == [
     "under_floor: cheap 500.00",
     "sold_out: 128-like_new off sale",
     "sold_out: 128-fair off sale",
@@ -205,7 +209,7 @@ test "bringing back ranks among the off-target listings" {
     Family([Member { ..returning(member(:good, 0, ann: 601)), id: "600" }]),
     Family([Member { ..member(:good, 1000), id: "1000" }]),
   ]
-  expect make(families, [], Rules {}).groups.map(group => group.goal) == ["1000", "600", "100"]
+  expect make(families, [], Pricing {}).groups.map(group => group.goal) == ["1000", "600", "100"]
 }
 
 test "a paused seller's offer has no bearing on the price that a listing comes back at" {
@@ -256,45 +260,45 @@ test "no relative is moved for a listing that can't come back" {
 
 // ## Prices that end in 9
 
-const nines = Rules { end_in_9: true }
+const nines = Pricing { end_in_9: true }
 
 test "the stake is measured to the rounded price" {
-  expect plan_for([member(:good, 753.99, ann: 759)], rules: nines).groups.is_empty()
-  expect plan_for([member(:good, 754, ann: 755)], rules: nines).groups[0].stake == 5
+  expect plan_for([member(:good, 753.99, ann: 759)], pricing: nines).groups.is_empty()
+  expect plan_for([member(:good, 754, ann: 755)], pricing: nines).groups[0].stake == 5
 }
 
 test "a listing that's over its exact floor isn't mended, though the rounded one is higher" {
-  expect ranked(plan_for([listed_at(505, :good, 505)], rules: nines)).is_empty()
-  expect ranked(plan_for([listed_at(505, :good, 500)], rules: nines))
+  expect ranked(plan_for([listed_at(505, :good, 505)], pricing: nines)).is_empty()
+  expect ranked(plan_for([listed_at(505, :good, 500)], pricing: nines))
     == ["off_target: 128-good 509.00"]
-  expect ranked(plan_for([listed_at(505, :good, 499.99)], rules: nines))
+  expect ranked(plan_for([listed_at(505, :good, 499.99)], pricing: nines))
     == ["under_floor: 128-good 509.00"]
 }
 
 test "a listing that goes past its target is rounded up, over the worse one" {
-  plan = plan_for([member(:fair, 1200), member(:good, 800, ann: 1001)], rules: nines)
+  plan = plan_for([member(:fair, 1200), member(:good, 800, ann: 1001)], pricing: nines)
   expect moves_for(plan, "128-good") == ["128-good 1209.00", "128-fair 979.00", "128-good 999.00"]
 }
 
 test "a listing whose target is out of reach is rounded down, under the better one" {
   uneditable = fixed(member(:like_new, 900))
-  plan = plan_for([member(:fair, 1200), member(:good, 800), uneditable], rules: nines)
+  plan = plan_for([member(:fair, 1200), member(:good, 800), uneditable], pricing: nines)
   expect moves_for(plan, "128-fair") == ["128-fair 799.00"]
 }
 
 test "no price goes past the largest amount to get over a worse one" {
   worse = member(:fair, 1_000_000)
-  expect moves_for(plan_for([worse, member(:good, 800)], rules: nines), "128-fair")
+  expect moves_for(plan_for([worse, member(:good, 800)], pricing: nines), "128-fair")
     == ["128-fair 799.00"]
-  expect plan_for([fixed(worse), member(:good, 800)], rules: nines)
+  expect plan_for([fixed(worse), member(:good, 800)], pricing: nines)
     == Plan { groups: [], stuck: [("128-good", :out_of_order)] }
 }
 
 test "a listing is stuck if no price that ends in 9 covers its floor and keeps the order" {
   uneditable = fixed(member(:good, 508.99))
-  expect plan_for([member(:fair, 499), uneditable], rules: nines)
+  expect plan_for([member(:fair, 499), uneditable], pricing: nines)
     == Plan { groups: [], stuck: [("128-fair", :under_floor)] }
-  expect plan_for([returning(member(:fair, 0)), uneditable], rules: nines)
+  expect plan_for([returning(member(:fair, 0)), uneditable], pricing: nines)
     == Plan { groups: [], stuck: [("128-fair", :restocked)] }
 }
 
@@ -303,14 +307,14 @@ test "a better listing makes room for a rounded floor, even if it's sold out or 
   good = member(:good, 505)
   better = if each(true, false) { Member { ..good, offers } } else { member(:good, 505, phones: 0) }
 
-  plan = plan_for([listed_at(500, :fair, 499), better], rules: Rules { ..nines, grade_gap: 0 })
+  plan = plan_for([listed_at(500, :fair, 499), better], pricing: Pricing { ..nines, grade_gap: 0 })
   expect moves_for(plan, "128-fair") == ["128-good 509.00", "128-fair 509.00"]
 }
 
 test "a sold-out listing goes up to its floor if only a rounded price needs the headroom" {
   sold_out = member(:very_good, 550, floor: 575, phones: 0)
   plan =
-    plan_for([member(:fair, 550, ann: 510), member(:good, 500, ann: 530), sold_out], rules: nines)
+    plan_for([member(:fair, 550, ann: 510), member(:good, 500, ann: 530), sold_out], pricing: nines)
   expect moves_for(plan, "128-fair")
     == ["128-very_good 579.00", "128-good 559.00", "128-fair 509.00"]
 }
@@ -324,7 +328,7 @@ test "a better listing makes room for a rounded price over one that's stuck out 
       if each(true, false) { returning(between) } else { between },
       member(:like_new, 512, phones: 0),
     ],
-    rules: Rules { ..nines, grade_gap: 0 },
+    pricing: Pricing { ..nines, grade_gap: 0 },
   )
   expect moves_for(plan, "128-very_good") == ["128-like_new 519.00", "128-very_good 519.00"]
 }
@@ -338,7 +342,7 @@ test "a listing comes back under a better one that has no rounded price to go to
       member(:very_good, 575),
       fixed(member(:very_good, 600, storage_gb: 256)),
     ],
-    rules: nines,
+    pricing: nines,
   )
   expect moves_for(plan, "64-very_good") == ["64-fair 559.00", "64-very_good 569.00"]
 }
@@ -359,10 +363,10 @@ fn board_of(members: [Member]) -> Board {
 
 // Returns the listings once no edit is left. As in the program, the plan is made afresh after each
 // confirmation.
-fn repriced(take members: List<Member>, rules: Rules = Rules {}) -> List<Member> {
+fn repriced(take members: List<Member>, pricing: Pricing = Pricing {}) -> List<Member> {
   var board = board_of(members), edits = 0
-  while make([Family(members)], [], rules).groups.first() is some(group) {
-    expect not rules.end_in_9 or group.moves.all(one => one.to.describe().ends_with("9.00"))
+  while make([Family(members)], [], pricing).groups.first() is some(group) {
+    expect not pricing.end_in_9 or group.moves.all(one => one.to.describe().ends_with("9.00"))
     move = group.moves[0]
     edit moved = members.first_where(one => one.id == move.listing) else panic("it's a member")
     expect board.begin_edit(move.listing, move.to, floor_of(moved), no_fees) is not none
@@ -390,7 +394,7 @@ test "from any prices, the board allows each move, and the plans come to an end"
 ) {
   style = each(Style.all)
   family = family_of(sketches.filter(s => has_fixed_listings or s.floor is not none), style)
-  members = repriced(family.members, style.rules())
+  members = repriced(family.members, style.pricing())
   if has_fixed_listings { return }
   for one in members {
     expect not one.sells_at_a_loss() and not one.is_out_of_order(members)
@@ -408,9 +412,9 @@ test "nothing is left wrong that one allowed edit would mend, or that the seller
   sketches: List<Sketch>,
 ) {
   style = each(Style.all)
-  members = repriced(family_of(sketches, style).members, style.rules())
+  members = repriced(family_of(sketches, style).members, style.pricing())
   var board = board_of(members)
-  stuck = plan_for(members, rules: style.rules()).stuck.map(one => one.0)
+  stuck = plan_for(members, pricing: style.pricing()).stuck.map(one => one.0)
   for one in members {
     floor = one.floor() else continue
     is_wrong = one.sells_at_a_loss() or one.is_out_of_order(members)
@@ -434,13 +438,13 @@ test "from prices in order, a phone stays under its floor only if no series of r
   var highest = copy members
   for at, one in reverse members {
     above = highest.filter(other => one.product.is_below(other.product))
-    ceiling = style.rules().round_down(above.map(other => price_of(other)).min() else 5000)
+    ceiling = style.pricing().round_down(above.map(other => price_of(other)).min() else 5000)
     if one.floor() is some(floor) and floor <= ceiling {
       highest[at] = at_price(one, max(price_of(one), ceiling))
     }
   }
 
-  expect repriced(members, style.rules()).map(one => one.sells_at_a_loss())
+  expect repriced(members, style.pricing()).map(one => one.sells_at_a_loss())
     == highest.map(one => one.sells_at_a_loss())
 }
 
@@ -452,7 +456,7 @@ test "a phone ends above its list price only as far as its floor or a worse one'
     Member { ..one, list_price: one.offers.first()?.price else 500, offers: [] }
   })
 
-  members = repriced(opening, Rules { grade_gap: 0, storage_gap: 0, min_stake: 0 })
+  members = repriced(opening, Pricing { grade_gap: 0, storage_gap: 0, min_stake: 0 })
   for one in members {
     :in_stock(price, floor, _) = one.state else continue
     if price <= one.list_price or price == floor { continue }
@@ -514,8 +518,8 @@ test "a listing stays off sale only with a warning, and if its relatives can't m
   is_in_order: Bool,
 ) {
   style = each(Style.all)
-  members = repriced(with_returning(staying, restocked, is_in_order, style), style.rules())
-  stuck = plan_for(members, rules: style.rules()).stuck
+  members = repriced(with_returning(staying, restocked, is_in_order, style), style.pricing())
+  stuck = plan_for(members, pricing: style.pricing()).stuck
   prices = telling_prices(members, style)
   for one in members {
     expect stuck.has((one.id, :restocked)) == is_returning(one)
@@ -571,8 +575,8 @@ test "whatever a series of safe edits could put right is put right, with no warn
   style = each(Style.all)
   opening = with_returning(staying, restocked, is_in_order: false, style: style)
   hopeless = beyond_help(opening, style)
-  for (id, _) in plan_for(opening, rules: style.rules()).stuck { expect hopeless.has(id) }
-  expect left_wrong(repriced(opening, style.rules())) == hopeless
+  for (id, _) in plan_for(opening, pricing: style.pricing()).stuck { expect hopeless.has(id) }
+  expect left_wrong(repriced(opening, style.pricing())) == hopeless
 }
 
 test "listings that can't come back make no difference to the others" (
@@ -581,9 +585,9 @@ test "listings that can't come back make no difference to the others" (
 ) {
   style = each(Style.all)
   opening = with_returning(staying, restocked, is_in_order: true, style: style)
-  members = repriced(opening, style.rules())
+  members = repriced(opening, style.pricing())
   stranded = members.filter(one => is_returning(one))
-  expect repriced(opening.filter(one => not stranded.has(one)), style.rules())
+  expect repriced(opening.filter(one => not stranded.has(one)), style.pricing())
     == members.filter(one => not is_returning(one))
 }
 
@@ -596,8 +600,9 @@ test "listings come back at the targets that they'd have had on sale" (
   style = each(Style.all)
   opening = with_returning(can_move, restocked, is_in_order: false, style: style)
   on_sale = opening.map(one => at_price(one, old_price))
-  expect repriced(opening, Rules { ..style.rules(), min_stake: 0 }).map(one => Zloty(price_of(one)))
-    == targets_for(Family(on_sale), style.rules()).map(target => target.price)
+  expect repriced(opening, Pricing { ..style.pricing(), min_stake: 0 })
+      .map(one => Zloty(price_of(one)))
+    == targets_for(Family(on_sale), style.pricing()).map(target => target.price)
 }
 
 test "what a paused seller asks has no bearing on the plan" (sketches: List<Sketch>, cut_to: Step) {
@@ -612,26 +617,26 @@ test "what a paused seller asks has no bearing on the plan" (sketches: List<Sket
     })
   }
 
-  expect plan_for(before, rules: style.rules()) == plan_for(after, rules: style.rules())
+  expect plan_for(before, pricing: style.pricing()) == plan_for(after, pricing: style.pricing())
 }
 
 test "each move's reason is true of its price" (sketches: List<Sketch>) {
   style = each(Style.all)
-  rules = style.rules()
+  pricing = style.pricing()
   members = family_of(sketches, style).members
   by_id = Map.of(members, one => (one.id, one))
-  for move in plan_for(members, rules: rules).groups.flat_map(group => group.moves) {
+  for move in plan_for(members, pricing: pricing).groups.flat_map(group => group.moves) {
     moved = by_id[move.listing]
     expect match move.reason {
-      :undercut(seller, price) =>
-        moved.offers.has(Standing { seller, price }) and move.price() == rules.round_down(price - 1)
-      :list_price => move.price() == rules.round_down(moved.list_price)
-      :floor => move.price() == moved.floor().map(floor => rules.round_up(floor))
+      :undercut(seller, price) => moved.offers.has(Standing { seller, price })
+        and move.price() == pricing.round_down(price - 1)
+      :list_price => move.price() == pricing.round_down(moved.list_price)
+      :floor => move.price() == moved.floor().map(floor => pricing.round_up(floor))
       :stay_above(worse) => by_id[worse].product.is_below(moved.product)
       :stay_below(better) => moved.product.is_below(by_id[better].product)
       :contest_paused(_) | :sold_out => false
       // It's on its way back from making room.
-      :unchanged => move.price() == rules.round_up(price_of(moved))
+      :unchanged => move.price() == pricing.round_up(price_of(moved))
     }
   }
 }

@@ -5,7 +5,7 @@ import ./money { Amount }
 import ./offers { Offer }
 import ./product { Product }
 
-pub data Rules {
+pub data ContestRules {
   offer_life_seconds: Period = 24h,  // An offer that isn't repeated in this time is forgotten.
   // A seller that undercuts `rounds` of our new prices for a product, each within
   // `reaction_seconds`, and all within `pause_seconds`, isn't followed for `pause_seconds`.
@@ -14,7 +14,7 @@ pub data Rules {
   pause_seconds: Period = 1h,
 }
 
-pub Rules is Json
+pub ContestRules is Json
 
 data Rival {
   price: Amount?,
@@ -82,7 +82,13 @@ fn OurPrice.is_undercut_by(self, theirs: Amount?, lead: Amount) -> Bool {
 }
 
 // If this offer starts a pause, returns when that ends.
-pub fn Rivals.add(edit self, offer: Offer, rules: Rules, lead: Amount, now: Moment) -> Moment? {
+pub fn Rivals.add(
+  edit self,
+  offer: Offer,
+  rules: ContestRules,
+  lead: Amount,
+  now: Moment,
+) -> Moment? {
   // A pause that starts has its full length. No offer or withdrawal does anything else to one.
   claim if result is some(end) { end == now + rules.pause_seconds }
   claim every phone: Product {
@@ -111,7 +117,7 @@ pub fn Rivals.add(edit self, offer: Offer, rules: Rules, lead: Amount, now: Mome
   rival.paused_until
 }
 
-pub fn Rivals.forget_old(edit self, rules: Rules, now: Moment) {
+pub fn Rivals.forget_old(edit self, rules: ContestRules, now: Moment) {
   claim @keeps_pauses_of(old self, now)
 
   for _, edit contest in @contests {

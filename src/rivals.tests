@@ -2,7 +2,7 @@ const phone = Product("Pixel 8", 128, :good)
 const start = Moment.epoch()
 
 fn Rivals.hear(edit self, price: Amount?, at: Duration, seller: Str = "bot") -> Moment? {
-  @add(Offer { seller, product: phone, price }, Rules {}, lead: 1, now: start + at)
+  @add(Offer { seller, product: phone, price }, ContestRules {}, lead: 1, now: start + at)
 }
 
 // We set a price at each `interval`, and the rival answers it after `delay`, with `cut` off.
@@ -23,9 +23,9 @@ test "a seller's latest offer stands until it's withdrawn or a day old" {
   _ = rivals.hear(950, 1h)
   _ = rivals.hear(800, 1h, seller: "ann")
   _ = rivals.hear(none, 2h, seller: "ann")
-  rivals.forget_old(Rules {}, start + 24h)
+  rivals.forget_old(ContestRules {}, start + 24h)
   expect rivals.offers_for(phone, start + 24h) == [Standing { seller: "bot", price: 950 }]
-  rivals.forget_old(Rules {}, start + 25h)
+  rivals.forget_old(ContestRules {}, start + 25h)
   expect rivals.offers_for(phone, start + 25h).is_empty()
 }
 
@@ -82,7 +82,11 @@ type Step = ours(Price) | theirs(is_bot: Bool, Price?) | duel(is_bot: Bool, Seco
 
 data Event { at: Int, seller: Text, price: Amount? }
 
-const short_rules = Rules { reaction_seconds: 4s, pause_seconds: 12s, offer_life_seconds: 1h }
+const short_rules = ContestRules {
+  reaction_seconds: 4s,
+  pause_seconds: 12s,
+  offer_life_seconds: 1h,
+}
 
 // When the seller undercut each of our prices, if it did so quickly.
 fn undercut_times(history: [Event], seller: Str) -> List<Int> {
@@ -122,7 +126,7 @@ test "sellers are paused just when a plain reading of the history says so" (
   steps: List<Step>,
   rounds: Rounds,
 ) {
-  rules = Rules { ..short_rules, rounds }
+  rules = ContestRules { ..short_rules, rounds }
   var rivals = Rivals(), history = List<Event>(), now = 0
   for step in steps {
     seen = history.size
@@ -163,7 +167,7 @@ test "sellers are paused just when a plain reading of the history says so" (
 }
 
 test "a pause outlasts the offer that started it" {
-  rules = Rules { rounds: 1, offer_life_seconds: 1m }
+  rules = ContestRules { rounds: 1, offer_life_seconds: 1m }
   var rivals = Rivals()
   rivals.note_our_price(phone, 1000, start)
   expect rivals.add(Offer("bot", phone, 999), rules, lead: 1, now: start) == start + 1h

@@ -2,22 +2,22 @@
 // so none of this changes a target.
 import ./family { Family, Member }
 import ./money { Amount, Zloty }
-import ./targets { Rules, Target }
+import ./targets { Pricing, Target }
 
 pub type Rounding {
   family: read Family,
-  rules: Rules,
+  pricing: Pricing,
   pinned: Map<Int, Amount>,
   rounded_floors: List<Target>,
 }
 
-pub fn Rounding.new(family: Family, own_floors: [Target], rules: Rules) -> Rounding {
+pub fn Rounding.new(family: Family, own_floors: [Target], pricing: Pricing) -> Rounding {
   // An exact target can be level with whatever is in its way, so only rounding pins a listing.
-  pinned = if rules.end_in_9 { pinned_members(family, rules) } else { Map<Int, Amount>() }
+  pinned = if pricing.end_in_9 { pinned_members(family, pricing) } else { Map<Int, Amount>() }
   Rounding {
-    rounded_floors: rounded_floors(family, own_floors, pinned, rules),
+    rounded_floors: rounded_floors(family, own_floors, pinned, pricing),
     family,
-    rules,
+    pricing,
     pinned,
   }
 }
@@ -25,7 +25,9 @@ pub fn Rounding.new(family: Family, own_floors: [Target], rules: Rules) -> Round
 pub fn Rounding.is_pinned(self, at: Int) -> Bool { @pinned.has(at) }
 
 // The lowest offer that this member could be sent a price at or under.
-pub fn Rounding.lowest_offer(self, at: Int) -> Zloty { @rules.round_up(@rounded_floors[at].price) }
+pub fn Rounding.lowest_offer(self, at: Int) -> Zloty {
+  @pricing.round_up(@rounded_floors[at].price)
+}
 
 // Rounds a member's target down, or up if it would then be under its rounded floor.
 pub fn Rounding.round(self, at: Int, take target: Target) -> Target {
@@ -33,10 +35,10 @@ pub fn Rounding.round(self, at: Int, take target: Target) -> Target {
   least = @rounded_floors[at]
   may_stay = may_keep_ending(member)
   if not (may_stay and member.price() == target.price) {
-    target.price = @rules.round_down(target.price)
+    target.price = @pricing.round_down(target.price)
   }
 
-  target.at_least(if may_stay { least.price } else { @rules.round_up(least.price) }, least.reason)
+  target.at_least(if may_stay { least.price } else { @pricing.round_up(least.price) }, least.reason)
   target
 }
 
@@ -47,7 +49,7 @@ pub fn Rounding.round_in_order(self, at: Int, take exact: Target, targets: [Targ
   for i in @family.above(at) {
     cap = targets[i].price
     if target.price <= cap { continue }
-    target.at_most(@rules.round_down(cap), :stay_below(@family.members[i].id))
+    target.at_most(@pricing.round_down(cap), :stay_below(@family.members[i].id))
 
     // No rounded price fits, but the one that it has already may.
     if least <= cap { target.at_least(least, :unchanged) }
@@ -71,13 +73,13 @@ fn may_keep_ending(member: Member) -> Bool {
 // Targets are about where prices should end up, so this supposes that every other relative will
 // make way. `Router.movable` asks whether they can, one safe edit at a time. So a pinned member is
 // never movable, but two that are each in the other's way are neither pinned nor movable.
-pub fn pinned_members(family: Family, rules: Rules) -> Map<Int, Amount> {
+pub fn pinned_members(family: Family, pricing: Pricing) -> Map<Int, Amount> {
   var pinned = Map<Int, Amount>()
   loop {
     known = pinned.size
     for at, member in family.members {
       price = member.price() else continue
-      if not fits_among(pinned, family, at, rules) { pinned[at] = price }
+      if not fits_among(pinned, family, at, pricing) { pinned[at] = price }
     }
 
     if pinned.size == known { return pinned }
@@ -85,14 +87,14 @@ pub fn pinned_members(family: Family, rules: Rules) -> Map<Int, Amount> {
 }
 
 // Whether this member could be sent some price that's in order with the pinned ones.
-fn fits_among(pinned: Map<Int, Amount>, family: Family, at: Int, rules: Rules) -> Bool {
+fn fits_among(pinned: Map<Int, Amount>, family: Family, at: Int, pricing: Pricing) -> Bool {
   var least = family.members[at].floor() else return false
   if pinned.is_empty() { return true }
   for i in family.below(at) {
     if pinned.get(i) is some(price) { least = max(least, price) }
   }
 
-  not family.above(at).any(i => pinned.get(i) is some(price) and price < rules.round_up(least))
+  not family.above(at).any(i => pinned.get(i) is some(price) and price < pricing.round_up(least))
 }
 
 // Lifts each member's own floor to keep the order, with no gaps, and then to a price that it can
@@ -101,7 +103,7 @@ fn rounded_floors(
   family: Family,
   own_floors: [Target],
   pinned: Map<Int, Amount>,
-  rules: Rules,
+  pricing: Pricing,
 ) -> List<Target> {
   var floors: List<Target> = copy own_floors
   for at, member in family.members {
@@ -118,11 +120,11 @@ fn rounded_floors(
 
     // A sold-out listing may stay under its floor, but if it has to rise at all it has to cover it.
     if member.state is :sold_out(price, floor)
-        and (least.price > price or blocks_mending(family, at, price, rules)) {
+        and (least.price > price or blocks_mending(family, at, price, pricing)) {
       least.at_least(floor, :floor)
     }
 
-    var rounded = rules.round_up(least.price)
+    var rounded = pricing.round_up(least.price)
     if member.price() is some(price) and least.price <= price { rounded = min(rounded, price) }
     least.price = rounded
     floors[at] = least
@@ -135,12 +137,12 @@ fn rounded_floors(
 // can lift the better of the two to the other's price, rounded up, and that has to fit under this
 // one. With a fair phone at 550 and a good one at 500, the good one goes to 559 until the fair one
 // has come down, so a very good one at 550 is in its way.
-fn blocks_mending(family: Family, at: Int, price: Amount, rules: Rules) -> Bool {
+fn blocks_mending(family: Family, at: Int, price: Amount, pricing: Pricing) -> Bool {
   worse = family.below(at)
   worse.any(i => {
     one = family.members[i]
     one.price() is some(theirs)
-      and rules.round_up(theirs) > price
+      and pricing.round_up(theirs) > price
       and worse.any(other => family.members[other].clashes_with(one))
   })
 }

@@ -3,7 +3,7 @@ import ./board { Showing }
 import ./family { Family }
 import ./money { Amount, Zloty, max_amount }
 import ./product { Product }
-import ./targets { Reason, Rules, Target }
+import ./targets { Reason, Pricing, Target }
 
 // A cut to a better listing, or the price that one comes back at, which is still to be sent.
 pub data ComingCut { product: Product, price: Amount }
@@ -14,12 +14,12 @@ pub data Move { listing: Text, to: Showing, reason: Reason, prepares_for: Coming
 pub type Router {
   pub readonly family: read Family,
   pub readonly targets: [Target],
-  rules: Rules,
+  pricing: Pricing,
   prices: List<Amount?>,  // after the moves that have been tried, and none while off sale
 }
 
-pub fn Router.new(family: Family, targets: [Target], rules: Rules) -> Router {
-  Router { family, targets, rules, prices: family.members.map(member => member.price()) }
+pub fn Router.new(family: Family, targets: [Target], pricing: Pricing) -> Router {
+  Router { family, targets, pricing, prices: family.members.map(member => member.price()) }
 }
 
 // ## Which ways are tried, and in what order
@@ -80,7 +80,7 @@ fn Router.to_target(self, goal: Int) -> List<Move>? {
   if @prices[goal] == target { return [] }
 
   var so_far = copy self, moves = List<Move>()
-  while so_far.prices[goal] != @rules.round_up(target) {
+  while so_far.prices[goal] != @pricing.round_up(target) {
     (at, step) = try so_far.next_step(goal)
     so_far.prices[at] = Amount(step.price)
     moves.push(@move(at, step, prepares_for: @coming_cut(at)))
@@ -100,12 +100,14 @@ fn Router.next_step(self, goal: Int) -> (Int, Target)? {
     // no edit may leave it under a worse one.
     if is_making_headroom {
       for i in @family.below(at) {
-        if @prices[i] is some(price) { step.at_least(@rules.round_up(price), :stay_above(@id(i))) }
+        if @prices[i] is some(price) {
+          step.at_least(@pricing.round_up(price), :stay_above(@id(i)))
+        }
       }
     }
 
     // A target that isn't rounded is a price that the listing had, and can't be sent back to.
-    step.price = @rules.round_up(step.price)
+    step.price = @pricing.round_up(step.price)
     if step.price < try @family.members[at].floor() or step.price > max_amount { return none }
     if @family.above(at).last_where(i => @is_under(i, step.price)) is some(better) {
       (at, is_making_headroom) = (better, true)
@@ -144,7 +146,7 @@ fn Router.nearest_price(self, at: Int, wanted: Target, ignoring: Set<Int> = Set(
     }
   }
 
-  step.price = @rules.round_down(step.price)
+  step.price = @pricing.round_down(step.price)
   step.at_least(floor, :floor)
   for i in @family.below(at) {
     if @prices[i] is some(price) and not ignoring.has(i) {
@@ -152,7 +154,7 @@ fn Router.nearest_price(self, at: Int, wanted: Target, ignoring: Set<Int> = Set(
     }
   }
 
-  step.price = @rules.round_up(step.price)
+  step.price = @pricing.round_up(step.price)
   if step.price <= ceiling { step } else { none }
 }
 
@@ -176,7 +178,7 @@ fn Router.near_target_after(
 // The better ones that are under this one's floor rise to their targets first. They may only be off
 // target, but their edits are part of the mending.
 fn Router.after_lifting(self, goal: Int) -> List<Move>? {
-  floor = @rules.round_up(try @family.members[goal].floor())
+  floor = @pricing.round_up(try @family.members[goal].floor())
   @near_target_after(goal, @family.above(goal), (so_far, better) => {
     if so_far.is_under(better, floor) { so_far.to_target(better) } else { [] }
   })
@@ -250,7 +252,7 @@ fn Router.movable(self, held: Set<Int> = Set()) -> Set<Int> {
 fn Router.price_to_clear_for(self, goal: Int, take wanted: Target, can_move: Set<Int>) -> Zloty? {
   for i in @family.below(goal) {
     if @prices[i] is some(price) and @family.members[i].floor() is some(floor) {
-      wanted.at_least(@rules.round_up(min(floor, price)), :stay_above(@id(i)))
+      wanted.at_least(@pricing.round_up(min(floor, price)), :stay_above(@id(i)))
     }
   }
 

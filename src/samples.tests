@@ -3,7 +3,7 @@ import ./family { Family, Member }
 import ./money { Amount }
 import ./product { Gigabytes, Grade, Product }
 import ./rivals { Standing }
-import ./targets { Rules }
+import ./targets { Pricing }
 
 // A listing that's on sale, perhaps with an offer from a competitor called ann.
 pub fn member(
@@ -68,7 +68,7 @@ pub table Style  | spacing: Int | end_in_9: Bool | grade_gap: Amount {
   crowded_no_gap | 3            | true           | 0
 }
 
-pub fn Style.rules(self) -> Rules { Rules { end_in_9: @end_in_9, grade_gap: @grade_gap } }
+pub fn Style.pricing(self) -> Pricing { Pricing { end_in_9: @end_in_9, grade_gap: @grade_gap } }
 
 pub fn Style.price_of(self, step: Step) -> Amount { Amount(500 + @spacing * step) }
 

@@ -4,8 +4,8 @@ import unicode
 import ./budget { Limit, Period }
 import ./money { Amount, Terms }
 import ./product { Gigabytes, Grade, Name, Product }
-import ./rivals
-import ./targets
+import ./rivals { ContestRules }
+import ./targets { Pricing }
 
 // The marketplace's name for a listing. It has to be fit for a URL's path.
 pub type ListingId = Text where is_listing_id(it), "must be made of letters, digits, - and _"
@@ -37,8 +37,8 @@ pub data Shop {
   warm_up_seconds: Period = 30s,
   // Whether listings are taken off sale when they're sold out, and brought back when they aren't.
   follow_stock: Bool = false,
-  pricing: targets.Rules = targets.Rules {},
-  contests: rivals.Rules = rivals.Rules {},
+  pricing: Pricing = Pricing {},
+  contests: ContestRules = ContestRules {},
   listings: List<Listing>,
 }
 

@@ -10,7 +10,7 @@ test "a shop file is read" {
   shop = parse(valid)
   expect shop.terms == Terms { commission_percent: 8.5, fixed_fee: 10, min_margin: 50 }
   expect shop.edit_limit == Limit { edits: 20, per_seconds: 1m }
-  expect shop.pricing == targets.Rules { undercut: 0.01 }
+  expect shop.pricing == Pricing { undercut: 0.01 }
   expect shop.listings[1].list_price == 1399.99
   expect shop.listings[1].product().is_below(shop.listings[0].product())
 }

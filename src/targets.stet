@@ -4,7 +4,7 @@ import ./family { Family, Member }
 import ./money { Amount, Zloty, ends_in_9, max_amount }
 import ./rounding { Rounding }
 
-pub data Rules {
+pub data Pricing {
   undercut: Amount = 1,      // how far to go below a competitor
   grade_gap: Amount = 20,    // the least to add for each step up in grade
   storage_gap: Amount = 50,  // the least to add for more storage
@@ -12,10 +12,10 @@ pub data Rules {
   end_in_9: Bool = false,    // whether to send only whole złoty that end in 9
 }
 
-pub Rules is Json
+pub Pricing is Json
 
 // The nearest price at or below this one that has the right ending. It may be negative.
-pub fn Rules.round_down(self, price: Zloty) -> Zloty {
+pub fn Pricing.round_down(self, price: Zloty) -> Zloty {
   claim if @end_in_9 { ends_in_9(result) and price - 10 < result <= price } else { result == price }
 
   if @end_in_9 {
@@ -26,7 +26,7 @@ pub fn Rules.round_down(self, price: Zloty) -> Zloty {
 }
 
 // The nearest price at or above this one that has the right ending. It may be over `max_amount`.
-pub fn Rules.round_up(self, price: Zloty) -> Zloty {
+pub fn Pricing.round_up(self, price: Zloty) -> Zloty {
   claim if @end_in_9 { ends_in_9(result) and price <= result < price + 10 } else { result == price }
 
   if @end_in_9 { @round_down(price + 9.99) } else { price }
@@ -67,7 +67,7 @@ pub fn Target.at_most(edit self, price: Zloty, reason: Reason) {
   if price < @price { self = Target { price, reason } }
 }
 
-fn Rules.gap(self, worse: Member, better: Member) -> Zloty {
+fn Pricing.gap(self, worse: Member, better: Member) -> Zloty {
   for_grade: Zloty = @grade_gap * (Int(better.product.grade) - Int(worse.product.grade))
   has_more_storage = better.product.storage_gb > worse.product.storage_gb
   if has_more_storage { for_grade + @storage_gap } else { for_grade }
@@ -79,14 +79,14 @@ fn Rules.gap(self, worse: Member, better: Member) -> Zloty {
 //
 // A target that's under its floor is never sent. That's so where a better listing that can't be
 // edited leaves no room, or a sold-out one is staying put.
-pub fn targets_for(family: Family, rules: Rules) -> List<Target> {
+pub fn targets_for(family: Family, pricing: Pricing) -> List<Target> {
   own = own_floors(family)
-  with_gaps = floors_with_gaps(family, own, rules)
-  rounding = Rounding(family, own, rules)
-  var targets = wishes(family, with_gaps, rounding, rules)
+  with_gaps = floors_with_gaps(family, own, pricing)
+  rounding = Rounding(family, own, pricing)
+  var targets = wishes(family, with_gaps, rounding, pricing)
   for at, member in reverse family.members {
     floor = member.floor() else continue  // The others fit around one that's fixed.
-    exact = fitted_under_better(family, at, targets, with_gaps[at], rules)
+    exact = fitted_under_better(family, at, targets, with_gaps[at], pricing)
 
     // Rounding comes last, so that the reason is the usual one unless a floor or the order objects.
     var target = rounding.round_in_order(at, exact, targets)
@@ -97,7 +97,7 @@ pub fn targets_for(family: Family, rules: Rules) -> List<Target> {
       target.at_most(price, :unchanged)
     }
 
-    if target.price > max_amount { target.price = rules.round_down(max_amount) }
+    if target.price > max_amount { target.price = pricing.round_down(max_amount) }
     targets[at] = target
   }
 
@@ -131,14 +131,14 @@ fn own_floors(family: Family) -> List<Target> {
 }
 
 // Lifts each member's own floor, to leave the gaps over the floors of those below it.
-fn floors_with_gaps(family: Family, own: [Target], rules: Rules) -> List<Target> {
+fn floors_with_gaps(family: Family, own: [Target], pricing: Pricing) -> List<Target> {
   var floors: List<Target> = copy own
   for at, member in family.members {
     if member.state is :fixed(_) { continue }
     var least = floors[at]
     for i in family.below(at) {
       worse = family.members[i]
-      least.at_least(floors[i].price + rules.gap(worse, member), :stay_above(worse.id))
+      least.at_least(floors[i].price + pricing.gap(worse, member), :stay_above(worse.id))
     }
 
     floors[at] = least
@@ -150,25 +150,30 @@ fn floors_with_gaps(family: Family, own: [Target], rules: Rules) -> List<Target>
 // ## Wishes
 
 // What each member would cost if there were nothing above it.
-fn wishes(family: Family, with_gaps: [Target], rounding: Rounding, rules: Rules) -> List<Target> {
+fn wishes(
+  family: Family,
+  with_gaps: [Target],
+  rounding: Rounding,
+  pricing: Pricing,
+) -> List<Target> {
   var wishes = List<Target>()
   for at, member in family.members {
     var wish = match member.state {
       // An offer counts only if it leaves room for the gaps, and for a price that may be sent.
       :in_stock(_, _, _) | :returning(_, _) =>
-        competitive_price(member, max(with_gaps[at].price, rounding.lowest_offer(at)), rules)
+        competitive_price(member, max(with_gaps[at].price, rounding.lowest_offer(at)), pricing)
       :sold_out(price, floor) => {
         // It has no reason to compete, so it only makes room for those below it.
         var room = Target { price, reason: :unchanged }
         for i in family.below(at) {
           worse = family.members[i]
           asked = rounding.round(i, wishes[i]).price
-          room.at_least(asked + rules.gap(worse, member), :stay_above(worse.id))
+          room.at_least(asked + pricing.gap(worse, member), :stay_above(worse.id))
         }
 
         if room.price > price {
           room.at_least(floor, :floor)
-          room.price = rules.round_up(room.price)
+          room.price = pricing.round_up(room.price)
         }
 
         room
@@ -184,11 +189,11 @@ fn wishes(family: Family, with_gaps: [Target], rounding: Rounding, rules: Rules)
 }
 
 // An offer under `lowest` is ignored, since going part of the way would only give up margin.
-fn competitive_price(member: Member, lowest: Zloty, rules: Rules) -> Target {
+fn competitive_price(member: Member, lowest: Zloty, pricing: Pricing) -> Target {
   // A paused seller is never followed: a cut is to the list price, or to beat someone else.
   claim result.price >= min(member.price() else member.list_price, member.list_price)
     or any offer in member.offers {
-      not offer.is_paused and result.price == offer.price - rules.undercut
+      not offer.is_paused and result.price == offer.price - pricing.undercut
     }
 
   var target = Target { price: member.list_price, reason: :list_price }
@@ -197,7 +202,7 @@ fn competitive_price(member: Member, lowest: Zloty, rules: Rules) -> Target {
       if member.price() is some(price) { target.at_most(price, :contest_paused(offer.seller)) }
     } else if offer.price >= lowest {
       target.at_most(
-        offer.price - rules.undercut,
+        offer.price - pricing.undercut,
         :undercut(seller: offer.seller, price: offer.price),
       )
     }
@@ -215,12 +220,15 @@ fn fitted_under_better(
   at: Int,
   targets: [Target],
   least: Target,
-  rules: Rules,
+  pricing: Pricing,
 ) -> Target {
   var target = targets[at]
   for i in family.above(at) {
     better = family.members[i]
-    target.at_most(targets[i].price - rules.gap(family.members[at], better), :stay_below(better.id))
+    target.at_most(
+      targets[i].price - pricing.gap(family.members[at], better),
+      :stay_below(better.id),
+    )
   }
 
   target.at_least(least.price, least.reason)

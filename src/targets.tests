@@ -3,12 +3,12 @@ import ./samples {
   at_price, fixed, price_of, returning, Sketch, Style, family_of, listed_at, member,
 }
 
-fn explained(take members: List<Member>, rules: Rules = Rules {}) -> List<Text> {
-  targets_for(Family(members), rules).map(target => "{target.price} {target.reason.explain()}")
+fn explained(take members: List<Member>, pricing: Pricing = Pricing {}) -> List<Text> {
+  targets_for(Family(members), pricing).map(target => "{target.price} {target.reason.explain()}")
 }
 
-fn prices(take members: List<Member>, rules: Rules = Rules {}) -> List<Zloty> {
-  targets_for(Family(members), rules).map(target => target.price)
+fn prices(take members: List<Member>, pricing: Pricing = Pricing {}) -> List<Zloty> {
+  targets_for(Family(members), pricing).map(target => target.price)
 }
 
 test "a listing follows the cheapest offer that it can beat, up or down" {
@@ -25,7 +25,7 @@ test "a target is between the floor and the list price, and the floor comes firs
   expect prices([member(:good, 900)]) == [2000]
   expect prices([member(:good, 900, ann: 3000)]) == [2000]
   expect prices([member(:good, 900, ann: 499.99)]) == [2000]
-  expect targets_for(Family([member(:good, 900, ann: 500.5)]), Rules {})
+  expect targets_for(Family([member(:good, 900, ann: 500.5)]), Pricing {})
     == [Target { price: 500, reason: :floor }]
   expect prices([member(:good, 900, floor: 2100)]) == [2100]
 }
@@ -96,7 +96,7 @@ test "targets cover their floors and keep the gaps, and are stable once reached"
   sketches: List<Sketch>,
 ) {
   family = family_of(sketches.filter(sketch => sketch.floor is not none))
-  targets = targets_for(family, Rules {})
+  targets = targets_for(family, Pricing {})
   var reached = List<Member>(), staying = List<Int>()
   for i, one in family.members {
     if one.floor() is some(floor) and targets[i].price < floor {
@@ -122,18 +122,18 @@ test "targets cover their floors and keep the gaps, and are stable once reached"
 
 // ## Prices that end in 9
 
-const nines = Rules { end_in_9: true }
+const nines = Pricing { end_in_9: true }
 
 test "without end_in_9, rounding changes no target" (sketches: List<Sketch>) {
-  (family, rules) = (family_of(sketches), Rules {})
-  with_gaps = floors_with_gaps(family, own_floors(family), rules)
-  rounding = Rounding(family, own_floors(family), rules)
-  var targets = wishes(family, with_gaps, rounding, rules)
+  (family, pricing) = (family_of(sketches), Pricing {})
+  with_gaps = floors_with_gaps(family, own_floors(family), pricing)
+  rounding = Rounding(family, own_floors(family), pricing)
+  var targets = wishes(family, with_gaps, rounding, pricing)
   for at, one in reverse family.members {
     expect rounding.lowest_offer(at) <= with_gaps[at].price and not rounding.is_pinned(at)
     expect rounding.round(at, targets[at]) == targets[at]
     if one.state is :fixed(_) { continue }
-    targets[at] = fitted_under_better(family, at, targets, with_gaps[at], rules)
+    targets[at] = fitted_under_better(family, at, targets, with_gaps[at], pricing)
     expect rounding.round_in_order(at, targets[at], targets) == targets[at]
   }
 }
@@ -157,7 +157,7 @@ test "a target is rounded down, and keeps its reason" {
 
 test "a gap is measured from the better phone's rounded target" {
   members = [member(:fair, 900), member(:good, 950), member(:very_good, 1000, ann: 759)]
-  expect prices(members, Rules { ..nines, grade_gap: 25 }) == [689, 719, 749]
+  expect prices(members, Pricing { ..nines, grade_gap: 25 }) == [689, 719, 749]
 }
 
 test "a target is rounded up if it would go under its floor, or under 9" {
@@ -175,7 +175,7 @@ test "a target is rounded up if it would go under its floor, or under 9" {
 
 test "a target is rounded up if it would go under a worse phone, but not to keep a gap" {
   uneditable = fixed(member(:fair, 754))
-  expect explained([uneditable, member(:good, 900, ann: 759)], Rules { ..nines, grade_gap: 0 })[1]
+  expect explained([uneditable, member(:good, 900, ann: 759)], Pricing { ..nines, grade_gap: 0 })[1]
     == "759.00 to stay above 128-fair"
   expect prices([uneditable, member(:good, 900, ann: 776)], nines) == [754, 769]
   expect prices([member(:fair, 900), member(:good, 950, ann: 525)], nines) == [509, 519]
@@ -201,21 +201,23 @@ test "a listing that's held by a pause isn't moved for its ending" {
 }
 
 test "a sold-out listing keeps its ending, or is rounded up to make room" {
-  rules = Rules { ..nines, grade_gap: 25 }
+  pricing = Pricing { ..nines, grade_gap: 25 }
   sold_out = member(:good, 900, phones: 0)
-  expect prices([member(:fair, 800, ann: 801), sold_out], rules) == [799, 900]
-  expect prices([member(:fair, 800, ann: 1001), sold_out], rules) == [999, 1029]
-  expect prices([member(:fair, 800, ann: 1001), member(:good, 900, floor: 1700, phones: 0)], rules)
-    == [999, 1709]
-  expect prices([member(:fair, 800, ann: 929, floor: 925), sold_out], rules) == [929, 959]
+  expect prices([member(:fair, 800, ann: 801), sold_out], pricing) == [799, 900]
+  expect prices([member(:fair, 800, ann: 1001), sold_out], pricing) == [999, 1029]
+  expect prices(
+    [member(:fair, 800, ann: 1001), member(:good, 900, floor: 1700, phones: 0)],
+    pricing,
+  ) == [999, 1709]
+  expect prices([member(:fair, 800, ann: 929, floor: 925), sold_out], pricing) == [929, 959]
 }
 
 test "a sold-out listing under its floor makes way only if a worse one can't be left under it" {
-  rules = Rules { ..nines, grade_gap: 0 }
+  pricing = Pricing { ..nines, grade_gap: 0 }
   sold_out = member(:good, 505, floor: 600, phones: 0)
   best = member(:like_new, 900, ann: 551)
-  expect prices([listed_at(503, :fair, 503), sold_out, best], rules)[1..] == [505, 549]
-  expect prices([listed_at(503, :fair, 490), sold_out, best], rules) == [509, 609, 1999]
+  expect prices([listed_at(503, :fair, 503), sold_out, best], pricing)[1..] == [505, 549]
+  expect prices([listed_at(503, :fair, 490), sold_out, best], pricing) == [509, 609, 1999]
 }
 
 test "rounded targets are what a plain search finds, from the best phone down" (
@@ -224,19 +226,19 @@ test "rounded targets are what a plain search finds, from the best phone down" (
   style = each(Style.rounded, Style.crowded, Style.crowded_no_gap)
   in_stock = sketches.filter(sketch => sketch.floor is not none and not sketch.is_sold_out)
   family = family_of(in_stock, style)
-  rules = style.rules()
-  lowest = floors_with_gaps(family, own_floors(family), Rules { ..rules, end_in_9: false })
-  targets = targets_for(family, rules)
+  pricing = style.pricing()
+  lowest = floors_with_gaps(family, own_floors(family), Pricing { ..pricing, end_in_9: false })
+  targets = targets_for(family, pricing)
   for at, one in family.members {
     floors = (family.below(at) + [at]).filter_map(i => family.members[i].floor())
     allowed = List
       .filled_by(200, tens => Zloty(10 * tens + 9))
       .filter(price => floors.all(floor => floor <= price))
     offers = one.offers.filter(offer => allowed.any(price => price <= offer.price))
-    var asked = competitive_price(Member { ..one, offers }, lowest[at].price, rules).price
+    var asked = competitive_price(Member { ..one, offers }, lowest[at].price, pricing).price
     var cap = max_amount
     for i in family.above(at) {
-      asked = min(asked, targets[i].price - rules.gap(one, family.members[i]))
+      asked = min(asked, targets[i].price - pricing.gap(one, family.members[i]))
       cap = min(cap, targets[i].price)
     }
 
@@ -257,7 +259,7 @@ test "rounded targets are in order, end in 9 unless they stay put, and are stabl
     }
   }
 
-  targets = prices(members, style.rules())
+  targets = prices(members, style.pricing())
   for i, one in members {
     if targets[i] != price_of(one) {
       expect "{targets[i]}".ends_with("9.00") and one.floor() is some(floor) and targets[i] >= floor
@@ -276,7 +278,7 @@ test "rounded targets are in order, end in 9 unless they stay put, and are stabl
     one = at_price(one, targets[i])
   }
 
-  again = prices(members, style.rules())
+  again = prices(members, style.pricing())
   for i in 0..members.size {
     expect again[i] == targets[i] or (is_lifted and again[i] > targets[i])
   }
@@ -297,17 +299,17 @@ test "an offer changes no target unless its listing then aims at or under that o
     if coming_back.get(at) == true and one.state is not :fixed(_) { one = returning(one) }
   }
 
-  targets = prices(members, style.rules())
+  targets = prices(members, style.pricing())
   for at, one in members {
     asked = one.offers.first_where(offer => not offer.is_paused)?.price else continue
     var without = copy members
     without[at].offers.retain(offer => offer.is_paused)
-    expect targets[at] <= asked or targets == prices(without, style.rules())
+    expect targets[at] <= asked or targets == prices(without, style.pricing())
   }
 }
 
 test "an offer isn't followed only to be dropped once a sold-out listing is rounded over its floor" {
   sold_out = member(:good, each(500, 509), floor: 503, phones: 0)
   (fair, best) = (member(:fair, 500), member(:very_good, 500, ann: 500))
-  expect prices([fair, sold_out, best], Rules { ..nines, grade_gap: 0 }) == [1999, 1999, 1999]
+  expect prices([fair, sold_out, best], Pricing { ..nines, grade_gap: 0 }) == [1999, 1999, 1999]
 }

@@ -16,8 +16,8 @@ import ./steady_clock { SteadyClock }
 
 const round_interval = 1s  // An answer from the marketplace also starts a round.
 const reading_interval = 10s
-const saving_interval = 1m
-const stamping_interval = 30s  // A crash may lose no more than a minute, even on a slow disk.
+const rivals_save_interval = 1m
+const budget_save_interval = 30s  // A crash may lose no more than a minute, even on a slow disk.
 
 type Feed = offer(Offer) | bad_line(LogLine) | ended
 
@@ -112,8 +112,8 @@ type Worker {
   ledger: ledger.Watcher,
   saved_budget: Budget,
   next_round: Moment,
-  next_save: Moment,
-  next_stamp: Moment,
+  next_rivals_save: Moment,
+  next_budget_save: Moment,
   edits_begin: Moment,
   warnings: Set<Text> = Set(),
   has_feed_ended: Bool = false,
@@ -137,8 +137,8 @@ pub fn run(
     engine,
     ledger: watcher,
     next_round: now,
-    next_save: now + saving_interval,
-    next_stamp: now + stamping_interval,
+    next_rivals_save: now + rivals_save_interval,
+    next_budget_save: now + budget_save_interval,
     edits_begin: now + setup.warm_up,
   }
 
@@ -156,7 +156,7 @@ pub fn run(
       () => read_prices(setup),
       () => tasks.each_index(max_open_edits, _ => send_edits(setup)),
     ) catch e {
-      worker.stamp_budget() catch _ {}  // `e` is the failure to report.
+      worker.save_budget() catch _ {}  // `e` is the failure to report.
       fail e
     }
   }
@@ -187,11 +187,11 @@ fn Worker.work(edit self, signals: SignalQueue) {
       @run_round()
     }
 
-    if now >= @next_stamp { @stamp_budget() }
-    if now >= @next_save { @save_rivals(now) }
+    if now >= @next_budget_save { @save_budget() }
+    if now >= @next_rivals_save { @save_rivals(now) }
   }
 
-  @stamp_budget()
+  @save_budget()
   @setup.journal.save_rivals(@engine.memory.rivals)
   @setup.journal.end_run()
 }
@@ -282,7 +282,7 @@ fn Worker.run_round(edit self) {
 
   // No edit is sent until the budget that counts it has been saved.
   claim before queue_edit(_) {
-    after Engine.begin_edits(_, _, _) returned _ { Worker.save_budget returned _ }
+    after Engine.begin_edits(_, _, _) returned _ { Worker.save_budget_if_changed returned _ }
   }
 
   // This comes just before the plan, so that no price is based on a cost that has been replaced.
@@ -295,7 +295,7 @@ fn Worker.run_round(edit self) {
   decisions = if now >= @edits_begin { @engine.begin_edits(plan.groups, now) } else { [] }
 
   // If we crash, the next run has to know that these edits may be on their way.
-  @save_budget()
+  @save_budget_if_changed()
   for decision in decisions { queue_edit(decision) }
 
   @warn(@engine.warnings(plan.stuck, now))
@@ -321,26 +321,26 @@ fn Worker.warn(edit self, warnings: [Text]) {
   @warnings = Set.of(warnings)
 }
 
-fn Worker.save_budget(edit self) {
+fn Worker.save_budget_if_changed(edit self) {
   claim if succeeds {
     @saved_budget == @engine.memory.budget
       and (@saved_budget == old @saved_budget
         or Journal.save_budget(_, @engine.memory.budget, _) returned _)
   }
 
-  if @engine.memory.budget != @saved_budget { @stamp_budget() }
+  if @engine.memory.budget != @saved_budget { @save_budget() }
 }
 
 // Saves the budget even if it hasn't changed. After a reboot, its stamp is all that tells the next
 // run how long this one went on.
-fn Worker.stamp_budget(edit self) {
+fn Worker.save_budget(edit self) {
   stamp = @setup.clock.stamp()
   @setup.journal.save_budget(@engine.memory.budget, stamp)
   @saved_budget = @engine.memory.budget
-  @next_stamp = stamp.at + stamping_interval
+  @next_budget_save = stamp.at + budget_save_interval
 }
 
 fn Worker.save_rivals(edit self, now: Moment) {
   @setup.journal.save_rivals(@engine.memory.rivals)
-  @next_save = now + saving_interval
+  @next_rivals_save = now + rivals_save_interval
 }
