@@ -2,8 +2,8 @@ import ./budget { Limit }
 import ./money { Terms }
 import ./product { Grade }
 import ./rivals { ContestRules }
+import ./samples { Sketch, Style, family_of, member, no_fees, phones_of, price_of, put_in_order }
 import ./targets { Pricing }
-import ./samples { at_price, price_of, phones_of, Sketch, Style, family_of, member }
 
 const start = Moment.epoch()
 
@@ -260,11 +260,11 @@ test "the seller is told of whatever an edit can't put right" {
 
 // ## Where scarce edits go
 
-// Without fees, a listing's floor is its cost. Every change is worth an edit.
+// Every change is worth an edit.
 fn selling(members: [Member], edits: Int) -> Engine {
   shop = Shop {
     seller: "Us",
-    terms: Terms { commission_percent: 0, fixed_fee: 0, min_margin: 0 },
+    terms: no_fees,
     edit_limit: Limit { edits, per_seconds: 1m },
     pricing: Pricing { min_stake: 0.01 },
     listings: members.map(one => Listing {
@@ -347,10 +347,7 @@ test "a trifle gets an edit only if a family that began in order leaves one over
   sketches: List<Sketch>,
   edits: Edits,
 ) {
-  var family = family_of(sketches).members
-  prices = family.map(one => price_of(one)).sorted()
-  for at, edit one in family { one = at_price(one, prices[at]) }
-
+  family = put_in_order(family_of(sketches).members)
   var alone = selling(family, edits), beside = selling([trifle()] + family, edits)
   needed = alone.spend_budget()
   edited = beside.spend_budget()
@@ -378,16 +375,23 @@ test "from any prices, a trifle leaves room for each planned edit, and no room g
   }
 }
 
-fn faults(members: [Member], prices: Map<Text, Amount>) -> List<Text> {
-  var found = List<Text>()
+fn reading_of(shown: Map<Text, Showing>) -> Reading {
+  Map.of_pairs(shown.map((id, showing) => (Text(id), Listed.shown(showing))))
+}
+
+fn faults(members: [Member], shown: Map<Text, Showing>) -> Set<Text> {
+  var found = Set<Text>()
   for one in members {
-    if one.state is :in_stock(_, floor, _) and prices[one.id] < floor {
-      found.push("{one.id} is under its floor")
+    price = shown[one.id].price() else continue
+    if one.state is :in_stock(_, floor, _) and price < floor {
+      found.add("{one.id} is under its floor")
     }
 
     for other in members {
-      if one.product.is_below(other.product) and prices[one.id] > prices[other.id] {
-        found.push("{one.id} is above {other.id}")
+      if one.product.is_below(other.product)
+          and shown[other.id] is :on_sale(theirs)
+          and price > theirs {
+        found.add("{one.id} is above {other.id}")
       }
     }
   }
@@ -396,6 +400,44 @@ fn faults(members: [Member], prices: Map<Text, Amount>) -> List<Text> {
 }
 
 type Turn = Int where 0 <= it < 8
+
+// Answers one edit at a time until none is left, and returns how long that took. The edits whose
+// turns are `lost` have no effect. It expects that no edit does harm, and that nothing more is
+// mended once an edit has begun for another need.
+fn Engine.work_in_turns(
+  edit self,
+  members: [Member],
+  edit shown: Map<Text, Showing>,
+  lost: [Turn?],
+) -> Duration {
+  is_read_first = each(false, true)
+  var at = 1s, open = List<Decision>(), turn = 0, has_moved_on = false
+  @observe(reading_of(shown), start + at)
+  loop {
+    // Each answer is followed by rounds and readings in turn, and either may come first.
+    for step in 0..4 {
+      if (step % 2 == 0) == is_read_first {
+        at += 31s
+        @observe(reading_of(shown), start + at)
+      } else {
+        begun = @begin_edits(@make_plan(start + at).groups, start + at)
+        if begun.any(decision => not decision.need.is_mending) { has_moved_on = true }
+        open.append(begun)
+      }
+    }
+
+    if open.is_empty() { return at }
+    permit = open.remove(0).permit
+    before = faults(members, shown)
+    is_lost = lost.any(one => one is some(number) and number == turn)
+    @end_edit(permit.listing, if is_lost { :lost } else { :confirmed }, start + at)
+    if not is_lost { shown[permit.listing] = permit.to }
+    after = faults(members, shown)
+    expect if has_moved_on { after == before } else { before.has_all(after) }
+    turn += 1
+    expect turn <= 2 * members.size + lost.size
+  }
+}
 
 // With any smaller limit, the later edit is the one that would have to wait.
 test "no mending is left for after an edit of a listing that's only off its target" (
@@ -406,31 +448,12 @@ test "no mending is left for after an edit of a listing that's only off its targ
   style = each(Style.all)
   members = family_of(sketches, style).members + [loner("stray", max(stray_price, 600), 500)]
   var engine = selling(members, edits: 1000)
-  var shown = Map.of(members, one => (one.id, price_of(one)))
+  var shown = Map.of(members, one => (one.id, Showing.on_sale(price_of(one))))
   engine.shop.pricing = Pricing { ..style.pricing(), min_stake: 0.01 }
-  var at = 0s, open = List<Decision>(), turn = 0, has_moved_on = false
-  loop {
-    // A round runs after each answer, and again after the reading that follows it.
-    for _ in 0..2 {
-      begun = engine.begin_edits(engine.make_plan(start + at).groups, start + at)
-      if begun.any(decision => decision.need is :off_target) { has_moved_on = true }
-      open.append(begun)
-      at += 31s
-      engine.observe(on_sale_at(shown), start + at)
-    }
-
-    if open.is_empty() { break }
-    permit = open.remove(0).permit
-    before = faults(members, shown)
-    is_lost = lost.any(one => one is some(number) and number == turn)
-    engine.end_edit(permit.listing, if is_lost { :lost } else { :confirmed }, start + at)
-    if not is_lost { shown[permit.listing] = price_sent(permit) }
-    if has_moved_on { expect faults(members, shown) == before }
-    turn += 1
-  }
+  _ = engine.work_in_turns(members, edit shown, lost)
 
   // Nothing is held back for what can't be mended.
-  expect shown["stray"] == if style.end_in_9 { 509 } else { 500 }
+  expect shown["stray"] == :on_sale(if style.end_in_9 { 509 } else { 500 })
 }
 
 test "a listing that has to go past its target keeps room for the way back" {
@@ -443,15 +466,6 @@ test "a listing that has to go past its target keeps room for the way back" {
 
 data Stocked { sketch: Sketch, follows_stock: Bool, is_hidden: Bool }
 
-fn reading_of(shown: Map<Text, Showing>) -> Reading {
-  Map.of_pairs(shown.map((id, showing) => (Text(id), Listed.shown(showing))))
-}
-
-fn faults_on_sale(members: [Member], shown: Map<Text, Showing>) -> Set<Text> {
-  prices = Map.of_pairs(shown.filter_map((id, showing) => (Text(id), try showing.price())))
-  Set.of(faults(members.filter(one => prices.has(one.id)), prices))
-}
-
 test "from any prices, mending comes first, and then the listings on sale follow the stock" (
   listed: List<Stocked>,
   lost: [Turn?; 2],
@@ -459,7 +473,7 @@ test "from any prices, mending comes first, and then the listings on sale follow
   settings = Map.of(listed, one => (family_of([one.sketch]).members[0].id, one))
   style = each(Style.all)
   members = family_of(listed.map(one => one.sketch), style).members
-  var engine = selling(members, edits: 1000), at = 0s, open = List<Decision>(), turn = 0
+  var engine = selling(members, edits: 1000)
   engine.shop.pricing = Pricing { ..style.pricing(), min_stake: 0.01 }
   for edit listing in engine.shop.listings {
     listing.follow_stock = settings[listing.id].follows_stock
@@ -469,28 +483,7 @@ test "from any prices, mending comes first, and then the listings on sale follow
     (one.id, if settings[one.id].is_hidden { Showing.off_sale } else { :on_sale(price_of(one)) })
   })
 
-  var has_moved_on = false
-  loop {
-    for _ in 0..2 {
-      at += 31s
-      engine.observe(reading_of(shown), start + at)
-      begun = engine.begin_edits(engine.make_plan(start + at).groups, start + at)
-      if begun.any(decision => not decision.need.is_mending) { has_moved_on = true }
-      open.append(begun)
-    }
-
-    if open.is_empty() { break }
-    permit = open.remove(0).permit
-    before = faults_on_sale(members, shown)
-    is_lost = lost.any(one => one is some(number) and number == turn)
-    engine.end_edit(permit.listing, if is_lost { :lost } else { :confirmed }, start + at)
-    if not is_lost { shown[permit.listing] = permit.to }
-    after = faults_on_sale(members, shown)
-    expect if has_moved_on { after == before } else { before.has_all(after) }
-    turn += 1
-    expect turn <= 2 * members.size + lost.size
-  }
-
+  at = engine.work_in_turns(members, edit shown, lost)
   left = engine.make_plan(start + at)
   expect left.groups.is_empty()
   for one in members {
@@ -782,10 +775,10 @@ test "with end_in_9, any amounts lead to edits that end in 9 and do no harm, and
     for decision in decisions {
       permit = decision.permit
       expect permit.to is :off_sale or permit.to.describe().ends_with("9.00")
-      before = faults_on_sale(members, shown)
+      before = faults(members, shown)
       engine.end_edit(permit.listing, :confirmed, now)
       shown[permit.listing] = permit.to
-      expect before.has_all(faults_on_sale(members, shown))
+      expect before.has_all(faults(members, shown))
     }
 
     edits += decisions.size

@@ -1,6 +1,6 @@
 import ./board { Board }
-import ./money { Terms }
 import ./product { Product }
+import ./samples { no_fees }
 
 fn test_market() -> Marketplace {
   Marketplace { api: web.Client { site: web.site("https://market.example") } }
@@ -9,8 +9,7 @@ fn test_market() -> Marketplace {
 fn permit_for(to: Showing, listing: Str = "p8", from: Showing = :on_sale(900)) -> Edit {
   var board = Board()
   board.observe(listing, Product("Pixel 8", 128, :good), from, Moment.epoch())
-  terms = Terms { commission_percent: 0, fixed_fee: 0, min_margin: 0 }
-  board.begin_edit(listing, to, 1, terms) else panic("nothing is in its way")
+  board.begin_edit(listing, to, 1, no_fees) else panic("nothing is in its way")
 }
 
 fn only_p8(listed: Listed) -> Reading { Map.of_pairs([("p8", listed)]) }

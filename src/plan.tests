@@ -1,9 +1,9 @@
 import ./board { Board, Showing }
-import ./money { Amount, Terms }
+import ./money { Amount }
 import ./rivals { Standing }
 import ./samples {
-  floor_of, is_returning, phones_of, at_price, fixed, price_of, returning, Sketch, Step, Style,
-  family_of, listed_at, member,
+  Sketch, Step, Style, at_price, family_of, fixed, floor_of, is_returning, listed_at, member,
+  no_fees, phones_of, price_of, put_in_order, returning,
 }
 
 fn plan_for(
@@ -349,8 +349,6 @@ test "a listing comes back under a better one that has no rounded price to go to
 
 // ## From any prices
 
-const no_fees = Terms { commission_percent: 0, fixed_fee: 0, min_margin: 0 }
-
 fn board_of(members: [Member]) -> Board {
   var board = Board()
   for one in members {
@@ -430,9 +428,7 @@ test "from prices in order, a phone stays under its floor only if no series of r
   sketches: List<Sketch>,
 ) {
   style = each(Style.all)
-  var members = family_of(sketches, style).members
-  prices = members.map(one => price_of(one)).sorted()
-  for at, edit one in members { one = at_price(one, prices[at]) }
+  members = put_in_order(family_of(sketches, style).members)
 
   // The best first, each goes as high as it's allowed to.
   var highest = copy members
@@ -477,11 +473,7 @@ fn with_returning(
     .map(one => returning(one))
   var members =
     family_of(staying, style).members.filter(one => back.all(other => other.id != one.id))
-  prices = members.map(one => price_of(one)).sorted()
-  if is_in_order {
-    for at, edit one in members { one = at_price(one, prices[at]) }
-  }
-
+  if is_in_order { members = put_in_order(members) }
   Family(members + back).members
 }
 

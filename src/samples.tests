@@ -1,9 +1,12 @@
 // Listings for the tests of several modules.
 import ./family { Family, Member }
-import ./money { Amount }
+import ./money { Amount, Terms }
 import ./product { Gigabytes, Grade, Product }
 import ./rivals { Standing }
 import ./targets { Pricing }
+
+// With these, a listing's floor is its cost.
+pub const no_fees = Terms { commission_percent: 0, fixed_fee: 0, min_margin: 0 }
 
 // A listing that's on sale, perhaps with an offer from a competitor called ann.
 pub fn member(
@@ -54,6 +57,13 @@ pub fn phones_of(one: Member) -> Int {
 }
 
 pub fn is_returning(one: Member) -> Bool { one.state is :returning(_, _) }
+
+// Shares a family's prices out again among its members, so that they're in order.
+pub fn put_in_order(take members: List<Member>) -> List<Member> {
+  prices = members.map(one => price_of(one)).sorted()
+  for at, edit one in members { one = at_price(one, prices[at]) }
+  members
+}
 
 // Few values are used, so that ties and clashes are common.
 pub type Step = Int where 0 <= it <= 12

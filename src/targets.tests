@@ -1,6 +1,6 @@
 import ./rivals { Standing }
 import ./samples {
-  at_price, fixed, price_of, returning, Sketch, Style, family_of, listed_at, member,
+  Sketch, Style, at_price, family_of, fixed, listed_at, member, price_of, returning,
 }
 
 fn explained(take members: List<Member>, pricing: Pricing = Pricing {}) -> List<Text> {
