@@ -54,21 +54,24 @@ pub fn Member.clashes_with(self, other: Member) -> Bool {
   other.price() is some(price) and @clashes_at(other.product, price)
 }
 
+// The positions of the members that are below one, and of those that are above it.
+data Relatives { below: List<Int> = [], above: List<Int> = [] }
+
 // The listings of one model. Each comes after all those that are below it.
-pub type Family {
-  pub readonly members: List<Member>,
-  worse: List<List<Int>>,  // for each member, the positions of those that are below it
-  better: List<List<Int>>,
-}
+pub type Family { pub readonly members: List<Member>, relatives: List<Relatives> }
 
 pub fn Family.new(take members: List<Member>) -> Family {
   members.sort_by(member => (member.product.storage_gb, Int(member.product.grade)))
-  positions = List.filled_by(members.size, i => i)
-  Family {
-    worse: members.map(one => positions.filter(i => members[i].product.is_below(one.product))),
-    better: members.map(one => positions.filter(i => one.product.is_below(members[i].product))),
-    members,
+  var relatives = members.map(_ => Relatives {})
+  for better in 0..members.size {
+    for worse in 0..better {
+      if not members[worse].product.is_below(members[better].product) { continue }
+      relatives[better].below.push(worse)
+      relatives[worse].above.push(better)
+    }
   }
+
+  Family { members, relatives }
 }
 
 pub fn Family.position_of(self, listing: Str) -> Int {
@@ -76,7 +79,7 @@ pub fn Family.position_of(self, listing: Str) -> Int {
 }
 
 // The positions of the members that have to cost no more than this one.
-pub fn Family.below(self, at: Int) -> [Int] { @worse[at] }
+pub fn Family.below(self, at: Int) -> [Int] { @relatives[at].below }
 
 // The positions of the members that have to cost no less than this one.
-pub fn Family.above(self, at: Int) -> [Int] { @better[at] }
+pub fn Family.above(self, at: Int) -> [Int] { @relatives[at].above }

@@ -48,9 +48,13 @@ pub fn make(take families: List<Family>, leaving: [Member], pricing: Pricing) ->
     leaving_model = leaving.filter(one => one.product.model == model)
     targets = plan.add_returning(edit family, pricing)
     router = Router(family, targets, pricing)
-    goals = goals_of(router, leaving_model, pricing)
-    plan.add_mending(router, goals.filter(goal => goal.need.is_mending), leaving_model)
-    plan.add_repricing(router, goals.filter(goal => not goal.need.is_mending))
+    var to_mend = List<Goal>()
+    for at in 0..family.members.size {
+      goal = goal_for(router, at, leaving_model, pricing) else continue
+      if goal.need.is_mending { to_mend.push(goal) } else { plan.add_repricing(router, goal) }
+    }
+
+    if not to_mend.is_empty() { plan.add_mending(router, to_mend, leaving_model) }
   }
 
   plan.add_leaving(families, leaving)
@@ -65,9 +69,9 @@ pub fn make(take families: List<Family>, leaving: [Member], pricing: Pricing) ->
 fn Plan.add_returning(edit self, edit family: Family, pricing: Pricing) -> List<Target> {
   loop {
     targets = targets_for(family, pricing)
-    match bring_all_back(Router(family, targets, pricing)) {
+    match bring_all_back(family, targets, pricing) {
       :all_back(groups) => {
-        @groups.extend(groups)
+        @groups.append(groups)
         return targets
       }
       :stranded(listing) => {
@@ -80,10 +84,11 @@ fn Plan.add_returning(edit self, edit family: Family, pricing: Pricing) -> List<
 
 type Comeback = all_back(List<Group>) | stranded(listing: Text)
 
-fn bring_all_back(router: Router) -> Comeback {
+fn bring_all_back(family: Family, targets: [Target], pricing: Pricing) -> Comeback {
   var groups = List<Group>()
-  for at, member in router.family.members {
+  for at, member in family.members {
     :returning(_, phones_at_stake) = member.state else continue
+    router = Router(family, targets, pricing)
     moves = router.bring_back(at) else return :stranded(listing: member.id)
     price = moves.last()?.to.price() else panic("its own move is the last")
     stake = price * phones_at_stake
@@ -93,7 +98,7 @@ fn bring_all_back(router: Router) -> Comeback {
   :all_back(groups)
 }
 
-// ## Mending and repricing
+// ## Repricing and mending
 
 // A listing that's on sale and needs an edit, and its position in its family.
 data Goal { at: Int, listing: Str, need: Need, stake: Zloty }
@@ -102,32 +107,35 @@ fn Goal.met_by(self, take moves: List<Move>) -> Group {
   Group { goal: @listing, need: @need, stake: @stake, moves }
 }
 
-fn goals_of(router: Router, leaving: [Member], pricing: Pricing) -> List<Goal> {
-  var goals = List<Goal>()
-  for at, member in router.family.members {
-    stake: Zloty = match member.state {
-      :in_stock(price, _, phones) => (router.targets[at].price - price).abs() * phones
-      :sold_out(_, _) => 0
-      :fixed(_) | :returning(_, _) => continue
-    }
-
-    need: Need = if member.is_under_floor() {
-      :under_floor
-    } else if not router.clashes(at).is_empty() or leaving.any(one => one.clashes_with(member)) {
-      :out_of_order
-    } else if stake > 0 and stake >= pricing.min_stake {
-      :off_target
-    } else {
-      continue
-    }
-
-    goals.push(Goal { at, listing: member.id, need, stake })
+// Returns none unless this member is on sale, and needs an edit that it could be sent.
+fn goal_for(router: Router, at: Int, leaving: [Member], pricing: Pricing) -> Goal? {
+  member = router.family.members[at]
+  stake: Zloty = match member.state {
+    :in_stock(price, _, phones) => (router.targets[at].price - price).abs() * phones
+    :sold_out(_, _) => 0
+    :fixed(_) | :returning(_, _) => return none
   }
 
-  goals
+  need: Need = if member.is_under_floor() {
+    :under_floor
+  } else if not router.clashes(at).is_empty() or leaving.any(one => one.clashes_with(member)) {
+    :out_of_order
+  } else if stake > 0 and stake >= pricing.min_stake {
+    :off_target
+  } else {
+    return none
+  }
+
+  Goal { at, listing: member.id, need, stake }
+}
+
+fn Plan.add_repricing(edit self, router: Router, goal: Goal) {
+  moves = router.reprice(goal.at)
+  if not moves.is_empty() { @groups.push(goal.met_by(moves)) }
 }
 
 fn Plan.add_mending(edit self, router: Router, goals: [Goal], leaving: [Member]) {
+  can_move = router.movable()
   var groups = List<Group>(), put_off = List<Goal>()
   for goal in goals {
     // It may be out of order only with listings that are leaving.
@@ -138,7 +146,7 @@ fn Plan.add_mending(edit self, router: Router, goals: [Goal], leaving: [Member])
       continue
     }
 
-    match router.mend(goal.at) {
+    match router.mend(goal.at, can_move) {
       :by(moves) => groups.push(goal.met_by(after_taking_off(router.family, leaving, moves)))
       :by_last_resort => put_off.push(goal)
       :left_to_relatives => {}
@@ -154,13 +162,6 @@ fn Plan.add_mending(edit self, router: Router, goals: [Goal], leaving: [Member])
   }
 
   @groups.append(groups)
-}
-
-fn Plan.add_repricing(edit self, router: Router, goals: [Goal]) {
-  for goal in goals {
-    moves = router.reprice(goal.at)
-    if not moves.is_empty() { @groups.push(goal.met_by(moves)) }
-  }
 }
 
 // ## Taking off

@@ -11,7 +11,7 @@ pub type Rounding {
   rounded_floors: List<Target>,
 }
 
-pub fn Rounding.new(family: Family, own_floors: [Target], pricing: Pricing) -> Rounding {
+pub fn Rounding.new(family: Family, take own_floors: List<Target>, pricing: Pricing) -> Rounding {
   // An exact target can be level with whatever is in its way, so only rounding pins a listing.
   pinned = if pricing.end_in_9 { pinned_members(family, pricing) } else { Map<Int, Amount>() }
   Rounding {
@@ -101,11 +101,10 @@ fn fits_among(pinned: Map<Int, Amount>, family: Family, at: Int, pricing: Pricin
 // end up at. That's a rounded one, or else the one that it has already.
 fn rounded_floors(
   family: Family,
-  own_floors: [Target],
+  take floors: List<Target>,
   pinned: Map<Int, Amount>,
   pricing: Pricing,
 ) -> List<Target> {
-  var floors: List<Target> = copy own_floors
   for at, member in family.members {
     if member.state is :fixed(_) { continue }
     var least = floors[at]

@@ -3,7 +3,7 @@ import ./board { Showing }
 import ./family { Family }
 import ./money { Amount, Zloty, max_amount }
 import ./product { Product }
-import ./targets { Reason, Pricing, Target }
+import ./targets { Pricing, Reason, Target }
 
 // A cut to a better listing, or the price that one comes back at, which is still to be sent.
 pub data ComingCut { product: Product, price: Amount }
@@ -45,7 +45,8 @@ pub type Mending =
   | left_to_relatives  // The ones that it's out of order with can move instead.
   | stuck              // No series of safe edits could put it right.
 
-pub fn Router.mend(self, goal: Int) -> Mending {
+// `can_move` is the answer of `movable`, which is the same for the whole family.
+pub fn Router.mend(self, goal: Int, can_move: Set<Int>) -> Mending {
   // Targets are best, since they leave nothing to edit again. If this one is at its own already,
   // it's for the others to go to theirs.
   if @to_target(goal) is some(moves) and not moves.is_empty() { return :by(moves) }
@@ -61,7 +62,6 @@ pub fn Router.mend(self, goal: Int) -> Mending {
   if @after_lifting(goal) is some(moves) { return :by(moves) }
 
   // Relatives may have to go further than their targets, or be mended themselves.
-  can_move = @movable()
   if can_move.has(goal) { return :by_last_resort }
   if is_under_floor or others.any(i => not can_move.has(i)) { :stuck } else { :left_to_relatives }
 }
@@ -235,7 +235,7 @@ fn Router.untangle(self, goal: Int, wanted: Target, take held: Set<Int>) -> List
 // stay where they are. One edit puts a listing over its floor and in order with all of its
 // relatives. From then on it can get out of the way of any of them, so only the others are
 // obstacles. `pinned_members` in rounding.stet is more hopeful, and says why.
-fn Router.movable(self, held: Set<Int> = Set()) -> Set<Int> {
+pub fn Router.movable(self, held: Set<Int> = Set()) -> Set<Int> {
   var found = Set<Int>()
   loop {
     known = found.size
