@@ -16,7 +16,7 @@ None.
 10. A listing that follows an offer never aims at a price above that offer.
 
 ## Other rules
-- A listing's target is just under the cheapest offer for the same model, storage and grade that it can afford to match. Cheaper offers are ignored, since going part of the way would only give up margin. With no such offer it's the list price, and the floor beats both.
+- A listing's target is just under the cheapest offer for the same model, storage and grade that it can afford to match, with room for the gaps over worse phones' floors. Cheaper offers are ignored, since going part of the way would only give up margin. With no such offer it's the list price, and the floor beats both.
 - A better phone's competition pulls the worse ones down, and a worse phone's floor pushes the better ones up. A better grade with less storage isn't compared.
 - The gaps between grades and sizes are aimed for, but only the order is guaranteed, so two prices may be equal.
 - With `end_in_9`, a target is rounded down, and a worse phone's gap is measured from the better one's rounded target. It's rounded up instead where that would go under 9.00, its floor, or the least that a worse phone can cost. A gap that a floor pushes up is rounded down like any other price, so it may come out short.
@@ -39,7 +39,7 @@ None.
 - No edit is sent while the ledger can't be read, or while the same file no longer begins with everything that was read from it. That includes a line that was bad or half written. A run whose feed has ended waits for the ledger too. A sale of a phone that isn't in stock is ignored.
 - Model and seller names ignore case and surrounding spaces. In the shop file, spaces with no width count among those by which two model names mustn't differ. A seller has one offer for each product, and our own are ignored. So is any offer or pause that an earlier run kept under the name that's now ours. The shop can't list one product twice, and its file is read only at the start.
 - Every edit counts against the limit, even a failed one, until a whole period after its answer, unless it certainly never left this machine, as when the connection was refused. One counts if the marketplace hung up during the call or its TLS handshake, or if a crash left it open.
-- After a crash with an edit unanswered, the next run waits for `settle_seconds` before it trusts any price. A crash may lose the last minute's offers, but not a pause that's in the log.
+- After a crash with an edit unanswered, the next run waits for `settle_seconds` before it trusts any price. A crash may lose the offers since they were last saved, which is every minute, but a pause is saved at once.
 - After a run that didn't end cleanly, the next one replaces the log with a copy of itself, or warns if it can't. So follow the log by its name, as `tail -F` does.
 
 ### Settled by the owner

@@ -25,7 +25,7 @@ For real use, set `MARKETPLACE_URL` and `MARKETPLACE_TOKEN`, and pipe the feed o
 | 0 | It finished, or was asked to stop. |
 | 1 | It finished, but skipped a bad offer, or a warning on standard error still stands. |
 | 2 | It couldn't start. |
-| 3 | It had to stop, because its token was refused, or it couldn't read the feed or write. |
+| 3 | It had to stop, because its token was refused for a reading, or it couldn't read the feed or write. |
 
 ## What it reads
 [example/](example) has one of each file. Money is in złoty, up to 1,000,000, and the grades are `fair`, `good`, `very_good` and `like_new`.
@@ -60,7 +60,7 @@ For real use, set `MARKETPLACE_URL` and `MARKETPLACE_TOKEN`, and pipe the feed o
 Hiding and showing are edits like any other, with the same limit, log, answers and rests. After a lost answer, the listing may be either on sale or off, and both are allowed for.
 
 ## Time between runs
-All the time that the program runs counts toward the limit's period, and toward the wait after a 429, across any number of reboots. A crash or a power cut may lose the last minute of it.
+All the time that the program runs counts toward the limit's period, and toward the wait after a 429, across any number of reboots. A crash or a power cut may lose the last minute of it, or more if standard output was blocked.
 
 Time between runs counts only as far as both the date and the machine's uptime show it. So these are left out:
 - The time that the machine was off, and the time from the end of a run until it was switched off.
@@ -86,7 +86,7 @@ With `pricing.end_in_9` true, every price that's sent is one of 9.00, 19.00 and 
 - The stake is measured to the rounded price, and `min_stake` applies. So a listing at 950 isn't sent 949 unless that's worth an edit.
 - The floor and the order come first, so a price is rounded up where rounding down would break either. With a floor of 500, an offer of 509 is matched. If no price that ends in 9 fits, none is sent, and there's a warning if the listing needs mending or is due to come back.
 - An offer is ignored, like one under the floor, if no price that ends in 9 at or under it covers both the listing's floor and the least that a worse phone can cost. So with a floor of 500, an offer of 505 is ignored, and the next cheapest counts, or else the list price.
-- A listing that's sold out, or held by a pause, isn't edited for its ending.
+- A listing that's sold out, or held by a pause, keeps its ending unless a relative moves its target.
 
 ## Limits
 The program can't see these, so they can lead to a price that's under the real floor, or out of order:
@@ -95,6 +95,21 @@ The program can't see these, so they can lead to a price that's under the real f
 - **A purchase that's entered after an edit was decided** doesn't stop that edit, which on a slow disk can go out seconds later. The listing is raised afterward.
 - **A price that's changed by hand since the last reading,** or a listing that's put back on sale by hand, isn't known, so a relative's edit can leave it out of order. That reading can be up to 60 seconds old, and doesn't count for a listing whose own edit was waiting for an answer.
 - **A false confirmation,** for an edit that the marketplace didn't make or made at another price, is believed until the next reading. Relatives move as soon as an edit is confirmed, so that can leave prices out of order. A run whose feed has ended doesn't wait for that reading, and so may end with them out of order and no warning.
+
+These follow from how it works, and can cost you money:
+- **A slip in a serial number gives no warning.** A sale of "ab1" is ignored if the purchase was "AB1", so the listing seems to have a phone still. Two phones that are both entered as "n/a" count as one, at the later cost.
+- **A repair's cost that's entered after the sale looks like a return.** The phone counts as in stock again, so a listing that follows stock goes back on sale, with no warning.
+- **A sale that's entered late sets a sold-out listing's cost,** since that goes by the order of the ledger's lines and not by their dates. An old, dear phone can so keep the better listings from following their offers.
+- **An offer whose model has other inner spaces is ignored,** with no warning. "iPhone13" doesn't match "iPhone 13", and nor does a name with a double or no-break space.
+- **An offer is ignored even if only a gap is in the way.** If a fair and a good phone both have floors of 500, an offer of 515 for the good one isn't followed.
+- **One wrong price that can't be edited moves its whole model.** If a fair phone is stuck at 9000, the better ones are raised above it, and if a like-new one is stuck at 550, the worse ones are cut below it. The warning names only the listing that can't be edited.
+- **A seller can be paused though none of your edits arrived,** since an edit counts toward a pause even if the marketplace was down or postponed it.
+- **With `end_in_9`, a listing can be cut during a pause.** If a worse phone's floor moves its target, that's rounded down, so 764.00 can become 759.00, with the reason "to stay above" that phone.
+- **Correcting the date during a run changes the length of a pause after a restart.** The run keeps to the date that it began with, in the log too. If that was slow, a restart can end a pause at once, and if it was fast, the pause lasts that much longer.
+- **A 429 can stop all editing, with no warning.** No edit is sent for as long as the marketplace asks, even for a day or after a restart. If it keeps postponing a listing's mending, other models wait too.
+- **A token that can read but not edit is blamed on the price.** A 401 or 403 for an edit gives the warning that the marketplace refused the price, and the exit code is 1 and not 3.
+- **Stopping for a refused token loses the latest offers and withdrawals,** as a crash does, so the next run may follow an offer that was withdrawn.
+- **A kill while standard output is blocked can lose more than a minute of running time,** since nothing is saved meanwhile. Spent edits then take that much longer to come back after a reboot.
 
 ## What's proved
 The numbers are those of the rules in [NOTES.md](NOTES.md). Each proof is about what the program knows: the shop file, the ledger as it last read it, and its own record of the marketplace. [Limits](#limits) says where that can be out of date, and the next section has the unproved parts that several rules share.

@@ -20,7 +20,7 @@ pub BadLine is Shown {
 
 // What's behind one listing.
 pub data Stock {
-  cost: Amount,  // of the dearest phone in stock, or if there's none, of the last one sold
+  cost: Amount,  // of the dearest phone in stock, or if there's none, of the last sale entered
   phones: Size = 0,
   sold_at: List<Moment> = [],  // in order of time
 }
