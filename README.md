@@ -123,7 +123,7 @@ With `pricing.end_in_9` true, every price that's sent is one of 9.00, 19.00 and 
 
 - A worse phone's gap is measured from the better one's rounded target.
 - The stake is measured to the rounded price, and `min_stake` applies. So a listing at 950 isn't sent 949 unless that's worth an edit.
-- The floor and the order come first, so a price is rounded up where rounding down would break either. With a floor of 500, an offer of 509 is matched. If no price that ends in 9 fits, none is sent, and there's a warning if the listing needs mending or is due to come back.
+- The floor and the order come first, so a price is rounded up where rounding down would take it under its floor, the least that a worse phone can cost, or 9.00. With a floor of 500, an offer of 509 is matched. If no price that ends in 9 fits, none is sent, and there's a warning if the listing needs mending or is due to come back.
 - An offer is ignored, like one under the floor, if no price that ends in 9 at or under it covers both the listing's floor and the least that a worse phone can cost. So with a floor of 500, an offer of 505 is ignored, and the next cheapest counts, or else the list price.
 - A listing that's sold out, or held by a pause, keeps its ending unless a relative moves its target.
 
