@@ -2,7 +2,7 @@
 
 This program sets the prices of a used-phone seller's listings on a marketplace that allows only so many edits. It follows competitors' offers, and spends those edits where they're worth the most money.
 
-Going by your records, it never sends a price that leaves you less than your minimum margin, and never prices a worse phone above a better one of the same model. It logs the reason for every price that it sends.
+As far as it knows your costs and prices, it never sends a price that leaves you less than your minimum margin, or that puts a worse phone above a better one of the same model. It logs the reason for every price that it sends.
 
 ## Try it
 You need Stet and Python 3. These commands build the program, and run it on the files in [example/](example) against a stand-in marketplace.
@@ -27,7 +27,7 @@ A listing's **floor** is the lowest price that covers a phone's cost, the market
 
 Prices are **in order** when no listing costs more than a relative that's at least as good in both grade and storage. A better grade with less storage isn't compared. The program aims for a **gap** between such relatives, but guarantees only the order, so two prices may be equal.
 
-A listing's **target** is the price that it aims for. That's just under the cheapest offer for the same model, storage and grade that it can afford to match, with room for the gaps over worse phones' floors. Cheaper offers are ignored, since going part of the way would only give up margin. The target is never above the listing's list price, unless a floor or a worse phone pushes it there. A better phone's competition pulls the worse ones' targets down, and a worse phone's floor pushes the better ones' up.
+A listing's **target** is the price that it aims for. That's just under the cheapest offer for the same model, storage and grade that it can afford to match, with room for the gaps over worse phones' floors. Cheaper offers are ignored, since going part of the way would only give up margin. If no such offer is lower, the target is the **list price** that you gave the listing, and the floor outranks both. A better phone's competition pulls the worse ones' targets down, and a worse phone's floor pushes the better ones' up.
 
 The **stake** is what an edit is worth. It's the change in price times the phones that it's likely to apply to, which is one more than sold in the last week, as far as the stock goes.
 
@@ -35,7 +35,7 @@ The **stake** is what an edit is worth. It's the change in price times the phone
 
 Every ten seconds the program asks the marketplace for your current prices, and the answer is called a **reading**.
 
-If a competitor undercuts you quickly three times within an hour, it's taken for an automatic seller. The program then **pauses** that contest, and stops following that seller's offer for that listing for an hour.
+If a competitor undercuts you quickly three times within an hour, it's taken for an automatic seller. The program then **pauses** that contest, and stops following that seller's offer for that listing for an hour, within the [limits](#limits) below.
 
 ## Running it for your shop
 Write the shop file and the ledger that are described below. Set `MARKETPLACE_URL` and `MARKETPLACE_TOKEN`, and run `tmp/main` with the same three options as above, piping the feed of offers in. A real marketplace needs an adapter that answers [the program's four calls](#the-marketplaces-calls).
@@ -66,7 +66,7 @@ This file has your terms and listings, and is read only at the start.
 - `seller` is your own name among the offers, so that you don't compete with yourself.
 - In `terms`, `commission_percent` is the marketplace's share of the price, `fixed_fee` is what it charges for each sale besides, and `min_margin` is the least that you want to be left with. Allow for tax in these, including Poland's margin scheme for used goods.
 - `edit_limit` says that the marketplace allows as many as `edits` in any period of `per_seconds`.
-- A listing's `id` is the marketplace's name for it, and its `list_price` is what it asks when no competitor is cheaper.
+- A listing's `id` is the marketplace's name for it, and `list_price` is what it asks when no competitor is cheaper.
 
 The file is refused if two listings have the same id, or the same model, storage and grade. It's also refused if two model names differ only in their inner spaces, ignoring case, as "iPhone 13" and "iphone13" do.
 
@@ -125,7 +125,7 @@ With `pricing.end_in_9` true, every price that's sent is one of 9.00, 19.00 and 
 - The stake is measured to the rounded price, and `min_stake` applies. So a listing at 950 isn't sent 949 unless that's worth an edit.
 - The floor and the order come first, so a price is rounded up where rounding down would take it under its floor, the least that a worse phone can cost, or 9.00. With a floor of 500, an offer of 509 is matched. If no price that ends in 9 fits, none is sent, and there's a warning if the listing needs mending or is due to come back.
 - An offer is ignored, like one under the floor, if no price that ends in 9 at or under it covers both the listing's floor and the least that a worse phone can cost. So with a floor of 500, an offer of 505 is ignored, and the next cheapest counts, or else the list price.
-- A listing that's sold out, or held by a pause, keeps its ending unless a relative moves its target.
+- A listing that's sold out, or held by a pause, keeps its price, whatever that ends in, for as long as that price is its target. A target that moves is rounded, even during a pause.
 
 ## Limits
 The program can't see these, so they can lead to a price that's under the real floor, or out of order:
@@ -144,14 +144,14 @@ These follow from how it works, and can cost you money:
 - **One wrong price that can't be edited moves its whole model.** If a fair phone is stuck at 9000, the better ones are raised above it, and if a like-new one is stuck at 550, the worse ones are cut below it. The warning names only the listing that can't be edited.
 - **A seller can be paused though none of your edits arrived,** since an edit counts toward a pause even if the marketplace was down or postponed it.
 - **With `end_in_9`, a listing can be cut during a pause.** If a worse phone's floor moves its target, that's rounded down, so 764.00 can become 759.00, with the reason "to stay above" that phone.
-- **Correcting the date during a run changes the length of a pause after a restart.** The run keeps to the date that it began with, in the log too. If that was slow, a restart can end a pause at once, and if it was fast, the pause lasts that much longer.
+- **Correcting the date during a run changes the length of a pause after a restart.** The run keeps counting from the date that it began with, in the log too. If that was slow, a restart can end a pause at once, and if it was fast, the pause lasts that much longer.
 - **A 429 (too many requests) can stop all editing, with no warning.** No edit is sent for as long as the marketplace asks, even for a day or after a restart. If it keeps postponing a listing's mending, other models wait too.
 - **A token that can read but not edit is blamed on the price.** A 401 or 403 for an edit gives the warning that the marketplace refused the price, and the exit code is 1 and not 3.
 - **Stopping for a refused token loses the latest offers and withdrawals,** as a crash does, so the next run may follow an offer that was withdrawn.
 - **A kill while standard output is blocked can lose more than a minute of running time,** since nothing is saved meanwhile. Spent edits then take that much longer to come back after a reboot.
 
 ## What's proved
-Stet's compiler proves what follows for every input, and the numbers are those of the rules in [NOTES.md](NOTES.md). Each proof is about what the program knows: the shop file, the ledger as it last read it, and its own record of the marketplace. [Limits](#limits) says where that can be out of date, and the next section has the unproved parts that several rules share.
+Stet's compiler proves each rule below for every input, apart from the parts that are said to be only tested. The numbers are those of the rules in [NOTES.md](NOTES.md). Each proof is about what the program knows: the shop file, the ledger as it last read it, and its own record of the marketplace. [Limits](#limits) says where that can be out of date, and the next section has the unproved parts that several rules share.
 
 **The floor (rules 1 and 7).** Every price that's sent, even to bring a listing back, covers the fees, the minimum margin and the cost of every unsold phone that the ledger has for that listing. The floor is the lowest price that covers those for a given cost. The program looks at the ledger just before it decides on edits, and reads it again if its size or time has changed, or it's a new file. It decides on none if the ledger has a bad line, or the same file no longer begins with what was read from it.
 
@@ -201,7 +201,7 @@ Besides what's named above, several of the rules depend on these:
 - That anything is sent at all, that a group of edits gets finished, and the warnings.
 - Reading the shop file, which gives the fees, the limit and the settings.
 - That a call goes to the right address for its listing, and for repricing, hiding or showing it.
-- That the count of edits and the pauses are the same after a restart, and what happens if the date is set. Setting it forward between runs ends a pause.
+- That the count of edits and the pauses are the same after a restart, and what happens if the date is set. Setting it forward between runs ends a pause, and a restart can end one if it was corrected during the run before.
 
 Costs, rewritten ledgers, rests, the spending of scarce edits, mending, bringing back, rounded targets and contests are compared with plain models on generated inputs.
 
