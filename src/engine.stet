@@ -235,7 +235,9 @@ pub fn Engine.make_plan(edit self, now: Moment) -> Plan {
   }
 
   by_model = members.group_by(member => member.product.model)
-  plan.make(by_model.map((_, relatives) => Family(relatives)), leaving, @shop.pricing)
+  var families = List<Family>()
+  for _, relatives in take by_model { families.push(Family(relatives)) }
+  plan.make(families, leaving, @shop.pricing)
 }
 
 // Whether an edit that's open, or in doubt, puts right a price that's under its floor or out of
